@@ -1,0 +1,32 @@
+fn plain(name: Str) -> Piece { :placeholder(Placeholder { name }) }
+
+test "a template is text and placeholders" {
+  expect parse("").is_empty()
+  expect parse(`http://${host}:${port}`)
+    == [:text("http://"), plain("host"), :text(":"), plain("port")]
+  expect parse(`${db.read-only_url}${größe}`) == [plain("db.read-only_url"), plain("größe")]
+}
+
+test "a dollar sign escapes a dollar sign or a closing brace" {
+  expect parse(`$${a}`) == [:text(`${a}`)]
+  expect parse(`$$${a}$}`) == [:text("$"), plain("a"), :text("}")]
+}
+
+test "any other dollar sign or brace is text" {
+  text = each("$5", "$HOME", "5$", "$é", `{"a": {}}`, "}")
+  expect parse(text) == [:text(text)]
+}
+
+test "a malformed placeholder is reported with its position" {
+  expect parse(`é ${a`) fails SyntaxError { mistake: :unclosed, offset: 3 }
+  expect parse(`${`) fails SyntaxError { mistake: :unclosed, offset: 0 }
+  expect parse(`${}`) fails SyntaxError { mistake: :no_name, offset: 2 }
+  expect parse(`${ a }`) fails SyntaxError { mistake: :no_name, offset: 2 }
+  expect parse(`${a b}`) fails SyntaxError { mistake: :after_name, offset: 3 }
+  expect parse(`${a${b}}`) fails SyntaxError { mistake: :after_name, offset: 3 }
+}
+
+test "escaped text reads as itself" (parts: List<Text>) {
+  text = parts.join(each("$", "}", `${`))
+  expect parse(escape(text)) == if text.is_empty() { [] } else { [:text(text)] }
+}
