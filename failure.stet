@@ -1,0 +1,41 @@
+// Explains why a name has no value.
+
+import ./expansion { Outcome }
+import ./template { SyntaxError }
+
+// What's wrong with the last name in a failure's chain.
+pub type Reason =
+  | missing              // It's neither a setting nor an outside value.
+  | cycle                // It's also earlier in the chain.
+  | syntax(SyntaxError)  // Its template is malformed.
+
+// `chain` begins with the name that was asked for, and each name in it refers to the next.
+pub data Failure { chain: List<Text>, reason: Reason }
+
+Failure is Shown {
+  fn text(self) -> Text { "{@chain.join(" -> ")}: {describe(@reason)}" }
+}
+
+fn describe(reason: Reason) -> Text {
+  match reason {
+    :missing => "not defined"
+    :cycle => "circular reference"
+    :syntax(problem) => "{problem}"
+  }
+}
+
+// Follows the links from `name`, which must have no value, until they end or come round again.
+pub fn explain(outcomes: Map<Text, Outcome>, name: Str) -> Failure {
+  var chain: List<Text> = [name], seen = Set<Text>(), last = name
+  while seen.add(last) {
+    match outcomes.get(last) else return Failure { chain, reason: :missing } {
+      :blocked_by(next) => last = next
+      :fault(:syntax(problem)) => return Failure { chain, reason: :syntax(problem) }
+      :value(_) => panic("only a name without a value blocks a setting")
+    }
+
+    chain.push(last)
+  }
+
+  Failure { chain, reason: :cycle }
+}

@@ -1,0 +1,78 @@
+// Returns a setting's text, or else its failure's message after a "!".
+fn Resolved.show(self, name: Str) -> Text {
+  "{@get(name)}" catch problem { "!{problem}" }
+}
+
+test "settings refer to one another and to outside values" {
+  settings: List<(Text, Text)> = [("url", `https://${host}/api`), ("host", `${stage}.example.com`)]
+  resolved = resolve(settings, Map.of_pairs([("stage", "test")]))
+  expect resolved.get("url") == "https://test.example.com/api"
+  expect resolved.get("stage") == "test"
+  expect resolved.names == ["host", "url"] and resolved.failed_names().is_empty()
+}
+
+test "no settings are fine, and a name that nobody declared is missing" {
+  resolved = resolve([])
+  expect resolved.names.is_empty()
+  expect resolved.get("a") fails Failure { chain: ["a"], reason: :missing }
+}
+
+test "substituted text is never scanned again" {
+  resolved = resolve(
+    [("dollar", "$$"), ("joined", `${dollar}{raw}`), ("copy", `${joined} ${raw}`)],
+    Map.of_pairs([("raw", `${copy} $$ ${`)]),
+  )
+
+  expect resolved.get("copy") == `${raw} ${copy} $$ ${`
+}
+
+test "escaped text resolves to itself" (parts: List<Text>) {
+  text = parts.join(each("$", "}", `${a}`))
+  resolved = resolve([("a", escape(text)), ("b", `${a}`)])
+  expect resolved.get("a") == text and resolved.get("b") == text
+}
+
+test "duplicate names are refused, even with the same template" {
+  expect resolve([
+    ("b", "1"),
+    ("a", "1"),
+    ("c", ""),
+    ("b", "2"),
+    ("a", "1"),
+    ("b", "3"),
+  ]) fails DuplicateNames { names: ["a", "b"] }
+
+  expect resolve([("a", "1")], Map.of_pairs([("a", "1")])) fails DuplicateNames { names: ["a"] }
+  expect "{DuplicateNames { names: ["a", "b"] }}" == "declared more than once: a, b"
+}
+
+test "a missing name is shown with its chain, and unrelated settings resolve" {
+  resolved = resolve([("url", `${ok}${host}`), ("host", `${domain}${other}`), ("ok", "yes")])
+  expect resolved.show("url") == "!url -> host -> domain: not defined"
+  expect resolved.show("host") == "!host -> domain: not defined"
+  expect resolved.get("ok") == "yes"
+  expect resolved.failed_names() == ["host", "url"]
+}
+
+test "a cycle is shown from the setting that was asked for, all the way round" {
+  resolved = resolve([("a", `${b}`), ("b", `${c}`), ("c", `${b}`), ("d", `${d}`), ("e", `${c}`)])
+  expect resolved.show("a") == "!a -> b -> c -> b: circular reference"
+  expect resolved.show("b") == "!b -> c -> b: circular reference"
+  expect resolved.show("c") == "!c -> b -> c: circular reference"
+  expect resolved.show("d") == "!d -> d: circular reference"
+  expect resolved.show("e") == "!e -> c -> b -> c: circular reference"
+}
+
+test "a malformed template fails only the settings that need it" {
+  resolved = resolve([("a", `${b}`), ("b", `x${c`), ("c", "ok")])
+  expect resolved.show("a")
+    == "!a -> b: at byte 1 of the template, this placeholder is never closed"
+  expect resolved.failed_names() == ["a", "b"]
+}
+
+// Each level uses the next one twice, so without reuse this would take 2^60 expansions.
+test "a shared setting is expanded once" {
+  var settings = List.filled_by(60, n => ("s{n}", "$\{s{n + 1}}$\{s{n + 1}}"))
+  settings.push(("s60", ""))
+  expect resolve(settings).get("s0") == ""
+}
