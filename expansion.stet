@@ -1,6 +1,11 @@
 // Expands every setting once, each after the settings that it needs.
 
-import ./template { Piece, SyntaxError }
+import ./template { Piece, Placeholder, SyntaxError }
+
+pub data Options {
+  // Whether an empty value counts as missing to a placeholder that has a fallback.
+  empty_is_missing: Bool = true,
+}
 
 pub data Value { text: Text }
 
@@ -11,36 +16,47 @@ pub type Fault = syntax(SyntaxError)
 // is found by following these links, so a thousand settings don't each store a thousand names.
 pub type Outcome = value(Value) | blocked_by(Text) | fault(Fault)
 
+// Each declared name is in just one of these maps.
+type Resolver {
+  options: Options,
+  unstarted: Map<Text, List<Piece>> = Map(),
+  outcomes: Map<Text, Outcome> = Map(),
+}
+
 // A template that's been expanded as far as the piece at `at`.
 type Expansion { name: Text, pieces: List<Piece>, at: Size = 0, value: Value = Value { text: "" } }
 
 // Returns an outcome for each setting and each outside value. Their names must all differ.
-pub fn expand_all(settings: [(Text, Text)], outside: Map<Text, Text>) -> Map<Text, Outcome> {
-  var outcomes = Map<Text, Outcome>(), unstarted = Map<Text, List<Piece>>()
-  for name, text in outside { outcomes[name] = :value(Value { text }) }
+pub fn expand_all(
+  settings: [(Text, Text)],
+  outside: Map<Text, Text>,
+  options: Options,
+) -> Map<Text, Outcome> {
+  var resolver = Resolver { options }
+  for name, text in outside { resolver.outcomes[name] = :value(Value { text }) }
   for (name, source) in settings {
-    unstarted[name] = template.parse(source) catch problem {
-      outcomes[name] = :fault(:syntax(problem))
+    resolver.unstarted[name] = template.parse(source) catch problem {
+      resolver.outcomes[name] = :fault(:syntax(problem))
       continue
     }
   }
 
-  for (name, _) in settings { expand(name, edit unstarted, edit outcomes) }
+  for (name, _) in settings { resolver.expand(name) }
 
-  outcomes
+  resolver.outcomes
 }
 
 // Expands a setting and those that it needs. It keeps its own stack, so a chain can be any length.
-fn expand(name: Str, edit unstarted: Map<Text, List<Piece>>, edit outcomes: Map<Text, Outcome>) {
-  var stack: List<Expansion> = [start(name, edit unstarted) else return]
+fn Resolver.expand(edit self, name: Str) {
+  var stack: List<Expansion> = [@start(name) else return]
   while stack.pop() is some(top) {
     var current = top
-    outcome = current.advance(outcomes)
-    needed = if outcome is :blocked_by(other) { start(other, edit unstarted) } else { none }
+    outcome = current.advance(self)
+    needed = if outcome is :blocked_by(other) { @start(other) } else { none }
 
     // A setting that waits on the stack counts as blocked. If it's needed in the meantime, there's
     // a cycle, and each setting on it ends up blocked by the next.
-    outcomes[current.name] = outcome
+    @outcomes[current.name] = outcome
     if needed is some(next) {
       stack.push(current)
       stack.push(next)
@@ -49,19 +65,33 @@ fn expand(name: Str, edit unstarted: Map<Text, List<Piece>>, edit outcomes: Map<
 }
 
 // Takes a setting's template out of `unstarted`, so that it can't be expanded a second time.
-fn start(name: Str, edit unstarted: Map<Text, List<Piece>>) -> Expansion? {
-  Expansion { name, pieces: try unstarted.swap_remove(name) }
+fn Resolver.start(edit self, name: Str) -> Expansion? {
+  pieces = try @unstarted.swap_remove(name)
+  @outcomes[name] = :blocked_by(name)  // It has no value yet, which matters if it names itself.
+  Expansion { name, pieces }
+}
+
+// A setting that has failed isn't missing, or a fallback would hide its failure.
+fn Resolver.is_missing(self, name: Str) -> Bool {
+  match @outcomes.get(name) {
+    none => not @unstarted.has(name)
+    some(:value(value)) => @options.empty_is_missing and value.text.is_empty()
+    some(:blocked_by(_) | :fault(_)) => false
+  }
 }
 
 // Expands as much as it can. If it's blocked, it can be called again to carry on from there.
-fn Expansion.advance(edit self, outcomes: Map<Text, Outcome>) -> Outcome {
+fn Expansion.advance(edit self, resolver: Resolver) -> Outcome {
   while @at < @pieces.size {
     match @pieces[@at] {
       :text(text) => @value.text.add(text)
-      :placeholder(placeholder) => {
-        some(:value(found)) =
-          outcomes.get(placeholder.name) else return :blocked_by(placeholder.name)
-        @value.text.add(found.text)
+      :placeholder(Placeholder { name, if_missing }) => match if_missing {
+        :fallback(_) if resolver.is_missing(name) => {}  // The fallback's pieces come next.
+        else => {
+          some(:value(found)) = resolver.outcomes.get(name) else return :blocked_by(name)
+          @value.text.add(found.text)
+          if if_missing is :fallback(size) { @at += size }
+        }
       }
     }
 

@@ -8,6 +8,7 @@ import ./expansion { Outcome }
 import ./failure
 import ./template
 
+pub type Options = expansion.Options
 pub type Failure = failure.Failure
 pub type Reason = failure.Reason
 pub type SyntaxError = template.SyntaxError
@@ -28,15 +29,18 @@ pub type Resolved { pub readonly names: List<Text>, outcomes: Map<Text, Outcome>
 //
 // This only fails if a name is declared twice, or is both a setting and an outside value. Any other
 // problem belongs to the settings that it affects, and `get` reports it.
-pub fn resolve(settings: [(Text, Text)], outside: Map<Text, Text> = Map()) -> Resolved
-    fails DuplicateNames {
+pub fn resolve(
+  settings: [(Text, Text)],
+  outside: Map<Text, Text> = Map(),
+  options: Options = Options {},
+) -> Resolved fails DuplicateNames {
   // Nothing below sees the order in which the settings were declared.
   sorted = settings.sorted()
   names = sorted.map(((name, _)) => name)
   duplicates = find_duplicates(names, outside)
   if not duplicates.is_empty() { fail DuplicateNames { names: duplicates } }
 
-  Resolved { names, outcomes: expansion.expand_all(sorted, outside) }
+  Resolved { names, outcomes: expansion.expand_all(sorted, outside, options) }
 }
 
 fn find_duplicates(sorted_names: [Text], outside: Map<Text, Text>) -> List<Text> {
@@ -60,5 +64,5 @@ pub fn Resolved.failed_names(self) -> List<Text> {
   @names.filter(name => @outcomes.get(name) is not some(:value(_)))
 }
 
-// Returns a template that resolves to exactly `text`.
+// Returns a template that resolves to exactly `text`, on its own or inside a placeholder.
 pub fn escape(text: Str) -> Text { template.escape(text) }

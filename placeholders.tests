@@ -28,8 +28,8 @@ test "substituted text is never scanned again" {
 
 test "escaped text resolves to itself" (parts: List<Text>) {
   text = parts.join(each("$", "}", `${a}`))
-  resolved = resolve([("a", escape(text)), ("b", `${a}`)])
-  expect resolved.get("a") == text and resolved.get("b") == text
+  resolved = resolve([("a", escape(text)), ("b", `${a}`), ("c", `${unset:-` + escape(text) + "}")])
+  expect resolved.get(each("a", "b", "c")) == text
 }
 
 test "duplicate names are refused, even with the same template" {
@@ -75,4 +75,46 @@ test "a shared setting is expanded once" {
   var settings = List.filled_by(60, n => ("s{n}", "$\{s{n + 1}}$\{s{n + 1}}"))
   settings.push(("s60", ""))
   expect resolve(settings).get("s0") == ""
+}
+
+// Resolves `template` as the setting "it", beside a few others.
+fn show_one(source: Str, options: Options = Options {}) -> Text {
+  settings: List<(Text, Text)> = [
+    ("it", source),
+    ("set", "yes"),
+    ("blank", ""),
+    ("broken", `${gone}`),
+  ]
+  resolve(settings, Map.of_pairs([("outside_blank", "")]), options).show("it")
+}
+
+test "a fallback is used only if the name is missing, and can hold placeholders" {
+  expect show_one(`<${set:-no}>`) == "<yes>"
+  expect show_one(`<${unset:-no}>`) == "<no>"
+  expect show_one(`<${unset:-}>`) == "<>"
+  expect show_one(`<${unset:-a${gone:-b${set:-c}d}e}>`) == "<abyesde>"
+  expect show_one(`${unset:-http://x:80/$$$}}`) == "http://x:80/$}"
+  expect show_one(`${unset:-${broken}}`) == "!it -> broken -> gone: not defined"
+}
+
+test "the first closing brace that isn't escaped ends a fallback" {
+  expect show_one(`${unset:-{x$}}`) == `{x}` and show_one(`${set:-{x$}}`) == "yes"
+  expect show_one(`${set:-{x}}`) == "yes}"
+}
+
+test "a fallback that isn't used refers to nothing, but has to be well formed" {
+  expect show_one(`${set:-${gone}${it}${broken}}`) == "yes"
+  expect show_one(`${set:-${}}`) == "!it: at byte 9 of the template, expected a name"
+}
+
+test "a fallback doesn't hide a failure or a cycle" {
+  expect show_one(`${broken:-no}`) == "!it -> broken -> gone: not defined"
+  expect show_one(`${it:-no}`) == "!it -> it: circular reference"
+}
+
+test "an empty value triggers a fallback, unless that's turned off" {
+  name = each("blank", "outside_blank")
+  expect show_one("$\{{name}:-no}") == "no"
+  expect show_one("$\{{name}:-no}", Options { empty_is_missing: false }) == ""
+  expect show_one("$\{{name}}") == ""
 }

@@ -1,13 +1,18 @@
 // The syntax of a template: reading one into pieces, and escaping text so that it reads as itself.
 
+// A template is a flat list of these, so fallbacks can nest to any depth without recursion.
 pub type Piece = text(Text) | placeholder(Placeholder)
 
-pub data Placeholder { name: Text }
+pub data Placeholder { name: Text, if_missing: IfMissing = :report }
+
+pub type IfMissing =
+  | report
+  | fallback(Size)  // The fallback is this many pieces, which come right after the placeholder.
 
 pub table Mistake | description: Str {
   unclosed        | "this placeholder is never closed"
   no_name         | "expected a name"
-  after_name      | "expected \"}\" after the name"
+  after_name      | `expected "}" or ":-" after the name`
 }
 
 // `offset` counts bytes from the start of the template, from 0.
@@ -20,26 +25,46 @@ SyntaxError is Shown {
 // Blanks end a name so that "${ port }" is reported, and isn't taken for a name that nobody set.
 const ends_name = ascii_set_where(c => c <= ' ' or c is '$' | '{' | '}' | ':')
 
-// Returns a template that resolves to exactly `text`.
+// Returns a template that resolves to exactly `text`, on its own or inside a placeholder.
 pub fn escape(text: Str) -> Text { text.replace("$", "$$").replace("}", "$}") }
 
-pub fn parse(template: Str) -> List<Piece> fails SyntaxError {
-  var pieces = List<Piece>(), at: Size = 0
-  loop {
-    (text, start) = read_text(template, at)
-    if not text.is_empty() { pieces.push(:text(text)) }
-    if start == template.size { return pieces }
+// A placeholder whose fallback is still being read: its "${" and its position among the pieces.
+type Open { offset: Size, index: Size, name: Text }
 
-    (placeholder, end) = read_placeholder(template, start)
-    pieces.push(:placeholder(placeholder))
-    at = end
+pub fn parse(template: Str) -> List<Piece> fails SyntaxError {
+  var pieces = List<Piece>(), open = List<Open>(), at: Size = 0
+  loop {
+    (text, end) = read_text(template, at, is_in_braces: not open.is_empty())
+    if not text.is_empty() { pieces.push(:text(text)) }
+    if end == template.size { break }
+
+    if template[end] == '}' {
+      Open { index, name, .. } = open.pop() else panic("a brace only ends text in a fallback")
+      pieces[index] =
+        :placeholder(Placeholder { name, if_missing: :fallback(pieces.size - index - 1) })
+      at = end + 1
+    } else {
+      (placeholder, next) = read_placeholder(template, end)
+      if placeholder.if_missing is :fallback(_) {
+        open.push(Open { offset: end, index: pieces.size, name: placeholder.name })
+      }
+
+      pieces.push(:placeholder(placeholder))
+      at = next
+    }
   }
+
+  if open.last() is some(last) { fail SyntaxError { mistake: :unclosed, offset: last.offset } }
+
+  pieces
 }
 
-// Reads literal text up to the next placeholder. Returns it without its escapes, and where it ends.
-fn read_text(template: Str, start: Size) -> (Text, Size) {
+// Reads literal text up to the next placeholder, or to the closing brace if it's inside one.
+// Returns it without its escapes, and where it ends.
+fn read_text(template: Str, start: Size, is_in_braces: Bool) -> (Text, Size) {
   var text = "", copied = start, at = start
   while at < template.size {
+    if is_in_braces and template[at] == '}' { break }
     if template[at] == '$' and template.get(at + 1) is some(next) {
       if next == '{' { break }
       if next is '$' | '}' {
@@ -56,13 +81,18 @@ fn read_text(template: Str, start: Size) -> (Text, Size) {
   (text, at)
 }
 
-// Reads the placeholder whose "${" is at `start`. Returns it, and where it ends.
+// Reads the placeholder whose "${" is at `start`, and returns it and where it ends. If it has a
+// fallback, this stops at the fallback's start, and leaves its size at 0.
 fn read_placeholder(template: Str, start: Size) -> (Placeholder, Size) fails SyntaxError {
   rest = template[start + 2..]
   size = rest.find_in(ends_name) else fail SyntaxError { mistake: :unclosed, offset: start }
-  name_end = start + 2 + size
-  if size == 0 { fail SyntaxError { mistake: :no_name, offset: name_end } }
-  if template[name_end] != '}' { fail SyntaxError { mistake: :after_name, offset: name_end } }
+  end = start + 2 + size
+  if size == 0 { fail SyntaxError { mistake: :no_name, offset: end } }
 
-  (Placeholder { name: rest[..size] }, name_end + 1)
+  name = rest[..size]
+  match rest.bytes[size..] {
+    ['}', ..] => (Placeholder { name }, end + 1)
+    [':', '-', ..] => (Placeholder { name, if_missing: :fallback(0) }, end + 2)
+    else => fail SyntaxError { mistake: :after_name, offset: end }
+  }
 }

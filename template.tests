@@ -30,3 +30,19 @@ test "escaped text reads as itself" (parts: List<Text>) {
   text = parts.join(each("$", "}", `${`))
   expect parse(escape(text)) == if text.is_empty() { [] } else { [:text(text)] }
 }
+
+fn fallback(name: Str, size: Size) -> Piece {
+  :placeholder(Placeholder { name, if_missing: :fallback(size) })
+}
+
+test "a fallback's pieces follow its placeholder" {
+  expect parse(`${a:-}`) == [fallback("a", 0)]
+  expect parse(`${a:-x${b:-${c}}$}}}`)
+    == [fallback("a", 4), :text("x"), fallback("b", 1), plain("c"), :text("}"), :text("}")]
+}
+
+test "a malformed fallback is reported with its position" {
+  expect parse(`${a:x}`) fails SyntaxError { mistake: :after_name, offset: 3 }
+  expect parse(`${a:-${b}`) fails SyntaxError { mistake: :unclosed, offset: 0 }
+  expect parse(`${a:-${b:-$}`) fails SyntaxError { mistake: :unclosed, offset: 5 }
+}
