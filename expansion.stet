@@ -3,14 +3,16 @@
 import ./template { Piece, Placeholder, SyntaxError }
 
 pub data Options {
-  // Whether an empty value counts as missing to a placeholder that has a fallback.
+  // Whether an empty value counts as missing to a placeholder that has a fallback or is required.
   empty_is_missing: Bool = true,
 }
 
 pub data Value { text: Text }
 
 // A problem in a setting's own template, as opposed to one in a setting that it refers to.
-pub type Fault = syntax(SyntaxError)
+pub type Fault = syntax(SyntaxError) | required(Requirement)
+
+pub data Requirement { name: Text, message: Text }
 
 // A setting that's blocked records just the first name in its template that has no value. A chain
 // is found by following these links, so a thousand settings don't each store a thousand names.
@@ -87,6 +89,9 @@ fn Expansion.advance(edit self, resolver: Resolver) -> Outcome {
       :text(text) => @value.text.add(text)
       :placeholder(Placeholder { name, if_missing }) => match if_missing {
         :fallback(_) if resolver.is_missing(name) => {}  // The fallback's pieces come next.
+        :required(message) if resolver.is_missing(name) => {
+          return :fault(:required(Requirement { name, message }))
+        }
         else => {
           some(:value(found)) = resolver.outcomes.get(name) else return :blocked_by(name)
           @value.text.add(found.text)

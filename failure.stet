@@ -6,6 +6,7 @@ import ./template { SyntaxError }
 // What's wrong with the last name in a failure's chain.
 pub type Reason =
   | missing              // It's neither a setting nor an outside value.
+  | required(Text)       // It's missing or empty, and was marked as required with this message.
   | cycle                // It's also earlier in the chain.
   | syntax(SyntaxError)  // Its template is malformed.
 
@@ -19,6 +20,7 @@ Failure is Shown {
 fn describe(reason: Reason) -> Text {
   match reason {
     :missing => "not defined"
+    :required(message) => if message.is_empty() { "required" } else { "required: {message}" }
     :cycle => "circular reference"
     :syntax(problem) => "{problem}"
   }
@@ -31,6 +33,10 @@ pub fn explain(outcomes: Map<Text, Outcome>, name: Str) -> Failure {
     match outcomes.get(last) else return Failure { chain, reason: :missing } {
       :blocked_by(next) => last = next
       :fault(:syntax(problem)) => return Failure { chain, reason: :syntax(problem) }
+      :fault(:required(requirement)) => {
+        chain.push(requirement.name)
+        return Failure { chain, reason: :required(requirement.message) }
+      }
       :value(_) => panic("only a name without a value blocks a setting")
     }
 

@@ -118,3 +118,22 @@ test "an empty value triggers a fallback, unless that's turned off" {
   expect show_one("$\{{name}:-no}", Options { empty_is_missing: false }) == ""
   expect show_one("$\{{name}}") == ""
 }
+
+test "a required value that's missing fails with its own message" {
+  expect show_one(`<${set:?set it}>`) == "<yes>"
+  expect show_one(`${unset:?ask the admin}`) == "!it -> unset: required: ask the admin"
+  expect show_one(`${unset:-${gone:?}}`) == "!it -> gone: required"
+  expect resolve([("a", `${b}`), ("b", `${key:?see the vault}`)]).get("a") fails Failure {
+    chain: ["a", "b", "key"],
+    reason: :required("see the vault"),
+  }
+}
+
+test "an empty value doesn't meet a requirement, unless empty values count" {
+  expect show_one(`${blank:?fill it in}`) == "!it -> blank: required: fill it in"
+  expect show_one(`${blank:?fill it in}`, Options { empty_is_missing: false }) == ""
+}
+
+test "a required setting that has failed shows its own cause" {
+  expect show_one(`${broken:?set it}`) == "!it -> broken -> gone: not defined"
+}

@@ -7,12 +7,14 @@ pub data Placeholder { name: Text, if_missing: IfMissing = :report }
 
 pub type IfMissing =
   | report
+  | required(Text)  // The author's own message.
   | fallback(Size)  // The fallback is this many pieces, which come right after the placeholder.
 
 pub table Mistake | description: Str {
   unclosed        | "this placeholder is never closed"
   no_name         | "expected a name"
-  after_name      | `expected "}" or ":-" after the name`
+  after_name      | `expected "}", ":-" or ":?" after the name`
+  in_message      | "a message can't hold a placeholder"
 }
 
 // `offset` counts bytes from the start of the template, from 0.
@@ -93,6 +95,15 @@ fn read_placeholder(template: Str, start: Size) -> (Placeholder, Size) fails Syn
   match rest.bytes[size..] {
     ['}', ..] => (Placeholder { name }, end + 1)
     [':', '-', ..] => (Placeholder { name, if_missing: :fallback(0) }, end + 2)
+    [':', '?', ..] => {
+      (message, close) = read_text(template, end + 2, is_in_braces: true)
+      if close == template.size { fail SyntaxError { mistake: :unclosed, offset: start } }
+
+      // A message isn't expanded, so that values stay out of logs. Its author should hear of that.
+      if template[close] != '}' { fail SyntaxError { mistake: :in_message, offset: close } }
+
+      (Placeholder { name, if_missing: :required(message) }, close + 1)
+    }
     else => fail SyntaxError { mistake: :after_name, offset: end }
   }
 }

@@ -46,3 +46,10 @@ test "a malformed fallback is reported with its position" {
   expect parse(`${a:-${b}`) fails SyntaxError { mistake: :unclosed, offset: 0 }
   expect parse(`${a:-${b:-$}`) fails SyntaxError { mistake: :unclosed, offset: 5 }
 }
+
+test "a required marker's message is text, with the usual escapes" {
+  expect parse(`${a:?set $${a$}}!`)
+    == [:placeholder(Placeholder { name: "a", if_missing: :required(`set ${a}`) }), :text("!")]
+  expect parse(`x${a:?no end`) fails SyntaxError { mistake: :unclosed, offset: 1 }
+  expect parse(`${a:?see ${b}}`) fails SyntaxError { mistake: :in_message, offset: 9 }
+}
