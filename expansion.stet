@@ -3,14 +3,20 @@
 import ./template { Piece, Placeholder, SyntaxError }
 
 pub data Options {
+  // The most placeholders that may be followed in a row, from a setting down to plain text.
+  max_depth: Size = 64,
+  // The most bytes in one setting's finished text.
+  max_length: Size = 1 << 20,
   // Whether an empty value counts as missing to a placeholder that has a fallback or is required.
   empty_is_missing: Bool = true,
 }
 
-pub data Value { text: Text }
+// `depth` is the longest run of placeholders that was followed to make the text. It's counted up
+// from the plain text, so it doesn't depend on which setting asked first.
+pub data Value { text: Text, depth: Size = 0 }
 
 // A problem in a setting's own template, as opposed to one in a setting that it refers to.
-pub type Fault = syntax(SyntaxError) | required(Requirement)
+pub type Fault = syntax(SyntaxError) | required(Requirement) | too_deep(Size) | too_long(Size)
 
 pub data Requirement { name: Text, message: Text }
 
@@ -85,23 +91,36 @@ fn Resolver.is_missing(self, name: Str) -> Bool {
 // Expands as much as it can. If it's blocked, it can be called again to carry on from there.
 fn Expansion.advance(edit self, resolver: Resolver) -> Outcome {
   while @at < @pieces.size {
+    var text: Str = "", depth = 0, skipped = 0
     match @pieces[@at] {
-      :text(text) => @value.text.add(text)
+      :text(literal) => text = literal
       :placeholder(Placeholder { name, if_missing }) => match if_missing {
-        :fallback(_) if resolver.is_missing(name) => {}  // The fallback's pieces come next.
+        :fallback(_) if resolver.is_missing(name) => depth = 1  // The fallback's pieces come next.
         :required(message) if resolver.is_missing(name) => {
           return :fault(:required(Requirement { name, message }))
         }
         else => {
           some(:value(found)) = resolver.outcomes.get(name) else return :blocked_by(name)
-          @value.text.add(found.text)
-          if if_missing is :fallback(size) { @at += size }
+          text = found.text
+          depth = found.depth + 1
+          if if_missing is :fallback(size) { skipped = size }
         }
       }
     }
 
-    @at += 1
+    if @value.append(text, depth, resolver.options) is some(fault) { return :fault(fault) }
+    @at += 1 + skipped
   }
 
   :value(@value)
+}
+
+// Adds text that was found `depth` placeholders down, or returns the limit that this would break.
+fn Value.append(edit self, text: Str, depth: Int, options: Options) -> Fault? {
+  if depth > options.max_depth { return :too_deep(options.max_depth) }
+  if @text.size + text.size > options.max_length { return :too_long(options.max_length) }
+
+  @text.add(text)
+  @depth = max(@depth, depth)
+  none
 }

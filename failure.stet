@@ -8,6 +8,8 @@ pub type Reason =
   | missing              // It's neither a setting nor an outside value.
   | required(Text)       // It's missing or empty, and was marked as required with this message.
   | cycle                // It's also earlier in the chain.
+  | too_deep(Size)       // It goes deeper than this `max_depth`.
+  | too_long(Size)       // Its text would be longer than this `max_length`.
   | syntax(SyntaxError)  // Its template is malformed.
 
 // `chain` begins with the name that was asked for, and each name in it refers to the next.
@@ -22,6 +24,8 @@ fn describe(reason: Reason) -> Text {
     :missing => "not defined"
     :required(message) => if message.is_empty() { "required" } else { "required: {message}" }
     :cycle => "circular reference"
+    :too_deep(limit) => "references go deeper than max_depth ({limit})"
+    :too_long(limit) => "the text is longer than max_length ({limit} bytes)"
     :syntax(problem) => "{problem}"
   }
 }
@@ -32,6 +36,8 @@ pub fn explain(outcomes: Map<Text, Outcome>, name: Str) -> Failure {
   while seen.add(last) {
     match outcomes.get(last) else return Failure { chain, reason: :missing } {
       :blocked_by(next) => last = next
+      :fault(:too_deep(limit)) => return Failure { chain, reason: :too_deep(limit) }
+      :fault(:too_long(limit)) => return Failure { chain, reason: :too_long(limit) }
       :fault(:syntax(problem)) => return Failure { chain, reason: :syntax(problem) }
       :fault(:required(requirement)) => {
         chain.push(requirement.name)

@@ -72,7 +72,7 @@ test "a malformed template fails only the settings that need it" {
 
 // Each level uses the next one twice, so without reuse this would take 2^60 expansions.
 test "a shared setting is expanded once" {
-  var settings = List.filled_by(60, n => ("s{n}", "$\{s{n + 1}}$\{s{n + 1}}"))
+  var settings = ladder(60, copies: 2)
   settings.push(("s60", ""))
   expect resolve(settings).get("s0") == ""
 }
@@ -136,4 +136,56 @@ test "an empty value doesn't meet a requirement, unless empty values count" {
 
 test "a required setting that has failed shows its own cause" {
   expect show_one(`${broken:?set it}`) == "!it -> broken -> gone: not defined"
+}
+
+// Makes s0 to s{count - 1}, which each refer to the next, `copies` times over.
+fn ladder(count: Size, copies: Size = 1) -> List<(Text, Text)> {
+  List.filled_by(count, n => ("s{n}", "$\{s{n + 1}}".repeat(copies)))
+}
+
+test "a text may be exactly as long as the limit, in bytes" {
+  options = Options { max_length: 5 }
+  expect show_one(`é${set}`, options) == "éyes"
+  expect show_one(each(`é${set}!`, `${set}${set}`, "123456", `${unset:-123456}`), options)
+    == "!it: the text is longer than max_length (5 bytes)"
+
+  expect show_one(`${set:-123456}`, options) == "yes"
+  expect show_one("$$$$$$$$$$", options) == "$$$$$"
+}
+
+test "text that doubles at each level is stopped where it passes the limit" {
+  resolved = resolve(ladder(60, copies: 2), Map.of_pairs([("s60", "x")]))
+  expect resolved.get("s40").size == 1 << 20
+  expect resolved.get("s38") fails Failure { chain: ["s38", "s39"], reason: :too_long(1048576) }
+  expect resolved.failed_names().size == 40
+}
+
+test "references may go exactly as deep as the limit, whichever setting is expanded first" {
+  options = Options { max_depth: 2 }
+  down = resolve([("a", `${b}`), ("b", `${c}`), ("c", `${d}`), ("d", "x")], options: options)
+  expect down.get("b") == "x"
+  expect down.show("a") == "!a: references go deeper than max_depth (2)"
+
+  up = resolve([("d", `${c}`), ("c", `${b}`), ("b", `${a}`), ("a", "x")], options: options)
+  expect up.get("c") == "x" and up.failed_names() == ["d"]
+}
+
+test "nested fallbacks are one level deep" {
+  expect show_one(`${a:-${b:-${c:-x}}}`, Options { max_depth: 1 }) == "x"
+  expect show_one(`${a:-x}`, Options { max_depth: 0 })
+    == "!it: references go deeper than max_depth (0)"
+}
+
+test "a chain that's longer than the depth limit is still shown in full" {
+  names = List.filled_by(201, n => "s{n}")
+  expect resolve(ladder(200)).failure("s0") == Failure { chain: names, reason: :missing }
+
+  var ring = ladder(200)
+  ring.push(("s200", `${s0}`))
+  expect resolve(ring).failure("s0") == Failure { chain: names + ["s0"], reason: :cycle }
+}
+
+fn Resolved.failure(self, name: Str) -> Failure? {
+  _ = @get(name) catch problem { return problem }
+  none
 }
