@@ -79,37 +79,44 @@ fn Resolver.start(edit self, name: Str) -> Expansion? {
   Expansion { name, pieces }
 }
 
-// A setting that has failed isn't missing, or a fallback would hide its failure.
-fn Resolver.is_missing(self, name: Str) -> Bool {
-  match @outcomes.get(name) {
-    none => not @unstarted.has(name)
-    some(:value(value)) => @options.empty_is_missing and value.text.is_empty()
-    some(:blocked_by(_) | :fault(_)) => false
+// What a piece adds to its setting, and how many of the pieces after it are passed over.
+type Step = add(Addition) | blocked_by(Text) | fault(Fault)
+type Addition { text: Str = "", depth: Size = 0, skipped: Size = 0 }
+
+fn Resolver.step(self, piece: Piece) -> Step {
+  Placeholder { name, if_missing } = match piece {
+    :text(text) => return :add(Addition { text })
+    :placeholder(placeholder) => placeholder
+  }
+
+  var text: Str = "", depth = 1, is_missing = true
+  if @outcomes.get(name) is some(:value(found)) {
+    text = found.text
+    depth += found.depth
+    is_missing = @options.empty_is_missing and text.is_empty()
+  } else if @outcomes.has(name) or @unstarted.has(name) or if_missing is :report {
+    // A setting that has failed isn't missing, or a fallback would hide its failure.
+    return :blocked_by(name)
+  }
+
+  match if_missing {
+    :required(message) if is_missing => :fault(:required(Requirement { name, message }))
+    :fallback(size) if not is_missing => :add(Addition { text, depth, skipped: size })
+    else => :add(Addition { text, depth })
   }
 }
 
 // Expands as much as it can. If it's blocked, it can be called again to carry on from there.
 fn Expansion.advance(edit self, resolver: Resolver) -> Outcome {
   while @at < @pieces.size {
-    var text: Str = "", depth = 0, skipped = 0
-    match @pieces[@at] {
-      :text(literal) => text = literal
-      :placeholder(Placeholder { name, if_missing }) => match if_missing {
-        :fallback(_) if resolver.is_missing(name) => depth = 1  // The fallback's pieces come next.
-        :required(message) if resolver.is_missing(name) => {
-          return :fault(:required(Requirement { name, message }))
-        }
-        else => {
-          some(:value(found)) = resolver.outcomes.get(name) else return :blocked_by(name)
-          text = found.text
-          depth = found.depth + 1
-          if if_missing is :fallback(size) { skipped = size }
-        }
+    match resolver.step(@pieces[@at]) {
+      :blocked_by(name) => return :blocked_by(name)
+      :fault(fault) => return :fault(fault)
+      :add(Addition { text, depth, skipped }) => {
+        if @value.append(text, depth, resolver.options) is some(fault) { return :fault(fault) }
+        @at += 1 + skipped
       }
     }
-
-    if @value.append(text, depth, resolver.options) is some(fault) { return :fault(fault) }
-    @at += 1 + skipped
   }
 
   :value(@value)

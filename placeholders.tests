@@ -176,6 +176,12 @@ test "nested fallbacks are one level deep" {
     == "!it: references go deeper than max_depth (0)"
 }
 
+test "references that lead to an empty value count, though a fallback takes its place" {
+  settings: List<(Text, Text)> = [("a", `${b:-x}`), ("b", `${c}`), ("c", "")]
+  expect resolve(settings, options: Options { max_depth: 2 }).get("a") == "x"
+  expect resolve(settings, options: Options { max_depth: 1 }).failed_names() == ["a"]
+}
+
 test "a chain that's longer than the depth limit is still shown in full" {
   names = List.filled_by(201, n => "s{n}")
   expect resolve(ladder(200)).failure("s0") == Failure { chain: names, reason: :missing }

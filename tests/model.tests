@@ -1,0 +1,149 @@
+// Compares the package with a slow, plain version, which recurses over trees and reuses nothing.
+
+import placeholders { Failure, Options }
+import random
+
+type Part = text(Text) | plain(Text) | fallback((Text, List<Part>)) | required((Text, Text))
+
+type World { settings: List<(Text, List<Part>)>, outside: Map<Text, Text>, options: Options }
+type Found { text: Text, depth: Int }
+
+fn write_text(text: Str) -> Text {
+  text.char_list().map(c => if c is '$' | '}' { "${c}" } else { "{c}" }).join("")
+}
+
+fn write(parts: [Part]) -> Text {
+  var source = ""
+  for part in parts {
+    source += match part {
+      :text(text) => write_text(text)
+      :plain(name) => `${` + name + "}"
+      :fallback((name, inner)) => `${` + name + ":-" + write(inner) + "}"
+      :required((name, message)) => `${` + name + ":?" + write_text(message) + "}"
+    }
+  }
+
+  source
+}
+
+// Returns none if nothing has this name. `path` is the settings that led here.
+fn World.look_up(self, name: Text, path: List<Text>) -> Found? fails Failure {
+  if path.has(name) { fail Failure { chain: path + [name], reason: :cycle } }
+  if @outside.get(name) is some(text) { return Found { text, depth: 0 } }
+
+  setting = try @settings.first_where(setting => setting.0 == name)
+  var found = Found { text: "", depth: 0 }
+  @expand(setting.1, path + [name], edit found)
+  found
+}
+
+fn World.expand(self, parts: [Part], path: List<Text>, edit out: Found) fails Failure {
+  for part in parts {
+    name = match part {
+      :text(text) => {
+        @add(text, 0, path, edit out)
+        continue
+      }
+      :plain(other) | :fallback((other, _)) | :required((other, _)) => other
+    }
+
+    found = @look_up(name, path)
+    is_missing = found is none or (@options.empty_is_missing and found?.text == "")
+    match part {
+      :fallback((_, inner)) if is_missing => {
+        @add("", 1 + (found?.depth else 0), path, edit out)
+        @expand(inner, path, edit out)
+      }
+      :required((_, message)) if is_missing => {
+        fail Failure { chain: path + [name], reason: :required(message) }
+      }
+      else => {
+        value = found else fail Failure { chain: path + [name], reason: :missing }
+        @add(value.text, 1 + value.depth, path, edit out)
+      }
+    }
+  }
+}
+
+fn World.add(self, text: Str, depth: Int, path: List<Text>, edit out: Found) fails Failure {
+  out = Found { text: out.text + text, depth: max(out.depth, depth) }
+  if out.depth > @options.max_depth {
+    fail Failure { chain: path, reason: :too_deep(@options.max_depth) }
+  }
+
+  if out.text.size > @options.max_length {
+    fail Failure { chain: path, reason: :too_long(@options.max_length) }
+  }
+}
+
+type Answer = text(Text) | failure(Failure)
+
+fn World.answer(self, name: Text) -> Answer {
+  found = @look_up(name, []) catch problem { return :failure(problem) }
+  if found is some(value) {
+    :text(value.text)
+  } else {
+    :failure(Failure { chain: [name], reason: :missing })
+  }
+}
+
+fn answer(resolved: placeholders.Resolved, name: Str) -> Answer {
+  :text(resolved.get(name) catch problem { return :failure(problem) })
+}
+
+// There are few names, so that settings often share one, or form a cycle.
+const names: List<Text> = ["a", "b", "c", "d", "e", "f", "é"]
+const texts: List<Text> = ["", "", "x", "ßy", "$", "}", `{`, `${a}`, ":-"]
+
+fn pick(edit rng: random.Rng, choices: [Text]) -> Text { choices[rng.below(choices.size)] }
+
+fn random_parts(edit rng: random.Rng, nesting: Int) -> List<Part> {
+  var parts = List<Part>()
+  for _ in 0..rng.below(3) {
+    name = pick(edit rng, names)
+    text = pick(edit rng, texts)
+    parts.push(match rng.below(8) {
+      0 | 1 => :plain(name)
+      2 | 3 if nesting > 0 => :fallback((name, random_parts(edit rng, nesting - 1)))
+      4 => :required((name, text))
+      else => :text(text)
+    })
+  }
+
+  parts
+}
+
+fn random_world(edit rng: random.Rng) -> World {
+  options = Options {
+    max_depth: rng.below(6),
+    max_length: rng.below(16),
+    empty_is_missing: rng.below(2) == 0,
+  }
+
+  var world = World { settings: [], outside: Map(), options }
+  for name in names {
+    match rng.below(7) {
+      0 => {}
+      1 => world.outside[name] = pick(edit rng, texts)
+      else => world.settings.push((name, random_parts(edit rng, 3)))
+    }
+  }
+
+  rng.shuffle(edit world.settings)
+  world
+}
+
+test "values and failures match the plain version, in any order of declaration" (seed: u32) {
+  var rng = random.new(seed)
+  for _ in 0..50 {
+    world = random_world(edit rng)
+    settings = world.settings.map(((name, parts)) => (name, write(parts)))
+    resolved = placeholders.resolve(settings, world.outside, world.options)
+    for name in names { expect answer(resolved, name) == world.answer(name) }
+    expect resolved.failed_names() == names.filter(
+      name => not world.outside.has(name)
+        and settings.any(setting => setting.0 == name)
+        and world.answer(name) is :failure(_)
+    )
+  }
+}
