@@ -1,0 +1,55 @@
+// Runs inputs that are large enough to overflow a stack, or to take hours if any step is quadratic.
+import placeholders { Options, resolve }
+
+const count = 200_000
+
+data Wrong { what: Text }
+
+fn check(holds: Bool, what: Str) {
+  if not holds { fail Wrong { what } }
+}
+
+fn reference(n: Int) -> Text { "$\{s{n}}" }
+
+fn long_chain() {
+  settings = List.filled_by(count, n => ("s{n}", reference(n + 1)))
+  outside = Map<Text, Text>.of_pairs([("s{count}", "end")])
+  check(resolve(settings, outside, Options { max_depth: count }).get("s0") == "end", "a long chain")
+  check(resolve(settings, outside).failed_names().size == count - 64, "the default depth limit")
+}
+
+fn long_cycle() {
+  resolved = resolve(List.filled_by(count, n => ("s{n}", reference((n + 1) % count))))
+  check(resolved.failed_names().size == count, "every setting on a long cycle fails")
+  _ = resolved.get("s7") catch failure {
+    return check(failure.reason is :cycle and failure.chain.size == count + 1, "a long cycle")
+  }
+
+  fail Wrong { what: "a long cycle resolved" }
+}
+
+// "all" is expanded first, so it has to wait for each of the others, which share one setting.
+fn wide_template() {
+  var settings: List<(Text, Text)> = List.filled_by(count, n => ("s{n}", `${shared}`))
+  settings.push(("all", List.filled_by(count, reference).join("")))
+  settings.push(("shared", `${unset:-}`.repeat(count) + "x"))
+  check(resolve(settings).get("all") == "x".repeat(count), "a wide template")
+}
+
+fn nested_fallbacks() {
+  source = `${unset:-`.repeat(count) + "x" + "}".repeat(count)
+  check(resolve([("a", source)]).get("a") == "x", "nested fallbacks")
+}
+
+fn longest_text() {
+  text = `${a}`.repeat(Options {}.max_length / 4)
+  check(resolve([("a", placeholders.escape(text))]).get("a") == text, "the longest text")
+}
+
+fn main() {
+  long_chain()
+  long_cycle()
+  wide_template()
+  nested_fallbacks()
+  longest_text()
+}
