@@ -34,6 +34,10 @@ pub fn resolve(
   outside: Map<Text, Text> = Map(),
   options: Options = Options {},
 ) -> Resolved fails DuplicateNames {
+  claim fails
+    == (not settings.all_distinct(setting => setting.0)
+      or settings.any(setting => outside.has(setting.0)))
+
   // Nothing below sees the order in which the settings were declared.
   sorted = settings.sorted()
   names = sorted.map(((name, _)) => name)
@@ -44,6 +48,12 @@ pub fn resolve(
 }
 
 fn find_duplicates(sorted_names: [Text], outside: Map<Text, Text>) -> List<Text> {
+  proved require sorted_names.is_sorted()
+
+  claim result.is_empty()
+    == (sorted_names.all_distinct(name => name)
+      and every name in sorted_names { not outside.has(name) })
+
   var duplicates = List<Text>()
   for at, name in sorted_names {
     is_taken = outside.has(name) or (at > 0 and sorted_names[at - 1] == name)

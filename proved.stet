@@ -1,0 +1,22 @@
+// Laws about several calls. This file is only here for its proofs, and users can't import it.
+import ./placeholders { Options, resolve }
+
+// The whole result is the same, so every value and every failure that's read from it is too.
+pub proof fn order_is_ignored(
+  a: [(Text, Text)],
+  b: [(Text, Text)],
+  outside: Map<Text, Text>,
+  options: Options,
+) {
+  require is_permutation(a, b)
+
+  claim if resolve(a, outside, options) returns first {
+    resolve(b, outside, options) returns second and identical(first, second)
+  }
+
+  claim if resolve(a, outside, options) fails first {
+    resolve(b, outside, options) fails second and first == second
+  }
+
+  prove identical(a.sorted(), b.sorted())
+}
