@@ -32,7 +32,8 @@ type Resolver {
 }
 
 // A template that's been expanded as far as the piece at `at`.
-type Expansion { name: Text, pieces: List<Piece>, at: Size = 0, value: Value = Value { text: "" } }
+type Expansion { name: Text, pieces: List<Piece>, at: Int = 0, value: Value = Value { text: "" } }
+  where at >= 0
 
 // Returns an outcome for each setting and each outside value. Their names must all differ.
 pub fn expand_all(
@@ -81,7 +82,7 @@ fn Resolver.start(edit self, name: Str) -> Expansion? {
 
 // What a piece adds to its setting, and how many of the pieces after it are passed over.
 type Step = add(Addition) | blocked_by(Text) | fault(Fault)
-type Addition { text: Str = "", depth: Size = 0, skipped: Size = 0 }
+type Addition { text: Str = "", depth: Int = 0, skipped: Size = 0 }
 
 fn Resolver.step(self, piece: Piece) -> Step {
   Placeholder { name, if_missing } = match piece {

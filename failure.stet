@@ -33,7 +33,10 @@ fn describe(reason: Reason) -> Text {
 // Follows the links from `name`, which must have no value, until they end or come round again.
 pub fn explain(outcomes: Map<Text, Outcome>, name: Str) -> Failure {
   var chain: List<Text> = [name], seen = Set<Text>(), last = name
-  while seen.add(last) {
+  while not seen.has(last) {
+    decreases outcomes.keys().count(key => not seen.has(key))
+
+    seen.add(last)
     match outcomes.get(last) else return Failure { chain, reason: :missing } {
       :blocked_by(next) => last = next
       :fault(:too_deep(limit)) => return Failure { chain, reason: :too_deep(limit) }

@@ -4,6 +4,9 @@
 
 pub module
 
+must only panic explicitly
+must terminate
+
 import ./expansion { Outcome }
 import ./failure
 import ./template

@@ -61,11 +61,24 @@ pub fn parse(template: Str) -> List<Piece> fails SyntaxError {
   pieces
 }
 
+spec fn opens_at(template: [u8], at: Int) -> Bool {
+  0 <= at < template.size - 1 and template[at] == '$' and template[at + 1] == '{'
+}
+
 // Reads literal text up to the next placeholder, or to the closing brace if it's inside one.
 // Returns it without its escapes, and where it ends.
 fn read_text(template: Str, start: Size, is_in_braces: Bool) -> (Text, Size) {
+  proved require template.is_boundary(start)
+
+  claim start <= result.1 and template.is_boundary(result.1)
+  claim result.1 == template.size
+    or (is_in_braces and template[result.1] == '}')
+    or opens_at(template, result.1)
+
   var text = "", copied = start, at = start
   while at < template.size {
+    invariant start <= copied <= at <= template.size and template.is_boundary(copied)
+
     if is_in_braces and template[at] == '}' { break }
     if template[at] == '$' and template.get(at + 1) is some(next) {
       if next == '{' { break }
@@ -86,6 +99,10 @@ fn read_text(template: Str, start: Size, is_in_braces: Bool) -> (Text, Size) {
 // Reads the placeholder whose "${" is at `start`, and returns it and where it ends. If it has a
 // fallback, this stops at the fallback's start, and leaves its size at 0.
 fn read_placeholder(template: Str, start: Size) -> (Placeholder, Size) fails SyntaxError {
+  proved require opens_at(template, start)
+
+  claim if succeeds { start < result.1 and template.is_boundary(result.1) }
+
   rest = template[start + 2..]
   size = rest.find_in(ends_name) else fail SyntaxError { mistake: :unclosed, offset: start }
   end = start + 2 + size
