@@ -1,5 +1,6 @@
 // Laws about several calls. This file is only here for its proofs, and users can't import it.
 import ./placeholders { Options, resolve }
+import ./template
 
 // The whole result is the same, so every value and every failure that's read from it is too.
 pub proof fn order_is_ignored(
@@ -19,4 +20,10 @@ pub proof fn order_is_ignored(
   }
 
   prove identical(a.sorted(), b.sorted())
+}
+
+pub proof fn escaped_text_reads_back(text: Str) {
+  claim template.is_just(template.parse(placeholders.escape(text)), text)
+
+  template.escaped_is_literal(text)
 }

@@ -28,14 +28,40 @@ SyntaxError is Shown {
 const ends_name = ascii_set_where(c => c <= ' ' or c is '$' | '{' | '}' | ':')
 
 // Returns a template that resolves to exactly `text`, on its own or inside a placeholder.
-pub fn escape(text: Str) -> Text { text.replace("$", "$$").replace("}", "$}") }
+pub fn escape(text: Str) -> Text {
+  claim result.bytes == escaped(text)
+
+  var template = "", copied = 0
+  for at, byte in text.bytes {
+    invariant 0 <= copied <= at and text.is_boundary(copied)
+    invariant template.bytes + text.bytes[copied..at] == escaped(text.bytes[..at])
+
+    if byte is '$' | '}' {
+      template.add(text[copied..at])
+      template.push('$')
+      copied = at
+    }
+  }
+
+  template.add(text[copied..])
+  template
+}
 
 // A placeholder whose fallback is still being read: its "${" and its position among the pieces.
 type Open { offset: Size, index: Size, name: Text }
 
 pub fn parse(template: Str) -> List<Piece> fails SyntaxError {
+  // A template that's all text is read as one piece, or as none if it's empty.
+  claim if literal_size(template, false) == template.size {
+    succeeds and is_just(result, literal(template, false))
+  }
+
   var pieces = List<Piece>(), open = List<Open>(), at: Size = 0
   loop {
+    invariant if literal_size(template, false) == template.size {
+      at == 0 and pieces.is_empty() and open.is_empty()
+    }
+
     (text, end) = read_text(template, at, is_in_braces: not open.is_empty())
     if not text.is_empty() { pieces.push(:text(text)) }
     if end == template.size { break }
@@ -70,6 +96,8 @@ spec fn opens_at(template: [u8], at: Int) -> Bool {
 fn read_text(template: Str, start: Size, is_in_braces: Bool) -> (Text, Size) {
   proved require template.is_boundary(start)
 
+  claim result.0.bytes == literal(template.bytes[start..], is_in_braces)
+  claim result.1 == start + literal_size(template.bytes[start..], is_in_braces)
   claim start <= result.1 and template.is_boundary(result.1)
   claim result.1 == template.size
     or (is_in_braces and template[result.1] == '}')
@@ -78,6 +106,10 @@ fn read_text(template: Str, start: Size, is_in_braces: Bool) -> (Text, Size) {
   var text = "", copied = start, at = start
   while at < template.size {
     invariant start <= copied <= at <= template.size and template.is_boundary(copied)
+    invariant literal(template.bytes[start..], is_in_braces)
+      == text.bytes + template.bytes[copied..at] + literal(template.bytes[at..], is_in_braces)
+    invariant literal_size(template.bytes[start..], is_in_braces)
+      == at - start + literal_size(template.bytes[at..], is_in_braces)
 
     if is_in_braces and template[at] == '}' { break }
     if template[at] == '$' and template.get(at + 1) is some(next) {
@@ -122,5 +154,49 @@ fn read_placeholder(template: Str, start: Size) -> (Placeholder, Size) fails Syn
       (Placeholder { name, if_missing: :required(message) }, close + 1)
     }
     else => fail SyntaxError { mistake: :after_name, offset: end }
+  }
+}
+
+// The rest of this file defines the terms that the claims use.
+
+pub spec fn escaped(text: [u8]) -> [u8] {
+  text.flat_map(byte => if byte is '$' | '}' { ['$', byte] } else { [byte] })
+}
+
+// The text that `source` begins with, without its escapes.
+pub spec fn literal(source: [u8], is_in_braces: Bool) -> [u8] {
+  match source {
+    [] | ['$', '{', ..] => []
+    ['}', ..] if is_in_braces => []
+    ['$', '$' | '}', ..] => [source[1]] + literal(source[2..], is_in_braces)
+    else => [source[0]] + literal(source[1..], is_in_braces)
+  }
+}
+
+// How many bytes of `source` that text takes up.
+pub spec fn literal_size(source: [u8], is_in_braces: Bool) -> Int {
+  match source {
+    [] | ['$', '{', ..] => 0
+    ['}', ..] if is_in_braces => 0
+    ['$', '$' | '}', ..] => 2 + literal_size(source[2..], is_in_braces)
+    else => 1 + literal_size(source[1..], is_in_braces)
+  }
+}
+
+pub spec fn is_just(pieces: [Piece], text: [u8]) -> Bool {
+  if text.size == 0 {
+    pieces.size == 0
+  } else {
+    pieces.size == 1 and pieces[0] is :text(only) and only.bytes == text
+  }
+}
+
+pub proof fn escaped_is_literal(text: [u8]) {
+  claim literal(escaped(text), false) == text
+  claim literal_size(escaped(text), false) == escaped(text).size
+
+  if text.size > 0 {
+    escaped_is_literal(text[1..])
+    prove escaped(text) == escaped(text[..1]) + escaped(text[1..])
   }
 }
