@@ -1,5 +1,8 @@
 // Expands every setting once, each after the settings that it needs.
 
+part proofs/expansion
+
+import ./meaning
 import ./template { Piece, Placeholder, SyntaxError }
 
 pub data Options {
@@ -24,16 +27,16 @@ pub data Requirement { name: Text, message: Text }
 // is found by following these links, so a thousand settings don't each store a thousand names.
 pub type Outcome = value(Value) | blocked_by(Text) | fault(Fault)
 
-// Each declared name is in just one of these maps.
+// Every declared name has an outcome from the start. A setting counts as blocked until it's done.
 type Resolver {
   options: Options,
-  unstarted: Map<Text, List<Piece>> = Map(),
+  templates: Map<Text, List<Piece>> = Map(),
+  unstarted: Set<Text> = Set(),
   outcomes: Map<Text, Outcome> = Map(),
 }
 
-// A template that's been expanded as far as the piece at `at`.
-type Expansion { name: Text, pieces: List<Piece>, at: Int = 0, value: Value = Value { text: "" } }
-  where at >= 0
+// A setting whose template has been expanded as far as the piece at `at`.
+type Expansion { name: Text, at: Int = 0, value: Value = Value { text: "" } } where at >= 0
 
 // Returns an outcome for each setting and each outside value. Their names must all differ.
 pub fn expand_all(
@@ -41,61 +44,153 @@ pub fn expand_all(
   outside: Map<Text, Text>,
   options: Options,
 ) -> Map<Text, Outcome> {
+  proved require settings.all_distinct(setting => setting.0)
+  proved require every setting in settings { not outside.has(setting.0) }
+
+  claim meaning.is_solution(result, settings, outside, options)
+
   var resolver = Resolver { options }
-  for name, text in outside { resolver.outcomes[name] = :value(Value { text }) }
-  for (name, source) in settings {
-    resolver.unstarted[name] = template.parse(source) catch problem {
-      resolver.outcomes[name] = :fault(:syntax(problem))
-      continue
+  for name, text in outside {
+    invariant every other, _ in resolver.outcomes { outside.has(other) }
+    invariant every other, given in outside {
+      _rest.has(other) or resolver.outcomes.get(other) == :value(Value { text: given })
     }
+
+    resolver.outcomes[name] = :value(Value { text })
   }
 
-  for (name, _) in settings { resolver.expand(name) }
+  for at, (name, source) in settings {
+    invariant resolver.holds(settings[..at], outside, options) and resolver.is_consistent()
+    invariant every other, _ in resolver.templates { resolver.unstarted.has(other) }
+
+    resolver.declare(name, source)
+  }
+
+  for at, (name, _) in settings {
+    invariant resolver.holds(settings, outside, options) and resolver.is_at_rest()
+    invariant every setting in settings[..at] { not resolver.unstarted.has(setting.0) }
+
+    resolver.expand(name)
+  }
 
   resolver.outcomes
 }
 
+fn Resolver.declare(edit self, name: Str, source: Str) {
+  @templates[name] = template.parse(source) catch problem {
+    @outcomes[name] = :fault(:syntax(problem))
+    return
+  }
+
+  @outcomes[name] = :blocked_by(name)
+  @unstarted.add(name)
+}
+
 // Expands a setting and those that it needs. It keeps its own stack, so a chain can be any length.
 fn Resolver.expand(edit self, name: Str) {
-  var stack: List<Expansion> = [@start(name) else return]
-  while stack.pop() is some(top) {
-    var current = top
-    outcome = current.advance(self)
-    needed = if outcome is :blocked_by(other) { @start(other) } else { none }
+  proved require @is_at_rest()
 
-    // A setting that waits on the stack counts as blocked. If it's needed in the meantime, there's
-    // a cycle, and each setting on it ends up blocked by the next.
+  claim @is_at_rest() and not @unstarted.has(name)
+  claim every other in @unstarted { (old @unstarted).has(other) }
+  claim every other: Text {
+    (old @unstarted).has(other) or @outcomes.get(other) == (old @outcomes).get(other)
+  }
+
+  // Only the call that removes a name from `unstarted` expands it, so that happens once.
+  if not @unstarted.swap_remove(name) { return }
+
+  var stack: List<Expansion> = [Expansion { name }]
+  while not stack.is_empty() {
+    decreases 2 * @unstarted.size + stack.size
+    invariant @is_consistent() and not @unstarted.has(name)
+    invariant every other in @unstarted { (old @unstarted).has(other) }
+    invariant every other: Text {
+      (old @unstarted).has(other) or @outcomes.get(other) == (old @outcomes).get(other)
+    }
+
+    invariant stack.all_distinct(each => each.name)
+    invariant every each in stack {
+      (old @unstarted).has(each.name)
+        and not @unstarted.has(each.name)
+        and not has_value(@outcomes, each.name)
+    }
+
+    invariant every each in stack {
+      @templates.get(each.name) is some(pieces) and each.is_on_track(pieces, @outcomes, @options)
+    }
+
+    invariant every other, _ in @templates {
+      @unstarted.has(other) or stack.last()?.name == other or @is_settled(other)
+    }
+
+    invariant every at in 0..stack.size {
+      every other, _ in @templates {
+        if @outcomes.get(other) == :blocked_by(stack[at].name)
+            and not @unstarted.has(other)
+            and other != stack[stack.size - 1].name {
+          at > 0 and other == stack[at - 1].name
+        }
+      }
+    }
+
+    edit current = stack[stack.size - 1]
+    outcome = current.advance(@templates[current.name], @outcomes, @options)
     @outcomes[current.name] = outcome
-    if needed is some(next) {
-      stack.push(current)
-      stack.push(next)
+    match outcome {
+      :value(_) => _ = stack.pop()
+      :blocked_by(other) if @unstarted.swap_remove(other) => stack.push(Expansion { name: other })
+      // It has failed, perhaps because it needs a setting further down the stack, which makes a
+      // cycle. Each of those is already recorded as blocked by the next, and stays that way.
+      :blocked_by(_) | :fault(_) => return
     }
   }
 }
 
-// Takes a setting's template out of `unstarted`, so that it can't be expanded a second time.
-fn Resolver.start(edit self, name: Str) -> Expansion? {
-  pieces = try @unstarted.swap_remove(name)
-  @outcomes[name] = :blocked_by(name)  // It has no value yet, which matters if it names itself.
-  Expansion { name, pieces }
+// Expands as much as it can. If it's blocked, it can be called again to carry on from there.
+fn Expansion.advance(
+  edit self,
+  pieces: [Piece],
+  outcomes: Map<Text, Outcome>,
+  options: Options,
+) -> Outcome {
+  proved require @is_on_track(pieces, outcomes, options)
+
+  claim @name == old @name and @is_on_track(pieces, outcomes, options)
+  claim stays_right(result, pieces, outcomes, options)
+  claim if result is :blocked_by(name) { not has_value(outcomes, name) }
+
+  while @at < pieces.size {
+    invariant @is_on_track(pieces, outcomes, options)
+
+    match step(pieces[@at], outcomes, options) {
+      :blocked_by(name) => return :blocked_by(name)
+      :fault(fault) => return :fault(fault)
+      :add(Addition { text, depth, skipped }) => {
+        if @value.append(text, depth, options) is some(fault) { return :fault(fault) }
+        @at += 1 + skipped
+      }
+    }
+  }
+
+  :value(@value)
 }
 
 // What a piece adds to its setting, and how many of the pieces after it are passed over.
 type Step = add(Addition) | blocked_by(Text) | fault(Fault)
-type Addition { text: Str = "", depth: Int = 0, skipped: Size = 0 }
+type Addition { text: Str, depth: Int = 0, skipped: Size = 0 }
 
-fn Resolver.step(self, piece: Piece) -> Step {
+fn step(piece: Piece, outcomes: Map<Text, Outcome>, options: Options) -> Step {
   Placeholder { name, if_missing } = match piece {
     :text(text) => return :add(Addition { text })
     :placeholder(placeholder) => placeholder
   }
 
   var text: Str = "", depth = 1, is_missing = true
-  if @outcomes.get(name) is some(:value(found)) {
+  if outcomes.get(name) is some(:value(found)) {
     text = found.text
     depth += found.depth
-    is_missing = @options.empty_is_missing and text.is_empty()
-  } else if @outcomes.has(name) or @unstarted.has(name) or if_missing is :report {
+    is_missing = options.empty_is_missing and text.is_empty()
+  } else if outcomes.has(name) or if_missing is :report {
     // A setting that has failed isn't missing, or a fallback would hide its failure.
     return :blocked_by(name)
   }
@@ -105,22 +200,6 @@ fn Resolver.step(self, piece: Piece) -> Step {
     :fallback(size) if not is_missing => :add(Addition { text, depth, skipped: size })
     else => :add(Addition { text, depth })
   }
-}
-
-// Expands as much as it can. If it's blocked, it can be called again to carry on from there.
-fn Expansion.advance(edit self, resolver: Resolver) -> Outcome {
-  while @at < @pieces.size {
-    match resolver.step(@pieces[@at]) {
-      :blocked_by(name) => return :blocked_by(name)
-      :fault(fault) => return :fault(fault)
-      :add(Addition { text, depth, skipped }) => {
-        if @value.append(text, depth, resolver.options) is some(fault) { return :fault(fault) }
-        @at += 1 + skipped
-      }
-    }
-  }
-
-  :value(@value)
 }
 
 // Adds text that was found `depth` placeholders down, or returns the limit that this would break.

@@ -9,6 +9,7 @@ must terminate
 
 import ./expansion { Outcome }
 import ./failure
+import ./meaning
 import ./template
 
 pub type Options = expansion.Options
@@ -40,6 +41,9 @@ pub fn resolve(
   claim fails
     == (not settings.all_distinct(setting => setting.0)
       or settings.any(setting => outside.has(setting.0)))
+  claim if succeeds {
+    meaning.is_solution(result.outcomes, settings, outside, options)
+  }
 
   // Nothing below sees the order in which the settings were declared.
   sorted = settings.sorted()
