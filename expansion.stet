@@ -27,6 +27,10 @@ pub data Requirement { name: Text, message: Text }
 // is found by following these links, so a thousand settings don't each store a thousand names.
 pub type Outcome = value(Value) | blocked_by(Text) | fault(Fault)
 
+pub spec fn has_value(outcomes: Map<Text, Outcome>, name: Str) -> Bool {
+  outcomes.get(name) is some(:value(_))
+}
+
 // Every declared name has an outcome from the start. A setting counts as blocked until it's done.
 type Resolver {
   options: Options,

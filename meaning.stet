@@ -60,6 +60,12 @@ pub spec fn of_rest(
 ) -> Meaning {
   decreases max(pieces.size - at, 0)
 
+  claim if result is :value(value) {
+    value.text.size <= options.max_length and value.depth <= options.max_depth
+  }
+
+  claim if result is :blocked_by(name) { outcomes.get(name) is not some(:value(_)) }
+
   if done.depth > options.max_depth { return :fault(:too_deep(options.max_depth)) }
   if done.text.size > options.max_length { return :fault(:too_long(options.max_length)) }
   if not 0 <= at < pieces.size { return :value(done) }

@@ -27,6 +27,7 @@ DuplicateNames is Shown {
 
 // What became of each setting. `names` lists the settings in sorted order.
 pub type Resolved { pub readonly names: List<Text>, outcomes: Map<Text, Outcome> }
+  claim failure.blockers_have_no_value(@outcomes)
 
 // Expands each `(name, template)` in `settings`. A placeholder may name another setting, or one of
 // the `outside` values, which are used as they are and never read as templates.
@@ -72,8 +73,15 @@ fn find_duplicates(sorted_names: [Text], outside: Map<Text, Text>) -> List<Text>
 
 // Returns the finished text of a setting or an outside value, or fails with why it has none.
 pub fn Resolved.get(self, name: Str) -> Str fails Failure {
+  claim if @text_of(name) is some(text) { succeeds and result == text } else { fails }
+  claim if fails problem { failure.explains(problem, @outcomes, name) }
+
   if @outcomes.get(name) is some(:value(value)) { return value.text }
   fail failure.explain(@outcomes, name)
+}
+
+spec fn Resolved.text_of(self, name: Str) -> Text? {
+  if @outcomes.get(name) is some(:value(value)) { value.text } else { none }
 }
 
 // Returns the settings for which `get` fails, in sorted order.

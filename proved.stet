@@ -27,3 +27,36 @@ pub proof fn escaped_text_reads_back(text: Str) {
 
   template.escaped_is_literal(text)
 }
+
+// Whatever the other settings hold, and whether or not they fail.
+pub proof fn escaped_text_resolves_to_itself(
+  settings: [(Text, Text)],
+  outside: Map<Text, Text>,
+  options: Options,
+  name: Text,
+  text: Text,
+) {
+  require text.size <= options.max_length
+
+  claim if placeholders.escape(text) returns source
+      and settings.has((name, source))
+      and resolve(settings, outside, options) returns resolved {
+    resolved.get(name) == text
+  }
+
+  template.escaped_is_literal(text)
+}
+
+pub proof fn no_text_is_too_long(
+  settings: [(Text, Text)],
+  outside: Map<Text, Text>,
+  options: Options,
+  name: Text,
+) {
+  require not outside.has(name)
+
+  claim if resolve(settings, outside, options) returns resolved
+      and resolved.get(name) returns text {
+    text.size <= options.max_length
+  }
+}

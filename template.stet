@@ -67,7 +67,7 @@ pub fn parse(template: Str) -> List<Piece> fails SyntaxError {
     if end == template.size { break }
 
     if template[end] == '}' {
-      Open { index, name, .. } = open.pop() else panic("a brace only ends text in a fallback")
+      Open { index, name, .. } = open.pop() else never
       pieces[index] =
         :placeholder(Placeholder { name, if_missing: :fallback(pieces.size - index - 1) })
       at = end + 1

@@ -2,10 +2,6 @@
 
 part of expansion
 
-spec fn has_value(outcomes: Map<Text, Outcome>, name: Text) -> Bool {
-  outcomes.get(name) is some(:value(_))
-}
-
 // As the work goes on, the names stay the same, and a value never changes.
 spec fn leads_to(now: Map<Text, Outcome>, later: Map<Text, Outcome>) -> Bool {
   every name: Text {
