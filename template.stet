@@ -34,6 +34,8 @@ pub fn escape(text: Str) -> Text {
   var template = "", copied = 0
   for at, byte in text.bytes {
     invariant 0 <= copied <= at and text.is_boundary(copied)
+
+    // The bytes from `copied` on need no more escapes, and are only waiting to be copied.
     invariant template.bytes + text.bytes[copied..at] == escaped(text.bytes[..at])
 
     if byte is '$' | '}' {
@@ -105,7 +107,6 @@ fn read_text(template: Str, start: Size, is_in_braces: Bool) -> (Text, Size) {
 
   var text = "", copied = start, at = start
   while at < template.size {
-    invariant start <= copied <= at <= template.size and template.is_boundary(copied)
     invariant literal(template.bytes[start..], is_in_braces)
       == text.bytes + template.bytes[copied..at] + literal(template.bytes[at..], is_in_braces)
     invariant literal_size(template.bytes[start..], is_in_braces)
