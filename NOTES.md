@@ -12,3 +12,13 @@
 5. A setting that fails shows me the whole chain to the cause, or around the cycle. Settings that don't need it still resolve.
 6. No input makes resolving run forever, crash, or give me a value that's beyond my limits.
 7. A setting is expanded once, however many others use it.
+
+## Other rules
+- A setting with several problems reports a syntax error if it has one, and otherwise the first problem from the left.
+- A fallback or a required marker applies only to a name that's undeclared or empty. If the name is a setting that failed, or is on a cycle, that failure is reported, so `${port:-80}` in the setting `port` is a cycle.
+- A fallback that isn't used refers to nothing, so it can't cause a missing name or a cycle. It still has to be well formed.
+- Plain text and outside values have depth 0, and a placeholder is one deeper than what it names. Nesting fallbacks adds no depth.
+- A missing name or a cycle is shown with its full chain, even if that's longer than `max_depth`.
+- The chain of a broken limit ends at the setting that first went over it.
+- Names are compared byte for byte. Any text can be declared as a name, even one that no placeholder could spell.
+- `get` also returns an outside value, as it was given and whatever its length. For a name that nobody declared, it fails as `:missing`.
