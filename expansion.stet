@@ -112,6 +112,7 @@ fn Resolver.expand(edit self, name: Str) {
       (old @unstarted).has(other) or @outcomes.get(other) == (old @outcomes).get(other)
     }
 
+    // The stack holds settings that this call has started, and that have no value yet.
     invariant stack.all_distinct(each => each.name)
     invariant every each in stack {
       (old @unstarted).has(each.name)
@@ -127,6 +128,8 @@ fn Resolver.expand(edit self, name: Str) {
       @unstarted.has(other) or stack.last()?.name == other or @is_settled(other)
     }
 
+    // Only the setting just below one on the stack is blocked by it. So when the top one gets its
+    // value, no outcome goes stale except that of the setting which is about to carry on.
     invariant every at in 0..stack.size {
       every other, _ in @templates {
         if @outcomes.get(other) == :blocked_by(stack[at].name)

@@ -34,6 +34,7 @@ fn describe(reason: Reason) -> Text {
 pub fn explain(outcomes: Map<Text, Outcome>, name: Str) -> Failure {
   proved require not has_value(outcomes, name) and blockers_have_no_value(outcomes)
 
+  claim terminates
   claim explains(result, outcomes, name)
 
   var chain: List<Text> = [name], seen = Set<Text>(), last = name
