@@ -88,6 +88,19 @@ fn show_one(source: Str, options: Options = Options {}) -> Text {
   resolve(settings, Map.of_pairs([("outside_blank", "")]), options).show("it")
 }
 
+// The match has to name every mistake, so a new one can't be added without its wording.
+test "each syntax error has its own wording, and says where it is" {
+  (source, wording) = match each(Mistake.all) {
+    :unclosed => (`é${a`, "at byte 2 of the template, this placeholder is never closed")
+    :no_name => (`é${}`, "at byte 4 of the template, expected a name")
+    :after_name =>
+      (`é${a b}`, `at byte 5 of the template, expected "}", ":-" or ":?" after the name`)
+    :in_message => (`é${a:?${b}}`, "at byte 7 of the template, a message can't hold a placeholder")
+  }
+
+  expect show_one(source) == "!it: {wording}"
+}
+
 test "a fallback is used only if the name is missing, and can hold placeholders" {
   expect show_one(`<${set:-no}>`) == "<yes>"
   expect show_one(`<${unset:-no}>`) == "<no>"
@@ -105,6 +118,10 @@ test "the first closing brace that isn't escaped ends a fallback" {
 test "a fallback that isn't used refers to nothing, but has to be well formed" {
   expect show_one(`${set:-${gone}${it}${broken}}`) == "yes"
   expect show_one(`${set:-${}}`) == "!it: at byte 9 of the template, expected a name"
+}
+
+test "a syntax error is reported before a problem that's further left" {
+  expect show_one(`${gone}${}`) == "!it: at byte 9 of the template, expected a name"
 }
 
 test "a fallback doesn't hide a failure or a cycle" {
@@ -168,6 +185,23 @@ test "references may go exactly as deep as the limit, whichever setting is expan
 
   up = resolve([("d", `${c}`), ("c", `${b}`), ("b", `${a}`), ("a", "x")], options: options)
   expect up.get("c") == "x" and up.failed_names() == ["d"]
+}
+
+test "the default options are those in the README" {
+  expect Options {} == Options { max_depth: 64, max_length: 1_048_576, empty_is_missing: true }
+}
+
+test "an outside value is returned whatever its length, but can't make a setting too long" {
+  resolved = resolve([("a", `${b}`)], Map.of_pairs([("b", "123")]), Options { max_length: 2 })
+  expect resolved.get("b") == "123"
+  expect resolved.get("a") fails Failure { chain: ["a"], reason: :too_long(2) }
+}
+
+test "names are compared byte for byte, and needn't be ones that a placeholder could spell" {
+  resolved = resolve([("a", "1"), ("A", "2"), ("a ", "3"), ("", `${A}${a}`), ("é", `${É}`)])
+  expect resolved.names == ["", "A", "a", "a ", "é"]
+  expect resolved.get("") == "21" and resolved.get("a ") == "3"
+  expect resolved.show("é") == "!é -> É: not defined"
 }
 
 test "nested fallbacks are one level deep" {

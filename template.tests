@@ -53,3 +53,15 @@ test "a required marker's message is text, with the usual escapes" {
   expect parse(`x${a:?no end`) fails SyntaxError { mistake: :unclosed, offset: 1 }
   expect parse(`${a:?see ${b}}`) fails SyntaxError { mistake: :in_message, offset: 9 }
 }
+
+test "a name can hold any character but those that the README rules out" {
+  c = Char.of(each(0..=0x100)) else never
+  source = "$\{a{c}b}"
+  if Int(c) <= 0x20 or c is '$' | '{' | ':' {
+    expect parse(source) fails SyntaxError { mistake: :after_name, offset: 3 }
+  } else if c == '}' {
+    expect parse(source) == [plain("a"), :text("b}")]
+  } else {
+    expect parse(source) == [plain("a{c}b")]
+  }
+}
