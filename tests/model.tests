@@ -1,6 +1,6 @@
 // Compares the package with a slow, plain version, which recurses over trees and reuses nothing.
 
-import placeholders { Failure, Options }
+import placeholders { DuplicateNames, Failure, Options }
 import random
 
 type Part = text(Text) | plain(Text) | fallback((Text, List<Part>)) | required((Text, Text))
@@ -129,21 +129,40 @@ fn random_world(edit rng: random.Rng) -> World {
     }
   }
 
-  rng.shuffle(edit world.settings)
   world
+}
+
+fn shuffled(edit rng: random.Rng, take pairs: List<(Text, Text)>) -> List<(Text, Text)> {
+  rng.shuffle(edit pairs)
+  pairs
 }
 
 test "values and failures match the plain version, in any order of declaration" (seed: u32) {
   var rng = random.new(seed)
   for _ in 0..50 {
     world = random_world(edit rng)
-    settings = world.settings.map(((name, parts)) => (name, write(parts)))
-    resolved = placeholders.resolve(settings, world.outside, world.options)
+    settings = shuffled(edit rng, world.settings.map(((name, parts)) => (name, write(parts))))
+    outside = Map.of_pairs(shuffled(edit rng, world.outside.map((name, text) => (name, text))))
+    resolved = placeholders.resolve(settings, outside, world.options)
     for name in names { expect answer(resolved, name) == world.answer(name) }
-    expect resolved.failed_names() == names.filter(
-      name => not world.outside.has(name)
-        and settings.any(setting => setting.0 == name)
-        and world.answer(name) is :failure(_)
-    )
+
+    declared = names.filter(name => settings.any(setting => setting.0 == name))
+    expect resolved.names == declared
+    expect resolved.failed_names() == declared.filter(name => world.answer(name) is :failure(_))
+  }
+}
+
+test "the duplicates are the names that were given twice, in any order of declaration" (seed: u32) {
+  var rng = random.new(seed)
+  for _ in 0..50 {
+    settings = List.filled_by(rng.below(7), _ => (pick(edit rng, names), pick(edit rng, texts)))
+    outside = Map.of_pairs(List.filled_by(rng.below(4), _ => (pick(edit rng, names), Text())))
+    given = settings.map(setting => setting.0) + outside.keys()
+    twice = names.filter(name => given.count(other => other == name) > 1)
+    if twice.is_empty() {
+      expect placeholders.resolve(settings, outside) succeeds
+    } else {
+      expect placeholders.resolve(settings, outside) fails DuplicateNames { names: twice }
+    }
   }
 }
