@@ -1,6 +1,6 @@
 // Compares the package with a slow, plain version, which recurses over trees and reuses nothing.
 
-import placeholders { DuplicateNames, Failure, Options }
+import placeholders { DuplicateNames, Failure, Options, SyntaxError }
 import random
 
 type Part = text(Text) | plain(Text) | fallback((Text, List<Part>)) | required((Text, Text))
@@ -164,5 +164,130 @@ test "the duplicates are the names that were given twice, in any order of declar
     } else {
       expect placeholders.resolve(settings, outside) fails DuplicateNames { names: twice }
     }
+  }
+}
+
+// The tests above write only well-formed templates, with every "$" and "}" escaped. Those below
+// take any text as a template, and read it by recursive descent.
+type Source { text: Text, at: Size = 0 }
+
+fn Source.sees(self, prefix: Str) -> Bool { @text.bytes[@at..].starts_with(prefix) }
+
+fn Source.eat(edit self, prefix: Str) -> Bool {
+  if not @sees(prefix) { return false }
+  @at += prefix.size
+  true
+}
+
+fn Source.next(self) -> Char? { @text[@at..].chars.first() }
+
+fn Source.read_char(edit self) -> Text {
+  if @eat("$$") { return "$" }
+  if @eat("$}") { return "}" }
+
+  c = @next() else never
+  @at += c.utf8_size()
+  "{c}"
+}
+
+// Reads to the end of the text, or else past the "}" of the placeholder that begins at `opened`.
+fn Source.read_parts(edit self, opened: Size?) -> List<Part> fails SyntaxError {
+  var parts = List<Part>()
+  while @next() is not none {
+    if opened is not none and @eat("}") { return parts }
+    parts.push(if @sees(`${`) { @read_placeholder() } else { :text(@read_char()) })
+  }
+
+  if opened is some(offset) { fail SyntaxError { mistake: :unclosed, offset } }
+  parts
+}
+
+fn Source.read_placeholder(edit self) -> Part fails SyntaxError {
+  unclosed = SyntaxError { mistake: :unclosed, offset: @at }
+  @at += 2
+
+  var name = ""
+  while (@next() else fail unclosed) is not '\0'..=' ' | '$' | '{' | '}' | ':' {
+    name += @read_char()
+  }
+
+  if name.is_empty() { fail SyntaxError { mistake: :no_name, offset: @at } }
+  if @eat("}") { return :plain(name) }
+  if @eat(":-") { return :fallback((name, @read_parts(unclosed.offset))) }
+  if not @eat(":?") { fail SyntaxError { mistake: :after_name, offset: @at } }
+
+  var message = ""
+  while not @eat("}") {
+    if @next() is none { fail unclosed }
+    if @sees(`${`) { fail SyntaxError { mistake: :in_message, offset: @at } }
+    message += @read_char()
+  }
+
+  :required((name, message))
+}
+
+// Returns what the plain version makes of `text` as the setting "it".
+fn plain_answer(text: Str, outside: Map<Text, Text>) -> Answer {
+  var source = Source { text }
+  parts = source.read_parts(none) catch problem {
+    return :failure(Failure { chain: ["it"], reason: :syntax(problem) })
+  }
+
+  World { settings: [("it", parts)], outside, options: Options {} }.answer("it")
+}
+
+fn expect_same_reading(text: Str) {
+  outside = Map<Text, Text>.of_pairs([("a", "A")])
+  resolved = placeholders.resolve([("it", text)], outside)
+
+  // The text is on both sides so that a failure shows it.
+  expect (text, answer(resolved, "it")) == (text, plain_answer(text, outside))
+}
+
+// Of the names here, only "a" has a value.
+const fragments: List<Text> = [
+  "$",
+  `{`,
+  "}",
+  ":",
+  "-",
+  "?",
+  "a",
+  "é",
+  " ",
+  "\n",
+  `${`,
+  `${a`,
+  `${a:-`,
+  `${b:-`,
+  `${b:?`,
+]
+
+fn try_every_ending(start: Str, fragments_left: Int) {
+  expect_same_reading(start)
+  if fragments_left == 0 { return }
+  for fragment in fragments { try_every_ending("{start}{fragment}", fragments_left - 1) }
+}
+
+test "every short template is read as the plain version reads it, well formed or not" {
+  try_every_ending("", 4)
+}
+
+test "long templates are read as the plain version reads them, well formed or not" (seed: u32) {
+  var rng = random.new(seed)
+  for _ in 0..50 {
+    // Fragments alone are seldom well formed, so most of these are one slip away from that.
+    var chars =
+      write(random_parts(edit rng, 3) + random_parts(edit rng, 3)).char_list().map(c => "{c}")
+    for _ in 0..rng.below(3) {
+      at = rng.below(chars.size + 1)
+      if at < chars.size and rng.below(2) == 0 {
+        chars.remove(at)
+      } else {
+        chars.insert(at, pick(edit rng, fragments))
+      }
+    }
+
+    expect_same_reading(chars.join(""))
   }
 }
