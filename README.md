@@ -66,13 +66,14 @@ The limits are for each setting, so the result can hold `max_length` bytes for e
 - A failure's chain starts at the name that was asked for, leaves out no link, and ends at the cause that it states, or goes once round the cycle.
 - Escaped text that fits in `max_length` resolves to itself, whatever the other settings are.
 - The order of the settings changes no value and no error.
-- `resolve` fails exactly when a name is duplicated.
+- `resolve` fails exactly when a name is duplicated, and `DuplicateNames` lists just those names.
+- `names` lists just the settings, and `failed_names()` just those for which `get` fails. So if that's empty, every setting has its text. All three lists are sorted, with no repeats.
 - No setting's text is longer than `max_length`, or deeper than `max_depth`.
 - Every call ends, and no index or sum panics. It can still run out of memory.
 
 ## What's only tested
 - Reading placeholders from a template into pieces, syntax errors, and escaped text inside a fallback or a message.
-- The order of the outside values, the lists in `names`, `failed_names()` and `DuplicateNames`, and the wording of messages.
+- The order of the outside values, and the wording of messages.
 - That a shared setting is expanded just once, and that large inputs are quick. test/large.stet runs chains, cycles and nested fallbacks that are 200,000 long.
 
 tests/model.tests also compares values and failures with those of a slow, plain version, on random settings.

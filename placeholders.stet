@@ -27,6 +27,7 @@ DuplicateNames is Shown {
 
 // What became of each setting. `names` lists the settings in sorted order.
 pub type Resolved { pub readonly names: List<Text>, outcomes: Map<Text, Outcome> }
+  claim is_ascending(@names)
   claim failure.blockers_have_no_value(@outcomes)
 
 // Expands each `(name, template)` in `settings`. A placeholder may name another setting, or one of
@@ -46,6 +47,19 @@ pub fn resolve(
     meaning.is_solution(result.outcomes, settings, outside, options)
   }
 
+  claim if succeeds {
+    every name: Text {
+      result.names.has(name) == settings.any(setting => setting.0 == name)
+    }
+  }
+
+  claim if fails duplicates {
+    is_ascending(duplicates.names) and every name: Text {
+      duplicates.names.has(name)
+        == (settings.count(setting => setting.0 == name) + Int(outside.has(name)) > 1)
+    }
+  }
+
   // Nothing below sees the order in which the settings were declared.
   sorted = settings.sorted()
   names = sorted.map(((name, _)) => name)
@@ -61,14 +75,31 @@ fn find_duplicates(sorted_names: [Text], outside: Map<Text, Text>) -> List<Text>
   claim result.is_empty()
     == (sorted_names.all_distinct(name => name)
       and every name in sorted_names { not outside.has(name) })
+  claim is_ascending(result)
+  claim every name: Text {
+    result.has(name) == (sorted_names.count_of(name) + Int(outside.has(name)) > 1)
+  }
 
   var duplicates = List<Text>()
   for at, name in sorted_names {
+    invariant is_ascending(duplicates)
+    invariant every other in duplicates { at > 0 and other <= sorted_names[at - 1] }
+    invariant every other: Text {
+      duplicates.has(other) == (sorted_names[..at].count_of(other) + Int(outside.has(other)) > 1)
+    }
+
     is_taken = outside.has(name) or (at > 0 and sorted_names[at - 1] == name)
     if is_taken and duplicates.last() != name { duplicates.push(name) }
   }
 
   duplicates
+}
+
+// The names are in sorted order, and none is there twice.
+spec fn is_ascending(names: [Text]) -> Bool {
+  every later in 0..names.size {
+    every earlier in 0..later { names[earlier] < names[later] }
+  }
 }
 
 // Returns the finished text of a setting or an outside value, or fails with why it has none.
@@ -86,6 +117,11 @@ spec fn Resolved.text_of(self, name: Str) -> Text? {
 
 // Returns the settings for which `get` fails, in sorted order.
 pub fn Resolved.failed_names(self) -> List<Text> {
+  claim is_ascending(result)
+  claim every name: Text {
+    result.has(name) == (@names.has(name) and @text_of(name) is none)
+  }
+
   @names.filter(name => @outcomes.get(name) is not some(:value(_)))
 }
 

@@ -60,3 +60,19 @@ pub proof fn no_text_is_too_long(
     text.size <= options.max_length
   }
 }
+
+// A tool that goes ahead when `failed_names()` is empty gets a text for every setting. And it's
+// only held up by a name that's one of its settings, and really has no text.
+pub proof fn failed_names_can_be_trusted(
+  settings: [(Text, Text)],
+  outside: Map<Text, Text>,
+  options: Options,
+  name: Text,
+) {
+  claim if resolve(settings, outside, options) returns resolved
+      and resolved.failed_names() returns failed {
+    is_setting = settings.any(setting => setting.0 == name)
+    (if is_setting and failed.is_empty() { resolved.get(name) succeeds })
+      and if failed.has(name) { is_setting and resolved.get(name) fails _ }
+  }
+}
