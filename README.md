@@ -62,6 +62,7 @@ A `Failure` has a `chain` of names, from the one that you asked for to the cause
 The limits are for each setting, so the result can hold `max_length` bytes for every one. If strangers write the templates, lower it to suit the number of settings that you accept.
 
 ## What's proved
+- Every template is read into just the pieces that the grammar in grammar.stet gives, or else gets just the syntax error that it gives, at the same byte.
 - Each setting gets what its template's pieces mean, given the other settings' results (meaning.stet): its exact text, or else its first problem. So it fails only for its own fault or for a name that it needs.
 - A failure's chain starts at the name that was asked for, leaves out no link, and ends at the cause that it states, or goes once round the cycle.
 - Escaped text that fits in `max_length` resolves to itself, whatever the other settings are.
@@ -72,7 +73,7 @@ The limits are for each setting, so the result can hold `max_length` bytes for e
 - Every call ends, and no index or sum panics. It can still run out of memory.
 
 ## What's only tested
-- Reading placeholders from a template into pieces, syntax errors, and escaped text inside a fallback or a message.
+- Escaped text inside a fallback or a message.
 - The order of the outside values, and the wording of messages.
 - That a shared setting is expanded just once, and that large inputs are quick. test/large.stet runs chains, cycles and nested fallbacks that are 200,000 long.
 

@@ -1,5 +1,9 @@
 // The syntax of a template: reading one into pieces, and escaping text so that it reads as itself.
 
+part proofs/template
+
+import ./grammar { Part, Problem, Reader, Reading, Unclosed }
+
 // A template is a flat list of these, so fallbacks can nest to any depth without recursion.
 pub type Piece = text(Text) | placeholder(Placeholder)
 
@@ -53,6 +57,11 @@ pub fn escape(text: Str) -> Text {
 type Open { offset: Size, index: Size, name: Text }
 
 pub fn parse(template: Str) -> List<Piece> fails SyntaxError {
+  claim if succeeds { grammar.read(template) == :parts(grammar.as_parts(result)) }
+  claim if fails error {
+    grammar.read(template) == :malformed(grammar.as_problem(error))
+  }
+
   // A template that's all text is read as one piece, or as none if it's empty.
   claim if literal_size(template, false) == template.size {
     succeeds and is_just(result, literal(template, false))
@@ -64,8 +73,17 @@ pub fn parse(template: Str) -> List<Piece> fails SyntaxError {
       at == 0 and pieces.is_empty() and open.is_empty()
     }
 
+    invariant every each in open { each.index < pieces.size }
+    invariant grammar.read(template) == read_on(reader_at(at, pieces, open), template)
+
+    spec reader = reader_at(at, pieces, open)
     (text, end) = read_text(template, at, is_in_braces: not open.is_empty())
+    spec after_text = Reader { ..reader.adding(text), at: end }
+    proof reads_literal(reader, template, not open.is_empty())
+    prove grammar.read(template) == read_on(after_text, template)
+
     if not text.is_empty() { pieces.push(:text(text)) }
+    prove after_text.all_parts() == grammar.as_parts(pieces)
     if end == template.size { break }
 
     if template[end] == '}' {
@@ -73,7 +91,10 @@ pub fn parse(template: Str) -> List<Piece> fails SyntaxError {
       pieces[index] =
         :placeholder(Placeholder { name, if_missing: :fallback(pieces.size - index - 1) })
       at = end + 1
+      proof reads_byte(after_text, template)
+      prove Reader { ..after_text.closing_fallback(), at } == reader_at(at, pieces, open)
     } else {
+      proof reads_placeholder(after_text, template)
       (placeholder, next) = read_placeholder(template, end)
       if placeholder.if_missing is :fallback(_) {
         open.push(Open { offset: end, index: pieces.size, name: placeholder.name })
@@ -81,6 +102,8 @@ pub fn parse(template: Str) -> List<Piece> fails SyntaxError {
 
       pieces.push(:placeholder(placeholder))
       at = next
+      prove after_placeholder(after_text, grammar.as_part(pieces[pieces.size - 1]), at)
+        == reader_at(at, pieces, open)
     }
   }
 
@@ -135,6 +158,13 @@ fn read_placeholder(template: Str, start: Size) -> (Placeholder, Size) fails Syn
   proved require opens_at(template, start)
 
   claim if succeeds { start < result.1 and template.is_boundary(result.1) }
+  claim if succeeds {
+    head(template, start) == :part((grammar.as_part(:placeholder(result.0)), result.1))
+  }
+
+  claim if fails error {
+    head(template, start) == :malformed(grammar.as_problem(error))
+  }
 
   rest = template[start + 2..]
   size = rest.find_in(ends_name) else fail SyntaxError { mistake: :unclosed, offset: start }
@@ -176,6 +206,11 @@ pub spec fn literal(source: [u8], is_in_braces: Bool) -> [u8] {
 
 // How many bytes of `source` that text takes up.
 pub spec fn literal_size(source: [u8], is_in_braces: Bool) -> Int {
+  claim 0 <= result <= source.size
+  claim result == source.size
+    or (is_in_braces and source[result] == '}')
+    or opens_at(source, result)
+
   match source {
     [] | ['$', '{', ..] => 0
     ['}', ..] if is_in_braces => 0

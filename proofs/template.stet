@@ -1,0 +1,216 @@
+// Why the parser, which takes a whole text or name at a time, agrees with the grammar.
+
+part of template
+
+// What the template is, if `reader` reads on from where it has got to.
+spec fn read_on(reader: Reader, template: [u8]) -> Reading {
+  if 0 <= reader.at <= template.size {
+    reader.after(template[reader.at..]).finish()
+  } else {
+    reader.finish()
+  }
+}
+
+proof fn stays_stopped(reader: Reader, source: [u8]) {
+  require reader.place is :stopped(_)
+  decreases source.size
+
+  claim reader.after(source).place == reader.place
+
+  if source.size > 0 {
+    stays_stopped(Reader { ..reader, at: reader.at + 1 }, source[1..])
+  }
+}
+
+proof fn reads_byte(reader: Reader, template: [u8]) {
+  require 0 <= reader.at < template.size
+
+  claim read_on(reader, template)
+    == read_on(Reader { ..reader.after_byte(template[reader.at]), at: reader.at + 1 }, template)
+  claim if reader.after_byte(template[reader.at]).place is :stopped(problem) {
+    read_on(reader, template) == :malformed(problem)
+  }
+
+  next = Reader { ..reader.after_byte(template[reader.at]), at: reader.at + 1 }
+  if next.place is :stopped(_) { stays_stopped(next, template[next.at..]) }
+}
+
+proof fn reads_literal(reader: Reader, template: [u8], is_in_braces: Bool) {
+  require 0 <= reader.at <= template.size
+  require reader.place is :in_text | :in_message and not reader.is_after_dollar
+  require is_in_braces == (reader.place is :in_message or reader.unclosed.size > 0)
+  decreases template.size - reader.at
+
+  spec rest = template[reader.at..]
+  claim read_on(reader, template) == read_on(
+    Reader {
+      ..reader.adding(literal(rest, is_in_braces)),
+      at: reader.at + literal_size(rest, is_in_braces),
+    },
+    template,
+  )
+
+  match rest {
+    [] | ['$', '{', ..] => {}
+    ['}', ..] if is_in_braces => {}
+    ['$'] => reads_byte(reader, template)
+    ['$', next, ..] => {
+      reads_byte(reader, template)
+      reads_byte(Reader { ..reader, is_after_dollar: true, at: reader.at + 1 }, template)
+      reads_literal(
+        Reader {
+          ..reader.adding(if next is '$' | '}' { [next] } else { ['$', next] }),
+          at: reader.at + 2,
+        },
+        template,
+        is_in_braces,
+      )
+    }
+    else => {
+      reads_byte(reader, template)
+      reads_literal(
+        Reader { ..reader.adding([rest[0]]), at: reader.at + 1 },
+        template,
+        is_in_braces,
+      )
+    }
+  }
+}
+
+proof fn reads_name(reader: Reader, template: [u8], end: Int) {
+  require 0 <= reader.at <= end <= template.size and reader.place is :in_name
+  require every at in reader.at..end { grammar.is_name_byte(template[at]) }
+  decreases end - reader.at
+
+  claim read_on(reader, template)
+    == read_on(Reader { ..reader, name: reader.name + template[reader.at..end], at: end }, template)
+
+  if reader.at < end {
+    reads_byte(reader, template)
+    reads_name(
+      Reader { ..reader, name: reader.name + [template[reader.at]], at: reader.at + 1 },
+      template,
+      end,
+    )
+  }
+}
+
+// The grammar's reader, when the parser is about to read some text at `at`.
+spec fn reader_at(at: Int, pieces: [Piece], open: [Open]) -> Reader {
+  Reader {
+    at,
+    parts: grammar.as_parts(pieces),
+    unclosed: open.map(each => Unclosed {
+      name: each.name.bytes,
+      offset: each.offset,
+      index: each.index,
+    }),
+  }
+}
+
+// A placeholder, as far as its end or the start of its fallback, and where that is.
+spec type Head = part((Part, Int)) | malformed(Problem)
+
+spec fn name_end(template: [u8], at: Int) -> Int {
+  require 0 <= at <= template.size
+  decreases template.size - at
+
+  claim at <= result <= template.size
+  claim every inside in at..result { grammar.is_name_byte(template[inside]) }
+  claim result == template.size or not grammar.is_name_byte(template[result])
+
+  if at < template.size and grammar.is_name_byte(template[at]) {
+    name_end(template, at + 1)
+  } else {
+    at
+  }
+}
+
+spec fn head(template: [u8], start: Int) -> Head {
+  require opens_at(template, start)
+
+  claim if result is :part((_, next)) { start < next <= template.size }
+
+  end = name_end(template, start + 2)
+  name = template[start + 2..end]
+  if end == template.size {
+    return :malformed(Problem { mistake: :unclosed, offset: start })
+  }
+
+  if name.size == 0 {
+    return :malformed(Problem { mistake: :no_name, offset: end })
+  }
+
+  match template[end..] {
+    ['}', ..] => :part((:plain(name), end + 1))
+    [':', '-', ..] => :part((:fallback((name, 0)), end + 2))
+    [':', '?', ..] => {
+      close = end + 2 + literal_size(template[end + 2..], true)
+      if close == template.size {
+        return :malformed(Problem { mistake: :unclosed, offset: start })
+      }
+
+      if template[close] != '}' {
+        return :malformed(Problem { mistake: :in_message, offset: close })
+      }
+
+      :part((:required((name, literal(template[end + 2..], true))), close + 1))
+    }
+    else => :malformed(Problem { mistake: :after_name, offset: end })
+  }
+}
+
+spec fn after_placeholder(reader: Reader, part: Part, end: Int) -> Reader {
+  parts = reader.all_parts()
+  opened = if part is :fallback((name, _)) {
+    [Unclosed { name, offset: reader.at, index: parts.size }]
+  } else {
+    []
+  }
+
+  Reader { at: end, parts: parts + [part], unclosed: reader.unclosed + opened }
+}
+
+proof fn reads_placeholder(reader: Reader, template: [u8]) {
+  require opens_at(template, reader.at) and reader.place is :in_text and not reader.is_after_dollar
+
+  claim read_on(reader, template) == match head(template, reader.at) {
+    :part((part, end)) => read_on(after_placeholder(reader, part, end), template)
+    :malformed(problem) => :malformed(problem)
+  }
+
+  opened = Reader {
+    ..reader.with_parts(reader.all_parts()),
+    at: reader.at + 2,
+    place: :in_name,
+    offset: reader.at,
+  }
+
+  reads_byte(reader, template)
+  reads_byte(Reader { ..reader, at: reader.at + 1, is_after_dollar: true }, template)
+  prove read_on(reader, template) == read_on(opened, template)
+
+  end = name_end(template, opened.at)
+  named = Reader { ..opened, at: end, name: template[opened.at..end] }
+  reads_name(opened, template, end)
+  prove read_on(reader, template) == read_on(named, template)
+  if end == template.size { return }
+
+  reads_byte(named, template)
+  if named.name.size == 0 or template[end] != ':' or end + 1 == template.size { return }
+
+  reads_byte(Reader { ..named, at: end + 1, place: :after_colon }, template)
+  if template[end + 1] != '?' { return }
+
+  begun = Reader { ..named, at: end + 2, place: :in_message }
+  close = begun.at + literal_size(template[begun.at..], true)
+  ended = Reader { ..begun.adding(literal(template[begun.at..], true)), at: close }
+  reads_literal(begun, template, true)
+  prove read_on(reader, template) == read_on(ended, template)
+  if close == template.size { return }
+
+  reads_byte(ended, template)
+  if template[close] != '}' {
+    reads_byte(Reader { ..ended, at: close + 1, is_after_dollar: true }, template)
+  }
+}
