@@ -43,6 +43,8 @@ demo/main.stet is a longer example. In Stet source, write templates between back
 
 Any other `$` or brace is plain text, as in `$5` or `$HOME`. Braces aren't counted, so the first `}` that isn't escaped closes a placeholder: write `${a:-{x$}}` for the fallback `{x}`. A name in a placeholder can't hold `$`, `{`, `}`, `:`, a space or a control character below it. Text that's put in, including an outside value, is never scanned again.
 
+You can put `escape(text)` in a fallback or a message, or beside other text and placeholders. **If a `$` of your own comes straight before it, write that as `$$`,** as in `"Price: $$" + escape(amount)`. A lone `$` would join up with a `{`, `$` or `}` at the start of the text, which could then open or close a placeholder.
+
 ## Calls
 | Call | What it does |
 |-|-|

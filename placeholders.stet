@@ -125,5 +125,6 @@ pub fn Resolved.failed_names(self) -> List<Text> {
   @names.filter(name => @outcomes.get(name) is not some(:value(_)))
 }
 
-// Returns a template that resolves to exactly `text`, on its own or inside a placeholder.
+// Returns a template that resolves to exactly `text`. It can also go in a fallback or a message, or
+// beside other text and placeholders, but not straight after a lone "$". Write that one as "$$".
 pub fn escape(text: Str) -> Text { template.escape(text) }

@@ -32,6 +32,21 @@ test "escaped text resolves to itself" (parts: List<Text>) {
   expect resolved.get(each("a", "b", "c")) == text
 }
 
+test "escaped text is kept in a message, and beside text and placeholders" (parts: List<Text>) {
+  text = parts.join(each("$", "}", `${set}`))
+  expect show_one(`$$` + escape(text) + `{set}`) == "$" + text + `{set}`
+  expect show_one(`${set}` + escape(text) + `${set}`) == "yes{text}yes"
+  expect show_one(`${unset:-${set}` + escape(text) + `${set}}`) == "yes{text}yes"
+  expect show_one(`${set:-` + escape(text) + "}") == "yes"
+  expect show_one(`${unset:?<` + escape(text) + ">}") == "!it -> unset: required: <{text}>"
+}
+
+// `escape` can't see what its result is joined to, so the README warns of this.
+test "a lone dollar sign joins up with the escaped text after it, unless it's doubled" {
+  expect show_one(`{price: $` + escape(`{set`) + "}") == `{price: yes`
+  expect show_one(`{price: $$` + escape(`{set`) + "}") == `{price: ${set}`
+}
+
 test "duplicate names are refused, even with the same template" {
   expect resolve([
     ("b", "1"),

@@ -31,7 +31,7 @@ SyntaxError is Shown {
 // Blanks end a name so that "${ port }" is reported, and isn't taken for a name that nobody set.
 const ends_name = ascii_set_where(c => c <= ' ' or c is '$' | '{' | '}' | ':')
 
-// Returns a template that resolves to exactly `text`, on its own or inside a placeholder.
+// Returns a template that resolves to exactly `text`, on its own or in a fallback or a message.
 pub fn escape(text: Str) -> Text {
   claim result.bytes == escaped(text)
 
