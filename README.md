@@ -67,7 +67,8 @@ The limits are for each setting, so the result can hold `max_length` bytes for e
 - Every template is read into just the pieces that the grammar in grammar.stet gives, or else gets just the syntax error that it gives, at the same byte.
 - Each setting gets what its template's pieces mean, given the other settings' results (meaning.stet): its exact text, or else its first problem. So it fails only for its own fault or for a name that it needs.
 - A failure's chain starts at the name that was asked for, leaves out no link, and ends at the cause that it states, or goes once round the cycle.
-- Escaped text that fits in `max_length` resolves to itself, whatever the other settings are.
+- Escaped text that fits in `max_length` resolves to itself, whatever the other settings are. So it does as the whole fallback of an undeclared name, if `max_depth` isn't 0. As the whole message of one, it's reported unchanged.
+- Wherever else text or a message may come, at any depth of fallbacks, escaped text is read as just that text, and opens and closes nothing. The one exception is straight after a lone `$`.
 - The order of the settings changes no value and no error.
 - `resolve` fails exactly when a name is duplicated, and `DuplicateNames` lists just those names.
 - `names` lists just the settings, and `failed_names()` just those for which `get` fails. So if that's empty, every setting has its text. All three lists are sorted, with no repeats.
@@ -75,7 +76,6 @@ The limits are for each setting, so the result can hold `max_length` bytes for e
 - Every call ends, and no index or sum panics. It can still run out of memory.
 
 ## What's only tested
-- Escaped text inside a fallback or a message.
 - The order of the outside values, and the wording of messages.
 - That a shared setting is expanded just once, and that large inputs are quick. test/large.stet runs chains, cycles and nested fallbacks that are 200,000 long.
 

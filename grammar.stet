@@ -41,6 +41,15 @@ pub spec fn Reader.after(self, source: [u8]) -> Reader {
 
 pub spec fn is_name_byte(byte: u8) -> Bool { byte > ' ' and byte is not '$' | '{' | '}' | ':' }
 
+pub spec fn is_name(name: [u8]) -> Bool {
+  name.size > 0 and every byte in name { is_name_byte(byte) }
+}
+
+// It's in some text or a message, and the next byte isn't the second half of a pair.
+pub spec fn Reader.takes_text(self) -> Bool {
+  @place is :in_text | :in_message and not @is_after_dollar
+}
+
 pub spec fn Reader.after_byte(self, byte: u8) -> Reader {
   match @place {
     :in_text | :in_message if @is_after_dollar => match byte {

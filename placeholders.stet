@@ -26,7 +26,7 @@ DuplicateNames is Shown {
 }
 
 // What became of each setting. `names` lists the settings in sorted order.
-pub type Resolved { pub readonly names: List<Text>, outcomes: Map<Text, Outcome> }
+pub type Resolved { pub readonly names: List<Text>, internal readonly outcomes: Map<Text, Outcome> }
   claim is_ascending(@names)
   claim failure.blockers_have_no_value(@outcomes)
 

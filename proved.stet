@@ -1,6 +1,12 @@
 // Laws about several calls. This file is only here for its proofs, and users can't import it.
+
+part proofs/escapes
+
+import ./expansion { Outcome }
+import ./grammar { Part, Reader }
+import ./meaning
 import ./placeholders { Options, resolve }
-import ./template
+import ./template { escaped }
 
 // The whole result is the same, so every value and every failure that's read from it is too.
 pub proof fn order_is_ignored(
@@ -45,6 +51,91 @@ pub proof fn escaped_text_resolves_to_itself(
   }
 
   template.escaped_is_literal(text)
+}
+
+// Wherever text or a message may come, at any depth of fallbacks, escaped text only adds itself to
+// that. It opens and closes nothing, and what follows is read as usual.
+// - Straight after a lone "$", it isn't so.
+pub proof fn escaped_text_is_only_text(before: [u8], text: [u8], after: [u8]) {
+  spec reader = Reader {}.after(before)
+
+  require Reader {}.after(before).takes_text()
+
+  claim grammar.read(before + escaped(text) + after)
+    == Reader { ..reader.adding(text), at: reader.at + escaped(text).size }.after(after).finish()
+
+  reads_in_turn(Reader {}, before + escaped(text), after)
+  reads_in_turn(Reader {}, before, escaped(text))
+  reads_escaped(reader, text)
+}
+
+// "${unset:-" + escape(text) + "}" resolves to the text.
+pub proof fn escaped_fallback_resolves_to_itself(
+  settings: [(Text, Text)],
+  outside: Map<Text, Text>,
+  options: Options,
+  name: Text,
+  source: Text,
+  unset: Text,
+  text: Text,
+) {
+  require settings.has((name, source)) and is_unset(unset, settings, outside)
+  require text.size <= options.max_length and options.max_depth >= 1
+  require text.size <= Size.max_items()  // No text in a running program is longer.
+
+  claim if placeholders.escape(text) returns fallback
+      and source.bytes == in_placeholder(unset, ":-", fallback)
+      and resolve(settings, outside, options) returns resolved {
+    resolved.get(name) == text
+  }
+
+  reads_escaped_in_placeholder(unset, text)
+  if source.bytes == in_placeholder(unset, ":-", escaped(text))
+      and resolve(settings, outside, options) returns resolved {
+    prove meaning.is_right(name, source, resolved.outcomes, options)
+      and not resolved.outcomes.has(unset)
+    uses_fallback(name, source, unset, text, resolved.outcomes, options)
+  }
+}
+
+// "${unset:?" + escape(text) + "}" fails with the text as its message.
+pub proof fn escaped_message_is_reported_as_it_is(
+  settings: [(Text, Text)],
+  outside: Map<Text, Text>,
+  options: Options,
+  name: Text,
+  source: Text,
+  unset: Text,
+  text: Text,
+) {
+  require settings.has((name, source)) and is_unset(unset, settings, outside)
+
+  claim if placeholders.escape(text) returns message
+      and source.bytes == in_placeholder(unset, ":?", message)
+      and resolve(settings, outside, options) returns resolved {
+    resolved.get(name) fails failure
+      and failure.chain == [name, unset]
+      and failure.reason == :required(text)
+  }
+
+  reads_escaped_in_placeholder(unset, text)
+  if source.bytes == in_placeholder(unset, ":?", escaped(text))
+      and resolve(settings, outside, options) returns resolved {
+    prove meaning.is_right(name, source, resolved.outcomes, options)
+      and not resolved.outcomes.has(unset)
+    uses_message(name, source, unset, text, resolved.outcomes, options)
+  }
+}
+
+spec fn in_placeholder(name: [u8], marker: [u8], rest: [u8]) -> [u8] {
+  `${`.bytes + name + marker + rest + "}".bytes
+}
+
+// A placeholder can spell this name, and nobody has declared it.
+spec fn is_unset(name: Text, settings: [(Text, Text)], outside: Map<Text, Text>) -> Bool {
+  grammar.is_name(name)
+    and not outside.has(name)
+    and every setting in settings { setting.0 != name }
 }
 
 pub proof fn no_text_is_too_long(
