@@ -31,7 +31,11 @@ pub proof fn order_is_ignored(
 pub proof fn escaped_text_reads_back(text: Str) {
   claim template.is_just(template.parse(placeholders.escape(text)), text)
 
-  template.escaped_is_literal(text)
+  reads_escaped_alone(text)
+  if placeholders.escape(text) returns source and template.parse(source) returns pieces {
+    prove pieces.size == text_parts(text).size
+    prove if text.size > 0 { grammar.as_part(pieces[0]) == :text(text.bytes) }
+  }
 }
 
 // Whatever the other settings hold, and whether or not they fail.
@@ -50,7 +54,14 @@ pub proof fn escaped_text_resolves_to_itself(
     resolved.get(name) == text
   }
 
-  template.escaped_is_literal(text)
+  reads_escaped_alone(text)
+  if text.size <= Size.max_items()
+      and placeholders.escape(text) returns source
+      and settings.has((name, source))
+      and resolve(settings, outside, options) returns resolved {
+    prove meaning.is_right(name, source, resolved.outcomes, options)
+    uses_text(name, source, text, resolved.outcomes, options)
+  }
 }
 
 // Wherever text or a message may come, at any depth of fallbacks, escaped text only adds itself to

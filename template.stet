@@ -62,17 +62,8 @@ pub fn parse(template: Str) -> List<Piece> fails SyntaxError {
     grammar.read(template) == :malformed(grammar.as_problem(error))
   }
 
-  // A template that's all text is read as one piece, or as none if it's empty.
-  claim if literal_size(template, false) == template.size {
-    succeeds and is_just(result, literal(template, false))
-  }
-
   var pieces = List<Piece>(), open = List<Open>(), at: Size = 0
   loop {
-    invariant if literal_size(template, false) == template.size {
-      at == 0 and pieces.is_empty() and open.is_empty()
-    }
-
     invariant every each in open { each.index < pieces.size }
     invariant grammar.read(template) == read_on(reader_at(at, pieces, open), template)
 
@@ -195,7 +186,7 @@ pub spec fn escaped(text: [u8]) -> [u8] {
 }
 
 // The text that `source` begins with, without its escapes.
-pub spec fn literal(source: [u8], is_in_braces: Bool) -> [u8] {
+spec fn literal(source: [u8], is_in_braces: Bool) -> [u8] {
   match source {
     [] | ['$', '{', ..] => []
     ['}', ..] if is_in_braces => []
@@ -205,7 +196,7 @@ pub spec fn literal(source: [u8], is_in_braces: Bool) -> [u8] {
 }
 
 // How many bytes of `source` that text takes up.
-pub spec fn literal_size(source: [u8], is_in_braces: Bool) -> Int {
+spec fn literal_size(source: [u8], is_in_braces: Bool) -> Int {
   claim 0 <= result <= source.size
   claim result == source.size
     or (is_in_braces and source[result] == '}')
@@ -224,15 +215,5 @@ pub spec fn is_just(pieces: [Piece], text: [u8]) -> Bool {
     pieces.size == 0
   } else {
     pieces.size == 1 and pieces[0] is :text(only) and only.bytes == text
-  }
-}
-
-pub proof fn escaped_is_literal(text: [u8]) {
-  claim literal(escaped(text), false) == text
-  claim literal_size(escaped(text), false) == escaped(text).size
-
-  if text.size > 0 {
-    escaped_is_literal(text[1..])
-    prove escaped(text) == escaped(text[..1]) + escaped(text[1..])
   }
 }

@@ -46,6 +46,12 @@ spec fn text_parts(text: [u8]) -> [Part] {
   if text.size == 0 { [] } else { [:text(text)] }
 }
 
+proof fn reads_escaped_alone(text: [u8]) {
+  claim grammar.read(escaped(text)) == :parts(text_parts(text))
+
+  reads_escaped(Reader {}, text)
+}
+
 proof fn reads_escaped_in_placeholder(name: [u8], text: [u8]) {
   require grammar.is_name(name)
 
@@ -73,6 +79,23 @@ proof fn reads_escaped_in_placeholder(name: [u8], text: [u8]) {
   }
 
   escaped_text_is_only_text(start + ":?".bytes, text, "}".bytes)
+}
+
+proof fn uses_text(
+  name: Text,
+  source: Text,
+  text: Text,
+  outcomes: Map<Text, Outcome>,
+  options: Options,
+) {
+  require source.size <= Size.max_items() and meaning.is_right(name, source, outcomes, options)
+  require grammar.read(source) == :parts(text_parts(text)) and text.size <= options.max_length
+
+  claim outcomes.get(name) is some(:value(value)) and value.text == text
+
+  pieces = template.parse(source)
+  prove pieces.size == text_parts(text).size
+  prove if text.size > 0 { grammar.as_part(pieces[0]) == :text(text.bytes) }
 }
 
 proof fn uses_fallback(
