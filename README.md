@@ -68,6 +68,7 @@ The limits are for each setting, so the result can hold `max_length` bytes for e
 - Each setting gets what its template's pieces mean, given the other settings' results (meaning.stet): its exact text, or else its first problem. So it fails only for its own fault or for a name that it needs.
 - A failure's chain starts at the name that was asked for, leaves out no link, and ends at the cause that it states, or goes once round the cycle.
 - Escaped text that fits in `max_length` resolves to itself, whatever the other settings are. So it does as the whole fallback of an undeclared name, if `max_depth` isn't 0. As the whole message of one, it's reported unchanged.
+- Between two templates that resolve, escaped text comes out between their texts, if the whole fits in `max_length` and the first doesn't end in a lone `$`.
 - Wherever else text or a message may come, at any depth of fallbacks, escaped text is read as just that text, and opens and closes nothing. The one exception is straight after a lone `$`.
 - The order of the settings changes no value and no error.
 - `resolve` fails exactly when a name is duplicated, and `DuplicateNames` lists just those names.

@@ -61,7 +61,8 @@ pub spec fn of_rest(
   decreases max(pieces.size - at, 0)
 
   claim if result is :value(value) {
-    value.text.size <= options.max_length and value.depth <= options.max_depth
+    done.text.size <= value.text.size <= options.max_length
+      and done.depth <= value.depth <= options.max_depth
   }
 
   claim if result is :blocked_by(name) { outcomes.get(name) is not some(:value(_)) }
@@ -98,7 +99,7 @@ pub spec fn of_rest(
   }
 }
 
-spec fn joined(done: Partial, text: [u8], depth: Int) -> Partial {
+pub spec fn joined(done: Partial, text: [u8], depth: Int) -> Partial {
   Partial { text: done.text + text, depth: max(done.depth, depth) }
 }
 

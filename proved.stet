@@ -1,12 +1,12 @@
 // Laws about several calls. This file is only here for its proofs, and users can't import it.
 
-part proofs/escapes
+part proofs/escapes, proofs/joining
 
 import ./expansion { Outcome }
 import ./grammar { Part, Reader }
-import ./meaning
+import ./meaning { Partial }
 import ./placeholders { Options, resolve }
-import ./template { escaped }
+import ./template { Piece, escaped }
 
 // The whole result is the same, so every value and every failure that's read from it is too.
 pub proof fn order_is_ignored(
@@ -135,6 +135,40 @@ pub proof fn escaped_message_is_reported_as_it_is(
     prove meaning.is_right(name, source, resolved.outcomes, options)
       and not resolved.outcomes.has(unset)
     uses_message(name, source, unset, text, resolved.outcomes, options)
+  }
+}
+
+// Between any two templates that resolve, escaped text comes out between their texts.
+// - The first mustn't end in a lone "$".
+pub proof fn escaped_text_is_kept_between_templates(
+  settings: [(Text, Text)],
+  outside: Map<Text, Text>,
+  options: Options,
+  left: (Text, Text),
+  right: (Text, Text),
+  whole: (Text, Text),
+  text: Text,
+) {
+  require settings.has(left) and settings.has(right) and settings.has(whole)
+  require not Reader {}.after(left.1).is_after_dollar
+  require text.size <= Size.max_items()  // No text in a running program is longer.
+
+  claim if placeholders.escape(text) returns middle
+      and whole.1.bytes == left.1.bytes + middle.bytes + right.1.bytes
+      and resolve(settings, outside, options) returns resolved
+      and resolved.get(left.0) returns start
+      and resolved.get(right.0) returns end
+      and start.size + text.size + end.size <= options.max_length {
+    resolved.get(whole.0).bytes == start.bytes + text.bytes + end.bytes
+  }
+
+  if whole.1.bytes == left.1.bytes + escaped(text) + right.1.bytes
+      and resolve(settings, outside, options) returns resolved {
+    prove every setting in [left, right, whole] {
+      meaning.is_right(setting.0, setting.1, resolved.outcomes, options)
+    }
+
+    joins_values(left, right, whole, text, resolved.outcomes, options)
   }
 }
 
