@@ -70,14 +70,14 @@ The limits are for each setting, so the result can hold `max_length` bytes for e
 - Escaped text that fits in `max_length` resolves to itself, whatever the other settings are. So it does as the whole fallback of an undeclared name, if `max_depth` isn't 0. As the whole message of one, it's reported unchanged.
 - Between two templates that resolve, escaped text comes out between their texts, if the whole fits in `max_length` and the first doesn't end in a lone `$`.
 - Wherever else text or a message may come, at any depth of fallbacks, escaped text is read as just that text, and opens and closes nothing. The one exception is straight after a lone `$`.
-- The order of the settings changes no value and no error.
+- Neither the order of the settings nor that of the outside values changes any value, error or list.
 - `resolve` fails exactly when a name is duplicated, and `DuplicateNames` lists just those names.
 - `names` lists just the settings, and `failed_names()` just those for which `get` fails. So if that's empty, every setting has its text. All three lists are sorted, with no repeats.
 - No setting's text is longer than `max_length`, or deeper than `max_depth`.
 - Every call ends, and no index or sum panics. It can still run out of memory.
 
 ## What's only tested
-- The order of the outside values, and the wording of messages.
+- The wording of messages.
 - That a shared setting is expanded just once, and that large inputs are quick. test/large.stet runs chains, cycles and nested fallbacks that are 200,000 long.
 
 tests/model.tests also compares values and failures with those of a slow, plain version, on random settings.

@@ -96,7 +96,7 @@ fn find_duplicates(sorted_names: [Text], outside: Map<Text, Text>) -> List<Text>
 }
 
 // The names are in sorted order, and none is there twice.
-spec fn is_ascending(names: [Text]) -> Bool {
+internal spec fn is_ascending(names: [Text]) -> Bool {
   every later in 0..names.size {
     every earlier in 0..later { names[earlier] < names[later] }
   }

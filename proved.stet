@@ -1,8 +1,9 @@
 // Laws about several calls. This file is only here for its proofs, and users can't import it.
 
-part proofs/escapes, proofs/joining
+part proofs/escapes, proofs/joining, proofs/uniqueness
 
-import ./expansion { Outcome }
+import ./expansion { Outcome, has_value }
+import ./failure { Failure }
 import ./grammar { Part, Reader }
 import ./meaning { Partial }
 import ./placeholders { Options, resolve }
@@ -26,6 +27,46 @@ pub proof fn order_is_ignored(
   }
 
   prove identical(a.sorted(), b.sorted())
+}
+
+// Two Maps are equal if they have the same entries, in whatever order those were inserted.
+pub proof fn outside_order_is_ignored(
+  settings: [(Text, Text)],
+  a: Map<Text, Text>,
+  b: Map<Text, Text>,
+  options: Options,
+  name: Text,
+) {
+  require a == b
+
+  claim if resolve(settings, a, options) fails first {
+    resolve(settings, b, options) fails second and first == second
+  }
+
+  claim if resolve(settings, a, options) returns first
+      and resolve(settings, b, options) returns second {
+    first.names == second.names
+      and first.failed_names() == second.failed_names()
+      and (if first.get(name) returns text { second.get(name) == text })
+      and if first.get(name) fails one { second.get(name) fails other and one == other }
+  }
+
+  if resolve(settings, a, options) fails first and resolve(settings, b, options) fails second {
+    same_names(first.names, second.names)
+  }
+
+  if resolve(settings, a, options) returns first and resolve(settings, b, options) returns second {
+    prove meaning.is_solution(second.outcomes, settings, a, options)
+    same_outcomes(first.outcomes, second.outcomes, settings, a, options)
+    same_names(first.names, second.names)
+    if first.failed_names() returns one and second.failed_names() returns other {
+      same_names(one, other)
+    }
+
+    if first.get(name) fails one and second.get(name) fails other {
+      same_failure(one, other, first.outcomes, second.outcomes, name)
+    }
+  }
 }
 
 pub proof fn escaped_text_reads_back(text: Str) {
