@@ -74,7 +74,7 @@ The limits are for each setting, so the result can hold `max_length` bytes for e
 - `resolve` fails exactly when a name is duplicated, and `DuplicateNames` lists just those names.
 - `names` lists just the settings, and `failed_names()` just those for which `get` fails. So if that's empty, every setting has its text. All three lists are sorted, with no repeats.
 - No setting's text is longer than `max_length`, or deeper than `max_depth`.
-- Every call ends, and no index or sum panics. It can still run out of memory.
+- Every call ends, and none panics. It can still run out of memory.
 
 ## What's only tested
 - The wording of messages.
