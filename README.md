@@ -74,10 +74,11 @@ The limits are for each setting, so the result can hold `max_length` bytes for e
 - `resolve` fails exactly when a name is duplicated, and `DuplicateNames` lists just those names.
 - `names` lists just the settings, and `failed_names()` just those for which `get` fails. So if that's empty, every setting has its text. All three lists are sorted, with no repeats.
 - No setting's text is longer than `max_length`, or deeper than `max_depth`.
+- Results are reused: `resolve` starts or resumes work on a template at most twice as many times as there are settings, however widely they're shared.
 - Every call ends, and none panics. It can still run out of memory.
 
 ## What's only tested
 - The wording of messages.
-- That a shared setting is expanded just once, and that large inputs are quick. test/large.stet runs chains, cycles and nested fallbacks that are 200,000 long.
+- That a setting which had to wait for another resumes where it stopped, so that it's expanded just once, and that large inputs are quick. test/large.stet runs chains, cycles and nested fallbacks that are 200,000 long.
 
 tests/model.tests also compares values and failures with those of a slow, plain version, on random settings.

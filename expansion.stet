@@ -53,6 +53,10 @@ pub fn expand_all(
 
   claim meaning.is_solution(result, settings, outside, options)
 
+  // Results are reused. Each setting costs one pass over a template, and at most one more for the
+  // setting that had to wait for it, however many others use it.
+  claim Expansion.advance.calls.size <= 2 * settings.size
+
   var resolver = Resolver { options }
   for name, text in outside {
     invariant every other, _ in resolver.outcomes { outside.has(other) }
@@ -66,6 +70,7 @@ pub fn expand_all(
   for at, (name, source) in settings {
     invariant resolver.holds(settings[..at], outside, options) and resolver.is_consistent()
     invariant every other, _ in resolver.templates { resolver.unstarted.has(other) }
+    invariant resolver.unstarted.size <= at
 
     resolver.declare(name, source)
   }
@@ -73,6 +78,7 @@ pub fn expand_all(
   for at, (name, _) in settings {
     invariant resolver.holds(settings, outside, options) and resolver.is_at_rest()
     invariant every setting in settings[..at] { not resolver.unstarted.has(setting.0) }
+    invariant Expansion.advance.calls.size <= 2 * (settings.size - resolver.unstarted.size)
 
     resolver.expand(name)
   }
@@ -95,6 +101,7 @@ fn Resolver.expand(edit self, name: Str) {
   proved require @is_at_rest()
 
   claim @is_at_rest() and not @unstarted.has(name)
+  claim Expansion.advance.calls.size <= 2 * (old @unstarted.size - @unstarted.size)
   claim every other in @unstarted { (old @unstarted).has(other) }
   claim every other: Text {
     (old @unstarted).has(other) or @outcomes.get(other) == (old @outcomes).get(other)
@@ -106,6 +113,8 @@ fn Resolver.expand(edit self, name: Str) {
   var stack: List<Expansion> = [Expansion { name }]
   while not stack.is_empty() {
     decreases 2 * @unstarted.size + stack.size
+    invariant Expansion.advance.calls.size + stack.size
+      <= 2 * (old @unstarted.size - @unstarted.size)
     invariant @is_consistent() and not @unstarted.has(name)
     invariant every other in @unstarted { (old @unstarted).has(other) }
     invariant every other: Text {
