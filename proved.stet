@@ -56,9 +56,7 @@ pub proof fn outside_order_is_ignored(
   }
 
   if resolve(settings, a, options) returns first and resolve(settings, b, options) returns second {
-    prove meaning.is_solution(second.outcomes, settings, a, options)
     same_outcomes(first.outcomes, second.outcomes, settings, a, options)
-    same_names(first.names, second.names)
     if first.failed_names() returns one and second.failed_names() returns other {
       same_names(one, other)
     }
@@ -73,10 +71,6 @@ pub proof fn escaped_text_reads_back(text: Str) {
   claim template.is_just(template.parse(placeholders.escape(text)), text)
 
   reads_escaped_alone(text)
-  if placeholders.escape(text) returns source and template.parse(source) returns pieces {
-    prove pieces.size == text_parts(text).size
-    prove if text.size > 0 { grammar.as_part(pieces[0]) == :text(text.bytes) }
-  }
 }
 
 // Whatever the other settings hold, and whether or not they fail.
@@ -100,7 +94,6 @@ pub proof fn escaped_text_resolves_to_itself(
       and placeholders.escape(text) returns source
       and settings.has((name, source))
       and resolve(settings, outside, options) returns resolved {
-    prove meaning.is_right(name, source, resolved.outcomes, options)
     uses_text(name, source, text, resolved.outcomes, options)
   }
 }
@@ -116,6 +109,7 @@ pub proof fn escaped_text_is_only_text(before: [u8], text: [u8], after: [u8]) {
   claim grammar.read(before + escaped(text) + after)
     == Reader { ..reader.adding(text), at: reader.at + escaped(text).size }.after(after).finish()
 
+  // The three stretches are read one after another, and the middle one only adds its text.
   reads_in_turn(Reader {}, before + escaped(text), after)
   reads_in_turn(Reader {}, before, escaped(text))
   reads_escaped(reader, text)
@@ -144,8 +138,6 @@ pub proof fn escaped_fallback_resolves_to_itself(
   reads_escaped_in_placeholder(unset, text)
   if source.bytes == in_placeholder(unset, ":-", escaped(text))
       and resolve(settings, outside, options) returns resolved {
-    prove meaning.is_right(name, source, resolved.outcomes, options)
-      and not resolved.outcomes.has(unset)
     uses_fallback(name, source, unset, text, resolved.outcomes, options)
   }
 }
@@ -173,8 +165,6 @@ pub proof fn escaped_message_is_reported_as_it_is(
   reads_escaped_in_placeholder(unset, text)
   if source.bytes == in_placeholder(unset, ":?", escaped(text))
       and resolve(settings, outside, options) returns resolved {
-    prove meaning.is_right(name, source, resolved.outcomes, options)
-      and not resolved.outcomes.has(unset)
     uses_message(name, source, unset, text, resolved.outcomes, options)
   }
 }
@@ -205,10 +195,6 @@ pub proof fn escaped_text_is_kept_between_templates(
 
   if whole.1.bytes == left.1.bytes + escaped(text) + right.1.bytes
       and resolve(settings, outside, options) returns resolved {
-    prove every setting in [left, right, whole] {
-      meaning.is_right(setting.0, setting.1, resolved.outcomes, options)
-    }
-
     joins_values(left, right, whole, text, resolved.outcomes, options)
   }
 }

@@ -37,8 +37,6 @@ pub fn escape(text: Str) -> Text {
 
   var template = "", copied = 0
   for at, byte in text.bytes {
-    invariant 0 <= copied <= at and text.is_boundary(copied)
-
     // The bytes from `copied` on need no more escapes, and are only waiting to be copied.
     invariant template.bytes + text.bytes[copied..at] == escaped(text.bytes[..at])
 

@@ -9,7 +9,6 @@ proof fn reads_in_turn(reader: Reader, first: [u8], second: [u8]) {
 
   if first.size > 0 {
     reads_in_turn(Reader { ..reader.after_byte(first[0]), at: reader.at + 1 }, first[1..], second)
-    prove (first + second)[1..] == first[1..] + second
   }
 }
 
@@ -92,10 +91,6 @@ proof fn uses_text(
   require grammar.read(source) == :parts(text_parts(text)) and text.size <= options.max_length
 
   claim outcomes.get(name) is some(:value(value)) and value.text == text
-
-  pieces = template.parse(source)
-  prove pieces.size == text_parts(text).size
-  prove if text.size > 0 { grammar.as_part(pieces[0]) == :text(text.bytes) }
 }
 
 proof fn uses_fallback(
@@ -112,13 +107,6 @@ proof fn uses_fallback(
   require not outcomes.has(unset) and text.size <= options.max_length and options.max_depth >= 1
 
   claim outcomes.get(name) is some(:value(value)) and value.text == text
-
-  pieces = template.parse(source)
-  prove pieces.size == 1 + text_parts(text).size
-  prove grammar.as_part(pieces[0]) == :fallback((unset.bytes, text_parts(text).size))
-  prove if text.size > 0 { grammar.as_part(pieces[1]) == :text(text.bytes) }
-  prove meaning.of_template(pieces, outcomes, options)
-    == :value(meaning.Partial { text: text.bytes, depth: 1 })
 }
 
 proof fn uses_message(

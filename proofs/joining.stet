@@ -37,7 +37,6 @@ proof fn stays_sound(reader: Reader, source: [u8]) {
   claim is_sound(reader.after(source))
 
   if source.size > 0 {
-    byte_keeps_sound(reader, source[0])
     stays_sound(Reader { ..reader.after_byte(source[0]), at: reader.at + 1 }, source[1..])
   }
 }
@@ -215,10 +214,6 @@ proof fn means_right(
   }
 }
 
-proof fn same_piece(a: Piece, b: Piece) {
-  claim if grammar.as_part(a) == grammar.as_part(b) { a == b }
-}
-
 proof fn joins_meanings(
   whole: [Piece],
   left: [Piece],
@@ -243,9 +238,6 @@ proof fn joins_meanings(
   nothing = Partial { text: [], depth: 0 }
   prove every i in 0..lead.size {
     whole[i] == left[i] and i + stride(left[i], outcomes, options) <= lead.size
-  } by {
-    prove grammar.as_part(left[i]) == lead[i] and grammar.as_part(whole[i]) == lead[i]
-    same_piece(whole[i], left[i])
   }
 
   prove if tail.size > 0 { grammar.as_part(left[lead.size]) == :text(tail) }
@@ -255,10 +247,7 @@ proof fn joins_meanings(
   head: [u8] = if right.size > 0 and right[0] is :text(first) { first.bytes } else { [] }
   taken = if right.size > 0 and right[0] is :text(_) { 1 } else { 0 }
   shift = whole.size - right.size
-  prove every i in taken..right.size { whole[i + shift] == right[i] } by {
-    prove grammar.as_part(whole[i + shift]) == grammar.as_part(right[i])
-    same_piece(whole[i + shift], right[i])
-  }
+  prove every i in taken..right.size { whole[i + shift] == right[i] }
 
   base = meaning.joined(start, text, 0)
   done = Partial { text: head, depth: 0 }
@@ -267,10 +256,6 @@ proof fn joins_meanings(
 
   early = Partial { ..start, text: start.text[..start.text.size - tail.size] }
   prove meaning.joined(early, tail + text + head, 0) == meaning.joined(base, head, 0)
-  if taken + shift > lead.size {
-    prove taken + shift == lead.size + 1
-      and grammar.as_part(whole[lead.size]) == :text(tail + text + head)
-  }
 
   prove meaning.of_rest(whole, lead.size, early, outcomes, options)
     == meaning.of_rest(whole, taken + shift, meaning.joined(base, head, 0), outcomes, options)

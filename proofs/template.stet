@@ -53,7 +53,6 @@ proof fn reads_literal(reader: Reader, template: [u8], is_in_braces: Bool) {
   match rest {
     [] | ['$', '{', ..] => {}
     ['}', ..] if is_in_braces => {}
-    ['$'] => reads_byte(reader, template)
     ['$', next, ..] => {
       reads_byte(reader, template)
       reads_byte(Reader { ..reader, is_after_dollar: true, at: reader.at + 1 }, template)
@@ -67,7 +66,6 @@ proof fn reads_literal(reader: Reader, template: [u8], is_in_braces: Bool) {
       )
     }
     else => {
-      reads_byte(reader, template)
       reads_literal(
         Reader { ..reader.adding([rest[0]]), at: reader.at + 1 },
         template,
@@ -86,7 +84,6 @@ proof fn reads_name(reader: Reader, template: [u8], end: Int) {
     == read_on(Reader { ..reader, name: reader.name + template[reader.at..end], at: end }, template)
 
   if reader.at < end {
-    reads_byte(reader, template)
     reads_name(
       Reader { ..reader, name: reader.name + [template[reader.at]], at: reader.at + 1 },
       template,

@@ -121,8 +121,6 @@ proof fn same_outcomes(
 
   claim every name: Text { a.get(name) == b.get(name) }
 
-  prove has_same_names(a, b)
-
   same_values(a, b, settings, outside, options, options.max_depth + 1)
   same_values(b, a, settings, outside, options, options.max_depth + 1)
   prove every setting in settings { a.get(setting.0) == b.get(setting.0) } by {
@@ -149,7 +147,6 @@ proof fn same_failure(
   other_linked = other.chain.size - Int(other.reason is :required(_))
   prove every at in 0..min(linked, other_linked) { one.chain[at] == other.chain[at] }
   prove linked == other_linked
-  prove one.reason == other.reason
 }
 
 proof fn same_names(a: [Text], b: [Text]) {
@@ -157,6 +154,4 @@ proof fn same_names(a: [Text], b: [Text]) {
   require every name: Text { a.has(name) == b.has(name) }
 
   claim a == b
-
-  same_members_sorted(a, b, (x, y) => x < y)
 }
