@@ -64,21 +64,29 @@ A `Failure` has a `chain` of names, from the one that you asked for to the cause
 The limits are for each setting, so the result can hold `max_length` bytes for every one. If strangers write the templates, lower it to suit the number of settings that you accept.
 
 ## What's proved
-- Every template is read into just the pieces that the grammar in grammar.stet gives, or else gets just the syntax error that it gives, at the same byte.
+**Templates**
+- Every template is read into just the pieces that grammar.stet gives, or else gets just the syntax error that it gives, at the same byte. That covers which characters a name can hold, and where a fallback ends.
 - Each setting gets what its template's pieces mean, given the other settings' results (meaning.stet): its exact text, or else its first problem. So it fails only for its own fault or for a name that it needs.
 - A failure's chain starts at the name that was asked for, leaves out no link, and ends at the cause that it states, or goes once round the cycle.
-- Escaped text that fits in `max_length` resolves to itself, whatever the other settings are. So it does as the whole fallback of an undeclared name, if `max_depth` isn't 0. As the whole message of one, it's reported unchanged.
-- Between two templates that resolve, escaped text comes out between their texts, if the whole fits in `max_length` and the first doesn't end in a lone `$`.
-- Wherever else text or a message may come, at any depth of fallbacks, escaped text is read as just that text, and opens and closes nothing. The one exception is straight after a lone `$`.
-- Neither the order of the settings nor that of the outside values changes any value, error or list.
+
+**Escaped text**
+- Wherever text or a message may come, at any depth of fallbacks, it's read as just that text, and opens and closes nothing. The one exception is straight after a lone `$`.
+- On its own, it resolves to itself if it fits in `max_length`, whatever the other settings are. So it does as the whole fallback of an undeclared name, unless `max_depth` is 0. As the whole message for such a name, it's reported unchanged.
+- Between two templates that resolve, it comes out between their texts, if the whole fits in `max_length` and the first doesn't end in a lone `$`.
+
+**Names and order**
 - `resolve` fails exactly when a name is duplicated, and `DuplicateNames` lists just those names.
 - `names` lists just the settings, and `failed_names()` just those for which `get` fails. So if that's empty, every setting has its text. All three lists are sorted, with no repeats.
+- Neither the order of the settings nor that of the outside values changes any value, error or list.
+
+**Limits**
 - No setting's text is longer than `max_length`, or deeper than `max_depth`.
-- Results are reused: `resolve` starts or resumes work on a template at most twice as many times as there are settings, however widely they're shared.
+- However widely settings are shared, the number of times that `resolve` starts or resumes expanding a template is at most twice the number of settings.
 - Every call ends, and none panics. It can still run out of memory.
 
-## What's only tested
-- The wording of messages.
-- That a setting which had to wait for another resumes where it stopped, so that it's expanded just once, and that large inputs are quick. test/large.stet runs chains, cycles and nested fallbacks that are 200,000 long.
+None of these rests on a check at run time.
 
-tests/model.tests also compares values and failures with those of a slow, plain version, on random settings.
+## What's only tested
+- That grammar.stet and meaning.stet say what this page does, since the proofs take them as the definition. tests/model.tests compares the package with a slow, plain version that has its own reader, on random settings, on short templates made of every mix of `$`, braces, markers and names, and on longer ones with random slips.
+- The wording of each message, and the default options.
+- That a setting which had to wait for another resumes where it stopped, so that it's expanded just once, and that large inputs are quick. test/large.stet runs chains, cycles and nested fallbacks that are 200,000 long.
