@@ -154,4 +154,7 @@ proof fn same_names(a: [Text], b: [Text]) {
   require every name: Text { a.has(name) == b.has(name) }
 
   claim a == b
+
+  // Some names have only one sorted order. The prover takes much longer to find that by itself.
+  same_members_sorted(a, b, (x, y) => x < y)
 }
