@@ -36,6 +36,18 @@ fn wide_template() {
   check(resolve(settings).get("all") == "x".repeat(count), "a wide template")
 }
 
+// "a…" is expanded first, so it has to wait for each of the others. Its name shouldn't be read
+// again each time, which would take a minute.
+fn long_name() {
+  name = "a".repeat(1 << 20)
+  var settings: List<(Text, Text)> = List.filled_by(count, n => ("s{n}", "x"))
+  settings.push((name, List.filled_by(count, reference).join("")))
+
+  start = Clock.monotonic()
+  check(resolve(settings).get(name) == "x".repeat(count), "a long name")
+  check(Clock.monotonic() - start < 10s, "a long name is slow")
+}
+
 fn nested_fallbacks() {
   source = `${unset:-`.repeat(count) + "x" + "}".repeat(count)
   check(resolve([("a", source)]).get("a") == "x", "nested fallbacks")
@@ -50,6 +62,7 @@ fn main() {
   long_chain()
   long_cycle()
   wide_template()
+  long_name()
   nested_fallbacks()
   longest_text()
 }
