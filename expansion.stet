@@ -40,7 +40,12 @@ type Resolver {
 }
 
 // A setting whose template has been expanded as far as the piece at `at`.
-type Expansion { name: Text, at: Int = 0, value: Value = Value { text: "" } } where at >= 0
+type Expansion { name: Text, slots: Slots, at: Int = 0, value: Value = Value { text: "" } }
+  where at >= 0
+
+// A setting's positions in the Resolver's maps. It may wait once for each of its placeholders, and
+// its name may be long, so that's only looked up when it starts.
+type Slots { template: Int, outcome: Int }
 
 // Returns an outcome for each setting and each outside value. Their names must all differ.
 pub fn expand_all(
@@ -110,7 +115,7 @@ fn Resolver.expand(edit self, name: Str) {
   // Only the call that removes a name from `unstarted` expands it, so that happens once.
   if not @unstarted.swap_remove(name) { return }
 
-  var stack: List<Expansion> = [Expansion { name }]
+  var stack: List<Expansion> = [@start(name)]
   while not stack.is_empty() {
     decreases 2 * @unstarted.size + stack.size
     invariant Expansion.advance.calls.size + stack.size
@@ -127,6 +132,11 @@ fn Resolver.expand(edit self, name: Str) {
       (old @unstarted).has(each.name)
         and not @unstarted.has(each.name)
         and not has_value(@outcomes, each.name)
+    }
+
+    invariant every each in stack {
+      @templates.position(each.name) == each.slots.template
+        and @outcomes.position(each.name) == each.slots.outcome
     }
 
     invariant every each in stack {
@@ -150,16 +160,24 @@ fn Resolver.expand(edit self, name: Str) {
     }
 
     edit current = stack[stack.size - 1]
-    outcome = current.advance(@templates[current.name], @outcomes, @options)
-    @outcomes[current.name] = outcome
+    outcome = current.advance(@templates.value_at(current.slots.template), @outcomes, @options)
+    @outcomes.value_at(current.slots.outcome) = outcome
     match outcome {
       :value(_) => _ = stack.pop()
-      :blocked_by(other) if @unstarted.swap_remove(other) => stack.push(Expansion { name: other })
+      :blocked_by(other) if @unstarted.swap_remove(other) => stack.push(@start(other))
       // It has failed, perhaps because it needs a setting further down the stack, which makes a
       // cycle. Each of those is already recorded as blocked by the next, and stays that way.
       :blocked_by(_) | :fault(_) => return
     }
   }
+}
+
+fn Resolver.start(self, name: Str) -> Expansion {
+  proved require @templates.has(name) and @outcomes.has(name)
+
+  template_slot = @templates.position(name) else never
+  outcome_slot = @outcomes.position(name) else never
+  Expansion { name, slots: Slots { template: template_slot, outcome: outcome_slot } }
 }
 
 // Expands as much as it can. If it's blocked, it can be called again to carry on from there.
@@ -171,7 +189,7 @@ fn Expansion.advance(
 ) -> Outcome {
   proved require @is_on_track(pieces, outcomes, options)
 
-  claim @name == old @name and @is_on_track(pieces, outcomes, options)
+  claim @name == old @name and @slots == old @slots and @is_on_track(pieces, outcomes, options)
   claim stays_right(result, pieces, outcomes, options)
   claim if result is :blocked_by(name) { not has_value(outcomes, name) }
 
