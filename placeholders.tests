@@ -1,3 +1,5 @@
+import sim
+
 // Returns a setting's text, or else its failure's message after a "!".
 fn Resolved.show(self, name: Str) -> Text {
   "{@get(name)}" catch problem { "!{problem}" }
@@ -190,6 +192,15 @@ test "text that doubles at each level is stopped where it passes the limit" {
   expect resolved.get("s40").size == 1 << 20
   expect resolved.get("s38") fails Failure { chain: ["s38", "s39"], reason: :too_long(1048576) }
   expect resolved.failed_names().size == 40
+}
+
+// Each of these has a megabyte in hand when it meets its problem, and so do those waiting for it.
+test "settings that fail don't use up memory with text that nobody will get" {
+  var settings = List.filled_by(100, n => ("s{n}", "$\{big}$\{s{n + 1}}"))
+  settings.push(("s100", each("too long", `${s0}`, `${gone}`)))
+  outside = Map<Text, Text>.of_pairs([("big", "x".repeat(1 << 20))])
+  used = sim.bytes_allocated(() => { expect resolve(settings, outside).get("s0") fails _ })
+  expect used < 5 << 20
 }
 
 test "references may go exactly as deep as the limit, whichever setting is expanded first" {
