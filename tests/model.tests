@@ -2,6 +2,7 @@
 
 import placeholders { DuplicateNames, Failure, Options, SyntaxError }
 import random
+import sim
 
 type Part = text(Text) | plain(Text) | fallback((Text, List<Part>)) | required((Text, Text))
 
@@ -149,6 +150,28 @@ test "values and failures match the plain version, in any order of declaration" 
     declared = names.filter(name => settings.any(setting => setting.0 == name))
     expect resolved.names == declared
     expect resolved.failed_names() == declared.filter(name => world.answer(name) is :failure(_))
+  }
+}
+
+fn World.bytes_allocated(self, settings: [(Text, Text)]) -> Int {
+  sim.bytes_allocated(() => { _ = placeholders.resolve(settings, @outside, @options) })
+}
+
+// Nothing that resolves needs a setting that fails, so leaving those out shows what they cost.
+test "a setting that fails, for whatever reason, costs nothing for the texts that it names" (
+  seed: u32,
+) {
+  long = 100_000
+  var rng = random.new(seed)
+  for _ in 0..50 {
+    var world = random_world(edit rng)
+    world.settings.retain(setting => setting.0 != "a")
+    world.outside["a"] = "x".repeat(long)
+    world.options.max_length += long * rng.below(3)
+
+    settings = world.settings.map(((name, parts)) => (name, write(parts)))
+    resolving = settings.filter(setting => world.answer(setting.0) is :text(_))
+    expect world.bytes_allocated(settings) - world.bytes_allocated(resolving) < long / 2
   }
 }
 
