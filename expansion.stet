@@ -39,9 +39,16 @@ type Resolver {
   outcomes: Map<Text, Outcome> = Map(),
 }
 
-// A setting whose template has been expanded as far as the piece at `at`.
-type Expansion { name: Text, slots: Slots, at: Int = 0, value: Value = Value { text: "" } }
-  where at >= 0
+// A setting whose template has been followed as far as the piece at `at`. Its text is only measured
+// on the way, since any number of settings can be waiting at once, and they may all fail.
+type Expansion {
+  name: Text,
+  slots: Slots,
+  at: Int = 0,
+  size: Size = 0,
+  depth: Size = 0,
+  text: ProofOnly<List<u8>> = proof_only([]),
+} where at >= 0
 
 // A setting's positions in the Resolver's maps. It may wait once for each of its placeholders, and
 // its name may be long, so that's only looked up when it starts.
@@ -162,7 +169,7 @@ fn Resolver.expand(edit self, name: Str) {
     edit current = stack[stack.size - 1]
     outcome = current.advance(@templates.value_at(current.slots.template), @outcomes, @options)
     @outcomes.value_at(current.slots.outcome) = outcome
-    match outcome {
+    match @outcomes.value_at(current.slots.outcome) {
       :value(_) => _ = stack.pop()
       :blocked_by(other) if @unstarted.swap_remove(other) => stack.push(@start(other))
       // It has failed, perhaps because it needs a setting further down the stack, which makes a
@@ -180,7 +187,8 @@ fn Resolver.start(self, name: Str) -> Expansion {
   Expansion { name, slots: Slots { template: template_slot, outcome: outcome_slot } }
 }
 
-// Expands as much as it can. If it's blocked, it can be called again to carry on from there.
+// Follows the template as far as it can, and builds the text if that's to the end. If it's blocked,
+// it can be called again to carry on from there.
 fn Expansion.advance(
   edit self,
   pieces: [Piece],
@@ -200,13 +208,47 @@ fn Expansion.advance(
       :blocked_by(name) => return :blocked_by(name)
       :fault(fault) => return :fault(fault)
       :add(Addition { text, depth, skipped }) => {
-        if @value.append(text, depth, options) is some(fault) { return :fault(fault) }
+        if depth > options.max_depth { return :fault(:too_deep(options.max_depth)) }
+        if @size + text.size > options.max_length { return :fault(:too_long(options.max_length)) }
+
+        @size += text.size
+        @depth = max(@depth, depth)
+        @text = proof_only(@text + text.bytes)
         @at += 1 + skipped
       }
     }
   }
 
-  :value(@value)
+  :value(Value { text: build_text(pieces, outcomes, options, @size), depth: @depth })
+}
+
+// Returns the text of a template that's known to resolve, to `size` bytes.
+fn build_text(pieces: [Piece], outcomes: Map<Text, Outcome>, options: Options, size: Size) -> Text {
+  proved require meaning.of_template(pieces, outcomes, options) is :value(_)
+
+  claim meaning.of_template(pieces, outcomes, options) is :value(value)
+    and value.text == result.bytes
+
+  var text = "", at = 0
+  text.reserve(size)  // Spare room would be kept for as long as the result is.
+  spec var depth = 0
+  while at < pieces.size {
+    invariant at >= 0
+      and meaning.of_template(pieces, outcomes, options) == meaning.of_rest(
+        pieces,
+        at,
+        meaning.Partial { text: text.bytes, depth },
+        outcomes,
+        options,
+      )
+
+    :add(addition) = step(pieces[at], outcomes, options) else never
+    text.add(addition.text)
+    spec depth = max(depth, addition.depth)
+    at += 1 + addition.skipped
+  }
+
+  text
 }
 
 // What a piece adds to its setting, and how many of the pieces after it are passed over.
@@ -234,14 +276,4 @@ fn step(piece: Piece, outcomes: Map<Text, Outcome>, options: Options) -> Step {
     :fallback(size) if not is_missing => :add(Addition { text, depth, skipped: size })
     else => :add(Addition { text, depth })
   }
-}
-
-// Adds text that was found `depth` placeholders down, or returns the limit that this would break.
-fn Value.append(edit self, text: Str, depth: Int, options: Options) -> Fault? {
-  if depth > options.max_depth { return :too_deep(options.max_depth) }
-  if @text.size + text.size > options.max_length { return :too_long(options.max_length) }
-
-  @text.add(text)
-  @depth = max(@depth, depth)
-  none
 }

@@ -203,6 +203,12 @@ test "settings that fail don't use up memory with text that nobody will get" {
   expect used < 5 << 20
 }
 
+test "a finished text takes little more memory than its length" {
+  outside = Map<Text, Text>.of_pairs([("part", "x".repeat(100_000))])
+  settings = List<(Text, Text)>.filled_by(10, n => ("s{n}", `${part}${part}!`))
+  expect sim.bytes_allocated(() => { _ = resolve(settings, outside) }) < 2_200_000
+}
+
 test "references may go exactly as deep as the limit, whichever setting is expanded first" {
   options = Options { max_depth: 2 }
   down = resolve([("a", `${b}`), ("b", `${c}`), ("c", `${d}`), ("d", "x")], options: options)

@@ -17,14 +17,14 @@ spec fn Expansion.is_on_track(
   outcomes: Map<Text, Outcome>,
   options: Options,
 ) -> Bool {
-  @value.depth <= options.max_depth
-    and @value.text.size <= options.max_length
+  @depth <= options.max_depth
+    and @text.size == @size <= options.max_length
     and every later: Map<Text, Outcome> {
       if leads_to(outcomes, later) {
         meaning.of_template(pieces, later, options) == meaning.of_rest(
           pieces,
           @at,
-          meaning.Partial { text: @value.text.bytes, depth: @value.depth },
+          meaning.Partial { text: @text, depth: @depth },
           later,
           options,
         )
