@@ -66,8 +66,9 @@ pub fn expand_all(
   claim meaning.is_solution(result, settings, outside, options)
 
   // Results are reused. Each setting costs one pass over a template, and at most one more for the
-  // setting that had to wait for it, however many others use it.
+  // setting that had to wait for it, however many others use it. And it costs one text at most.
   claim Expansion.advance.calls.size <= 2 * settings.size
+  claim build_text.calls.size <= settings.size
 
   var resolver = Resolver { options }
   for name, text in outside {
@@ -91,6 +92,7 @@ pub fn expand_all(
     invariant resolver.holds(settings, outside, options) and resolver.is_at_rest()
     invariant every setting in settings[..at] { not resolver.unstarted.has(setting.0) }
     invariant Expansion.advance.calls.size <= 2 * (settings.size - resolver.unstarted.size)
+    invariant build_text.calls.size <= settings.size - resolver.unstarted.size
 
     resolver.expand(name)
   }
@@ -114,6 +116,7 @@ fn Resolver.expand(edit self, name: Str) {
 
   claim @is_at_rest() and not @unstarted.has(name)
   claim Expansion.advance.calls.size <= 2 * (old @unstarted.size - @unstarted.size)
+  claim build_text.calls.size <= old @unstarted.size - @unstarted.size
   claim every other in @unstarted { (old @unstarted).has(other) }
   claim every other: Text {
     (old @unstarted).has(other) or @outcomes.get(other) == (old @outcomes).get(other)
@@ -127,6 +130,7 @@ fn Resolver.expand(edit self, name: Str) {
     decreases 2 * @unstarted.size + stack.size
     invariant Expansion.advance.calls.size + stack.size
       <= 2 * (old @unstarted.size - @unstarted.size)
+    invariant build_text.calls.size + stack.size <= old @unstarted.size - @unstarted.size
     invariant @is_consistent() and not @unstarted.has(name)
     invariant every other in @unstarted { (old @unstarted).has(other) }
     invariant every other: Text {
@@ -200,6 +204,9 @@ fn Expansion.advance(
   claim @name == old @name and @slots == old @slots and @is_on_track(pieces, outcomes, options)
   claim stays_right(result, pieces, outcomes, options)
   claim if result is :blocked_by(name) { not has_value(outcomes, name) }
+
+  // No text is built for a setting that fails or has to wait.
+  claim build_text.calls.size == Int(result is :value(_))
 
   while @at < pieces.size {
     invariant @is_on_track(pieces, outcomes, options)

@@ -60,6 +60,9 @@ pub fn resolve(
     }
   }
 
+  // The limits on the work are those of one `expand_all`.
+  claim expansion.expand_all.calls.size <= 1
+
   // Nothing below sees the order in which the settings were declared.
   sorted = settings.sorted()
   names = sorted.map(((name, _)) => name)
