@@ -1,17 +1,20 @@
 # Notes
 
 ## Open questions
+- **Should a lone `$` be a syntax error?** It's plain text today, so that `$5` and `$HOME` need no escape. But then `"$" + escape(text)` isn't safe: if the text begins with `{`, after any number of `$`, it opens a placeholder, and any later `}` in the template lets it read any value, including a secret. `escape` can't prevent that in this syntax, so the README says to write `$$` there. Both ways out change the syntax:
+  - Refuse a lone `$`. That shows such a template's author the mistake on ordinary text, but breaks templates that work now.
+  - Let `${}` stand for nothing, and have `escape` put it before a leading `$`, `{` or `}`. After a lone `$` the text would come out garbled, but could read nothing. A mistyped `${}` would no longer be reported.
+- **Should there be a limit on all of the texts together?** `max_length` is for each setting, since the spec wants unrelated settings to resolve. So with the default options, 28 KB of templates that each name one 1 MB setting resolve to 2 GB, and enough of them use up any machine's memory. The alternative is a `max_total_length` that makes `resolve` fail as a whole. For now the README tells callers with untrusted templates to lower `max_length`.
 - **May a setting have the same name as an outside value?** The spec refuses duplicate names, and doesn't say whether that spans the two. It does here, since letting either one win would silently hide the other. To let the environment override a setting, give its values a prefix, and write `${env.PORT:-8080}`.
 - **Who is "the builder" that chooses the syntax?** I took it to be whoever builds this package, so the syntax is fixed, and follows the shell's. Whether an empty value triggers a fallback is an option, which is on by default, as with the shell's `:-`.
-- **Should a lone `$` be a syntax error?** It's plain text today, so that `$5` and `$HOME` need no escape. But then `"$" + escape(text)` isn't safe: if the text begins with `{` or `${`, it opens a placeholder, and a later `}` in the template lets it read any value. `escape` can't prevent that in this syntax. Refusing a lone `$` would show such a template's author the mistake on ordinary text, but would break templates that work now. So I kept the syntax, and the README says to write `$$` there.
 
 ## Rules that must always hold
 1. My setting comes out as its template says, with each placeholder replaced. Text that was put in is never scanned again.
-2. If I escape a text and resolve it, I get that text back. That's also so in a fallback or a message, or beside other text and placeholders, unless I put it straight after a lone `$`.
+2. If I escape a text and resolve it, I get that text back, if it fits in `max_length`. That's also so in a fallback or a message, or beside other text and placeholders, unless I put it straight after a lone `$`.
 3. The order in which I declare settings changes neither the values nor the errors.
 4. If I declare a name twice, I'm told, and neither one silently wins.
 5. A setting that fails shows me the whole chain to the cause, or around the cycle. Settings that don't need it still resolve.
-6. No input makes resolving run forever, crash, or give me a value that's beyond my limits.
+6. No input makes resolving run forever, panic, or give me a value that's beyond my limits. Its time and memory go by the size of my input and of the texts that resolve.
 7. A setting is expanded once, however many others use it.
 
 ## Other rules

@@ -61,7 +61,7 @@ A `Failure` has a `chain` of names, from the one that you asked for to the cause
 | `max_length` | 1,048,576 | The most bytes in one setting's text |
 | `empty_is_missing` | true | Whether an empty value triggers `:-` and `:?` |
 
-The limits are for each setting, so the result can hold `max_length` bytes for every one. If strangers write the templates, lower it to suit the number of settings that you accept.
+The limits are for each setting, so the result can hold `max_length` bytes for every one. If strangers write the templates, lower it to suit the number of settings that you accept. No text is built for a setting that fails. But `get` lists a failure's whole chain each time, whatever `max_depth` is, so printing every failure on a chain of n settings prints about n²/2 names.
 
 ## What's proved
 **Templates**
@@ -81,7 +81,7 @@ The limits are for each setting, so the result can hold `max_length` bytes for e
 
 **Limits**
 - No setting's text is longer than `max_length`, or deeper than `max_depth`.
-- However widely settings are shared, the number of times that `resolve` starts or resumes expanding a template is at most twice the number of settings.
+- However widely settings are shared, the number of times that `resolve` starts or resumes expanding a template is at most twice the number of settings, and it builds no more texts than there are settings.
 - Every call ends, and none panics. It can still run out of memory.
 
 None of these rests on a check at run time.
@@ -89,4 +89,5 @@ None of these rests on a check at run time.
 ## What's only tested
 - That grammar.stet and meaning.stet say what this page does, since the proofs take them as the definition. tests/model.tests compares the package with a slow, plain version that has its own reader, on random settings, on short templates made of every mix of `$`, braces, markers and names, and on longer ones with random slips.
 - The wording of each message, and the default options.
-- That a setting which had to wait for another resumes where it stopped, so that it's expanded just once, and that large inputs are quick. test/large.stet runs chains, cycles and nested fallbacks that are 200,000 long.
+- That a setting which had to wait for another resumes where it stopped, so that it's expanded just once, and that large inputs are quick. test/large.stet runs chains, cycles and nested fallbacks that are 200,000 long, and test/growth.stet checks that long names and texts aren't paid for again at each reference.
+- Memory: a setting that fails takes none for the texts that it names, and one that resolves takes about its text's length.

@@ -47,6 +47,10 @@ test "escaped text is kept in a message, and beside text and placeholders" (part
 test "a lone dollar sign joins up with the escaped text after it, unless it's doubled" {
   expect show_one(`{price: $` + escape(`{set`) + "}") == `{price: yes`
   expect show_one(`{price: $$` + escape(`{set`) + "}") == `{price: ${set}`
+
+  // The "}" needn't come straight after the text, and the "{" needn't come first in it.
+  expect show_one(`{price: $` + escape(`$${set:-`) + ", size: 1}") == `{price: $$yes`
+  expect show_one(`{price: $$` + escape(`$${set:-`) + ", size: 1}") == `{price: $$${set:-, size: 1}`
 }
 
 test "duplicate names are refused, even with the same template" {
