@@ -43,14 +43,35 @@ test "escaped text is kept in a message, and beside text and placeholders" (part
   expect show_one(`${unset:?<` + escape(text) + ">}") == "!it -> unset: required: <{text}>"
 }
 
-// `escape` can't see what its result is joined to, so the README warns of this.
-test "a lone dollar sign joins up with the escaped text after it, unless it's doubled" {
-  expect show_one(`{price: $` + escape(`{set`) + "}") == `{price: yes`
-  expect show_one(`{price: $$` + escape(`{set`) + "}") == `{price: ${set}`
+// Resolves `source` as the setting "m", beside a secret.
+fn show_near_secret(source: Str) -> Text {
+  resolve([("m", source)], Map.of_pairs([("secret", "hunter2")])).show("m")
+}
 
-  // The "}" needn't come straight after the text, and the "{" needn't come first in it.
-  expect show_one(`{price: $` + escape(`$${set:-`) + ", size: 1}") == `{price: $$yes`
-  expect show_one(`{price: $$` + escape(`$${set:-`) + ", size: 1}") == `{price: $$${set:-, size: 1}`
+test "escaped text can't read a secret after a dollar sign, lone or doubled" {
+  price = `{"price": "` + each("$", "$$")
+  expect show_near_secret(price + escape(`{secret:-`) + `"}`) == `{"price": "${secret:-"}`
+  expect show_near_secret(price + escape(`{secret`) + "}") == `{"price": "${secret}`
+  expect show_near_secret(price + escape(`$${secret:-`) + `"}`) == `{"price": "$$${secret:-"}`
+  expect show_near_secret("Price: $" + escape("$5")) == "Price: $$5"
+}
+
+test "escaped text is kept after a lone dollar sign in a fallback or a message" {
+  expect show_near_secret(`${u:-$` + escape("}x") + "}!") == "$}x!"
+  expect show_near_secret(`${u:?pay $` + escape(`{x}`) + "}") == `!m -> u: required: pay ${x}`
+}
+
+test "empty text keeps a lone dollar sign apart from what follows" {
+  expect show_near_secret("$" + escape("") + `${secret}`) == "$hunter2"
+  expect show_near_secret(`${u:-$` + escape("") + "}") == "$"
+}
+
+test "a lone dollar sign is plain text, and plain text needs no escape" {
+  expect show_near_secret("$5 $HOME ~/a") == "$5 $HOME ~/a"
+  expect show_near_secret(`$${secret}`) == `${secret}`
+  expect show_near_secret(`~${secret}`) == "~hunter2"
+  expect show_near_secret(`${}`) == "!m: at byte 2 of the template, expected a name"
+  expect escape("plain text") == "plain text"
 }
 
 test "duplicate names are refused, even with the same template" {
