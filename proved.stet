@@ -170,7 +170,6 @@ pub proof fn escaped_message_is_reported_as_it_is(
 }
 
 // Between any two templates that resolve, escaped text comes out between their texts.
-// - The first mustn't end in a lone "$".
 pub proof fn escaped_text_is_kept_between_templates(
   settings: [(Text, Text)],
   outside: Map<Text, Text>,
@@ -181,7 +180,6 @@ pub proof fn escaped_text_is_kept_between_templates(
   text: Text,
 ) {
   require settings.has(left) and settings.has(right) and settings.has(whole)
-  require not Reader {}.after(left.1).is_after_dollar
   require text.size <= Size.max_items()  // No text in a running program is longer.
 
   claim if placeholders.escape(text) returns middle

@@ -314,3 +314,44 @@ test "long templates are read as the plain version reads them, well formed or no
     expect_same_reading(chars.join(""))
   }
 }
+
+fn random_fragments(edit rng: random.Rng, most: Int) -> Text {
+  List.filled_by(rng.below(most + 1), _ => pick(edit rng, fragments)).join("")
+}
+
+// A tab is plain text that no fragment holds, and it can't be part of a name. So it shows whether
+// text may come after `before`, and what should become of any text that's put there.
+fn expect_only_text(before: Str, text: Str, after: Str) {
+  outside = Map<Text, Text>.of_pairs([("a", "A")])
+  if plain_answer("{before}\t", outside) is :failure(Failure { reason: :syntax(problem), .. })
+      and problem.mistake is not :unclosed {
+    return
+  }
+
+  escaped = placeholders.escape(text)
+  expected: Answer = match plain_answer("{before}\t{after}", outside) {
+    :text(whole) => :text(whole.replace("\t", text))
+    :failure(Failure { chain, reason }) => :failure(Failure {
+      chain,
+      reason: match reason {
+        :required(message) => :required(message.replace("\t", text))
+        :syntax(problem) if problem.offset > before.size =>
+          :syntax(SyntaxError { ..problem, offset: problem.offset - 1 + escaped.size })
+        else => reason
+      },
+    })
+  }
+
+  resolved = placeholders.resolve([("it", "{before}{escaped}{after}")], outside)
+  expect (before, text, after, answer(resolved, "it")) == (before, text, after, expected)
+}
+
+test "escaped text is only text, whatever comes before and after it" (seed: u32) {
+  var rng = random.new(seed)
+  for _ in 0..200 {
+    before = random_fragments(edit rng, 3)
+    text = random_fragments(edit rng, 3)
+    after = random_fragments(edit rng, 3)
+    expect_only_text(before, text, after + "}".repeat(rng.below(3)))
+  }
+}
