@@ -40,10 +40,11 @@ demo/main.stet is a longer example. In Stet source, write templates between back
 | `${name:-fallback}` | The same, or the fallback if the name is missing or empty. A fallback can hold placeholders |
 | `${name:?message}` | The same, or a failure with this message if the name is missing or empty. A message can't hold placeholders |
 | `$$` and `$}` | `$` and `}` |
+| `{${:}}` | Nothing. This *separator* can go in text, a fallback or a message. A lone `$` just before it stays a `$`, and doesn't open a placeholder |
 
 Any other `$` or brace is plain text, as in `$5` or `$HOME`. Braces aren't counted, so the first `}` that isn't escaped closes a placeholder: write `${a:-{x$}}` for the fallback `{x}`. A name in a placeholder can't hold `$`, `{`, `}`, `:`, a space or a control character below it. Text that's put in, including an outside value, is never scanned again.
 
-You can put `escape(text)` in a fallback or a message, or beside other text and placeholders. **If a `$` of your own comes straight before it, write that as `$$`,** as in `"Price: $$" + escape(amount)`. A lone `$` would join up with a `{`, `$` or `}` at the start of the text, which could then open or close a placeholder.
+You can put `escape(text)` in a fallback or a message, or beside other text and placeholders. That includes straight after a lone `$`, as in `"Price: $" + escape(amount)`, since `escape` puts a separator before a text that's empty or begins with `$` or a brace, and after one that ends with `{`. A text that isn't empty and holds no `$` or brace is returned unchanged. A name isn't a place for text, so `"${" + escape(text) + "}"` can read any value.
 
 ## Calls
 | Call | What it does |
@@ -70,9 +71,10 @@ The limits are for each setting, so the result can hold `max_length` bytes for e
 - A failure's chain starts at the name that was asked for, leaves out no link, and ends at the cause that it states, or goes once round the cycle.
 
 **Escaped text**
-- Wherever text or a message may come, at any depth of fallbacks, it's read as just that text, and opens and closes nothing. The one exception is straight after a lone `$`.
+- Wherever text or a message may come, at any depth of fallbacks, it's read as just that text, and opens and closes nothing. A lone `$` before it is kept, and what follows it is read as usual.
+- `escape` changes no text that isn't empty and holds no `$` or brace.
 - On its own, it resolves to itself if it fits in `max_length`, whatever the other settings are. So it does as the whole fallback of an undeclared name, unless `max_depth` is 0. As the whole message for such a name, it's reported unchanged.
-- Between two templates that resolve, it comes out between their texts, if the whole fits in `max_length` and the first doesn't end in a lone `$`.
+- Between two templates that resolve, it comes out between their texts, if the whole fits in `max_length`.
 
 **Names and order**
 - `resolve` fails exactly when a name is duplicated, and `DuplicateNames` lists just those names.
@@ -87,7 +89,7 @@ The limits are for each setting, so the result can hold `max_length` bytes for e
 None of these rests on a check at run time.
 
 ## What's only tested
-- That grammar.stet and meaning.stet say what this page does, since the proofs take them as the definition. tests/model.tests compares the package with a slow, plain version that has its own reader, on random settings, on short templates made of every mix of `$`, braces, markers and names, and on longer ones with random slips.
+- That grammar.stet and meaning.stet say what this page does, since the proofs take them as the definition. tests/model.tests compares the package with a slow, plain version that has its own reader, on random settings, on short templates made of every mix of `$`, braces, markers and names, and on longer ones with random slips. It also checks that escaped text does just what plain text would between random fragments of syntax.
 - The wording of each message, and the default options.
 - That a setting which had to wait for another resumes where it stopped, so that it's expanded just once, and that large inputs are quick. test/large.stet runs chains, cycles and nested fallbacks that are 200,000 long, and test/growth.stet checks that long names and texts aren't paid for again at each reference.
 - Memory: a setting that fails takes none for the texts that it names, and one that resolves takes about its text's length.

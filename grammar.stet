@@ -1,4 +1,4 @@
-// How a template is read, in the README's terms: a byte at a time, with no looking ahead.
+// How a template is read, in the README's terms: a byte at a time, except for a separator.
 // Only claims use this file, and none of it runs. It shares no logic with the real parser.
 
 import ./template { Mistake, Piece, SyntaxError }
@@ -36,7 +36,15 @@ pub spec fn Reader.after(self, source: [u8]) -> Reader {
   decreases source.size
 
   if source.size == 0 { return self }
+  if @takes_text() and begins_with_separator(source) {
+    return Reader { ..@keeping_dollar(), at: @at + 6 }.after(source[6..])
+  }
+
   Reader { ..@after_byte(source[0]), at: @at + 1 }.after(source[1..])
+}
+
+pub spec fn begins_with_separator(source: [u8]) -> Bool {
+  source is ['{', '$', '{', ':', '}', '}', ..]
 }
 
 pub spec fn is_name_byte(byte: u8) -> Bool { byte > ' ' and byte is not '$' | '{' | '}' | ':' }
@@ -45,10 +53,7 @@ pub spec fn is_name(name: [u8]) -> Bool {
   name.size > 0 and every byte in name { is_name_byte(byte) }
 }
 
-// It's in some text or a message, and the next byte isn't the second half of a pair.
-pub spec fn Reader.takes_text(self) -> Bool {
-  @place is :in_text | :in_message and not @is_after_dollar
-}
+pub spec fn Reader.takes_text(self) -> Bool { @place is :in_text | :in_message }
 
 pub spec fn Reader.after_byte(self, byte: u8) -> Reader {
   match @place {
@@ -89,13 +94,18 @@ pub spec fn Reader.finish(self) -> Reading {
     :in_text => if @unclosed.last() is some(innermost) {
       :malformed(Problem { mistake: :unclosed, offset: innermost.offset })
     } else {
-      :parts(@adding(if @is_after_dollar { ['$'] } else { [] }).all_parts())
+      :parts(@keeping_dollar().all_parts())
     }
   }
 }
 
 pub spec fn Reader.adding(self, text: [u8]) -> Reader {
   Reader { ..self, text: @text + text, is_after_dollar: false }
+}
+
+// A "$" whose meaning wasn't decided yet is plain text.
+pub spec fn Reader.keeping_dollar(self) -> Reader {
+  @adding(if @is_after_dollar { ['$'] } else { [] })
 }
 
 pub spec fn Reader.all_parts(self) -> [Part] {

@@ -129,5 +129,5 @@ pub fn Resolved.failed_names(self) -> List<Text> {
 }
 
 // Returns a template that resolves to exactly `text`. It can also go in a fallback or a message, or
-// beside other text and placeholders, but not straight after a lone "$". Write that one as "$$".
+// beside other text and placeholders, even straight after a lone "$".
 pub fn escape(text: Str) -> Text { template.escape(text) }

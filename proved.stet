@@ -4,10 +4,10 @@ part proofs/escapes, proofs/joining, proofs/uniqueness
 
 import ./expansion { Outcome, has_value }
 import ./failure { Failure }
-import ./grammar { Part, Reader }
+import ./grammar { Part, Reader, begins_with_separator }
 import ./meaning { Partial }
 import ./placeholders { Options, resolve }
-import ./template { Piece, escaped }
+import ./template { Piece, escaped, lead_of, paired, trail_of }
 
 // The whole result is the same, so every value and every failure that's read from it is too.
 pub proof fn order_is_ignored(
@@ -99,20 +99,31 @@ pub proof fn escaped_text_resolves_to_itself(
 }
 
 // Wherever text or a message may come, at any depth of fallbacks, escaped text only adds itself to
-// that. It opens and closes nothing, and what follows is read as usual.
-// - Straight after a lone "$", it isn't so.
+// that. It opens and closes nothing, a lone "$" before it is kept, and what follows is read as
+// usual.
 pub proof fn escaped_text_is_only_text(before: [u8], text: [u8], after: [u8]) {
   spec reader = Reader {}.after(before)
 
   require Reader {}.after(before).takes_text()
 
   claim grammar.read(before + escaped(text) + after)
-    == Reader { ..reader.adding(text), at: reader.at + escaped(text).size }.after(after).finish()
+    == Reader { ..reader.keeping_dollar().adding(text), at: reader.at + escaped(text).size }.after(
+      after
+    ).finish()
 
   // The three stretches are read one after another, and the middle one only adds its text.
-  reads_in_turn(Reader {}, before + escaped(text), after)
-  reads_in_turn(Reader {}, before, escaped(text))
-  reads_escaped(reader, text)
+  begins_safely(text, after)
+  reads_in_turn(Reader {}, before, escaped(text) + after)
+  prove before + escaped(text) + after == before + (escaped(text) + after)
+  reads_escaped(reader, text, after)
+}
+
+pub proof fn plain_text_needs_no_escape(text: Str) {
+  require text.size > 0 and every byte in text.bytes { byte is not '$' | '{' | '}' }
+
+  claim placeholders.escape(text) == text
+
+  pairs_nothing(text)
 }
 
 // "${unset:-" + escape(text) + "}" resolves to the text.

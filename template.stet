@@ -2,7 +2,7 @@
 
 part proofs/template
 
-import ./grammar { Part, Problem, Reader, Reading, Unclosed }
+import ./grammar { Part, Problem, Reader, Reading, Unclosed, begins_with_separator }
 
 // A template is a flat list of these, so fallbacks can nest to any depth without recursion.
 pub type Piece = text(Text) | placeholder(Placeholder)
@@ -31,14 +31,23 @@ SyntaxError is Shown {
 // Blanks end a name so that "${ port }" is reported, and isn't taken for a name that nobody set.
 const ends_name = ascii_set_where(c => c <= ' ' or c is '$' | '{' | '}' | ':')
 
+// This stands for nothing, and keeps the characters on either side of it from being read together.
+// It begins with a brace because plain text is never escaped. If it began with "~", say, then a
+// text that ends in "~" could lose that to whatever came next.
+const separator = `{${:}}`
+
 // Returns a template that resolves to exactly `text`, on its own or in a fallback or a message.
 pub fn escape(text: Str) -> Text {
   claim result.bytes == escaped(text)
 
   var template = "", copied = 0
+
+  // There may be a lone "$" just before this.
+  if text.bytes is [] | ['$' | '{' | '}', ..] { template.add(separator) }
+
   for at, byte in text.bytes {
     // The bytes from `copied` on need no more escapes, and are only waiting to be copied.
-    invariant template.bytes + text.bytes[copied..at] == escaped(text.bytes[..at])
+    invariant template.bytes + text.bytes[copied..at] == lead_of(text) + paired(text.bytes[..at])
 
     if byte is '$' | '}' {
       template.add(text[copied..at])
@@ -48,6 +57,10 @@ pub fn escape(text: Str) -> Text {
   }
 
   template.add(text[copied..])
+
+  // And the rest of a separator may come just after it.
+  if text.ends_with(`{`) { template.add(separator) }
+
   template
 }
 
@@ -102,7 +115,18 @@ pub fn parse(template: Str) -> List<Piece> fails SyntaxError {
 }
 
 spec fn opens_at(template: [u8], at: Int) -> Bool {
-  0 <= at < template.size - 1 and template[at] == '$' and template[at + 1] == '{'
+  0 <= at < template.size - 1
+    and template[at] == '$'
+    and template[at + 1] == '{'
+    and not begins_with_separator(template[at + 1..])
+}
+
+fn has_separator_at(template: Str, at: Size) -> Bool {
+  proved require at <= template.size
+
+  claim result == begins_with_separator(template.bytes[at..])
+
+  template.bytes[at..].starts_with(separator)
 }
 
 // Reads literal text up to the next placeholder, or to the closing brace if it's inside one.
@@ -125,8 +149,15 @@ fn read_text(template: Str, start: Size, is_in_braces: Bool) -> (Text, Size) {
       == at - start + literal_size(template.bytes[at..], is_in_braces)
 
     if is_in_braces and template[at] == '}' { break }
+    if template[at] == '{' and has_separator_at(template, at) {
+      text.add(template[copied..at])
+      at += separator.size
+      copied = at
+      continue
+    }
+
     if template[at] == '$' and template.get(at + 1) is some(next) {
-      if next == '{' { break }
+      if next == '{' and not has_separator_at(template, at + 1) { break }
       if next is '$' | '}' {
         text.add(template[copied..at])
         at += 1
@@ -179,14 +210,26 @@ fn read_placeholder(template: Str, start: Size) -> (Placeholder, Size) fails Syn
 
 // The rest of this file defines the terms that the claims use.
 
-pub spec fn escaped(text: [u8]) -> [u8] {
+pub spec fn escaped(text: [u8]) -> [u8] { lead_of(text) + paired(text) + trail_of(text) }
+
+pub spec fn lead_of(text: [u8]) -> [u8] {
+  if text is [] | ['$' | '{' | '}', ..] { separator.bytes } else { [] }
+}
+
+pub spec fn trail_of(text: [u8]) -> [u8] {
+  if text.last() == '{' { separator.bytes } else { [] }
+}
+
+pub spec fn paired(text: [u8]) -> [u8] {
   text.flat_map(byte => if byte is '$' | '}' { ['$', byte] } else { [byte] })
 }
 
 // The text that `source` begins with, without its escapes.
 spec fn literal(source: [u8], is_in_braces: Bool) -> [u8] {
   match source {
-    [] | ['$', '{', ..] => []
+    [] => []
+    _ if begins_with_separator(source) => literal(source[6..], is_in_braces)
+    _ if opens_at(source, 0) => []
     ['}', ..] if is_in_braces => []
     ['$', '$' | '}', ..] => [source[1]] + literal(source[2..], is_in_braces)
     else => [source[0]] + literal(source[1..], is_in_braces)
@@ -201,7 +244,9 @@ spec fn literal_size(source: [u8], is_in_braces: Bool) -> Int {
     or opens_at(source, result)
 
   match source {
-    [] | ['$', '{', ..] => 0
+    [] => 0
+    _ if begins_with_separator(source) => 6 + literal_size(source[6..], is_in_braces)
+    _ if opens_at(source, 0) => 0
     ['}', ..] if is_in_braces => 0
     ['$', '$' | '}', ..] => 2 + literal_size(source[2..], is_in_braces)
     else => 1 + literal_size(source[1..], is_in_braces)

@@ -17,6 +17,30 @@ test "any other dollar sign or brace is text" {
   expect parse(text) == [:text(text)]
 }
 
+test "a separator stands for nothing, in text, fallbacks and messages" {
+  expect parse(`{${:}}`).is_empty()
+  expect parse(`a{${:}}{${:}}b`) == [:text("ab")]
+  expect parse(`${${:}}{a}`) == [:text(`${a}`)]
+  expect parse(`${a:-${${:}}}`) == [fallback("a", 1), :text("$")]
+  expect parse(`${a:?${${:}}}`)
+    == [:placeholder(Placeholder { name: "a", if_missing: :required("$") })]
+}
+
+test "part of a separator, or one in a name, is a syntax error" {
+  expect parse(`${:}}`) fails SyntaxError { mistake: :no_name, offset: 2 }
+  expect parse(`{${:}`) fails SyntaxError { mistake: :no_name, offset: 3 }
+  expect parse(`${${:}`) fails SyntaxError { mistake: :no_name, offset: 2 }
+  expect parse(`${a{${:}}}`) fails SyntaxError { mistake: :after_name, offset: 3 }
+}
+
+test "escape adds a separator only at an end that could join up with its neighbor" {
+  expect escape("") == `{${:}}`
+  expect escape("$5") == `{${:}}$$5`
+  expect escape(`a{b}$`) == `a{b$}$$`
+  expect escape(`a{`) == `a{{${:}}`
+  expect parse(escape(`a{`) + `${:}}`) fails SyntaxError { mistake: :no_name, offset: 10 }
+}
+
 test "a malformed placeholder is reported with its position" {
   expect parse(`é ${a`) fails SyntaxError { mistake: :unclosed, offset: 3 }
   expect parse(`${`) fails SyntaxError { mistake: :unclosed, offset: 0 }

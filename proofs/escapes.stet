@@ -2,43 +2,136 @@
 
 part of proved
 
+// If text may come after a "{" or a "{$", only this could make a separator of it.
+spec fn may_finish_separator(source: [u8]) -> Bool { source is ['$', ..] | ['{', ':', ..] }
+
 proof fn reads_in_turn(reader: Reader, first: [u8], second: [u8]) {
+  require reader.after(first).takes_text() and not may_finish_separator(second)
   decreases first.size
 
   claim reader.after(first + second) == reader.after(first).after(second)
 
-  if first.size > 0 {
-    reads_in_turn(Reader { ..reader.after_byte(first[0]), at: reader.at + 1 }, first[1..], second)
+  if first.size == 0 { return }
+  if reader.takes_text() and begins_with_separator(first) {
+    reads_in_turn(Reader { ..reader.keeping_dollar(), at: reader.at + 6 }, first[6..], second)
+    prove (first + second)[6..] == first[6..] + second
+    return
+  }
+
+  if reader.takes_text() and begins_with_separator(first + second) {
+    prove 3 <= first.size <= 5
+    takes_no_text_in_separator(reader, first)
+  }
+
+  reads_in_turn(Reader { ..reader.after_byte(first[0]), at: reader.at + 1 }, first[1..], second)
+  prove (first + second)[1..] == first[1..] + second
+}
+
+proof fn takes_no_text_in_separator(reader: Reader, source: [u8]) {
+  require reader.takes_text()
+  require source is ['{', '$', '{'] | ['{', '$', '{', ':'] | ['{', '$', '{', ':', '}']
+
+  claim not reader.after(source).takes_text() by { unfold reader.after(source) 6 }
+}
+
+proof fn begins_safely(text: [u8], rest: [u8]) {
+  claim not may_finish_separator(escaped(text) + rest)
+
+  if text.size > 0 { prove paired(text) == paired(text[..1]) + paired(text[1..]) }
+}
+
+proof fn pairs_nothing(text: [u8]) {
+  require every byte in text { byte is not '$' | '}' }
+  decreases text.size
+
+  claim paired(text) == text
+
+  if text.size > 0 {
+    prove paired(text) == paired(text[..1]) + paired(text[1..])
+    pairs_nothing(text[1..])
   }
 }
 
-proof fn reads_escaped(reader: Reader, text: [u8]) {
+proof fn reads_paired(reader: Reader, text: [u8], rest: [u8]) {
   require reader.takes_text()
+  require if reader.is_after_dollar { text.size > 0 and text[0] is not '$' | '{' | '}' }
+  require if text.last() == '{' { rest is not ['$', ..] }
   decreases text.size
 
-  claim reader.after(escaped(text))
-    == Reader { ..reader.adding(text), at: reader.at + escaped(text).size }
+  claim reader.after(paired(text) + rest)
+    == Reader { ..reader.keeping_dollar().adding(text), at: reader.at + paired(text).size }.after(
+      rest
+    )
 
   if text.size == 0 { return }
 
-  first = escaped(text[..1])
-  next = Reader { ..reader.adding(text[..1]), at: reader.at + first.size }
-  prove escaped(text) == first + escaped(text[1..])
-  prove reader.after(first) == next by { unfold reader.after(first) 3 }
-  reads_in_turn(reader, first, escaped(text[1..]))
-  reads_escaped(next, text[1..])
+  first = paired(text[..1])
+  later = paired(text[1..]) + rest
+  next = Reader { ..reader.keeping_dollar().adding(text[..1]), at: reader.at + first.size }
+  prove paired(text) == first + paired(text[1..])
+  prove paired(text) + rest == first + later
+  if text.size > 1 {
+    prove paired(text[1..]) == paired(text[1..2]) + paired(text[2..])
+  }
+
+  prove not begins_with_separator(first + later)
+  prove reader.after(first + later) == next.after(later) by { unfold reader.after(first + later) 2 }
+  reads_paired(next, text[1..], rest)
 }
 
-proof fn reads_name(reader: Reader, name: [u8]) {
+proof fn reads_escaped(reader: Reader, text: [u8], rest: [u8]) {
+  require reader.takes_text()
+
+  claim reader.after(escaped(text) + rest)
+    == Reader { ..reader.keeping_dollar().adding(text), at: reader.at + escaped(text).size }.after(
+      rest
+    )
+
+  last = trail_of(text) + rest
+  middle = paired(text) + last
+  prove escaped(text) + rest == lead_of(text) + middle
+
+  led = if lead_of(text).size > 0 {
+    Reader { ..reader.keeping_dollar(), at: reader.at + 6 }
+  } else {
+    reader
+  }
+
+  prove reader.after(lead_of(text) + middle) == led.after(middle)
+  reads_paired(led, text, last)
+
+  ended = Reader { ..led.keeping_dollar().adding(text), at: led.at + paired(text).size }
+  prove ended.after(last) == Reader { ..ended, at: ended.at + trail_of(text).size }.after(rest)
+}
+
+proof fn reads_name(reader: Reader, name: [u8], rest: [u8]) {
   require reader.place is :in_name and every byte in name { grammar.is_name_byte(byte) }
   decreases name.size
 
-  claim reader.after(name)
-    == Reader { ..reader, name: reader.name + name, at: reader.at + name.size }
+  claim reader.after(name + rest)
+    == Reader { ..reader, name: reader.name + name, at: reader.at + name.size }.after(rest)
 
   if name.size > 0 {
-    reads_name(Reader { ..reader, name: reader.name + [name[0]], at: reader.at + 1 }, name[1..])
+    reads_name(
+      Reader { ..reader, name: reader.name + [name[0]], at: reader.at + 1 },
+      name[1..],
+      rest,
+    )
+    prove (name + rest)[1..] == name[1..] + rest
   }
+}
+
+proof fn reads_opening(name: [u8], rest: [u8]) {
+  require grammar.is_name(name)
+
+  claim Reader {}.after(`${`.bytes + name + rest)
+    == Reader { at: 2 + name.size, place: :in_name, name }.after(rest)
+
+  opened = Reader { at: 2, place: :in_name }
+  source = `${`.bytes + name + rest
+  prove source[2..] == name + rest
+  prove Reader {}.after(source) == opened.after(name + rest) by { unfold Reader {}.after(source) 2 }
+  reads_name(opened, name, rest)
 }
 
 spec fn text_parts(text: [u8]) -> [Part] {
@@ -48,7 +141,7 @@ spec fn text_parts(text: [u8]) -> [Part] {
 proof fn reads_escaped_alone(text: [u8]) {
   claim grammar.read(escaped(text)) == :parts(text_parts(text))
 
-  reads_escaped(Reader {}, text)
+  reads_escaped(Reader {}, text, [])
 }
 
 proof fn reads_escaped_in_placeholder(name: [u8], text: [u8]) {
@@ -58,21 +151,16 @@ proof fn reads_escaped_in_placeholder(name: [u8], text: [u8]) {
     == :parts([Part.fallback((name, text_parts(text).size))] + text_parts(text))
   claim grammar.read(in_placeholder(name, ":?", escaped(text))) == :parts([:required((name, text))])
 
-  opened = Reader { at: 2, place: :in_name }
-  prove Reader {}.after(`${`.bytes) == opened by { unfold Reader {}.after(`${`.bytes) 3 }
-  reads_in_turn(Reader {}, `${`.bytes, name)
-  reads_name(opened, name)
-
   start = `${`.bytes + name
-  named = Reader { ..opened, name, at: start.size }
-  reads_in_turn(Reader {}, start, ":-".bytes)
+  named = Reader { at: start.size, place: :in_name, name }
+  reads_opening(name, ":-".bytes)
   prove named.after(":-".bytes) == Reader { ..named.opening_fallback(), at: named.at + 2 } by {
     unfold named.after(":-".bytes) 3
   }
 
   escaped_text_is_only_text(start + ":-".bytes, text, "}".bytes)
 
-  reads_in_turn(Reader {}, start, ":?".bytes)
+  reads_opening(name, ":?".bytes)
   prove named.after(":?".bytes) == Reader { ..named, place: :in_message, at: named.at + 2 } by {
     unfold named.after(":?".bytes) 3
   }

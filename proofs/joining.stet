@@ -36,7 +36,9 @@ proof fn stays_sound(reader: Reader, source: [u8]) {
 
   claim is_sound(reader.after(source))
 
-  if source.size > 0 {
+  if reader.takes_text() and begins_with_separator(source) {
+    stays_sound(Reader { ..reader.keeping_dollar(), at: reader.at + 6 }, source[6..])
+  } else if source.size > 0 {
     stays_sound(Reader { ..reader.after_byte(source[0]), at: reader.at + 1 }, source[1..])
   }
 }
@@ -70,7 +72,17 @@ proof fn stays_in_step(whole: Reader, alone: Reader, lead: [Part], text: [u8], s
 
   claim is_in_step(whole.after(source), alone.after(source), lead, text)
 
-  if source.size > 0 {
+  if alone.place is :stopped(_) {
+    template.stays_stopped(alone, source)
+  } else if alone.takes_text() and begins_with_separator(source) {
+    stays_in_step(
+      Reader { ..whole.keeping_dollar(), at: whole.at + 6 },
+      Reader { ..alone.keeping_dollar(), at: alone.at + 6 },
+      lead,
+      text,
+      source[6..],
+    )
+  } else if source.size > 0 {
     byte_keeps_sound(alone, source[0])
     byte_keeps_step(whole, alone, lead, text, source[0])
     stays_in_step(
@@ -84,10 +96,10 @@ proof fn stays_in_step(whole: Reader, alone: Reader, lead: [Part], text: [u8], s
 }
 
 proof fn joins_parts(left: [u8], text: [u8], right: [u8], right_parts: [Part]) {
-  require grammar.read(left) is :parts(_) and not Reader {}.after(left).is_after_dollar
+  require grammar.read(left) is :parts(_)
   require grammar.read(right) == :parts(right_parts)
 
-  spec reader = Reader {}.after(left)
+  spec reader = Reader {}.after(left).keeping_dollar()
   claim grammar.read(left) == :parts(reader.parts + text_parts(reader.text))
     and is_closed(reader.parts)
   claim grammar.read(left + escaped(text) + right)
@@ -271,7 +283,6 @@ proof fn joins_values(
 ) {
   require whole.1.bytes == left.1.bytes + escaped(text) + right.1.bytes
     and whole.1.size <= Size.max_items()
-  require not Reader {}.after(left.1).is_after_dollar
   require meaning.is_right(left.0, left.1, outcomes, options)
   require meaning.is_right(right.0, right.1, outcomes, options)
   require meaning.is_right(whole.0, whole.1, outcomes, options)
@@ -290,7 +301,7 @@ proof fn joins_values(
     right_pieces = template.parse(right.1)
     joins_parts(left.1, text, right.1, grammar.as_parts(right_pieces))
 
-    reader = Reader {}.after(left.1)
+    reader = Reader {}.after(left.1).keeping_dollar()
     joins_meanings(
       template.parse(whole.1),
       left_pieces,

@@ -11,7 +11,7 @@ spec fn read_on(reader: Reader, template: [u8]) -> Reading {
   }
 }
 
-proof fn stays_stopped(reader: Reader, source: [u8]) {
+pub proof fn stays_stopped(reader: Reader, source: [u8]) {
   require reader.place is :stopped(_)
   decreases source.size
 
@@ -24,6 +24,7 @@ proof fn stays_stopped(reader: Reader, source: [u8]) {
 
 proof fn reads_byte(reader: Reader, template: [u8]) {
   require 0 <= reader.at < template.size
+  require not (reader.takes_text() and begins_with_separator(template[reader.at..]))
 
   claim read_on(reader, template)
     == read_on(Reader { ..reader.after_byte(template[reader.at]), at: reader.at + 1 }, template)
@@ -33,6 +34,14 @@ proof fn reads_byte(reader: Reader, template: [u8]) {
 
   next = Reader { ..reader.after_byte(template[reader.at]), at: reader.at + 1 }
   if next.place is :stopped(_) { stays_stopped(next, template[next.at..]) }
+}
+
+proof fn reads_separator(reader: Reader, template: [u8]) {
+  require 0 <= reader.at <= template.size
+  require reader.takes_text() and begins_with_separator(template[reader.at..])
+
+  claim read_on(reader, template)
+    == read_on(Reader { ..reader.keeping_dollar(), at: reader.at + 6 }, template)
 }
 
 proof fn reads_literal(reader: Reader, template: [u8], is_in_braces: Bool) {
@@ -51,8 +60,19 @@ proof fn reads_literal(reader: Reader, template: [u8], is_in_braces: Bool) {
   )
 
   match rest {
-    [] | ['$', '{', ..] => {}
+    [] => {}
+    _ if begins_with_separator(rest) => {
+      reads_separator(reader, template)
+      reads_literal(Reader { ..reader, at: reader.at + 6 }, template, is_in_braces)
+    }
+    _ if opens_at(rest, 0) => {}
     ['}', ..] if is_in_braces => {}
+    ['$', '{', ..] => {
+      reads_byte(reader, template)
+      reads_separator(Reader { ..reader, is_after_dollar: true, at: reader.at + 1 }, template)
+      reads_separator(Reader { ..reader.adding(['$']), at: reader.at + 1 }, template)
+      reads_literal(Reader { ..reader.adding(['$']), at: reader.at + 1 }, template, is_in_braces)
+    }
     ['$', next, ..] => {
       reads_byte(reader, template)
       reads_byte(Reader { ..reader, is_after_dollar: true, at: reader.at + 1 }, template)

@@ -204,7 +204,12 @@ fn Source.eat(edit self, prefix: Str) -> Bool {
 
 fn Source.next(self) -> Char? { @text[@at..].chars.first() }
 
+const separator = `{${:}}`
+
+fn Source.sees_placeholder(self) -> Bool { @sees(`${`) and not @sees("${separator}") }
+
 fn Source.read_char(edit self) -> Text {
+  if @eat(separator) { return "" }
   if @eat("$$") { return "$" }
   if @eat("$}") { return "}" }
 
@@ -218,7 +223,7 @@ fn Source.read_parts(edit self, opened: Size?) -> List<Part> fails SyntaxError {
   var parts = List<Part>()
   while @next() is not none {
     if opened is not none and @eat("}") { return parts }
-    parts.push(if @sees(`${`) { @read_placeholder() } else { :text(@read_char()) })
+    parts.push(if @sees_placeholder() { @read_placeholder() } else { :text(@read_char()) })
   }
 
   if opened is some(offset) { fail SyntaxError { mistake: :unclosed, offset } }
@@ -242,7 +247,7 @@ fn Source.read_placeholder(edit self) -> Part fails SyntaxError {
   var message = ""
   while not @eat("}") {
     if @next() is none { fail unclosed }
-    if @sees(`${`) { fail SyntaxError { mistake: :in_message, offset: @at } }
+    if @sees_placeholder() { fail SyntaxError { mistake: :in_message, offset: @at } }
     message += @read_char()
   }
 
@@ -284,6 +289,8 @@ const fragments: List<Text> = [
   `${a:-`,
   `${b:-`,
   `${b:?`,
+  `{${:}}`,
+  `${:}}`,
 ]
 
 fn try_every_ending(start: Str, fragments_left: Int) {
