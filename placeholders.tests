@@ -234,6 +234,22 @@ test "a finished text takes little more memory than its length" {
   expect sim.bytes_allocated(() => { _ = resolve(settings, outside) }) < 2_200_000
 }
 
+// Makes d0 to d20, which double in length from 1 byte to 1 MiB, and `copies` copies of d20.
+fn copies_of_a_megabyte(copies: Size) -> List<(Text, Text)> {
+  doubling = List.filled_by(21, n => ("d{n}", if n == 0 { "x" } else { "$\{d{n - 1}}".repeat(2) }))
+  doubling + List.filled_by(copies, n => ("copy{n}", `${d20}`))
+}
+
+test "a few kilobytes of valid settings can't fill the memory" {
+  settings = copies_of_a_megabyte(2000)
+  used = sim.bytes_allocated(() => {
+    _ = resolve(settings) catch _ {}
+  })
+
+  // It may build 64 MiB of text, and it needs a little for its own records.
+  expect used < 66 << 20
+}
+
 test "references may go exactly as deep as the limit, whichever setting is expanded first" {
   options = Options { max_depth: 2 }
   down = resolve([("a", `${b}`), ("b", `${c}`), ("c", `${d}`), ("d", "x")], options: options)
