@@ -10,6 +10,8 @@ pub data Options {
   max_depth: Size = 64,
   // The most bytes in one setting's finished text.
   max_length: Size = 1 << 20,
+  // The most bytes in the texts of all the settings that resolve, added together.
+  max_total_length: Size = 64 << 20,
   // Whether an empty value counts as missing to a placeholder that has a fallback or is required.
   empty_is_missing: Bool = true,
 }

@@ -30,6 +30,15 @@ pub spec fn has_names(
     }
 }
 
+// The bytes in the texts of all the settings that resolve.
+pub spec fn total_length(outcomes: Map<Text, Outcome>, settings: [(Text, Text)]) -> Int {
+  settings.sum(setting => length_of(outcomes, setting.0))
+}
+
+pub spec fn length_of(outcomes: Map<Text, Outcome>, name: Text) -> Int {
+  if outcomes.get(name) is some(:value(value)) { value.text.size } else { 0 }
+}
+
 // Whether a setting with this template has the right outcome, given all the others' outcomes.
 pub spec fn is_right(
   name: Text,

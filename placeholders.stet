@@ -45,6 +45,7 @@ pub fn resolve(
       or settings.any(setting => outside.has(setting.0)))
   claim if succeeds {
     meaning.is_solution(result.outcomes, settings, outside, options)
+      and meaning.total_length(result.outcomes, settings) <= options.max_total_length
   }
 
   claim if succeeds {

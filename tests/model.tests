@@ -154,7 +154,9 @@ test "values and failures match the plain version, in any order of declaration" 
 }
 
 fn World.bytes_allocated(self, settings: [(Text, Text)]) -> Int {
-  sim.bytes_allocated(() => { _ = placeholders.resolve(settings, @outside, @options) })
+  sim.bytes_allocated(() => {
+    _ = placeholders.resolve(settings, @outside, @options) catch _ {}
+  })
 }
 
 // Nothing that resolves needs a setting that fails, so leaving those out shows what they cost.
@@ -172,6 +174,46 @@ test "a setting that fails, for whatever reason, costs nothing for the texts tha
     settings = world.settings.map(((name, parts)) => (name, write(parts)))
     resolving = settings.filter(setting => world.answer(setting.0) is :text(_))
     expect world.bytes_allocated(settings) - world.bytes_allocated(resolving) < long / 2
+  }
+}
+
+fn World.total_length(self) -> Int {
+  @settings.sum(setting => if @answer(setting.0) is :text(text) { text.size } else { 0 })
+}
+
+test "a call is refused just when the texts that resolve add up to too much, in any order" (
+  seed: u32,
+) {
+  var rng = random.new(seed)
+  for _ in 0..50 {
+    var world = random_world(edit rng)
+    total = world.total_length()
+    limit = [total, max(total - 1, 0), rng.below(2 * total + 1)][rng.below(3)]
+    world.options.max_total_length = limit
+
+    settings = shuffled(edit rng, world.settings.map(((name, parts)) => (name, write(parts))))
+    if total > limit {
+      expect placeholders.resolve(settings, world.outside, world.options) fails _
+    } else {
+      resolved = placeholders.resolve(settings, world.outside, world.options)
+      for name in names { expect answer(resolved, name) == world.answer(name) }
+    }
+  }
+}
+
+// The outside value is copied once, as any input may be.
+test "no more text is built than the total limit, whether or not the call is refused" (seed: u32) {
+  long = 100_000
+  var rng = random.new(seed)
+  for _ in 0..50 {
+    var world = random_world(edit rng)
+    world.settings.retain(setting => setting.0 != "a")
+    world.outside["a"] = "x".repeat(long)
+    world.options.max_length += long * 4
+    world.options.max_total_length = long * rng.below(4) + rng.below(16)
+
+    settings = world.settings.map(((name, parts)) => (name, write(parts)))
+    expect world.bytes_allocated(settings) - long < world.options.max_total_length + long / 2
   }
 }
 
