@@ -49,7 +49,7 @@ You can put `escape(text)` in a fallback or a message, or beside other text and 
 ## Calls
 | Call | What it does |
 |-|-|
-| `resolve(settings, outside, options)` | Expands each `(name, template)` once. The last two arguments are optional. It fails with `DuplicateNames` if a name is declared twice, or is both a setting and an outside value |
+| `resolve(settings, outside, options)` | Expands each `(name, template)` once. The last two arguments are optional. It fails with `DuplicateNames` if a name is declared twice, or is both a setting and an outside value. Otherwise it fails with `TotalTooLong` if the texts would pass `max_total_length` |
 | `resolved.get(name)` | Returns the finished text, or fails with a `Failure` |
 | `resolved.names`, `resolved.failed_names()` | All of the settings, or those that failed, in sorted order |
 | `escape(text)` | Returns a template that resolves to `text` |
@@ -60,9 +60,12 @@ A `Failure` has a `chain` of names, from the one that you asked for to the cause
 |-|-|-|
 | `max_depth` | 64 | The most placeholders that may be followed in a row, from a setting down to plain text |
 | `max_length` | 1,048,576 | The most bytes in one setting's text |
+| `max_total_length` | 67,108,864 | The most bytes in the texts of all the settings that resolve, added together |
 | `empty_is_missing` | true | Whether an empty value triggers `:-` and `:?` |
 
-The limits are for each setting, so the result can hold `max_length` bytes for every one. If strangers write the templates, lower it to suit the number of settings that you accept. No text is built for a setting that fails. But `get` lists a failure's whole chain each time, whatever `max_depth` is, so printing every failure on a chain of n settings prints about n²/2 names.
+A setting that passes `max_depth` or `max_length` fails, along with those that need it. If the total passes `max_total_length`, the whole call fails, and you can handle just that with `catch placeholders.TotalTooLong(refusal) { … }`. Settings that fail count for nothing in the total, and an outside value counts only where it's put into a setting's text.
+
+No text is built for a setting that fails, and no more than `max_total_length` in all, even by a call that's refused. Beyond that, `resolve` takes memory in proportion to its input, which it copies. But `get` lists a failure's whole chain each time, whatever `max_depth` is, so printing every failure on a chain of n settings prints about n²/2 names.
 
 ## What's proved
 **Templates**
@@ -70,19 +73,21 @@ The limits are for each setting, so the result can hold `max_length` bytes for e
 - Each setting gets what its template's pieces mean, given the other settings' results (meaning.stet): its exact text, or else its first problem. So it fails only for its own fault or for a name that it needs.
 - A failure's chain starts at the name that was asked for, leaves out no link, and ends at the cause that it states, or goes once round the cycle.
 
-**Escaped text**
+**Escaped text,** in a call that isn't refused
 - Wherever text or a message may come, at any depth of fallbacks, it's read as just that text, and opens and closes nothing. A lone `$` before it is kept, and what follows it is read as usual.
 - `escape` changes no text that isn't empty and holds no `$` or brace.
 - On its own, it resolves to itself if it fits in `max_length`, whatever the other settings are. So it does as the whole fallback of an undeclared name, unless `max_depth` is 0. As the whole message for such a name, it's reported unchanged.
 - Between two templates that resolve, it comes out between their texts, if the whole fits in `max_length`.
 
 **Names and order**
-- `resolve` fails exactly when a name is duplicated, and `DuplicateNames` lists just those names.
+- `resolve` fails with `DuplicateNames` exactly when a name is duplicated, whatever the total is, and lists just those names.
 - `names` lists just the settings, and `failed_names()` just those for which `get` fails. So if that's empty, every setting has its text. All three lists are sorted, with no repeats.
-- Neither the order of the settings nor that of the outside values changes any value, error or list.
+- Neither the order of the settings nor that of the outside values changes any value, error or list, or whether the call is refused.
 
 **Limits**
 - No setting's text is longer than `max_length`, or deeper than `max_depth`.
+- The texts of the settings that resolve never add up to more than `max_total_length`, and a call is refused for that only if they would. The refusal holds your limit.
+- Whether or not a call is refused, the finished texts that it builds add up to no more than `max_total_length`.
 - However widely settings are shared, the number of times that `resolve` starts or resumes expanding a template is at most twice the number of settings, and it builds no more texts than there are settings.
 - Every call ends, and none panics. It can still run out of memory.
 
@@ -92,4 +97,4 @@ None of these rests on a check at run time.
 - That grammar.stet and meaning.stet say what this page does, since the proofs take them as the definition. tests/model.tests compares the package with a slow, plain version that has its own reader, on random settings, on short templates made of every mix of `$`, braces, markers and names, and on longer ones with random slips. It also checks that escaped text does just what plain text would between random fragments of syntax.
 - The wording of each message, and the default options.
 - That a setting which had to wait for another resumes where it stopped, so that it's expanded just once, and that large inputs are quick. test/large.stet runs chains, cycles and nested fallbacks that are 200,000 long, and test/growth.stet checks that long names and texts aren't paid for again at each reference.
-- Memory: a setting that fails takes none for the texts that it names, and one that resolves takes about its text's length.
+- Memory: a setting that fails takes none for the texts that it names, one that resolves takes about its text's length, and a call that's refused takes little more than `max_total_length`.

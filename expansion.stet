@@ -1,6 +1,6 @@
 // Expands every setting once, each after the settings that it needs.
 
-part proofs/expansion
+part proofs/expansion, proofs/total
 
 import ./meaning
 import ./template { Piece, Placeholder, SyntaxError }
@@ -14,6 +14,15 @@ pub data Options {
   max_total_length: Size = 64 << 20,
   // Whether an empty value counts as missing to a placeholder that has a fallback or is required.
   empty_is_missing: Bool = true,
+}
+
+// The texts of the settings that resolve would add up to more than this `max_total_length`.
+pub data TotalTooLong { limit: Size }
+
+TotalTooLong is Shown {
+  fn text(self) -> Text {
+    "the texts add up to more than max_total_length ({@limit} bytes)"
+  }
 }
 
 // `depth` is the longest run of placeholders that was followed to make the text. It's counted up
@@ -39,6 +48,8 @@ type Resolver {
   templates: Map<Text, List<Piece>> = Map(),
   unstarted: Set<Text> = Set(),
   outcomes: Map<Text, Outcome> = Map(),
+  total: Size = 0,                          // The bytes in the texts that have been built.
+  settings: ProofOnly<List<(Text, Text)>>,  // What `total` is a sum over.
 }
 
 // A setting whose template has been followed as far as the piece at `at`. Its text is only measured
@@ -61,18 +72,26 @@ pub fn expand_all(
   settings: [(Text, Text)],
   outside: Map<Text, Text>,
   options: Options,
-) -> Map<Text, Outcome> {
+) -> Map<Text, Outcome> fails TotalTooLong {
   proved require settings.all_distinct(setting => setting.0)
   proved require every setting in settings { not outside.has(setting.0) }
 
-  claim meaning.is_solution(result, settings, outside, options)
+  claim if succeeds {
+    meaning.is_solution(result, settings, outside, options)
+      and meaning.total_length(result, settings) <= options.max_total_length
+  }
+
+  claim if fails refusal {
+    refusal.limit == options.max_total_length and meaning.is_over_total(settings, outside, options)
+  }
 
   // Results are reused. Each setting costs one pass over a template, and at most one more for the
   // setting that had to wait for it, however many others use it. And it costs one text at most.
   claim Expansion.advance.calls.size <= 2 * settings.size
   claim build_text.calls.size <= settings.size
+  claim bytes_built() <= options.max_total_length
 
-  var resolver = Resolver { options }
+  var resolver = Resolver { options, settings: proof_only(settings) }
   for name, text in outside {
     invariant every other, _ in resolver.outcomes { outside.has(other) }
     invariant every other, given in outside {
@@ -86,15 +105,21 @@ pub fn expand_all(
     invariant resolver.holds(settings[..at], outside, options) and resolver.is_consistent()
     invariant every other, _ in resolver.templates { resolver.unstarted.has(other) }
     invariant resolver.unstarted.size <= at
+    invariant every setting in settings[..at] { not has_value(resolver.outcomes, setting.0) }
 
     resolver.declare(name, source)
   }
 
+  proof starts_from_nothing(resolver, settings, outside)
   for at, (name, _) in settings {
     invariant resolver.holds(settings, outside, options) and resolver.is_at_rest()
     invariant every setting in settings[..at] { not resolver.unstarted.has(setting.0) }
     invariant Expansion.advance.calls.size <= 2 * (settings.size - resolver.unstarted.size)
     invariant build_text.calls.size <= settings.size - resolver.unstarted.size
+    invariant resolver.has_counted() and resolver.total == bytes_built()
+    invariant every solution: Map<Text, Outcome> {
+      if meaning.is_solution(solution, settings, outside, options) { resolver.may_end_in(solution) }
+    }
 
     resolver.expand(name)
   }
@@ -113,10 +138,19 @@ fn Resolver.declare(edit self, name: Str, source: Str) {
 }
 
 // Expands a setting and those that it needs. It keeps its own stack, so a chain can be any length.
-fn Resolver.expand(edit self, name: Str) {
-  proved require @is_at_rest()
+fn Resolver.expand(edit self, name: Str) fails TotalTooLong {
+  proved require @is_at_rest() and @has_counted()
 
-  claim @is_at_rest() and not @unstarted.has(name)
+  claim if succeeds {
+    @is_at_rest() and not @unstarted.has(name) and @has_counted()
+  }
+
+  claim @total == old @total + bytes_built() and @total <= @options.max_total_length
+  claim if succeeds { @keeps_endings_of(old self) }
+  claim if fails refusal {
+    refusal.limit == @options.max_total_length and (old self).must_end_over_total()
+  }
+
   claim Expansion.advance.calls.size <= 2 * (old @unstarted.size - @unstarted.size)
   claim build_text.calls.size <= old @unstarted.size - @unstarted.size
   claim every other in @unstarted { (old @unstarted).has(other) }
@@ -134,6 +168,8 @@ fn Resolver.expand(edit self, name: Str) {
       <= 2 * (old @unstarted.size - @unstarted.size)
     invariant build_text.calls.size + stack.size <= old @unstarted.size - @unstarted.size
     invariant @is_consistent() and not @unstarted.has(name)
+    invariant @has_counted() and @keeps_endings_of(old self)
+    invariant @total == old @total + bytes_built() and @total <= @options.max_total_length
     invariant every other in @unstarted { (old @unstarted).has(other) }
     invariant every other: Text {
       (old @unstarted).has(other) or @outcomes.get(other) == (old @outcomes).get(other)
@@ -172,9 +208,16 @@ fn Resolver.expand(edit self, name: Str) {
       }
     }
 
+    spec earlier = self
     edit current = stack[stack.size - 1]
-    outcome = current.advance(@templates.value_at(current.slots.template), @outcomes, @options)
+    pieces = @templates.value_at(current.slots.template)
+    outcome = current.advance(pieces, @outcomes, @options, edit @total) catch refusal {
+      proof ends_over_total(old self, earlier, current.name)
+      fail refusal
+    }
+
     @outcomes.value_at(current.slots.outcome) = outcome
+    proof counts_outcome(old self, earlier, self, current.name)
     match @outcomes.value_at(current.slots.outcome) {
       :value(_) => _ = stack.pop()
       :blocked_by(other) if @unstarted.swap_remove(other) => stack.push(@start(other))
@@ -194,21 +237,32 @@ fn Resolver.start(self, name: Str) -> Expansion {
 }
 
 // Follows the template as far as it can, and builds the text if that's to the end. If it's blocked,
-// it can be called again to carry on from there.
+// it can be called again to carry on from there. A text that's built is added to `total`.
 fn Expansion.advance(
   edit self,
   pieces: [Piece],
   outcomes: Map<Text, Outcome>,
   options: Options,
-) -> Outcome {
+  edit total: Size,
+) -> Outcome fails TotalTooLong {
   proved require @is_on_track(pieces, outcomes, options)
 
   claim @name == old @name and @slots == old @slots and @is_on_track(pieces, outcomes, options)
-  claim stays_right(result, pieces, outcomes, options)
-  claim if result is :blocked_by(name) { not has_value(outcomes, name) }
+  claim if succeeds { stays_right(result, pieces, outcomes, options) }
+  claim if succeeds and result is :blocked_by(name) { not has_value(outcomes, name) }
+  claim if fails refusal {
+    refusal.limit == options.max_total_length
+      and stays_longer_than(options.max_total_length - total, pieces, outcomes, options)
+  }
 
   // No text is built for a setting that fails or has to wait.
-  claim build_text.calls.size == Int(result is :value(_))
+  claim build_text.calls.size == Int(succeeds and result is :value(_))
+  claim total == old total + bytes_built()
+  claim if succeeds and result is :value(value) {
+    total == old total + value.text.size and total <= options.max_total_length
+  } else {
+    total == old total
+  }
 
   while @at < pieces.size {
     invariant @is_on_track(pieces, outcomes, options)
@@ -228,13 +282,21 @@ fn Expansion.advance(
     }
   }
 
+  // A text is never taken back, so the total would be over in whatever order the rest were done.
+  if total + @size > options.max_total_length {
+    fail TotalTooLong { limit: options.max_total_length }
+  }
+
+  total += @size
   :value(Value { text: build_text(pieces, outcomes, options, @size), depth: @depth })
 }
 
 // Returns the text of a template that's known to resolve, to `size` bytes.
 fn build_text(pieces: [Piece], outcomes: Map<Text, Outcome>, options: Options, size: Size) -> Text {
-  proved require meaning.of_template(pieces, outcomes, options) is :value(_)
+  proved require meaning.of_template(pieces, outcomes, options) is :value(value)
+    and value.text.size == size
 
+  claim result.size == size
   claim meaning.of_template(pieces, outcomes, options) is :value(value)
     and value.text == result.bytes
 
@@ -259,6 +321,9 @@ fn build_text(pieces: [Piece], outcomes: Map<Text, Outcome>, options: Options, s
 
   text
 }
+
+// The bytes in all of the texts that a call has built.
+pub spec fn bytes_built() -> Int { build_text.calls.sum(call => call.result?.size else 0) }
 
 // What a piece adds to its setting, and how many of the pieces after it are passed over.
 type Step = add(Addition) | blocked_by(Text) | fault(Fault)

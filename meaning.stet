@@ -39,6 +39,19 @@ pub spec fn length_of(outcomes: Map<Text, Outcome>, name: Text) -> Int {
   if outcomes.get(name) is some(:value(value)) { value.text.size } else { 0 }
 }
 
+// However the settings are worked out, their texts add up to more than the limit.
+pub spec fn is_over_total(
+  settings: [(Text, Text)],
+  outside: Map<Text, Text>,
+  options: Options,
+) -> Bool {
+  every outcomes: Map<Text, Outcome> {
+    if is_solution(outcomes, settings, outside, options) {
+      total_length(outcomes, settings) > options.max_total_length
+    }
+  }
+}
+
 // Whether a setting with this template has the right outcome, given all the others' outcomes.
 pub spec fn is_right(
   name: Text,

@@ -13,6 +13,7 @@ import ./meaning
 import ./template
 
 pub type Options = expansion.Options
+pub type TotalTooLong = expansion.TotalTooLong
 pub type Failure = failure.Failure
 pub type Reason = failure.Reason
 pub type SyntaxError = template.SyntaxError
@@ -33,19 +34,24 @@ pub type Resolved { pub readonly names: List<Text>, internal readonly outcomes: 
 // Expands each `(name, template)` in `settings`. A placeholder may name another setting, or one of
 // the `outside` values, which are used as they are and never read as templates.
 //
-// This only fails if a name is declared twice, or is both a setting and an outside value. Any other
-// problem belongs to the settings that it affects, and `get` reports it.
+// This fails if a name is declared twice, or is both a setting and an outside value. Otherwise it
+// only fails if the settings' texts would add up to more than `max_total_length`. Any other problem
+// belongs to the settings that it affects, and `get` reports it.
 pub fn resolve(
   settings: [(Text, Text)],
   outside: Map<Text, Text> = Map(),
   options: Options = Options {},
-) -> Resolved fails DuplicateNames {
-  claim fails
+) -> Resolved fails DuplicateNames | TotalTooLong {
+  claim (fails DuplicateNames(_))
     == (not settings.all_distinct(setting => setting.0)
       or settings.any(setting => outside.has(setting.0)))
   claim if succeeds {
     meaning.is_solution(result.outcomes, settings, outside, options)
       and meaning.total_length(result.outcomes, settings) <= options.max_total_length
+  }
+
+  claim if fails TotalTooLong(refusal) {
+    refusal.limit == options.max_total_length and meaning.is_over_total(settings, outside, options)
   }
 
   claim if succeeds {
@@ -54,7 +60,7 @@ pub fn resolve(
     }
   }
 
-  claim if fails duplicates {
+  claim if fails DuplicateNames(duplicates) {
     is_ascending(duplicates.names) and every name: Text {
       duplicates.names.has(name)
         == (settings.count(setting => setting.0 == name) + Int(outside.has(name)) > 1)
@@ -63,6 +69,7 @@ pub fn resolve(
 
   // The limits on the work are those of one `expand_all`.
   claim expansion.expand_all.calls.size <= 1
+  claim expansion.bytes_built() <= options.max_total_length
 
   // Nothing below sees the order in which the settings were declared.
   sorted = settings.sorted()

@@ -240,10 +240,48 @@ fn copies_of_a_megabyte(copies: Size) -> List<(Text, Text)> {
   doubling + List.filled_by(copies, n => ("copy{n}", `${d20}`))
 }
 
+test "the texts that resolve may add up to exactly the total limit, in any order" {
+  given: List<(Text, Text)> = [("a", "1234é"), ("b", `${a}${a}`), ("bad", `${b}${u}`)]
+  order = each([0, 1, 2], [0, 2, 1], [1, 0, 2], [1, 2, 0], [2, 0, 1], [2, 1, 0])
+  settings = order.map(at => given[at])
+  outside = Map<Text, Text>.of_pairs([("unused", "x".repeat(100))])
+
+  fitting = resolve(settings, outside, Options { max_total_length: 18 })
+  expect fitting.get("a") == "1234é" and fitting.get("b") == "1234é1234é"
+  expect fitting.show("bad") == "!bad -> u: not defined"
+
+  expect resolve(settings, outside, Options { max_total_length: 17 }) fails TotalTooLong {
+    limit: 17,
+  }
+
+  short = resolve(settings, outside, Options { max_total_length: 17, max_length: 11 })
+  expect short.get("a") == "1234é"
+  expect short.get("b") fails Failure { chain: ["b"], reason: :too_long(11) }
+  expect short.get("bad") fails Failure { chain: ["bad", "b"], reason: :too_long(11) }
+}
+
+test "the refusal for the total gives the option's name and value" {
+  expect "{TotalTooLong { limit: 17 }}"
+    == "the texts add up to more than max_total_length (17 bytes)"
+}
+
+test "a total limit of 0 allows empty text, and duplicate names are reported before it" {
+  options = Options { max_total_length: 0 }
+  expect resolve([("a", `${u:-}`)], options: options).get("a") == ""
+  expect resolve([("a", "x")], options: options) fails TotalTooLong { limit: 0 }
+  expect resolve([("a", "x"), ("a", "x")], options: options) fails DuplicateNames { names: ["a"] }
+}
+
+test "by default the texts may add up to 64 MiB, and no more" {
+  settings = copies_of_a_megabyte(62)
+  expect resolve(settings + [("last", "y")]).failed_names().is_empty()
+  expect resolve(settings + [("last", "yy")]) fails TotalTooLong { limit: 67_108_864 }
+}
+
 test "a few kilobytes of valid settings can't fill the memory" {
   settings = copies_of_a_megabyte(2000)
   used = sim.bytes_allocated(() => {
-    _ = resolve(settings) catch _ {}
+    expect resolve(settings) fails TotalTooLong { limit: 67_108_864 }
   })
 
   // It may build 64 MiB of text, and it needs a little for its own records.
@@ -261,7 +299,12 @@ test "references may go exactly as deep as the limit, whichever setting is expan
 }
 
 test "the default options are those in the README" {
-  expect Options {} == Options { max_depth: 64, max_length: 1_048_576, empty_is_missing: true }
+  expect Options {} == Options {
+    max_depth: 64,
+    max_length: 1_048_576,
+    max_total_length: 67_108_864,
+    empty_is_missing: true,
+  }
 }
 
 test "an outside value is returned whatever its length, but can't make a setting too long" {

@@ -6,7 +6,7 @@ import ./expansion { Outcome, has_value }
 import ./failure { Failure }
 import ./grammar { Part, Reader, begins_with_separator }
 import ./meaning { Partial }
-import ./placeholders { Options, resolve }
+import ./placeholders { DuplicateNames, Options, resolve }
 import ./template { Piece, escaped, lead_of, paired, trail_of }
 
 // The whole result is the same, so every value and every failure that's read from it is too.
@@ -39,8 +39,10 @@ pub proof fn outside_order_is_ignored(
 ) {
   require a == b
 
-  claim if resolve(settings, a, options) fails first {
-    resolve(settings, b, options) fails second and first == second
+  claim not (resolve(settings, a, options) fails _ and resolve(settings, b, options) returns _)
+  claim if resolve(settings, a, options) fails first
+      and resolve(settings, b, options) fails second {
+    first == second
   }
 
   claim if resolve(settings, a, options) returns first
@@ -51,8 +53,15 @@ pub proof fn outside_order_is_ignored(
       and if first.get(name) fails one { second.get(name) fails other and one == other }
   }
 
-  if resolve(settings, a, options) fails first and resolve(settings, b, options) fails second {
+  if resolve(settings, a, options) fails DuplicateNames(first)
+      and resolve(settings, b, options) fails DuplicateNames(second) {
     same_names(first.names, second.names)
+  }
+
+  // What solves the settings for one Map solves them for the other, so neither is refused alone.
+  if resolve(settings, b, options) returns resolved {
+    prove meaning.is_solution(resolved.outcomes, settings, a, options)
+    prove not meaning.is_over_total(settings, a, options)
   }
 
   if resolve(settings, a, options) returns first and resolve(settings, b, options) returns second {

@@ -1,6 +1,6 @@
 // Compares the package with a slow, plain version, which recurses over trees and reuses nothing.
 
-import placeholders { DuplicateNames, Failure, Options, SyntaxError }
+import placeholders { DuplicateNames, Failure, Options, SyntaxError, TotalTooLong }
 import random
 import sim
 
@@ -193,7 +193,9 @@ test "a call is refused just when the texts that resolve add up to too much, in 
 
     settings = shuffled(edit rng, world.settings.map(((name, parts)) => (name, write(parts))))
     if total > limit {
-      expect placeholders.resolve(settings, world.outside, world.options) fails _
+      expect placeholders.resolve(settings, world.outside, world.options) fails TotalTooLong {
+        limit,
+      }
     } else {
       resolved = placeholders.resolve(settings, world.outside, world.options)
       for name in names { expect answer(resolved, name) == world.answer(name) }
