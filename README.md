@@ -96,5 +96,5 @@ None of these rests on a check at run time.
 ## What's only tested
 - That grammar.stet and meaning.stet say what this page does, since the proofs take them as the definition. tests/model.tests compares the package with a slow, plain version that has its own reader, on random settings, on short templates made of every mix of `$`, braces, markers and names, and on longer ones with random slips. It also checks that escaped text does just what plain text would between random fragments of syntax.
 - The wording of each message, and the default options.
-- That a setting which had to wait for another resumes where it stopped, so that it's expanded just once, and that large inputs are quick. test/large.stet runs chains, cycles and nested fallbacks that are 200,000 long, and test/growth.stet checks that long names and texts aren't paid for again at each reference.
+- That a setting which had to wait for another resumes where it stopped, so that it's expanded just once, and that large inputs are quick. test/large.stet runs chains, cycles and nested fallbacks that are 200,000 long, and as many separators and 1 MiB settings, and test/growth.stet checks that long names and texts aren't paid for again at each reference.
 - Memory: a setting that fails takes none for the texts that it names, one that resolves takes about its text's length, and a call that's refused takes little more than `max_total_length`.

@@ -58,6 +58,24 @@ fn longest_text() {
   check(resolve([("a", placeholders.escape(text))]).get("a") == text, "the longest text")
 }
 
+// Each of these is escaped with a separator at both ends, and follows a lone "$".
+fn many_separators() {
+  source = ("$" + placeholders.escape(`{`)).repeat(count)
+  check(resolve([("a", source)]).get("a") == `${`.repeat(count), "many separators")
+}
+
+// Without the total limit, these would take 200 GB.
+fn largest_total() {
+  outside = Map<Text, Text>.of_pairs([("big", "x".repeat(Options {}.max_length))])
+  settings = List<(Text, Text)>.filled_by(count, n => ("s{n}", `${big}`))
+  check(resolve(settings[..64], outside).failed_names().is_empty(), "the largest total")
+  _ = resolve(settings, outside) catch placeholders.TotalTooLong(refusal) {
+    return check(refusal.limit == 64 << 20, "the default total limit")
+  }
+
+  fail Wrong { what: "a total that's over the limit resolved" }
+}
+
 fn main() {
   long_chain()
   long_cycle()
@@ -65,4 +83,6 @@ fn main() {
   long_name()
   nested_fallbacks()
   longest_text()
+  many_separators()
+  largest_total()
 }
