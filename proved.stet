@@ -123,7 +123,6 @@ pub proof fn escaped_text_is_only_text(before: [u8], text: [u8], after: [u8]) {
   // The three stretches are read one after another, and the middle one only adds its text.
   begins_safely(text, after)
   reads_in_turn(Reader {}, before, escaped(text) + after)
-  prove before + escaped(text) + after == before + (escaped(text) + after)
   reads_escaped(reader, text, after)
 }
 
@@ -131,8 +130,6 @@ pub proof fn plain_text_needs_no_escape(text: Str) {
   require text.size > 0 and every byte in text.bytes { byte is not '$' | '{' | '}' }
 
   claim placeholders.escape(text) == text
-
-  pairs_nothing(text)
 }
 
 // "${unset:-" + escape(text) + "}" resolves to the text.

@@ -14,42 +14,27 @@ proof fn reads_in_turn(reader: Reader, first: [u8], second: [u8]) {
   if first.size == 0 { return }
   if reader.takes_text() and begins_with_separator(first) {
     reads_in_turn(Reader { ..reader.keeping_dollar(), at: reader.at + 6 }, first[6..], second)
-    prove (first + second)[6..] == first[6..] + second
     return
   }
 
+  // A separator that spanned the two would leave `first` ending inside its "${".
   if reader.takes_text() and begins_with_separator(first + second) {
     prove 3 <= first.size <= 5
     takes_no_text_in_separator(reader, first)
   }
 
   reads_in_turn(Reader { ..reader.after_byte(first[0]), at: reader.at + 1 }, first[1..], second)
-  prove (first + second)[1..] == first[1..] + second
 }
 
 proof fn takes_no_text_in_separator(reader: Reader, source: [u8]) {
   require reader.takes_text()
   require source is ['{', '$', '{'] | ['{', '$', '{', ':'] | ['{', '$', '{', ':', '}']
 
-  claim not reader.after(source).takes_text() by { unfold reader.after(source) 6 }
+  claim not reader.after(source).takes_text()
 }
 
 proof fn begins_safely(text: [u8], rest: [u8]) {
   claim not may_finish_separator(escaped(text) + rest)
-
-  if text.size > 0 { prove paired(text) == paired(text[..1]) + paired(text[1..]) }
-}
-
-proof fn pairs_nothing(text: [u8]) {
-  require every byte in text { byte is not '$' | '}' }
-  decreases text.size
-
-  claim paired(text) == text
-
-  if text.size > 0 {
-    prove paired(text) == paired(text[..1]) + paired(text[1..])
-    pairs_nothing(text[1..])
-  }
 }
 
 proof fn reads_paired(reader: Reader, text: [u8], rest: [u8]) {
@@ -117,7 +102,6 @@ proof fn reads_name(reader: Reader, name: [u8], rest: [u8]) {
       name[1..],
       rest,
     )
-    prove (name + rest)[1..] == name[1..] + rest
   }
 }
 
@@ -128,9 +112,6 @@ proof fn reads_opening(name: [u8], rest: [u8]) {
     == Reader { at: 2 + name.size, place: :in_name, name }.after(rest)
 
   opened = Reader { at: 2, place: :in_name }
-  source = `${`.bytes + name + rest
-  prove source[2..] == name + rest
-  prove Reader {}.after(source) == opened.after(name + rest) by { unfold Reader {}.after(source) 2 }
   reads_name(opened, name, rest)
 }
 

@@ -134,8 +134,6 @@ proof fn grows_by_one(
     >= meaning.total_length(now, settings) + meaning.length_of(later, name)
 
   at = settings.find_where(setting => setting.0 == name) else never
-  sum_without(settings, at, setting => meaning.length_of(now, setting.0))
-  sum_without(settings, at, setting => meaning.length_of(later, setting.0))
   sum_le(
     settings.without(at),
     setting => meaning.length_of(now, setting.0),
