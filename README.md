@@ -44,7 +44,7 @@ demo/main.stet is a longer example. In Stet source, write templates between back
 
 Any other `$` or brace is plain text, as in `$5` or `$HOME`. Braces aren't counted, so the first `}` that isn't escaped closes a placeholder: write `${a:-{x$}}` for the fallback `{x}`. A name in a placeholder can't hold `$`, `{`, `}`, `:`, a space or a control character below it. Text that's put in, including an outside value, is never scanned again.
 
-You can put `escape(text)` in a fallback or a message, or beside other text and placeholders. That includes straight after a lone `$`, as in `"Price: $" + escape(amount)`, since `escape` puts a separator before a text that's empty or begins with `$` or a brace, and after one that ends with `{`. A text that isn't empty and holds no `$` or brace is returned unchanged. A name isn't a place for text, so `"${" + escape(text) + "}"` can read any value.
+You can put `escape(text)` in a fallback or a message, or beside other text and placeholders. That includes straight after a lone `$`, as in `"Price: $" + escape(amount)`, since `escape` puts a separator before a text that's empty or begins with `$` or a brace, and after one that ends with `{`. A text that isn't empty and holds no `$` or brace is returned unchanged. Escaping doesn't make a stranger's text safe as a placeholder's name, since there it names whatever it spells.
 
 ## Calls
 | Call | What it does |
