@@ -2,6 +2,7 @@
 
 part proofs/expansion, proofs/total
 
+import ./declaration { Body, Id, Template }
 import ./meaning
 import ./template { Piece, Placeholder, SyntaxError }
 
@@ -32,30 +33,60 @@ pub data Value { text: Text, depth: Size = 0 }
 // A problem in a setting's own template, as opposed to one in a setting that it refers to.
 pub type Fault = syntax(SyntaxError) | required(Requirement) | too_deep(Size) | too_long(Size)
 
-pub data Requirement { name: Text, message: Text }
+pub data Requirement { id: Id, message: Text }
 
 // A setting that's blocked records just the first name in its template that has no value. A chain
 // is found by following these links, so a thousand settings don't each store a thousand names.
-pub type Outcome = value(Value) | blocked_by(Text) | fault(Fault)
+pub type Outcome =
+  | value(Value)
+  | blocked_by(Id)
+  | fault(Fault)
+  | unused  // Nothing has asked for it, so it hasn't been expanded.
 
-pub spec fn has_value(outcomes: Map<Text, Outcome>, name: Str) -> Bool {
-  outcomes.get(name) is some(:value(_))
+// The winners are kept by name, so that looking one up doesn't copy its name into an Id.
+pub data Outcomes { winners: Map<Text, Outcome> = Map(), lower: Map<Id, Outcome> = Map() }
+
+// A position in one of those maps.
+type OutcomeSlot = winner(Int) | lower(Int)
+
+pub fn Outcomes.get(self, id: Id) -> read Outcome? {
+  if id.rank == 0 { @winners.get(id.name) } else { @lower.get(id) }
 }
 
-// Every declared name has an outcome from the start. A setting counts as blocked until it's done.
+pub spec fn Outcomes.has(self, id: Id) -> Bool { @get(id) is not none }
+
+fn Outcomes.position(self, id: Id) -> OutcomeSlot? {
+  if id.rank == 0 {
+    :winner(try @winners.position(id.name))
+  } else {
+    :lower(try @lower.position(id))
+  }
+}
+
+fn Outcomes.value_at(self, slot: OutcomeSlot) -> edit Outcome {
+  match slot {
+    :winner(at) => @winners.value_at(at)
+    :lower(at) => @lower.value_at(at)
+  }
+}
+
+pub spec fn has_value(outcomes: Outcomes, id: Id) -> Bool { outcomes.get(id) is some(:value(_)) }
+
+pub spec fn is_unused(outcomes: Outcomes, id: Id) -> Bool { outcomes.get(id) is some(:unused) }
+
+// Every declaration has an outcome from the start. One that's waiting for another counts as
+// blocked.
 type Resolver {
   options: Options,
-  templates: Map<Text, List<Piece>> = Map(),
-  unstarted: Set<Text> = Set(),
-  outcomes: Map<Text, Outcome> = Map(),
-  total: Size = 0,                          // The bytes in the texts that have been built.
-  settings: ProofOnly<List<(Text, Text)>>,  // What `total` is a sum over.
+  bodies: Map<Id, Body>,
+  outcomes: Outcomes,
+  total: Size = 0,  // The bytes in the texts that have been built.
 }
 
 // A setting whose template has been followed as far as the piece at `at`. Its text is only measured
 // on the way, since any number of settings can be waiting at once, and they may all fail.
 type Expansion {
-  name: Text,
+  id: ProofOnly<Id>,
   slots: Slots,
   at: Int = 0,
   size: Size = 0,
@@ -65,84 +96,70 @@ type Expansion {
 
 // A setting's positions in the Resolver's maps. It may wait once for each of its placeholders, and
 // its name may be long, so that's only looked up when it starts.
-type Slots { template: Int, outcome: Int }
+type Slots { body: Int, outcome: OutcomeSlot }
 
-// Returns an outcome for each setting and each outside value. Their names must all differ.
+// Returns an outcome for each declaration and each outside value. Their ids must all differ.
 pub fn expand_all(
-  settings: [(Text, Text)],
+  take bodies: Map<Id, Body>,
   outside: Map<Text, Text>,
   options: Options,
-) -> Map<Text, Outcome> fails TotalTooLong {
-  proved require settings.all_distinct(setting => setting.0)
-  proved require every setting in settings { not outside.has(setting.0) }
+) -> Outcomes fails TotalTooLong {
+  proved require every id, _ in bodies { not outside.has(id.name) }
 
   claim if succeeds {
-    meaning.is_solution(result, settings, outside, options)
-      and meaning.total_length(result, settings) <= options.max_total_length
+    meaning.is_solution(result, bodies, outside, options)
+      and meaning.total_length(result, bodies) <= options.max_total_length
   }
 
   claim if fails refusal {
-    refusal.limit == options.max_total_length and meaning.is_over_total(settings, outside, options)
+    refusal.limit == options.max_total_length and meaning.is_over_total(bodies, outside, options)
   }
 
   // Results are reused. Each setting costs one pass over a template, and at most one more for the
   // setting that had to wait for it, however many others use it. And it costs one text at most.
-  claim Expansion.advance.calls.size <= 2 * settings.size
-  claim build_text.calls.size <= settings.size
+  claim Expansion.advance.calls.size <= 2 * bodies.size
+  claim build_text.calls.size <= bodies.size
   claim bytes_built() <= options.max_total_length
 
-  var resolver = Resolver { options, settings: proof_only(settings) }
-  for name, text in outside {
-    invariant every other, _ in resolver.outcomes { outside.has(other) }
-    invariant every other, given in outside {
-      _rest.has(other) or resolver.outcomes.get(other) == :value(Value { text: given })
-    }
-
-    resolver.outcomes[name] = :value(Value { text })
-  }
-
-  for at, (name, source) in settings {
-    invariant resolver.holds(settings[..at], outside, options) and resolver.is_consistent()
-    invariant every other, _ in resolver.templates { resolver.unstarted.has(other) }
-    invariant resolver.unstarted.size <= at
-    invariant every setting in settings[..at] { not has_value(resolver.outcomes, setting.0) }
-
-    resolver.declare(name, source)
-  }
-
-  proof starts_from_nothing(resolver, settings, outside)
-  for at, (name, _) in settings {
-    invariant resolver.holds(settings, outside, options) and resolver.is_at_rest()
-    invariant every setting in settings[..at] { not resolver.unstarted.has(setting.0) }
-    invariant Expansion.advance.calls.size <= 2 * (settings.size - resolver.unstarted.size)
-    invariant build_text.calls.size <= settings.size - resolver.unstarted.size
+  outcomes = first_outcomes(bodies, outside)
+  var resolver = Resolver { options, bodies, outcomes }
+  proof starts_from_nothing(resolver, outside)
+  for slot in 0..resolver.bodies.size {
+    invariant identical(resolver.bodies, old bodies) and resolver.options == options
+    invariant meaning.has_ids(resolver.outcomes, resolver.bodies, outside) and resolver.is_at_rest()
+    invariant every at in 0..slot { not is_unused(resolver.outcomes, resolver.bodies.key_at(at)) }
+    invariant Expansion.advance.calls.size <= 2 * (resolver.bodies.size - resolver.unused_count())
+    invariant build_text.calls.size <= resolver.bodies.size - resolver.unused_count()
     invariant resolver.has_counted() and resolver.total == bytes_built()
-    invariant every solution: Map<Text, Outcome> {
-      if meaning.is_solution(solution, settings, outside, options) { resolver.may_end_in(solution) }
+    invariant every solution: Outcomes {
+      if meaning.is_solution(solution, old bodies, outside, options) {
+        resolver.may_end_in(solution)
+      }
     }
 
-    resolver.expand(name)
+    resolver.expand(slot)
   }
 
   resolver.outcomes
 }
 
-fn Resolver.declare(edit self, name: Str, source: Str) {
-  @templates[name] = template.parse(source) catch problem {
-    @outcomes[name] = :fault(:syntax(problem))
-    return
+fn first_outcomes(bodies: Map<Id, Body>, outside: Map<Text, Text>) -> Outcomes {
+  var outcomes = Outcomes {}
+  for name, text in outside { outcomes.winners[name] = :value(Value { text }) }
+  for id, _ in bodies {
+    if id.rank == 0 { outcomes.winners[id.name] = :unused } else { outcomes.lower[id] = :unused }
   }
 
-  @outcomes[name] = :blocked_by(name)
-  @unstarted.add(name)
+  outcomes
 }
 
-// Expands a setting and those that it needs. It keeps its own stack, so a chain can be any length.
-fn Resolver.expand(edit self, name: Str) fails TotalTooLong {
-  proved require @is_at_rest() and @has_counted()
+// Expands the setting at `slot` of `bodies`, and those that it needs. It keeps its own stack, so a
+// chain can be any length.
+fn Resolver.expand(edit self, slot: Size) fails TotalTooLong {
+  proved require slot < @bodies.size and @is_at_rest() and @has_counted()
 
   claim if succeeds {
-    @is_at_rest() and not @unstarted.has(name) and @has_counted()
+    @is_at_rest() and not is_unused(@outcomes, @bodies.key_at(slot)) and @has_counted()
   }
 
   claim @total == old @total + bytes_built() and @total <= @options.max_total_length
@@ -151,108 +168,85 @@ fn Resolver.expand(edit self, name: Str) fails TotalTooLong {
     refusal.limit == @options.max_total_length and (old self).must_end_over_total()
   }
 
-  claim Expansion.advance.calls.size <= 2 * (old @unstarted.size - @unstarted.size)
-  claim build_text.calls.size <= old @unstarted.size - @unstarted.size
-  claim every other in @unstarted { (old @unstarted).has(other) }
-  claim every other: Text {
-    (old @unstarted).has(other) or @outcomes.get(other) == (old @outcomes).get(other)
+  claim Expansion.advance.calls.size <= 2 * ((old self).unused_count() - @unused_count())
+  claim build_text.calls.size <= (old self).unused_count() - @unused_count()
+  claim every other: Id {
+    is_unused(old @outcomes, other) or @outcomes.get(other) == (old @outcomes).get(other)
   }
 
-  // Only the call that removes a name from `unstarted` expands it, so that happens once.
-  if not @unstarted.swap_remove(name) { return }
+  // Only an unused setting is started, and its first pass makes it used. So that happens once.
+  first = @bodies.key_at(slot)
+  if @outcomes.get(first) is not some(:unused) { return }
 
-  var stack: List<Expansion> = [@start(name)]
+  var stack: List<Expansion> = [@start(first)]
   while not stack.is_empty() {
-    decreases 2 * @unstarted.size + stack.size
+    decreases 2 * @unstarted_count(stack) + stack.size
+    invariant @is_working_on(stack)
     invariant Expansion.advance.calls.size + stack.size
-      <= 2 * (old @unstarted.size - @unstarted.size)
-    invariant build_text.calls.size + stack.size <= old @unstarted.size - @unstarted.size
-    invariant @is_consistent() and not @unstarted.has(name)
+      <= 2 * ((old self).unused_count() - @unstarted_count(stack))
+    invariant build_text.calls.size + stack.size
+      <= (old self).unused_count() - @unstarted_count(stack)
     invariant @has_counted() and @keeps_endings_of(old self)
     invariant @total == old @total + bytes_built() and @total <= @options.max_total_length
-    invariant every other in @unstarted { (old @unstarted).has(other) }
-    invariant every other: Text {
-      (old @unstarted).has(other) or @outcomes.get(other) == (old @outcomes).get(other)
-    }
-
-    // The stack holds settings that this call has started, and that have no value yet.
-    invariant stack.all_distinct(each => each.name)
-    invariant every each in stack {
-      (old @unstarted).has(each.name)
-        and not @unstarted.has(each.name)
-        and not has_value(@outcomes, each.name)
+    invariant not is_unused(@outcomes, first) or (stack.size == 1 and stack[0].id == first)
+    invariant every other: Id {
+      is_unused(old @outcomes, other) or @outcomes.get(other) == (old @outcomes).get(other)
     }
 
     invariant every each in stack {
-      @templates.position(each.name) == each.slots.template
-        and @outcomes.position(each.name) == each.slots.outcome
-    }
-
-    invariant every each in stack {
-      @templates.get(each.name) is some(pieces) and each.is_on_track(pieces, @outcomes, @options)
-    }
-
-    invariant every other, _ in @templates {
-      @unstarted.has(other) or stack.last()?.name == other or @is_settled(other)
-    }
-
-    // Only the setting just below one on the stack is blocked by it. So when the top one gets its
-    // value, no outcome goes stale except that of the setting which is about to carry on.
-    invariant every at in 0..stack.size {
-      every other, _ in @templates {
-        if @outcomes.get(other) == :blocked_by(stack[at].name)
-            and not @unstarted.has(other)
-            and other != stack[stack.size - 1].name {
-          at > 0 and other == stack[at - 1].name
-        }
-      }
+      is_unused(old @outcomes, each.id)
+        and @bodies.position(each.id) == each.slots.body
+        and @outcomes.position(each.id) == each.slots.outcome
     }
 
     spec earlier = self
     edit current = stack[stack.size - 1]
-    pieces = @templates.value_at(current.slots.template)
-    outcome = current.advance(pieces, @outcomes, @options, edit @total) catch refusal {
-      proof ends_over_total(old self, earlier, current.name)
-      fail refusal
+    outcome: Outcome = match @bodies.value_at(current.slots.body) {
+      :template(parsed) => current.advance(parsed, @outcomes, @options, edit @total) catch refusal {
+        proof ends_over_total(old self, earlier, current.id)
+        fail refusal
+      }
+      :malformed(problem) => :fault(:syntax(problem))
     }
 
     @outcomes.value_at(current.slots.outcome) = outcome
-    proof counts_outcome(old self, earlier, self, current.name)
+    proof counts_outcome(old self, earlier, self, current.id)
     match @outcomes.value_at(current.slots.outcome) {
       :value(_) => _ = stack.pop()
-      :blocked_by(other) if @unstarted.swap_remove(other) => stack.push(@start(other))
+      :blocked_by(other) if @outcomes.get(other) is some(:unused) => stack.push(@start(other))
       // It has failed, perhaps because it needs a setting further down the stack, which makes a
       // cycle. Each of those is already recorded as blocked by the next, and stays that way.
       :blocked_by(_) | :fault(_) => return
+      :unused => never
     }
   }
 }
 
-fn Resolver.start(self, name: Str) -> Expansion {
-  proved require @templates.has(name) and @outcomes.has(name)
+fn Resolver.start(self, id: Id) -> Expansion {
+  proved require @bodies.has(id) and @outcomes.has(id)
 
-  template_slot = @templates.position(name) else never
-  outcome_slot = @outcomes.position(name) else never
-  Expansion { name, slots: Slots { template: template_slot, outcome: outcome_slot } }
+  body_slot = @bodies.position(id) else never
+  outcome_slot = @outcomes.position(id) else never
+  Expansion { id: proof_only(id), slots: Slots { body: body_slot, outcome: outcome_slot } }
 }
 
 // Follows the template as far as it can, and builds the text if that's to the end. If it's blocked,
 // it can be called again to carry on from there. A text that's built is added to `total`.
 fn Expansion.advance(
   edit self,
-  pieces: [Piece],
-  outcomes: Map<Text, Outcome>,
+  parsed: Template,
+  outcomes: Outcomes,
   options: Options,
   edit total: Size,
 ) -> Outcome fails TotalTooLong {
-  proved require @is_on_track(pieces, outcomes, options)
+  proved require @is_on_track(parsed, outcomes, options)
 
-  claim @name == old @name and @slots == old @slots and @is_on_track(pieces, outcomes, options)
-  claim if succeeds { stays_right(result, pieces, outcomes, options) }
-  claim if succeeds and result is :blocked_by(name) { not has_value(outcomes, name) }
+  claim @id == old @id and @slots == old @slots and @is_on_track(parsed, outcomes, options)
+  claim if succeeds { stays_right(result, :template(parsed), outcomes, options) }
+  claim if succeeds and result is :blocked_by(id) { not has_value(outcomes, id) }
   claim if fails refusal {
     refusal.limit == options.max_total_length
-      and stays_longer_than(options.max_total_length - total, pieces, outcomes, options)
+      and stays_longer_than(options.max_total_length - total, parsed, outcomes, options)
   }
 
   // No text is built for a setting that fails or has to wait.
@@ -264,11 +258,11 @@ fn Expansion.advance(
     total == old total
   }
 
-  while @at < pieces.size {
-    invariant @is_on_track(pieces, outcomes, options)
+  while @at < parsed.pieces.size {
+    invariant @is_on_track(parsed, outcomes, options)
 
-    match step(pieces[@at], outcomes, options) {
-      :blocked_by(name) => return :blocked_by(name)
+    match step(parsed.pieces[@at], outcomes, options) {
+      :blocked_by(id) => return :blocked_by(id)
       :fault(fault) => return :fault(fault)
       :add(Addition { text, depth, skipped }) => {
         if depth > options.max_depth { return :fault(:too_deep(options.max_depth)) }
@@ -288,32 +282,32 @@ fn Expansion.advance(
   }
 
   total += @size
-  :value(Value { text: build_text(pieces, outcomes, options, @size), depth: @depth })
+  :value(Value { text: build_text(parsed, outcomes, options, @size), depth: @depth })
 }
 
 // Returns the text of a template that's known to resolve, to `size` bytes.
-fn build_text(pieces: [Piece], outcomes: Map<Text, Outcome>, options: Options, size: Size) -> Text {
-  proved require meaning.of_template(pieces, outcomes, options) is :value(value)
+fn build_text(parsed: Template, outcomes: Outcomes, options: Options, size: Size) -> Text {
+  proved require meaning.of_template(parsed.pieces, outcomes, options) is :value(value)
     and value.text.size == size
 
   claim result.size == size
-  claim meaning.of_template(pieces, outcomes, options) is :value(value)
+  claim meaning.of_template(parsed.pieces, outcomes, options) is :value(value)
     and value.text == result.bytes
 
   var text = "", at = 0
   text.reserve(size)  // Spare room would be kept for as long as the result is.
   spec var depth = 0
-  while at < pieces.size {
+  while at < parsed.pieces.size {
     invariant at >= 0
-      and meaning.of_template(pieces, outcomes, options) == meaning.of_rest(
-        pieces,
+      and meaning.of_template(parsed.pieces, outcomes, options) == meaning.of_rest(
+        parsed.pieces,
         at,
         meaning.Partial { text: text.bytes, depth },
         outcomes,
         options,
       )
 
-    :add(addition) = step(pieces[at], outcomes, options) else never
+    :add(addition) = step(parsed.pieces[at], outcomes, options) else never
     text.add(addition.text)
     spec depth = max(depth, addition.depth)
     at += 1 + addition.skipped
@@ -326,27 +320,28 @@ fn build_text(pieces: [Piece], outcomes: Map<Text, Outcome>, options: Options, s
 pub spec fn bytes_built() -> Int { build_text.calls.sum(call => call.result?.size else 0) }
 
 // What a piece adds to its setting, and how many of the pieces after it are passed over.
-type Step = add(Addition) | blocked_by(Text) | fault(Fault)
+type Step = add(Addition) | blocked_by(Id) | fault(Fault)
 type Addition { text: Str, depth: Int = 0, skipped: Size = 0 }
 
-fn step(piece: Piece, outcomes: Map<Text, Outcome>, options: Options) -> Step {
+fn step(piece: Piece, outcomes: Outcomes, options: Options) -> Step {
   Placeholder { name, if_missing } = match piece {
     :text(text) => return :add(Addition { text })
     :placeholder(placeholder) => placeholder
   }
 
   var text: Str = "", depth = 1, is_missing = true
-  if outcomes.get(name) is some(:value(found)) {
+  if outcomes.winners.get(name) is some(outcome) {
+    // A setting that has failed isn't missing, or a fallback would hide its failure.
+    :value(found) = outcome else return :blocked_by(Id { name })
     text = found.text
     depth += found.depth
     is_missing = options.empty_is_missing and text.is_empty()
-  } else if outcomes.has(name) or if_missing is :report {
-    // A setting that has failed isn't missing, or a fallback would hide its failure.
-    return :blocked_by(name)
+  } else if if_missing is :report {
+    return :blocked_by(Id { name })
   }
 
   match if_missing {
-    :required(message) if is_missing => :fault(:required(Requirement { name, message }))
+    :required(message) if is_missing => :fault(:required(Requirement { id: Id { name }, message }))
     :fallback(size) if not is_missing => :add(Addition { text, depth, skipped: size })
     else => :add(Addition { text, depth })
   }

@@ -1,6 +1,7 @@
 // Explains why a name has no value.
 
-import ./expansion { Outcome, Requirement, has_value }
+import ./declaration { Id }
+import ./expansion { Outcomes, Requirement, has_value, is_unused }
 import ./template { SyntaxError }
 
 // What's wrong with the last name in a failure's chain.
@@ -30,69 +31,89 @@ fn describe(reason: Reason) -> Text {
   }
 }
 
-// Follows the links from `name`, which must have no value, until they end or come round again.
-pub fn explain(outcomes: Map<Text, Outcome>, name: Str) -> Failure {
-  proved require not has_value(outcomes, name) and blockers_have_no_value(outcomes)
+// A failure in terms of declarations, before it's put in the caller's terms.
+pub data Trace { chain: List<Id>, reason: Reason }
+
+pub fn Trace.by_name(take self) -> Failure {
+  claim result.chain == (old @chain).map(id => id.name) and result.reason == old @reason
+
+  Trace { chain, reason } = take self
+  var names = List<Text>()
+  names.reserve(chain.size)
+  for id in take chain { names.push(take id.name) }
+  Failure { chain: names, reason }
+}
+
+// Follows the links from `first`, which must have no value, until they end or come round again.
+pub fn explain(outcomes: Outcomes, first: Id) -> Trace {
+  proved require has_failed(outcomes, first) and blockers_have_failed(outcomes)
 
   claim terminates
-  claim explains(result, outcomes, name)
+  claim explains(result, outcomes, first)
 
-  var chain: List<Text> = [name], seen = Set<Text>(), last = name
+  var chain: List<Id> = [first], seen = Set<Id>(), last = first
   while not seen.has(last) {
-    decreases outcomes.keys().count(key => not seen.has(key))
-    invariant is_path(chain, outcomes, name)
+    decreases outcomes.winners.keys().count(name => not seen.has(Id { name }))
+      + outcomes.lower.keys().count(id => not seen.has(id))
+    invariant is_path(chain, outcomes, first)
       and chain[chain.size - 1] == last
-      and not has_value(outcomes, last)
-    invariant every other: Text { seen.has(other) == chain[..chain.size - 1].has(other) }
+      and has_failed(outcomes, last)
+    invariant every other: Id { seen.has(other) == chain[..chain.size - 1].has(other) }
     invariant chain[..chain.size - 1].all_distinct(each => each)
 
-    seen.add(last)
-    match outcomes.get(last) else return Failure { chain, reason: :missing } {
-      :blocked_by(next) => last = next
-      :fault(:too_deep(limit)) => return Failure { chain, reason: :too_deep(limit) }
-      :fault(:too_long(limit)) => return Failure { chain, reason: :too_long(limit) }
-      :fault(:syntax(problem)) => return Failure { chain, reason: :syntax(problem) }
-      :fault(:required(requirement)) => {
-        chain.push(requirement.name)
-        return Failure { chain, reason: :required(requirement.message) }
+    match outcomes.get(last) else return Trace { chain, reason: :missing } {
+      :blocked_by(next) => {
+        seen.add(last)
+        last = next
       }
-      :value(_) => never
+      :fault(:too_deep(limit)) => return Trace { chain, reason: :too_deep(limit) }
+      :fault(:too_long(limit)) => return Trace { chain, reason: :too_long(limit) }
+      :fault(:syntax(problem)) => return Trace { chain, reason: :syntax(problem) }
+      :fault(:required(requirement)) => {
+        chain.push(requirement.id)
+        return Trace { chain, reason: :required(requirement.message) }
+      }
+      :value(_) | :unused => never
     }
 
     chain.push(last)
   }
 
-  Failure { chain, reason: :cycle }
+  Trace { chain, reason: :cycle }
 }
 
 // The rest of this file defines the terms that the claims use.
 
-pub spec fn blockers_have_no_value(outcomes: Map<Text, Outcome>) -> Bool {
-  every _, outcome in outcomes {
-    if outcome is :blocked_by(other) { not has_value(outcomes, other) }
+pub spec fn has_failed(outcomes: Outcomes, id: Id) -> Bool {
+  not has_value(outcomes, id) and not is_unused(outcomes, id)
+}
+
+pub spec fn blockers_have_failed(outcomes: Outcomes) -> Bool {
+  every id: Id {
+    if outcomes.get(id) is some(:blocked_by(other)) { has_failed(outcomes, other) }
   }
 }
 
-// The chain begins with `name`, and each name in it is blocked by the next.
-spec fn is_path(chain: [Text], outcomes: Map<Text, Outcome>, name: Str) -> Bool {
+// The chain begins with `first`, and each link in it is blocked by the next.
+spec fn is_path(chain: [Id], outcomes: Outcomes, first: Id) -> Bool {
   chain.size > 0
-    and chain[0] == name
+    and chain[0] == first
     and every at in 1..chain.size { outcomes.get(chain[at - 1]) == :blocked_by(chain[at]) }
 }
 
 // The chain leaves out no link, goes round a cycle just once, and ends at the stated cause.
-pub spec fn explains(failure: Failure, outcomes: Map<Text, Outcome>, name: Str) -> Bool {
-  last = failure.chain.last() else return false
-  earlier = failure.chain[..failure.chain.size - 1]
-  is_whole = is_path(failure.chain, outcomes, name)
-  earlier.all_distinct(each => each) and match failure.reason {
+pub spec fn explains(found: Trace, outcomes: Outcomes, first: Id) -> Bool {
+  last = found.chain.last() else return false
+  earlier = found.chain[..found.chain.size - 1]
+  is_whole = is_path(found.chain, outcomes, first)
+  earlier.all_distinct(each => each) and match found.reason {
     :missing => is_whole and not outcomes.has(last)
     :cycle => is_whole and earlier.has(last)
     :too_deep(limit) => is_whole and outcomes.get(last) == :fault(:too_deep(limit))
     :too_long(limit) => is_whole and outcomes.get(last) == :fault(:too_long(limit))
     :syntax(problem) => is_whole and outcomes.get(last) == :fault(:syntax(problem))
-    :required(message) => is_path(earlier, outcomes, name)
+    :required(message) => is_path(earlier, outcomes, first)
       and outcomes.get(earlier[earlier.size - 1])
-        == :fault(:required(Requirement { name: last, message }))
+        == :fault(:required(Requirement { id: last, message }))
   }
 }

@@ -7,7 +7,8 @@ pub module
 must not panic
 must terminate
 
-import ./expansion { Outcome }
+import ./declaration { Body, Id }
+import ./expansion { Outcomes }
 import ./failure
 import ./meaning
 import ./template
@@ -27,9 +28,9 @@ DuplicateNames is Shown {
 }
 
 // What became of each setting. `names` lists the settings in sorted order.
-pub type Resolved { pub readonly names: List<Text>, internal readonly outcomes: Map<Text, Outcome> }
+pub type Resolved { pub readonly names: List<Text>, internal readonly outcomes: Outcomes }
   claim is_ascending(@names)
-  claim failure.blockers_have_no_value(@outcomes)
+  claim failure.blockers_have_failed(@outcomes)
 
 // Expands each `(name, template)` in `settings`. A placeholder may name another setting, or one of
 // the `outside` values, which are used as they are and never read as templates.
@@ -42,16 +43,18 @@ pub fn resolve(
   outside: Map<Text, Text> = Map(),
   options: Options = Options {},
 ) -> Resolved fails DuplicateNames | TotalTooLong {
+  spec bodies = parse_all(settings.sorted())
+
   claim (fails DuplicateNames(_))
     == (not settings.all_distinct(setting => setting.0)
       or settings.any(setting => outside.has(setting.0)))
   claim if succeeds {
-    meaning.is_solution(result.outcomes, settings, outside, options)
-      and meaning.total_length(result.outcomes, settings) <= options.max_total_length
+    meaning.is_solution(result.outcomes, bodies, outside, options)
+      and meaning.total_length(result.outcomes, bodies) <= options.max_total_length
   }
 
   claim if fails TotalTooLong(refusal) {
-    refusal.limit == options.max_total_length and meaning.is_over_total(settings, outside, options)
+    refusal.limit == options.max_total_length and meaning.is_over_total(bodies, outside, options)
   }
 
   claim if succeeds {
@@ -77,7 +80,11 @@ pub fn resolve(
   duplicates = find_duplicates(names, outside)
   if not duplicates.is_empty() { fail DuplicateNames { names: duplicates } }
 
-  Resolved { names, outcomes: expansion.expand_all(sorted, outside, options) }
+  Resolved { names, outcomes: expansion.expand_all(parse_all(sorted), outside, options) }
+}
+
+internal fn parse_all(settings: [(Text, Text)]) -> Map<Id, Body> {
+  Map.of(settings, ((name, source)) => (Id { name }, declaration.parse(source)))
 }
 
 fn find_duplicates(sorted_names: [Text], outside: Map<Text, Text>) -> List<Text> {
@@ -116,14 +123,14 @@ internal spec fn is_ascending(names: [Text]) -> Bool {
 // Returns the finished text of a setting or an outside value, or fails with why it has none.
 pub fn Resolved.get(self, name: Str) -> Str fails Failure {
   claim if @text_of(name) is some(text) { succeeds and result == text } else { fails }
-  claim if fails problem { failure.explains(problem, @outcomes, name) }
+  claim if fails problem { problem == failure.explain(@outcomes, Id { name }).by_name() }
 
-  if @outcomes.get(name) is some(:value(value)) { return value.text }
-  fail failure.explain(@outcomes, name)
+  if @outcomes.winners.get(name) is some(:value(value)) { return value.text }
+  fail failure.explain(@outcomes, Id { name }).by_name()
 }
 
 spec fn Resolved.text_of(self, name: Str) -> Text? {
-  if @outcomes.get(name) is some(:value(value)) { value.text } else { none }
+  if @outcomes.winners.get(name) is some(:value(value)) { value.text } else { none }
 }
 
 // Returns the settings for which `get` fails, in sorted order.
@@ -133,7 +140,7 @@ pub fn Resolved.failed_names(self) -> List<Text> {
     result.has(name) == (@names.has(name) and @text_of(name) is none)
   }
 
-  @names.filter(name => @outcomes.get(name) is not some(:value(_)))
+  @names.filter(name => @outcomes.winners.get(name) is not some(:value(_)))
 }
 
 // Returns a template that resolves to exactly `text`. It can also go in a fallback or a message, or

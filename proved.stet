@@ -2,8 +2,9 @@
 
 part proofs/escapes, proofs/joining, proofs/uniqueness
 
-import ./expansion { Outcome, has_value }
-import ./failure { Failure }
+import ./declaration { Body, Id }
+import ./expansion { Outcomes, has_value }
+import ./failure { Trace }
 import ./grammar { Part, Reader, begins_with_separator }
 import ./meaning { Partial }
 import ./placeholders { DuplicateNames, Options, resolve }
@@ -58,20 +59,29 @@ pub proof fn outside_order_is_ignored(
     same_names(first.names, second.names)
   }
 
+  bodies = placeholders.parse_all(settings.sorted())
+
   // What solves the settings for one Map solves them for the other, so neither is refused alone.
   if resolve(settings, b, options) returns resolved {
-    prove meaning.is_solution(resolved.outcomes, settings, a, options)
-    prove not meaning.is_over_total(settings, a, options)
+    prove meaning.is_solution(resolved.outcomes, bodies, a, options)
+    prove not meaning.is_over_total(bodies, a, options)
   }
 
   if resolve(settings, a, options) returns first and resolve(settings, b, options) returns second {
-    same_outcomes(first.outcomes, second.outcomes, settings, a, options)
+    same_outcomes(first.outcomes, second.outcomes, bodies, a, options)
     if first.failed_names() returns one and second.failed_names() returns other {
       same_names(one, other)
     }
 
-    if first.get(name) fails one and second.get(name) fails other {
-      same_failure(one, other, first.outcomes, second.outcomes, name)
+    if first.get(name) fails _ {
+      id = Id { name }
+      same_failure(
+        failure.explain(first.outcomes, id),
+        failure.explain(second.outcomes, id),
+        first.outcomes,
+        second.outcomes,
+        id,
+      )
     }
   }
 }

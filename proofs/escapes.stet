@@ -149,17 +149,16 @@ proof fn reads_escaped_in_placeholder(name: [u8], text: [u8]) {
   escaped_text_is_only_text(start + ":?".bytes, text, "}".bytes)
 }
 
-proof fn uses_text(
-  name: Text,
-  source: Text,
-  text: Text,
-  outcomes: Map<Text, Outcome>,
-  options: Options,
-) {
-  require source.size <= Size.max_items() and meaning.is_right(name, source, outcomes, options)
+// A setting that was given to `resolve` has the right outcome.
+spec fn is_expanded(name: Text, source: Str, outcomes: Outcomes, options: Options) -> Bool {
+  meaning.is_right(Id { name }, declaration.parse(source), outcomes, options)
+}
+
+proof fn uses_text(name: Text, source: Text, text: Text, outcomes: Outcomes, options: Options) {
+  require source.size <= Size.max_items() and is_expanded(name, source, outcomes, options)
   require grammar.read(source) == :parts(text_parts(text)) and text.size <= options.max_length
 
-  claim outcomes.get(name) is some(:value(value)) and value.text == text
+  claim outcomes.get(Id { name }) is some(:value(value)) and value.text == text
 }
 
 proof fn uses_fallback(
@@ -167,15 +166,17 @@ proof fn uses_fallback(
   source: Text,
   unset: Text,
   text: Text,
-  outcomes: Map<Text, Outcome>,
+  outcomes: Outcomes,
   options: Options,
 ) {
-  require source.size <= Size.max_items() and meaning.is_right(name, source, outcomes, options)
+  require source.size <= Size.max_items() and is_expanded(name, source, outcomes, options)
   require grammar.read(source)
     == :parts([Part.fallback((unset.bytes, text_parts(text).size))] + text_parts(text))
-  require not outcomes.has(unset) and text.size <= options.max_length and options.max_depth >= 1
+  require not outcomes.has(Id { name: unset })
+    and text.size <= options.max_length
+    and options.max_depth >= 1
 
-  claim outcomes.get(name) is some(:value(value)) and value.text == text
+  claim outcomes.get(Id { name }) is some(:value(value)) and value.text == text
 }
 
 proof fn uses_message(
@@ -183,15 +184,15 @@ proof fn uses_message(
   source: Text,
   unset: Text,
   text: Text,
-  outcomes: Map<Text, Outcome>,
+  outcomes: Outcomes,
   options: Options,
 ) {
-  require source.size <= Size.max_items() and meaning.is_right(name, source, outcomes, options)
+  require source.size <= Size.max_items() and is_expanded(name, source, outcomes, options)
   require grammar.read(source) == :parts([:required((unset.bytes, text.bytes))])
-  require not outcomes.has(unset)
+  require not outcomes.has(Id { name: unset })
 
-  claim outcomes.get(name) is some(:fault(:required(requirement)))
-    and requirement.name == unset
+  claim outcomes.get(Id { name }) is some(:fault(:required(requirement)))
+    and requirement.id == Id { name: unset }
     and requirement.message == text
 
   pieces = template.parse(source)

@@ -112,10 +112,11 @@ proof fn joins_parts(left: [u8], text: [u8], right: [u8], right_parts: [Part]) {
 }
 
 // A piece that's no problem adds this to its setting's text,
-spec fn with_piece(done: Partial, piece: Piece, outcomes: Map<Text, Outcome>) -> Partial {
+spec fn with_piece(done: Partial, piece: Piece, outcomes: Outcomes) -> Partial {
   match piece {
     :text(text) => meaning.joined(done, text, 0)
-    :placeholder(placeholder) => if outcomes.get(placeholder.name) is some(:value(found)) {
+    :placeholder(placeholder) => if outcomes.get(Id { name: placeholder.name })
+        is some(:value(found)) {
       meaning.joined(done, found.text, found.depth + 1)
     } else {
       meaning.joined(done, [], 1)
@@ -124,10 +125,10 @@ spec fn with_piece(done: Partial, piece: Piece, outcomes: Map<Text, Outcome>) ->
 }
 
 // and the next piece that counts is this far on.
-spec fn stride(piece: Piece, outcomes: Map<Text, Outcome>, options: Options) -> Int {
+spec fn stride(piece: Piece, outcomes: Outcomes, options: Options) -> Int {
   if piece is :placeholder(placeholder)
       and placeholder.if_missing is :fallback(size)
-      and outcomes.get(placeholder.name) is some(:value(found))
+      and outcomes.get(Id { name: placeholder.name }) is some(:value(found))
       and not (options.empty_is_missing and found.text.size == 0) {
     1 + size
   } else {
@@ -145,7 +146,7 @@ proof fn means_left(
   at: Int,
   done: Partial,
   start: Partial,
-  outcomes: Map<Text, Outcome>,
+  outcomes: Outcomes,
   options: Options,
 ) {
   require 0 <= at <= size <= min(whole.size, left.size) and done.depth >= 0
@@ -192,7 +193,7 @@ proof fn means_right(
   at: Int,
   done: Partial,
   end: Partial,
-  outcomes: Map<Text, Outcome>,
+  outcomes: Outcomes,
   options: Options,
 ) {
   require at >= 0 and at + whole.size - right.size >= 0
@@ -235,7 +236,7 @@ proof fn joins_meanings(
   text: [u8],
   start: Partial,
   end: Partial,
-  outcomes: Map<Text, Outcome>,
+  outcomes: Outcomes,
   options: Options,
 ) {
   require grammar.as_parts(left) == lead + text_parts(tail) and is_closed(lead)
@@ -278,24 +279,24 @@ proof fn joins_values(
   right: (Text, Text),
   whole: (Text, Text),
   text: [u8],
-  outcomes: Map<Text, Outcome>,
+  outcomes: Outcomes,
   options: Options,
 ) {
   require whole.1.bytes == left.1.bytes + escaped(text) + right.1.bytes
     and whole.1.size <= Size.max_items()
-  require meaning.is_right(left.0, left.1, outcomes, options)
-  require meaning.is_right(right.0, right.1, outcomes, options)
-  require meaning.is_right(whole.0, whole.1, outcomes, options)
+  require is_expanded(left.0, left.1, outcomes, options)
+  require is_expanded(right.0, right.1, outcomes, options)
+  require is_expanded(whole.0, whole.1, outcomes, options)
 
-  claim if outcomes.get(left.0) is some(:value(start))
-      and outcomes.get(right.0) is some(:value(end))
+  claim if outcomes.get(Id { name: left.0 }) is some(:value(start))
+      and outcomes.get(Id { name: right.0 }) is some(:value(end))
       and start.text.size + text.size + end.text.size <= options.max_length {
-    outcomes.get(whole.0) is some(:value(value))
+    outcomes.get(Id { name: whole.0 }) is some(:value(value))
       and value.text.bytes == start.text.bytes + text + end.text.bytes
   }
 
-  if outcomes.get(left.0) is some(:value(start))
-      and outcomes.get(right.0) is some(:value(end))
+  if outcomes.get(Id { name: left.0 }) is some(:value(start))
+      and outcomes.get(Id { name: right.0 }) is some(:value(end))
       and start.text.size + text.size + end.text.size <= options.max_length {
     left_pieces = template.parse(left.1)
     right_pieces = template.parse(right.1)

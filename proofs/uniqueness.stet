@@ -2,14 +2,14 @@
 
 part of proved
 
-spec fn has_same_names(a: Map<Text, Outcome>, b: Map<Text, Outcome>) -> Bool {
-  every name: Text { a.has(name) == b.has(name) }
+spec fn has_same_names(a: Outcomes, b: Outcomes) -> Bool {
+  every id: Id { a.has(id) == b.has(id) }
 }
 
 // `b` has each of the values in `a` that's less deep than `depth`.
-spec fn has_values_below(a: Map<Text, Outcome>, b: Map<Text, Outcome>, depth: Int) -> Bool {
-  every name: Text {
-    if a.get(name) is some(:value(value)) and value.depth < depth { b.get(name) == a.get(name) }
+spec fn has_values_below(a: Outcomes, b: Outcomes, depth: Int) -> Bool {
+  every id: Id {
+    if a.get(id) is some(:value(value)) and value.depth < depth { b.get(id) == a.get(id) }
   }
 }
 
@@ -18,8 +18,8 @@ proof fn same_value_of_rest(
   pieces: [Piece],
   at: Int,
   done: Partial,
-  a: Map<Text, Outcome>,
-  b: Map<Text, Outcome>,
+  a: Outcomes,
+  b: Outcomes,
   options: Options,
   depth: Int,
 ) {
@@ -44,15 +44,15 @@ proof fn same_value_of_rest(
 }
 
 proof fn same_values(
-  a: Map<Text, Outcome>,
-  b: Map<Text, Outcome>,
-  settings: [(Text, Text)],
+  a: Outcomes,
+  b: Outcomes,
+  bodies: Map<Id, Body>,
   outside: Map<Text, Text>,
   options: Options,
   depth: Int,
 ) {
-  require meaning.is_solution(a, settings, outside, options)
-    and meaning.is_solution(b, settings, outside, options)
+  require meaning.is_solution(a, bodies, outside, options)
+    and meaning.is_solution(b, bodies, outside, options)
   require has_same_names(a, b)
   decreases max(depth, 0)
 
@@ -60,21 +60,13 @@ proof fn same_values(
 
   if depth <= 0 { return }
 
-  same_values(a, b, settings, outside, options, depth - 1)
-  prove every setting in settings {
-    if a.get(setting.0) is some(:value(value)) and value.depth < depth {
-      b.get(setting.0) == a.get(setting.0)
-    }
+  same_values(a, b, bodies, outside, options, depth - 1)
+  prove every id, body in bodies {
+    if a.get(id) is some(:value(value)) and value.depth < depth { b.get(id) == a.get(id) }
   } by {
-    same_value_of_rest(
-      template.parse(setting.1),
-      0,
-      Partial { text: [], depth: 0 },
-      a,
-      b,
-      options,
-      depth - 1,
-    )
+    if body is :template(parsed) {
+      same_value_of_rest(parsed.pieces, 0, Partial { text: [], depth: 0 }, a, b, options, depth - 1)
+    }
   }
 }
 
@@ -83,13 +75,13 @@ proof fn same_meaning_of_rest(
   pieces: [Piece],
   at: Int,
   done: Partial,
-  a: Map<Text, Outcome>,
-  b: Map<Text, Outcome>,
+  a: Outcomes,
+  b: Outcomes,
   options: Options,
 ) {
   require has_same_names(a, b)
-  require every name: Text {
-    if has_value(a, name) or has_value(b, name) { a.get(name) == b.get(name) }
+  require every id: Id {
+    if has_value(a, id) or has_value(b, id) { a.get(id) == b.get(id) }
   }
 
   decreases max(pieces.size - at, 0)
@@ -110,35 +102,29 @@ proof fn same_meaning_of_rest(
 }
 
 proof fn same_outcomes(
-  a: Map<Text, Outcome>,
-  b: Map<Text, Outcome>,
-  settings: [(Text, Text)],
+  a: Outcomes,
+  b: Outcomes,
+  bodies: Map<Id, Body>,
   outside: Map<Text, Text>,
   options: Options,
 ) {
-  require meaning.is_solution(a, settings, outside, options)
-    and meaning.is_solution(b, settings, outside, options)
+  require meaning.is_solution(a, bodies, outside, options)
+    and meaning.is_solution(b, bodies, outside, options)
 
-  claim every name: Text { a.get(name) == b.get(name) }
+  claim every id: Id { a.get(id) == b.get(id) }
 
-  same_values(a, b, settings, outside, options, options.max_depth + 1)
-  same_values(b, a, settings, outside, options, options.max_depth + 1)
-  prove every setting in settings { a.get(setting.0) == b.get(setting.0) } by {
-    if template.parse(setting.1) returns pieces {
-      same_meaning_of_rest(pieces, 0, Partial { text: [], depth: 0 }, a, b, options)
+  same_values(a, b, bodies, outside, options, options.max_depth + 1)
+  same_values(b, a, bodies, outside, options, options.max_depth + 1)
+  prove every id, body in bodies { a.get(id) == b.get(id) } by {
+    if body is :template(parsed) {
+      same_meaning_of_rest(parsed.pieces, 0, Partial { text: [], depth: 0 }, a, b, options)
     }
   }
 }
 
-proof fn same_failure(
-  one: Failure,
-  other: Failure,
-  a: Map<Text, Outcome>,
-  b: Map<Text, Outcome>,
-  name: Text,
-) {
-  require every each: Text { a.get(each) == b.get(each) }
-  require failure.explains(one, a, name) and failure.explains(other, b, name)
+proof fn same_failure(one: Trace, other: Trace, a: Outcomes, b: Outcomes, id: Id) {
+  require every each: Id { a.get(each) == b.get(each) }
+  require failure.explains(one, a, id) and failure.explains(other, b, id)
 
   claim one == other
 
