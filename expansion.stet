@@ -98,7 +98,8 @@ type Expansion {
 // its name may be long, so that's only looked up when it starts.
 type Slots { body: Int, outcome: OutcomeSlot }
 
-// Returns an outcome for each declaration and each outside value. Their ids must all differ.
+// Returns an outcome for each declaration and each outside value. Their names must differ.
+// It expands each winner, and a lower declaration only if a placeholder asks for it.
 pub fn expand_all(
   take bodies: Map<Id, Body>,
   outside: Map<Text, Text>,
@@ -127,7 +128,11 @@ pub fn expand_all(
   for slot in 0..resolver.bodies.size {
     invariant identical(resolver.bodies, old bodies) and resolver.options == options
     invariant meaning.has_ids(resolver.outcomes, resolver.bodies, outside) and resolver.is_at_rest()
-    invariant every at in 0..slot { not is_unused(resolver.outcomes, resolver.bodies.key_at(at)) }
+    invariant every at in 0..slot {
+      resolver.bodies.key_at(at).rank > 0
+        or not is_unused(resolver.outcomes, resolver.bodies.key_at(at))
+    }
+
     invariant Expansion.advance.calls.size <= 2 * (resolver.bodies.size - resolver.unused_count())
     invariant build_text.calls.size <= resolver.bodies.size - resolver.unused_count()
     invariant resolver.has_counted() and resolver.total == bytes_built()
@@ -137,7 +142,7 @@ pub fn expand_all(
       }
     }
 
-    resolver.expand(slot)
+    if resolver.bodies.key_at(slot).rank == 0 { resolver.expand(slot) }
   }
 
   resolver.outcomes
@@ -207,6 +212,7 @@ fn Resolver.expand(edit self, slot: Size) fails TotalTooLong {
         fail refusal
       }
       :malformed(problem) => :fault(:syntax(problem))
+      :outside(text) => :value(Value { text })
     }
 
     @outcomes.value_at(current.slots.outcome) = outcome

@@ -20,6 +20,24 @@ Failure is Shown {
   fn text(self) -> Text { "{@chain.join(" -> ")}: {describe(@reason)}" }
 }
 
+// A name in a chain, and the label of the layer that it came from. A missing name has no label.
+pub data Link { name: Text, label: Text? }
+
+Link is Shown {
+  fn text(self) -> Text {
+    if @label is some(label) { "{@name} [{label}]" } else { @name }
+  }
+}
+
+// Like a Failure, but a name can be in its chain once for each layer that declares it.
+pub data LayeredFailure { chain: List<Link>, reason: Reason }
+
+LayeredFailure is Shown {
+  fn text(self) -> Text {
+    "{@chain.map(link => "{link}").join(" -> ")}: {describe(@reason)}"
+  }
+}
+
 fn describe(reason: Reason) -> Text {
   match reason {
     :missing => "not defined"

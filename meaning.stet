@@ -1,7 +1,7 @@
 // What a template means, in the README's terms. Only claims use this file, and none of it runs.
 
 import ./declaration { Body, Id }
-import ./expansion { Fault, Options, Outcome, Outcomes, Requirement }
+import ./expansion { Fault, Options, Outcome, Outcomes, Requirement, is_unused }
 import ./template { Piece, Placeholder }
 
 pub spec data Partial { text: List<u8>, depth: Int }
@@ -13,8 +13,9 @@ pub spec fn is_solution(
   outside: Map<Text, Text>,
   options: Options,
 ) -> Bool {
-  has_ids(outcomes, bodies, outside)
-    and every id, body in bodies { is_right(id, body, outcomes, options) }
+  has_ids(outcomes, bodies, outside) and every id, body in bodies {
+    if id.rank == 0 { is_right(id, body, outcomes, options) } else { is_unused(outcomes, id) }
+  }
 }
 
 // Each outside value is there as it was given, and every other id is a declaration's.
@@ -63,6 +64,7 @@ pub spec fn of_body(body: Body, outcomes: Outcomes, options: Options) -> Meaning
   match body {
     :template(parsed) => of_template(parsed.pieces, outcomes, options)
     :malformed(problem) => :fault(:syntax(problem))
+    :outside(text) => :value(Partial { text: text.bytes, depth: 0 })
   }
 }
 

@@ -1,6 +1,7 @@
 // Resolves settings that are written in terms of one another, such as "https://${host}/api".
 //
 // Call `resolve` once with all of the settings, and then `get` each one's text from its result.
+// If some settings override others, call `resolve_layers` instead.
 
 pub module
 
@@ -10,12 +11,16 @@ must terminate
 import ./declaration { Body, Id }
 import ./expansion { Outcomes }
 import ./failure
+import ./layering
 import ./meaning
 import ./template
 
 pub type Options = expansion.Options
 pub type TotalTooLong = expansion.TotalTooLong
 pub type Failure = failure.Failure
+pub type Layer = layering.Layer
+pub type LayeredFailure = failure.LayeredFailure
+pub type Link = failure.Link
 pub type Reason = failure.Reason
 pub type SyntaxError = template.SyntaxError
 pub type Mistake = template.Mistake
@@ -141,6 +146,75 @@ pub fn Resolved.failed_names(self) -> List<Text> {
   }
 
   @names.filter(name => @outcomes.winners.get(name) is not some(:value(_)))
+}
+
+// The lowest layer that gives a name more than once, and those names, as in DuplicateNames.
+pub data DuplicatesInLayer { label: Text, names: List<Text> }
+
+DuplicatesInLayer is Shown {
+  fn text(self) -> Text { "declared more than once in [{@label}]: {@names.join(", ")}" }
+}
+
+// What became of each setting in some layers. `names` lists the settings in sorted order.
+pub type ResolvedLayers {
+  pub readonly names: List<Text>,
+  internal readonly outcomes: Outcomes,
+  internal readonly labels: List<Text>,
+  internal readonly declaring: Map<Text, List<Size>>,  // Positions in `labels`, highest first.
+}
+
+// A layer that declares a name, and whether that declaration was used.
+pub data Origin { label: Text, is_used: Bool }
+
+// Like `resolve`, for `layers` that are given lowest first. A placeholder in any layer gets the
+// highest declaration of its name.
+//
+// This fails if one layer declares a name twice, and otherwise only for `max_total_length`.
+pub fn resolve_layers(layers: [Layer], options: Options = Options {}) -> ResolvedLayers
+    fails DuplicatesInLayer | TotalTooLong {
+  for layer in layers {
+    names = find_duplicates(layer.settings.map(((name, _)) => name).sorted(), layer.outside)
+    if not names.is_empty() { fail DuplicatesInLayer { label: layer.label, names } }
+  }
+
+  settings = layering.setting_names(layers)
+  layering.Ranking { bodies, declaring } = layering.rank(layers, settings)
+  ResolvedLayers {
+    names: settings.keys().sorted(),
+    outcomes: expansion.expand_all(bodies, Map(), options),
+    labels: layers.map(layer => layer.label),
+    declaring,
+  }
+}
+
+// Returns the finished text of a name's highest declaration, or fails with why it has none.
+pub fn ResolvedLayers.get(self, name: Str) -> Str fails LayeredFailure {
+  if @outcomes.winners.get(name) is some(:value(value)) { return value.text }
+
+  found = failure.explain(@outcomes, Id { name })
+  fail LayeredFailure { chain: found.chain.map(id => @link_to(id)), reason: found.reason }
+}
+
+fn ResolvedLayers.link_to(self, id: Id) -> Link {
+  if @declaring.get(id.name) is some(layers) and layers.get(id.rank) is some(layer) {
+    return Link { name: id.name, label: @labels[layer] }
+  }
+
+  Link { name: id.name, label: none }
+}
+
+// Returns the settings for which `get` fails, in sorted order.
+pub fn ResolvedLayers.failed_names(self) -> List<Text> {
+  @names.filter(name => @outcomes.winners.get(name) is not some(:value(_)))
+}
+
+// Returns the layers that declare `name`, highest first.
+pub fn ResolvedLayers.origins(self, name: Str) -> List<Origin> {
+  layers = @declaring.get(name) else return []
+  List.filled_by(layers.size, rank => Origin {
+    label: @labels[layers[rank]],
+    is_used: @outcomes.get(Id { name, rank }) is not some(:unused),
+  })
 }
 
 // Returns a template that resolves to exactly `text`. It can also go in a fallback or a message, or
