@@ -10,9 +10,11 @@ pub type Body =
   | malformed(SyntaxError)
   | outside(Text)  // It's held to no limit, and doesn't count in the total.
 
-pub data Template { pieces: List<Piece> }
+// `below` is what a placeholder with the setting's own name means, whether or not it's declared.
+// Without layers there's no such thing, and that name means its winner, as any other does.
+pub data Template { pieces: List<Piece>, below: Id? = none }
 
-pub fn parse(source: Str) -> Body {
+pub fn parse(source: Str, take below: Id? = none) -> Body {
   pieces = template.parse(source) catch problem { return :malformed(problem) }
-  :template(Template { pieces })
+  :template(Template { pieces, below })
 }

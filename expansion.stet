@@ -267,7 +267,7 @@ fn Expansion.advance(
   while @at < parsed.pieces.size {
     invariant @is_on_track(parsed, outcomes, options)
 
-    match step(parsed.pieces[@at], outcomes, options) {
+    match step(parsed.pieces[@at], parsed.below, outcomes, options) {
       :blocked_by(id) => return :blocked_by(id)
       :fault(fault) => return :fault(fault)
       :add(Addition { text, depth, skipped }) => {
@@ -293,11 +293,12 @@ fn Expansion.advance(
 
 // Returns the text of a template that's known to resolve, to `size` bytes.
 fn build_text(parsed: Template, outcomes: Outcomes, options: Options, size: Size) -> Text {
-  proved require meaning.of_template(parsed.pieces, outcomes, options) is :value(value)
+  proved require meaning.of_template(parsed.pieces, parsed.below, outcomes, options)
+      is :value(value)
     and value.text.size == size
 
   claim result.size == size
-  claim meaning.of_template(parsed.pieces, outcomes, options) is :value(value)
+  claim meaning.of_template(parsed.pieces, parsed.below, outcomes, options) is :value(value)
     and value.text == result.bytes
 
   var text = "", at = 0
@@ -305,15 +306,16 @@ fn build_text(parsed: Template, outcomes: Outcomes, options: Options, size: Size
   spec var depth = 0
   while at < parsed.pieces.size {
     invariant at >= 0
-      and meaning.of_template(parsed.pieces, outcomes, options) == meaning.of_rest(
+      and meaning.of_template(parsed.pieces, parsed.below, outcomes, options) == meaning.of_rest(
         parsed.pieces,
+        parsed.below,
         at,
         meaning.Partial { text: text.bytes, depth },
         outcomes,
         options,
       )
 
-    :add(addition) = step(parsed.pieces[at], outcomes, options) else never
+    :add(addition) = step(parsed.pieces[at], parsed.below, outcomes, options) else never
     text.add(addition.text)
     spec depth = max(depth, addition.depth)
     at += 1 + addition.skipped
@@ -329,26 +331,37 @@ pub spec fn bytes_built() -> Int { build_text.calls.sum(call => call.result?.siz
 type Step = add(Addition) | blocked_by(Id) | fault(Fault)
 type Addition { text: Str, depth: Int = 0, skipped: Size = 0 }
 
-fn step(piece: Piece, outcomes: Outcomes, options: Options) -> Step {
+fn step(piece: Piece, below: Id?, outcomes: Outcomes, options: Options) -> Step {
   Placeholder { name, if_missing } = match piece {
     :text(text) => return :add(Addition { text })
     :placeholder(placeholder) => placeholder
   }
 
   var text: Str = "", depth = 1, is_missing = true
-  if outcomes.winners.get(name) is some(outcome) {
+  if outcomes.look_up(name, below) is some(outcome) {
     // A setting that has failed isn't missing, or a fallback would hide its failure.
-    :value(found) = outcome else return :blocked_by(Id { name })
+    :value(found) = outcome else return :blocked_by(target(name, below))
     text = found.text
     depth += found.depth
     is_missing = options.empty_is_missing and text.is_empty()
   } else if if_missing is :report {
-    return :blocked_by(Id { name })
+    return :blocked_by(target(name, below))
   }
 
   match if_missing {
-    :required(message) if is_missing => :fault(:required(Requirement { id: Id { name }, message }))
+    :required(message) if is_missing =>
+      :fault(:required(Requirement { id: target(name, below), message }))
     :fallback(size) if not is_missing => :add(Addition { text, depth, skipped: size })
     else => :add(Addition { text, depth })
   }
+}
+
+// Returns the declaration that a placeholder's name means, in a template with this `below`.
+fn target(name: Str, below: Id?) -> Id {
+  if below is some(id) and id.name == name { id } else { Id { name } }
+}
+
+// Returns the outcome of `target(name, below)`, without copying the name.
+fn Outcomes.look_up(self, name: Str, below: Id?) -> read Outcome? {
+  if below is some(id) and id.name == name { @get(id) } else { @winners.get(name) }
 }

@@ -31,7 +31,8 @@ pub fn rank(layers: [Layer], settings: Set<Text>) -> Ranking {
 fn Ranking.add_layer(edit self, layers: [Layer], at: Size, settings: Set<Text>) {
   for (name, source) in layers[at].settings {
     id = @add_id(name, at)
-    @bodies.put(id, declaration.parse(source))
+    body = declaration.parse(source, Id { name, rank: id.rank + 1 })
+    @bodies.put(id, body)
   }
 
   for name, text in layers[at].outside {

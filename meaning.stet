@@ -14,8 +14,22 @@ pub spec fn is_solution(
   options: Options,
 ) -> Bool {
   has_ids(outcomes, bodies, outside) and every id, body in bodies {
-    if id.rank == 0 { is_right(id, body, outcomes, options) } else { is_unused(outcomes, id) }
+    if is_used(id, outcomes, bodies, options) {
+      is_right(id, body, outcomes, options)
+    } else {
+      is_unused(outcomes, id)
+    }
   }
+}
+
+// A winner is used, and so is a declaration that's reached by a used one just above it.
+pub spec fn is_used(id: Id, outcomes: Outcomes, bodies: Map<Id, Body>, options: Options) -> Bool {
+  if id.rank == 0 { return true }
+
+  above = Id { name: id.name, rank: id.rank - 1 }
+  not is_unused(outcomes, above)
+    and bodies.get(above) is some(:template(parsed))
+    and reaches(parsed.pieces, id, 0, Partial { text: [], depth: 0 }, outcomes, options)
 }
 
 // Each outside value is there as it was given, and every other id is a declaration's.
@@ -62,19 +76,25 @@ pub spec fn is_right(id: Id, body: Body, outcomes: Outcomes, options: Options) -
 
 pub spec fn of_body(body: Body, outcomes: Outcomes, options: Options) -> Meaning {
   match body {
-    :template(parsed) => of_template(parsed.pieces, outcomes, options)
+    :template(parsed) => of_template(parsed.pieces, parsed.below, outcomes, options)
     :malformed(problem) => :fault(:syntax(problem))
     :outside(text) => :value(Partial { text: text.bytes, depth: 0 })
   }
 }
 
-pub spec fn of_template(pieces: [Piece], outcomes: Outcomes, options: Options) -> Meaning {
-  of_rest(pieces, 0, Partial { text: [], depth: 0 }, outcomes, options)
+pub spec fn of_template(
+  pieces: [Piece],
+  below: Id?,
+  outcomes: Outcomes,
+  options: Options,
+) -> Meaning {
+  of_rest(pieces, below, 0, Partial { text: [], depth: 0 }, outcomes, options)
 }
 
 // Reads on from the piece at `at`, to the end or to the first problem.
 pub spec fn of_rest(
   pieces: [Piece],
+  below: Id?,
   at: Int,
   done: Partial,
   outcomes: Outcomes,
@@ -94,16 +114,16 @@ pub spec fn of_rest(
   if not 0 <= at < pieces.size { return :value(done) }
 
   Placeholder { name, if_missing } = match pieces[at] {
-    :text(text) => return of_rest(pieces, at + 1, joined(done, text, 0), outcomes, options)
+    :text(text) => return of_rest(pieces, below, at + 1, joined(done, text, 0), outcomes, options)
     :placeholder(placeholder) => placeholder
   }
 
-  id = Id { name }
+  id = meant_by(name, below)
   match outcomes.get(id) {
     none => match if_missing {
       :report => :blocked_by(id)
       :required(message) => :fault(:required(Requirement { id, message }))
-      :fallback(_) => of_rest(pieces, at + 1, joined(done, [], 1), outcomes, options)
+      :fallback(_) => of_rest(pieces, below, at + 1, joined(done, [], 1), outcomes, options)
     }
     some(:value(found)) => {
       is_missing = options.empty_is_missing and found.text.size == 0
@@ -114,6 +134,7 @@ pub spec fn of_rest(
       skipped = if not is_missing and if_missing is :fallback(size) { size } else { 0 }
       of_rest(
         pieces,
+        below,
         at + 1 + skipped,
         joined(done, found.text, found.depth + 1),
         outcomes,
@@ -121,6 +142,79 @@ pub spec fn of_rest(
       )
     }
     some(:blocked_by(_) | :fault(_) | :unused) => :blocked_by(id)
+  }
+}
+
+// A setting's own name means the declaration below it, and any other means its winner.
+pub spec fn meant_by(name: Text, below: Id?) -> Id {
+  match below {
+    some(id) if id.name == name => id
+    else => Id { name, rank: 0 }
+  }
+}
+
+// Reading on from the piece at `at`, the template comes to its own name before any problem.
+pub spec fn reaches(
+  pieces: [Piece],
+  below: Id,
+  at: Int,
+  done: Partial,
+  outcomes: Outcomes,
+  options: Options,
+) -> Bool {
+  decreases max(pieces.size - at, 0)
+
+  if done.depth > options.max_depth or done.text.size > options.max_length { return false }
+  if not 0 <= at < pieces.size { return false }
+
+  piece = pieces[at]
+  if piece is :placeholder(placeholder) {
+    if placeholder.name == below.name { return true }
+    if is_problem(placeholder, outcomes, options) { return false }
+  }
+
+  reaches(
+    pieces,
+    below,
+    at + stride(piece, below, outcomes, options),
+    with_piece(done, piece, below, outcomes),
+    outcomes,
+    options,
+  )
+}
+
+// A placeholder for another name is a problem if that has failed, or is needed and missing.
+spec fn is_problem(placeholder: Placeholder, outcomes: Outcomes, options: Options) -> Bool {
+  match outcomes.get(Id { name: placeholder.name }) {
+    none => placeholder.if_missing is not :fallback(_)
+    some(:value(found)) =>
+      options.empty_is_missing and found.text.size == 0 and placeholder.if_missing is :required(_)
+    some(:blocked_by(_) | :fault(_) | :unused) => true
+  }
+}
+
+// A piece that's no problem adds this to its setting's text,
+pub spec fn with_piece(done: Partial, piece: Piece, below: Id?, outcomes: Outcomes) -> Partial {
+  match piece {
+    :text(text) => joined(done, text, 0)
+    :placeholder(placeholder) => if outcomes.get(meant_by(placeholder.name, below))
+        is some(:value(found)) {
+      joined(done, found.text, found.depth + 1)
+    } else {
+      joined(done, [], 1)
+    }
+  }
+}
+
+// and the next piece that counts is this far on.
+pub spec fn stride(piece: Piece, below: Id?, outcomes: Outcomes, options: Options) -> Int {
+  if piece is :placeholder(placeholder)
+      and placeholder.if_missing is :fallback(size)
+      and outcomes.get(meant_by(placeholder.name, below)) is some(:value(found))
+      and not (options.empty_is_missing and found.text.size == 0) {
+    1 + size
+  } else {
+    1
   }
 }
 

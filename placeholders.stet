@@ -167,7 +167,8 @@ pub type ResolvedLayers {
 pub data Origin { label: Text, is_used: Bool }
 
 // Like `resolve`, for `layers` that are given lowest first. A placeholder in any layer gets the
-// highest declaration of its name.
+// highest declaration of its name. But a template's own name means the nearest declaration below
+// it.
 //
 // This fails if one layer declares a name twice, and otherwise only for `max_total_length`.
 pub fn resolve_layers(layers: [Layer], options: Options = Options {}) -> ResolvedLayers

@@ -6,7 +6,7 @@ import ./declaration { Body, Id }
 import ./expansion { Outcomes, has_value }
 import ./failure { Trace }
 import ./grammar { Part, Reader, begins_with_separator }
-import ./meaning { Partial }
+import ./meaning { Partial, stride, with_piece }
 import ./placeholders { DuplicateNames, Options, resolve }
 import ./template { Piece, escaped, lead_of, paired, trail_of }
 

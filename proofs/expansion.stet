@@ -20,8 +20,9 @@ spec fn Expansion.is_on_track(
     and @text.size == @size <= options.max_length
     and every later: Outcomes {
       if leads_to(outcomes, later) {
-        meaning.of_template(parsed.pieces, later, options) == meaning.of_rest(
+        meaning.of_template(parsed.pieces, parsed.below, later, options) == meaning.of_rest(
           parsed.pieces,
+          parsed.below,
           @at,
           meaning.Partial { text: @text, depth: @depth },
           later,

@@ -111,31 +111,6 @@ proof fn joins_parts(left: [u8], text: [u8], right: [u8], right_parts: [Part]) {
   stays_in_step(whole, Reader {}, reader.parts, reader.text + text, right)
 }
 
-// A piece that's no problem adds this to its setting's text,
-spec fn with_piece(done: Partial, piece: Piece, outcomes: Outcomes) -> Partial {
-  match piece {
-    :text(text) => meaning.joined(done, text, 0)
-    :placeholder(placeholder) => if outcomes.get(Id { name: placeholder.name })
-        is some(:value(found)) {
-      meaning.joined(done, found.text, found.depth + 1)
-    } else {
-      meaning.joined(done, [], 1)
-    }
-  }
-}
-
-// and the next piece that counts is this far on.
-spec fn stride(piece: Piece, outcomes: Outcomes, options: Options) -> Int {
-  if piece is :placeholder(placeholder)
-      and placeholder.if_missing is :fallback(size)
-      and outcomes.get(Id { name: placeholder.name }) is some(:value(found))
-      and not (options.empty_is_missing and found.text.size == 0) {
-    1 + size
-  } else {
-    1
-  }
-}
-
 // `whole` begins with the first `size` pieces of `left`, and all that `left` has after those is
 // `tail`.
 proof fn means_left(
@@ -151,16 +126,17 @@ proof fn means_left(
 ) {
   require 0 <= at <= size <= min(whole.size, left.size) and done.depth >= 0
   require every i in 0..size {
-    whole[i] == left[i] and i + stride(left[i], outcomes, options) <= size
+    whole[i] == left[i] and i + stride(left[i], none, outcomes, options) <= size
   }
 
   require template.is_just(left[size..], tail)
-  require meaning.of_rest(left, at, done, outcomes, options) == :value(start)
+  require meaning.of_rest(left, none, at, done, outcomes, options) == :value(start)
   decreases size - at
 
   claim start.text.size >= tail.size and start.text[start.text.size - tail.size..] == tail
-  claim meaning.of_rest(whole, at, done, outcomes, options) == meaning.of_rest(
+  claim meaning.of_rest(whole, none, at, done, outcomes, options) == meaning.of_rest(
     whole,
+    none,
     size,
     Partial { ..start, text: start.text[..start.text.size - tail.size] },
     outcomes,
@@ -173,8 +149,8 @@ proof fn means_left(
       left,
       size,
       tail,
-      at + stride(left[at], outcomes, options),
-      with_piece(done, left[at], outcomes),
+      at + stride(left[at], none, outcomes, options),
+      with_piece(done, left[at], none, outcomes),
       start,
       outcomes,
       options,
@@ -198,12 +174,13 @@ proof fn means_right(
 ) {
   require at >= 0 and at + whole.size - right.size >= 0
   require every i in at..right.size { whole[i + whole.size - right.size] == right[i] }
-  require meaning.of_rest(right, at, done, outcomes, options) == :value(end)
+  require meaning.of_rest(right, none, at, done, outcomes, options) == :value(end)
   require base.text.size + end.text.size <= options.max_length and base.depth <= options.max_depth
   decreases max(right.size - at, 0)
 
   claim meaning.of_rest(
     whole,
+    none,
     at + whole.size - right.size,
     meaning.joined(base, done.text, done.depth),
     outcomes,
@@ -211,14 +188,14 @@ proof fn means_right(
   ) == :value(meaning.joined(base, end.text, end.depth))
 
   if at < right.size {
-    next = with_piece(done, right[at], outcomes)
+    next = with_piece(done, right[at], none, outcomes)
     prove meaning.joined(base, next.text, next.depth)
-      == with_piece(meaning.joined(base, done.text, done.depth), right[at], outcomes)
+      == with_piece(meaning.joined(base, done.text, done.depth), right[at], none, outcomes)
     means_right(
       whole,
       right,
       base,
-      at + stride(right[at], outcomes, options),
+      at + stride(right[at], none, outcomes, options),
       next,
       end,
       outcomes,
@@ -241,16 +218,16 @@ proof fn joins_meanings(
 ) {
   require grammar.as_parts(left) == lead + text_parts(tail) and is_closed(lead)
   require grammar.as_parts(whole) == lead + glued(tail + text, grammar.as_parts(right))
-  require meaning.of_template(left, outcomes, options) == :value(start)
-  require meaning.of_template(right, outcomes, options) == :value(end)
+  require meaning.of_template(left, none, outcomes, options) == :value(start)
+  require meaning.of_template(right, none, outcomes, options) == :value(end)
   require start.text.size + text.size + end.text.size <= options.max_length
 
-  claim meaning.of_template(whole, outcomes, options)
+  claim meaning.of_template(whole, none, outcomes, options)
     == :value(meaning.joined(start, text + end.text, end.depth))
 
   nothing = Partial { text: [], depth: 0 }
   prove every i in 0..lead.size {
-    whole[i] == left[i] and i + stride(left[i], outcomes, options) <= lead.size
+    whole[i] == left[i] and i + stride(left[i], none, outcomes, options) <= lead.size
   }
 
   prove if tail.size > 0 { grammar.as_part(left[lead.size]) == :text(tail) }
@@ -264,14 +241,14 @@ proof fn joins_meanings(
 
   base = meaning.joined(start, text, 0)
   done = Partial { text: head, depth: 0 }
-  prove meaning.of_rest(right, taken, done, outcomes, options) == :value(end)
+  prove meaning.of_rest(right, none, taken, done, outcomes, options) == :value(end)
   means_right(whole, right, base, taken, done, end, outcomes, options)
 
   early = Partial { ..start, text: start.text[..start.text.size - tail.size] }
   prove meaning.joined(early, tail + text + head, 0) == meaning.joined(base, head, 0)
 
-  prove meaning.of_rest(whole, lead.size, early, outcomes, options)
-    == meaning.of_rest(whole, taken + shift, meaning.joined(base, head, 0), outcomes, options)
+  prove meaning.of_rest(whole, none, lead.size, early, outcomes, options)
+    == meaning.of_rest(whole, none, taken + shift, meaning.joined(base, head, 0), outcomes, options)
 }
 
 proof fn joins_values(

@@ -41,7 +41,8 @@ spec fn stays_longer_than(
 ) -> Bool {
   every later: Outcomes {
     if leads_to(outcomes, later) {
-      meaning.of_template(parsed.pieces, later, options) is :value(value) and value.text.size > size
+      meaning.of_template(parsed.pieces, parsed.below, later, options) is :value(value)
+        and value.text.size > size
     }
   }
 }

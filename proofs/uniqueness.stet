@@ -16,6 +16,7 @@ spec fn has_values_below(a: Outcomes, b: Outcomes, depth: Int) -> Bool {
 // A value is only made from values that are less deep.
 proof fn same_value_of_rest(
   pieces: [Piece],
+  below: Id?,
   at: Int,
   done: Partial,
   a: Outcomes,
@@ -24,17 +25,19 @@ proof fn same_value_of_rest(
   depth: Int,
 ) {
   require has_same_names(a, b) and has_values_below(a, b, depth)
-  require meaning.of_rest(pieces, at, done, a, options) is :value(value) and value.depth <= depth
+  require meaning.of_rest(pieces, below, at, done, a, options) is :value(value)
+    and value.depth <= depth
   decreases max(pieces.size - at, 0)
 
-  claim meaning.of_rest(pieces, at, done, b, options)
-    == meaning.of_rest(pieces, at, done, a, options)
+  claim meaning.of_rest(pieces, below, at, done, b, options)
+    == meaning.of_rest(pieces, below, at, done, a, options)
 
   if 0 <= at < pieces.size {
     same_value_of_rest(
       pieces,
-      at + stride(pieces[at], a, options),
-      with_piece(done, pieces[at], a),
+      below,
+      at + stride(pieces[at], below, a, options),
+      with_piece(done, pieces[at], below, a),
       a,
       b,
       options,
@@ -65,7 +68,16 @@ proof fn same_values(
     if a.get(id) is some(:value(value)) and value.depth < depth { b.get(id) == a.get(id) }
   } by {
     if body is :template(parsed) {
-      same_value_of_rest(parsed.pieces, 0, Partial { text: [], depth: 0 }, a, b, options, depth - 1)
+      same_value_of_rest(
+        parsed.pieces,
+        parsed.below,
+        0,
+        Partial { text: [], depth: 0 },
+        a,
+        b,
+        options,
+        depth - 1,
+      )
     }
   }
 }
@@ -73,6 +85,7 @@ proof fn same_values(
 // A template's meaning depends on the others' values, and not on why the rest have none.
 proof fn same_meaning_of_rest(
   pieces: [Piece],
+  below: Id?,
   at: Int,
   done: Partial,
   a: Outcomes,
@@ -86,14 +99,15 @@ proof fn same_meaning_of_rest(
 
   decreases max(pieces.size - at, 0)
 
-  claim meaning.of_rest(pieces, at, done, b, options)
-    == meaning.of_rest(pieces, at, done, a, options)
+  claim meaning.of_rest(pieces, below, at, done, b, options)
+    == meaning.of_rest(pieces, below, at, done, a, options)
 
   if 0 <= at < pieces.size {
     same_meaning_of_rest(
       pieces,
-      at + stride(pieces[at], a, options),
-      with_piece(done, pieces[at], a),
+      below,
+      at + stride(pieces[at], below, a, options),
+      with_piece(done, pieces[at], below, a),
       a,
       b,
       options,
@@ -117,7 +131,15 @@ proof fn same_outcomes(
   same_values(b, a, bodies, outside, options, options.max_depth + 1)
   prove every id, body in bodies { a.get(id) == b.get(id) } by {
     if body is :template(parsed) {
-      same_meaning_of_rest(parsed.pieces, 0, Partial { text: [], depth: 0 }, a, b, options)
+      same_meaning_of_rest(
+        parsed.pieces,
+        parsed.below,
+        0,
+        Partial { text: [], depth: 0 },
+        a,
+        b,
+        options,
+      )
     }
   }
 }

@@ -104,3 +104,114 @@ test "a long label isn't copied for each of its names" {
   layers = [layer("x".repeat(1 << 20), List.filled_by(100, n => ("s{n}", "$\{gone{n}}")))]
   expect sim.bytes_allocated(() => { _ = resolve_layers(layers) }) < 2 << 20
 }
+
+test "a template's own name extends the nearest declaration below it" {
+  layers = [
+    layer("env", outside: [("OPTS", "-v")]),
+    layer("base", [("OPTS", `${OPTS} -Xmx${HEAP:-1g}`)]),
+    layer("stage"),
+    layer("user", [("OPTS", `${OPTS} -ea`), ("HEAP", "2g")]),
+  ]
+
+  resolved = resolve_layers(layers)
+  expect resolved.get("OPTS") == "-v -Xmx2g -ea"
+  expect resolved.origins("OPTS") == [used("user"), used("base"), used("env")]
+  expect_total(layers, 24)
+  expect show(resolve_layers(layers, Options { max_depth: 1 }), "OPTS")
+    == "!OPTS [user]: references go deeper than max_depth (1)"
+  expect show(resolve_layers(layers[1..]), "OPTS")
+    == "!OPTS [user] -> OPTS [base] -> OPTS: not defined"
+}
+
+test "a template's own name is missing if nothing below declares it" {
+  base = layer("base", [("port", `${port:-80}`), ("key", `${key:?set it}`)])
+  resolved = resolve_layers([base])
+  expect resolved.get("port") == "80"
+  expect show(resolved, "key") == "!key [base] -> key: required: set it"
+  expect placeholders.resolve(base.settings).get("port") fails placeholders.Failure {
+    chain: ["port", "port"],
+    reason: :cycle,
+  }
+}
+
+fn over_mistakes(a: Str, c: Str) -> List<Layer> {
+  [
+    layer("base", [("a", `${`), ("b", `${nobody}`), ("c", "long text")]),
+    layer("top", [("a", a), ("b", `${a:-${b}}`), ("c", c)]),
+  ]
+}
+
+test "a lower declaration isn't used from a skipped fallback, or after a problem" {
+  layers = over_mistakes("1", `${u}${c}`)
+  resolved = resolve_layers(layers)
+  expect resolved.get("a") == "1" and resolved.get("b") == "1"
+  expect show(resolved, "c") == "!c [top] -> u: not defined"
+  expect resolved.failed_names() == ["c"]
+  expect resolved.origins(each("a", "b", "c")) == [used("top"), unused("base")]
+  expect_total(layers, 2)
+}
+
+test "a lower template that's reached before a problem is used, and counts in the total" {
+  layers = over_mistakes("1", `${c}${u}`)
+  resolved = resolve_layers(layers)
+  expect show(resolved, "c") == "!c [top] -> u: not defined"
+  expect resolved.origins("c") == [used("top"), used("base")]
+  expect_total(layers, 11)
+}
+
+test "a malformed template is reported once it's reached, and reaches nothing itself" {
+  resolved = resolve_layers(over_mistakes(`${a}`, `${c}${`))
+  expect show(resolved, "a")
+    == "!a [top] -> a [base]: at byte 0 of the template, this placeholder is never closed"
+  expect resolved.origins("a") == [used("top"), used("base")]
+  expect resolved.origins("c") == [used("top"), unused("base")]
+}
+
+test "coming back to a name through another setting means its winner" {
+  base: List<(Text, Text)> = [("a", `${b}`), ("b", `x${a}`)]
+  top: List<(Text, Text)> = [("a", `${a}!`)]
+  expect show(resolve_layers([layer("base", base), layer("top", top)]), "a")
+    == "!a [top] -> a [base] -> b [base] -> a [top]: circular reference"
+  expect show(resolve_layers([layer("x", base), layer("x", top)]), "a")
+    == "!a [x] -> a [x] -> b [x] -> a [x]: circular reference"
+}
+
+test "an empty lower declaration hides those below it" {
+  lower: List<Layer> = [layer("base", [("a", "x")]), layer("env", outside: [("a", "")])]
+  expect resolve_layers(lower + [layer("top", [("a", `${a:-y}`)])]).get("a") == "y"
+
+  required = resolve_layers(lower + [layer("top", [("a", `${a:?set it}`)])])
+  expect show(required, "a") == "!a [top] -> a [env]: required: set it"
+  expect required.origins("a") == [used("top"), used("env"), unused("base")]
+}
+
+test "a lower template is held to max_length, and a lower outside value isn't" {
+  options = Options { max_length: 2 }
+  top = layer("top", [("a", `${a}`)])
+  expect show(resolve_layers([layer("base", [("a", "123")]), top], options), "a")
+    == "!a [top] -> a [base]: the text is longer than max_length (2 bytes)"
+  expect show(resolve_layers([layer("env", outside: [("a", "123")]), top], options), "a")
+    == "!a [top]: the text is longer than max_length (2 bytes)"
+}
+
+test "the placeholder that breaks a limit is reached, and one after it isn't" {
+  options = Options { max_length: 2 }
+  base = layer("base", [("a", "x")])
+  expect_total([base, layer("top", [("a", `12${a}`)])], 1, options)
+  expect_total([base, layer("top", [("a", `${a}`)])], 1, Options { max_depth: 0 })
+  expect resolve_layers([base, layer("top", [("a", `123${a}`)])], options).origins("a")
+    == [used("top"), unused("base")]
+}
+
+// Without reuse this would take 2^60 expansions.
+test "a lower template is expanded and counted once, however often it's named" {
+  twice = layer("twice", [("a", `${a:-}${a:-}`)])
+  expect resolve_layers(List.filled(60, twice)).get("a") == ""
+  expect_total([layer("base", [("a", "x")]), twice, twice], 1 + 2 + 4)
+}
+
+test "escaped text is kept through the layers that extend it" (parts: List<Text>) {
+  text = parts.join(each("$", "}", `${a}`))
+  layers = [layer("base", [("a", placeholders.escape(text))]), layer("top", [("a", `<${a}>`)])]
+  expect resolve_layers(layers).get("a") == "<{text}>"
+}
