@@ -4,7 +4,7 @@ import placeholders { DuplicateNames, Failure, Options, SyntaxError, TotalTooLon
 import random
 import sim
 
-type Part = text(Text) | plain(Text) | fallback((Text, List<Part>)) | required((Text, Text))
+pub type Part = text(Text) | plain(Text) | fallback((Text, List<Part>)) | required((Text, Text))
 
 type World { settings: List<(Text, List<Part>)>, outside: Map<Text, Text>, options: Options }
 type Found { text: Text, depth: Int }
@@ -13,7 +13,7 @@ fn write_text(text: Str) -> Text {
   text.char_list().map(c => if c is '$' | '}' { "${c}" } else { "{c}" }).join("")
 }
 
-fn write(parts: [Part]) -> Text {
+pub fn write(parts: [Part]) -> Text {
   var source = ""
   for part in parts {
     source += match part {
@@ -93,12 +93,12 @@ fn answer(resolved: placeholders.Resolved, name: Str) -> Answer {
 }
 
 // There are few names, so that settings often share one, or form a cycle.
-const names: List<Text> = ["a", "b", "c", "d", "e", "f", "é"]
-const texts: List<Text> = ["", "", "x", "ßy", "$", "}", `{`, `${a}`, ":-"]
+pub const names: List<Text> = ["a", "b", "c", "d", "e", "f", "é"]
+pub const texts: List<Text> = ["", "", "x", "ßy", "$", "}", `{`, `${a}`, ":-"]
 
-fn pick(edit rng: random.Rng, choices: [Text]) -> Text { choices[rng.below(choices.size)] }
+pub fn pick(edit rng: random.Rng, choices: [Text]) -> Text { choices[rng.below(choices.size)] }
 
-fn random_parts(edit rng: random.Rng, nesting: Int) -> List<Part> {
+pub fn random_parts(edit rng: random.Rng, nesting: Int) -> List<Part> {
   var parts = List<Part>()
   for _ in 0..rng.below(3) {
     name = pick(edit rng, names)
@@ -133,7 +133,7 @@ fn random_world(edit rng: random.Rng) -> World {
   world
 }
 
-fn shuffled(edit rng: random.Rng, take pairs: List<(Text, Text)>) -> List<(Text, Text)> {
+pub fn shuffled(edit rng: random.Rng, take pairs: List<(Text, Text)>) -> List<(Text, Text)> {
   rng.shuffle(edit pairs)
   pairs
 }
