@@ -15,6 +15,26 @@ pub type Body =
 pub data Template { pieces: List<Piece>, below: Id? = none }
 
 pub fn parse(source: Str, take below: Id? = none) -> Body {
+  claim is_parsed(result, source)
+  claim if result is :template(parsed) { parsed.below == below }
+
   pieces = template.parse(source) catch problem { return :malformed(problem) }
   :template(Template { pieces, below })
+}
+
+// The rest of this file defines the terms that the claims use.
+
+pub spec fn is_parsed(body: Body, source: Str) -> Bool {
+  opaque
+  pieces = template.parse(source) catch problem { return body == :malformed(problem) }
+  body is :template(parsed) and parsed.pieces == pieces
+}
+
+// A template can only extend the declaration that's just below it.
+pub spec fn is_linked(bodies: Map<Id, Body>) -> Bool {
+  every id, body in bodies {
+    if body is :template(parsed) and parsed.below is some(below) {
+      below.name == id.name and below.rank == id.rank + 1
+    }
+  }
 }

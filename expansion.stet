@@ -3,6 +3,7 @@
 part proofs/expansion, proofs/total
 
 import ./declaration { Body, Id, Template }
+import ./failure
 import ./meaning
 import ./template { Piece, Placeholder, SyntaxError }
 
@@ -63,10 +64,28 @@ fn Outcomes.position(self, id: Id) -> OutcomeSlot? {
   }
 }
 
-fn Outcomes.value_at(self, slot: OutcomeSlot) -> edit Outcome {
+fn Outcomes.value_at(self, slot: OutcomeSlot) -> read Outcome {
+  proved require @has_slot(slot)
+
   match slot {
     :winner(at) => @winners.value_at(at)
     :lower(at) => @lower.value_at(at)
+  }
+}
+
+fn Outcomes.set_at(edit self, slot: OutcomeSlot, take outcome: Outcome) {
+  proved require @has_slot(slot)
+
+  match slot {
+    :winner(at) => @winners.value_at(at) = outcome
+    :lower(at) => @lower.value_at(at) = outcome
+  }
+}
+
+spec fn Outcomes.has_slot(self, slot: OutcomeSlot) -> Bool {
+  match slot {
+    :winner(at) => 0 <= at < @winners.size
+    :lower(at) => 0 <= at < @lower.size
   }
 }
 
@@ -105,6 +124,7 @@ pub fn expand_all(
   outside: Map<Text, Text>,
   options: Options,
 ) -> Outcomes fails TotalTooLong {
+  proved require declaration.is_linked(bodies)
   proved require every id, _ in bodies { not outside.has(id.name) }
 
   claim if succeeds {
@@ -112,6 +132,7 @@ pub fn expand_all(
       and meaning.total_length(result, bodies) <= options.max_total_length
   }
 
+  claim if succeeds { failure.can_explain(result) }
   claim if fails refusal {
     refusal.limit == options.max_total_length and meaning.is_over_total(bodies, outside, options)
   }
@@ -145,13 +166,37 @@ pub fn expand_all(
     if resolver.bodies.key_at(slot).rank == 0 { resolver.expand(slot) }
   }
 
+  proof ends_in_solution(resolver, outside)
   resolver.outcomes
 }
 
 fn first_outcomes(bodies: Map<Id, Body>, outside: Map<Text, Text>) -> Outcomes {
+  proved require every id, _ in bodies { not outside.has(id.name) }
+
+  claim meaning.has_ids(result, bodies, outside)
+  claim every id, _ in bodies { is_unused(result, id) }
+
   var outcomes = Outcomes {}
-  for name, text in outside { outcomes.winners[name] = :value(Value { text }) }
+  for name, text in outside {
+    invariant outcomes.lower.is_empty()
+    invariant every other, _ in outcomes.winners { outside.has(other) }
+    invariant every other, given in outside {
+      _rest.has(other) or outcomes.winners.get(other) == :value(Value { text: given })
+    }
+
+    outcomes.winners[name] = :value(Value { text })
+  }
+
+  spec given = outcomes
   for id, _ in bodies {
+    invariant every other: Id {
+      if bodies.has(other) and not _rest.has(other) {
+        is_unused(outcomes, other)
+      } else {
+        outcomes.get(other) == given.get(other)
+      }
+    }
+
     if id.rank == 0 { outcomes.winners[id.name] = :unused } else { outcomes.lower[id] = :unused }
   }
 
@@ -161,7 +206,8 @@ fn first_outcomes(bodies: Map<Id, Body>, outside: Map<Text, Text>) -> Outcomes {
 // Expands the setting at `slot` of `bodies`, and those that it needs. It keeps its own stack, so a
 // chain can be any length.
 fn Resolver.expand(edit self, slot: Size) fails TotalTooLong {
-  proved require slot < @bodies.size and @is_at_rest() and @has_counted()
+  proved require slot < @bodies.size and @bodies.key_at(slot).rank == 0
+  proved require @is_at_rest() and @has_counted()
 
   claim if succeeds {
     @is_at_rest() and not is_unused(@outcomes, @bodies.key_at(slot)) and @has_counted()
@@ -173,7 +219,8 @@ fn Resolver.expand(edit self, slot: Size) fails TotalTooLong {
     refusal.limit == @options.max_total_length and (old self).must_end_over_total()
   }
 
-  claim Expansion.advance.calls.size <= 2 * ((old self).unused_count() - @unused_count())
+  claim Expansion.advance.calls.size
+    <= 2 * ((old self).unused_count() - (if succeeds { @unused_count() } else { 0 }))
   claim build_text.calls.size <= (old self).unused_count() - @unused_count()
   claim every other: Id {
     is_unused(old @outcomes, other) or @outcomes.get(other) == (old @outcomes).get(other)
@@ -184,6 +231,7 @@ fn Resolver.expand(edit self, slot: Size) fails TotalTooLong {
   if @outcomes.get(first) is not some(:unused) { return }
 
   var stack: List<Expansion> = [@start(first)]
+  proof starts_work(self, stack[0])
   while not stack.is_empty() {
     decreases 2 * @unstarted_count(stack) + stack.size
     invariant @is_working_on(stack)
@@ -193,7 +241,8 @@ fn Resolver.expand(edit self, slot: Size) fails TotalTooLong {
       <= (old self).unused_count() - @unstarted_count(stack)
     invariant @has_counted() and @keeps_endings_of(old self)
     invariant @total == old @total + bytes_built() and @total <= @options.max_total_length
-    invariant not is_unused(@outcomes, first) or (stack.size == 1 and stack[0].id == first)
+    invariant not is_unused(@outcomes, @bodies.key_at(slot))
+      or is_on_top(@bodies.key_at(slot), stack)
     invariant every other: Id {
       is_unused(old @outcomes, other) or @outcomes.get(other) == (old @outcomes).get(other)
     }
@@ -205,27 +254,58 @@ fn Resolver.expand(edit self, slot: Size) fails TotalTooLong {
     }
 
     spec earlier = self
+    spec waiting = stack
+    proof can_take_turn(self, stack)
     edit current = stack[stack.size - 1]
-    outcome: Outcome = match @bodies.value_at(current.slots.body) {
-      :template(parsed) => current.advance(parsed, @outcomes, @options, edit @total) catch refusal {
-        proof ends_over_total(old self, earlier, current.id)
-        fail refusal
-      }
-      :malformed(problem) => :fault(:syntax(problem))
-      :outside(text) => :value(Value { text })
-    }
-
-    @outcomes.value_at(current.slots.outcome) = outcome
-    proof counts_outcome(old self, earlier, self, current.id)
+    @take_turn(edit current)
+    spec advanced = current
     match @outcomes.value_at(current.slots.outcome) {
       :value(_) => _ = stack.pop()
       :blocked_by(other) if @outcomes.get(other) is some(:unused) => stack.push(@start(other))
       // It has failed, perhaps because it needs a setting further down the stack, which makes a
       // cycle. Each of those is already recorded as blocked by the next, and stays that way.
-      :blocked_by(_) | :fault(_) => return
+      :blocked_by(_) | :fault(_) => stack.clear()
       :unused => never
     }
+
+    proof keeps_working(earlier, self, waiting, advanced, stack)
   }
+}
+
+// Takes a declaration as far as it can go, and records its outcome.
+fn Resolver.take_turn(edit self, edit current: Expansion) fails TotalTooLong {
+  proved require @can_resume(current) and @has_counted()
+  proved require @bodies.position(current.id) == current.slots.body
+    and @outcomes.position(current.id) == current.slots.outcome
+
+  claim current.id == old current.id and current.slots == old current.slots
+  claim (old self).can_resume(current)
+  claim every id: Id { @outcomes.position(id) == (old @outcomes).position(id) }
+  claim if succeeds {
+    @has_recorded(current.id, old self) and @has_counted() and @keeps_endings_of(old self)
+  }
+
+  claim if fails refusal {
+    refusal.limit == @options.max_total_length
+      and (old self).must_end_over_total()
+      and identical(self, old self)
+  }
+
+  claim @total == old @total + bytes_built() and @total <= @options.max_total_length
+  claim Expansion.advance.calls.size <= 1
+  claim build_text.calls.size <= Int(has_value(@outcomes, current.id))
+
+  outcome: Outcome = match @bodies.value_at(current.slots.body) {
+    :template(parsed) => current.advance(parsed, @outcomes, @options, edit @total) catch refusal {
+      proof ends_over_total(old self, current.id)
+      fail refusal
+    }
+    :malformed(problem) => :fault(:syntax(problem))
+    :outside(text) => :value(Value { text })
+  }
+
+  @outcomes.set_at(current.slots.outcome, outcome)
+  proof counts_outcome(old self, self, current.id)
 }
 
 fn Resolver.start(self, id: Id) -> Expansion {
@@ -248,7 +328,10 @@ fn Expansion.advance(
   proved require @is_on_track(parsed, outcomes, options)
 
   claim @id == old @id and @slots == old @slots and @is_on_track(parsed, outcomes, options)
-  claim if succeeds { stays_right(result, :template(parsed), outcomes, options) }
+  claim if succeeds {
+    result is not :unused and stays_right(result, :template(parsed), outcomes, options)
+  }
+
   claim if succeeds and result is :blocked_by(id) { not has_value(outcomes, id) }
   claim if fails refusal {
     refusal.limit == options.max_total_length
@@ -358,6 +441,8 @@ fn step(piece: Piece, below: Id?, outcomes: Outcomes, options: Options) -> Step 
 
 // Returns the declaration that a placeholder's name means, in a template with this `below`.
 fn target(name: Str, below: Id?) -> Id {
+  claim result == meaning.meant_by(name, below)
+
   if below is some(id) and id.name == name { id } else { Id { name } }
 }
 

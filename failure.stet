@@ -64,7 +64,7 @@ pub fn Trace.by_name(take self) -> Failure {
 
 // Follows the links from `first`, which must have no value, until they end or come round again.
 pub fn explain(outcomes: Outcomes, first: Id) -> Trace {
-  proved require has_failed(outcomes, first) and blockers_have_failed(outcomes)
+  proved require has_failed(outcomes, first) and can_explain(outcomes)
 
   claim terminates
   claim explains(result, outcomes, first)
@@ -106,9 +106,11 @@ pub spec fn has_failed(outcomes: Outcomes, id: Id) -> Bool {
   not has_value(outcomes, id) and not is_unused(outcomes, id)
 }
 
-pub spec fn blockers_have_failed(outcomes: Outcomes) -> Bool {
+// Every winner is used, and whatever blocks a declaration is missing or has failed too.
+pub spec fn can_explain(outcomes: Outcomes) -> Bool {
   every id: Id {
-    if outcomes.get(id) is some(:blocked_by(other)) { has_failed(outcomes, other) }
+    (id.rank > 0 or not is_unused(outcomes, id))
+      and if outcomes.get(id) is some(:blocked_by(other)) { has_failed(outcomes, other) }
   }
 }
 

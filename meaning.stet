@@ -29,6 +29,7 @@ pub spec fn is_used(id: Id, outcomes: Outcomes, bodies: Map<Id, Body>, options: 
   above = Id { name: id.name, rank: id.rank - 1 }
   not is_unused(outcomes, above)
     and bodies.get(above) is some(:template(parsed))
+    and parsed.below == id
     and reaches(parsed.pieces, id, 0, Partial { text: [], depth: 0 }, outcomes, options)
 }
 
@@ -107,6 +108,7 @@ pub spec fn of_rest(
       and done.depth <= value.depth <= options.max_depth
   }
 
+  claim result is not :unused
   claim if result is :blocked_by(id) { outcomes.get(id) is not some(:value(_)) }
 
   if done.depth > options.max_depth { return :fault(:too_deep(options.max_depth)) }
@@ -168,10 +170,8 @@ pub spec fn reaches(
   if not 0 <= at < pieces.size { return false }
 
   piece = pieces[at]
-  if piece is :placeholder(placeholder) {
-    if placeholder.name == below.name { return true }
-    if is_problem(placeholder, outcomes, options) { return false }
-  }
+  if piece is :placeholder(placeholder) and placeholder.name == below.name { return true }
+  if is_problem(piece, below, outcomes, options) { return false }
 
   reaches(
     pieces,
@@ -183,9 +183,10 @@ pub spec fn reaches(
   )
 }
 
-// A placeholder for another name is a problem if that has failed, or is needed and missing.
-spec fn is_problem(placeholder: Placeholder, outcomes: Outcomes, options: Options) -> Bool {
-  match outcomes.get(Id { name: placeholder.name }) {
+// A placeholder is a problem if what it names has failed, or is needed and missing.
+pub spec fn is_problem(piece: Piece, below: Id?, outcomes: Outcomes, options: Options) -> Bool {
+  :placeholder(placeholder) = piece else return false
+  match outcomes.get(meant_by(placeholder.name, below)) {
     none => placeholder.if_missing is not :fallback(_)
     some(:value(found)) =>
       options.empty_is_missing and found.text.size == 0 and placeholder.if_missing is :required(_)

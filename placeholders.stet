@@ -35,7 +35,7 @@ DuplicateNames is Shown {
 // What became of each setting. `names` lists the settings in sorted order.
 pub type Resolved { pub readonly names: List<Text>, internal readonly outcomes: Outcomes }
   claim is_ascending(@names)
-  claim failure.blockers_have_failed(@outcomes)
+  claim failure.can_explain(@outcomes)
 
 // Expands each `(name, template)` in `settings`. A placeholder may name another setting, or one of
 // the `outside` values, which are used as they are and never read as templates.
@@ -89,6 +89,16 @@ pub fn resolve(
 }
 
 internal fn parse_all(settings: [(Text, Text)]) -> Map<Id, Body> {
+  claim result.size <= settings.size
+  claim every setting in settings { result.has(Id { name: setting.0 }) }
+  claim every id, body in result {
+    id.rank == 0
+      and (if body is :template(parsed) { parsed.below is none })
+      and any setting in settings {
+        setting.0 == id.name and declaration.is_parsed(body, setting.1)
+      }
+  }
+
   Map.of(settings, ((name, source)) => (Id { name }, declaration.parse(source)))
 }
 
@@ -160,8 +170,13 @@ pub type ResolvedLayers {
   pub readonly names: List<Text>,
   internal readonly outcomes: Outcomes,
   internal readonly labels: List<Text>,
-  internal readonly declaring: Map<Text, List<Size>>,  // Positions in `labels`, highest first.
+  internal readonly declaring: Map<Text, List<Int>>,  // Positions in `labels`, highest first.
 }
+  claim is_ascending(@names)
+  claim failure.can_explain(@outcomes)
+  claim every _, positions in @declaring {
+    every at in positions { 0 <= at < @labels.size }
+  }
 
 // A layer that declares a name, and whether that declaration was used.
 pub data Origin { label: Text, is_used: Bool }
@@ -173,13 +188,31 @@ pub data Origin { label: Text, is_used: Bool }
 // This fails if one layer declares a name twice, and otherwise only for `max_total_length`.
 pub fn resolve_layers(layers: [Layer], options: Options = Options {}) -> ResolvedLayers
     fails DuplicatesInLayer | TotalTooLong {
-  for layer in layers {
-    names = find_duplicates(layer.settings.map(((name, _)) => name).sorted(), layer.outside)
-    if not names.is_empty() { fail DuplicatesInLayer { label: layer.label, names } }
+  claim (fails DuplicatesInLayer(_)) == layering.has_duplicates(layers)
+  claim if fails DuplicatesInLayer(duplicates) { duplicates.is_about(layers) }
+  claim if succeeds {
+    bodies = layering.rank(layers).bodies
+    meaning.is_solution(result.outcomes, bodies, Map(), options)
+      and meaning.total_length(result.outcomes, bodies) <= options.max_total_length
   }
 
-  settings = layering.setting_names(layers)
-  layering.Ranking { bodies, declaring } = layering.rank(layers, settings)
+  claim if fails TotalTooLong(refusal) {
+    refusal.limit == options.max_total_length
+      and meaning.is_over_total(layering.rank(layers).bodies, Map(), options)
+  }
+
+  claim if succeeds {
+    result.labels == layers.map(layer => layer.label)
+      and layering.lists_declarers(result.declaring, layers, 0)
+      and every name: Text { result.names.has(name) == layering.is_setting(layers, name) }
+  }
+
+  // The limits on the work are those of one `expand_all`.
+  claim expansion.expand_all.calls.size <= 1
+  claim expansion.bytes_built() <= options.max_total_length
+
+  refuse_duplicates(layers)
+  layering.Ranking { settings, bodies, declaring } = layering.rank(layers)
   ResolvedLayers {
     names: settings.keys().sorted(),
     outcomes: expansion.expand_all(bodies, Map(), options),
@@ -188,15 +221,68 @@ pub fn resolve_layers(layers: [Layer], options: Options = Options {}) -> Resolve
   }
 }
 
+fn refuse_duplicates(layers: [Layer]) fails DuplicatesInLayer {
+  claim fails == layering.has_duplicates(layers)
+  claim if fails duplicates { duplicates.is_about(layers) }
+
+  for at, layer in layers {
+    invariant every lower in 0..at { not layers[lower].has_duplicates() }
+
+    names = duplicates_in(layer)
+    if not names.is_empty() { fail DuplicatesInLayer { label: layer.label, names } }
+  }
+}
+
+internal fn duplicates_in(layer: Layer) -> List<Text> {
+  claim result.is_empty() != layer.has_duplicates()
+  claim is_ascending(result) and every name: Text { result.has(name) == (layer.count_of(name) > 1) }
+
+  find_duplicates(layer.settings.map(((name, _)) => name).sorted(), layer.outside)
+}
+
+// It gives the label of the lowest layer that has duplicates, and just that layer's duplicates.
+internal spec fn DuplicatesInLayer.is_about(self, layers: [Layer]) -> Bool {
+  opaque
+  at = layers.find_where(layer => layer.has_duplicates()) else return false
+  @label == layers[at].label
+    and is_ascending(@names)
+    and every name: Text { @names.has(name) == (layers[at].count_of(name) > 1) }
+}
+
 // Returns the finished text of a name's highest declaration, or fails with why it has none.
 pub fn ResolvedLayers.get(self, name: Str) -> Str fails LayeredFailure {
+  claim if @text_of(name) is some(text) { succeeds and result == text } else { fails }
+  claim if fails problem {
+    explained = failure.explain(@outcomes, Id { name })
+    problem.reason == explained.reason
+      and problem.chain.size == explained.chain.size
+      and every at, link in problem.chain { @is_link_to(link, explained.chain[at]) }
+  }
+
   if @outcomes.winners.get(name) is some(:value(value)) { return value.text }
 
   found = failure.explain(@outcomes, Id { name })
   fail LayeredFailure { chain: found.chain.map(id => @link_to(id)), reason: found.reason }
 }
 
+spec fn ResolvedLayers.text_of(self, name: Str) -> Text? {
+  if @outcomes.winners.get(name) is some(:value(value)) { value.text } else { none }
+}
+
+// A link has its declaration's name and label, or no label if there's no such declaration.
+spec fn ResolvedLayers.is_link_to(self, link: Link, id: Id) -> Bool {
+  positions = layering.listed(@declaring, id.name)
+  link.name == id.name
+    and if id.rank < positions.size {
+      link.label is some(label) and @labels.get(positions[id.rank]) == label
+    } else {
+      link.label is none
+    }
+}
+
 fn ResolvedLayers.link_to(self, id: Id) -> Link {
+  claim @is_link_to(result, id)
+
   if @declaring.get(id.name) is some(layers) and layers.get(id.rank) is some(layer) {
     return Link { name: id.name, label: @labels[layer] }
   }
@@ -206,11 +292,23 @@ fn ResolvedLayers.link_to(self, id: Id) -> Link {
 
 // Returns the settings for which `get` fails, in sorted order.
 pub fn ResolvedLayers.failed_names(self) -> List<Text> {
+  claim is_ascending(result)
+  claim every name: Text {
+    result.has(name) == (@names.has(name) and @text_of(name) is none)
+  }
+
   @names.filter(name => @outcomes.winners.get(name) is not some(:value(_)))
 }
 
 // Returns the layers that declare `name`, highest first.
 pub fn ResolvedLayers.origins(self, name: Str) -> List<Origin> {
+  spec positions = layering.listed(@declaring, name)
+
+  claim result.size == positions.size and every rank, origin in result {
+    @labels.get(positions[rank]) == origin.label
+      and origin.is_used != expansion.is_unused(@outcomes, Id { name, rank })
+  }
+
   layers = @declaring.get(name) else return []
   List.filled_by(layers.size, rank => Origin {
     label: @labels[layers[rank]],

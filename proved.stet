@@ -2,8 +2,8 @@
 
 part proofs/escapes, proofs/joining, proofs/uniqueness
 
-import ./declaration { Body, Id }
-import ./expansion { Outcomes, has_value }
+import ./declaration { Body, Id, Template }
+import ./expansion { Outcomes, has_value, is_unused }
 import ./failure { Trace }
 import ./grammar { Part, Reader, begins_with_separator }
 import ./meaning { Partial, stride, with_piece }
@@ -59,16 +59,21 @@ pub proof fn outside_order_is_ignored(
     same_names(first.names, second.names)
   }
 
-  bodies = placeholders.parse_all(settings.sorted())
-
   // What solves the settings for one Map solves them for the other, so neither is refused alone.
   if resolve(settings, b, options) returns resolved {
+    bodies = placeholders.parse_all(settings.sorted())
     prove meaning.is_solution(resolved.outcomes, bodies, a, options)
     prove not meaning.is_over_total(bodies, a, options)
   }
 
   if resolve(settings, a, options) returns first and resolve(settings, b, options) returns second {
-    same_outcomes(first.outcomes, second.outcomes, bodies, a, options)
+    same_outcomes(
+      first.outcomes,
+      second.outcomes,
+      placeholders.parse_all(settings.sorted()),
+      a,
+      options,
+    )
     if first.failed_names() returns one and second.failed_names() returns other {
       same_names(one, other)
     }
@@ -113,6 +118,7 @@ pub proof fn escaped_text_resolves_to_itself(
       and placeholders.escape(text) returns source
       and settings.has((name, source))
       and resolve(settings, outside, options) returns resolved {
+    expands_each(settings, outside, options)
     uses_text(name, source, text, resolved.outcomes, options)
   }
 }
@@ -165,6 +171,7 @@ pub proof fn escaped_fallback_resolves_to_itself(
   reads_escaped_in_placeholder(unset, text)
   if source.bytes == in_placeholder(unset, ":-", escaped(text))
       and resolve(settings, outside, options) returns resolved {
+    expands_each(settings, outside, options)
     uses_fallback(name, source, unset, text, resolved.outcomes, options)
   }
 }
@@ -192,6 +199,7 @@ pub proof fn escaped_message_is_reported_as_it_is(
   reads_escaped_in_placeholder(unset, text)
   if source.bytes == in_placeholder(unset, ":?", escaped(text))
       and resolve(settings, outside, options) returns resolved {
+    expands_each(settings, outside, options)
     uses_message(name, source, unset, text, resolved.outcomes, options)
   }
 }
@@ -220,6 +228,7 @@ pub proof fn escaped_text_is_kept_between_templates(
 
   if whole.1.bytes == left.1.bytes + escaped(text) + right.1.bytes
       and resolve(settings, outside, options) returns resolved {
+    expands_each(settings, outside, options)
     joins_values(left, right, whole, text, resolved.outcomes, options)
   }
 }
@@ -246,6 +255,16 @@ pub proof fn no_text_is_too_long(
   claim if resolve(settings, outside, options) returns resolved
       and resolved.get(name) returns text {
     text.size <= options.max_length
+  }
+
+  if resolve(settings, outside, options) returns resolved {
+    is_within_limits(
+      resolved.outcomes,
+      placeholders.parse_all(settings.sorted()),
+      outside,
+      options,
+      Id { name },
+    )
   }
 }
 

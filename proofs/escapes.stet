@@ -151,7 +151,31 @@ proof fn reads_escaped_in_placeholder(name: [u8], text: [u8]) {
 
 // A setting that was given to `resolve` has the right outcome.
 spec fn is_expanded(name: Text, source: Str, outcomes: Outcomes, options: Options) -> Bool {
-  meaning.is_right(Id { name }, declaration.parse(source), outcomes, options)
+  outcome = outcomes.get(Id { name }) else return false
+  pieces = template.parse(source) catch problem { return outcome == :fault(:syntax(problem)) }
+  meaning.as_meaning(outcome) == meaning.of_template(pieces, none, outcomes, options)
+}
+
+proof fn expands_each(settings: [(Text, Text)], outside: Map<Text, Text>, options: Options) {
+  claim if resolve(settings, outside, options) returns resolved {
+    (every setting in settings {
+      is_expanded(setting.0, setting.1, resolved.outcomes, options)
+    })
+      and every name: Text {
+        if is_unset(name, settings, outside) { not resolved.outcomes.has(Id { name }) }
+      }
+  }
+
+  if resolve(settings, outside, options) returns resolved {
+    bodies = placeholders.parse_all(settings.sorted())
+    prove every setting in settings {
+      is_expanded(setting.0, setting.1, resolved.outcomes, options)
+    } by {
+      body = bodies.get(Id { name: setting.0 }) else never
+      prove declaration.is_parsed(body, setting.1)
+      prove meaning.is_right(Id { name: setting.0 }, body, resolved.outcomes, options)
+    }
+  }
 }
 
 proof fn uses_text(name: Text, source: Text, text: Text, outcomes: Outcomes, options: Options) {

@@ -8,11 +8,14 @@ spec fn Resolver.has_counted(self) -> Bool {
   @total == meaning.total_length(@outcomes, @bodies) and @total <= @options.max_total_length
 }
 
-// `ending` keeps the values that there are so far, and has the right outcome for every template.
+// `ending` keeps the values that there are so far, and has the right outcome for all that it uses.
 spec fn Resolver.may_end_in(self, ending: Outcomes) -> Bool {
   opaque
-  leads_to(@outcomes, ending)
-    and every id, body in @bodies { meaning.is_right(id, body, ending, @options) }
+  leads_to(@outcomes, ending) and every id, body in @bodies {
+    if meaning.is_used(id, ending, @bodies, @options) {
+      meaning.is_right(id, body, ending, @options)
+    }
+  }
 }
 
 // The work that has been done since `earlier` has ruled out no ending.
@@ -49,6 +52,7 @@ spec fn stays_longer_than(
 
 proof fn starts_from_nothing(resolver: Resolver, outside: Map<Text, Text>) {
   require meaning.has_ids(resolver.outcomes, resolver.bodies, outside) and resolver.total == 0
+  require declaration.is_linked(resolver.bodies)
   require every id, _ in resolver.bodies { is_unused(resolver.outcomes, id) }
 
   claim resolver.has_counted() and resolver.is_at_rest()
@@ -59,29 +63,12 @@ proof fn starts_from_nothing(resolver: Resolver, outside: Map<Text, Text>) {
   }
 }
 
-// The declaration `id` has been given its outcome, and nothing else has changed but the total.
-spec fn Resolver.has_recorded(self, id: Id, earlier: Resolver) -> Bool {
-  identical(@bodies, earlier.bodies)
-    and @options == earlier.options
-    and earlier.outcomes.has(id)
-    and not has_value(earlier.outcomes, id)
-    and (every other: Id {
-      other == id or @outcomes.get(other) == earlier.outcomes.get(other)
-    })
-    and @bodies.get(id) is some(body)
-    and @outcomes.get(id) is some(outcome)
-    and outcome is not :unused
-    and stays_right(outcome, body, earlier.outcomes, @options)
-}
-
-proof fn counts_outcome(first: Resolver, earlier: Resolver, now: Resolver, id: Id) {
-  require earlier.has_counted()
-    and earlier.keeps_endings_of(first)
-    and now.has_recorded(id, earlier)
+proof fn counts_outcome(earlier: Resolver, now: Resolver, id: Id) {
+  require earlier.has_counted() and earlier.stays_used(id) and now.has_recorded(id, earlier)
   require now.total == earlier.total + meaning.length_of(id, now.outcomes, now.bodies)
   require now.total <= now.options.max_total_length
 
-  claim now.has_counted() and now.keeps_endings_of(first)
+  claim now.has_counted() and now.keeps_endings_of(earlier)
 
   at = now.bodies.keys().find(id) else never
   sum_differs_at(
@@ -93,9 +80,8 @@ proof fn counts_outcome(first: Resolver, earlier: Resolver, now: Resolver, id: I
 }
 
 // Every ending has the texts that have been counted, and the one that doesn't fit beside them.
-proof fn ends_over_total(first: Resolver, now: Resolver, id: Id) {
-  require now.has_counted() and now.keeps_endings_of(first) and not has_value(now.outcomes, id)
-  require identical(first.bodies, now.bodies) and first.options == now.options
+proof fn ends_over_total(now: Resolver, id: Id) {
+  require now.has_counted() and now.stays_used(id) and not has_value(now.outcomes, id)
   require now.bodies.get(id) is some(:template(parsed))
     and stays_longer_than(
       now.options.max_total_length - now.total,
@@ -104,7 +90,7 @@ proof fn ends_over_total(first: Resolver, now: Resolver, id: Id) {
       now.options,
     )
 
-  claim first.must_end_over_total()
+  claim now.must_end_over_total()
 
   prove every ending: Outcomes {
     if now.may_end_in(ending) {

@@ -2,21 +2,76 @@
 
 part of proved
 
-spec fn has_same_names(a: Outcomes, b: Outcomes) -> Bool {
+spec fn has_same_ids(a: Outcomes, b: Outcomes) -> Bool {
   every id: Id { a.has(id) == b.has(id) }
 }
 
-// `b` has each of the values in `a` that's less deep than `depth`.
+// Nothing that the rest of the template comes to is unused.
+spec fn is_served(
+  parsed: Template,
+  at: Int,
+  done: Partial,
+  outcomes: Outcomes,
+  options: Options,
+) -> Bool {
+  (every id: Id { id.rank > 0 or not is_unused(outcomes, id) })
+    and if parsed.below is some(id)
+        and meaning.reaches(parsed.pieces, id, at, done, outcomes, options) {
+          not is_unused(outcomes, id)
+        }
+}
+
+// What a solution says of one declaration.
+proof fn solves(
+  outcomes: Outcomes,
+  bodies: Map<Id, Body>,
+  outside: Map<Text, Text>,
+  options: Options,
+  id: Id,
+) {
+  require declaration.is_linked(bodies) and meaning.is_solution(outcomes, bodies, outside, options)
+  require bodies.has(id)
+
+  claim is_unused(outcomes, id) != meaning.is_used(id, outcomes, bodies, options)
+  claim is_unused(outcomes, id) or meaning.is_right(id, bodies[id], outcomes, options)
+  claim if not is_unused(outcomes, id) and bodies[id] is :template(parsed) {
+    is_served(parsed, 0, Partial { text: [], depth: 0 }, outcomes, options)
+  }
+
+  prove every other: Id {
+    if meaning.is_used(other, outcomes, bodies, options) { not is_unused(outcomes, other) }
+  }
+}
+
+proof fn is_within_limits(
+  outcomes: Outcomes,
+  bodies: Map<Id, Body>,
+  outside: Map<Text, Text>,
+  options: Options,
+  id: Id,
+) {
+  require meaning.is_solution(outcomes, bodies, outside, options)
+
+  claim if outcomes.get(id) is some(:value(value)) {
+    value.depth <= options.max_depth
+      and (value.text.size <= options.max_length
+        or outside.has(id.name)
+        or bodies.get(id) is some(:outside(_)))
+  }
+}
+
+// `b` has each of the values in `a` that's less deep than `depth`, unless it doesn't use it.
 spec fn has_values_below(a: Outcomes, b: Outcomes, depth: Int) -> Bool {
   every id: Id {
-    if a.get(id) is some(:value(value)) and value.depth < depth { b.get(id) == a.get(id) }
+    if a.get(id) is some(:value(value)) and value.depth < depth and not is_unused(b, id) {
+      b.get(id) == a.get(id)
+    }
   }
 }
 
 // A value is only made from values that are less deep.
 proof fn same_value_of_rest(
-  pieces: [Piece],
-  below: Id?,
+  parsed: Template,
   at: Int,
   done: Partial,
   a: Outcomes,
@@ -24,25 +79,24 @@ proof fn same_value_of_rest(
   options: Options,
   depth: Int,
 ) {
-  require has_same_names(a, b) and has_values_below(a, b, depth)
-  require meaning.of_rest(pieces, below, at, done, a, options) is :value(value)
+  require has_same_ids(a, b)
+    and has_values_below(a, b, depth)
+    and is_served(parsed, at, done, b, options)
+  require meaning.of_rest(parsed.pieces, parsed.below, at, done, a, options) is :value(value)
     and value.depth <= depth
-  decreases max(pieces.size - at, 0)
+  decreases max(parsed.pieces.size - at, 0)
 
-  claim meaning.of_rest(pieces, below, at, done, b, options)
-    == meaning.of_rest(pieces, below, at, done, a, options)
+  claim meaning.of_rest(parsed.pieces, parsed.below, at, done, b, options)
+    == meaning.of_rest(parsed.pieces, parsed.below, at, done, a, options)
 
-  if 0 <= at < pieces.size {
-    same_value_of_rest(
-      pieces,
-      below,
-      at + stride(pieces[at], below, a, options),
-      with_piece(done, pieces[at], below, a),
-      a,
-      b,
-      options,
-      depth,
-    )
+  if parsed.pieces.get(at) is some(piece) {
+    prove if piece is :placeholder(placeholder) {
+      id = meaning.meant_by(placeholder.name, parsed.below)
+      b.get(id) == a.get(id)
+    }
+
+    next = at + stride(piece, parsed.below, a, options)
+    same_value_of_rest(parsed, next, with_piece(done, piece, parsed.below, a), a, b, options, depth)
   }
 }
 
@@ -56,7 +110,7 @@ proof fn same_values(
 ) {
   require meaning.is_solution(a, bodies, outside, options)
     and meaning.is_solution(b, bodies, outside, options)
-  require has_same_names(a, b)
+  require declaration.is_linked(bodies) and has_same_ids(a, b)
   decreases max(depth, 0)
 
   claim has_values_below(a, b, depth)
@@ -65,53 +119,94 @@ proof fn same_values(
 
   same_values(a, b, bodies, outside, options, depth - 1)
   prove every id, body in bodies {
-    if a.get(id) is some(:value(value)) and value.depth < depth { b.get(id) == a.get(id) }
+    if a.get(id) is some(:value(value)) and value.depth < depth and not is_unused(b, id) {
+      b.get(id) == a.get(id)
+    }
   } by {
+    solves(a, bodies, outside, options, id)
+    solves(b, bodies, outside, options, id)
     if body is :template(parsed) {
-      same_value_of_rest(
-        parsed.pieces,
-        parsed.below,
-        0,
-        Partial { text: [], depth: 0 },
-        a,
-        b,
-        options,
-        depth - 1,
-      )
+      same_value_of_rest(parsed, 0, Partial { text: [], depth: 0 }, a, b, options, depth - 1)
     }
   }
 }
 
 // A template's meaning depends on the others' values, and not on why the rest have none.
 proof fn same_meaning_of_rest(
-  pieces: [Piece],
-  below: Id?,
+  parsed: Template,
   at: Int,
   done: Partial,
   a: Outcomes,
   b: Outcomes,
   options: Options,
 ) {
-  require has_same_names(a, b)
-  require every id: Id {
-    if has_value(a, id) or has_value(b, id) { a.get(id) == b.get(id) }
+  require has_same_ids(a, b) and has_same_values(a, b)
+  require is_served(parsed, at, done, a, options) and is_served(parsed, at, done, b, options)
+  decreases max(parsed.pieces.size - at, 0)
+
+  claim meaning.of_rest(parsed.pieces, parsed.below, at, done, b, options)
+    == meaning.of_rest(parsed.pieces, parsed.below, at, done, a, options)
+  claim if parsed.below is some(id) {
+    meaning.reaches(parsed.pieces, id, at, done, b, options)
+      == meaning.reaches(parsed.pieces, id, at, done, a, options)
   }
 
-  decreases max(pieces.size - at, 0)
+  if done.depth > options.max_depth or done.text.size > options.max_length { return }
+  if parsed.pieces.get(at) is some(piece) {
+    prove if piece is :placeholder(placeholder) {
+      id = meaning.meant_by(placeholder.name, parsed.below)
+      not is_unused(a, id) and not is_unused(b, id)
+    }
 
-  claim meaning.of_rest(pieces, below, at, done, b, options)
-    == meaning.of_rest(pieces, below, at, done, a, options)
+    if meaning.is_problem(piece, parsed.below, a, options) { return }
 
-  if 0 <= at < pieces.size {
-    same_meaning_of_rest(
-      pieces,
-      below,
-      at + stride(pieces[at], below, a, options),
-      with_piece(done, pieces[at], below, a),
-      a,
-      b,
-      options,
-    )
+    next = at + stride(piece, parsed.below, a, options)
+    same_meaning_of_rest(parsed, next, with_piece(done, piece, parsed.below, a), a, b, options)
+  }
+}
+
+// They have the same values for the declarations that they both use.
+spec fn has_same_values(a: Outcomes, b: Outcomes) -> Bool {
+  every id: Id {
+    if (has_value(a, id) or has_value(b, id)) and not is_unused(a, id) and not is_unused(b, id) {
+      a.get(id) == b.get(id)
+    }
+  }
+}
+
+// Whether a declaration is used depends on the one above it, so this works down from the winner.
+proof fn same_outcome(
+  a: Outcomes,
+  b: Outcomes,
+  bodies: Map<Id, Body>,
+  outside: Map<Text, Text>,
+  options: Options,
+  id: Id,
+) {
+  require meaning.is_solution(a, bodies, outside, options)
+    and meaning.is_solution(b, bodies, outside, options)
+  require declaration.is_linked(bodies) and has_same_ids(a, b) and has_same_values(a, b)
+  decreases id.rank
+
+  spec nothing = Partial { text: [], depth: 0 }
+  claim a.get(id) == b.get(id)
+  claim if not is_unused(a, id)
+      and bodies.get(id) is some(:template(parsed))
+      and parsed.below is some(below) {
+    meaning.reaches(parsed.pieces, below, 0, nothing, a, options)
+      == meaning.reaches(parsed.pieces, below, 0, nothing, b, options)
+  }
+
+  body = bodies.get(id) else return
+  if id.rank > 0 {
+    same_outcome(a, b, bodies, outside, options, Id { name: id.name, rank: id.rank - 1 })
+  }
+
+  prove meaning.is_used(id, a, bodies, options) == meaning.is_used(id, b, bodies, options)
+  solves(a, bodies, outside, options, id)
+  solves(b, bodies, outside, options, id)
+  if not is_unused(a, id) and body is :template(parsed) {
+    same_meaning_of_rest(parsed, 0, nothing, a, b, options)
   }
 }
 
@@ -124,23 +219,23 @@ proof fn same_outcomes(
 ) {
   require meaning.is_solution(a, bodies, outside, options)
     and meaning.is_solution(b, bodies, outside, options)
+  require declaration.is_linked(bodies)
 
   claim every id: Id { a.get(id) == b.get(id) }
 
   same_values(a, b, bodies, outside, options, options.max_depth + 1)
   same_values(b, a, bodies, outside, options, options.max_depth + 1)
-  prove every id, body in bodies { a.get(id) == b.get(id) } by {
-    if body is :template(parsed) {
-      same_meaning_of_rest(
-        parsed.pieces,
-        parsed.below,
-        0,
-        Partial { text: [], depth: 0 },
-        a,
-        b,
-        options,
-      )
-    }
+  prove every id: Id {
+    if a.get(id) is some(:value(value)) { value.depth <= options.max_depth }
+  }
+
+  prove every id: Id {
+    if b.get(id) is some(:value(value)) { value.depth <= options.max_depth }
+  }
+
+  prove has_same_values(a, b)
+  prove every id: Id { a.get(id) == b.get(id) } by {
+    same_outcome(a, b, bodies, outside, options, id)
   }
 }
 
