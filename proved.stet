@@ -1,13 +1,16 @@
 // Laws about several calls. This file is only here for its proofs, and users can't import it.
 
-part proofs/escapes, proofs/joining, proofs/uniqueness
+part proofs/escapes, proofs/joining, proofs/layers, proofs/uniqueness
 
 import ./declaration { Body, Id, Template }
 import ./expansion { Outcomes, has_value, is_unused }
 import ./failure { Trace }
 import ./grammar { Part, Reader, begins_with_separator }
+import ./layering { Layer, Ranking, declarers }
 import ./meaning { Partial, stride, with_piece }
-import ./placeholders { DuplicateNames, Options, resolve }
+import ./placeholders {
+  DuplicateNames, DuplicatesInLayer, Options, ResolvedLayers, resolve, resolve_layers,
+}
 import ./template { Piece, escaped, lead_of, paired, trail_of }
 
 // The whole result is the same, so every value and every failure that's read from it is too.
@@ -282,4 +285,121 @@ pub proof fn failed_names_can_be_trusted(
     (if is_setting and failed.is_empty() { resolved.get(name) succeeds })
       and if failed.has(name) { is_setting and resolved.get(name) fails _ }
   }
+}
+
+// `outcomes` is what `a` works out to, which says what's used even if the total is refused.
+pub proof fn unused_text_is_ignored(
+  a: [Layer],
+  b: [Layer],
+  options: Options,
+  outcomes: Outcomes,
+  name: Text,
+) {
+  require are_alike(a, b) and differ_only_where_unused(a, b, outcomes)
+  require if not layering.has_duplicates(a) and layering.rank(a) returns ranking {
+    meaning.is_solution(outcomes, ranking.bodies, Map(), options)
+  }
+
+  claim not (resolve_layers(a, options) returns _ and resolve_layers(b, options) fails _)
+  claim not (resolve_layers(a, options) fails _ and resolve_layers(b, options) returns _)
+  claim if resolve_layers(a, options) fails first and resolve_layers(b, options) fails second {
+    first == second
+  }
+
+  claim if resolve_layers(a, options) returns first and resolve_layers(b, options) returns second {
+    tell_the_same(first, second, name)
+  }
+
+  same_layout(a, b)
+  if resolve_layers(a, options) fails DuplicatesInLayer(one)
+      and resolve_layers(b, options) fails DuplicatesInLayer(other) {
+    same_refusal(one, other, a, b)
+  }
+
+  // What solves `a` solves `b` too, with the same total, and each has only one solution.
+  if not layering.has_duplicates(a)
+      and layering.rank(a) returns one
+      and layering.rank(b) returns other {
+    solves_both(outcomes, one, other, a, b, options)
+    if resolve_layers(a, options) returns first {
+      is_only_solution(first.outcomes, outcomes, one.bodies, options)
+    }
+
+    if resolve_layers(b, options) returns second {
+      is_only_solution(second.outcomes, outcomes, other.bodies, options)
+      if resolve_layers(a, options) returns first { same_answers(first, second, name) }
+    }
+  }
+}
+
+pub proof fn order_in_a_layer_is_ignored(a: [Layer], b: [Layer], options: Options, name: Text) {
+  require a.size == b.size and every at in 0..a.size { is_reordered(a[at], b[at]) }
+
+  claim not (resolve_layers(a, options) returns _ and resolve_layers(b, options) fails _)
+  claim if resolve_layers(a, options) fails first and resolve_layers(b, options) fails second {
+    first == second
+  }
+
+  claim if resolve_layers(a, options) returns first and resolve_layers(b, options) returns second {
+    tell_the_same(first, second, name)
+  }
+
+  prove every at in 0..a.size {
+    has_same_names(a[at], b[at]) and every other: Text { has_same_text(a[at], b[at], other) }
+  } by {
+    reordered_is_alike(a[at], b[at])
+  }
+
+  same_layout(a, b)
+  if resolve_layers(a, options) fails DuplicatesInLayer(one)
+      and resolve_layers(b, options) fails DuplicatesInLayer(other) {
+    same_refusal(one, other, a, b)
+  }
+
+  if resolve_layers(a, options) returns first {
+    unused_text_is_ignored(a, b, options, first.outcomes, name)
+  }
+}
+
+spec fn is_reordered(a: Layer, b: Layer) -> Bool {
+  a.label == b.label and is_permutation(a.settings, b.settings) and a.outside == b.outside
+}
+
+// They can differ only in their declarations' texts, and in the order within a layer.
+spec fn are_alike(a: [Layer], b: [Layer]) -> Bool {
+  a.size == b.size
+    and every at in 0..a.size { a[at].label == b[at].label and has_same_names(a[at], b[at]) }
+}
+
+spec fn has_same_names(a: Layer, b: Layer) -> Bool {
+  opaque
+  every name: Text {
+    a.count_of(name) == b.count_of(name) and a.outside.has(name) == b.outside.has(name)
+  }
+}
+
+spec fn differ_only_where_unused(a: [Layer], b: [Layer], outcomes: Outcomes) -> Bool {
+  a.size == b.size and every id: Id {
+    if declarers(a, id.name, 0).get(id.rank) is some(at) {
+      is_unused(outcomes, id) or has_same_text(a[at], b[at], id.name)
+    }
+  }
+}
+
+spec fn has_same_text(a: Layer, b: Layer, name: Text) -> Bool {
+  a.outside.get(name) == b.outside.get(name)
+    and every setting in a.settings { setting.0 != name or b.settings.has(setting) }
+}
+
+// They give the same lists, and the same text or failure and origins for `name`.
+spec fn tell_the_same(first: ResolvedLayers, second: ResolvedLayers, name: Text) -> Bool {
+  opaque
+  first.names == second.names
+    and (if first.failed_names() returns one and second.failed_names() returns other {
+      one == other
+    })
+    and (if first.origins(name) returns one and second.origins(name) returns other { one == other })
+    and (if first.get(name) returns text { second.get(name) returns same and same == text })
+    and (if second.get(name) returns _ { first.get(name) returns _ })
+    and (if first.get(name) fails one and second.get(name) fails other { one == other })
 }
