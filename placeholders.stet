@@ -90,16 +90,20 @@ pub fn resolve(
 
 internal fn parse_all(settings: [(Text, Text)]) -> Map<Id, Body> {
   claim result.size <= settings.size
-  claim every setting in settings { result.has(Id { name: setting.0 }) }
-  claim every id, body in result {
+  claim are_parsed(result, settings)
+
+  Map.of(settings, ((name, source)) => (Id { name }, declaration.parse(source)))
+}
+
+// There's a body for just these settings. Each is a winner, and extends nothing.
+internal spec fn are_parsed(bodies: Map<Id, Body>, settings: [(Text, Text)]) -> Bool {
+  (every setting in settings { bodies.has(Id { name: setting.0 }) }) and every id, body in bodies {
     id.rank == 0
       and (if body is :template(parsed) { parsed.below is none })
       and any setting in settings {
         setting.0 == id.name and declaration.is_parsed(body, setting.1)
       }
   }
-
-  Map.of(settings, ((name, source)) => (Id { name }, declaration.parse(source)))
 }
 
 fn find_duplicates(sorted_names: [Text], outside: Map<Text, Text>) -> List<Text> {
@@ -233,7 +237,7 @@ fn refuse_duplicates(layers: [Layer]) fails DuplicatesInLayer {
   }
 }
 
-internal fn duplicates_in(layer: Layer) -> List<Text> {
+fn duplicates_in(layer: Layer) -> List<Text> {
   claim result.is_empty() != layer.has_duplicates()
   claim is_ascending(result) and every name: Text { result.has(name) == (layer.count_of(name) > 1) }
 

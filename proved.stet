@@ -1,15 +1,15 @@
 // Laws about several calls. This file is only here for its proofs, and users can't import it.
 
-part proofs/escapes, proofs/joining, proofs/layers, proofs/uniqueness
+part proofs/escapes, proofs/joining, proofs/layers, proofs/one_layer, proofs/uniqueness
 
 import ./declaration { Body, Id, Template }
-import ./expansion { Outcomes, has_value, is_unused }
+import ./expansion { Outcomes, TotalTooLong, has_value, is_unused }
 import ./failure { Trace }
 import ./grammar { Part, Reader, begins_with_separator }
 import ./layering { Layer, Ranking, declarers }
 import ./meaning { Partial, stride, with_piece }
 import ./placeholders {
-  DuplicateNames, DuplicatesInLayer, Options, ResolvedLayers, resolve, resolve_layers,
+  DuplicateNames, DuplicatesInLayer, Options, Resolved, ResolvedLayers, resolve, resolve_layers,
 }
 import ./template { Piece, escaped, lead_of, paired, trail_of }
 
@@ -359,6 +359,74 @@ pub proof fn order_in_a_layer_is_ignored(a: [Layer], b: [Layer], options: Option
   if resolve_layers(a, options) returns first {
     unused_text_is_ignored(a, b, options, first.outcomes, name)
   }
+}
+
+pub proof fn one_layer_is_like_resolve(layer: Layer, options: Options, name: Text) {
+  require not extends_any(layer)
+
+  claim not (resolve(layer.settings, layer.outside, options) returns _
+    and resolve_layers([layer], options) fails _)
+  claim not (resolve(layer.settings, layer.outside, options) fails _
+    and resolve_layers([layer], options) returns _)
+  claim if resolve(layer.settings, layer.outside, options) fails first
+      and resolve_layers([layer], options) fails second {
+    match first {
+      DuplicateNames(one) => second is DuplicatesInLayer(other) and one.names == other.names
+      TotalTooLong(one) => second is TotalTooLong(other) and one == other
+    }
+  }
+
+  claim if resolve(layer.settings, layer.outside, options) returns plain
+      and resolve_layers([layer], options) returns layered {
+    differ_only_in_labels(plain, layered, name)
+  }
+
+  if resolve(layer.settings, layer.outside, options) fails DuplicateNames(one)
+      and resolve_layers([layer], options) fails DuplicatesInLayer(other) {
+    same_names(one.names, other.names)
+  }
+
+  if not layer.has_duplicates()
+      and layering.rank([layer]) returns ranking
+      and placeholders.parse_all(layer.settings.sorted()) returns flat {
+    if resolve_layers([layer], options) returns layered {
+      solves_like_flat(layer, ranking, flat, layered.outcomes, options)
+    }
+
+    if resolve(layer.settings, layer.outside, options) returns plain {
+      solves_like_flat(layer, ranking, flat, plain.outcomes, options)
+      if resolve_layers([layer], options) returns layered {
+        is_only_solution(plain.outcomes, layered.outcomes, ranking.bodies, options)
+        same_apart_from_labels(plain, layered, name)
+      }
+    }
+  }
+}
+
+// One of its templates names its own setting.
+spec fn extends_any(layer: Layer) -> Bool {
+  any setting in layer.settings {
+    template.parse(setting.1) returns pieces and mentions(pieces, setting.0)
+  }
+}
+
+spec fn mentions(pieces: [Piece], name: Text) -> Bool {
+  any piece in pieces {
+    piece is :placeholder(placeholder) and placeholder.name == name
+  }
+}
+
+spec fn differ_only_in_labels(plain: Resolved, layered: ResolvedLayers, name: Text) -> Bool {
+  opaque
+  plain.names == layered.names
+    and (if plain.failed_names() returns one and layered.failed_names() returns other {
+      one == other
+    })
+    and (if plain.get(name) returns text { layered.get(name) returns same and same == text })
+    and (if layered.get(name) returns _ { plain.get(name) returns _ })
+    and if plain.get(name) fails one and layered.get(name) fails other {
+      one.reason == other.reason and one.chain == other.chain.map(link => link.name)
+    }
 }
 
 spec fn is_reordered(a: Layer, b: Layer) -> Bool {
