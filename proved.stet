@@ -403,6 +403,43 @@ pub proof fn one_layer_is_like_resolve(layer: Layer, options: Options, name: Tex
   }
 }
 
+// That includes a setting for which an outside value wins.
+pub proof fn no_layered_text_is_too_long(layers: [Layer], options: Options, name: Text) {
+  require layering.is_setting(layers, name)
+
+  claim if resolve_layers(layers, options) returns resolved and resolved.get(name) returns text {
+    text.size <= options.max_length
+  }
+
+  if resolve_layers(layers, options) returns resolved {
+    ranking = layering.rank(layers)
+    prove ranking.bodies.get(Id { name }) is not some(:outside(_))
+    is_within_limits(resolved.outcomes, ranking.bodies, Map(), options, Id { name })
+  }
+}
+
+// Whatever is below it, the highest outside value comes back as it was given, and isn't scanned.
+pub proof fn winning_outside_value_is_kept(
+  layers: [Layer],
+  options: Options,
+  at: Size,
+  name: Text,
+  text: Text,
+) {
+  require at < layers.size and layers[at].outside.get(name) == text
+  require every higher in at + 1..layers.size { not layers[higher].declares(name) }
+  require text.size <= options.max_length or not layering.is_setting(layers, name)
+
+  claim if resolve_layers(layers, options) returns resolved { resolved.get(name) == text }
+
+  if resolve_layers(layers, options) returns resolved {
+    highest_is_first(layers, name, at, 0)
+    body = layering.rank(layers).bodies.get(Id { name }) else never
+    prove layering.is_body_of(body, Id { name }, layers, at)
+    prove meaning.is_right(Id { name }, body, resolved.outcomes, options)
+  }
+}
+
 // One of its templates names its own setting.
 spec fn extends_any(layer: Layer) -> Bool {
   any setting in layer.settings {

@@ -115,6 +115,20 @@ proof fn same_declarers(a: [Layer], b: [Layer], name: Text, lowest: Int) {
   if lowest < a.size { same_declarers(a, b, name, lowest + 1) }
 }
 
+proof fn highest_is_first(layers: [Layer], name: Text, at: Int, lowest: Int) {
+  require 0 <= at < layers.size and layers[at].declares(name) and lowest >= 0
+  require every higher in at + 1..layers.size { not layers[higher].declares(name) }
+  decreases max(layers.size - lowest, 0)
+
+  claim if lowest > at {
+    declarers(layers, name, lowest).size == 0
+  } else {
+    declarers(layers, name, lowest).first() == at
+  }
+
+  if lowest < layers.size { highest_is_first(layers, name, at, lowest + 1) }
+}
+
 proof fn same_refusal(one: DuplicatesInLayer, other: DuplicatesInLayer, a: [Layer], b: [Layer]) {
   require are_alike(a, b) and one.is_about(a) and other.is_about(b)
 
