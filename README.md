@@ -67,13 +67,61 @@ A setting that passes `max_depth` or `max_length` fails, along with those that n
 
 No text is built for a setting that fails, and no more than `max_total_length` in all, even by a call that's refused. Beyond that, `resolve` takes memory in proportion to its input, which it copies. But `get` lists a failure's whole chain each time, whatever `max_depth` is, so printing every failure on a chain of n settings prints about n²/2 names.
 
+## Layers
+`resolve_layers` takes layers, lowest first. Each has a label, settings and outside values.
+
+```stet
+import acme/placeholders { Layer }
+
+fn main() {
+  resolved = placeholders.resolve_layers([
+    Layer {
+      label: "base",
+      settings: [("host", "localhost"), ("PORT", "80"), ("url", `http://${host}`), ("OPTS", "-v")],
+    },
+    Layer { label: "prod", settings: [("host", `${REGION}.example.com`), ("OPTS", `${OPTS} -ea`)] },
+    Layer { label: "env", outside: Map.of_pairs([("PORT", "8080")]) },
+  ])
+
+  for name in resolved.names {
+    text = resolved.get(name) catch failure {
+      Console.print("error: {failure}")
+      continue
+    }
+
+    used = resolved.origins(name).filter(origin => origin.is_used)
+    Console.print("{name} = {text} (from {used.map(origin => origin.label).join(", ")})")
+  }
+}
+```
+```text
+OPTS = -v -ea (from prod, base)
+PORT = 8080 (from env)
+error: host [prod] -> REGION: not defined
+error: url [base] -> host [prod] -> REGION: not defined
+```
+
+- **Overriding.** A *declaration* is one layer's template or outside value for a name. The highest one wins, even if it's empty or fails, and that's what placeholders in every layer get.
+- **Extending.** In a template, the setting's own name means the nearest declaration below it, and is missing if there's none. Coming back to the name through another setting means its winner, so that can be a cycle.
+- **What's used.** A winner is *used*. A lower declaration is used only if the one just above it is used and reaches its own name, reading from the left, skipping fallbacks that aren't needed, and stopping at its first problem. One that isn't used has no text built, and its mistakes aren't reported.
+- **Limits.** A name is a setting if any layer has a template for it. Its winner is held to `max_length` and counts in the total, even if that's an outside value. A lower template that's used is limited and counted like a setting of its own, and a lower outside value isn't.
+
+| Call | What it does |
+|-|-|
+| `resolve_layers(layers, options)` | Expands each declaration that's used, once. `options` is optional. It fails with `DuplicatesInLayer`, which has the `label` and the duplicate `names` of the lowest layer that has any. Otherwise it can fail with `TotalTooLong` |
+| `resolved.get(name)` | Returns the finished text, or fails with a `LayeredFailure` |
+| `resolved.names`, `resolved.failed_names()` | As for `resolve`. Each name is listed once |
+| `resolved.origins(name)` | An `Origin { label, is_used }` for each layer that declares the name, highest first |
+
+A `LayeredFailure` has the same `reason` as a `Failure`, and its `chain` is a list of `Link { name, label }`. A missing name's label is `none`. Labels are only shown, and needn't differ.
+
 ## What's proved
 **Templates**
 - Every template is read into just the pieces that grammar.stet gives, or else gets just the syntax error that it gives, at the same byte. That covers which characters a name can hold, and where a fallback ends.
 - Each setting gets what its template's pieces mean, given the other settings' results (meaning.stet): its exact text, or else its first problem. So it fails only for its own fault or for a name that it needs.
 - A failure's chain starts at the name that was asked for, leaves out no link, and ends at the cause that it states, or goes once round the cycle.
 
-**Escaped text,** in a call that isn't refused
+**Escaped text,** in a call of `resolve` that isn't refused
 - Wherever text or a message may come, at any depth of fallbacks, it's read as just that text, and opens and closes nothing. A lone `$` before it is kept, and what follows it is read as usual.
 - `escape` changes no text that isn't empty and holds no `$` or brace.
 - On its own, it resolves to itself if it fits in `max_length`, whatever the other settings are. So it does as the whole fallback of an undeclared name, unless `max_depth` is 0. As the whole message for such a name, it's reported unchanged.
@@ -84,17 +132,26 @@ No text is built for a setting that fails, and no more than `max_total_length` i
 - `names` lists just the settings, and `failed_names()` just those for which `get` fails. So if that's empty, every setting has its text. All three lists are sorted, with no repeats.
 - Neither the order of the settings nor that of the outside values changes any value, error or list, or whether the call is refused.
 
-**Limits**
+**Layers**
+- Each declaration that's used gets what it means, with its own name read as the next one down and any other as that name's winner. Just those that meaning.stet calls used are expanded, and `origins` says which, in order.
+- A winning outside value comes back exactly as it was given, unless it's too long for a setting.
+- Each link in a chain has its declaration's label, and only a missing name has none.
+- The call fails with `DuplicatesInLayer` exactly when a layer has duplicates, and gives the lowest one's label and names.
+- Replacing the texts of declarations that aren't used, or reordering the names within layers, changes no value, error, list, origin or refusal.
+- One layer gives the same texts, lists, failures and refusals as `resolve`, apart from labels, if no template names its own setting.
+
+**Limits,** for both calls, with the total counted as above for layers
 - No setting's text is longer than `max_length`, or deeper than `max_depth`.
 - The texts of the settings that resolve never add up to more than `max_total_length`, and a call is refused for that only if they would. The refusal holds your limit.
 - Whether or not a call is refused, the finished texts that it builds add up to no more than `max_total_length`.
-- However widely settings are shared, the number of times that `resolve` starts or resumes expanding a template is at most twice the number of settings, and it builds no more texts than there are settings.
+- However widely settings are shared, the number of times that a call starts or resumes expanding a template is at most twice the number of settings, and it builds no more texts than there are settings. With layers, each declaration counts as a setting here.
 - Every call ends, and none panics. It can still run out of memory.
 
 None of these rests on a check at run time.
 
 ## What's only tested
-- That grammar.stet and meaning.stet say what this page does, since the proofs take them as the definition. tests/model.tests compares the package with a slow, plain version that has its own reader, on random settings, on short templates made of every mix of `$`, braces, markers and names, and on longer ones with random slips. It also checks that escaped text does just what plain text would between random fragments of syntax.
+- That grammar.stet, meaning.stet and the definitions at the end of layering.stet say what this page does, since the proofs take them as the definition. tests/model.tests compares the package with a slow, plain version that has its own reader, on random settings, on short templates made of every mix of `$`, braces, markers and names, and on longer ones with random slips. It also checks that escaped text does just what plain text would between random fragments of syntax. tests/layers_model.tests compares random layers with another plain version.
+- That escaped text resolves to itself in layers. Their templates are read by the same proved code.
 - The wording of each message, and the default options.
-- That a setting which had to wait for another resumes where it stopped, so that it's expanded just once, and that large inputs are quick. test/large.stet runs chains, cycles and nested fallbacks that are 200,000 long, and as many separators and 1 MiB settings, and test/growth.stet checks that long names and texts aren't paid for again at each reference.
+- That a setting which had to wait for another resumes where it stopped, so that it's expanded just once, and that large inputs are quick. test/large.stet runs chains, cycles and nested fallbacks that are 200,000 long, and as many separators and 1 MiB settings, and test/growth.stet checks that long names and texts aren't paid for again at each reference. test/large_layers.stet runs 100,000 layers that override or extend one name.
 - Memory: a setting that fails takes none for the texts that it names, one that resolves takes about its text's length, and a call that's refused takes little more than `max_total_length`.
