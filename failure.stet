@@ -69,7 +69,7 @@ pub fn explain(outcomes: Outcomes, first: Id) -> Trace {
   claim terminates
   claim explains(result, outcomes, first)
 
-  var chain: List<Id> = [first], seen = Set<Id>(), last = first
+  var chain: List<Id> = [first], seen = Set<Id>(), last: read Id = first
   while not seen.has(last) {
     decreases outcomes.winners.keys().count(name => not seen.has(Id { name }))
       + outcomes.lower.keys().count(id => not seen.has(id))
