@@ -133,7 +133,8 @@ A `LayeredFailure` has the same `reason` as a `Failure`, and its `chain` is a li
 - Neither the order of the settings nor that of the outside values changes any value, error or list, or whether the call is refused.
 
 **Layers**
-- Each declaration that's used gets what it means, with its own name read as the next one down and any other as that name's winner. Just those that meaning.stet calls used are expanded, and `origins` says which, in order.
+- Each declaration that's used gets what it means, with its own name read as the next one down and any other as that name's winner. `origins` lists a name's layers in order, and calls a declaration used just when meaning.stet does.
+- A call that succeeds builds just the texts that count in the total, so none for a declaration that isn't used.
 - A winning outside value comes back exactly as it was given, unless it's too long for a setting.
 - Each link in a chain has its declaration's label, and only a missing name has none.
 - The call fails with `DuplicatesInLayer` exactly when a layer has duplicates, and gives the lowest one's label and names.

@@ -1,4 +1,4 @@
-// Expands every setting once, each after the settings that it needs.
+// Expands every declaration that's used once, each after those that it needs.
 
 part proofs/expansion, proofs/total
 
@@ -142,6 +142,7 @@ pub fn expand_all(
   claim Expansion.advance.calls.size <= 2 * bodies.size
   claim build_text.calls.size <= bodies.size
   claim bytes_built() <= options.max_total_length
+  claim if succeeds { bytes_built() == meaning.total_length(result, bodies) }
 
   outcomes = first_outcomes(bodies, outside)
   var resolver = Resolver { options, bodies, outcomes }

@@ -215,6 +215,11 @@ pub fn resolve_layers(layers: [Layer], options: Options = Options {}) -> Resolve
   claim expansion.expand_all.calls.size <= 1
   claim expansion.bytes_built() <= options.max_total_length
 
+  // No text is built for a declaration that isn't used, since that counts for nothing in the total.
+  claim if succeeds {
+    expansion.bytes_built() == meaning.total_length(result.outcomes, layering.rank(layers).bodies)
+  }
+
   refuse_duplicates(layers)
   layering.Ranking { settings, bodies, declaring } = layering.rank(layers)
   ResolvedLayers {
