@@ -179,7 +179,6 @@ fn first_outcomes(bodies: Map<Id, Body>, outside: Map<Text, Text>) -> Outcomes {
 
   var outcomes = Outcomes {}
   for name, text in outside {
-    invariant outcomes.lower.is_empty()
     invariant every other, _ in outcomes.winners { outside.has(other) }
     invariant every other, given in outside {
       _rest.has(other) or outcomes.winners.get(other) == :value(Value { text: given })

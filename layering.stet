@@ -33,9 +33,7 @@ fn setting_names(layers: [Layer]) -> Set<Text> {
   claim every name: Text { result.has(name) == is_setting(layers, name) }
 
   var names = Set<Text>()
-  for at, layer in layers {
-    invariant every name: Text { names.has(name) == is_setting(layers[..at], name) }
-
+  for layer in layers {
     spec lower = names
     for done, (name, _) in layer.settings {
       invariant every other: Text {

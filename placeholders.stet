@@ -234,9 +234,7 @@ fn refuse_duplicates(layers: [Layer]) fails DuplicatesInLayer {
   claim fails == layering.has_duplicates(layers)
   claim if fails duplicates { duplicates.is_about(layers) }
 
-  for at, layer in layers {
-    invariant every lower in 0..at { not layers[lower].has_duplicates() }
-
+  for layer in layers {
     names = duplicates_in(layer)
     if not names.is_empty() { fail DuplicatesInLayer { label: layer.label, names } }
   }

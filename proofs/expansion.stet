@@ -149,10 +149,6 @@ proof fn starts_work(resolver: Resolver, first: Expansion) {
   require first.id.rank == 0 and is_unused(resolver.outcomes, first.id)
 
   claim resolver.is_working_on([first])
-
-  prove resolver.stays_used(first.id)
-  prove resolver.can_resume(first)
-  prove is_in_order(resolver.outcomes, [first])
 }
 
 proof fn can_take_turn(resolver: Resolver, stack: [Expansion]) {
@@ -194,13 +190,11 @@ proof fn keeps_working(
       and now.can_resume(next[at])
   }
 
-  prove every id, _ in now.bodies { is_unused(now.outcomes, id) or now.is_settled(id) }
   if has_value(now.outcomes, current.id) {
     pops_in_order(earlier.outcomes, now.outcomes, stack, next)
   } else if next.size > 0 {
     blocker_is_used(now, current.id, next[stack.size].id)
     pushes_in_order(earlier.outcomes, now.outcomes, stack, next)
-    prove now.can_resume(next[stack.size - 1]) and now.can_resume(next[stack.size])
   } else {
     stops_in_order(earlier.outcomes, now.outcomes, stack)
   }
@@ -255,13 +249,6 @@ proof fn pops_in_order(earlier: Outcomes, now: Outcomes, stack: [Expansion], sho
     and has_value(now, stack[stack.size - 1].id)
 
   claim is_in_order(now, shorter)
-
-  prove every id: Id { is_on_top(id, shorter) or waits_in_turn(id, now, shorter) } by {
-    if not is_on_top(id, shorter) and now.get(id) is some(:blocked_by(other)) {
-      prove waits_in_turn(id, earlier, stack)
-      prove other != stack[stack.size - 1].id
-    }
-  }
 }
 
 proof fn pushes_in_order(
@@ -297,8 +284,6 @@ proof fn blocker_is_used(resolver: Resolver, id: Id, other: Id) {
   require resolver.outcomes.get(id) == :blocked_by(other) and is_unused(resolver.outcomes, other)
 
   claim resolver.stays_used(other) and resolver.bodies.has(other)
-
-  prove leads_to(resolver.outcomes, resolver.outcomes)
 
   some(:template(parsed)) = resolver.bodies.get(id) else never
   prove every later: Outcomes {
@@ -385,12 +370,8 @@ proof fn ends_right(resolver: Resolver, id: Id) {
     is_unused(resolver.outcomes, id)
   }
 
-  prove leads_to(resolver.outcomes, resolver.outcomes)
-
-  if not is_unused(resolver.outcomes, id) {
-    prove resolver.is_settled(id)
-    prove meaning.is_used(id, resolver.outcomes, resolver.bodies, resolver.options)
-  } else if meaning.is_used(id, resolver.outcomes, resolver.bodies, resolver.options) {
+  if is_unused(resolver.outcomes, id)
+      and meaning.is_used(id, resolver.outcomes, resolver.bodies, resolver.options) {
     // The one above would be blocked by it, and so would have started it.
     above = Id { name: id.name, rank: id.rank - 1 }
     some(:template(parsed)) = resolver.bodies.get(above) else never
@@ -403,7 +384,6 @@ proof fn ends_right(resolver: Resolver, id: Id) {
       resolver.options,
     )
     prove resolver.is_settled(above)
-    prove resolver.outcomes.get(above) == :blocked_by(id)
     prove waits_in_turn(above, resolver.outcomes, [])
   }
 }
@@ -415,8 +395,6 @@ proof fn ends_in_solution(resolver: Resolver, outside: Map<Text, Text>) {
   claim meaning.is_solution(resolver.outcomes, resolver.bodies, outside, resolver.options)
   claim failure.can_explain(resolver.outcomes)
 
-  prove resolver.is_consistent()
-  prove every id: Id { waits_in_turn(id, resolver.outcomes, []) }
   prove every id, body in resolver.bodies {
     if meaning.is_used(id, resolver.outcomes, resolver.bodies, resolver.options) {
       meaning.is_right(id, body, resolver.outcomes, resolver.options)

@@ -155,8 +155,6 @@ proof fn means_left(
       outcomes,
       options,
     )
-  } else {
-    prove start == meaning.joined(done, tail, 0)
   }
 }
 

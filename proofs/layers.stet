@@ -13,9 +13,7 @@ proof fn sum_is_within(some_ids: [Id], all_ids: [Id], amount: fn(Id) -> Int) {
 
   first = some_ids.first() else return
   if all_ids.find(first) is some(at) {
-    prove every id in some_ids[1..] { id != first }
     sum_is_within(some_ids[1..], all_ids.without(at), amount)
-    sum_without(all_ids, at, amount)
   } else {
     sum_is_within(some_ids[1..], all_ids, amount)
   }
@@ -30,11 +28,6 @@ proof fn same_total(outcomes: Outcomes, a: Map<Id, Body>, b: Map<Id, Body>) {
 
   sum_is_within(a.keys(), b.keys(), id => meaning.length_of(id, outcomes, a))
   sum_is_within(b.keys(), a.keys(), id => meaning.length_of(id, outcomes, a))
-  sum_same(
-    b.keys(),
-    id => meaning.length_of(id, outcomes, a),
-    id => meaning.length_of(id, outcomes, b),
-  )
 }
 
 proof fn keeps_solution(outcomes: Outcomes, a: Map<Id, Body>, b: Map<Id, Body>, options: Options) {
@@ -45,10 +38,6 @@ proof fn keeps_solution(outcomes: Outcomes, a: Map<Id, Body>, b: Map<Id, Body>, 
 
   claim meaning.is_solution(outcomes, b, Map(), options)
   claim meaning.total_length(outcomes, a) == meaning.total_length(outcomes, b)
-
-  prove every id: Id {
-    meaning.is_used(id, outcomes, a, options) == meaning.is_used(id, outcomes, b, options)
-  }
 
   same_total(outcomes, a, b)
 }
@@ -62,11 +51,6 @@ proof fn is_only_solution(a: Outcomes, b: Outcomes, bodies: Map<Id, Body>, optio
   claim meaning.total_length(a, bodies) == meaning.total_length(b, bodies)
 
   same_outcomes(a, b, bodies, Map(), options)
-  sum_same(
-    bodies.keys(),
-    id => meaning.length_of(id, a, bodies),
-    id => meaning.length_of(id, b, bodies),
-  )
 }
 
 proof fn counts_duplicates(layer: Layer) {
@@ -82,7 +66,6 @@ proof fn same_duplicates(a: Layer, b: Layer) {
   }
 
   counts_duplicates(a)
-  counts_duplicates(b)
 }
 
 proof fn same_layout(a: [Layer], b: [Layer]) {
@@ -135,9 +118,6 @@ proof fn same_refusal(one: DuplicatesInLayer, other: DuplicatesInLayer, a: [Laye
   claim one == other
 
   same_layout(a, b)
-  at = a.find_where(layer => layer.has_duplicates()) else never
-  prove b.find_where(layer => layer.has_duplicates()) == at
-  same_duplicates(a[at], b[at])
   same_names(one.names, other.names)
 }
 
@@ -174,8 +154,6 @@ proof fn solves_both(
     first.bodies.has(id) == second.bodies.has(id)
       and (is_unused(outcomes, id) or first.bodies.get(id) == second.bodies.get(id))
   } by {
-    prove layering.listed(first.declaring, id.name) == declarers(a, id.name, 0)
-    prove layering.listed(second.declaring, id.name) == declarers(a, id.name, 0)
     if declarers(a, id.name, 0).get(id.rank) is some(at) and not is_unused(outcomes, id) {
       same_body(first.bodies[id], second.bodies[id], id, a, b, at)
     }

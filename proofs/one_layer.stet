@@ -58,8 +58,6 @@ proof fn ranks_like_flat(
 
   prove layering.listed(ranking.declaring, id.name)
     == if layer.declares(id.name) { [0] } else { [] }
-  prove ranking.bodies.has(id) == (id.rank == 0 and layer.declares(id.name))
-  prove flat.has(id) == (id.rank == 0 and layer.has_template(id.name))
 
   body = ranking.bodies.get(id) else return
   prove layering.is_body_of(body, id, [layer], 0)

@@ -37,10 +37,6 @@ proof fn solves(
   claim if not is_unused(outcomes, id) and bodies[id] is :template(parsed) {
     is_served(parsed, 0, Partial { text: [], depth: 0 }, outcomes, options)
   }
-
-  prove every other: Id {
-    if meaning.is_used(other, outcomes, bodies, options) { not is_unused(outcomes, other) }
-  }
 }
 
 proof fn is_within_limits(
@@ -90,11 +86,6 @@ proof fn same_value_of_rest(
     == meaning.of_rest(parsed.pieces, parsed.below, at, done, a, options)
 
   if parsed.pieces.get(at) is some(piece) {
-    prove if piece is :placeholder(placeholder) {
-      id = meaning.meant_by(placeholder.name, parsed.below)
-      b.get(id) == a.get(id)
-    }
-
     next = at + stride(piece, parsed.below, a, options)
     same_value_of_rest(parsed, next, with_piece(done, piece, parsed.below, a), a, b, options, depth)
   }
@@ -123,7 +114,6 @@ proof fn same_values(
       b.get(id) == a.get(id)
     }
   } by {
-    solves(a, bodies, outside, options, id)
     solves(b, bodies, outside, options, id)
     if body is :template(parsed) {
       same_value_of_rest(parsed, 0, Partial { text: [], depth: 0 }, a, b, options, depth - 1)
@@ -202,6 +192,7 @@ proof fn same_outcome(
     same_outcome(a, b, bodies, outside, options, Id { name: id.name, rank: id.rank - 1 })
   }
 
+  // The one above reaches it in both, or in neither.
   prove meaning.is_used(id, a, bodies, options) == meaning.is_used(id, b, bodies, options)
   solves(a, bodies, outside, options, id)
   solves(b, bodies, outside, options, id)
@@ -233,7 +224,6 @@ proof fn same_outcomes(
     if b.get(id) is some(:value(value)) { value.depth <= options.max_depth }
   }
 
-  prove has_same_values(a, b)
   prove every id: Id { a.get(id) == b.get(id) } by {
     same_outcome(a, b, bodies, outside, options, id)
   }
