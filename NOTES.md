@@ -1,10 +1,10 @@
 # Notes
 
 ## Open questions
-None.
+- With `loose_names`, should two outside values such as `http_proxy` and `HTTP_PROXY` be allowed together if their texts are equal? Real environments have such pairs. The ticket doesn't say, so rule 4 applies, and they're refused as duplicates.
 
 ## Rules that must always hold
-These hold with or without layers. A lower template that's used counts as a setting of its own.
+These hold with or without layers, and with or without `loose_names`. With it, all the spellings of a name are that one name. A lower template that's used counts as a setting of its own.
 
 1. My setting comes out as its template says, with each placeholder replaced. Text that was put in is never scanned again.
 2. If I escape a text, I get exactly that text back, within my limits, wherever text or a message may come. It can never read a value, or open or close a placeholder, whatever text I put before it, and what follows it is read as usual.
@@ -16,6 +16,7 @@ These hold with or without layers. A lower template that's used counts as a sett
 8. The settings that I get back, with the lower templates that are used and resolve, never add up to more than my total limit, and I'm refused for it only when they would. Refused or not, a call never builds more text than that.
 9. The text of a declaration that isn't used never matters. If I replace it with any other, no value, error or refusal changes, and no text is built for it.
 10. One layer gives the same texts and failures as `resolve`, apart from labels, unless a template names its own setting.
+11. With `loose_names`, writing another spelling of the same name in a placeholder changes nothing but how a missing name is spelled.
 
 ## Other rules
 - A setting with several problems reports a syntax error if it has one, and otherwise the first problem from the left.
@@ -25,9 +26,10 @@ These hold with or without layers. A lower template that's used counts as a sett
 - A missing name or a cycle is shown with its full chain, even if that's longer than `max_depth`.
 - The chain of a broken limit ends at the setting that first went over it.
 - A text counts toward the total in every setting that holds it, so `a` = `xy` and `b` = `${a}` add up to 4.
-- Names are compared byte for byte. Any text can be declared as a name, even one that no placeholder could spell.
+- Without `loose_names`, names are compared byte for byte. Any text can be declared as a name, even one that no placeholder could spell.
 - `get` also returns an outside value, as it was given and whatever its length. For a name that nobody declared, it fails as `:missing`.
 - A placeholder reaches its own name even if that's where the template goes over `max_depth` or `max_length`. So the lower declaration is used, and counts in the total if it's a template that resolves.
 - An outside value extends nothing, so no declaration below one is used. One that wins is used even if no placeholder names it.
 - A required name has a label in a chain if it's declared and empty, and none if it's missing. An empty label is shown as `[]`.
 - A layer's duplicates are worded as `declared more than once in [base]: a, b`.
+- With `loose_names`, a refusal for duplicates lists every spelling in which the name was declared, once each and sorted, so that I can search for them all. With layers, those are just the spellings in the layer that's refused.
