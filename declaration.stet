@@ -1,5 +1,6 @@
 // A declaration is one template or outside value for a name, in the form that's expanded.
 
+import ./spelling { Spellings }
 import ./template { Piece, SyntaxError }
 
 // `rank` counts the declarations of the same name that are above this one, so the winner's is 0.
@@ -20,6 +21,26 @@ pub fn parse(source: Str, take below: Id? = none) -> Body {
 
   pieces = template.parse(source) catch problem { return :malformed(problem) }
   :template(Template { pieces, below })
+}
+
+// Gives each placeholder the standard spelling of its name, if what it means is declared. One that
+// means nothing keeps its own spelling, which is how it's reported.
+pub fn respell(take bodies: Map<Id, Body>, spellings: Spellings) -> Map<Id, Body> {
+  if spellings.is_empty() { return bodies }
+
+  for slot in 0..bodies.size {
+    if edit bodies.value_at(slot) is :template(parsed) { parsed.respell(spellings) }
+  }
+
+  bodies
+}
+
+fn Template.respell(edit self, spellings: Spellings) {
+  for edit piece in @pieces {
+    if edit piece is :placeholder(placeholder) {
+      placeholder.name = spellings.standardize(placeholder.name)
+    }
+  }
 }
 
 // The rest of this file defines the terms that the claims use.

@@ -16,6 +16,8 @@ pub data Options {
   max_total_length: Size = 64 << 20,
   // Whether an empty value counts as missing to a placeholder that has a fallback or is required.
   empty_is_missing: Bool = true,
+  // Whether names match whatever the case of A to Z, and whichever of ".", "-" and "_" they have.
+  loose_names: Bool = false,
 }
 
 // The texts of the settings that resolve would add up to more than this `max_total_length`.

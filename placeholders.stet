@@ -13,6 +13,7 @@ import ./expansion { Outcomes }
 import ./failure
 import ./layering
 import ./meaning
+import ./spelling { Spellings }
 import ./template
 
 pub type Options = expansion.Options
@@ -25,7 +26,8 @@ pub type Reason = failure.Reason
 pub type SyntaxError = template.SyntaxError
 pub type Mistake = template.Mistake
 
-// The names that were given more than once, each listed once, in sorted order.
+// The names that were given more than once, each listed once, in sorted order. With `loose_names`,
+// such a name is listed in each of the spellings that it was given in.
 pub data DuplicateNames { names: List<Text> }
 
 DuplicateNames is Shown {
@@ -33,7 +35,11 @@ DuplicateNames is Shown {
 }
 
 // What became of each setting. `names` lists the settings in sorted order.
-pub type Resolved { pub readonly names: List<Text>, internal readonly outcomes: Outcomes }
+pub type Resolved {
+  pub readonly names: List<Text>,
+  internal readonly outcomes: Outcomes,
+  internal readonly spellings: Spellings,
+}
   claim is_ascending(@names)
   claim failure.can_explain(@outcomes)
 
@@ -82,10 +88,19 @@ pub fn resolve(
   // Nothing below sees the order in which the settings were declared.
   sorted = settings.sorted()
   names = sorted.map(((name, _)) => name)
-  duplicates = find_duplicates(names, outside)
+  duplicates = find_duplicates(names, outside, options.loose_names)
   if not duplicates.is_empty() { fail DuplicateNames { names: duplicates } }
 
-  Resolved { names, outcomes: expansion.expand_all(parse_all(sorted), outside, options) }
+  spellings = choose_spellings(names, outside, options.loose_names)
+  respelled = declaration.respell(parse_all(sorted), spellings)
+  Resolved { names, outcomes: expansion.expand_all(respelled, outside, options), spellings }
+}
+
+// Without layers a name has just one declaration, whose spelling is the standard one.
+internal fn choose_spellings(names: [Text], outside: Map<Text, Text>, is_loose: Bool) -> Spellings {
+  var spellings = Spellings()
+  if is_loose { spellings.prefer(names + outside.keys()) }
+  spellings
 }
 
 internal fn parse_all(settings: [(Text, Text)]) -> Map<Id, Body> {
@@ -106,7 +121,19 @@ internal spec fn are_parsed(bodies: Map<Id, Body>, settings: [(Text, Text)]) -> 
   }
 }
 
-fn find_duplicates(sorted_names: [Text], outside: Map<Text, Text>) -> List<Text> {
+fn find_duplicates(sorted_names: [Text], outside: Map<Text, Text>, is_loose: Bool) -> List<Text> {
+  proved require sorted_names.is_sorted()
+
+  repeats = find_repeats(sorted_names, outside)
+  if not is_loose { return repeats }
+
+  var duplicates = spelling.find_clashes(sorted_names + outside.keys())
+  duplicates.extend(repeats)
+  duplicates.keys().sorted()
+}
+
+// Returns the names that are given more than once in the very same spelling.
+fn find_repeats(sorted_names: [Text], outside: Map<Text, Text>) -> List<Text> {
   proved require sorted_names.is_sorted()
 
   claim result.is_empty()
@@ -144,8 +171,9 @@ pub fn Resolved.get(self, name: Str) -> Str fails Failure {
   claim if @text_of(name) is some(text) { succeeds and result == text } else { fails }
   claim if fails problem { problem == failure.explain(@outcomes, Id { name }).by_name() }
 
-  if @outcomes.winners.get(name) is some(:value(value)) { return value.text }
-  fail failure.explain(@outcomes, Id { name }).by_name()
+  standard = @spellings.standardize(name)
+  if @outcomes.winners.get(standard) is some(:value(value)) { return value.text }
+  fail failure.explain(@outcomes, Id { name: standard }).by_name()
 }
 
 spec fn Resolved.text_of(self, name: Str) -> Text? {
@@ -244,7 +272,7 @@ fn duplicates_in(layer: Layer) -> List<Text> {
   claim result.is_empty() != layer.has_duplicates()
   claim is_ascending(result) and every name: Text { result.has(name) == (layer.count_of(name) > 1) }
 
-  find_duplicates(layer.settings.map(((name, _)) => name).sorted(), layer.outside)
+  find_repeats(layer.settings.map(((name, _)) => name).sorted(), layer.outside)
 }
 
 // It gives the label of the lowest layer that has duplicates, and just that layer's duplicates.
