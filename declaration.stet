@@ -29,16 +29,21 @@ pub fn respell(take bodies: Map<Id, Body>, spellings: Spellings) -> Map<Id, Body
   if spellings.is_empty() { return bodies }
 
   for slot in 0..bodies.size {
-    if edit bodies.value_at(slot) is :template(parsed) { parsed.respell(spellings) }
+    is_lowest = bodies.value_at(slot) is :template(Template { below: some(below), .. })
+      and not bodies.has(below)
+    if edit bodies.value_at(slot) is :template(parsed) { parsed.respell(spellings, is_lowest) }
   }
 
   bodies
 }
 
-fn Template.respell(edit self, spellings: Spellings) {
+// In a name's lowest declaration, that name means nothing.
+fn Template.respell(edit self, spellings: Spellings, is_lowest: Bool) {
   for edit piece in @pieces {
     if edit piece is :placeholder(placeholder) {
-      placeholder.name = spellings.standardize(placeholder.name)
+      standard = spellings.standardize(placeholder.name)
+      if is_lowest and @below is some(below) and below.name == standard { continue }
+      placeholder.name = standard
     }
   }
 }

@@ -1,35 +1,48 @@
 // Ranks the declarations in a list of layers, so that they can all be expanded together.
 
 import ./declaration { Body, Id, Template }
+import ./spelling { Spellings }
 
 // `label` is only shown, and needn't differ from the other layers' labels.
 pub data Layer { label: Text, settings: List<(Text, Text)> = [], outside: Map<Text, Text> = Map() }
 
 // A layer is given by its position, since a long label mustn't be copied for each of its names.
+// A name is given in its standard spelling.
 pub data Ranking {
   settings: Set<Text>,  // The names for which any layer has a template.
   bodies: Map<Id, Body> = Map(),
   declaring: Map<Text, List<Int>> = Map(),  // The layers that declare each name, highest first.
+  other_spellings: Map<Id, Text> = Map(),   // For the declarations that don't use the standard one.
+}
+
+// A name's standard spelling is that of its highest template, or else of its highest outside value.
+pub fn choose_spellings(layers: [Layer], is_loose: Bool) -> Spellings {
+  var spellings = Spellings()
+  if not is_loose { return spellings }
+
+  for layer in layers { spellings.prefer(layer.outside.keys()) }
+  for layer in layers { spellings.prefer(layer.settings.map(((name, _)) => name)) }
+  spellings
 }
 
 // `layers` is lowest first.
-pub fn rank(layers: [Layer]) -> Ranking {
+pub fn rank(layers: [Layer], spellings: Spellings) -> Ranking {
   proved require not has_duplicates(layers)
 
   claim result.has_bodies_of(layers) and lists_declarers(result.declaring, layers, 0)
   claim declaration.is_linked(result.bodies)
 
-  var ranking = Ranking { settings: setting_names(layers) }
+  var ranking = Ranking { settings: setting_names(layers, spellings) }
   for at in reverse 0..layers.size {
     invariant ranking.has_bodies_of(layers) and lists_declarers(ranking.declaring, layers, at)
 
-    ranking.add_layer(layers, at)
+    ranking.add_layer(layers, at, spellings)
   }
 
   ranking
 }
 
-fn setting_names(layers: [Layer]) -> Set<Text> {
+fn setting_names(layers: [Layer], spellings: Spellings) -> Set<Text> {
   claim every name: Text { result.has(name) == is_setting(layers, name) }
 
   var names = Set<Text>()
@@ -41,14 +54,14 @@ fn setting_names(layers: [Layer]) -> Set<Text> {
           == (lower.has(other) or layer.settings[..done].any(setting => setting.0 == other))
       }
 
-      names.add(name)
+      names.add(spellings.standardize(name))
     }
   }
 
   names
 }
 
-fn Ranking.add_layer(edit self, layers: [Layer], at: Size) {
+fn Ranking.add_layer(edit self, layers: [Layer], at: Size, spellings: Spellings) {
   proved require at < layers.size and not layers[at].has_duplicates() and @has_bodies_of(layers)
 
   claim @has_bodies_of(layers)
@@ -61,9 +74,9 @@ fn Ranking.add_layer(edit self, layers: [Layer], at: Size) {
       @has_added(old self, other, at, layer.settings[..done].any(setting => setting.0 == other))
     }
 
-    id = @next_id(name)
-    body = declaration.parse(source, Id { name, rank: id.rank + 1 })
-    @add(id, body, at, proof_only(layers))
+    id = @next_id(spellings.standardize(name))
+    body = declaration.parse(source, Id { name: id.name, rank: id.rank + 1 })
+    @add(id, name, body, at, proof_only(layers))
   }
 
   for name, text in layer.outside {
@@ -78,28 +91,37 @@ fn Ranking.add_layer(edit self, layers: [Layer], at: Size) {
     }
 
     // One that wins for a setting is limited and counted just as a template of plain text is.
-    id = @next_id(name)
-    body: Body = if id.rank == 0 and @settings.has(name) {
+    id = @next_id(spellings.standardize(name))
+    body: Body = if id.rank == 0 and @settings.has(id.name) {
       :template(Template { pieces: [:text(text)] })
     } else {
       :outside(text)
     }
 
-    @add(id, body, at, proof_only(layers))
+    @add(id, name, body, at, proof_only(layers))
   }
 }
 
 // Returns the id of a declaration of `name` that's just below those that have been added.
-fn Ranking.next_id(self, name: Text) -> Id { Id { name, rank: @declaring.get(name)?.size else 0 } }
+fn Ranking.next_id(self, name: Str) -> Id { Id { name, rank: @declaring.get(name)?.size else 0 } }
 
-fn Ranking.add(edit self, take id: Id, take body: Body, at: Int, layers: ProofOnly<List<Layer>>) {
+// `name` is spelled as the layer at `at` spells it.
+fn Ranking.add(
+  edit self,
+  take id: Id,
+  name: Text,
+  take body: Body,
+  at: Int,
+  layers: ProofOnly<List<Layer>>,
+) {
   proved require @has_bodies_of(layers) and is_body_of(body, id, layers, at)
   proved require id.rank == listed(@declaring, id.name).size
 
   claim @has_bodies_of(layers)
-  claim every name: Text { @has_added(old self, name, at, name == id.name) }
+  claim every other: Text { @has_added(old self, other, at, other == id.name) }
 
   @declaring.get_or_insert(id.name, []).push(at)
+  if name != id.name { @other_spellings[id] = name }
   @bodies.put(id, body)
 }
 

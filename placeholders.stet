@@ -203,6 +203,8 @@ pub type ResolvedLayers {
   internal readonly outcomes: Outcomes,
   internal readonly labels: List<Text>,
   internal readonly declaring: Map<Text, List<Int>>,  // Positions in `labels`, highest first.
+  internal readonly spellings: Spellings,
+  internal readonly other_spellings: Map<Id, Text>,
 }
   claim is_ascending(@names)
   claim failure.can_explain(@outcomes)
@@ -223,14 +225,18 @@ pub fn resolve_layers(layers: [Layer], options: Options = Options {}) -> Resolve
   claim (fails DuplicatesInLayer(_)) == layering.has_duplicates(layers)
   claim if fails DuplicatesInLayer(duplicates) { duplicates.is_about(layers) }
   claim if succeeds {
-    bodies = layering.rank(layers).bodies
+    bodies = layering.rank(layers, layering.choose_spellings(layers, options.loose_names)).bodies
     meaning.is_solution(result.outcomes, bodies, Map(), options)
       and meaning.total_length(result.outcomes, bodies) <= options.max_total_length
   }
 
   claim if fails TotalTooLong(refusal) {
     refusal.limit == options.max_total_length
-      and meaning.is_over_total(layering.rank(layers).bodies, Map(), options)
+      and meaning.is_over_total(
+        layering.rank(layers, layering.choose_spellings(layers, options.loose_names)).bodies,
+        Map(),
+        options,
+      )
   }
 
   claim if succeeds {
@@ -245,34 +251,41 @@ pub fn resolve_layers(layers: [Layer], options: Options = Options {}) -> Resolve
 
   // No text is built for a declaration that isn't used, since that counts for nothing in the total.
   claim if succeeds {
-    expansion.bytes_built() == meaning.total_length(result.outcomes, layering.rank(layers).bodies)
+    expansion.bytes_built() == meaning.total_length(
+      result.outcomes,
+      layering.rank(layers, layering.choose_spellings(layers, options.loose_names)).bodies,
+    )
   }
 
-  refuse_duplicates(layers)
-  layering.Ranking { settings, bodies, declaring } = layering.rank(layers)
+  refuse_duplicates(layers, options.loose_names)
+  spellings = layering.choose_spellings(layers, options.loose_names)
+  layering.Ranking { settings, bodies, declaring, other_spellings } =
+    layering.rank(layers, spellings)
   ResolvedLayers {
     names: settings.keys().sorted(),
-    outcomes: expansion.expand_all(bodies, Map(), options),
+    outcomes: expansion.expand_all(declaration.respell(bodies, spellings), Map(), options),
     labels: layers.map(layer => layer.label),
     declaring,
+    spellings,
+    other_spellings,
   }
 }
 
-fn refuse_duplicates(layers: [Layer]) fails DuplicatesInLayer {
+fn refuse_duplicates(layers: [Layer], is_loose: Bool) fails DuplicatesInLayer {
   claim fails == layering.has_duplicates(layers)
   claim if fails duplicates { duplicates.is_about(layers) }
 
   for layer in layers {
-    names = duplicates_in(layer)
+    names = duplicates_in(layer, is_loose)
     if not names.is_empty() { fail DuplicatesInLayer { label: layer.label, names } }
   }
 }
 
-fn duplicates_in(layer: Layer) -> List<Text> {
+fn duplicates_in(layer: Layer, is_loose: Bool) -> List<Text> {
   claim result.is_empty() != layer.has_duplicates()
   claim is_ascending(result) and every name: Text { result.has(name) == (layer.count_of(name) > 1) }
 
-  find_repeats(layer.settings.map(((name, _)) => name).sorted(), layer.outside)
+  find_duplicates(layer.settings.map(((name, _)) => name).sorted(), layer.outside, is_loose)
 }
 
 // It gives the label of the lowest layer that has duplicates, and just that layer's duplicates.
@@ -294,9 +307,10 @@ pub fn ResolvedLayers.get(self, name: Str) -> Str fails LayeredFailure {
       and every at, link in problem.chain { @is_link_to(link, explained.chain[at]) }
   }
 
-  if @outcomes.winners.get(name) is some(:value(value)) { return value.text }
+  standard = @spellings.standardize(name)
+  if @outcomes.winners.get(standard) is some(:value(value)) { return value.text }
 
-  found = failure.explain(@outcomes, Id { name })
+  found = failure.explain(@outcomes, Id { name: standard })
   fail LayeredFailure { chain: found.chain.map(id => @link_to(id)), reason: found.reason }
 }
 
@@ -319,7 +333,7 @@ fn ResolvedLayers.link_to(self, id: Id) -> Link {
   claim @is_link_to(result, id)
 
   if @declaring.get(id.name) is some(layers) and layers.get(id.rank) is some(layer) {
-    return Link { name: id.name, label: @labels[layer] }
+    return Link { name: @other_spellings.get(id) else id.name, label: @labels[layer] }
   }
 
   Link { name: id.name, label: none }
@@ -344,10 +358,11 @@ pub fn ResolvedLayers.origins(self, name: Str) -> List<Origin> {
       and origin.is_used != expansion.is_unused(@outcomes, Id { name, rank })
   }
 
-  layers = @declaring.get(name) else return []
+  standard = @spellings.standardize(name)
+  layers = @declaring.get(standard) else return []
   List.filled_by(layers.size, rank => Origin {
     label: @labels[layers[rank]],
-    is_used: @outcomes.get(Id { name, rank }) is not some(:unused),
+    is_used: @outcomes.get(Id { name: standard, rank }) is not some(:unused),
   })
 }
 

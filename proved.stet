@@ -296,7 +296,8 @@ pub proof fn unused_text_is_ignored(
   name: Text,
 ) {
   require are_alike(a, b) and differ_only_where_unused(a, b, outcomes)
-  require if not layering.has_duplicates(a) and layering.rank(a) returns ranking {
+  require if not layering.has_duplicates(a)
+      and layering.rank(a, layering.choose_spellings(a, options.loose_names)) returns ranking {
     meaning.is_solution(outcomes, ranking.bodies, Map(), options)
   }
 
@@ -318,8 +319,8 @@ pub proof fn unused_text_is_ignored(
 
   // What solves `a` solves `b` too, with the same total, and each has only one solution.
   if not layering.has_duplicates(a)
-      and layering.rank(a) returns one
-      and layering.rank(b) returns other {
+      and layering.rank(a, layering.choose_spellings(a, options.loose_names)) returns one
+      and layering.rank(b, layering.choose_spellings(b, options.loose_names)) returns other {
     solves_both(outcomes, one, other, a, b, options)
     if resolve_layers(a, options) returns first {
       is_only_solution(first.outcomes, outcomes, one.bodies, options)
@@ -387,7 +388,10 @@ pub proof fn one_layer_is_like_resolve(layer: Layer, options: Options, name: Tex
   }
 
   if not layer.has_duplicates()
-      and layering.rank([layer]) returns ranking
+      and layering.rank(
+        [layer],
+        layering.choose_spellings([layer], options.loose_names),
+      ) returns ranking
       and placeholders.parse_all(layer.settings.sorted()) returns flat {
     if resolve_layers([layer], options) returns layered {
       solves_like_flat(layer, ranking, flat, layered.outcomes, options)
@@ -412,7 +416,7 @@ pub proof fn no_layered_text_is_too_long(layers: [Layer], options: Options, name
   }
 
   if resolve_layers(layers, options) returns resolved {
-    ranking = layering.rank(layers)
+    ranking = layering.rank(layers, layering.choose_spellings(layers, options.loose_names))
     prove ranking.bodies.get(Id { name }) is not some(:outside(_))
     is_within_limits(resolved.outcomes, ranking.bodies, Map(), options, Id { name })
   }
@@ -434,7 +438,9 @@ pub proof fn winning_outside_value_is_kept(
 
   if resolve_layers(layers, options) returns resolved {
     highest_is_first(layers, name, at, 0)
-    body = layering.rank(layers).bodies.get(Id { name }) else never
+    body = layering.rank(layers, layering.choose_spellings(layers, options.loose_names)).bodies
+        .get(Id { name })
+      else never
     prove layering.is_body_of(body, Id { name }, layers, at)
     prove meaning.is_right(Id { name }, body, resolved.outcomes, options)
   }

@@ -6,19 +6,19 @@ import placeholders {
 }
 import sim
 
-fn layer(label: Str, settings: [(Text, Text)] = [], outside: [(Text, Text)] = []) -> Layer {
+pub fn layer(label: Str, settings: [(Text, Text)] = [], outside: [(Text, Text)] = []) -> Layer {
   Layer { label, settings, outside: Map.of_pairs(outside) }
 }
 
 // Returns a name's text, or else its failure's message after a "!".
-fn show(resolved: ResolvedLayers, name: Str) -> Text {
+pub fn show(resolved: ResolvedLayers, name: Str) -> Text {
   "{resolved.get(name)}" catch problem { "!{problem}" }
 }
 
-fn used(label: Str) -> Origin { Origin { label, is_used: true } }
-fn unused(label: Str) -> Origin { Origin { label, is_used: false } }
+pub fn used(label: Str) -> Origin { Origin { label, is_used: true } }
+pub fn unused(label: Str) -> Origin { Origin { label, is_used: false } }
 
-fn expect_total(layers: [Layer], total: Size, options: Options = Options {}) {
+pub fn expect_total(layers: [Layer], total: Size, options: Options = Options {}) {
   expect resolve_layers(layers, Options { ..options, max_total_length: total }) succeeds
 
   limit = total - 1
