@@ -6,13 +6,16 @@ import placeholders {
   TotalTooLong, resolve_layers,
 }
 import random
-import ./model { Part, names, pick, random_parts, shuffled, texts, write }
+import ./model {
+  Part, is_same, names, pick, random_pairs, random_parts, respelled, respelled_parts, shuffled,
+  texts, write,
+}
 
 // A malformed template is written as its parts and then "${".
 type Declared = template(List<Part>) | malformed(List<Part>) | outside(Text)
 
 type Stack { labels: List<Text>, layers: List<Map<Text, Declared>>, options: Options }
-type Place { name: Text, layer: Int? }
+type Place { name: Text, layer: Int? }  // `name` is spelled as it's declared there.
 type Found { text: Text = "", depth: Int = 0 }
 
 // All that a caller can learn from one call.
@@ -27,12 +30,39 @@ type Report {
 
 type Verdict = resolved(Report) | over_total(Size)
 
+// Each name is asked for in these spellings.
+const asked = names + names.map(name => name.upper_ascii().replace(".", "-"))
+
 fn Stack.find(self, name: Text, below: Int) -> Place {
-  Place { name, layer: @layers[..below].find_last_where(layer => layer.has(name)) }
+  for at in reverse 0..below {
+    for other, _ in @layers[at] {
+      if is_same(other, name, @options) { return Place { name: other, layer: at } }
+    }
+  }
+
+  Place { name, layer: none }
+}
+
+// Each is spelled as in the highest layer that has a template for it.
+fn Stack.settings(self) -> List<Text> {
+  var settings = List<Text>()
+  for layer in reverse @layers {
+    for name, declared in layer {
+      if declared is not :outside(_) and not settings.any(other => is_same(other, name, @options)) {
+        settings.push(name)
+      }
+    }
+  }
+
+  settings.sorted()
 }
 
 fn Stack.is_setting(self, name: Text) -> Bool {
-  @layers.any(layer => layer.get(name) is some(:template(_) | :malformed(_)))
+  @layers.any(
+    layer => layer.any(
+      (other, declared) => declared is not :outside(_) and is_same(other, name, @options)
+    )
+  )
 }
 
 fn Stack.is_counted(self, place: Place) -> Bool {
@@ -78,7 +108,10 @@ fn Stack.expand(self, parts: [Part], path: List<Place>, edit out: Found, edit us
       :plain(other) | :fallback((other, _)) | :required((other, _)) => other
     }
 
-    place = @find(name, if name == own.name { own.layer else never } else { @layers.size })
+    place = @find(
+      name,
+      if is_same(name, own.name, @options) { own.layer else never } else { @layers.size },
+    )
     found = @look_up(place, path, edit used)
     is_missing = found is none or (@options.empty_is_missing and found?.text == "")
     match part {
@@ -109,7 +142,7 @@ fn Stack.answer(self, place: Place) -> Answer {
 
 fn Stack.used(self) -> List<Place> {
   var used = List<Place>()
-  for name in names {
+  for name in @layers.flat_map(layer => layer.keys()) {
     _ = @look_up(@find(name, @layers.size), [], edit used) catch _ {}
   }
 
@@ -124,8 +157,11 @@ fn Stack.total_length(self) -> Int {
 fn Stack.origins(self, name: Text, used: [Place]) -> List<Origin> {
   var origins = List<Origin>()
   for at, layer in reverse @layers {
-    if layer.has(name) {
-      origins.push(Origin { label: @labels[at], is_used: used.has(Place { name, layer: at }) })
+    if layer.keys().first_where(other => is_same(other, name, @options)) is some(declared) {
+      origins.push(Origin {
+        label: @labels[at],
+        is_used: used.has(Place { name: declared, layer: at }),
+      })
     }
   }
 
@@ -136,10 +172,10 @@ fn Stack.plain_verdict(self) -> Verdict {
   if @total_length() > @options.max_total_length { return :over_total(@options.max_total_length) }
 
   used = @used()
-  settings = names.filter(name => @is_setting(name))
+  settings = @settings()
   :resolved(Report {
-    answers: names.map(name => @answer(@find(name, @layers.size))),
-    origins: names.map(name => @origins(name, used)),
+    answers: asked.map(name => @answer(@find(name, @layers.size))),
+    origins: asked.map(name => @origins(name, used)),
     settings,
     failed: settings.filter(name => @answer(@find(name, @layers.size)) is :failure(_)),
   })
@@ -178,8 +214,8 @@ fn Stack.real_verdict(self, edit rng: random.Rng) -> Verdict {
   }
 
   :resolved(Report {
-    answers: names.map(name => answer(resolved, name)),
-    origins: names.map(name => resolved.origins(name)),
+    answers: asked.map(name => answer(resolved, name)),
+    origins: asked.map(name => resolved.origins(name)),
     settings: resolved.names,
     failed: resolved.failed_names(),
   })
@@ -221,10 +257,36 @@ fn random_stack(edit rng: random.Rng, height: Int) -> Stack {
     stack.labels.push(if rng.below(4) == 0 { "same" } else { "layer {at}" })
   }
 
-  // This is often just enough, or just too little.
-  total = stack.total_length()
-  stack.options.max_total_length =
+  stack.limit_total(edit rng)
+  stack
+}
+
+// The limit is often just enough, or just too little.
+fn Stack.limit_total(edit self, edit rng: random.Rng) {
+  total = @total_length()
+  @options.max_total_length =
     [total, total, max(total - 1, 0), rng.below(2 * total + 1)][rng.below(4)]
+}
+
+fn Stack.respell_placeholders(edit self, edit rng: random.Rng) {
+  for edit layer in @layers {
+    for _, edit declared in layer {
+      if edit declared is :template(parts) { parts = respelled_parts(edit rng, parts) }
+      if edit declared is :malformed(parts) { parts = respelled_parts(edit rng, parts) }
+    }
+  }
+}
+
+// Every declaration and placeholder in it has a spelling of its own.
+fn random_respelled_stack(edit rng: random.Rng, height: Int, loose_names: Bool) -> Stack {
+  var stack = random_stack(edit rng, height)
+  stack.options.loose_names = loose_names
+  for edit layer in stack.layers {
+    layer = Map.of_pairs(layer.map((name, declared) => (respelled(edit rng, name), declared)))
+  }
+
+  stack.respell_placeholders(edit rng)
+  stack.limit_total(edit rng)
   stack
 }
 
@@ -236,6 +298,41 @@ test "all that a caller is told matches the plain version, in any order within a
     height = rng.below(6)
     stack = random_stack(edit rng, height)
     expect stack.real_verdict(edit rng) == stack.plain_verdict()
+  }
+}
+
+test "names in any spelling match the plain version, with loose_names on or off" (seed: u32) {
+  var rng = random.new(seed)
+  for round in 0..16 {
+    height = rng.below(6)
+    stack = random_respelled_stack(edit rng, height, loose_names: round % 4 > 0)
+    expect stack.real_verdict(edit rng) == stack.plain_verdict()
+  }
+}
+
+// Only a missing name has no label.
+fn with_missing_names_alike(take verdict: Verdict) -> Verdict {
+  if edit verdict is :resolved(report) {
+    for edit each_answer in report.answers {
+      if edit each_answer is :failure(problem) {
+        edit link = problem.chain[problem.chain.size - 1]
+        if link.label is none { link.name = model.in_capitals(link.name) }
+      }
+    }
+  }
+
+  verdict
+}
+
+test "a placeholder's spelling changes nothing but how a missing name is spelled" (seed: u32) {
+  var rng = random.new(seed)
+  for _ in 0..10 {
+    height = rng.below(6)
+    stack = random_respelled_stack(edit rng, height, loose_names: true)
+    var changed = copy stack
+    changed.respell_placeholders(edit rng)
+    expect with_missing_names_alike(changed.real_verdict(edit rng))
+      == with_missing_names_alike(stack.real_verdict(edit rng))
   }
 }
 
@@ -318,6 +415,26 @@ test "the duplicates are those of the lowest layer that has any" (seed: u32) {
       ) and refusal == DuplicatesInLayer { label: lowest.label, names: given_twice(lowest) }
     } else {
       expect resolve_layers(layers) succeeds
+    }
+  }
+}
+
+test "spellings of one name are only duplicates within a layer" (seed: u32) {
+  options = Options { loose_names: true }
+  var rng = random.new(seed)
+  for _ in 0..25 {
+    layers = List.filled_by(3, at => Layer {
+      label: "layer {at}",
+      settings: random_pairs(edit rng, 4),
+      outside: Map.of_pairs(random_pairs(edit rng, 3)),
+    })
+
+    twice = layers.map(layer => model.given_twice(layer.settings, layer.outside, options))
+    if twice.find_where(duplicates => not duplicates.is_empty()) is some(at) {
+      expect resolve_layers(layers, options) fails DuplicatesInLayer(refusal)
+        and refusal == DuplicatesInLayer { label: "layer {at}", names: twice[at] }
+    } else {
+      expect resolve_layers(layers, options) succeeds
     }
   }
 }

@@ -27,6 +27,18 @@ pub fn write(parts: [Part]) -> Text {
   source
 }
 
+pub fn in_capitals(name: Str) -> Text { name.upper_ascii().replace("-", ".").replace("_", ".") }
+
+pub fn is_same(a: Str, b: Str, options: Options) -> Bool {
+  a == b or (options.loose_names and a.size == b.size and in_capitals(a) == in_capitals(b))
+}
+
+// Returns `name` as its declaration spells it, if it has one.
+fn World.as_declared(self, name: Text) -> Text {
+  declared = @settings.map(setting => setting.0) + @outside.keys()
+  declared.first_where(other => is_same(other, name, @options)) else name
+}
+
 // Returns none if nothing has this name. `path` is the settings that led here.
 fn World.look_up(self, name: Text, path: List<Text>) -> Found? fails Failure {
   if path.has(name) { fail Failure { chain: path + [name], reason: :cycle } }
@@ -45,7 +57,7 @@ fn World.expand(self, parts: [Part], path: List<Text>, edit out: Found) fails Fa
         @add(text, 0, path, edit out)
         continue
       }
-      :plain(other) | :fallback((other, _)) | :required((other, _)) => other
+      :plain(other) | :fallback((other, _)) | :required((other, _)) => @as_declared(other)
     }
 
     found = @look_up(name, path)
@@ -80,7 +92,7 @@ fn World.add(self, text: Str, depth: Int, path: List<Text>, edit out: Found) fai
 type Answer = text(Text) | failure(Failure)
 
 fn World.answer(self, name: Text) -> Answer {
-  found = @look_up(name, []) catch problem { return :failure(problem) }
+  found = @look_up(@as_declared(name), []) catch problem { return :failure(problem) }
   if found is some(value) {
     :text(value.text)
   } else {
@@ -93,7 +105,7 @@ fn answer(resolved: placeholders.Resolved, name: Str) -> Answer {
 }
 
 // There are few names, so that settings often share one, or form a cycle.
-pub const names: List<Text> = ["a", "b", "c", "d", "e", "f", "é"]
+pub const names: List<Text> = ["a", "b", "c", "d..x", "d.x", "dx", "é"]
 pub const texts: List<Text> = ["", "", "x", "ßy", "$", "}", `{`, `${a}`, ":-"]
 
 pub fn pick(edit rng: random.Rng, choices: [Text]) -> Text { choices[rng.below(choices.size)] }
@@ -112,6 +124,32 @@ pub fn random_parts(edit rng: random.Rng, nesting: Int) -> List<Part> {
   }
 
   parts
+}
+
+// Returns a random spelling of one of `names`.
+pub fn respelled(edit rng: random.Rng, name: Str) -> Text {
+  var spelling = ""
+  for c in name.chars {
+    choices: List<Text> = if c is '.' | '-' | '_' {
+      [".", "-", "_"]
+    } else {
+      ["{c}".lower_ascii(), "{c}".upper_ascii()]
+    }
+
+    spelling += pick(edit rng, choices)
+  }
+
+  spelling
+}
+
+pub fn respelled_parts(edit rng: random.Rng, parts: [Part]) -> List<Part> {
+  parts.map(part => match part {
+    :text(_) => part
+    :plain(name) => Part.plain(respelled(edit rng, name))
+    :fallback((name, inner)) =>
+      Part.fallback((respelled(edit rng, name), respelled_parts(edit rng, inner)))
+    :required((name, message)) => Part.required((respelled(edit rng, name), message))
+  })
 }
 
 fn random_world(edit rng: random.Rng) -> World {
@@ -148,6 +186,31 @@ test "values and failures match the plain version, in any order of declaration" 
     for name in names { expect answer(resolved, name) == world.answer(name) }
 
     declared = names.filter(name => settings.any(setting => setting.0 == name))
+    expect resolved.names == declared
+    expect resolved.failed_names() == declared.filter(name => world.answer(name) is :failure(_))
+  }
+}
+
+test "names in any spelling match the plain version, with loose_names on or off" (seed: u32) {
+  var rng = random.new(seed)
+  for _ in 0..25 {
+    plain = random_world(edit rng)
+    world = World {
+      settings: plain.settings.map(
+        ((name, parts)) => (respelled(edit rng, name), respelled_parts(edit rng, parts))
+      ),
+      outside: Map.of_pairs(plain.outside.map((name, text) => (respelled(edit rng, name), text))),
+      options: Options { ..plain.options, loose_names: rng.below(4) > 0 },
+    }
+
+    settings = shuffled(edit rng, world.settings.map(((name, parts)) => (name, write(parts))))
+    resolved = placeholders.resolve(settings, world.outside, world.options)
+    for name in names {
+      asked = respelled(edit rng, name)
+      expect answer(resolved, asked) == world.answer(asked)
+    }
+
+    declared = settings.map(setting => setting.0).sorted()
     expect resolved.names == declared
     expect resolved.failed_names() == declared.filter(name => world.answer(name) is :failure(_))
   }
@@ -230,6 +293,39 @@ test "the duplicates are the names that were given twice, in any order of declar
       expect placeholders.resolve(settings, outside) succeeds
     } else {
       expect placeholders.resolve(settings, outside) fails DuplicateNames { names: twice }
+    }
+  }
+}
+
+pub fn given_twice(
+  settings: [(Text, Text)],
+  outside: Map<Text, Text>,
+  options: Options,
+) -> List<Text> {
+  given = settings.map(setting => setting.0) + outside.keys()
+  twice = given.filter(name => given.count(other => is_same(other, name, options)) > 1)
+  Set.of(twice).keys().sorted()
+}
+
+// Returns fewer than `limit` declarations of plain text, whose names are in any spelling.
+pub fn random_pairs(edit rng: random.Rng, limit: Int) -> List<(Text, Text)> {
+  List.filled_by(rng.below(limit), _ => {
+    name = pick(edit rng, names)
+    (respelled(edit rng, name), "x")
+  })
+}
+
+test "the duplicates are all the spellings of the names that were given twice" (seed: u32) {
+  var rng = random.new(seed)
+  for _ in 0..50 {
+    options = Options { loose_names: rng.below(4) > 0 }
+    settings = random_pairs(edit rng, 6)
+    outside = Map.of_pairs(random_pairs(edit rng, 4))
+    twice = given_twice(settings, outside, options)
+    if twice.is_empty() {
+      expect placeholders.resolve(settings, outside, options) succeeds
+    } else {
+      expect placeholders.resolve(settings, outside, options) fails DuplicateNames { names: twice }
     }
   }
 }
