@@ -15,8 +15,12 @@ pub fn Spellings.prefer(edit self, names: [Text]) {
 }
 
 // Returns the standard spelling of `name`, or `name` itself if nobody declared it.
-pub fn Spellings.standardize(self, name: Str) -> Str {
-  if @is_empty() { return name }
+// It's inlined so that it costs just one test when `loose_names` is off.
+pub inline fn Spellings.standardize(self, name: Str) -> Str {
+  if @is_empty() { name } else { @look_up(name) }
+}
+
+fn Spellings.look_up(self, name: Str) -> Str {
   if @by_key.get(key_of(name)) is some(standard) { standard } else { name }
 }
 
