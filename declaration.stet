@@ -1,7 +1,7 @@
 // A declaration is one template or outside value for a name, in the form that's expanded.
 
 import ./spelling { Spellings }
-import ./template { Piece, SyntaxError }
+import ./template { Piece, Placeholder, SyntaxError }
 
 // `rank` counts the declarations of the same name that are above this one, so the winner's is 0.
 pub data Id { name: Text, rank: Size = 0 }
@@ -26,9 +26,19 @@ pub fn parse(source: Str, take below: Id? = none) -> Body {
 // Gives each placeholder the standard spelling of its name, if what it means is declared. One that
 // means nothing keeps its own spelling, which is how it's reported.
 pub fn respell(take bodies: Map<Id, Body>, spellings: Spellings) -> Map<Id, Body> {
+  claim are_respelled(result, old bodies, spellings)
+  claim if is_linked(old bodies) { is_linked(result) }
+
   if spellings.is_empty() { return bodies }
 
   for slot in 0..bodies.size {
+    invariant bodies.keys() == (old bodies).keys()
+    invariant every at in 0..slot {
+      is_respelled(bodies.value_at(at), (old bodies).value_at(at), old bodies, spellings)
+    }
+
+    invariant every at in slot..bodies.size { bodies.value_at(at) == (old bodies).value_at(at) }
+
     is_lowest = bodies.value_at(slot) is :template(Template { below: some(below), .. })
       and not bodies.has(below)
     if edit bodies.value_at(slot) is :template(parsed) { parsed.respell(spellings, is_lowest) }
@@ -39,6 +49,9 @@ pub fn respell(take bodies: Map<Id, Body>, spellings: Spellings) -> Map<Id, Body
 
 // In a name's lowest declaration, that name means nothing.
 fn Template.respell(edit self, spellings: Spellings, is_lowest: Bool) {
+  claim @below == old @below
+  claim @pieces == respelled(old @pieces, spellings, if is_lowest { @below } else { none })
+
   for edit piece in @pieces {
     if edit piece is :placeholder(placeholder) {
       standard = spellings.standardize(placeholder.name)
@@ -63,4 +76,45 @@ pub spec fn is_linked(bodies: Map<Id, Body>) -> Bool {
       below.name == id.name and below.rank == id.rank + 1
     }
   }
+}
+
+pub spec fn are_respelled(
+  bodies: Map<Id, Body>,
+  written: Map<Id, Body>,
+  spellings: Spellings,
+) -> Bool {
+  every id: Id {
+    if written.get(id) is some(original) {
+      bodies.get(id) is some(body) and is_respelled(body, original, written, spellings)
+    } else {
+      not bodies.has(id)
+    }
+  }
+}
+
+// `original` is one of the `written` bodies, and only its placeholders' names have changed.
+pub spec fn is_respelled(
+  body: Body,
+  original: Body,
+  written: Map<Id, Body>,
+  spellings: Spellings,
+) -> Bool {
+  :template(before) = original else return body == original
+  missing = if before.below is some(below) and not written.has(below) { before.below } else { none }
+  body is :template(after)
+    and after.below == before.below
+    and after.pieces == respelled(before.pieces, spellings, missing)
+}
+
+// `missing` is the declaration that the template would extend, if there's no such thing.
+pub spec fn respelled(pieces: [Piece], spellings: Spellings, missing: Id?) -> [Piece] {
+  pieces.map(piece => respelled_piece(piece, spellings, missing))
+}
+
+pub spec fn respelled_piece(piece: Piece, spellings: Spellings, missing: Id?) -> Piece {
+  :placeholder(placeholder) = piece else return piece
+  name = spellings.standard(placeholder.name)
+  if missing is some(id) and id.name == name { return piece }
+
+  :placeholder(Placeholder { ..placeholder, name })
 }

@@ -1,7 +1,7 @@
 // Ranks the declarations in a list of layers, so that they can all be expanded together.
 
 import ./declaration { Body, Id, Template }
-import ./spelling { Spellings }
+import ./spelling { Spellings, has_name }
 
 // `label` is only shown, and needn't differ from the other layers' labels.
 pub data Layer { label: Text, settings: List<(Text, Text)> = [], outside: Map<Text, Text> = Map() }
@@ -17,24 +17,42 @@ pub data Ranking {
 
 // A name's standard spelling is that of its highest template, or else of its highest outside value.
 pub fn choose_spellings(layers: [Layer], is_loose: Bool) -> Spellings {
+  claim are_standard(result, layers, is_loose)
+
   var spellings = Spellings()
   if not is_loose { return spellings }
 
-  for layer in layers { spellings.prefer(layer.outside.keys()) }
-  for layer in layers { spellings.prefer(layer.settings.map(((name, _)) => name)) }
+  for done, layer in layers {
+    invariant every name: Text {
+      is_highest_outside(spellings.standard(name), name, layers, done, true)
+    }
+
+    spellings.prefer(layer.outside.keys())
+  }
+
+  for done, layer in layers {
+    invariant every name: Text {
+      is_highest(spellings.standard(name), name, layers, done, true)
+    }
+
+    spellings.prefer(layer.settings.map(((name, _)) => name))
+  }
+
   spellings
 }
 
 // `layers` is lowest first.
 pub fn rank(layers: [Layer], spellings: Spellings) -> Ranking {
-  proved require not has_duplicates(layers)
+  proved require every layer in layers { layer.declares_once(spellings) }
 
-  claim result.has_bodies_of(layers) and lists_declarers(result.declaring, layers, 0)
+  claim result.has_bodies_of(layers, spellings)
+    and lists_declarers(result.declaring, layers, spellings, 0)
   claim declaration.is_linked(result.bodies)
 
   var ranking = Ranking { settings: setting_names(layers, spellings) }
   for at in reverse 0..layers.size {
-    invariant ranking.has_bodies_of(layers) and lists_declarers(ranking.declaring, layers, at)
+    invariant ranking.has_bodies_of(layers, spellings)
+      and lists_declarers(ranking.declaring, layers, spellings, at)
 
     ranking.add_layer(layers, at, spellings)
   }
@@ -43,7 +61,7 @@ pub fn rank(layers: [Layer], spellings: Spellings) -> Ranking {
 }
 
 fn setting_names(layers: [Layer], spellings: Spellings) -> Set<Text> {
-  claim every name: Text { result.has(name) == is_setting(layers, name) }
+  claim every name: Text { result.has(name) == is_setting(layers, spellings, name) }
 
   var names = Set<Text>()
   for layer in layers {
@@ -51,7 +69,8 @@ fn setting_names(layers: [Layer], spellings: Spellings) -> Set<Text> {
     for done, (name, _) in layer.settings {
       invariant every other: Text {
         names.has(other)
-          == (lower.has(other) or layer.settings[..done].any(setting => setting.0 == other))
+          == (lower.has(other)
+            or layer.settings[..done].any(setting => spellings.standard(setting.0) == other))
       }
 
       names.add(spellings.standardize(name))
@@ -62,31 +81,42 @@ fn setting_names(layers: [Layer], spellings: Spellings) -> Set<Text> {
 }
 
 fn Ranking.add_layer(edit self, layers: [Layer], at: Size, spellings: Spellings) {
-  proved require at < layers.size and not layers[at].has_duplicates() and @has_bodies_of(layers)
+  proved require at < layers.size
+    and layers[at].declares_once(spellings)
+    and @has_bodies_of(layers, spellings)
 
-  claim @has_bodies_of(layers)
-  claim every name: Text { @has_added(old self, name, at, layers[at].declares(name)) }
+  claim @has_bodies_of(layers, spellings)
+  claim every name: Text {
+    @has_added(old self, name, at, layers[at].declares(name, spellings))
+  }
 
   layer = layers[at]
   for done, (name, source) in layer.settings {
-    invariant @has_bodies_of(layers)
-    invariant every other: Text {
-      @has_added(old self, other, at, layer.settings[..done].any(setting => setting.0 == other))
-    }
-
-    id = @next_id(spellings.standardize(name))
-    body = declaration.parse(source, Id { name: id.name, rank: id.rank + 1 })
-    @add(id, name, body, at, proof_only(layers))
-  }
-
-  for name, text in layer.outside {
-    invariant @has_bodies_of(layers)
+    invariant @has_bodies_of(layers, spellings)
     invariant every other: Text {
       @has_added(
         old self,
         other,
         at,
-        layer.has_template(other) or (layer.outside.has(other) and not _rest.has(other)),
+        layer.settings[..done].any(setting => spellings.standard(setting.0) == other),
+      )
+    }
+
+    id = @next_id(spellings.standardize(name))
+    body = declaration.parse(source, Id { name: id.name, rank: id.rank + 1 })
+    @add(id, name, body, at, proof_only(layers), proof_only(spellings))
+  }
+
+  for name, text in layer.outside {
+    invariant @has_bodies_of(layers, spellings)
+    invariant every other: Text {
+      @has_added(
+        old self,
+        other,
+        at,
+        layer.has_template(other, spellings) or any given, _ in layer.outside {
+          not _rest.has(given) and spellings.standard(given) == other
+        },
       )
     }
 
@@ -98,7 +128,7 @@ fn Ranking.add_layer(edit self, layers: [Layer], at: Size, spellings: Spellings)
       :outside(text)
     }
 
-    @add(id, name, body, at, proof_only(layers))
+    @add(id, name, body, at, proof_only(layers), proof_only(spellings))
   }
 }
 
@@ -113,11 +143,13 @@ fn Ranking.add(
   take body: Body,
   at: Int,
   layers: ProofOnly<List<Layer>>,
+  spellings: ProofOnly<Spellings>,
 ) {
-  proved require @has_bodies_of(layers) and is_body_of(body, id, layers, at)
+  proved require @has_bodies_of(layers, spellings)
+    and is_body_of(body, id, name, layers, spellings, at)
   proved require id.rank == listed(@declaring, id.name).size
 
-  claim @has_bodies_of(layers)
+  claim @has_bodies_of(layers, spellings)
   claim every other: Text { @has_added(old self, other, at, other == id.name) }
 
   @declaring.get_or_insert(id.name, []).push(at)
@@ -127,47 +159,149 @@ fn Ranking.add(
 
 // The rest of this file defines the terms that the claims use.
 
-pub spec fn Layer.has_template(self, name: Text) -> Bool {
-  @settings.any(setting => setting.0 == name)
+pub spec fn names_of(settings: [(Text, Text)]) -> [Text] {
+  claim every name: Text {
+    result.has(name) == settings.any(setting => setting.0 == name)
+  }
+
+  settings.map(setting => setting.0)
 }
 
-pub spec fn Layer.declares(self, name: Text) -> Bool { @has_template(name) or @outside.has(name) }
+// The names of all the declarations, as they're spelled.
+pub spec fn given_names(settings: [(Text, Text)], outside: Map<Text, Text>) -> [Text] {
+  opaque
+
+  claim every name: Text {
+    result.has(name) == (settings.any(setting => setting.0 == name) or outside.has(name))
+  }
+
+  names_of(settings) + outside.keys()
+}
+
+pub spec fn Layer.names(self) -> [Text] { given_names(@settings, @outside) }
 
 pub spec fn Layer.count_of(self, name: Text) -> Int {
   @settings.count(setting => setting.0 == name) + Int(@outside.has(name))
 }
 
-pub spec fn Layer.has_duplicates(self) -> Bool {
+pub spec fn Layer.is_duplicate(self, name: Text, is_loose: Bool) -> Bool {
+  @count_of(name) > 1 or (is_loose and spelling.is_clashing(name, @names()))
+}
+
+pub spec fn Layer.has_repeats(self) -> Bool {
   not @settings.all_distinct(setting => setting.0)
     or @settings.any(setting => @outside.has(setting.0))
 }
 
-pub spec fn has_duplicates(layers: [Layer]) -> Bool {
-  any layer in layers { layer.has_duplicates() }
+pub spec fn Layer.has_duplicates(self, is_loose: Bool) -> Bool {
+  @has_repeats() or (is_loose and spelling.has_clash(@names()))
 }
 
-pub spec fn is_setting(layers: [Layer], name: Text) -> Bool {
-  any layer in layers { layer.has_template(name) }
+pub spec fn has_duplicates(layers: [Layer], is_loose: Bool) -> Bool {
+  any layer in layers { layer.has_duplicates(is_loose) }
+}
+
+pub spec fn are_standard(spellings: Spellings, layers: [Layer], is_loose: Bool) -> Bool {
+  every name: Text {
+    spelling.is_same(spellings.standard(name), name, is_loose)
+      and is_highest(spellings.standard(name), name, layers, layers.size, is_loose)
+  }
+}
+
+// `standard` is a template's name in the highest of the first `count` layers with one for `name`.
+// If none has, it's up to the outside values.
+pub spec fn is_highest(
+  standard: Text,
+  name: Text,
+  layers: [Layer],
+  count: Int,
+  is_loose: Bool,
+) -> Bool {
+  decreases max(count, 0)
+
+  if not 0 < count <= layers.size {
+    return is_highest_outside(standard, name, layers, layers.size, is_loose)
+  }
+
+  names = names_of(layers[count - 1].settings)
+  if has_name(names, name, is_loose) { return names.has(standard) }
+
+  is_highest(standard, name, layers, count - 1, is_loose)
+}
+
+// The same for outside values. A name that nobody has declared stands for itself.
+pub spec fn is_highest_outside(
+  standard: Text,
+  name: Text,
+  layers: [Layer],
+  count: Int,
+  is_loose: Bool,
+) -> Bool {
+  decreases max(count, 0)
+
+  if not 0 < count <= layers.size { return standard == name }
+
+  names = layers[count - 1].outside.keys()
+  if has_name(names, name, is_loose) { return names.has(standard) }
+
+  is_highest_outside(standard, name, layers, count - 1, is_loose)
+}
+
+// From here on, a `name` is a standard spelling unless it says otherwise.
+
+pub spec fn Layer.has_template(self, name: Text, spellings: Spellings) -> Bool {
+  @settings.any(setting => spellings.standard(setting.0) == name)
+}
+
+pub spec fn Layer.declares(self, name: Text, spellings: Spellings) -> Bool {
+  @has_template(name, spellings) or any given, _ in @outside { spellings.standard(given) == name }
+}
+
+// No two of its declarations have the same standard spelling.
+pub spec fn Layer.declares_once(self, spellings: Spellings) -> Bool {
+  not @has_repeats() and every a: Text, b: Text {
+    if @names().has(a) and @names().has(b) and spellings.standard(a) == spellings.standard(b) {
+      a == b
+    }
+  }
+}
+
+pub spec fn is_setting(layers: [Layer], spellings: Spellings, name: Text) -> Bool {
+  any layer in layers { layer.has_template(name, spellings) }
+}
+
+// A declaration's own spelling.
+pub spec fn spelled(other_spellings: Map<Id, Text>, id: Id) -> Text {
+  other_spellings.get(id) else id.name
 }
 
 // The positions, from `lowest` up, of the layers that declare `name`. The highest is first.
-pub spec fn declarers(layers: [Layer], name: Text, lowest: Int) -> [Int] {
+pub spec fn declarers(layers: [Layer], spellings: Spellings, name: Text, lowest: Int) -> [Int] {
   decreases max(layers.size - lowest, 0)
 
-  claim every at in result { 0 <= at < layers.size and layers[at].declares(name) }
+  claim every at in result {
+    0 <= at < layers.size and layers[at].declares(name, spellings)
+  }
 
   if not 0 <= lowest < layers.size { return [] }
 
-  higher = declarers(layers, name, lowest + 1)
-  if layers[lowest].declares(name) { higher + [lowest] } else { higher }
+  higher = declarers(layers, spellings, name, lowest + 1)
+  if layers[lowest].declares(name, spellings) { higher + [lowest] } else { higher }
 }
 
 pub spec fn listed(declaring: Map<Text, List<Int>>, name: Text) -> [Int] {
   if declaring.get(name) is some(positions) { positions } else { [] }
 }
 
-pub spec fn lists_declarers(declaring: Map<Text, List<Int>>, layers: [Layer], lowest: Int) -> Bool {
-  every name: Text { listed(declaring, name) == declarers(layers, name, lowest) }
+pub spec fn lists_declarers(
+  declaring: Map<Text, List<Int>>,
+  layers: [Layer],
+  spellings: Spellings,
+  lowest: Int,
+) -> Bool {
+  every name: Text {
+    listed(declaring, name) == declarers(layers, spellings, name, lowest)
+  }
 }
 
 spec fn Ranking.has_added(self, earlier: Ranking, name: Text, at: Int, is_added: Bool) -> Bool {
@@ -176,24 +310,41 @@ spec fn Ranking.has_added(self, earlier: Ranking, name: Text, at: Int, is_added:
 }
 
 // It knows the settings, and has a body for just the declarations that it lists.
-pub spec fn Ranking.has_bodies_of(self, layers: [Layer]) -> Bool {
+pub spec fn Ranking.has_bodies_of(self, layers: [Layer], spellings: Spellings) -> Bool {
   opaque
-  (every name: Text { @settings.has(name) == is_setting(layers, name) }) and every id: Id {
-    positions = listed(@declaring, id.name)
-    if id.rank < positions.size {
-      @bodies.get(id) is some(body) and is_body_of(body, id, layers, positions[id.rank])
-    } else {
-      not @bodies.has(id)
+  (every name: Text { @settings.has(name) == is_setting(layers, spellings, name) })
+    and every id: Id {
+      positions = listed(@declaring, id.name)
+      if id.rank < positions.size {
+        @bodies.get(id) is some(body)
+          and is_body_of(
+            body,
+            id,
+            spelled(@other_spellings, id),
+            layers,
+            spellings,
+            positions[id.rank],
+          )
+      } else {
+        not @bodies.has(id) and not @other_spellings.has(id)
+      }
     }
-  }
 }
 
-// `body` is what the layer at `at` declares for `id`.
-pub spec fn is_body_of(body: Body, id: Id, layers: [Layer], at: Int) -> Bool {
+// `body` is what the layer at `at` declares for `id`, under the spelling `name`.
+pub spec fn is_body_of(
+  body: Body,
+  id: Id,
+  name: Text,
+  layers: [Layer],
+  spellings: Spellings,
+  at: Int,
+) -> Bool {
   opaque
   layer = layers.get(at) else return false
-  if layer.outside.get(id.name) is some(text) {
-    if id.rank > 0 or not is_setting(layers, id.name) {
+  if spellings.standard(name) != id.name { return false }
+  if layer.outside.get(name) is some(text) {
+    if id.rank > 0 or not is_setting(layers, spellings, id.name) {
       return body is :outside(given) and given == text
     }
 
@@ -203,9 +354,7 @@ pub spec fn is_body_of(body: Body, id: Id, layers: [Layer], at: Int) -> Bool {
       and only == text
   }
 
-  (any setting in layer.settings {
-    setting.0 == id.name and declaration.is_parsed(body, setting.1)
-  })
+  (any setting in layer.settings { setting.0 == name and declaration.is_parsed(body, setting.1) })
     and if body is :template(parsed) {
       parsed.below is some(below) and below.name == id.name and below.rank == id.rank + 1
     }

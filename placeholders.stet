@@ -13,8 +13,10 @@ import ./expansion { Outcomes }
 import ./failure
 import ./layering
 import ./meaning
-import ./spelling { Spellings }
+import ./spelling
 import ./template
+
+pub type Spellings = spelling.Spellings
 
 pub type Options = expansion.Options
 pub type TotalTooLong = expansion.TotalTooLong
@@ -41,6 +43,7 @@ pub type Resolved {
   internal readonly spellings: Spellings,
 }
   claim is_ascending(@names)
+  claim every name in @names { @spellings.standard(name) == name }
   claim failure.can_explain(@outcomes)
 
 // Expands each `(name, template)` in `settings`. A placeholder may name another setting, or one of
@@ -54,11 +57,18 @@ pub fn resolve(
   outside: Map<Text, Text> = Map(),
   options: Options = Options {},
 ) -> Resolved fails DuplicateNames | TotalTooLong {
-  spec bodies = parse_all(settings.sorted())
+  spec given = layering.given_names(settings, outside)
+  spec chosen = choose_spellings(layering.names_of(settings.sorted()), outside, options.loose_names)
+  spec bodies = declaration.respell(parse_all(settings.sorted()), chosen)
 
   claim (fails DuplicateNames(_))
     == (not settings.all_distinct(setting => setting.0)
-      or settings.any(setting => outside.has(setting.0)))
+      or settings.any(setting => outside.has(setting.0))
+      or (options.loose_names and spelling.has_clash(given)))
+  claim if succeeds {
+    identical(result.spellings, chosen) and chosen.is_chosen_from(given, options.loose_names)
+  }
+
   claim if succeeds {
     meaning.is_solution(result.outcomes, bodies, outside, options)
       and meaning.total_length(result.outcomes, bodies) <= options.max_total_length
@@ -77,7 +87,8 @@ pub fn resolve(
   claim if fails DuplicateNames(duplicates) {
     is_ascending(duplicates.names) and every name: Text {
       duplicates.names.has(name)
-        == (settings.count(setting => setting.0 == name) + Int(outside.has(name)) > 1)
+        == (settings.count(setting => setting.0 == name) + Int(outside.has(name)) > 1
+          or (options.loose_names and spelling.is_clashing(name, given)))
     }
   }
 
@@ -88,6 +99,7 @@ pub fn resolve(
   // Nothing below sees the order in which the settings were declared.
   sorted = settings.sorted()
   names = sorted.map(((name, _)) => name)
+  proof gives_same_names(names, settings, outside)
   duplicates = find_duplicates(names, outside, options.loose_names)
   if not duplicates.is_empty() { fail DuplicateNames { names: duplicates } }
 
@@ -98,6 +110,8 @@ pub fn resolve(
 
 // Without layers a name has just one declaration, whose spelling is the standard one.
 internal fn choose_spellings(names: [Text], outside: Map<Text, Text>, is_loose: Bool) -> Spellings {
+  claim result.is_chosen_from(names + outside.keys(), is_loose)
+
   var spellings = Spellings()
   if is_loose { spellings.prefer(names + outside.keys()) }
   spellings
@@ -123,6 +137,19 @@ internal spec fn are_parsed(bodies: Map<Id, Body>, settings: [(Text, Text)]) -> 
 
 fn find_duplicates(sorted_names: [Text], outside: Map<Text, Text>, is_loose: Bool) -> List<Text> {
   proved require sorted_names.is_sorted()
+
+  spec given = sorted_names + outside.keys()
+
+  claim result.is_empty()
+    == (sorted_names.all_distinct(name => name)
+      and (every name in sorted_names { not outside.has(name) })
+      and not (is_loose and spelling.has_clash(given)))
+  claim is_ascending(result)
+  claim every name: Text {
+    result.has(name)
+      == (sorted_names.count_of(name) + Int(outside.has(name)) > 1
+        or (is_loose and spelling.is_clashing(name, given)))
+  }
 
   repeats = find_repeats(sorted_names, outside)
   if not is_loose { return repeats }
@@ -159,6 +186,21 @@ fn find_repeats(sorted_names: [Text], outside: Map<Text, Text>) -> List<Text> {
   duplicates
 }
 
+proof fn gives_same_names(names: [Text], settings: [(Text, Text)], outside: Map<Text, Text>) {
+  require every name: Text {
+    names.has(name) == settings.any(setting => setting.0 == name)
+  }
+
+  spec both = names + outside.keys()
+  spec given = layering.given_names(settings, outside)
+  claim every name: Text { both.has(name) == given.has(name) }
+  claim every name: Text {
+    spelling.is_clashing(name, both) == spelling.is_clashing(name, given)
+  }
+
+  claim spelling.has_clash(both) == spelling.has_clash(given)
+}
+
 // The names are in sorted order, and none is there twice.
 internal spec fn is_ascending(names: [Text]) -> Bool {
   every later in 0..names.size {
@@ -169,7 +211,9 @@ internal spec fn is_ascending(names: [Text]) -> Bool {
 // Returns the finished text of a setting or an outside value, or fails with why it has none.
 pub fn Resolved.get(self, name: Str) -> Str fails Failure {
   claim if @text_of(name) is some(text) { succeeds and result == text } else { fails }
-  claim if fails problem { problem == failure.explain(@outcomes, Id { name }).by_name() }
+  claim if fails problem {
+    problem == failure.explain(@outcomes, Id { name: @spellings.standard(name) }).by_name()
+  }
 
   standard = @spellings.standardize(name)
   if @outcomes.winners.get(standard) is some(:value(value)) { return value.text }
@@ -177,7 +221,11 @@ pub fn Resolved.get(self, name: Str) -> Str fails Failure {
 }
 
 spec fn Resolved.text_of(self, name: Str) -> Text? {
-  if @outcomes.winners.get(name) is some(:value(value)) { value.text } else { none }
+  if @outcomes.winners.get(@spellings.standard(name)) is some(:value(value)) {
+    value.text
+  } else {
+    none
+  }
 }
 
 // Returns the settings for which `get` fails, in sorted order.
@@ -207,6 +255,7 @@ pub type ResolvedLayers {
   internal readonly other_spellings: Map<Id, Text>,
 }
   claim is_ascending(@names)
+  claim every name in @names { @spellings.standard(name) == name }
   claim failure.can_explain(@outcomes)
   claim every _, positions in @declaring {
     every at in positions { 0 <= at < @labels.size }
@@ -222,10 +271,12 @@ pub data Origin { label: Text, is_used: Bool }
 // This fails if one layer declares a name twice, and otherwise only for `max_total_length`.
 pub fn resolve_layers(layers: [Layer], options: Options = Options {}) -> ResolvedLayers
     fails DuplicatesInLayer | TotalTooLong {
-  claim (fails DuplicatesInLayer(_)) == layering.has_duplicates(layers)
-  claim if fails DuplicatesInLayer(duplicates) { duplicates.is_about(layers) }
+  spec chosen = layering.choose_spellings(layers, options.loose_names)
+
+  claim (fails DuplicatesInLayer(_)) == layering.has_duplicates(layers, options.loose_names)
+  claim if fails DuplicatesInLayer(duplicates) { duplicates.is_about(layers, options.loose_names) }
   claim if succeeds {
-    bodies = layering.rank(layers, layering.choose_spellings(layers, options.loose_names)).bodies
+    bodies = declaration.respell(layering.rank(layers, chosen).bodies, chosen)
     meaning.is_solution(result.outcomes, bodies, Map(), options)
       and meaning.total_length(result.outcomes, bodies) <= options.max_total_length
   }
@@ -233,7 +284,7 @@ pub fn resolve_layers(layers: [Layer], options: Options = Options {}) -> Resolve
   claim if fails TotalTooLong(refusal) {
     refusal.limit == options.max_total_length
       and meaning.is_over_total(
-        layering.rank(layers, layering.choose_spellings(layers, options.loose_names)).bodies,
+        declaration.respell(layering.rank(layers, chosen).bodies, chosen),
         Map(),
         options,
       )
@@ -241,8 +292,12 @@ pub fn resolve_layers(layers: [Layer], options: Options = Options {}) -> Resolve
 
   claim if succeeds {
     result.labels == layers.map(layer => layer.label)
-      and layering.lists_declarers(result.declaring, layers, 0)
-      and every name: Text { result.names.has(name) == layering.is_setting(layers, name) }
+      and identical(result.spellings, chosen)
+      and identical(result.other_spellings, layering.rank(layers, chosen).other_spellings)
+      and layering.lists_declarers(result.declaring, layers, chosen, 0)
+      and every name: Text {
+        result.names.has(name) == layering.is_setting(layers, chosen, name)
+      }
   }
 
   // The limits on the work are those of one `expand_all`.
@@ -253,12 +308,13 @@ pub fn resolve_layers(layers: [Layer], options: Options = Options {}) -> Resolve
   claim if succeeds {
     expansion.bytes_built() == meaning.total_length(
       result.outcomes,
-      layering.rank(layers, layering.choose_spellings(layers, options.loose_names)).bodies,
+      declaration.respell(layering.rank(layers, chosen).bodies, chosen),
     )
   }
 
   refuse_duplicates(layers, options.loose_names)
   spellings = layering.choose_spellings(layers, options.loose_names)
+  proof spelling.standard_stays(spellings)
   layering.Ranking { settings, bodies, declaring, other_spellings } =
     layering.rank(layers, spellings)
   ResolvedLayers {
@@ -272,8 +328,8 @@ pub fn resolve_layers(layers: [Layer], options: Options = Options {}) -> Resolve
 }
 
 fn refuse_duplicates(layers: [Layer], is_loose: Bool) fails DuplicatesInLayer {
-  claim fails == layering.has_duplicates(layers)
-  claim if fails duplicates { duplicates.is_about(layers) }
+  claim fails == layering.has_duplicates(layers, is_loose)
+  claim if fails duplicates { duplicates.is_about(layers, is_loose) }
 
   for layer in layers {
     names = duplicates_in(layer, is_loose)
@@ -282,26 +338,29 @@ fn refuse_duplicates(layers: [Layer], is_loose: Bool) fails DuplicatesInLayer {
 }
 
 fn duplicates_in(layer: Layer, is_loose: Bool) -> List<Text> {
-  claim result.is_empty() != layer.has_duplicates()
-  claim is_ascending(result) and every name: Text { result.has(name) == (layer.count_of(name) > 1) }
+  claim result.is_empty() != layer.has_duplicates(is_loose)
+  claim is_ascending(result)
+    and every name: Text { result.has(name) == layer.is_duplicate(name, is_loose) }
 
-  find_duplicates(layer.settings.map(((name, _)) => name).sorted(), layer.outside, is_loose)
+  names = layer.settings.map(((name, _)) => name).sorted()
+  proof gives_same_names(names, layer.settings, layer.outside)
+  find_duplicates(names, layer.outside, is_loose)
 }
 
 // It gives the label of the lowest layer that has duplicates, and just that layer's duplicates.
-internal spec fn DuplicatesInLayer.is_about(self, layers: [Layer]) -> Bool {
+internal spec fn DuplicatesInLayer.is_about(self, layers: [Layer], is_loose: Bool) -> Bool {
   opaque
-  at = layers.find_where(layer => layer.has_duplicates()) else return false
+  at = layers.find_where(layer => layer.has_duplicates(is_loose)) else return false
   @label == layers[at].label
     and is_ascending(@names)
-    and every name: Text { @names.has(name) == (layers[at].count_of(name) > 1) }
+    and every name: Text { @names.has(name) == layers[at].is_duplicate(name, is_loose) }
 }
 
 // Returns the finished text of a name's highest declaration, or fails with why it has none.
 pub fn ResolvedLayers.get(self, name: Str) -> Str fails LayeredFailure {
   claim if @text_of(name) is some(text) { succeeds and result == text } else { fails }
   claim if fails problem {
-    explained = failure.explain(@outcomes, Id { name })
+    explained = failure.explain(@outcomes, Id { name: @spellings.standard(name) })
     problem.reason == explained.reason
       and problem.chain.size == explained.chain.size
       and every at, link in problem.chain { @is_link_to(link, explained.chain[at]) }
@@ -315,18 +374,21 @@ pub fn ResolvedLayers.get(self, name: Str) -> Str fails LayeredFailure {
 }
 
 spec fn ResolvedLayers.text_of(self, name: Str) -> Text? {
-  if @outcomes.winners.get(name) is some(:value(value)) { value.text } else { none }
+  if @outcomes.winners.get(@spellings.standard(name)) is some(:value(value)) {
+    value.text
+  } else {
+    none
+  }
 }
 
-// A link has its declaration's name and label, or no label if there's no such declaration.
+// A link has its declaration's spelling and label, or no label if there's no such declaration.
 spec fn ResolvedLayers.is_link_to(self, link: Link, id: Id) -> Bool {
   positions = layering.listed(@declaring, id.name)
-  link.name == id.name
-    and if id.rank < positions.size {
-      link.label is some(label) and @labels.get(positions[id.rank]) == label
-    } else {
-      link.label is none
-    }
+  if id.rank >= positions.size { return link.name == id.name and link.label is none }
+
+  link.name == layering.spelled(@other_spellings, id)
+    and link.label is some(label)
+    and @labels.get(positions[id.rank]) == label
 }
 
 fn ResolvedLayers.link_to(self, id: Id) -> Link {
@@ -351,11 +413,12 @@ pub fn ResolvedLayers.failed_names(self) -> List<Text> {
 
 // Returns the layers that declare `name`, highest first.
 pub fn ResolvedLayers.origins(self, name: Str) -> List<Origin> {
-  spec positions = layering.listed(@declaring, name)
+  spec positions = layering.listed(@declaring, @spellings.standard(name))
 
   claim result.size == positions.size and every rank, origin in result {
     @labels.get(positions[rank]) == origin.label
-      and origin.is_used != expansion.is_unused(@outcomes, Id { name, rank })
+      and origin.is_used
+        != expansion.is_unused(@outcomes, Id { name: @spellings.standard(name), rank })
   }
 
   standard = @spellings.standardize(name)

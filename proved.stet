@@ -1,16 +1,22 @@
 // Laws about several calls. This file is only here for its proofs, and users can't import it.
 
-part proofs/escapes, proofs/joining, proofs/layers, proofs/one_layer, proofs/uniqueness
+part proofs/escapes
+part proofs/joining
+part proofs/layers
+part proofs/one_layer
+part proofs/spellings
+part proofs/uniqueness
 
-import ./declaration { Body, Id, Template }
+import ./declaration { Body, Id, Template, respell, respelled }
 import ./expansion { Outcomes, TotalTooLong, has_value, is_unused }
 import ./failure { Trace }
 import ./grammar { Part, Reader, begins_with_separator }
-import ./layering { Layer, Ranking, declarers }
+import ./layering { Layer, Ranking, declarers, given_names, names_of }
 import ./meaning { Partial, stride, with_piece }
 import ./placeholders {
   DuplicateNames, DuplicatesInLayer, Options, Resolved, ResolvedLayers, resolve, resolve_layers,
 }
+import ./spelling { Spellings, has_clash, has_name, is_clashing, is_same }
 import ./template { Piece, escaped, lead_of, paired, trail_of }
 
 // The whole result is the same, so every value and every failure that's read from it is too.
@@ -57,32 +63,42 @@ pub proof fn outside_order_is_ignored(
       and if first.get(name) fails one { second.get(name) fails other and one == other }
   }
 
+  ignores_order(given_names(settings, a), given_names(settings, b))
   if resolve(settings, a, options) fails DuplicateNames(first)
       and resolve(settings, b, options) fails DuplicateNames(second) {
     same_names(first.names, second.names)
   }
 
   // What solves the settings for one Map solves them for the other, so neither is refused alone.
-  if resolve(settings, b, options) returns resolved {
-    bodies = placeholders.parse_all(settings.sorted())
+  if resolve(settings, b, options) returns resolved
+      and placeholders.choose_spellings(
+        names_of(settings.sorted()),
+        a,
+        options.loose_names,
+      ) returns spellings
+      and placeholders.parse_all(settings.sorted()) returns written
+      and respell(written, spellings) returns bodies {
+    others = respell(written, resolved.spellings)
+    ignores_order(names_of(settings.sorted()) + a.keys(), given_names(settings, b))
+    same_choice(spellings, resolved.spellings, given_names(settings, b), options.loose_names)
+    respells_alike(bodies, others, written, written, spellings, resolved.spellings)
+    keeps_solution(resolved.outcomes, others, bodies, b, options)
     prove meaning.is_solution(resolved.outcomes, bodies, a, options)
     prove not meaning.is_over_total(bodies, a, options)
+    if resolve(settings, a, options) returns first {
+      same_outcomes(first.outcomes, resolved.outcomes, bodies, a, options)
+    }
   }
 
   if resolve(settings, a, options) returns first and resolve(settings, b, options) returns second {
-    same_outcomes(
-      first.outcomes,
-      second.outcomes,
-      placeholders.parse_all(settings.sorted()),
-      a,
-      options,
-    )
+    prove agree(first.spellings, second.spellings)
+    same_winners(first.outcomes, second.outcomes)
     if first.failed_names() returns one and second.failed_names() returns other {
       same_names(one, other)
     }
 
     if first.get(name) fails _ {
-      id = Id { name }
+      id = Id { name: first.spellings.standard(name) }
       same_failure(
         failure.explain(first.outcomes, id),
         failure.explain(second.outcomes, id),
@@ -122,7 +138,7 @@ pub proof fn escaped_text_resolves_to_itself(
       and settings.has((name, source))
       and resolve(settings, outside, options) returns resolved {
     expands_each(settings, outside, options)
-    uses_text(name, source, text, resolved.outcomes, options)
+    uses_text(name, source, text, resolved.spellings, resolved.outcomes, options)
   }
 }
 
@@ -161,7 +177,7 @@ pub proof fn escaped_fallback_resolves_to_itself(
   unset: Text,
   text: Text,
 ) {
-  require settings.has((name, source)) and is_unset(unset, settings, outside)
+  require settings.has((name, source)) and is_unset(unset, settings, outside, options)
   require text.size <= options.max_length and options.max_depth >= 1
   require text.size <= Size.max_items()  // No text in a running program is longer.
 
@@ -175,7 +191,7 @@ pub proof fn escaped_fallback_resolves_to_itself(
   if source.bytes == in_placeholder(unset, ":-", escaped(text))
       and resolve(settings, outside, options) returns resolved {
     expands_each(settings, outside, options)
-    uses_fallback(name, source, unset, text, resolved.outcomes, options)
+    uses_fallback(name, source, unset, text, resolved.spellings, resolved.outcomes, options)
   }
 }
 
@@ -189,7 +205,7 @@ pub proof fn escaped_message_is_reported_as_it_is(
   unset: Text,
   text: Text,
 ) {
-  require settings.has((name, source)) and is_unset(unset, settings, outside)
+  require settings.has((name, source)) and is_unset(unset, settings, outside, options)
 
   claim if placeholders.escape(text) returns message
       and source.bytes == in_placeholder(unset, ":?", message)
@@ -203,7 +219,7 @@ pub proof fn escaped_message_is_reported_as_it_is(
   if source.bytes == in_placeholder(unset, ":?", escaped(text))
       and resolve(settings, outside, options) returns resolved {
     expands_each(settings, outside, options)
-    uses_message(name, source, unset, text, resolved.outcomes, options)
+    uses_message(name, source, unset, text, resolved.spellings, resolved.outcomes, options)
   }
 }
 
@@ -232,7 +248,7 @@ pub proof fn escaped_text_is_kept_between_templates(
   if whole.1.bytes == left.1.bytes + escaped(text) + right.1.bytes
       and resolve(settings, outside, options) returns resolved {
     expands_each(settings, outside, options)
-    joins_values(left, right, whole, text, resolved.outcomes, options)
+    joins_values(left, right, whole, text, resolved.spellings, resolved.outcomes, options)
   }
 }
 
@@ -241,10 +257,13 @@ spec fn in_placeholder(name: [u8], marker: [u8], rest: [u8]) -> [u8] {
 }
 
 // A placeholder can spell this name, and nobody has declared it.
-spec fn is_unset(name: Text, settings: [(Text, Text)], outside: Map<Text, Text>) -> Bool {
-  grammar.is_name(name)
-    and not outside.has(name)
-    and every setting in settings { setting.0 != name }
+spec fn is_unset(
+  name: Text,
+  settings: [(Text, Text)],
+  outside: Map<Text, Text>,
+  options: Options,
+) -> Bool {
+  grammar.is_name(name) and not has_name(given_names(settings, outside), name, options.loose_names)
 }
 
 pub proof fn no_text_is_too_long(
@@ -253,7 +272,7 @@ pub proof fn no_text_is_too_long(
   options: Options,
   name: Text,
 ) {
-  require not outside.has(name)
+  require not has_name(outside.keys(), name, options.loose_names)
 
   claim if resolve(settings, outside, options) returns resolved
       and resolved.get(name) returns text {
@@ -263,10 +282,10 @@ pub proof fn no_text_is_too_long(
   if resolve(settings, outside, options) returns resolved {
     is_within_limits(
       resolved.outcomes,
-      placeholders.parse_all(settings.sorted()),
+      respell(placeholders.parse_all(settings.sorted()), resolved.spellings),
       outside,
       options,
-      Id { name },
+      Id { name: resolved.spellings.standard(name) },
     )
   }
 }
@@ -295,10 +314,14 @@ pub proof fn unused_text_is_ignored(
   outcomes: Outcomes,
   name: Text,
 ) {
-  require are_alike(a, b) and differ_only_where_unused(a, b, outcomes)
-  require if not layering.has_duplicates(a)
-      and layering.rank(a, layering.choose_spellings(a, options.loose_names)) returns ranking {
-    meaning.is_solution(outcomes, ranking.bodies, Map(), options)
+  require are_alike(a, b)
+  require if not layering.has_duplicates(a, options.loose_names)
+      and layering.choose_spellings(a, options.loose_names) returns spellings {
+    differ_only_where_unused(a, b, spellings, outcomes)
+      and if layering.rank(a, spellings) returns ranking
+          and respell(ranking.bodies, spellings) returns bodies {
+            meaning.is_solution(outcomes, bodies, Map(), options)
+          }
   }
 
   claim not (resolve_layers(a, options) returns _ and resolve_layers(b, options) fails _)
@@ -311,23 +334,31 @@ pub proof fn unused_text_is_ignored(
     tell_the_same(first, second, name)
   }
 
-  same_layout(a, b)
+  same_layout(a, b, options.loose_names)
   if resolve_layers(a, options) fails DuplicatesInLayer(one)
       and resolve_layers(b, options) fails DuplicatesInLayer(other) {
-    same_refusal(one, other, a, b)
+    same_refusal(one, other, a, b, options.loose_names)
   }
 
   // What solves `a` solves `b` too, with the same total, and each has only one solution.
-  if not layering.has_duplicates(a)
-      and layering.rank(a, layering.choose_spellings(a, options.loose_names)) returns one
-      and layering.rank(b, layering.choose_spellings(b, options.loose_names)) returns other {
-    solves_both(outcomes, one, other, a, b, options)
+  if not layering.has_duplicates(a, options.loose_names)
+      and layering.choose_spellings(a, options.loose_names) returns a_spellings
+      and layering.choose_spellings(b, options.loose_names) returns b_spellings
+      and layering.rank(a, a_spellings) returns a_ranking
+      and layering.rank(b, b_spellings) returns b_ranking
+      and respell(a_ranking.bodies, a_spellings) returns one
+      and respell(b_ranking.bodies, b_spellings) returns other {
+    same_standard(a_spellings, b_spellings, a, b, options.loose_names)
+    same_declarations(a, b, a_spellings, b_spellings)
+    ranks_alike(outcomes, a_ranking, b_ranking, a, b, a_spellings, b_spellings)
+    respells_alike(one, other, a_ranking.bodies, b_ranking.bodies, a_spellings, b_spellings)
+    keeps_solution(outcomes, one, other, Map(), options)
     if resolve_layers(a, options) returns first {
-      is_only_solution(first.outcomes, outcomes, one.bodies, options)
+      is_only_solution(first.outcomes, outcomes, one, options)
     }
 
     if resolve_layers(b, options) returns second {
-      is_only_solution(second.outcomes, outcomes, other.bodies, options)
+      is_only_solution(second.outcomes, outcomes, other, options)
       if resolve_layers(a, options) returns first { same_answers(first, second, name) }
     }
   }
@@ -351,10 +382,10 @@ pub proof fn order_in_a_layer_is_ignored(a: [Layer], b: [Layer], options: Option
     reordered_is_alike(a[at], b[at])
   }
 
-  same_layout(a, b)
+  same_layout(a, b, options.loose_names)
   if resolve_layers(a, options) fails DuplicatesInLayer(one)
       and resolve_layers(b, options) fails DuplicatesInLayer(other) {
-    same_refusal(one, other, a, b)
+    same_refusal(one, other, a, b, options.loose_names)
   }
 
   if resolve_layers(a, options) returns first {
@@ -363,7 +394,7 @@ pub proof fn order_in_a_layer_is_ignored(a: [Layer], b: [Layer], options: Option
 }
 
 pub proof fn one_layer_is_like_resolve(layer: Layer, options: Options, name: Text) {
-  require not extends_any(layer)
+  require not extends_any(layer, options.loose_names)
 
   claim not (resolve(layer.settings, layer.outside, options) returns _
     and resolve_layers([layer], options) fails _)
@@ -387,20 +418,31 @@ pub proof fn one_layer_is_like_resolve(layer: Layer, options: Options, name: Tex
     same_names(one.names, other.names)
   }
 
-  if not layer.has_duplicates()
-      and layering.rank(
-        [layer],
-        layering.choose_spellings([layer], options.loose_names),
-      ) returns ranking
-      and placeholders.parse_all(layer.settings.sorted()) returns flat {
+  if not layer.has_duplicates(options.loose_names)
+      and layering.choose_spellings([layer], options.loose_names) returns spellings
+      and layering.rank([layer], spellings) returns ranking
+      and respell(ranking.bodies, spellings) returns ranked
+      and placeholders.choose_spellings(
+        names_of(layer.settings.sorted()),
+        layer.outside,
+        options.loose_names,
+      ) returns flat_spellings
+      and placeholders.parse_all(layer.settings.sorted()) returns written
+      and respell(written, flat_spellings) returns flat {
+    ignores_order(names_of(layer.settings.sorted()) + layer.outside.keys(), layer.names())
+    chooses_like_flat(layer, spellings, options.loose_names)
+    same_choice(spellings, flat_spellings, layer.names(), options.loose_names)
+    respells_as_well(flat, written, flat_spellings, spellings)
+    prove are_from_layer(layer, spellings, ranking, ranked, written, flat, options.loose_names)
     if resolve_layers([layer], options) returns layered {
-      solves_like_flat(layer, ranking, flat, layered.outcomes, options)
+      solves_like_flat(layer, spellings, ranking, ranked, written, flat, layered.outcomes, options)
     }
 
     if resolve(layer.settings, layer.outside, options) returns plain {
-      solves_like_flat(layer, ranking, flat, plain.outcomes, options)
+      solves_like_flat(layer, spellings, ranking, ranked, written, flat, plain.outcomes, options)
       if resolve_layers([layer], options) returns layered {
-        is_only_solution(plain.outcomes, layered.outcomes, ranking.bodies, options)
+        is_only_solution(plain.outcomes, layered.outcomes, ranked, options)
+        keeps_spellings(layer, spellings, ranking)
         same_apart_from_labels(plain, layered, name)
       }
     }
@@ -409,53 +451,79 @@ pub proof fn one_layer_is_like_resolve(layer: Layer, options: Options, name: Tex
 
 // That includes a setting for which an outside value wins.
 pub proof fn no_layered_text_is_too_long(layers: [Layer], options: Options, name: Text) {
-  require layering.is_setting(layers, name)
+  require any layer in layers {
+    has_name(names_of(layer.settings), name, options.loose_names)
+  }
 
   claim if resolve_layers(layers, options) returns resolved and resolved.get(name) returns text {
     text.size <= options.max_length
   }
 
   if resolve_layers(layers, options) returns resolved {
-    ranking = layering.rank(layers, layering.choose_spellings(layers, options.loose_names))
-    prove ranking.bodies.get(Id { name }) is not some(:outside(_))
-    is_within_limits(resolved.outcomes, ranking.bodies, Map(), options, Id { name })
+    id = Id { name: resolved.spellings.standard(name) }
+    ranking = layering.rank(layers, resolved.spellings)
+    matches_by_standard(resolved.spellings, layers, name, options.loose_names)
+    prove layering.is_setting(layers, resolved.spellings, id.name)
+    prove ranking.bodies.get(id) is not some(:outside(_))
+    is_within_limits(
+      resolved.outcomes,
+      respell(ranking.bodies, resolved.spellings),
+      Map(),
+      options,
+      id,
+    )
   }
 }
 
 // Whatever is below it, the highest outside value comes back as it was given, and isn't scanned.
+// With `loose_names`, that's so in whichever spelling it's asked for.
 pub proof fn winning_outside_value_is_kept(
   layers: [Layer],
   options: Options,
   at: Size,
   name: Text,
+  asked: Text,
   text: Text,
 ) {
   require at < layers.size and layers[at].outside.get(name) == text
-  require every higher in at + 1..layers.size { not layers[higher].declares(name) }
-  require text.size <= options.max_length or not layering.is_setting(layers, name)
+  require is_same(name, asked, options.loose_names)
+  require every higher in at + 1..layers.size {
+    not has_name(layers[higher].names(), asked, options.loose_names)
+  }
 
-  claim if resolve_layers(layers, options) returns resolved { resolved.get(name) == text }
+  require text.size <= options.max_length or every layer in layers {
+    not has_name(names_of(layer.settings), asked, options.loose_names)
+  }
+
+  claim if resolve_layers(layers, options) returns resolved { resolved.get(asked) == text }
 
   if resolve_layers(layers, options) returns resolved {
-    highest_is_first(layers, name, at, 0)
-    body = layering.rank(layers, layering.choose_spellings(layers, options.loose_names)).bodies
-        .get(Id { name })
-      else never
-    prove layering.is_body_of(body, Id { name }, layers, at)
-    prove meaning.is_right(Id { name }, body, resolved.outcomes, options)
+    spellings = resolved.spellings
+    id = Id { name: spellings.standard(asked) }
+    ranking = layering.rank(layers, spellings)
+    matches_by_standard(spellings, layers, asked, options.loose_names)
+    prove layers[at].names().has(name)
+    highest_is_first(layers, spellings, id.name, at, 0)
+    body = ranking.bodies.get(id) else never
+    own = layering.spelled(ranking.other_spellings, id)
+    prove layering.is_body_of(body, id, own, layers, spellings, at)
+    prove layers[at].names().has(own) and own == name
+    kept = respell(ranking.bodies, spellings).get(id) else never
+    prove kept == body
+    prove meaning.is_right(id, kept, resolved.outcomes, options)
   }
 }
 
 // One of its templates names its own setting.
-spec fn extends_any(layer: Layer) -> Bool {
+spec fn extends_any(layer: Layer, is_loose: Bool) -> Bool {
   any setting in layer.settings {
-    template.parse(setting.1) returns pieces and mentions(pieces, setting.0)
+    template.parse(setting.1) returns pieces and mentions(pieces, setting.0, is_loose)
   }
 }
 
-spec fn mentions(pieces: [Piece], name: Text) -> Bool {
+spec fn mentions(pieces: [Piece], name: Text, is_loose: Bool) -> Bool {
   any piece in pieces {
-    piece is :placeholder(placeholder) and placeholder.name == name
+    piece is :placeholder(placeholder) and is_same(placeholder.name, name, is_loose)
   }
 }
 
@@ -489,10 +557,17 @@ spec fn has_same_names(a: Layer, b: Layer) -> Bool {
   }
 }
 
-spec fn differ_only_where_unused(a: [Layer], b: [Layer], outcomes: Outcomes) -> Bool {
+spec fn differ_only_where_unused(
+  a: [Layer],
+  b: [Layer],
+  spellings: Spellings,
+  outcomes: Outcomes,
+) -> Bool {
   a.size == b.size and every id: Id {
-    if declarers(a, id.name, 0).get(id.rank) is some(at) {
-      is_unused(outcomes, id) or has_same_text(a[at], b[at], id.name)
+    if declarers(a, spellings, id.name, 0).get(id.rank) is some(at) {
+      is_unused(outcomes, id) or every name: Text {
+        spellings.standard(name) != id.name or has_same_text(a[at], b[at], name)
+      }
     }
   }
 }

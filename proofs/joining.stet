@@ -203,38 +203,47 @@ proof fn means_right(
 }
 
 proof fn joins_meanings(
-  whole: [Piece],
-  left: [Piece],
-  right: [Piece],
+  written_whole: [Piece],
+  written_left: [Piece],
+  written_right: [Piece],
   lead: [Part],
   tail: [u8],
   text: [u8],
   start: Partial,
   end: Partial,
+  spellings: Spellings,
   outcomes: Outcomes,
   options: Options,
 ) {
-  require grammar.as_parts(left) == lead + text_parts(tail) and is_closed(lead)
-  require grammar.as_parts(whole) == lead + glued(tail + text, grammar.as_parts(right))
-  require meaning.of_template(left, none, outcomes, options) == :value(start)
-  require meaning.of_template(right, none, outcomes, options) == :value(end)
+  require grammar.as_parts(written_left) == lead + text_parts(tail) and is_closed(lead)
+  require grammar.as_parts(written_whole)
+    == lead + glued(tail + text, grammar.as_parts(written_right))
+  require meaning.of_template(respelled(written_left, spellings, none), none, outcomes, options)
+    == :value(start)
+  require meaning.of_template(respelled(written_right, spellings, none), none, outcomes, options)
+    == :value(end)
   require start.text.size + text.size + end.text.size <= options.max_length
 
-  claim meaning.of_template(whole, none, outcomes, options)
+  claim meaning.of_template(respelled(written_whole, spellings, none), none, outcomes, options)
     == :value(meaning.joined(start, text + end.text, end.depth))
 
+  whole = respelled(written_whole, spellings, none)
+  left = respelled(written_left, spellings, none)
+  right = respelled(written_right, spellings, none)
+  prove every i in 0..lead.size { written_whole[i] == written_left[i] }
   nothing = Partial { text: [], depth: 0 }
   prove every i in 0..lead.size {
     whole[i] == left[i] and i + stride(left[i], none, outcomes, options) <= lead.size
   }
 
-  prove if tail.size > 0 { grammar.as_part(left[lead.size]) == :text(tail) }
+  prove if tail.size > 0 { grammar.as_part(written_left[lead.size]) == :text(tail) }
   means_left(whole, left, lead.size, tail, 0, nothing, start, outcomes, options)
 
   // The text in the middle takes in any that `right` begins with.
   head: [u8] = if right.size > 0 and right[0] is :text(first) { first.bytes } else { [] }
   taken = if right.size > 0 and right[0] is :text(_) { 1 } else { 0 }
   shift = whole.size - right.size
+  prove every i in taken..right.size { written_whole[i + shift] == written_right[i] }
   prove every i in taken..right.size { whole[i + shift] == right[i] }
 
   base = meaning.joined(start, text, 0)
@@ -254,14 +263,15 @@ proof fn joins_values(
   right: (Text, Text),
   whole: (Text, Text),
   text: [u8],
+  spellings: Spellings,
   outcomes: Outcomes,
   options: Options,
 ) {
   require whole.1.bytes == left.1.bytes + escaped(text) + right.1.bytes
     and whole.1.size <= Size.max_items()
-  require is_expanded(left.0, left.1, outcomes, options)
-  require is_expanded(right.0, right.1, outcomes, options)
-  require is_expanded(whole.0, whole.1, outcomes, options)
+  require is_expanded(left.0, left.1, spellings, outcomes, options)
+  require is_expanded(right.0, right.1, spellings, outcomes, options)
+  require is_expanded(whole.0, whole.1, spellings, outcomes, options)
 
   claim if outcomes.get(Id { name: left.0 }) is some(:value(start))
       and outcomes.get(Id { name: right.0 }) is some(:value(end))
@@ -287,6 +297,7 @@ proof fn joins_values(
       text,
       Partial { text: start.text.bytes, depth: start.depth },
       Partial { text: end.text.bytes, depth: end.depth },
+      spellings,
       outcomes,
       options,
     )

@@ -30,13 +30,19 @@ proof fn same_total(outcomes: Outcomes, a: Map<Id, Body>, b: Map<Id, Body>) {
   sum_is_within(b.keys(), a.keys(), id => meaning.length_of(id, outcomes, a))
 }
 
-proof fn keeps_solution(outcomes: Outcomes, a: Map<Id, Body>, b: Map<Id, Body>, options: Options) {
-  require meaning.is_solution(outcomes, a, Map(), options)
+proof fn keeps_solution(
+  outcomes: Outcomes,
+  a: Map<Id, Body>,
+  b: Map<Id, Body>,
+  outside: Map<Text, Text>,
+  options: Options,
+) {
+  require meaning.is_solution(outcomes, a, outside, options)
   require every id: Id {
     a.has(id) == b.has(id) and (is_unused(outcomes, id) or a.get(id) == b.get(id))
   }
 
-  claim meaning.is_solution(outcomes, b, Map(), options)
+  claim meaning.is_solution(outcomes, b, outside, options)
   claim meaning.total_length(outcomes, a) == meaning.total_length(outcomes, b)
 
   same_total(outcomes, a, b)
@@ -54,112 +60,196 @@ proof fn is_only_solution(a: Outcomes, b: Outcomes, bodies: Map<Id, Body>, optio
 }
 
 proof fn counts_duplicates(layer: Layer) {
-  claim layer.has_duplicates() == any setting in layer.settings { layer.count_of(setting.0) > 1 }
+  claim layer.has_repeats() == any setting in layer.settings { layer.count_of(setting.0) > 1 }
 }
 
-proof fn same_duplicates(a: Layer, b: Layer) {
+proof fn same_duplicates(a: Layer, b: Layer, is_loose: Bool) {
   require has_same_names(a, b)
 
-  claim a.has_duplicates() == b.has_duplicates()
+  claim a.has_duplicates(is_loose) == b.has_duplicates(is_loose) and has_same_spellings(a, b)
   claim every name: Text {
-    a.has_template(name) == b.has_template(name) and a.count_of(name) == b.count_of(name)
+    a.is_duplicate(name, is_loose) == b.is_duplicate(name, is_loose)
   }
 
   counts_duplicates(a)
+  counts_duplicates(b)
+  prove has_same_spellings(a, b)
+  prove a.has_repeats() == b.has_repeats()
+  ignores_order(a.names(), b.names())
 }
 
-proof fn same_layout(a: [Layer], b: [Layer]) {
+proof fn same_layout(a: [Layer], b: [Layer], is_loose: Bool) {
   require are_alike(a, b)
 
-  claim every at in 0..a.size { a[at].has_duplicates() == b[at].has_duplicates() }
-  claim layering.has_duplicates(a) == layering.has_duplicates(b)
-  claim every name: Text { layering.is_setting(a, name) == layering.is_setting(b, name) }
-  claim every name: Text { declarers(a, name, 0) == declarers(b, name, 0) }
+  claim every at in 0..a.size {
+    a[at].has_duplicates(is_loose) == b[at].has_duplicates(is_loose)
+      and has_same_spellings(a[at], b[at])
+  } by {
+    same_duplicates(a[at], b[at], is_loose)
+  }
+
+  claim layering.has_duplicates(a, is_loose) == layering.has_duplicates(b, is_loose)
+}
+
+proof fn declares_alike(a: Layer, b: Layer, a_spellings: Spellings, b_spellings: Spellings) {
+  require has_same_spellings(a, b) and agree(a_spellings, b_spellings)
+
+  claim every name: Text {
+    a.has_template(name, a_spellings) == b.has_template(name, b_spellings)
+      and a.declares(name, a_spellings) == b.declares(name, b_spellings)
+  }
+
+  prove every setting in a.settings { names_of(b.settings).has(setting.0) }
+  prove every setting in b.settings { names_of(a.settings).has(setting.0) }
+}
+
+proof fn same_declarations(a: [Layer], b: [Layer], a_spellings: Spellings, b_spellings: Spellings) {
+  require are_spelled_alike(a, b) and agree(a_spellings, b_spellings)
+
+  claim every name: Text {
+    layering.is_setting(a, a_spellings, name) == layering.is_setting(b, b_spellings, name)
+  }
+
+  claim every name: Text {
+    declarers(a, a_spellings, name, 0) == declarers(b, b_spellings, name, 0)
+  }
 
   prove every at in 0..a.size {
-    a[at].has_duplicates() == b[at].has_duplicates()
-      and every name: Text { a[at].has_template(name) == b[at].has_template(name) }
+    every name: Text {
+      a[at].has_template(name, a_spellings) == b[at].has_template(name, b_spellings)
+        and a[at].declares(name, a_spellings) == b[at].declares(name, b_spellings)
+    }
   } by {
-    same_duplicates(a[at], b[at])
+    declares_alike(a[at], b[at], a_spellings, b_spellings)
   }
 
-  prove every name: Text { declarers(a, name, 0) == declarers(b, name, 0) } by {
-    same_declarers(a, b, name, 0)
+  prove every name: Text {
+    declarers(a, a_spellings, name, 0) == declarers(b, b_spellings, name, 0)
+  } by {
+    same_declarers(a, b, a_spellings, b_spellings, name, 0)
   }
 }
 
-proof fn same_declarers(a: [Layer], b: [Layer], name: Text, lowest: Int) {
-  require a.size == b.size
-    and every at in 0..a.size { a[at].declares(name) == b[at].declares(name) }
+proof fn same_declarers(
+  a: [Layer],
+  b: [Layer],
+  a_spellings: Spellings,
+  b_spellings: Spellings,
+  name: Text,
+  lowest: Int,
+) {
+  require a.size == b.size and every at in 0..a.size {
+    a[at].declares(name, a_spellings) == b[at].declares(name, b_spellings)
+  }
+
   decreases max(a.size - lowest, 0)
 
-  claim declarers(a, name, lowest) == declarers(b, name, lowest)
+  claim declarers(a, a_spellings, name, lowest) == declarers(b, b_spellings, name, lowest)
 
-  if lowest < a.size { same_declarers(a, b, name, lowest + 1) }
+  if lowest < a.size {
+    same_declarers(a, b, a_spellings, b_spellings, name, lowest + 1)
+  }
 }
 
-proof fn highest_is_first(layers: [Layer], name: Text, at: Int, lowest: Int) {
-  require 0 <= at < layers.size and layers[at].declares(name) and lowest >= 0
-  require every higher in at + 1..layers.size { not layers[higher].declares(name) }
+proof fn highest_is_first(layers: [Layer], spellings: Spellings, name: Text, at: Int, lowest: Int) {
+  require 0 <= at < layers.size and layers[at].declares(name, spellings) and lowest >= 0
+  require every higher in at + 1..layers.size { not layers[higher].declares(name, spellings) }
   decreases max(layers.size - lowest, 0)
 
   claim if lowest > at {
-    declarers(layers, name, lowest).size == 0
+    declarers(layers, spellings, name, lowest).size == 0
   } else {
-    declarers(layers, name, lowest).first() == at
+    declarers(layers, spellings, name, lowest).first() == at
   }
 
-  if lowest < layers.size { highest_is_first(layers, name, at, lowest + 1) }
+  if lowest < layers.size { highest_is_first(layers, spellings, name, at, lowest + 1) }
 }
 
-proof fn same_refusal(one: DuplicatesInLayer, other: DuplicatesInLayer, a: [Layer], b: [Layer]) {
-  require are_alike(a, b) and one.is_about(a) and other.is_about(b)
+proof fn same_refusal(
+  one: DuplicatesInLayer,
+  other: DuplicatesInLayer,
+  a: [Layer],
+  b: [Layer],
+  is_loose: Bool,
+) {
+  require are_alike(a, b) and one.is_about(a, is_loose) and other.is_about(b, is_loose)
 
   claim one == other
 
-  same_layout(a, b)
+  same_layout(a, b, is_loose)
+  at = a.find_where(layer => layer.has_duplicates(is_loose)) else never
+  same_duplicates(a[at], b[at], is_loose)
   same_names(one.names, other.names)
 }
 
-proof fn same_body(one: Body, other: Body, id: Id, a: [Layer], b: [Layer], at: Int) {
-  require are_alike(a, b) and 0 <= at < a.size and has_same_text(a[at], b[at], id.name)
-  require not b[at].has_duplicates()
-    and layering.is_setting(a, id.name) == layering.is_setting(b, id.name)
-  require layering.is_body_of(one, id, a, at) and layering.is_body_of(other, id, b, at)
+proof fn same_body(
+  id: Id,
+  first: Ranking,
+  second: Ranking,
+  a: [Layer],
+  b: [Layer],
+  a_spellings: Spellings,
+  b_spellings: Spellings,
+  at: Int,
+) {
+  require are_spelled_alike(a, b) and 0 <= at < a.size and agree(a_spellings, b_spellings)
+  require b[at].declares_once(b_spellings)
+    and layering.is_setting(a, a_spellings, id.name) == layering.is_setting(b, b_spellings, id.name)
+  require first.bodies.get(id) is some(body)
+    and layering.is_body_of(
+      body,
+      id,
+      layering.spelled(first.other_spellings, id),
+      a,
+      a_spellings,
+      at,
+    )
+  require second.bodies.get(id) is some(body)
+    and layering.is_body_of(
+      body,
+      id,
+      layering.spelled(second.other_spellings, id),
+      b,
+      b_spellings,
+      at,
+    )
 
-  claim one == other
+  spec name = layering.spelled(first.other_spellings, id)
+  claim name == layering.spelled(second.other_spellings, id)
+  claim if has_same_text(a[at], b[at], name) { first.bodies.get(id) == second.bodies.get(id) }
+
+  prove a[at].outside.has(name) or names_of(a[at].settings).has(name)
+  prove b[at].names().has(name) and b[at].names().has(layering.spelled(second.other_spellings, id))
 }
 
-proof fn solves_both(
+proof fn ranks_alike(
   outcomes: Outcomes,
   first: Ranking,
   second: Ranking,
   a: [Layer],
   b: [Layer],
-  options: Options,
+  a_spellings: Spellings,
+  b_spellings: Spellings,
 ) {
-  require are_alike(a, b)
-    and differ_only_where_unused(a, b, outcomes)
-    and not layering.has_duplicates(b)
-  require first.has_bodies_of(a) and layering.lists_declarers(first.declaring, a, 0)
-  require second.has_bodies_of(b) and layering.lists_declarers(second.declaring, b, 0)
-  require meaning.is_solution(outcomes, first.bodies, Map(), options)
+  require are_spelled_alike(a, b) and differ_only_where_unused(a, b, a_spellings, outcomes)
+  require agree(a_spellings, b_spellings) and every layer in b { layer.declares_once(b_spellings) }
+  require first.has_bodies_of(a, a_spellings)
+    and layering.lists_declarers(first.declaring, a, a_spellings, 0)
+  require second.has_bodies_of(b, b_spellings)
+    and layering.lists_declarers(second.declaring, b, b_spellings, 0)
 
-  claim meaning.is_solution(outcomes, second.bodies, Map(), options)
-  claim meaning.total_length(outcomes, first.bodies)
-    == meaning.total_length(outcomes, second.bodies)
-
-  same_layout(a, b)
-  prove every id: Id {
+  claim every id: Id {
     first.bodies.has(id) == second.bodies.has(id)
+      and layering.spelled(first.other_spellings, id)
+        == layering.spelled(second.other_spellings, id)
       and (is_unused(outcomes, id) or first.bodies.get(id) == second.bodies.get(id))
   } by {
-    if declarers(a, id.name, 0).get(id.rank) is some(at) and not is_unused(outcomes, id) {
-      same_body(first.bodies[id], second.bodies[id], id, a, b, at)
+    if declarers(a, a_spellings, id.name, 0).get(id.rank) is some(at) {
+      same_body(id, first, second, a, b, a_spellings, b_spellings, at)
     }
   }
 
-  keeps_solution(outcomes, first.bodies, second.bodies, options)
+  same_declarations(a, b, a_spellings, b_spellings)
 }
 
 proof fn same_winners(a: Outcomes, b: Outcomes) {
@@ -172,7 +262,11 @@ proof fn same_winners(a: Outcomes, b: Outcomes) {
 
 proof fn same_answers(first: ResolvedLayers, second: ResolvedLayers, name: Text) {
   require every id: Id { first.outcomes.get(id) == second.outcomes.get(id) }
-  require first.labels == second.labels
+  require first.labels == second.labels and agree(first.spellings, second.spellings)
+  require every id: Id {
+    layering.spelled(first.other_spellings, id) == layering.spelled(second.other_spellings, id)
+  }
+
   require every other: Text {
     first.names.has(other) == second.names.has(other)
       and layering.listed(first.declaring, other) == layering.listed(second.declaring, other)
@@ -187,7 +281,7 @@ proof fn same_answers(first: ResolvedLayers, second: ResolvedLayers, name: Text)
   }
 
   if first.get(name) fails one and second.get(name) fails other {
-    id = Id { name }
+    id = Id { name: first.spellings.standard(name) }
     same_failure(
       failure.explain(first.outcomes, id),
       failure.explain(second.outcomes, id),

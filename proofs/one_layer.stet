@@ -10,7 +10,7 @@ proof fn ignores_below(
   outcomes: Outcomes,
   options: Options,
 ) {
-  require not mentions(pieces, below.name)
+  require not mentions(pieces, below.name, false)
   decreases max(pieces.size - at, 0)
 
   claim meaning.of_rest(pieces, below, at, done, outcomes, options)
@@ -42,57 +42,127 @@ spec fn is_like_flat(
     and meaning.of_body(body, outcomes, options) == meaning.of_body(plain, outcomes, options)
 }
 
+proof fn chooses_like_flat(layer: Layer, spellings: Spellings, is_loose: Bool) {
+  require layering.are_standard(spellings, [layer], is_loose)
+
+  claim spellings.is_chosen_from(layer.names(), is_loose)
+
+  prove every name: Text {
+    if has_name(layer.names(), name, is_loose) {
+      layer.names().has(spellings.standard(name))
+    } else {
+      spellings.standard(name) == name
+    }
+  } by {
+    has_either_kind(layer, name, is_loose)
+    unfold layering.is_highest(spellings.standard(name), name, [layer], 1, is_loose) 2
+    unfold layering.is_highest_outside(spellings.standard(name), name, [layer], 1, is_loose) 2
+  }
+}
+
+// A lone layer's names are all standard.
+proof fn keeps_spellings(layer: Layer, spellings: Spellings, ranking: Ranking) {
+  require ranking.has_bodies_of([layer], spellings)
+  require every name in layer.names() { spellings.standard(name) == name }
+
+  claim every id: Id { layering.spelled(ranking.other_spellings, id) == id.name }
+  claim every name: Text {
+    layering.is_setting([layer], spellings, name)
+        == layer.settings.any(setting => setting.0 == name)
+      and layer.declares(name, spellings) == layer.names().has(name)
+  }
+
+  prove every setting in layer.settings {
+    layer.names().has(setting.0) and spellings.standard(setting.0) == setting.0
+  }
+
+  prove every name, _ in layer.outside {
+    layer.names().has(name) and spellings.standard(name) == name
+  }
+}
+
+// `ranked` is the bodies that `resolve_layers` expands for the layer, and `flat` those of
+// `resolve`.
+spec fn are_from_layer(
+  layer: Layer,
+  spellings: Spellings,
+  ranking: Ranking,
+  ranked: Map<Id, Body>,
+  written: Map<Id, Body>,
+  flat: Map<Id, Body>,
+  is_loose: Bool,
+) -> Bool {
+  not layer.has_repeats()
+    and not extends_any(layer, is_loose)
+    and (every name in layer.names() { spellings.standard(name) == name })
+    and (every name: Text { is_same(spellings.standard(name), name, is_loose) })
+    and ranking.has_bodies_of([layer], spellings)
+    and layering.lists_declarers(ranking.declaring, [layer], spellings, 0)
+    and placeholders.are_parsed(written, layer.settings)
+    and declaration.are_respelled(ranked, ranking.bodies, spellings)
+    and declaration.are_respelled(flat, written, spellings)
+}
+
 proof fn ranks_like_flat(
   id: Id,
   layer: Layer,
+  spellings: Spellings,
   ranking: Ranking,
+  ranked: Map<Id, Body>,
+  written: Map<Id, Body>,
   flat: Map<Id, Body>,
   outcomes: Outcomes,
   options: Options,
 ) {
-  require not layer.has_duplicates() and not extends_any(layer)
-  require ranking.has_bodies_of([layer]) and layering.lists_declarers(ranking.declaring, [layer], 0)
-  require placeholders.are_parsed(flat, layer.settings)
+  require are_from_layer(layer, spellings, ranking, ranked, written, flat, options.loose_names)
 
-  claim is_like_flat(id, ranking.bodies, flat, layer.outside, outcomes, options)
+  claim is_like_flat(id, ranked, flat, layer.outside, outcomes, options)
 
+  keeps_spellings(layer, spellings, ranking)
   prove layering.listed(ranking.declaring, id.name)
-    == if layer.declares(id.name) { [0] } else { [] }
+    == if layer.declares(id.name, spellings) { [0] } else { [] }
 
   body = ranking.bodies.get(id) else return
-  prove layering.is_body_of(body, id, [layer], 0)
+  prove layering.is_body_of(body, id, id.name, [layer], spellings, 0)
   if body is :template(parsed) and parsed.below is some(below) {
-    ignores_below(parsed.pieces, below, 0, Partial { text: [], depth: 0 }, outcomes, options)
+    prove not mentions(parsed.pieces, below.name, options.loose_names)
+    prove written.get(id) is some(:template(plain)) and plain.pieces == parsed.pieces
+    pieces = respelled(parsed.pieces, spellings, none)
+    prove respelled(parsed.pieces, spellings, below) == pieces
+    ignores_below(pieces, below, 0, Partial { text: [], depth: 0 }, outcomes, options)
   }
 }
 
 proof fn solves_like_flat(
   layer: Layer,
+  spellings: Spellings,
   ranking: Ranking,
+  ranked: Map<Id, Body>,
+  written: Map<Id, Body>,
   flat: Map<Id, Body>,
   outcomes: Outcomes,
   options: Options,
 ) {
-  require not layer.has_duplicates() and not extends_any(layer)
-  require ranking.has_bodies_of([layer]) and layering.lists_declarers(ranking.declaring, [layer], 0)
-  require placeholders.are_parsed(flat, layer.settings)
+  require are_from_layer(layer, spellings, ranking, ranked, written, flat, options.loose_names)
 
-  claim meaning.is_solution(outcomes, ranking.bodies, Map(), options)
+  claim meaning.is_solution(outcomes, ranked, Map(), options)
     == meaning.is_solution(outcomes, flat, layer.outside, options)
-  claim meaning.total_length(outcomes, ranking.bodies) == meaning.total_length(outcomes, flat)
+  claim meaning.total_length(outcomes, ranked) == meaning.total_length(outcomes, flat)
 
   prove every id: Id {
-    is_like_flat(id, ranking.bodies, flat, layer.outside, outcomes, options)
+    is_like_flat(id, ranked, flat, layer.outside, outcomes, options)
   } by {
-    ranks_like_flat(id, layer, ranking, flat, outcomes, options)
+    ranks_like_flat(id, layer, spellings, ranking, ranked, written, flat, outcomes, options)
   }
 
-  same_total(outcomes, ranking.bodies, flat)
+  same_total(outcomes, ranked, flat)
 }
 
 proof fn same_apart_from_labels(plain: Resolved, layered: ResolvedLayers, name: Text) {
   require every id: Id { plain.outcomes.get(id) == layered.outcomes.get(id) }
   require every other: Text { plain.names.has(other) == layered.names.has(other) }
+  require agree(plain.spellings, layered.spellings)
+  require every id: Id { layering.spelled(layered.other_spellings, id) == id.name }
 
   claim differ_only_in_labels(plain, layered, name)
 
@@ -103,7 +173,7 @@ proof fn same_apart_from_labels(plain: Resolved, layered: ResolvedLayers, name: 
   }
 
   if plain.get(name) fails _ and layered.get(name) fails _ {
-    id = Id { name }
+    id = Id { name: plain.spellings.standard(name) }
     same_failure(
       failure.explain(plain.outcomes, id),
       failure.explain(layered.outcomes, id),
