@@ -514,6 +514,94 @@ pub proof fn winning_outside_value_is_kept(
   }
 }
 
+// What `is_same` means with `loose_names`, without the key by which it's worked out.
+pub proof fn only_case_and_marks_are_ignored(a: Text, b: Text) {
+  claim is_same(a, b, true)
+    == (a.size == b.size
+      and every at in 0..a.size { are_interchangeable(a.bytes[at], b.bytes[at]) })
+
+  prove every x: u8, y: u8 {
+    (spelling.folded_byte(x) == spelling.folded_byte(y)) == are_interchangeable(x, y)
+  }
+}
+
+spec fn are_interchangeable(a: u8, b: u8) -> Bool {
+  a == b
+    or (a is '.' | '-' | '_' and b is '.' | '-' | '_')
+    or (a is 'A'..='Z' and b is 'a'..='z' and a - 'A' == b - 'a')
+    or (a is 'a'..='z' and b is 'A'..='Z' and a - 'a' == b - 'A')
+}
+
+pub proof fn any_spelling_can_be_asked_for(
+  settings: [(Text, Text)],
+  outside: Map<Text, Text>,
+  options: Options,
+  name: Text,
+  asked: Text,
+) {
+  require given_names(settings, outside).has(name) and is_same(name, asked, options.loose_names)
+
+  claim if resolve(settings, outside, options) returns resolved {
+    (if resolved.get(name) returns text { resolved.get(asked) == text })
+      and if resolved.get(name) fails one { resolved.get(asked) fails other and one == other }
+  }
+
+  if resolve(settings, outside, options) returns resolved {
+    prove not is_clashing(name, given_names(settings, outside)) or not options.loose_names
+    prove resolved.spellings.standard(name) == name and resolved.spellings.standard(asked) == name
+  }
+}
+
+pub proof fn any_spelling_can_be_asked_for_in_layers(
+  layers: [Layer],
+  options: Options,
+  at: Size,
+  name: Text,
+  asked: Text,
+) {
+  require at < layers.size
+    and layers[at].names().has(name)
+    and is_same(name, asked, options.loose_names)
+
+  claim if resolve_layers(layers, options) returns resolved {
+    resolved.origins(name) == resolved.origins(asked)
+      and (if resolved.get(name) returns text { resolved.get(asked) == text })
+      and if resolved.get(name) fails one { resolved.get(asked) fails other and one == other }
+  }
+
+  if resolve_layers(layers, options) returns resolved {
+    shares_standard(resolved.spellings, layers, at, name, asked, options.loose_names)
+  }
+}
+
+pub proof fn highest_template_is_listed(
+  layers: [Layer],
+  options: Options,
+  at: Size,
+  name: Text,
+  other: Text,
+) {
+  require at < layers.size and names_of(layers[at].settings).has(name)
+  require every higher in at + 1..layers.size {
+    not has_name(names_of(layers[higher].settings), name, options.loose_names)
+  }
+
+  require is_same(name, other, options.loose_names)
+
+  claim if resolve_layers(layers, options) returns resolved {
+    resolved.names.has(other) == (other == name)
+  }
+
+  if resolve_layers(layers, options) returns resolved {
+    standard = resolved.spellings.standard(name)
+    finds_highest(standard, name, layers, at, layers.size, options.loose_names)
+    prove layers[at].names().has(name) and layers[at].names().has(standard)
+    prove not is_clashing(name, layers[at].names()) or not options.loose_names
+    prove standard == name
+    shares_standard(resolved.spellings, layers, at, name, other, options.loose_names)
+  }
+}
+
 // One of its templates names its own setting.
 spec fn extends_any(layer: Layer, is_loose: Bool) -> Bool {
   any setting in layer.settings {

@@ -102,6 +102,29 @@ proof fn same_highest(one: (Text, Text), other: (Text, Text), a: [Layer], b: [La
   }
 }
 
+proof fn finds_highest(
+  standard: Text,
+  name: Text,
+  layers: [Layer],
+  at: Int,
+  count: Int,
+  is_loose: Bool,
+) {
+  require 0 <= at < count <= layers.size and names_of(layers[at].settings).has(name)
+  require every higher in at + 1..count {
+    not has_name(names_of(layers[higher].settings), name, is_loose)
+  }
+
+  require layering.is_highest(standard, name, layers, count, is_loose)
+  decreases count
+
+  claim names_of(layers[at].settings).has(standard)
+
+  if at < count - 1 {
+    finds_highest(standard, name, layers, at, count - 1, is_loose)
+  }
+}
+
 proof fn same_standard(
   first: Spellings,
   second: Spellings,
