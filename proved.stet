@@ -4,15 +4,15 @@ part proofs/escapes
 part proofs/joining
 part proofs/layers
 part proofs/one_layer
-part proofs/spellings
+part proofs/respelling, proofs/spellings
 part proofs/uniqueness
 
 import ./declaration { Body, Id, Template, respell, respelled }
 import ./expansion { Outcomes, TotalTooLong, has_value, is_unused }
-import ./failure { Trace }
+import ./failure { Failure, Trace }
 import ./grammar { Part, Reader, begins_with_separator }
 import ./layering { Layer, Ranking, declarers, given_names, names_of }
-import ./meaning { Partial, stride, with_piece }
+import ./meaning { Meaning, Partial, stride, with_piece }
 import ./placeholders {
   DuplicateNames, DuplicatesInLayer, Options, Resolved, ResolvedLayers, resolve, resolve_layers,
 }
@@ -600,6 +600,170 @@ pub proof fn highest_template_is_listed(
     prove standard == name
     shares_standard(resolved.spellings, layers, at, name, other, options.loose_names)
   }
+}
+
+pub proof fn placeholder_spelling_is_ignored(
+  a: [(Text, Text)],
+  b: [(Text, Text)],
+  outside: Map<Text, Text>,
+  options: Options,
+  name: Text,
+) {
+  require options.loose_names and are_same_settings(a, b)
+
+  claim if resolve(a, outside, options) returns first
+      and resolve(b, outside, options) returns second {
+    differ_only_where_undeclared(first, second, name, given_names(b, outside))
+  }
+
+  if resolve(a, outside, options) returns first and resolve(b, outside, options) returns second {
+    a_written = placeholders.parse_all(a.sorted())
+    b_written = placeholders.parse_all(b.sorted())
+    a_bodies = respell(a_written, first.spellings)
+    b_bodies = respell(b_written, second.spellings)
+    keeps_names(a, b)
+    ignores_order(given_names(a, outside), given_names(b, outside))
+    same_choice(first.spellings, second.spellings, given_names(a, outside), true)
+    parses_in_any_order(a_written, a)
+    parses_in_any_order(b_written, b)
+    parses_all_the_same(a_written, b_written, a, b)
+    respells_as_well(a_bodies, a_written, first.spellings, second.spellings)
+    prove every given in given_names(b, outside) { is_standard(given, second.spellings) }
+    prove every id: Id {
+      second.outcomes.has(id) == (id.rank == 0 and given_names(b, outside).has(id.name))
+    }
+
+    respells_nearly(
+      a_bodies, b_bodies, a_written, b_written, second.spellings, outside, second.outcomes,
+    )
+    near_outcomes(first.outcomes, second.outcomes, a_bodies, b_bodies, outside, options)
+    extends_nothing(a_bodies, a_written, a, first.spellings)
+    names_only_winners(first.outcomes, a_bodies, outside, options)
+    near_plain_answers(first, second, name, given_names(b, outside))
+  }
+}
+
+pub proof fn placeholder_spelling_is_ignored_in_layers(
+  a: [Layer],
+  b: [Layer],
+  options: Options,
+  name: Text,
+) {
+  require options.loose_names and are_same_layers(a, b)
+
+  claim if resolve_layers(a, options) returns first and resolve_layers(b, options) returns second {
+    differ_only_in_missing_names(first, second, name)
+  }
+
+  prove every at in 0..a.size { has_same_spellings(a[at], b[at]) } by {
+    keeps_names(a[at].settings, b[at].settings)
+  }
+
+  if resolve_layers(a, options) returns first and resolve_layers(b, options) returns second {
+    one = layering.rank(a, first.spellings)
+    other = layering.rank(b, second.spellings)
+    a_bodies = respell(one.bodies, first.spellings)
+    b_bodies = respell(other.bodies, second.spellings)
+    same_standard(first.spellings, second.spellings, a, b, true)
+    same_declarations(a, b, first.spellings, second.spellings)
+    ranks_the_same(one, other, a, b, first.spellings, second.spellings)
+    ranks_by_standard(other, b, second.spellings)
+    respells_as_well(a_bodies, one.bodies, first.spellings, second.spellings)
+    respells_nearly(
+      a_bodies,
+      b_bodies,
+      one.bodies,
+      other.bodies,
+      second.spellings,
+      Map(),
+      second.outcomes,
+    )
+    near_outcomes(first.outcomes, second.outcomes, a_bodies, b_bodies, Map(), options)
+    near_answers(first, second, name)
+  }
+}
+
+// They differ only in how their placeholders spell names, as do those of the next four functions.
+spec fn are_same_layers(a: [Layer], b: [Layer]) -> Bool {
+  a.size == b.size and every at in 0..a.size {
+    a[at].label == b[at].label
+      and a[at].outside == b[at].outside
+      and are_same_settings(a[at].settings, b[at].settings)
+  }
+}
+
+spec fn are_same_settings(a: [(Text, Text)], b: [(Text, Text)]) -> Bool {
+  a.size == b.size
+    and every at in 0..a.size { a[at].0 == b[at].0 and is_same_template(a[at].1, b[at].1) }
+}
+
+spec fn is_same_template(a: Text, b: Text) -> Bool {
+  opaque
+  a == b
+    or (template.parse(a) returns one
+      and template.parse(b) returns other
+      and are_same_pieces(one, other))
+}
+
+spec fn are_same_pieces(a: [Piece], b: [Piece]) -> Bool {
+  a.size == b.size and every at in 0..a.size { is_same_piece(a[at], b[at]) }
+}
+
+spec fn is_same_piece(a: Piece, b: Piece) -> Bool {
+  :placeholder(one) = a else return a == b
+  b is :placeholder(other)
+    and is_same(one.name, other.name, true)
+    and one.if_missing == other.if_missing
+}
+
+spec fn differ_only_where_undeclared(
+  first: Resolved,
+  second: Resolved,
+  name: Text,
+  declared: [Text],
+) -> Bool {
+  opaque
+  first.names == second.names
+    and (if first.failed_names() returns one and second.failed_names() returns other {
+      one == other
+    })
+    and (if first.get(name) returns text { second.get(name) returns same and same == text })
+    and (if second.get(name) returns _ { first.get(name) returns _ })
+    and if first.get(name) fails one and second.get(name) fails other {
+      is_same_failure(one, other, declared)
+    }
+}
+
+// They can only differ in how they spell a name that isn't `declared`.
+spec fn is_same_failure(one: Failure, other: Failure, declared: [Text]) -> Bool {
+  opaque
+  one.reason == other.reason
+    and one.chain.size == other.chain.size
+    and every at, link in one.chain { is_same(link, other.chain[at], not declared.has(link)) }
+}
+
+// Only a missing name has no label.
+spec fn differ_only_in_missing_names(
+  first: ResolvedLayers,
+  second: ResolvedLayers,
+  name: Text,
+) -> Bool {
+  opaque
+  first.names == second.names
+    and (if first.failed_names() returns one and second.failed_names() returns other {
+      one == other
+    })
+    and (if first.origins(name) returns one and second.origins(name) returns other { one == other })
+    and (if first.get(name) returns text { second.get(name) returns same and same == text })
+    and (if second.get(name) returns _ { first.get(name) returns _ })
+    and if first.get(name) fails one and second.get(name) fails other {
+      one.reason == other.reason
+        and one.chain.size == other.chain.size
+        and every at, link in one.chain {
+          link.label == other.chain[at].label
+            and is_same(link.name, other.chain[at].name, link.label is none)
+        }
+    }
 }
 
 // One of its templates names its own setting.

@@ -21,7 +21,46 @@ spec fn is_served(
         }
 }
 
-// What a solution says of one declaration.
+// They're equal, or else they stop at two spellings of one missing name.
+spec fn is_near(a: Meaning, b: Meaning, outcomes: Outcomes) -> Bool {
+  a == b or match a {
+    :blocked_by(one) => b is :blocked_by(other) and are_one_missing_name(one, other, outcomes)
+    :fault(:required(one)) => b is :fault(:required(other))
+      and one.message == other.message
+      and are_one_missing_name(one.id, other.id, outcomes)
+    else => false
+  }
+}
+
+spec fn are_one_missing_name(a: Id, b: Id, outcomes: Outcomes) -> Bool {
+  is_same(a.name, b.name, true) and not outcomes.has(a) and not outcomes.has(b)
+}
+
+// It's a solution, except perhaps for how it spells missing names.
+spec fn is_near_solution(
+  outcomes: Outcomes,
+  bodies: Map<Id, Body>,
+  outside: Map<Text, Text>,
+  options: Options,
+) -> Bool {
+  meaning.has_ids(outcomes, bodies, outside)
+    and every id, body in bodies { is_nearly_right(id, body, outcomes, bodies, options) }
+}
+
+spec fn is_nearly_right(
+  id: Id,
+  body: Body,
+  outcomes: Outcomes,
+  bodies: Map<Id, Body>,
+  options: Options,
+) -> Bool {
+  if not meaning.is_used(id, outcomes, bodies, options) { return is_unused(outcomes, id) }
+
+  outcomes.get(id) is some(outcome)
+    and is_near(meaning.as_meaning(outcome), meaning.of_body(body, outcomes, options), outcomes)
+}
+
+// What that says of one declaration.
 proof fn solves(
   outcomes: Outcomes,
   bodies: Map<Id, Body>,
@@ -29,11 +68,11 @@ proof fn solves(
   options: Options,
   id: Id,
 ) {
-  require declaration.is_linked(bodies) and meaning.is_solution(outcomes, bodies, outside, options)
+  require declaration.is_linked(bodies) and is_near_solution(outcomes, bodies, outside, options)
   require bodies.has(id)
 
   claim is_unused(outcomes, id) != meaning.is_used(id, outcomes, bodies, options)
-  claim is_unused(outcomes, id) or meaning.is_right(id, bodies[id], outcomes, options)
+  claim is_nearly_right(id, bodies[id], outcomes, bodies, options)
   claim if not is_unused(outcomes, id) and bodies[id] is :template(parsed) {
     is_served(parsed, 0, Partial { text: [], depth: 0 }, outcomes, options)
   }
@@ -99,8 +138,8 @@ proof fn same_values(
   options: Options,
   depth: Int,
 ) {
-  require meaning.is_solution(a, bodies, outside, options)
-    and meaning.is_solution(b, bodies, outside, options)
+  require is_near_solution(a, bodies, outside, options)
+    and is_near_solution(b, bodies, outside, options)
   require declaration.is_linked(bodies) and has_same_ids(a, b)
   decreases max(depth, 0)
 
@@ -173,13 +212,17 @@ proof fn same_outcome(
   options: Options,
   id: Id,
 ) {
-  require meaning.is_solution(a, bodies, outside, options)
-    and meaning.is_solution(b, bodies, outside, options)
+  require is_near_solution(a, bodies, outside, options)
+    and is_near_solution(b, bodies, outside, options)
   require declaration.is_linked(bodies) and has_same_ids(a, b) and has_same_values(a, b)
   decreases id.rank
 
   spec nothing = Partial { text: [], depth: 0 }
-  claim a.get(id) == b.get(id)
+  claim is_unused(a, id) == is_unused(b, id)
+  claim if not is_unused(a, id) and bodies.get(id) is some(used) {
+    meaning.of_body(used, a, options) == meaning.of_body(used, b, options)
+  }
+
   claim if not is_unused(a, id)
       and bodies.get(id) is some(:template(parsed))
       and parsed.below is some(below) {
@@ -201,6 +244,30 @@ proof fn same_outcome(
   }
 }
 
+proof fn all_same_values(
+  a: Outcomes,
+  b: Outcomes,
+  bodies: Map<Id, Body>,
+  outside: Map<Text, Text>,
+  options: Options,
+) {
+  require is_near_solution(a, bodies, outside, options)
+    and is_near_solution(b, bodies, outside, options)
+  require declaration.is_linked(bodies)
+
+  claim has_same_ids(a, b) and has_same_values(a, b)
+
+  same_values(a, b, bodies, outside, options, options.max_depth + 1)
+  same_values(b, a, bodies, outside, options, options.max_depth + 1)
+  prove every id: Id {
+    if a.get(id) is some(:value(value)) { value.depth <= options.max_depth }
+  }
+
+  prove every id: Id {
+    if b.get(id) is some(:value(value)) { value.depth <= options.max_depth }
+  }
+}
+
 proof fn same_outcomes(
   a: Outcomes,
   b: Outcomes,
@@ -214,16 +281,7 @@ proof fn same_outcomes(
 
   claim every id: Id { a.get(id) == b.get(id) }
 
-  same_values(a, b, bodies, outside, options, options.max_depth + 1)
-  same_values(b, a, bodies, outside, options, options.max_depth + 1)
-  prove every id: Id {
-    if a.get(id) is some(:value(value)) { value.depth <= options.max_depth }
-  }
-
-  prove every id: Id {
-    if b.get(id) is some(:value(value)) { value.depth <= options.max_depth }
-  }
-
+  all_same_values(a, b, bodies, outside, options)
   prove every id: Id { a.get(id) == b.get(id) } by {
     same_outcome(a, b, bodies, outside, options, id)
   }
