@@ -213,6 +213,13 @@ test "names in any spelling match the plain version, with loose_names on or off"
     declared = settings.map(setting => setting.0).sorted()
     expect resolved.names == declared
     expect resolved.failed_names() == declared.filter(name => world.answer(name) is :failure(_))
+
+    var tight = Options { ..world.options, max_total_length: world.total_length() }
+    expect placeholders.resolve(settings, world.outside, tight) succeeds
+    if tight.max_total_length > 0 {
+      tight.max_total_length -= 1
+      expect placeholders.resolve(settings, world.outside, tight) fails TotalTooLong(_)
+    }
   }
 }
 
