@@ -62,6 +62,7 @@ A `Failure` has a `chain` of names, from the one that you asked for to the cause
 | `max_length` | 1,048,576 | The most bytes in one setting's text |
 | `max_total_length` | 67,108,864 | The most bytes in the texts of all the settings that resolve, added together |
 | `empty_is_missing` | true | Whether an empty value triggers `:-` and `:?` |
+| `loose_names` | false | Whether `DB_HOST` and `db.host` are the same name. See [Loose names](#loose-names) |
 
 A setting that passes `max_depth` or `max_length` fails, along with those that need it. If the total passes `max_total_length`, the whole call fails, and you can handle just that with `catch placeholders.TotalTooLong(refusal) { … }`. Settings that fail count for nothing in the total, and an outside value counts only where it's put into a setting's text.
 
@@ -115,7 +116,35 @@ error: url [base] -> host [prod] -> REGION: not defined
 
 A `LayeredFailure` has the same `reason` as a `Failure`, and its `chain` is a list of `Link { name, label }`. A missing name's label is `none`. Labels are only shown, and needn't differ.
 
+## Loose names
+A shell can't export `db.host`. With `loose_names`, in either call, `DB_HOST` can stand for it.
+
+```stet
+import acme/placeholders { Layer, Options }
+
+fn main() {
+  layers = [
+    Layer { label: "base", settings: [("db.host", "localhost"), ("url", `pg://${db.host}`)] },
+    Layer { label: "env", outside: Map.of_pairs([("DB_HOST", "db1")]) },
+  ]
+
+  resolved = placeholders.resolve_layers(layers, Options { loose_names: true })
+  for name in resolved.names { Console.print("{name} = {resolved.get(name)}") }
+}
+```
+```text
+db.host = db1
+url = pg://db1
+```
+
+- **Matching.** Two spellings are the same name if they differ only in the case of A to Z, and in which of `.`, `-` and `_` they have at a place. So `dbhost` and `db__host` aren't `db.host`, and `É` isn't `é`. That goes for placeholders, overriding, extending, `get` and `origins`. Texts, outside values, messages and labels are left as they are.
+- **Lists.** `names` and `failed_names()` spell a setting as its highest template's declaration does, even if an outside value wins, and are sorted by those spellings.
+- **Chains.** Each link is spelled as its own declaration is. A missing name is spelled as in the placeholder at which the template stopped, or as you gave it to `get`.
+- **Duplicates.** Two spellings of one name are duplicates, unless they're in different layers, and the refusal lists both. That includes two outside values, even with the same text. So if your environment has both `http_proxy` and `HTTP_PROXY`, leave one out, or put them in different layers.
+
 ## What's proved
+These hold with `loose_names` on or off.
+
 **Templates**
 - Every template is read into just the pieces that grammar.stet gives, or else gets just the syntax error that it gives, at the same byte. That covers which characters a name can hold, and where a fallback ends.
 - Each setting gets what its template's pieces mean, given the other settings' results (meaning.stet): its exact text, or else its first problem. So it fails only for its own fault or for a name that it needs.
@@ -141,6 +170,11 @@ A `LayeredFailure` has the same `reason` as a `Failure`, and its `chain` is a li
 - Replacing the texts of declarations that aren't used, or reordering the names within layers, changes no value, error, list, origin or refusal.
 - One layer gives the same texts, lists, failures and refusals as `resolve`, apart from labels, if no template names its own setting.
 
+**Loose names**
+- Two spellings match exactly when they differ only as described above. `get` and `origins` give the same answer for every spelling of a name that's declared.
+- A setting is listed just once, as its highest template's declaration spells it. A link to a declaration has that declaration's spelling, and a refusal for duplicates has all of theirs.
+- Writing other spellings in the placeholders of well-formed templates changes no text, list, origin or failure, apart from how a missing name is spelled, if neither call is refused.
+
 **Limits,** for both calls, with the total counted as above for layers
 - No setting's text is longer than `max_length`, or deeper than `max_depth`.
 - The texts of the settings that resolve never add up to more than `max_total_length`, and a call is refused for that only if they would. The refusal holds your limit.
@@ -151,8 +185,9 @@ A `LayeredFailure` has the same `reason` as a `Failure`, and its `chain` is a li
 None of these rests on a check at run time.
 
 ## What's only tested
-- That grammar.stet, meaning.stet and the definitions at the end of layering.stet say what this page does, since the proofs take them as the definition. tests/model.tests compares the package with a slow, plain version that has its own reader, on random settings, on short templates made of every mix of `$`, braces, markers and names, and on longer ones with random slips. It also checks that escaped text does just what plain text would between random fragments of syntax. tests/layers_model.tests compares random layers with another plain version.
+- That grammar.stet, meaning.stet and the definitions at the end of declaration.stet, layering.stet and spelling.stet say what this page does, since the proofs take them as the definition. tests/model.tests compares the package with a slow, plain version that has its own reader, on random settings, on short templates made of every mix of `$`, braces, markers and names, and on longer ones with random slips. It also checks that escaped text does just what plain text would between random fragments of syntax. tests/layers_model.tests compares random layers with another plain version. Both also try names in random spellings, with `loose_names` on and off.
+- That a placeholder's spelling changes no syntax error or refusal, and which spelling a missing name is shown in.
 - That escaped text resolves to itself in layers. Their templates are read by the same proved code.
 - The wording of each message, and the default options.
-- That a setting which had to wait for another resumes where it stopped, so that it's expanded just once, and that large inputs are quick. test/large.stet runs chains, cycles and nested fallbacks that are 200,000 long, and as many separators and 1 MiB settings, and test/growth.stet checks that long names and texts aren't paid for again at each reference. test/large_layers.stet runs 100,000 layers that override or extend one name.
+- That a setting which had to wait for another resumes where it stopped, so that it's expanded just once, and that large inputs are quick. test/large.stet runs chains, cycles and nested fallbacks that are 200,000 long, and as many separators and 1 MiB settings, and test/growth.stet checks that long names and texts aren't paid for again at each reference. test/large_layers.stet runs 100,000 layers that override or extend one name, and test/large_loose.stet as many loose names and spellings.
 - Memory: a setting that fails takes none for the texts that it names, one that resolves takes about its text's length, and a call that's refused takes little more than `max_total_length`.
