@@ -32,7 +32,6 @@ pub fn respell(take bodies: Map<Id, Body>, spellings: Spellings) -> Map<Id, Body
   if spellings.is_empty() { return bodies }
 
   for slot in 0..bodies.size {
-    invariant bodies.keys() == (old bodies).keys()
     invariant every at in 0..slot {
       is_respelled(bodies.value_at(at), (old bodies).value_at(at), old bodies, spellings)
     }

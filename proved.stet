@@ -519,10 +519,6 @@ pub proof fn only_case_and_marks_are_ignored(a: Text, b: Text) {
   claim is_same(a, b, true)
     == (a.size == b.size
       and every at in 0..a.size { are_interchangeable(a.bytes[at], b.bytes[at]) })
-
-  prove every x: u8, y: u8 {
-    (spelling.folded_byte(x) == spelling.folded_byte(y)) == are_interchangeable(x, y)
-  }
 }
 
 spec fn are_interchangeable(a: u8, b: u8) -> Bool {
@@ -547,7 +543,6 @@ pub proof fn any_spelling_can_be_asked_for(
   }
 
   if resolve(settings, outside, options) returns resolved {
-    prove not is_clashing(name, given_names(settings, outside)) or not options.loose_names
     prove resolved.spellings.standard(name) == name and resolved.spellings.standard(asked) == name
   }
 }
@@ -597,7 +592,6 @@ pub proof fn highest_template_is_listed(
     finds_highest(standard, name, layers, at, layers.size, options.loose_names)
     prove layers[at].names().has(name) and layers[at].names().has(standard)
     prove not is_clashing(name, layers[at].names()) or not options.loose_names
-    prove standard == name
     shares_standard(resolved.spellings, layers, at, name, other, options.loose_names)
   }
 }

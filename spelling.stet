@@ -47,6 +47,8 @@ pub fn find_clashes(names: [Text]) -> Set<Text> {
 
   var spellings = Spellings(), clashes = Set<Text>()
   spellings.prefer(names)
+
+  // Of two spellings of one name, at least one isn't the standard one that they share.
   prove every a in names {
     every b in names {
       is_same(a, b, true) == (spellings.standard(a) == spellings.standard(b))

@@ -72,9 +72,7 @@ proof fn same_duplicates(a: Layer, b: Layer, is_loose: Bool) {
   }
 
   counts_duplicates(a)
-  counts_duplicates(b)
   prove has_same_spellings(a, b)
-  prove a.has_repeats() == b.has_repeats()
   ignores_order(a.names(), b.names())
 }
 
@@ -98,9 +96,6 @@ proof fn declares_alike(a: Layer, b: Layer, a_spellings: Spellings, b_spellings:
     a.has_template(name, a_spellings) == b.has_template(name, b_spellings)
       and a.declares(name, a_spellings) == b.declares(name, b_spellings)
   }
-
-  prove every setting in a.settings { names_of(b.settings).has(setting.0) }
-  prove every setting in b.settings { names_of(a.settings).has(setting.0) }
 }
 
 proof fn same_declarations(a: [Layer], b: [Layer], a_spellings: Spellings, b_spellings: Spellings) {
@@ -121,33 +116,6 @@ proof fn same_declarations(a: [Layer], b: [Layer], a_spellings: Spellings, b_spe
     }
   } by {
     declares_alike(a[at], b[at], a_spellings, b_spellings)
-  }
-
-  prove every name: Text {
-    declarers(a, a_spellings, name, 0) == declarers(b, b_spellings, name, 0)
-  } by {
-    same_declarers(a, b, a_spellings, b_spellings, name, 0)
-  }
-}
-
-proof fn same_declarers(
-  a: [Layer],
-  b: [Layer],
-  a_spellings: Spellings,
-  b_spellings: Spellings,
-  name: Text,
-  lowest: Int,
-) {
-  require a.size == b.size and every at in 0..a.size {
-    a[at].declares(name, a_spellings) == b[at].declares(name, b_spellings)
-  }
-
-  decreases max(a.size - lowest, 0)
-
-  claim declarers(a, a_spellings, name, lowest) == declarers(b, b_spellings, name, lowest)
-
-  if lowest < a.size {
-    same_declarers(a, b, a_spellings, b_spellings, name, lowest + 1)
   }
 }
 

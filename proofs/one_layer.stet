@@ -46,18 +46,6 @@ proof fn chooses_like_flat(layer: Layer, spellings: Spellings, is_loose: Bool) {
   require layering.are_standard(spellings, [layer], is_loose)
 
   claim spellings.is_chosen_from(layer.names(), is_loose)
-
-  prove every name: Text {
-    if has_name(layer.names(), name, is_loose) {
-      layer.names().has(spellings.standard(name))
-    } else {
-      spellings.standard(name) == name
-    }
-  } by {
-    has_either_kind(layer, name, is_loose)
-    unfold layering.is_highest(spellings.standard(name), name, [layer], 1, is_loose) 2
-    unfold layering.is_highest_outside(spellings.standard(name), name, [layer], 1, is_loose) 2
-  }
 }
 
 // A lone layer's names are all standard.
@@ -70,14 +58,6 @@ proof fn keeps_spellings(layer: Layer, spellings: Spellings, ranking: Ranking) {
     layering.is_setting([layer], spellings, name)
         == layer.settings.any(setting => setting.0 == name)
       and layer.declares(name, spellings) == layer.names().has(name)
-  }
-
-  prove every setting in layer.settings {
-    layer.names().has(setting.0) and spellings.standard(setting.0) == setting.0
-  }
-
-  prove every name, _ in layer.outside {
-    layer.names().has(name) and spellings.standard(name) == name
   }
 }
 
@@ -125,7 +105,6 @@ proof fn ranks_like_flat(
   body = ranking.bodies.get(id) else return
   prove layering.is_body_of(body, id, id.name, [layer], spellings, 0)
   if body is :template(parsed) and parsed.below is some(below) {
-    prove not mentions(parsed.pieces, below.name, options.loose_names)
     prove written.get(id) is some(:template(plain)) and plain.pieces == parsed.pieces
     pieces = respelled(parsed.pieces, spellings, none)
     prove respelled(parsed.pieces, spellings, below) == pieces

@@ -136,7 +136,6 @@ proof fn respells_nearly(
   prove every id, body in a { is_near_body(one[id], other[id], outcomes) } by {
     if body is :template(first) and b[id] is :template(second) {
       missing = if first.below is some(below) and not a.has(below) { first.below } else { none }
-      prove outcomes.has(id) and is_standard(id.name, spellings)
       left = respelled(first.pieces, spellings, missing)
       right = respelled(second.pieces, spellings, missing)
       prove every at in 0..left.size {
@@ -246,7 +245,6 @@ proof fn near_failure_by_name(
   }
 
   near_failure(one, other, a, b, id)
-  prove every link in one.chain { link.rank == 0 }
 }
 
 spec fn names_winner(found: Meaning) -> Bool {
@@ -295,15 +293,6 @@ proof fn names_only_winners(
   }
 }
 
-proof fn parses_the_same(one: Body, other: Body, a: Text, b: Text) {
-  require is_same_template(a, b)
-    and declaration.is_parsed(one, a)
-    and declaration.is_parsed(other, b)
-  require if one is :template(first) and other is :template(second) { first.below == second.below }
-
-  claim is_same_body(one, other)
-}
-
 proof fn keeps_names(a: [(Text, Text)], b: [(Text, Text)]) {
   require are_same_settings(a, b)
 
@@ -327,10 +316,6 @@ proof fn declares_the_same(
   require if one is :template(first) and other is :template(second) { first.below == second.below }
 
   claim is_same_body(one, other)
-
-  at = a.find_where(setting => setting.0 == name and declaration.is_parsed(one, setting.1))
-    else never
-  parses_the_same(one, other, a[at].1, b[at].1)
 }
 
 proof fn parses_in_any_order(written: Map<Id, Body>, settings: [(Text, Text)]) {
@@ -366,13 +351,6 @@ proof fn parses_all_the_same(
   require placeholders.are_parsed(one, a) and placeholders.are_parsed(other, b)
 
   claim are_same_bodies(one, other)
-
-  keeps_names(a, b)
-  prove every id: Id { one.has(id) == (id.rank == 0 and names_of(a).has(id.name)) }
-  prove every id: Id { other.has(id) == (id.rank == 0 and names_of(b).has(id.name)) }
-  prove every id, body in one { is_same_body(body, other[id]) } by {
-    declares_the_same(body, other[id], id.name, a, b)
-  }
 }
 
 proof fn ranks_the_same(
@@ -399,7 +377,6 @@ proof fn ranks_the_same(
     if declarers(a, a_spellings, id.name, 0).get(id.rank) is some(at) {
       same_body(id, first, second, a, b, a_spellings, b_spellings, at)
       name = layering.spelled(first.other_spellings, id)
-      prove layering.is_body_of(first.bodies[id], id, name, a, a_spellings, at)
       prove layering.is_body_of(second.bodies[id], id, name, b, b_spellings, at)
       if a[at].outside.has(name) {
         prove first.bodies[id] == second.bodies[id]

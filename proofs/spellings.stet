@@ -34,12 +34,6 @@ proof fn same_choice(a: Spellings, b: Spellings, names: [Text], is_loose: Bool) 
   claim agree(a, b) and every name in names { a.standard(name) == name }
 }
 
-proof fn has_either_kind(layer: Layer, name: Text, is_loose: Bool) {
-  claim has_name(layer.names(), name, is_loose)
-    == (has_name(names_of(layer.settings), name, is_loose)
-      or has_name(layer.outside.keys(), name, is_loose))
-}
-
 // `one` and `other` each pair a spelling of the same name with its standard one, in `a` and in `b`.
 spec fn are_one_name(one: (Text, Text), other: (Text, Text), a: [Layer], b: [Layer]) -> Bool {
   are_spelled_alike(a, b)
@@ -93,7 +87,6 @@ proof fn same_highest(one: (Text, Text), other: (Text, Text), a: [Layer], b: [La
   }
 
   layer = a[count - 1]
-  ignores_order(names_of(layer.settings), names_of(b[count - 1].settings))
   if has_name(names_of(layer.settings), one.0, true) {
     prove layer.names().has(one.1) and layer.names().has(other.1)
     prove not is_clashing(one.1, layer.names())
@@ -158,7 +151,6 @@ proof fn shares_standard(
   claim is_same(name, other, is_loose) == (spellings.standard(name) == spellings.standard(other))
 
   if is_loose and is_same(name, other, true) {
-    has_either_kind(layers[at], name, true)
     same_highest(
       (name, spellings.standard(name)),
       (other, spellings.standard(other)),
@@ -184,16 +176,7 @@ proof fn matches_by_standard(spellings: Spellings, layers: [Layer], name: Text, 
     } by {
       shares_standard(spellings, layers, at, given, name, is_loose)
     }
-
-    prove every setting in layer.settings { layer.names().has(setting.0) }
-    prove every given, _ in layer.outside { layer.names().has(given) }
   }
-}
-
-proof fn same_pieces(pieces: [Piece], a: Spellings, b: Spellings, missing: Id?) {
-  require agree(a, b)
-
-  claim respelled(pieces, a, missing) == respelled(pieces, b, missing)
 }
 
 proof fn respells_as_well(
@@ -205,15 +188,6 @@ proof fn respells_as_well(
   require agree(a, b) and declaration.are_respelled(bodies, written, a)
 
   claim declaration.are_respelled(bodies, written, b)
-
-  prove every id, original in written {
-    declaration.is_respelled(bodies[id], original, written, b)
-  } by {
-    if original is :template(parsed) {
-      same_pieces(parsed.pieces, a, b, parsed.below)
-      same_pieces(parsed.pieces, a, b, none)
-    }
-  }
 }
 
 proof fn respells_alike(
@@ -231,6 +205,4 @@ proof fn respells_alike(
   claim every id: Id {
     one.has(id) == other.has(id) and if a.get(id) == b.get(id) { one.get(id) == other.get(id) }
   }
-
-  respells_as_well(one, a, a_spellings, b_spellings)
 }

@@ -259,13 +259,6 @@ proof fn all_same_values(
 
   same_values(a, b, bodies, outside, options, options.max_depth + 1)
   same_values(b, a, bodies, outside, options, options.max_depth + 1)
-  prove every id: Id {
-    if a.get(id) is some(:value(value)) { value.depth <= options.max_depth }
-  }
-
-  prove every id: Id {
-    if b.get(id) is some(:value(value)) { value.depth <= options.max_depth }
-  }
 }
 
 proof fn same_outcomes(
