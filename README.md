@@ -143,26 +143,27 @@ url = pg://db1
 - **Duplicates.** Two spellings of one name are duplicates, unless they're in different layers, and the refusal lists both. That includes two outside values, even with the same text. So if your environment has both `http_proxy` and `HTTP_PROXY`, leave one out, or put them in different layers.
 
 ## What's proved
-These hold with `loose_names` on or off.
+These hold with `loose_names` on or off, unless they say otherwise. A call that's refused, for duplicates or for the total, gives no results at all, so the rules about results are for calls that aren't.
 
 **Templates**
-- Every template is read into just the pieces that grammar.stet gives, or else gets just the syntax error that it gives, at the same byte. That covers which characters a name can hold, and where a fallback ends.
-- Each setting gets what its template's pieces mean, given the other settings' results (meaning.stet): its exact text, or else its first problem. So it fails only for its own fault or for a name that it needs.
+- Every template is read by the syntax above (grammar.stet), including which characters a name can hold and where a fallback ends. A malformed one gets the right syntax error, at the right byte.
+- Each setting gets its template's text with the placeholders replaced, or else its first problem (meaning.stet). So it fails only for its own fault or for a name that it needs.
 - A failure's chain starts at the name that was asked for, leaves out no link, and ends at the cause that it states, or goes once round the cycle.
 
-**Escaped text,** in a call of `resolve` that isn't refused
-- Wherever text or a message may come, at any depth of fallbacks, it's read as just that text, and opens and closes nothing. A lone `$` before it is kept, and what follows it is read as usual.
+**Escaped text,** in `resolve`
+- Wherever text or a message may come, at any depth of fallbacks, it's read as just that text, and opens and closes nothing. A lone `$` before it is kept, and what follows it is read as usual. This doesn't cover putting it where a placeholder's name or marker goes.
 - `escape` changes no text that isn't empty and holds no `$` or brace.
-- On its own, it resolves to itself if it fits in `max_length`, whatever the other settings are. So it does as the whole fallback of an undeclared name, unless `max_depth` is 0. As the whole message for such a name, it's reported unchanged.
+- On its own, it resolves to itself if it fits in `max_length`, whatever the other settings are. The same goes for `${unset:-…}` around it, if `unset` isn't declared and `max_depth` isn't 0. With `${unset:?…}` around it, it's the failure's message, unchanged.
 - Between two templates that resolve, it comes out between their texts, if the whole fits in `max_length`.
 
 **Names and order**
 - `resolve` fails with `DuplicateNames` exactly when a name is duplicated, whatever the total is, and lists just those names.
-- `names` lists just the settings, and `failed_names()` just those for which `get` fails. So if that's empty, every setting has its text. All three lists are sorted, with no repeats.
+- `names` lists just the settings, and `failed_names()` just those for which `get` fails. So if that's empty, every setting has its text. These lists and the list of duplicates are sorted, with no repeats.
 - Neither the order of the settings nor that of the outside values changes any value, error or list, or whether the call is refused.
 
 **Layers**
-- Each declaration that's used gets what it means, with its own name read as the next one down and any other as that name's winner. `origins` lists a name's layers in order, and calls a declaration used just when meaning.stet does.
+- A placeholder gets the highest declaration of its name, except that a template's own name gets the nearest one below it.
+- `origins` lists just the layers that declare a name, highest first, and says rightly which of them were used.
 - A call that succeeds builds just the texts that count in the total, so none for a declaration that isn't used.
 - A winning outside value comes back exactly as it was given, unless it's too long for a setting.
 - Each link in a chain has its declaration's label, and only a missing name has none.
@@ -170,19 +171,19 @@ These hold with `loose_names` on or off.
 - Replacing the texts of declarations that aren't used, or reordering the names within layers, changes no value, error, list, origin or refusal.
 - One layer gives the same texts, lists, failures and refusals as `resolve`, apart from labels, if no template names its own setting.
 
-**Loose names**
+**Loose names,** with the option on
 - Two spellings match exactly when they differ only as described above. `get` and `origins` give the same answer for every spelling of a name that's declared.
-- A setting is listed just once, as its highest template's declaration spells it. A link to a declaration has that declaration's spelling, and a refusal for duplicates has all of theirs.
+- A setting is listed just once, as its highest template's declaration spells it. A chain spells each declared name as that link's declaration does, and a refusal for duplicates lists every spelling that clashes.
 - Writing other spellings in the placeholders of well-formed templates changes no text, list, origin or failure, apart from how a missing name is spelled, if neither call is refused.
 
 **Limits,** for both calls, with the total counted as above for layers
-- No setting's text is longer than `max_length`, or deeper than `max_depth`.
+- No setting's text is longer than `max_length`, or deeper than `max_depth`. A name that has only outside values isn't a setting, so `get` returns it whatever its length.
 - The texts of the settings that resolve never add up to more than `max_total_length`, and a call is refused for that only if they would. The refusal holds your limit.
 - Whether or not a call is refused, the finished texts that it builds add up to no more than `max_total_length`.
-- However widely settings are shared, the number of times that a call starts or resumes expanding a template is at most twice the number of settings, and it builds no more texts than there are settings. With layers, each declaration counts as a setting here.
+- However widely they're shared, a call with n settings builds at most n texts, and starts or resumes work on a template at most 2n times. With layers, n is the number of declarations. Its time and memory are only tested.
 - Every call ends, and none panics. It can still run out of memory.
 
-None of these rests on a check at run time.
+None of these relies on the package checking its own answer as it runs.
 
 ## What's only tested
 - That grammar.stet, meaning.stet and the definitions at the end of declaration.stet, layering.stet and spelling.stet say what this page does, since the proofs take them as the definition. tests/model.tests compares the package with a slow, plain version that has its own reader, on random settings, on short templates made of every mix of `$`, braces, markers and names, and on longer ones with random slips. It also checks that escaped text does just what plain text would between random fragments of syntax. tests/layers_model.tests compares random layers with another plain version. Both also try names in random spellings, with `loose_names` on and off.
