@@ -1,0 +1,44 @@
+// How failures and refusals are shown, when names, labels and messages hold control characters.
+
+import placeholders {
+  DuplicateNames, DuplicatesInLayer, Failure, LayeredFailure, Link, resolve, resolve_layers,
+}
+import ./layers { layer, show }
+
+fn show_plain(settings: [(Text, Text)], name: Str) -> Text {
+  "{resolve(settings).get(name)}" catch problem { "!{problem}" }
+}
+
+test "a message can't forge a line or send an escape code, and its reason holds it exactly" {
+  message = "x\nerror: \u{1b}[2J"
+  settings: List<(Text, Text)> = [("t", `${a:?` + message + "}")]
+  expect show_plain(settings, "t") == `!t -> a: required: x\nerror: \u{1b}[2J`
+  expect resolve(settings).get("t") fails Failure { chain: ["t", "a"], reason: :required(message) }
+}
+
+test "backslashes and other characters are shown as they are" {
+  expect show_plain([("t", `${a:?C:\new é}`)], "t") == `!t -> a: required: C:\new é`
+}
+
+test "a name or a label can't forge a line, and a link holds it exactly" {
+  resolved = resolve_layers([layer("x\ty", [("m\nn", `${b}`)])])
+  expect show(resolved, "m\nn") == `!m\nn [x\u{9}y] -> b: not defined`
+  expect resolved.get("m\nn") fails LayeredFailure {
+    chain: [Link { name: "m\nn", label: "x\ty" }, Link { name: "b", label: none }],
+    reason: :missing,
+  }
+}
+
+test "a refusal for duplicates can't forge a line, and its fields are exact" {
+  twice: List<(Text, Text)> = [("m\nn", `${b}`), ("m\nn", "")]
+  expect resolve_layers([layer("x\ty", twice)]) fails DuplicatesInLayer(refusal)
+    and "{refusal}" == `declared more than once in [x\u{9}y]: m\nn`
+    and refusal == DuplicatesInLayer { label: "x\ty", names: ["m\nn"] }
+  expect resolve(twice) fails DuplicateNames(refusal)
+    and "{refusal}" == `declared more than once: m\nn`
+    and refusal.names == ["m\nn"]
+}
+
+test "a setting's text keeps its control characters" {
+  expect show_plain([("t", "a\n" + `${a:-` + "\u{1b}}")], "t") == "a\n\u{1b}"
+}
