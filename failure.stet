@@ -2,6 +2,7 @@
 
 import ./declaration { Id }
 import ./expansion { Outcomes, Requirement, has_value, is_unused }
+import ./line
 import ./template { SyntaxError }
 
 // What's wrong with the last name in a failure's chain.
@@ -17,7 +18,11 @@ pub type Reason =
 pub data Failure { chain: List<Text>, reason: Reason }
 
 Failure is Shown {
-  fn text(self) -> Text { "{@chain.join(" -> ")}: {describe(@reason)}" }
+  fn text(self) -> Text {
+    claim line.is_one_line(result)
+
+    "{@chain.join(" -> ")}: {describe(@reason)}"
+  }
 }
 
 // A name in a chain, and the label of the layer that it came from. A missing name has no label.
@@ -25,6 +30,8 @@ pub data Link { name: Text, label: Text? }
 
 Link is Shown {
   fn text(self) -> Text {
+    claim line.is_one_line(result)
+
     if @label is some(label) { "{@name} [{label}]" } else { @name }
   }
 }
@@ -34,6 +41,8 @@ pub data LayeredFailure { chain: List<Link>, reason: Reason }
 
 LayeredFailure is Shown {
   fn text(self) -> Text {
+    claim line.is_one_line(result)
+
     "{@chain.map(link => "{link}").join(" -> ")}: {describe(@reason)}"
   }
 }

@@ -12,6 +12,7 @@ import ./declaration { Body, Id }
 import ./expansion { Outcomes }
 import ./failure
 import ./layering
+import ./line
 import ./meaning
 import ./spelling
 import ./template
@@ -33,7 +34,11 @@ pub type Mistake = template.Mistake
 pub data DuplicateNames { names: List<Text> }
 
 DuplicateNames is Shown {
-  fn text(self) -> Text { "declared more than once: {@names.join(", ")}" }
+  fn text(self) -> Text {
+    claim line.is_one_line(result)
+
+    "declared more than once: {@names.join(", ")}"
+  }
 }
 
 // What became of each setting. `names` lists the settings in sorted order.
@@ -242,7 +247,11 @@ pub fn Resolved.failed_names(self) -> List<Text> {
 pub data DuplicatesInLayer { label: Text, names: List<Text> }
 
 DuplicatesInLayer is Shown {
-  fn text(self) -> Text { "declared more than once in [{@label}]: {@names.join(", ")}" }
+  fn text(self) -> Text {
+    claim line.is_one_line(result)
+
+    "declared more than once in [{@label}]: {@names.join(", ")}"
+  }
 }
 
 // What became of each setting in some layers. `names` lists the settings in sorted order.

@@ -42,3 +42,40 @@ test "a refusal for duplicates can't forge a line, and its fields are exact" {
 test "a setting's text keeps its control characters" {
   expect show_plain([("t", "a\n" + `${a:-` + "\u{1b}}")], "t") == "a\n\u{1b}"
 }
+
+// The README's rule, a character at a time.
+fn written(c: Char) -> Text {
+  n = Int(c)
+  if n == 10 { return `\n` }
+  if n < 32 or 127 <= n <= 159 or n == 8232 or n == 8233 { return `\u{` + n.to_radix(16, 1) + "}" }
+  "{c}"
+}
+
+fn expect_shown(text: Text) {
+  it = text.char_list().map(written).join("")
+  link = Link { name: text, label: text }
+  expect "{Failure { chain: [text, text], reason: :required("<{text}>") }}"
+    == "{it} -> {it}: required: <{it}>"
+  expect "{link}" == "{it} [{it}]" and "{Link { name: text, label: none }}" == it
+  expect "{LayeredFailure { chain: [link, link], reason: :required("<{text}>") }}"
+    == "{it} [{it}] -> {it} [{it}]: required: <{it}>"
+  expect "{DuplicateNames { names: [text, text] }}" == "declared more than once: {it}, {it}"
+  expect "{DuplicatesInLayer { label: text, names: [text, text] }}"
+    == "declared more than once in [{it}]: {it}, {it}"
+}
+
+test "every character is shown as the README says, in every field" {
+  for block in 0..0x110 {
+    expect_shown(
+      List
+        .filled_by(0x1000, n => u32(block * 0x1000 + n))
+        .filter_map(Char.of)
+        .map(c => "{c}")
+        .join("")
+    )
+  }
+}
+
+test "any text is shown as the README says, in every field" (parts: List<Text>) {
+  expect_shown(parts.join(each("\n", "\r\n", `\`, "\u{85}", "\u{2028}")))
+}
