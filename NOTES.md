@@ -17,6 +17,7 @@ These hold with or without layers, and with or without `loose_names`. With it, a
 9. The text of a declaration that isn't used never matters. If I replace it with any other, no value, error or refusal changes, and no text is built for it.
 10. One layer gives the same texts and failures as `resolve`, apart from labels, unless a template names its own setting.
 11. With `loose_names`, writing another spelling of the same name in a placeholder changes nothing but how a missing name is spelled.
+12. A failure or a refusal is shown as one line, with no control characters. The names, labels and message in its fields are exact.
 
 ## Other rules
 - A setting with several problems reports a syntax error if it has one, and otherwise the first problem from the left.

@@ -56,6 +56,8 @@ You can put `escape(text)` in a fallback or a message, or beside other text and 
 
 A `Failure` has a `chain` of names, from the one that you asked for to the cause, and a `reason`: `:missing`, `:required(message)`, `:cycle`, `:too_deep(limit)`, `:too_long(limit)` or `:syntax(error)`. A cycle's chain ends with the name that came round again, as in `a -> b -> c -> b`.
 
+Every failure and refusal is shown as one line. A newline in a name, a label or a message is written as `\n`. Any other character from U+0000 to U+001F or U+007F to U+009F, and U+2028 and U+2029, is written in hex, as in `\u{1b}`. Backslashes are left alone, so the line can't always be read back. A failure's fields and the settings' texts are exact, so take care if you print those yourself.
+
 | Field of `Options` | Default | Meaning |
 |-|-|-|
 | `max_depth` | 64 | The most placeholders that may be followed in a row, from a setting down to plain text |
@@ -150,6 +152,9 @@ These hold with `loose_names` on or off, unless they say otherwise. A call that'
 - Each setting gets its template's text with the placeholders replaced, or else its first problem (meaning.stet). So it fails only for its own fault or for a name that it needs.
 - A failure's chain starts at the name that was asked for, leaves out no link, and ends at the cause that it states, or goes once round the cycle.
 
+**Showing a failure**
+- Whatever its names, labels and message hold, a failure or a refusal for duplicates is shown with no control character, U+2028 or U+2029. What's written in their place is only tested.
+
 **Escaped text,** in `resolve`
 - Wherever text or a message may come, at any depth of fallbacks, it's read as just that text, and opens and closes nothing. A lone `$` before it is kept, and what follows it is read as usual. This doesn't cover putting it where a placeholder's name or marker goes.
 - `escape` changes no text that isn't empty and holds no `$` or brace.
@@ -189,6 +194,6 @@ None of these relies on the package checking its own answer as it runs.
 - That grammar.stet, meaning.stet and the definitions at the end of declaration.stet, layering.stet and spelling.stet say what this page does, since the proofs take them as the definition. tests/model.tests compares the package with a slow, plain version that has its own reader, on random settings, on short templates made of every mix of `$`, braces, markers and names, and on longer ones with random slips. It also checks that escaped text does just what plain text would between random fragments of syntax. tests/layers_model.tests compares random layers with another plain version. Both also try names in random spellings, with `loose_names` on and off.
 - That a placeholder's spelling changes no syntax error or refusal, and which spelling a missing name is shown in.
 - That escaped text resolves to itself in layers. Their templates are read by the same proved code.
-- The wording of each message, and the default options.
+- The wording of each message, and the default options. tests/shown.tests shows every character in each name, label and message.
 - That a setting which had to wait for another resumes where it stopped, so that it's expanded just once, and that large inputs are quick. test/large.stet runs chains, cycles and nested fallbacks that are 200,000 long, and as many separators and 1 MiB settings, and test/growth.stet checks that long names and texts aren't paid for again at each reference. test/large_layers.stet runs 100,000 layers that override or extend one name, and test/large_loose.stet as many loose names and spellings.
 - Memory: a setting that fails takes none for the texts that it names, one that resolves takes about its text's length, and a call that's refused takes little more than `max_total_length`.

@@ -21,7 +21,7 @@ Failure is Shown {
   fn text(self) -> Text {
     claim line.is_one_line(result)
 
-    "{@chain.join(" -> ")}: {describe(@reason)}"
+    line.escape_controls("{@chain.join(" -> ")}: {describe(@reason)}")
   }
 }
 
@@ -32,7 +32,7 @@ Link is Shown {
   fn text(self) -> Text {
     claim line.is_one_line(result)
 
-    if @label is some(label) { "{@name} [{label}]" } else { @name }
+    line.escape_controls(if @label is some(label) { "{@name} [{label}]" } else { @name })
   }
 }
 
@@ -43,7 +43,7 @@ LayeredFailure is Shown {
   fn text(self) -> Text {
     claim line.is_one_line(result)
 
-    "{@chain.map(link => "{link}").join(" -> ")}: {describe(@reason)}"
+    line.escape_controls("{@chain.map(link => "{link}").join(" -> ")}: {describe(@reason)}")
   }
 }
 

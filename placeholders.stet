@@ -37,7 +37,7 @@ DuplicateNames is Shown {
   fn text(self) -> Text {
     claim line.is_one_line(result)
 
-    "declared more than once: {@names.join(", ")}"
+    line.escape_controls("declared more than once: {@names.join(", ")}")
   }
 }
 
@@ -250,7 +250,7 @@ DuplicatesInLayer is Shown {
   fn text(self) -> Text {
     claim line.is_one_line(result)
 
-    "declared more than once in [{@label}]: {@names.join(", ")}"
+    line.escape_controls("declared more than once in [{@label}]: {@names.join(", ")}")
   }
 }
 

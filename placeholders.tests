@@ -40,7 +40,10 @@ test "escaped text is kept in a message, and beside text and placeholders" (part
   expect show_one(`${set}` + escape(text) + `${set}`) == "yes{text}yes"
   expect show_one(`${unset:-${set}` + escape(text) + `${set}}`) == "yes{text}yes"
   expect show_one(`${set:-` + escape(text) + "}") == "yes"
-  expect show_one(`${unset:?<` + escape(text) + ">}") == "!it -> unset: required: <{text}>"
+  expect resolve([("it", `${unset:?<` + escape(text) + ">}")]).get("it") fails Failure {
+    chain: ["it", "unset"],
+    reason: :required("<{text}>"),
+  }
 }
 
 // Resolves `source` as the setting "m", beside a secret.
