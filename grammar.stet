@@ -40,7 +40,25 @@ pub spec fn Reader.after(self, source: [u8]) -> Reader {
     return Reader { ..@keeping_dollar(), at: @at + 6 }.after(source[6..])
   }
 
-  Reader { ..@after_byte(source[0]), at: @at + 1 }.after(source[1..])
+  Reader { ..@after_byte(@sees(source)), at: @at + 1 }.after(source[1..])
+}
+
+// The next byte, except that in a name any blank counts as a space.
+pub spec fn Reader.sees(self, source: [u8]) -> u8 {
+  require source.size > 0
+
+  if @place is :in_name and begins_with_blank(source) { ' ' } else { source[0] }
+}
+
+pub spec fn begins_with_blank(source: [u8]) -> Bool {
+  source.size > 0 and utf8_whole(source, 0) and match utf8_point(source, 0) {
+    // Unicode's white space,
+    0x9..=0xd | 0x20 | 0x85 | 0xa0 | 0x1680 | 0x2000..=0x200a => true
+    0x2028 | 0x2029 | 0x202f | 0x205f | 0x3000 => true
+    // and some other characters that can't be seen.
+    0x7f..=0x9f | 0x200b | 0x2060 | 0xfeff => true
+    else => false
+  }
 }
 
 pub spec fn begins_with_separator(source: [u8]) -> Bool {
@@ -50,7 +68,11 @@ pub spec fn begins_with_separator(source: [u8]) -> Bool {
 pub spec fn is_name_byte(byte: u8) -> Bool { byte > ' ' and byte is not '$' | '{' | '}' | ':' }
 
 pub spec fn is_name(name: [u8]) -> Bool {
-  name.size > 0 and every byte in name { is_name_byte(byte) }
+  name.size > 0 and every at in 0..name.size { goes_on_name(name[at..]) }
+}
+
+pub spec fn goes_on_name(source: [u8]) -> Bool {
+  source.size > 0 and is_name_byte(source[0]) and not begins_with_blank(source)
 }
 
 pub spec fn Reader.takes_text(self) -> Bool { @place is :in_text | :in_message }

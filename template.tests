@@ -81,7 +81,7 @@ test "a required marker's message is text, with the usual escapes" {
 test "a name can hold any character but those that the README rules out" {
   c = Char.of(each(0..=0x100)) else never
   source = "$\{a{c}b}"
-  if Int(c) <= 0x20 or c is '$' | '{' | ':' {
+  if Int(c) <= 0x20 or 0x7f <= Int(c) <= 0xa0 or c is '$' | '{' | ':' {
     expect parse(source) fails SyntaxError { mistake: :after_name, offset: 3 }
   } else if c == '}' {
     expect parse(source) == [plain("a"), :text("b}")]

@@ -1,6 +1,7 @@
 // Which characters end a placeholder's name.
 
 import placeholders { resolve }
+import ./model { ends_name }
 
 fn show(source: Str) -> Text {
   resolved = resolve([("t", source)], Map.of_pairs([("port", "1")]))
@@ -19,4 +20,20 @@ test "a blank can be in a fallback, a message or a name that's declared" {
   expect show("$\{é:-x\u{a0}y}") == "x\u{a0}y"
   expect show("$\{é:?x\u{a0}y}") == "!t -> é: required: x\u{a0}y"
   expect resolve([("port\u{a0}", "2"), ("port", "1")]).get("port\u{a0}") == "2"
+}
+
+test "every character either goes in a name, or does just what a space does" {
+  for block in 0..0x110 {
+    chars = List.filled_by(0x1000, n => u32(block * 0x1000 + n)).filter_map(Char.of)
+    name = chars.filter(c => not ends_name(c)).map(c => "{c}").join("")
+    expect show("$\{a{name}}") == "!t -> a{name}: not defined"
+
+    for c in chars.filter(c => ends_name(c) and c is not '}' | ':') {
+      for start in ["", "port", "é\u{1f600}"] {
+        for end in ["", "x", "}", ":-80}", ":?m}", " }"] {
+          expect show("$\{{start}{c}{end}") == show("$\{{start} {end}")
+        }
+      }
+    }
+  }
 }

@@ -377,14 +377,18 @@ fn Source.read_parts(edit self, opened: Size?) -> List<Part> fails SyntaxError {
   parts
 }
 
+pub fn ends_name(c: Char) -> Bool {
+  blanks = "\u{a0}\u{1680}\u{2028}\u{2029}\u{202f}\u{205f}\u{3000}\u{200b}\u{2060}\u{feff}"
+  c is '\0'..=' ' | '$' | '{' | '}' | ':' | '\u{7f}'..='\u{9f}' | '\u{2000}'..='\u{200a}'
+    or blanks.contains("{c}")
+}
+
 fn Source.read_placeholder(edit self) -> Part fails SyntaxError {
   unclosed = SyntaxError { mistake: :unclosed, offset: @at }
   @at += 2
 
   var name = ""
-  while (@next() else fail unclosed) is not '\0'..=' ' | '$' | '{' | '}' | ':' {
-    name += @read_char()
-  }
+  while not ends_name(@next() else fail unclosed) { name += @read_char() }
 
   if name.is_empty() { fail SyntaxError { mistake: :no_name, offset: @at } }
   if @eat("}") { return :plain(name) }
@@ -431,6 +435,7 @@ const fragments: List<Text> = [
   "é",
   " ",
   "\n",
+  "\u{a0}",
   `${`,
   `${a`,
   `${a:-`,
