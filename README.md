@@ -42,7 +42,9 @@ demo/main.stet is a longer example. In Stet source, write templates between back
 | `$$` and `$}` | `$` and `}` |
 | `{${:}}` | Nothing. This *separator* can go in text, a fallback or a message. A lone `$` just before it stays a `$`, and doesn't open a placeholder |
 
-Any other `$` or brace is plain text, as in `$5` or `$HOME`. Braces aren't counted, so the first `}` that isn't escaped closes a placeholder: write `${a:-{x$}}` for the fallback `{x}`. A name in a placeholder can't hold `$`, `{`, `}`, `:`, a space or a control character below it. Text that's put in, including an outside value, is never scanned again.
+Any other `$` or brace is plain text, as in `$5` or `$HOME`. Braces aren't counted, so the first `}` that isn't escaped closes a placeholder: write `${a:-{x$}}` for the fallback `{x}`. Text that's put in, including an outside value, is never scanned again.
+
+A name in a placeholder can't hold `$`, `{`, `}`, `:`, Unicode's white space (such as a no-break space), a control character (U+0000 to U+001F and U+007F to U+009F), U+200B, U+2060 or U+FEFF. Other look-alikes aren't caught: `port` with a soft hyphen or a Cyrillic `о` in it is just another name, and gets its fallback. Any text can still be declared as a name.
 
 You can put `escape(text)` in a fallback or a message, or beside other text and placeholders. That includes straight after a lone `$`, as in `"Price: $" + escape(amount)`, since `escape` puts a separator before a text that's empty or begins with `$` or a brace, and after one that ends with `{`. A text that isn't empty and holds no `$` or brace is returned unchanged. Escaping doesn't make a stranger's text safe as a placeholder's name, since there it names whatever it spells.
 
@@ -191,7 +193,7 @@ These hold with `loose_names` on or off, unless they say otherwise. A call that'
 None of these relies on the package checking its own answer as it runs.
 
 ## What's only tested
-- That grammar.stet, meaning.stet and the definitions at the end of declaration.stet, layering.stet and spelling.stet say what this page does, since the proofs take them as the definition. tests/model.tests compares the package with a slow, plain version that has its own reader, on random settings, on short templates made of every mix of `$`, braces, markers and names, and on longer ones with random slips. It also checks that escaped text does just what plain text would between random fragments of syntax. tests/layers_model.tests compares random layers with another plain version. Both also try names in random spellings, with `loose_names` on and off.
+- That grammar.stet, meaning.stet and the definitions at the end of declaration.stet, layering.stet and spelling.stet say what this page does, since the proofs take them as the definition. tests/model.tests compares the package with a slow, plain version that has its own reader, on random settings, on short templates made of every mix of `$`, braces, markers and names, and on longer ones with random slips. It also checks that escaped text does just what plain text would between random fragments of syntax. tests/layers_model.tests compares random layers with another plain version. Both also try names in random spellings, with `loose_names` on and off. tests/blanks.tests tries every character in a name.
 - That a placeholder's spelling changes no syntax error or refusal, and which spelling a missing name is shown in.
 - That escaped text resolves to itself in layers. Their templates are read by the same proved code.
 - The wording of each message, and the default options. tests/shown.tests shows every character in each name, label and message.

@@ -29,7 +29,11 @@ SyntaxError is Shown {
 }
 
 // Blanks end a name so that "${ port }" is reported, and isn't taken for a name that nobody set.
-const ends_name = ascii_set_where(c => c <= ' ' or c is '$' | '{' | '}' | ':')
+const ends_name = ascii_set_where(c => c <= ' ' or c is '\x7f' | '$' | '{' | '}' | ':')
+
+fn is_blank(c: Char) -> Bool {
+  c.is_space() or c is '\u{7f}'..='\u{9f}' | '\u{200b}' | '\u{2060}' | '\u{feff}'
+}
 
 // This stands for nothing, and keeps the characters on either side of it from being read together.
 // It begins with a brace because plain text is never escaped. If it began with "~", say, then a
@@ -75,6 +79,7 @@ pub fn parse(template: Str) -> List<Piece> fails SyntaxError {
 
   var pieces = List<Piece>(), open = List<Open>(), at: Size = 0
   loop {
+    invariant open.size <= pieces.size <= at  // So neither list can outgrow its limit.
     invariant every each in open { each.index < pieces.size }
     invariant grammar.read(template) == read_on(reader_at(at, pieces, open), template)
 
@@ -143,6 +148,7 @@ fn read_text(template: Str, start: Size, is_in_braces: Bool) -> (Text, Size) {
 
   var text = "", copied = start, at = start
   while at < template.size {
+    invariant text.size <= copied <= at  // So the text can't outgrow its limit.
     invariant literal(template.bytes[start..], is_in_braces)
       == text.bytes + template.bytes[copied..at] + literal(template.bytes[at..], is_in_braces)
     invariant literal_size(template.bytes[start..], is_in_braces)
@@ -187,11 +193,13 @@ fn read_placeholder(template: Str, start: Size) -> (Placeholder, Size) fails Syn
   }
 
   rest = template[start + 2..]
-  size = rest.find_in(ends_name) else fail SyntaxError { mistake: :unclosed, offset: start }
+  name = leading_name(rest)
+  size = name.size
+  if size == rest.size { fail SyntaxError { mistake: :unclosed, offset: start } }
+
   end = start + 2 + size
   if size == 0 { fail SyntaxError { mistake: :no_name, offset: end } }
 
-  name = rest[..size]
   match rest.bytes[size..] {
     ['}', ..] => (Placeholder { name }, end + 1)
     [':', '-', ..] => (Placeholder { name, if_missing: :fallback(0) }, end + 2)
@@ -206,6 +214,24 @@ fn read_placeholder(template: Str, start: Size) -> (Placeholder, Size) fails Syn
     }
     else => fail SyntaxError { mistake: :after_name, offset: end }
   }
+}
+
+// Returns the name that `source` begins with.
+fn leading_name(source: Str) -> Str {
+  claim result.size <= source.size and result.bytes == source.bytes[..result.size]
+  claim every at in 0..result.size { grammar.goes_on_name(source.bytes[at..]) }
+  claim not grammar.goes_on_name(source.bytes[result.size..])
+
+  end = source.find_in(ends_name) else source.size
+  for at in 0..end {
+    invariant every earlier in 0..at { grammar.goes_on_name(source.bytes[earlier..]) }
+
+    if source[at] >= 0x80 and source.bytes.decode_char(at) is some((c, _)) and is_blank(c) {
+      return source[..at]
+    }
+  }
+
+  source[..end]
 }
 
 // The rest of this file defines the terms that the claims use.

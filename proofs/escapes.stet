@@ -23,7 +23,14 @@ proof fn reads_in_turn(reader: Reader, first: [u8], second: [u8]) {
     takes_no_text_in_separator(reader, first)
   }
 
-  reads_in_turn(Reader { ..reader.after_byte(first[0]), at: reader.at + 1 }, first[1..], second)
+  // And a blank that spanned them would leave it ending inside a name.
+  if reader.sees(first + second) != reader.sees(first) {
+    prove first is [0x80..=0xff] | [0x80..=0xff, 0x80..=0xff]
+    prove not reader.after(first).takes_text() by { unfold reader.after(first) 3 }
+  }
+
+  next = Reader { ..reader.after_byte(reader.sees(first)), at: reader.at + 1 }
+  reads_in_turn(next, first[1..], second)
 }
 
 proof fn takes_no_text_in_separator(reader: Reader, source: [u8]) {
@@ -90,13 +97,17 @@ proof fn reads_escaped(reader: Reader, text: [u8], rest: [u8]) {
 }
 
 proof fn reads_name(reader: Reader, name: [u8], rest: [u8]) {
-  require reader.place is :in_name and every byte in name { grammar.is_name_byte(byte) }
+  require reader.place is :in_name and rest is [':', ..]
+  require every at in 0..name.size { grammar.goes_on_name(name[at..]) }
   decreases name.size
 
   claim reader.after(name + rest)
     == Reader { ..reader, name: reader.name + name, at: reader.at + name.size }.after(rest)
 
   if name.size > 0 {
+    prove grammar.goes_on_name(name[0..])
+    prove grammar.goes_on_name(name + rest)
+    prove every at in 0..name.size - 1 { name[1..][at..] == name[at + 1..] }
     reads_name(
       Reader { ..reader, name: reader.name + [name[0]], at: reader.at + 1 },
       name[1..],
@@ -106,7 +117,7 @@ proof fn reads_name(reader: Reader, name: [u8], rest: [u8]) {
 }
 
 proof fn reads_opening(name: [u8], rest: [u8]) {
-  require grammar.is_name(name)
+  require grammar.is_name(name) and rest is [':', ..]
 
   claim Reader {}.after(`${`.bytes + name + rest)
     == Reader { at: 2 + name.size, place: :in_name, name }.after(rest)

@@ -39,7 +39,7 @@ proof fn stays_sound(reader: Reader, source: [u8]) {
   if reader.takes_text() and begins_with_separator(source) {
     stays_sound(Reader { ..reader.keeping_dollar(), at: reader.at + 6 }, source[6..])
   } else if source.size > 0 {
-    stays_sound(Reader { ..reader.after_byte(source[0]), at: reader.at + 1 }, source[1..])
+    stays_sound(Reader { ..reader.after_byte(reader.sees(source)), at: reader.at + 1 }, source[1..])
   }
 }
 
@@ -83,11 +83,12 @@ proof fn stays_in_step(whole: Reader, alone: Reader, lead: [Part], text: [u8], s
       source[6..],
     )
   } else if source.size > 0 {
-    byte_keeps_sound(alone, source[0])
-    byte_keeps_step(whole, alone, lead, text, source[0])
+    byte = alone.sees(source)
+    byte_keeps_sound(alone, byte)
+    byte_keeps_step(whole, alone, lead, text, byte)
     stays_in_step(
-      Reader { ..whole.after_byte(source[0]), at: whole.at + 1 },
-      Reader { ..alone.after_byte(source[0]), at: alone.at + 1 },
+      Reader { ..whole.after_byte(byte), at: whole.at + 1 },
+      Reader { ..alone.after_byte(byte), at: alone.at + 1 },
       lead,
       text,
       source[1..],

@@ -26,13 +26,15 @@ proof fn reads_byte(reader: Reader, template: [u8]) {
   require 0 <= reader.at < template.size
   require not (reader.takes_text() and begins_with_separator(template[reader.at..]))
 
-  claim read_on(reader, template)
-    == read_on(Reader { ..reader.after_byte(template[reader.at]), at: reader.at + 1 }, template)
-  claim if reader.after_byte(template[reader.at]).place is :stopped(problem) {
+  claim read_on(reader, template) == read_on(
+    Reader { ..reader.after_byte(reader.sees(template[reader.at..])), at: reader.at + 1 },
+    template,
+  )
+  claim if reader.after_byte(reader.sees(template[reader.at..])).place is :stopped(problem) {
     read_on(reader, template) == :malformed(problem)
   }
 
-  next = Reader { ..reader.after_byte(template[reader.at]), at: reader.at + 1 }
+  next = Reader { ..reader.after_byte(reader.sees(template[reader.at..])), at: reader.at + 1 }
   if next.place is :stopped(_) { stays_stopped(next, template[next.at..]) }
 }
 
@@ -97,7 +99,7 @@ proof fn reads_literal(reader: Reader, template: [u8], is_in_braces: Bool) {
 
 proof fn reads_name(reader: Reader, template: [u8], end: Int) {
   require 0 <= reader.at <= end <= template.size and reader.place is :in_name
-  require every at in reader.at..end { grammar.is_name_byte(template[at]) }
+  require every at in reader.at..end { grammar.goes_on_name(template[at..]) }
   decreases end - reader.at
 
   claim read_on(reader, template)
@@ -133,14 +135,10 @@ spec fn name_end(template: [u8], at: Int) -> Int {
   decreases template.size - at
 
   claim at <= result <= template.size
-  claim every inside in at..result { grammar.is_name_byte(template[inside]) }
-  claim result == template.size or not grammar.is_name_byte(template[result])
+  claim every inside in at..result { grammar.goes_on_name(template[inside..]) }
+  claim not grammar.goes_on_name(template[result..])
 
-  if at < template.size and grammar.is_name_byte(template[at]) {
-    name_end(template, at + 1)
-  } else {
-    at
-  }
+  if grammar.goes_on_name(template[at..]) { name_end(template, at + 1) } else { at }
 }
 
 spec fn head(template: [u8], start: Int) -> Head {
