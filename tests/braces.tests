@@ -1,0 +1,56 @@
+// Braces in fallbacks and messages.
+
+import placeholders { escape, resolve, resolve_layers }
+import ./layers { layer }
+
+// Resolves `source` as the setting "t", and expects the same of one layer, apart from labels.
+fn show(source: Str, outside: [(Text, Text)]) -> Text {
+  settings: List<(Text, Text)> = [("t", source)]
+  plain = "{resolve(settings, Map.of_pairs(outside)).get("t")}" catch problem { "!{problem}" }
+  layered = layers.show(resolve_layers([layer("base", settings, outside)]), "t")
+  expect layered.replace(" [base]", "") == plain
+  plain
+}
+
+fn expect_texts(source: Str, if_missing: Str, if_set: Str) {
+  expect (source, show(source, []), show(source, [("a", "Hi")])) == (source, if_missing, if_set)
+}
+
+fn expect_error(source: Str, offset: Size, mistake: Str = "this placeholder is never closed") {
+  error = "!t: at byte {offset} of the template, {mistake}"
+  expect_texts(source, error, error)
+}
+
+test "balanced braces are part of a fallback or a message" {
+  expect_texts(`${a:-Hello {name}!}`, `Hello {name}!`, "Hi")
+  expect_texts(`${a:-{"k":{"n":${b:-1}}}}`, `{"k":{"n":1}}`, "Hi")
+  expect_texts(`{"x":${a:-{}}}`, `{"x":{}}`, `{"x":Hi}`)
+  expect_texts(`${a:?use https://{host}/x}`, `!t -> a: required: use https://{host}/x`, "Hi")
+}
+
+test "a brace that's left open keeps its placeholder from closing" {
+  expect_error(`${a:-{x}`, 0)
+  expect_error(`x${a:?{}`, 1)
+  expect_error(`${a:-${b:-{}}`, 0)
+  expect_error(`${a:-${b:-{{}}`, 5)
+}
+
+test "an escaped closing brace pairs with an open one, if there is one" {
+  expect_texts(`${a:-{x$}}`, `{x}`, "Hi")
+  expect_texts(`${a:-x$}y}`, `x}y`, "Hi")
+  expect_texts(`${a:-$}{}}`, `}{}`, "Hi")
+}
+
+test "braces outside a placeholder, in a separator or in another placeholder aren't counted" {
+  expect_texts(`{${a:-x}}}{`, `{x}}{`, `{Hi}}{`)
+  expect_texts(`${a:-{{${:}}}}!`, `{}!`, "Hi!")
+  expect_texts(`${a:-{${b:-$}}}}!`, `{}}!`, "Hi!")
+  expect_texts(`${a:-{${a:?x}}}!`, "!t -> a: required: x", "Hi!")
+}
+
+test "escaped text's braces never pair with those around it" {
+  expect_texts(`${a:-{` + escape("}") + "}}!", `{}}!`, "Hi!")
+  expect_texts(`${a:-` + escape(`{`) + "}!}", `{!}`, "Hi!}")
+  expect_texts(`${a:?$` + escape(`{x`) + "}", `!t -> a: required: ${x`, "Hi")
+  expect escape("plain text") == "plain text"
+}
