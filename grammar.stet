@@ -1,4 +1,4 @@
-// How a template is read, in the README's terms: a byte at a time, except for a separator.
+// How a template is read, in the README's terms: a byte at a time, apart from some fixed spellings.
 // Only claims use this file, and none of it runs. It shares no logic with the real parser.
 
 import ./template { Mistake, Piece, SyntaxError }
@@ -16,8 +16,9 @@ pub spec type Reading = parts(List<Part>) | malformed(Problem)
 
 pub spec type Place = in_text | in_name | after_colon | in_message | stopped(Problem)
 
-// A fallback that hasn't been closed: its name, the offset of its "${", and its index as a part.
-pub spec data Unclosed { name: List<u8>, offset: Int, index: Int }
+// A fallback that hasn't been closed: its name, the offset of its "${", its index as a part, and
+// how many of its own "{" are unpaired.
+pub spec data Unclosed { name: List<u8>, offset: Int, index: Int, unpaired: Int = 0 }
 
 pub spec data Reader {
   at: Int = 0,  // How many bytes it has read.
@@ -27,7 +28,8 @@ pub spec data Reader {
   text: List<u8> = [],            // The text or the message that it's in, without its escapes.
   is_after_dollar: Bool = false,  // That ends in a "$", whose meaning the next byte decides.
   name: List<u8> = [],            // The name of the placeholder that it's in,
-  offset: Int = 0,                // and where that one's "${" is.
+  offset: Int = 0,                // where that one's "${" is,
+  unpaired_in_message: Int = 0,   // and how many "{" are unpaired in its message.
 }
 
 pub spec fn read(source: [u8]) -> Reading { Reader {}.after(source).finish() }
@@ -38,6 +40,10 @@ pub spec fn Reader.after(self, source: [u8]) -> Reader {
   if source.size == 0 { return self }
   if @takes_text() and begins_with_separator(source) {
     return Reader { ..@keeping_dollar(), at: @at + 6 }.after(source[6..])
+  }
+
+  if @takes_text() and not @is_after_dollar and lone_brace(source) is some(brace) {
+    return Reader { ..@adding([brace]), at: @at + 5 }.after(source[5..])
   }
 
   Reader { ..@after_byte(@sees(source)), at: @at + 1 }.after(source[1..])
@@ -65,6 +71,15 @@ pub spec fn begins_with_separator(source: [u8]) -> Bool {
   source is ['{', '$', '{', ':', '}', '}', ..]
 }
 
+// The brace that `source` begins with, if that's spelled so that it pairs with nothing.
+pub spec fn lone_brace(source: [u8]) -> u8? {
+  match source {
+    ['$', '{', ':', '(', '}', ..] => '{'
+    ['$', '{', ':', ')', '}', ..] => '}'
+    else => none
+  }
+}
+
 pub spec fn is_name_byte(byte: u8) -> Bool { byte > ' ' and byte is not '$' | '{' | '}' | ':' }
 
 pub spec fn is_name(name: [u8]) -> Bool {
@@ -80,6 +95,7 @@ pub spec fn Reader.takes_text(self) -> Bool { @place is :in_text | :in_message }
 pub spec fn Reader.after_byte(self, byte: u8) -> Reader {
   match @place {
     :in_text | :in_message if @is_after_dollar => match byte {
+      '}' if @unpaired() > 0 => @adding([byte]).with_unpaired(@unpaired() - 1)
       '$' | '}' => @adding([byte])
       '{' if @place is :in_message => @stopped(:in_message, @at - 1)
       '{' => Reader { ..@with_parts(@all_parts()), place: :in_name, offset: @at - 1 }
@@ -87,6 +103,8 @@ pub spec fn Reader.after_byte(self, byte: u8) -> Reader {
     }
     :in_text | :in_message => match byte {
       '$' => Reader { ..self, is_after_dollar: true }
+      '{' => @adding([byte]).with_unpaired(@unpaired() + 1)
+      '}' if @unpaired() > 0 => @adding([byte]).with_unpaired(@unpaired() - 1)
       '}' if @place is :in_message => @with_parts(@parts + [:required((@name, @text))])
       '}' if @unclosed.size > 0 => @closing_fallback()
       else => @adding([byte])
@@ -123,6 +141,22 @@ pub spec fn Reader.finish(self) -> Reading {
 
 pub spec fn Reader.adding(self, text: [u8]) -> Reader {
   Reader { ..self, text: @text + text, is_after_dollar: false }
+}
+
+// How many "{" are unpaired in the message or the innermost fallback that it's in.
+pub spec fn Reader.unpaired(self) -> Int {
+  if @place is :in_message { @unpaired_in_message } else { @unclosed.last()?.unpaired else 0 }
+}
+
+// Outside a placeholder, nothing is counted.
+pub spec fn Reader.with_unpaired(self, unpaired: Int) -> Reader {
+  if @place is :in_message { return Reader { ..self, unpaired_in_message: unpaired } }
+
+  innermost = @unclosed.last() else return self
+  Reader {
+    ..self,
+    unclosed: @unclosed.with_item_at(@unclosed.size - 1, Unclosed { ..innermost, unpaired }),
+  }
 }
 
 // A "$" whose meaning wasn't decided yet is plain text.

@@ -252,6 +252,73 @@ pub proof fn escaped_text_is_kept_between_templates(
   }
 }
 
+// Wherever text or a message may come, at any depth of fallbacks, text whose braces are balanced
+// only adds itself to that. So none of it is lost, and none ends up outside its placeholder.
+pub proof fn balanced_text_is_only_text(before: [u8], text: [u8], after: [u8]) {
+  spec reader = Reader {}.after(before)
+
+  require Reader {}.after(before).takes_text() and not Reader {}.after(before).is_after_dollar
+  require is_balanced(text)
+
+  claim grammar.read(before + text + after)
+    == Reader { ..reader.adding(text), at: reader.at + text.size }.after(after).finish()
+}
+
+// "${unset:-" + text + "}" resolves to the text, and with ":?" the text is the message.
+pub proof fn balanced_text_is_kept(
+  settings: [(Text, Text)],
+  outside: Map<Text, Text>,
+  options: Options,
+  name: Text,
+  source: Text,
+  unset: Text,
+  text: Text,
+) {
+  require settings.has((name, source)) and is_unset(unset, settings, outside, options)
+  require is_balanced(text)
+
+  claim if source.bytes == in_placeholder(unset, ":-", text)
+      and text.size <= options.max_length
+      and options.max_depth >= 1
+      and resolve(settings, outside, options) returns resolved {
+    resolved.get(name) == text
+  }
+
+  claim if source.bytes == in_placeholder(unset, ":?", text)
+      and resolve(settings, outside, options) returns resolved {
+    resolved.get(name) fails failure
+      and failure.chain == [name, unset]
+      and failure.reason == :required(text)
+  }
+}
+
+// If the name is set, either placeholder resolves to just its value.
+pub proof fn balanced_text_never_leaks(
+  settings: [(Text, Text)],
+  outside: Map<Text, Text>,
+  options: Options,
+  name: Text,
+  source: Text,
+  set: Text,
+  value: Text,
+  text: [u8],
+) {
+  require settings.has((name, source)) and grammar.is_name(set) and outside.get(set) == value
+  require 0 < value.size <= options.max_length and options.max_depth >= 1 and is_balanced(text)
+  require source.bytes == in_placeholder(set, ":-", text)
+    or source.bytes == in_placeholder(set, ":?", text)
+
+  claim if resolve(settings, outside, options) returns resolved { resolved.get(name) == value }
+}
+
+// It's some text with no "$", in which each "}" has a "{" before it, and none is left over.
+spec fn is_balanced(text: [u8]) -> Bool {
+  text.size > 0
+    and not text.has('$')
+    and text.count_of('}') == text.count_of('{')
+    and every end in 0..text.size { text[..end].count_of('}') <= text[..end].count_of('{') }
+}
+
 spec fn in_placeholder(name: [u8], marker: [u8], rest: [u8]) -> [u8] {
   `${`.bytes + name + marker + rest + "}".bytes
 }

@@ -1,6 +1,7 @@
 // Braces in fallbacks and messages.
 
 import placeholders { escape, resolve, resolve_layers }
+import random
 import ./layers { layer }
 
 // Resolves `source` as the setting "t", and expects the same of one layer, apart from labels.
@@ -53,4 +54,45 @@ test "escaped text's braces never pair with those around it" {
   expect_texts(`${a:-` + escape(`{`) + "}!}", `{!}`, "Hi!}")
   expect_texts(`${a:?$` + escape(`{x`) + "}", `!t -> a: required: ${x`, "Hi")
   expect escape("plain text") == "plain text"
+}
+
+// A stretch of a fallback or a message as it's written, and the text that its author means by it.
+type Written { source: Text = "", text: Text = "" }
+
+fn random_balanced(edit rng: random.Rng, nesting: Int, has_placeholders: Bool) -> Written {
+  var whole = Written {}
+  for _ in 0..rng.below(4) {
+    inner = if nesting > 0 {
+      random_balanced(edit rng, nesting - 1, has_placeholders)
+    } else {
+      Written {}
+    }
+
+    stray = [`{`, "}", `}{`, `${a`, "$", ""][rng.below(6)]
+    next = match rng.below(8) {
+      0 | 1 => Written { source: `{` + inner.source + "}", text: `{` + inner.text + "}" }
+      2 => Written { source: `{` + inner.source + "$}", text: `{` + inner.text + "}" }
+      3 if has_placeholders => Written { ..inner, source: `${b:-` + inner.source + "}" }
+      4 => Written { source: escape(stray), text: stray }
+      5 => Written { source: "$$", text: "$" }
+      else => Written { source: `"é": $5`, text: `"é": $5` }
+    }
+
+    whole = Written { source: whole.source + next.source, text: whole.text + next.text }
+  }
+
+  whole
+}
+
+test "balanced braces never leak into a value that's set, and are all kept if it isn't" (
+  seed: u32,
+) {
+  var rng = random.new(seed)
+  for _ in 0..10 {
+    fallback = random_balanced(edit rng, 3, has_placeholders: true)
+    expect_texts(`{${a:-` + fallback.source + "}}", "\{{fallback.text}}", `{Hi}`)
+
+    message = random_balanced(edit rng, 3, has_placeholders: false)
+    expect_texts(`{${a:?<` + message.source + ">}}", "!t -> a: required: <{message.text}>", `{Hi}`)
+  }
 }

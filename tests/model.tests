@@ -10,7 +10,13 @@ type World { settings: List<(Text, List<Part>)>, outside: Map<Text, Text>, optio
 type Found { text: Text, depth: Int }
 
 fn write_text(text: Str) -> Text {
-  text.char_list().map(c => if c is '$' | '}' { "${c}" } else { "{c}" }).join("")
+  text.char_list()
+    .map(c => match c {
+      '$' | '}' => "${c}"
+      '{' => `${:(}`
+      else => "{c}"
+    })
+    .join("")
 }
 
 pub fn write(parts: [Part]) -> Text {
@@ -337,7 +343,7 @@ test "the duplicates are all the spellings of the names that were given twice" (
   }
 }
 
-// The tests above write only well-formed templates, with every "$" and "}" escaped. Those below
+// The tests above write only well-formed templates, with every "$" and brace escaped. Those below
 // take any text as a template, and read it by recursive descent.
 type Source { text: Text, at: Size = 0 }
 
@@ -353,27 +359,53 @@ fn Source.next(self) -> Char? { @text[@at..].chars.first() }
 
 const separator = `{${:}}`
 
-fn Source.sees_placeholder(self) -> Bool { @sees(`${`) and not @sees("${separator}") }
+fn Source.sees_placeholder(self) -> Bool {
+  @sees(`${`) and not (@sees("${separator}") or @sees(`${:(}`) or @sees(`${:)}`))
+}
 
 fn Source.read_char(edit self) -> Text {
   if @eat(separator) { return "" }
   if @eat("$$") { return "$" }
-  if @eat("$}") { return "}" }
+  if @eat("$}") or @eat(`${:)}`) { return "}" }
+  if @eat(`${:(}`) { return `{` }
 
   c = @next() else never
   @at += c.utf8_size()
   "{c}"
 }
 
-// Reads to the end of the text, or else past the "}" of the placeholder that begins at `opened`.
-fn Source.read_parts(edit self, opened: Size?) -> List<Part> fails SyntaxError {
+// Reads a whole template, in which braces are just text.
+fn Source.read_parts(edit self) -> List<Part> fails SyntaxError {
   var parts = List<Part>()
   while @next() is not none {
-    if opened is not none and @eat("}") { return parts }
     parts.push(if @sees_placeholder() { @read_placeholder() } else { :text(@read_char()) })
   }
 
-  if opened is some(offset) { fail SyntaxError { mistake: :unclosed, offset } }
+  parts
+}
+
+type Inside = fallback | message
+
+// Reads past the "}" of the placeholder that begins at `opened`. With `is_pair`, it only reads past
+// the "}" or "$}" that pairs with a "{" in that placeholder.
+fn Source.read_inside(edit self, opened: Size, inside: Inside, is_pair: Bool = false) -> List<Part>
+    fails SyntaxError {
+  var parts = List<Part>()
+  while not (@eat("}") or (is_pair and @eat("$}"))) {
+    if @next() is none { fail SyntaxError { mistake: :unclosed, offset: opened } }
+
+    if @sees_placeholder() {
+      if inside is :message { fail SyntaxError { mistake: :in_message, offset: @at } }
+      parts.push(@read_placeholder())
+    } else if not @sees(separator) and @eat(`{`) {
+      parts.push(:text(`{`))
+      parts.append(@read_inside(opened, inside, is_pair: true))
+      parts.push(:text("}"))
+    } else {
+      parts.push(:text(@read_char()))
+    }
+  }
+
   parts
 }
 
@@ -392,23 +424,24 @@ fn Source.read_placeholder(edit self) -> Part fails SyntaxError {
 
   if name.is_empty() { fail SyntaxError { mistake: :no_name, offset: @at } }
   if @eat("}") { return :plain(name) }
-  if @eat(":-") { return :fallback((name, @read_parts(unclosed.offset))) }
-  if not @eat(":?") { fail SyntaxError { mistake: :after_name, offset: @at } }
-
-  var message = ""
-  while not @eat("}") {
-    if @next() is none { fail unclosed }
-    if @sees_placeholder() { fail SyntaxError { mistake: :in_message, offset: @at } }
-    message += @read_char()
+  if @eat(":-") {
+    return :fallback((name, @read_inside(unclosed.offset, :fallback)))
   }
 
-  :required((name, message))
+  if not @eat(":?") { fail SyntaxError { mistake: :after_name, offset: @at } }
+
+  message = @read_inside(unclosed.offset, :message).map(part => {
+    :text(text) = part else never
+    text
+  })
+
+  :required((name, message.join("")))
 }
 
 // Returns what the plain version makes of `text` as the setting "it".
 fn plain_answer(text: Str, outside: Map<Text, Text>) -> Answer {
   var source = Source { text }
-  parts = source.read_parts(none) catch problem {
+  parts = source.read_parts() catch problem {
     return :failure(Failure { chain: ["it"], reason: :syntax(problem) })
   }
 
@@ -443,6 +476,8 @@ const fragments: List<Text> = [
   `${b:?`,
   `{${:}}`,
   `${:}}`,
+  `${:(}`,
+  `${:)}`,
 ]
 
 fn try_every_ending(start: Str, fragments_left: Int) {
