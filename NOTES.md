@@ -7,7 +7,7 @@
 These hold with or without layers, and with or without `loose_names`. With it, all the spellings of a name are that one name. A lower template that's used counts as a setting of its own.
 
 1. My setting comes out as its template says, with each placeholder replaced. Text that was put in is never scanned again.
-2. If I escape a text, I get exactly that text back, within my limits, wherever text or a message may come. It can never read a value, or open or close a placeholder, whatever text I put before it, and what follows it is read as usual.
+2. If I escape a text, I get exactly that text back, within my limits, wherever text or a message may come. There it never reads a value, or changes where a placeholder opens or closes, whatever text is around it. Its braces never pair with mine.
 3. My layers' order decides what wins. The order in which I declare names within a layer, or without layers, changes neither the values nor the errors, including a refusal for the total.
 4. If I declare a name twice, or as both a setting and an outside value, other than in different layers, I'm told that before anything else, and neither one silently wins.
 5. A setting that fails shows me the whole chain to the cause, or around the cycle. Settings that don't need it still resolve, unless the whole call is refused.
@@ -18,6 +18,7 @@ These hold with or without layers, and with or without `loose_names`. With it, a
 10. One layer gives the same texts and failures as `resolve`, apart from labels, unless a template names its own setting.
 11. With `loose_names`, writing another spelling of the same name in a placeholder changes nothing but how a missing name is spelled.
 12. A failure or a refusal is shown as one line, with no control characters. The names, labels and message in its fields are exact.
+13. If the plain braces in my fallback or message are balanced, none of it leaks into a value that's set, and none of them is lost when it's used. A `$}` counts as a closing brace here, since it pairs with an unpaired `{`.
 
 ## Other rules
 - A setting with several problems reports a syntax error if it has one, and otherwise the first problem from the left.

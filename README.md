@@ -40,13 +40,16 @@ demo/main.stet is a longer example. In Stet source, write templates between back
 | `${name:-fallback}` | The same, or the fallback if the name is missing or empty. A fallback can hold placeholders |
 | `${name:?message}` | The same, or a failure with this message if the name is missing or empty. A message can't hold placeholders |
 | `$$` and `$}` | `$` and `}` |
+| `${:(}` and `${:)}` | A `{` and a `}` that pair with nothing. These can go in text, a fallback or a message. As before a placeholder, write a `$` just before one as `$$` |
 | `{${:}}` | Nothing. This *separator* can go in text, a fallback or a message. A lone `$` just before it stays a `$`, and doesn't open a placeholder |
 
-Any other `$` or brace is plain text, as in `$5` or `$HOME`. Braces aren't counted, so the first `}` that isn't escaped closes a placeholder: write `${a:-{x$}}` for the fallback `{x}`. Text that's put in, including an outside value, is never scanned again.
+Any other `$` or brace is plain text, as in `$5` or `$HOME`. Text that's put in, including an outside value, is never scanned again.
+
+In a fallback or a message, braces are counted, so `${a:-Hello {name}!}` has the fallback `Hello {name}!`. A `}` or `$}` pairs with the latest unpaired `{` of that same fallback or message, and both are text. The first `}` that has no such `{`, and isn't escaped, closes the placeholder. So `${a:-{x}` is never closed: write `${a:-${:(}x}` for the fallback `{x`. Separators and nested placeholders aren't counted, and nor is anything outside a placeholder.
 
 A name in a placeholder can't hold `$`, `{`, `}`, `:`, Unicode's white space (such as a no-break space), a control character (U+0000 to U+001F and U+007F to U+009F), U+200B, U+2060 or U+FEFF. Other look-alikes aren't caught: `port` with a soft hyphen or a Cyrillic `о` in it is just another name, and gets its fallback. Any text can still be declared as a name.
 
-You can put `escape(text)` in a fallback or a message, or beside other text and placeholders. That includes straight after a lone `$`, as in `"Price: $" + escape(amount)`, since `escape` puts a separator before a text that's empty or begins with `$` or a brace, and after one that ends with `{`. A text that isn't empty and holds no `$` or brace is returned unchanged. Escaping doesn't make a stranger's text safe as a placeholder's name, since there it names whatever it spells.
+You can put `escape(text)` in a fallback or a message, or beside other text and placeholders. It writes each `$` as `$$`, and each brace as `${:(}` or `${:)}`, so its braces never pair with yours. It can also go straight after a lone `$`, as in `"Price: $" + escape(amount)`, since `escape` puts a separator before a text that's empty or begins with `$` or a brace. A text that isn't empty and holds no `$` or brace is returned unchanged. Escaping doesn't make a stranger's text safe as a placeholder's name, since there it names whatever it spells.
 
 ## Calls
 | Call | What it does |

@@ -155,9 +155,9 @@ test "a fallback is used only if the name is missing, and can hold placeholders"
   expect show_one(`${unset:-${broken}}`) == "!it -> broken -> gone: not defined"
 }
 
-test "the first closing brace that isn't escaped ends a fallback" {
+test "the first closing brace that isn't escaped or paired ends a fallback" {
   expect show_one(`${unset:-{x$}}`) == `{x}` and show_one(`${set:-{x$}}`) == "yes"
-  expect show_one(`${set:-{x}}`) == "yes}"
+  expect show_one(`${set:-{x}}`) == "yes" and show_one(`${set:-x}}`) == "yes}"
 }
 
 test "a fallback that isn't used refers to nothing, but has to be well formed" {

@@ -10,14 +10,14 @@ part proofs/uniqueness
 import ./declaration { Body, Id, Template, respell, respelled }
 import ./expansion { Outcomes, TotalTooLong, has_value, is_unused }
 import ./failure { Failure, Trace }
-import ./grammar { Part, Reader, begins_with_separator }
+import ./grammar { Part, Reader, begins_with_separator, lone_brace }
 import ./layering { Layer, Ranking, declarers, given_names, names_of }
 import ./meaning { Meaning, Partial, stride, with_piece }
 import ./placeholders {
   DuplicateNames, DuplicatesInLayer, Options, Resolved, ResolvedLayers, resolve, resolve_layers,
 }
 import ./spelling { Spellings, has_clash, has_name, is_clashing, is_same }
-import ./template { Piece, escaped, lead_of, paired, trail_of }
+import ./template { Piece, body_of, escaped, lead_of, spelling_of }
 
 // The whole result is the same, so every value and every failure that's read from it is too.
 pub proof fn order_is_ignored(

@@ -2,7 +2,7 @@
 
 part proofs/template
 
-import ./grammar { Part, Problem, Reader, Reading, Unclosed, begins_with_separator }
+import ./grammar { Part, Problem, Reader, Reading, Unclosed, begins_with_separator, lone_brace }
 
 // A template is a flat list of these, so fallbacks can nest to any depth without recursion.
 pub type Piece = text(Text) | placeholder(Placeholder)
@@ -40,6 +40,10 @@ fn is_blank(c: Char) -> Bool {
 // text that ends in "~" could lose that to whatever came next.
 const separator = `{${:}}`
 
+// These stand for a "{" and a "}" that pair with nothing.
+const lone_open = `${:(}`
+const lone_close = `${:)}`
+
 // Returns a template that resolves to exactly `text`, on its own or in a fallback or a message.
 pub fn escape(text: Str) -> Text {
   claim result.bytes == escaped(text)
@@ -51,25 +55,27 @@ pub fn escape(text: Str) -> Text {
 
   for at, byte in text.bytes {
     // The bytes from `copied` on need no more escapes, and are only waiting to be copied.
-    invariant template.bytes + text.bytes[copied..at] == lead_of(text) + paired(text.bytes[..at])
+    invariant template.bytes + text.bytes[copied..at] == lead_of(text) + body_of(text.bytes[..at])
 
-    if byte is '$' | '}' {
-      template.add(text[copied..at])
-      template.push('$')
-      copied = at
+    spelling = match byte {
+      '$' => "$$"
+      '{' => lone_open
+      '}' => lone_close
+      else => continue
     }
+
+    template.add(text[copied..at])
+    template.add(spelling)
+    copied = at + 1
   }
 
   template.add(text[copied..])
-
-  // And the rest of a separator may come just after it.
-  if text.ends_with(`{`) { template.add(separator) }
-
   template
 }
 
-// A placeholder whose fallback is still being read: its "${" and its position among the pieces.
-type Open { offset: Size, index: Size, name: Text }
+// A placeholder whose fallback is still being read: its "${", its position among the pieces, and
+// how many of that fallback's "{" are waiting for a "}".
+type Open { offset: Size, index: Size, name: Text, unpaired: Size = 0 }
 
 pub fn parse(template: Str) -> List<Piece> fails SyntaxError {
   claim if succeeds { grammar.read(template) == :parts(grammar.as_parts(result)) }
@@ -80,13 +86,17 @@ pub fn parse(template: Str) -> List<Piece> fails SyntaxError {
   var pieces = List<Piece>(), open = List<Open>(), at: Size = 0
   loop {
     invariant open.size <= pieces.size <= at  // So neither list can outgrow its limit.
-    invariant every each in open { each.index < pieces.size }
+    invariant every each in open { each.index < pieces.size and each.unpaired <= at }
     invariant grammar.read(template) == read_on(reader_at(at, pieces, open), template)
 
     spec reader = reader_at(at, pieces, open)
-    (text, end) = read_text(template, at, is_in_braces: not open.is_empty())
-    spec after_text = Reader { ..reader.adding(text), at: end }
-    proof reads_literal(reader, template, not open.is_empty())
+    var unpaired = open.last()?.unpaired else 0
+    proof reads_literal(reader, template, not open.is_empty(), unpaired)
+    (text, end) = read_text(template, at, is_in_braces: not open.is_empty(), edit unpaired)
+    if edit open.last() is some(innermost) { innermost.unpaired = unpaired }
+
+    spec after_text = Reader { ..reader.adding(text).with_unpaired(unpaired), at: end }
+    prove after_text.unclosed == reader_at(at, pieces, open).unclosed
     prove grammar.read(template) == read_on(after_text, template)
 
     if not text.is_empty() { pieces.push(:text(text)) }
@@ -124,6 +134,7 @@ spec fn opens_at(template: [u8], at: Int) -> Bool {
     and template[at] == '$'
     and template[at + 1] == '{'
     and not begins_with_separator(template[at + 1..])
+    and lone_brace(template[at..]) is none
 }
 
 fn has_separator_at(template: Str, at: Size) -> Bool {
@@ -134,14 +145,27 @@ fn has_separator_at(template: Str, at: Size) -> Bool {
   template.bytes[at..].starts_with(separator)
 }
 
-// Reads literal text up to the next placeholder, or to the closing brace if it's inside one.
-// Returns it without its escapes, and where it ends.
-fn read_text(template: Str, start: Size, is_in_braces: Bool) -> (Text, Size) {
-  proved require template.is_boundary(start)
+fn lone_brace_at(template: Str, at: Size) -> u8? {
+  proved require at <= template.size
 
-  claim result.0.bytes == literal(template.bytes[start..], is_in_braces)
-  claim result.1 == start + literal_size(template.bytes[start..], is_in_braces)
-  claim start <= result.1 and template.is_boundary(result.1)
+  claim result == lone_brace(template.bytes[at..])
+
+  rest = template.bytes[at..]
+  if rest.starts_with(lone_open) { '{' } else if rest.starts_with(lone_close) { '}' } else { none }
+}
+
+// Reads literal text up to the next placeholder, or to the closing brace if it's inside one.
+// Returns it without its escapes, and where it ends. `unpaired` counts the "{" that have no "}"
+// yet.
+fn read_text(template: Str, start: Size, is_in_braces: Bool, edit unpaired: Size) -> (Text, Size) {
+  proved require template.is_boundary(start) and unpaired <= start
+
+  spec whole = literal(template.bytes[start..], is_in_braces, old unpaired)
+
+  claim result.0.bytes == whole.text
+    and result.1 == start + whole.size
+    and unpaired == whole.unpaired
+  claim start <= result.1 and unpaired <= result.1 and template.is_boundary(result.1)
   claim result.1 == template.size
     or (is_in_braces and template[result.1] == '}')
     or opens_at(template, result.1)
@@ -149,26 +173,38 @@ fn read_text(template: Str, start: Size, is_in_braces: Bool) -> (Text, Size) {
   var text = "", copied = start, at = start
   while at < template.size {
     invariant text.size <= copied <= at  // So the text can't outgrow its limit.
-    invariant literal(template.bytes[start..], is_in_braces)
-      == text.bytes + template.bytes[copied..at] + literal(template.bytes[at..], is_in_braces)
-    invariant literal_size(template.bytes[start..], is_in_braces)
-      == at - start + literal_size(template.bytes[at..], is_in_braces)
+    invariant unpaired <= at
+    invariant whole == literal(template.bytes[at..], is_in_braces, unpaired)
+      .after(text.bytes + template.bytes[copied..at], at - start)
 
-    if is_in_braces and template[at] == '}' { break }
-    if template[at] == '{' and has_separator_at(template, at) {
-      text.add(template[copied..at])
-      at += separator.size
-      copied = at
-      continue
-    }
-
-    if template[at] == '$' and template.get(at + 1) is some(next) {
-      if next == '{' and not has_separator_at(template, at + 1) { break }
-      if next is '$' | '}' {
+    match template[at] {
+      '}' if unpaired > 0 => unpaired -= 1
+      '}' if is_in_braces => break
+      '{' if has_separator_at(template, at) => {
         text.add(template[copied..at])
-        at += 1
+        at += separator.size
         copied = at
+        continue
       }
+      '{' => unpaired += 1
+      '$' => match template.get(at + 1) {
+        some('{') if not has_separator_at(template, at + 1) => {
+          brace = lone_brace_at(template, at) else break
+          text.add(template[copied..at])
+          text.push(brace)
+          at += lone_open.size
+          copied = at
+          continue
+        }
+        some('$' | '}') => {
+          text.add(template[copied..at])
+          at += 1
+          copied = at
+          if template[at] == '}' and unpaired > 0 { unpaired -= 1 }
+        }
+        else => {}
+      }
+      else => {}
     }
 
     at += 1
@@ -204,7 +240,8 @@ fn read_placeholder(template: Str, start: Size) -> (Placeholder, Size) fails Syn
     ['}', ..] => (Placeholder { name }, end + 1)
     [':', '-', ..] => (Placeholder { name, if_missing: :fallback(0) }, end + 2)
     [':', '?', ..] => {
-      (message, close) = read_text(template, end + 2, is_in_braces: true)
+      var unpaired: Size = 0
+      (message, close) = read_text(template, end + 2, is_in_braces: true, edit unpaired)
       if close == template.size { fail SyntaxError { mistake: :unclosed, offset: start } }
 
       // A message isn't expanded, so that values stay out of logs. Its author should hear of that.
@@ -236,47 +273,62 @@ fn leading_name(source: Str) -> Str {
 
 // The rest of this file defines the terms that the claims use.
 
-pub spec fn escaped(text: [u8]) -> [u8] { lead_of(text) + paired(text) + trail_of(text) }
+pub spec fn escaped(text: [u8]) -> [u8] { lead_of(text) + body_of(text) }
 
 pub spec fn lead_of(text: [u8]) -> [u8] {
   if text is [] | ['$' | '{' | '}', ..] { separator.bytes } else { [] }
 }
 
-pub spec fn trail_of(text: [u8]) -> [u8] {
-  if text.last() == '{' { separator.bytes } else { [] }
-}
+pub spec fn body_of(text: [u8]) -> [u8] { text.flat_map(byte => spelling_of(byte)) }
 
-pub spec fn paired(text: [u8]) -> [u8] {
-  text.flat_map(byte => if byte is '$' | '}' { ['$', byte] } else { [byte] })
-}
-
-// The text that `source` begins with, without its escapes.
-spec fn literal(source: [u8], is_in_braces: Bool) -> [u8] {
-  match source {
-    [] => []
-    _ if begins_with_separator(source) => literal(source[6..], is_in_braces)
-    _ if opens_at(source, 0) => []
-    ['}', ..] if is_in_braces => []
-    ['$', '$' | '}', ..] => [source[1]] + literal(source[2..], is_in_braces)
-    else => [source[0]] + literal(source[1..], is_in_braces)
+pub spec fn spelling_of(byte: u8) -> [u8] {
+  match byte {
+    '$' => ['$', '$']
+    '{' => lone_open.bytes
+    '}' => lone_close.bytes
+    else => [byte]
   }
 }
 
-// How many bytes of `source` that text takes up.
-spec fn literal_size(source: [u8], is_in_braces: Bool) -> Int {
-  claim 0 <= result <= source.size
-  claim result == source.size
-    or (is_in_braces and source[result] == '}')
-    or opens_at(source, result)
+// Some text without its escapes, how many bytes it took up, and how many "{" are unpaired after it.
+spec data Literal { text: List<u8> = [], size: Int = 0, unpaired: Int }
 
-  match source {
-    [] => 0
-    _ if begins_with_separator(source) => 6 + literal_size(source[6..], is_in_braces)
-    _ if opens_at(source, 0) => 0
-    ['}', ..] if is_in_braces => 0
-    ['$', '$' | '}', ..] => 2 + literal_size(source[2..], is_in_braces)
-    else => 1 + literal_size(source[1..], is_in_braces)
-  }
+spec fn Literal.after(self, text: [u8], size: Int) -> Literal {
+  Literal { ..self, text: text + @text, size: size + @size }
+}
+
+// The text that `source` begins with.
+spec fn literal(source: [u8], is_in_braces: Bool, unpaired: Int) -> Literal {
+  decreases source.size
+
+  claim 0 <= result.size <= source.size
+  claim result.size == source.size
+    or (is_in_braces and source[result.size] == '}' and result.unpaired <= 0)
+    or opens_at(source, result.size)
+
+  if ends_literal(source, is_in_braces, unpaired) { return Literal { unpaired } }
+
+  first = token(source, unpaired)
+  literal(source[first.size..], is_in_braces, first.unpaired).after(first.text, first.size)
+}
+
+spec fn ends_literal(source: [u8], is_in_braces: Bool, unpaired: Int) -> Bool {
+  source.size == 0 or opens_at(source, 0) or (is_in_braces and source[0] == '}' and unpaired <= 0)
+}
+
+// The byte, escape or separator that `source` begins with.
+spec fn token(source: [u8], unpaired: Int) -> Literal {
+  require source.size > 0
+
+  claim 0 < result.size <= source.size
+
+  if begins_with_separator(source) { return Literal { size: 6, unpaired } }
+  if lone_brace(source) is some(brace) { return Literal { text: [brace], size: 5, unpaired } }
+
+  size = if source is ['$', '$' | '}', ..] { 2 } else { 1 }
+  byte = source[size - 1]
+  change = if byte == '{' { 1 } else if byte == '}' and unpaired > 0 { -1 } else { 0 }
+  Literal { text: [byte], size, unpaired: unpaired + change }
 }
 
 pub spec fn is_just(pieces: [Piece], text: [u8]) -> Bool {

@@ -33,12 +33,26 @@ test "part of a separator, or one in a name, is a syntax error" {
   expect parse(`${a{${:}}}`) fails SyntaxError { mistake: :after_name, offset: 3 }
 }
 
-test "escape adds a separator only at an end that could join up with its neighbor" {
+test "a lone brace is text, in text, fallbacks and messages" {
+  expect parse(`${:)}a${:(}`) == [:text(`}a{`)]
+  expect parse(`${a:-${:(}}}`) == [fallback("a", 1), :text(`{`), :text("}")]
+  expect parse(`${a:?{${:)}}}`)
+    == [:placeholder(Placeholder { name: "a", if_missing: :required(`{}}`) })]
+  expect parse(`$${:(}`) == [:text(`${:(}`)]
+}
+
+test "part of a lone brace, or one in a name, is a syntax error" {
+  expect parse(each(`${:(`, `${:)x}`, `${:()}`)) fails SyntaxError { mistake: :no_name, offset: 2 }
+  expect parse(`${a:?${:(x}}`) fails SyntaxError { mistake: :in_message, offset: 5 }
+  expect parse(`${a${:(}}`) fails SyntaxError { mistake: :after_name, offset: 3 }
+}
+
+test "escape spells each brace as a lone one, and adds a separator only if a lone $ could join up" {
   expect escape("") == `{${:}}`
   expect escape("$5") == `{${:}}$$5`
-  expect escape(`a{b}$`) == `a{b$}$$`
-  expect escape(`a{`) == `a{{${:}}`
-  expect parse(escape(`a{`) + `${:}}`) fails SyntaxError { mistake: :no_name, offset: 10 }
+  expect escape(`a{b}$`) == `a${:(}b${:)}$$`
+  expect escape(`a{`) == `a${:(}`
+  expect parse(escape(`a{`) + `${:}}`) fails SyntaxError { mistake: :no_name, offset: 8 }
 }
 
 test "a malformed placeholder is reported with its position" {

@@ -44,31 +44,37 @@ proof fn begins_safely(text: [u8], rest: [u8]) {
   claim not may_finish_separator(escaped(text) + rest)
 }
 
-proof fn reads_paired(reader: Reader, text: [u8], rest: [u8]) {
+proof fn reads_spelling(reader: Reader, byte: u8, rest: [u8]) {
+  require reader.takes_text() and not (reader.is_after_dollar and byte is '$' | '{' | '}')
+
+  claim reader.after(spelling_of(byte) + rest)
+      == Reader {
+        ..reader.keeping_dollar().adding([byte]),
+        at: reader.at + spelling_of(byte).size,
+      }.after(rest) by {
+    unfold reader.after(spelling_of(byte) + rest) 2
+  }
+}
+
+proof fn reads_body(reader: Reader, text: [u8], rest: [u8]) {
   require reader.takes_text()
   require if reader.is_after_dollar { text.size > 0 and text[0] is not '$' | '{' | '}' }
-  require if text.last() == '{' { rest is not ['$', ..] }
   decreases text.size
 
-  claim reader.after(paired(text) + rest)
-    == Reader { ..reader.keeping_dollar().adding(text), at: reader.at + paired(text).size }.after(
+  claim reader.after(body_of(text) + rest)
+    == Reader { ..reader.keeping_dollar().adding(text), at: reader.at + body_of(text).size }.after(
       rest
     )
 
   if text.size == 0 { return }
 
-  first = paired(text[..1])
-  later = paired(text[1..]) + rest
-  next = Reader { ..reader.keeping_dollar().adding(text[..1]), at: reader.at + first.size }
-  prove paired(text) == first + paired(text[1..])
-  prove paired(text) + rest == first + later
-  if text.size > 1 {
-    prove paired(text[1..]) == paired(text[1..2]) + paired(text[2..])
-  }
-
-  prove not begins_with_separator(first + later)
-  prove reader.after(first + later) == next.after(later) by { unfold reader.after(first + later) 2 }
-  reads_paired(next, text[1..], rest)
+  first = spelling_of(text[0])
+  later = body_of(text[1..]) + rest
+  next = Reader { ..reader.keeping_dollar().adding([text[0]]), at: reader.at + first.size }
+  prove body_of(text) == first + body_of(text[1..])
+  prove body_of(text) + rest == first + later
+  reads_spelling(reader, text[0], later)
+  reads_body(next, text[1..], rest)
 }
 
 proof fn reads_escaped(reader: Reader, text: [u8], rest: [u8]) {
@@ -79,8 +85,7 @@ proof fn reads_escaped(reader: Reader, text: [u8], rest: [u8]) {
       rest
     )
 
-  last = trail_of(text) + rest
-  middle = paired(text) + last
+  middle = body_of(text) + rest
   prove escaped(text) + rest == lead_of(text) + middle
 
   led = if lead_of(text).size > 0 {
@@ -90,10 +95,7 @@ proof fn reads_escaped(reader: Reader, text: [u8], rest: [u8]) {
   }
 
   prove reader.after(lead_of(text) + middle) == led.after(middle)
-  reads_paired(led, text, last)
-
-  ended = Reader { ..led.keeping_dollar().adding(text), at: led.at + paired(text).size }
-  prove ended.after(last) == Reader { ..ended, at: ended.at + trail_of(text).size }.after(rest)
+  reads_body(led, text, rest)
 }
 
 proof fn reads_name(reader: Reader, name: [u8], rest: [u8]) {

@@ -25,6 +25,9 @@ pub proof fn stays_stopped(reader: Reader, source: [u8]) {
 proof fn reads_byte(reader: Reader, template: [u8]) {
   require 0 <= reader.at < template.size
   require not (reader.takes_text() and begins_with_separator(template[reader.at..]))
+  require not reader.takes_text()
+    or reader.is_after_dollar
+    or lone_brace(template[reader.at..]) is none
 
   claim read_on(reader, template) == read_on(
     Reader { ..reader.after_byte(reader.sees(template[reader.at..])), at: reader.at + 1 },
@@ -46,55 +49,84 @@ proof fn reads_separator(reader: Reader, template: [u8]) {
     == read_on(Reader { ..reader.keeping_dollar(), at: reader.at + 6 }, template)
 }
 
-proof fn reads_literal(reader: Reader, template: [u8], is_in_braces: Bool) {
-  require 0 <= reader.at <= template.size
-  require reader.place is :in_text | :in_message and not reader.is_after_dollar
-  require is_in_braces == (reader.place is :in_message or reader.unclosed.size > 0)
+proof fn reads_lone_brace(reader: Reader, template: [u8], brace: u8) {
+  require 0 <= reader.at <= template.size and reader.takes_text() and not reader.is_after_dollar
+  require lone_brace(template[reader.at..]) == brace
+
+  claim read_on(reader, template)
+    == read_on(Reader { ..reader.adding([brace]), at: reader.at + 5 }, template)
+}
+
+// The reader, once it has read `found`.
+spec fn past(reader: Reader, found: Literal) -> Reader {
+  Reader { ..reader.adding(found.text).with_unpaired(found.unpaired), at: reader.at + found.size }
+}
+
+// It's in text, and has the parser's count, if that matters.
+spec fn is_in_literal(reader: Reader, is_in_braces: Bool, unpaired: Int) -> Bool {
+  reader.takes_text()
+    and not reader.is_after_dollar
+    and is_in_braces == (reader.place is :in_message or reader.unclosed.size > 0)
+    and if is_in_braces { reader.unpaired() == unpaired }
+}
+
+proof fn passes_in_turn(reader: Reader, first: Literal, second: Literal) {
+  claim past(past(reader, first), second) == past(reader, second.after(first.text, first.size))
+}
+
+// Reads one character, escape or separator.
+proof fn reads_token(reader: Reader, template: [u8], is_in_braces: Bool, unpaired: Int) {
+  require 0 <= reader.at <= template.size and is_in_literal(reader, is_in_braces, unpaired)
+  require not ends_literal(template[reader.at..], is_in_braces, unpaired)
+
+  spec first = token(template[reader.at..], unpaired)
+  claim read_on(reader, template) == read_on(past(reader, first), template)
+  claim is_in_literal(past(reader, first), is_in_braces, first.unpaired)
+
+  rest = template[reader.at..]
+  prove reader.with_unpaired(unpaired) == reader
+  if begins_with_separator(rest) {
+    reads_separator(reader, template)
+    return
+  }
+
+  if lone_brace(rest) is some(brace) {
+    reads_lone_brace(reader, template, brace)
+    return
+  }
+
+  reads_byte(reader, template)
+  if rest[0] != '$' or rest.size == 1 { return }
+
+  pending = Reader { ..reader, is_after_dollar: true, at: reader.at + 1 }
+  kept = Reader { ..reader.adding(['$']), at: reader.at + 1 }
+  if rest[1] == '{' {
+    reads_separator(pending, template)
+    reads_separator(kept, template)
+  } else {
+    reads_byte(pending, template)
+    if rest[1] is not '$' | '}' { reads_byte(kept, template) }
+  }
+}
+
+proof fn reads_literal(reader: Reader, template: [u8], is_in_braces: Bool, unpaired: Int) {
+  require 0 <= reader.at <= template.size and is_in_literal(reader, is_in_braces, unpaired)
   decreases template.size - reader.at
 
   spec rest = template[reader.at..]
-  claim read_on(reader, template) == read_on(
-    Reader {
-      ..reader.adding(literal(rest, is_in_braces)),
-      at: reader.at + literal_size(rest, is_in_braces),
-    },
-    template,
-  )
+  claim read_on(reader, template)
+    == read_on(past(reader, literal(rest, is_in_braces, unpaired)), template)
 
-  match rest {
-    [] => {}
-    _ if begins_with_separator(rest) => {
-      reads_separator(reader, template)
-      reads_literal(Reader { ..reader, at: reader.at + 6 }, template, is_in_braces)
-    }
-    _ if opens_at(rest, 0) => {}
-    ['}', ..] if is_in_braces => {}
-    ['$', '{', ..] => {
-      reads_byte(reader, template)
-      reads_separator(Reader { ..reader, is_after_dollar: true, at: reader.at + 1 }, template)
-      reads_separator(Reader { ..reader.adding(['$']), at: reader.at + 1 }, template)
-      reads_literal(Reader { ..reader.adding(['$']), at: reader.at + 1 }, template, is_in_braces)
-    }
-    ['$', next, ..] => {
-      reads_byte(reader, template)
-      reads_byte(Reader { ..reader, is_after_dollar: true, at: reader.at + 1 }, template)
-      reads_literal(
-        Reader {
-          ..reader.adding(if next is '$' | '}' { [next] } else { ['$', next] }),
-          at: reader.at + 2,
-        },
-        template,
-        is_in_braces,
-      )
-    }
-    else => {
-      reads_literal(
-        Reader { ..reader.adding([rest[0]]), at: reader.at + 1 },
-        template,
-        is_in_braces,
-      )
-    }
+  if ends_literal(rest, is_in_braces, unpaired) {
+    prove reader.with_unpaired(unpaired) == reader
+    return
   }
+
+  first = token(rest, unpaired)
+  reads_token(reader, template, is_in_braces, unpaired)
+  reads_literal(past(reader, first), template, is_in_braces, first.unpaired)
+  prove template[reader.at + first.size..] == rest[first.size..]
+  passes_in_turn(reader, first, literal(rest[first.size..], is_in_braces, first.unpaired))
 }
 
 proof fn reads_name(reader: Reader, template: [u8], end: Int) {
@@ -123,6 +155,7 @@ spec fn reader_at(at: Int, pieces: [Piece], open: [Open]) -> Reader {
       name: each.name.bytes,
       offset: each.offset,
       index: each.index,
+      unpaired: each.unpaired,
     }),
   }
 }
@@ -160,7 +193,8 @@ spec fn head(template: [u8], start: Int) -> Head {
     ['}', ..] => :part((:plain(name), end + 1))
     [':', '-', ..] => :part((:fallback((name, 0)), end + 2))
     [':', '?', ..] => {
-      close = end + 2 + literal_size(template[end + 2..], true)
+      message = literal(template[end + 2..], true, 0)
+      close = end + 2 + message.size
       if close == template.size {
         return :malformed(Problem { mistake: :unclosed, offset: start })
       }
@@ -169,7 +203,7 @@ spec fn head(template: [u8], start: Int) -> Head {
         return :malformed(Problem { mistake: :in_message, offset: close })
       }
 
-      :part((:required((name, literal(template[end + 2..], true))), close + 1))
+      :part((:required((name, message.text)), close + 1))
     }
     else => :malformed(Problem { mistake: :after_name, offset: end })
   }
@@ -218,9 +252,9 @@ proof fn reads_placeholder(reader: Reader, template: [u8]) {
   if template[end + 1] != '?' { return }
 
   begun = Reader { ..named, at: end + 2, place: :in_message }
-  close = begun.at + literal_size(template[begun.at..], true)
-  ended = Reader { ..begun.adding(literal(template[begun.at..], true)), at: close }
-  reads_literal(begun, template, true)
+  ended = past(begun, literal(template[begun.at..], true, 0))
+  close = ended.at
+  reads_literal(begun, template, true, 0)
   prove read_on(reader, template) == read_on(ended, template)
   if close == template.size { return }
 
