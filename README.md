@@ -157,11 +157,15 @@ These hold with `loose_names` on or off, unless they say otherwise. A call that'
 - Each setting gets its template's text with the placeholders replaced, or else its first problem (meaning.stet). So it fails only for its own fault or for a name that it needs.
 - A failure's chain starts at the name that was asked for, leaves out no link, and ends at the cause that it states, or goes once round the cycle.
 
+**Balanced braces,** in text that isn't empty and holds no `$`
+- Wherever text or a message may come, other than straight after a lone `$`, it's read as just that text, and opens and closes nothing.
+- In `resolve`, `${unset:-…}` around it gives all of it, within your limits, and `${unset:?…}` has all of it as its message. If the name is an outside value that isn't empty, either gives just that value, within your limits.
+
 **Showing a failure**
 - Whatever its names, labels and message hold, a failure or a refusal for duplicates is shown with no control character, U+2028 or U+2029. What's written in their place is only tested.
 
 **Escaped text,** in `resolve`
-- Wherever text or a message may come, at any depth of fallbacks, it's read as just that text, and opens and closes nothing. A lone `$` before it is kept, and what follows it is read as usual. This doesn't cover putting it where a placeholder's name or marker goes.
+- Wherever text or a message may come, at any depth of fallbacks, it's read as just that text, and opens and closes nothing. Its braces pair with none around it. A lone `$` before it is kept, and what follows it is read as usual. This doesn't cover putting it where a placeholder's name or marker goes.
 - `escape` changes no text that isn't empty and holds no `$` or brace.
 - On its own, it resolves to itself if it fits in `max_length`, whatever the other settings are. The same goes for `${unset:-…}` around it, if `unset` isn't declared and `max_depth` isn't 0. With `${unset:?…}` around it, it's the failure's message, unchanged.
 - Between two templates that resolve, it comes out between their texts, if the whole fits in `max_length`.
@@ -197,6 +201,7 @@ None of these relies on the package checking its own answer as it runs.
 
 ## What's only tested
 - That grammar.stet, meaning.stet and the definitions at the end of declaration.stet, layering.stet and spelling.stet say what this page does, since the proofs take them as the definition. tests/model.tests compares the package with a slow, plain version that has its own reader, on random settings, on short templates made of every mix of `$`, braces, markers and names, and on longer ones with random slips. It also checks that escaped text does just what plain text would between random fragments of syntax. tests/layers_model.tests compares random layers with another plain version. Both also try names in random spellings, with `loose_names` on and off. tests/blanks.tests tries every character in a name.
+- That balanced braces are kept, and don't leak, when there are escapes or placeholders among them, or in layers. tests/braces.tests draws such fallbacks and messages.
 - That a placeholder's spelling changes no syntax error or refusal, and which spelling a missing name is shown in.
 - That escaped text resolves to itself in layers. Their templates are read by the same proved code.
 - The wording of each message, and the default options. tests/shown.tests shows every character in each name, label and message.

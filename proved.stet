@@ -1,6 +1,6 @@
 // Laws about several calls. This file is only here for its proofs, and users can't import it.
 
-part proofs/escapes
+part proofs/braces, proofs/escapes
 part proofs/joining
 part proofs/layers
 part proofs/one_layer
@@ -262,6 +262,12 @@ pub proof fn balanced_text_is_only_text(before: [u8], text: [u8], after: [u8]) {
 
   claim grammar.read(before + text + after)
     == Reader { ..reader.adding(text), at: reader.at + text.size }.after(after).finish()
+
+  stays_sound(Reader {}, before)
+  reads_in_turn(Reader {}, before, text + after)
+  prove reader.with_unpaired(reader.unpaired()) == reader
+  prove within(reader, text, 0) == reader
+  reads_balanced(reader, text, 0, after)
 }
 
 // "${unset:-" + text + "}" resolves to the text, and with ":?" the text is the message.
@@ -290,6 +296,20 @@ pub proof fn balanced_text_is_kept(
       and failure.chain == [name, unset]
       and failure.reason == :required(text)
   }
+
+  reads_balanced_in_placeholder(unset, text)
+  if resolve(settings, outside, options) returns resolved {
+    expands_each(settings, outside, options)
+    if source.bytes == in_placeholder(unset, ":?", text) {
+      uses_message(name, source, unset, text, resolved.spellings, resolved.outcomes, options)
+    }
+
+    if source.bytes == in_placeholder(unset, ":-", text)
+        and text.size <= options.max_length
+        and options.max_depth >= 1 {
+      uses_fallback(name, source, unset, text, resolved.spellings, resolved.outcomes, options)
+    }
+  }
 }
 
 // If the name is set, either placeholder resolves to just its value.
@@ -309,6 +329,13 @@ pub proof fn balanced_text_never_leaks(
     or source.bytes == in_placeholder(set, ":?", text)
 
   claim if resolve(settings, outside, options) returns resolved { resolved.get(name) == value }
+
+  reads_balanced_in_placeholder(set, text)
+  if resolve(settings, outside, options) returns resolved {
+    expands_each(settings, outside, options)
+    prove given_names(settings, outside).has(set) and resolved.spellings.standard(set) == set
+    uses_value(name, source, set, value, text, resolved.spellings, resolved.outcomes, options)
+  }
 }
 
 // It's some text with no "$", in which each "}" has a "{" before it, and none is left over.

@@ -2,11 +2,14 @@
 
 part of proved
 
-// If text may come after a "{" or a "{$", only this could make a separator of it.
-spec fn may_finish_separator(source: [u8]) -> Bool { source is ['$', ..] | ['{', ':', ..] }
+// If text may come after a "{" or a "$", only this could make a separator or a lone brace of it.
+spec fn may_join(source: [u8], is_after_dollar: Bool) -> Bool {
+  source is ['$', ..] or (is_after_dollar and source is ['{', ':', ..])
+}
 
 proof fn reads_in_turn(reader: Reader, first: [u8], second: [u8]) {
-  require reader.after(first).takes_text() and not may_finish_separator(second)
+  require reader.after(first).takes_text()
+  require not may_join(second, reader.after(first).is_after_dollar)
   decreases first.size
 
   claim reader.after(first + second) == reader.after(first).after(second)
@@ -17,10 +20,19 @@ proof fn reads_in_turn(reader: Reader, first: [u8], second: [u8]) {
     return
   }
 
-  // A separator that spanned the two would leave `first` ending inside its "${".
+  is_between_tokens = reader.takes_text() and not reader.is_after_dollar
+  if is_between_tokens and lone_brace(first) is some(brace) {
+    reads_in_turn(Reader { ..reader.adding([brace]), at: reader.at + 5 }, first[5..], second)
+    return
+  }
+
+  // Either of those would leave `first` ending inside its "${", if it spanned the two.
   if reader.takes_text() and begins_with_separator(first + second) {
-    prove 3 <= first.size <= 5
-    takes_no_text_in_separator(reader, first)
+    ends_in_separator(reader, first)
+  }
+
+  if is_between_tokens and lone_brace(first + second) is not none {
+    ends_in_lone_brace(reader, first)
   }
 
   // And a blank that spanned them would leave it ending inside a name.
@@ -33,16 +45,28 @@ proof fn reads_in_turn(reader: Reader, first: [u8], second: [u8]) {
   reads_in_turn(next, first[1..], second)
 }
 
-proof fn takes_no_text_in_separator(reader: Reader, source: [u8]) {
+proof fn ends_in_separator(reader: Reader, source: [u8]) {
   require reader.takes_text()
-  require source is ['{', '$', '{'] | ['{', '$', '{', ':'] | ['{', '$', '{', ':', '}']
 
-  claim not reader.after(source).takes_text()
+  claim if source is ['{', '$'] {
+    reader.after(source).is_after_dollar or not reader.after(source).takes_text()
+  }
+
+  claim if source is ['{', '$', '{'] | ['{', '$', '{', ':'] | ['{', '$', '{', ':', '}'] {
+    not reader.after(source).takes_text()
+  }
 }
 
-proof fn begins_safely(text: [u8], rest: [u8]) {
-  claim not may_finish_separator(escaped(text) + rest)
+proof fn ends_in_lone_brace(reader: Reader, source: [u8]) {
+  require reader.takes_text() and not reader.is_after_dollar
+
+  claim if source is ['$'] { reader.after(source).is_after_dollar }
+  claim if source is ['$', '{'] | ['$', '{', ':'] | ['$', '{', ':', _] {
+    not reader.after(source).takes_text()
+  }
 }
+
+proof fn begins_safely(text: [u8], rest: [u8]) { claim not may_join(escaped(text) + rest, true) }
 
 proof fn reads_spelling(reader: Reader, byte: u8, rest: [u8]) {
   require reader.takes_text() and not (reader.is_after_dollar and byte is '$' | '{' | '}')
@@ -128,6 +152,23 @@ proof fn reads_opening(name: [u8], rest: [u8]) {
   reads_name(opened, name, rest)
 }
 
+proof fn reads_markers(name: [u8]) {
+  require grammar.is_name(name)
+
+  spec named = Reader { at: 2 + name.size, place: :in_name, name }
+  claim Reader {}.after(`${`.bytes + name + ":-".bytes)
+      == Reader { ..named.opening_fallback(), at: named.at + 2 } by {
+    reads_opening(name, ":-".bytes)
+    unfold named.after(":-".bytes) 3
+  }
+
+  claim Reader {}.after(`${`.bytes + name + ":?".bytes)
+      == Reader { ..named, place: :in_message, at: named.at + 2 } by {
+    reads_opening(name, ":?".bytes)
+    unfold named.after(":?".bytes) 3
+  }
+}
+
 spec fn text_parts(text: [u8]) -> [Part] {
   if text.size == 0 { [] } else { [:text(text)] }
 }
@@ -145,21 +186,9 @@ proof fn reads_escaped_in_placeholder(name: [u8], text: [u8]) {
     == :parts([Part.fallback((name, text_parts(text).size))] + text_parts(text))
   claim grammar.read(in_placeholder(name, ":?", escaped(text))) == :parts([:required((name, text))])
 
-  start = `${`.bytes + name
-  named = Reader { at: start.size, place: :in_name, name }
-  reads_opening(name, ":-".bytes)
-  prove named.after(":-".bytes) == Reader { ..named.opening_fallback(), at: named.at + 2 } by {
-    unfold named.after(":-".bytes) 3
-  }
-
-  escaped_text_is_only_text(start + ":-".bytes, text, "}".bytes)
-
-  reads_opening(name, ":?".bytes)
-  prove named.after(":?".bytes) == Reader { ..named, place: :in_message, at: named.at + 2 } by {
-    unfold named.after(":?".bytes) 3
-  }
-
-  escaped_text_is_only_text(start + ":?".bytes, text, "}".bytes)
+  reads_markers(name)
+  escaped_text_is_only_text(`${`.bytes + name + ":-".bytes, text, "}".bytes)
+  escaped_text_is_only_text(`${`.bytes + name + ":?".bytes, text, "}".bytes)
 }
 
 // A setting that was given to `resolve` has the right outcome.

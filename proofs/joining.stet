@@ -19,8 +19,10 @@ spec fn is_closed(parts: [Part]) -> Bool {
 }
 
 spec fn is_sound(reader: Reader) -> Bool {
-  is_closed(reader.parts) and every each in reader.unclosed {
-    0 <= each.index < reader.parts.size and reader.parts[each.index] is :fallback(_)
+  is_closed(reader.parts) and reader.unpaired_in_message >= 0 and every each in reader.unclosed {
+    0 <= each.index < reader.parts.size
+      and reader.parts[each.index] is :fallback(_)
+      and each.unpaired >= 0
   }
 }
 
@@ -38,7 +40,12 @@ proof fn stays_sound(reader: Reader, source: [u8]) {
 
   if reader.takes_text() and begins_with_separator(source) {
     stays_sound(Reader { ..reader.keeping_dollar(), at: reader.at + 6 }, source[6..])
+  } else if reader.takes_text()
+      and not reader.is_after_dollar
+      and lone_brace(source) is some(brace) {
+    stays_sound(Reader { ..reader.adding([brace]), at: reader.at + 5 }, source[5..])
   } else if source.size > 0 {
+    byte_keeps_sound(reader, reader.sees(source))
     stays_sound(Reader { ..reader.after_byte(reader.sees(source)), at: reader.at + 1 }, source[1..])
   }
 }
@@ -53,9 +60,11 @@ spec fn is_in_step(whole: Reader, alone: Reader, lead: [Part], text: [u8]) -> Bo
     and (alone.place is :in_text or whole.name == alone.name)
     and whole.text == (if is_in_first_text { text + alone.text } else { alone.text })
     and whole.parts == (if is_in_first_text { lead } else { lead + glued(text, alone.parts) })
+    and (alone.place is :in_text or whole.unpaired_in_message == alone.unpaired_in_message)
     and whole.unclosed.size == alone.unclosed.size
     and every at, each in alone.unclosed {
       whole.unclosed[at].name == each.name
+        and whole.unclosed[at].unpaired == each.unpaired
         and whole.unclosed[at].index - whole.parts.size == each.index - alone.parts.size
     }
 }
@@ -81,6 +90,14 @@ proof fn stays_in_step(whole: Reader, alone: Reader, lead: [Part], text: [u8], s
       lead,
       text,
       source[6..],
+    )
+  } else if alone.takes_text() and not alone.is_after_dollar and lone_brace(source) is some(brace) {
+    stays_in_step(
+      Reader { ..whole.adding([brace]), at: whole.at + 5 },
+      Reader { ..alone.adding([brace]), at: alone.at + 5 },
+      lead,
+      text,
+      source[5..],
     )
   } else if source.size > 0 {
     byte = alone.sees(source)
