@@ -1,6 +1,6 @@
 #!/bin/sh
 # Releases a separate program that adds this package, says `must not panic` and `must terminate`,
-# and resolves a setting with and without layers. Run it from the top of the package.
+# and uses all of its calls. Run it from the top of the package.
 set -eu
 
 package=$(pwd)
@@ -14,16 +14,36 @@ cat > src/main.stet <<'END'
 must not panic
 must terminate
 
-import acme/placeholders { Layer }
+import acme/placeholders { Layer, Options, escape, resolve, resolve_layers }
 
+fn print_plain(layer: Layer, options: Options) {
+  resolved = resolve(layer.settings, layer.outside, options) catch refusal {
+    return Console.print("{refusal}")
+  }
+
+  for name in resolved.names + resolved.failed_names() {
+    Console.print("{resolved.get(name)}" catch failure { "{failure}" })
+  }
+}
+
+fn print_layered(layers: [Layer], options: Options) {
+  resolved = resolve_layers(layers, options) catch refusal { return Console.print("{refusal}") }
+  for name in resolved.names + resolved.failed_names() {
+    Console.print("{resolved.get(name)}" catch failure { "{failure} at {failure.chain}" })
+    for origin in resolved.origins(name) { Console.print(origin.label) }
+  }
+}
+
+// The input comes from outside, so that the release can't rely on what it is.
 fn main() {
-  settings: List<(Text, Text)> = [("a", "x")]
-  Console.print(placeholders.resolve(settings).get("a"))
-  Console.print(placeholders.resolve_layers([Layer { label: "base", settings }]).get("a"))
+  source = "{Env.get("SOURCE") else "x"}"
+  options = Options { loose_names: Env.get("LOOSE") is not none }
+  layer = Layer { label: "base", settings: [("a", source), ("b", escape(source))] }
+  print_plain(layer, options)
+  print_layered([layer], options)
 }
 END
 
 stet add "$package" acme/placeholders
 stet release
-test "$(out/main)" = "x
-x"
+test "$(out/main | tr '\n' ' ')" = "x x x base x base "
