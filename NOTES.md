@@ -19,6 +19,7 @@ These hold with or without layers, and with or without `loose_names`. With it, a
 11. With `loose_names`, writing another spelling of the same name in a placeholder changes nothing but how a missing name is spelled.
 12. A failure or a refusal is shown as one line, with no control characters. The names, labels and message in its fields are exact.
 13. If the plain braces in my fallback or message are balanced, none of it leaks into a value that's set, and none of them is lost when it's used. A `$}` counts as a closing brace here, since it pairs with an unpaired `{`.
+14. My program can say `must not panic` and `must terminate`, use all of the package's calls, and be released.
 
 ## Other rules
 - A setting with several problems reports a syntax error if it has one, and otherwise the first problem from the left.

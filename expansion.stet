@@ -52,7 +52,14 @@ pub data Outcomes { winners: Map<Text, Outcome> = Map(), lower: Map<Id, Outcome>
 // A position in one of those maps.
 type OutcomeSlot = winner(Int) | lower(Int)
 
-pub fn Outcomes.get(self, id: Id) -> read Outcome? {
+pub fn Outcomes.find(self, id: Id) -> read Outcome? {
+  claim result == @get(id)
+
+  if id.rank == 0 { @winners.get(id.name) } else { @lower.get(id) }
+}
+
+// This is `find` for proofs, since a `proved require` mustn't call code (see placeholders.stet).
+pub spec fn Outcomes.get(self, id: Id) -> Outcome? {
   if id.rank == 0 { @winners.get(id.name) } else { @lower.get(id) }
 }
 
@@ -119,6 +126,17 @@ type Expansion {
 // its name may be long, so that's only looked up when it starts.
 type Slots { body: Int, outcome: OutcomeSlot }
 
+// These two hold nothing at run time. They're evidence of what `expand` and `take_turn` need, which
+// a `proved require` mustn't state (see placeholders.stet).
+type Start { resolver: ProofOnly<Resolver>, slot: ProofOnly<Size> }
+  claim @slot < @resolver.bodies.size and @resolver.bodies.entry_list()[@slot].key.rank == 0
+  claim @resolver.is_at_rest() and @resolver.has_counted()
+
+type Turn { resolver: ProofOnly<Resolver>, current: ProofOnly<Expansion> }
+  claim @resolver.can_resume(@current) and @resolver.has_counted()
+  claim @resolver.bodies.position(@current.id) == @current.slots.body
+    and @resolver.outcomes.position(@current.id) == @current.slots.outcome
+
 // Returns an outcome for each declaration and each outside value. Their names must differ.
 // It expands each winner, and a lower declaration only if a placeholder asks for it.
 pub fn expand_all(
@@ -166,7 +184,9 @@ pub fn expand_all(
       }
     }
 
-    if resolver.bodies.key_at(slot).rank == 0 { resolver.expand(slot) }
+    if resolver.bodies.key_at(slot).rank == 0 {
+      resolver.expand(slot, Start { resolver: proof_only(resolver), slot: proof_only(slot) })
+    }
   }
 
   proof ends_in_solution(resolver, outside)
@@ -207,9 +227,8 @@ fn first_outcomes(bodies: Map<Id, Body>, outside: Map<Text, Text>) -> Outcomes {
 
 // Expands the setting at `slot` of `bodies`, and those that it needs. It keeps its own stack, so a
 // chain can be any length.
-fn Resolver.expand(edit self, slot: Size) fails TotalTooLong {
-  proved require slot < @bodies.size and @bodies.key_at(slot).rank == 0
-  proved require @is_at_rest() and @has_counted()
+fn Resolver.expand(edit self, slot: Size, start: Start) fails TotalTooLong {
+  proved require identical(start.resolver, self) and start.slot == slot
 
   claim if succeeds {
     @is_at_rest() and not is_unused(@outcomes, @bodies.key_at(slot)) and @has_counted()
@@ -230,7 +249,7 @@ fn Resolver.expand(edit self, slot: Size) fails TotalTooLong {
 
   // Only an unused setting is started, and its first pass makes it used. So that happens once.
   first = @bodies.key_at(slot)
-  if @outcomes.get(first) is not some(:unused) { return }
+  if @outcomes.find(first) is not some(:unused) { return }
 
   var stack: List<Expansion> = [@start(first)]
   proof starts_work(self, stack[0])
@@ -259,11 +278,11 @@ fn Resolver.expand(edit self, slot: Size) fails TotalTooLong {
     spec waiting = stack
     proof can_take_turn(self, stack)
     edit current = stack[stack.size - 1]
-    @take_turn(edit current)
+    @take_turn(edit current, Turn { resolver: proof_only(self), current: proof_only(current) })
     spec advanced = current
     match @outcomes.value_at(current.slots.outcome) {
       :value(_) => _ = stack.pop()
-      :blocked_by(other) if @outcomes.get(other) is some(:unused) => stack.push(@start(other))
+      :blocked_by(other) if @outcomes.find(other) is some(:unused) => stack.push(@start(other))
       // It has failed, perhaps because it needs a setting further down the stack, which makes a
       // cycle. Each of those is already recorded as blocked by the next, and stays that way.
       :blocked_by(_) | :fault(_) => stack.clear()
@@ -275,10 +294,8 @@ fn Resolver.expand(edit self, slot: Size) fails TotalTooLong {
 }
 
 // Takes a declaration as far as it can go, and records its outcome.
-fn Resolver.take_turn(edit self, edit current: Expansion) fails TotalTooLong {
-  proved require @can_resume(current) and @has_counted()
-  proved require @bodies.position(current.id) == current.slots.body
-    and @outcomes.position(current.id) == current.slots.outcome
+fn Resolver.take_turn(edit self, edit current: Expansion, turn: Turn) fails TotalTooLong {
+  proved require identical(turn.resolver, self) and identical(turn.current, current)
 
   claim current.id == old current.id and current.slots == old current.slots
   claim (old self).can_resume(current)
@@ -298,7 +315,13 @@ fn Resolver.take_turn(edit self, edit current: Expansion) fails TotalTooLong {
   claim build_text.calls.size <= Int(has_value(@outcomes, current.id))
 
   outcome: Outcome = match @bodies.value_at(current.slots.body) {
-    :template(parsed) => current.advance(parsed, @outcomes, @options, edit @total) catch refusal {
+    :template(parsed) => current.advance(
+      parsed,
+      @outcomes,
+      @options,
+      edit @total,
+      turn,
+    ) catch refusal {
       proof ends_over_total(old self, current.id)
       fail refusal
     }
@@ -326,8 +349,11 @@ fn Expansion.advance(
   outcomes: Outcomes,
   options: Options,
   edit total: Size,
+  turn: Turn,
 ) -> Outcome fails TotalTooLong {
-  proved require @is_on_track(parsed, outcomes, options)
+  proved require identical(turn.current, self)
+    and turn.resolver.bodies.get(@id) == :template(parsed)
+  proved require identical(turn.resolver.outcomes, outcomes) and turn.resolver.options == options
 
   claim @id == old @id and @slots == old @slots and @is_on_track(parsed, outcomes, options)
   claim if succeeds {
@@ -450,5 +476,5 @@ fn target(name: Str, below: Id?) -> Id {
 
 // Returns the outcome of `target(name, below)`, without copying the name.
 fn Outcomes.look_up(self, name: Str, below: Id?) -> read Outcome? {
-  if below is some(id) and id.name == name { @get(id) } else { @winners.get(name) }
+  if below is some(id) and id.name == name { @find(id) } else { @winners.get(name) }
 }

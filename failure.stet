@@ -75,6 +75,7 @@ pub fn Trace.by_name(take self) -> Failure {
 pub fn explain(outcomes: Outcomes, first: Id) -> Trace {
   proved require has_failed(outcomes, first) and can_explain(outcomes)
 
+  claim never panics
   claim terminates
   claim explains(result, outcomes, first)
 
@@ -88,7 +89,7 @@ pub fn explain(outcomes: Outcomes, first: Id) -> Trace {
     invariant every other: Id { seen.has(other) == chain[..chain.size - 1].has(other) }
     invariant chain[..chain.size - 1].all_distinct(each => each)
 
-    match outcomes.get(last) else return Trace { chain, reason: :missing } {
+    match outcomes.find(last) else return Trace { chain, reason: :missing } {
       :blocked_by(next) => {
         seen.add(last)
         last = next

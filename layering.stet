@@ -81,18 +81,18 @@ fn setting_names(layers: [Layer], spellings: Spellings) -> Set<Text> {
 }
 
 fn Ranking.add_layer(edit self, layers: [Layer], at: Size, spellings: Spellings) {
-  proved require at < layers.size
-    and layers[at].declares_once(spellings)
-    and @has_bodies_of(layers, spellings)
+  proved require at < layers.size and layers[at].declares_once(spellings)
 
-  claim @has_bodies_of(layers, spellings)
+  spec was_right = (old self).has_bodies_of(layers, spellings)
+
+  claim if was_right { @has_bodies_of(layers, spellings) }
   claim every name: Text {
     @has_added(old self, name, at, layers[at].declares(name, spellings))
   }
 
   layer = layers[at]
   for done, (name, source) in layer.settings {
-    invariant @has_bodies_of(layers, spellings)
+    invariant if was_right { @has_bodies_of(layers, spellings) }
     invariant every other: Text {
       @has_added(
         old self,
@@ -108,7 +108,7 @@ fn Ranking.add_layer(edit self, layers: [Layer], at: Size, spellings: Spellings)
   }
 
   for name, text in layer.outside {
-    invariant @has_bodies_of(layers, spellings)
+    invariant if was_right { @has_bodies_of(layers, spellings) }
     invariant every other: Text {
       @has_added(
         old self,
@@ -145,11 +145,13 @@ fn Ranking.add(
   layers: ProofOnly<List<Layer>>,
   spellings: ProofOnly<Spellings>,
 ) {
-  proved require @has_bodies_of(layers, spellings)
-    and is_body_of(body, id, name, layers, spellings, at)
   proved require id.rank == listed(@declaring, id.name).size
 
-  claim @has_bodies_of(layers, spellings)
+  claim if (old self).has_bodies_of(layers, spellings)
+      and is_body_of(body, id, name, layers, spellings, at) {
+    @has_bodies_of(layers, spellings)
+  }
+
   claim every other: Text { @has_added(old self, other, at, other == id.name) }
 
   @declaring.get_or_insert(id.name, []).push(at)
@@ -257,12 +259,15 @@ pub spec fn Layer.declares(self, name: Text, spellings: Spellings) -> Bool {
   @has_template(name, spellings) or any given, _ in @outside { spellings.standard(given) == name }
 }
 
+// `name` is spelled as it's declared.
+pub spec fn Layer.has_name(self, name: Text) -> Bool {
+  @settings.any(setting => setting.0 == name) or @outside.has(name)
+}
+
 // No two of its declarations have the same standard spelling.
 pub spec fn Layer.declares_once(self, spellings: Spellings) -> Bool {
   not @has_repeats() and every a: Text, b: Text {
-    if @names().has(a) and @names().has(b) and spellings.standard(a) == spellings.standard(b) {
-      a == b
-    }
+    if @has_name(a) and @has_name(b) and spellings.standard(a) == spellings.standard(b) { a == b }
   }
 }
 

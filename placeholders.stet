@@ -5,6 +5,9 @@
 
 pub module
 
+// A program that imports this package and says the same can't rely on a `proved require` that calls
+// ordinary code, even std's `keys` or `is_sorted`, or that has an `every` over a type with a Map in
+// it. Put such a condition in a type's claim, or in a claim's `if`. slow/strict.sh checks this.
 must not panic
 must terminate
 
@@ -141,7 +144,7 @@ internal spec fn are_parsed(bodies: Map<Id, Body>, settings: [(Text, Text)]) -> 
 }
 
 fn find_duplicates(sorted_names: [Text], outside: Map<Text, Text>, is_loose: Bool) -> List<Text> {
-  proved require sorted_names.is_sorted()
+  proved require is_in_order(sorted_names)
 
   spec given = sorted_names + outside.keys()
 
@@ -166,7 +169,7 @@ fn find_duplicates(sorted_names: [Text], outside: Map<Text, Text>, is_loose: Boo
 
 // Returns the names that are given more than once in the very same spelling.
 fn find_repeats(sorted_names: [Text], outside: Map<Text, Text>) -> List<Text> {
-  proved require sorted_names.is_sorted()
+  proved require is_in_order(sorted_names)
 
   claim result.is_empty()
     == (sorted_names.all_distinct(name => name)
@@ -204,6 +207,13 @@ proof fn gives_same_names(names: [Text], settings: [(Text, Text)], outside: Map<
   }
 
   claim spelling.has_clash(both) == spelling.has_clash(given)
+}
+
+// This is `is_sorted`, for a `proved require`.
+spec fn is_in_order(names: [Text]) -> Bool {
+  every later in 0..names.size {
+    every earlier in 0..later { names[earlier] <= names[later] }
+  }
 }
 
 // The names are in sorted order, and none is there twice.
@@ -434,7 +444,7 @@ pub fn ResolvedLayers.origins(self, name: Str) -> List<Origin> {
   layers = @declaring.get(standard) else return []
   List.filled_by(layers.size, rank => Origin {
     label: @labels[layers[rank]],
-    is_used: @outcomes.get(Id { name: standard, rank }) is not some(:unused),
+    is_used: @outcomes.find(Id { name: standard, rank }) is not some(:unused),
   })
 }
 
