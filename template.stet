@@ -44,6 +44,8 @@ const separator = `{${:}}`
 const lone_open = `${:(}`
 const lone_close = `${:)}`
 
+const syntax_bytes = ascii_set(`${}`)
+
 // Returns a template that resolves to exactly `text`, on its own or in a fallback or a message.
 pub fn escape(text: Str) -> Text {
   claim result.bytes == escaped(text)
@@ -57,16 +59,11 @@ pub fn escape(text: Str) -> Text {
     // The bytes from `copied` on need no more escapes, and are only waiting to be copied.
     invariant template.bytes + text.bytes[copied..at] == lead_of(text) + body_of(text.bytes[..at])
 
-    spelling = match byte {
-      '$' => "$$"
-      '{' => lone_open
-      '}' => lone_close
-      else => continue
+    if byte is '$' | '{' | '}' {
+      template.add(text[copied..at])
+      template.add(if byte == '$' { "$$" } else if byte == '{' { lone_open } else { lone_close })
+      copied = at + 1
     }
-
-    template.add(text[copied..at])
-    template.add(spelling)
-    copied = at + 1
   }
 
   template.add(text[copied..])
@@ -177,6 +174,12 @@ fn read_text(template: Str, start: Size, is_in_braces: Bool, edit unpaired: Size
     invariant whole == literal(template.bytes[at..], is_in_braces, unpaired)
       .after(text.bytes + template.bytes[copied..at], at - start)
 
+    plain = template.bytes[at..].find_in(syntax_bytes) else template.size - at
+    proof passes_plain(template.bytes[at..], plain, is_in_braces, unpaired)
+    prove template.bytes[at..][plain..] == template.bytes[at + plain..]
+    at += plain
+    if at == template.size { break }
+
     match template[at] {
       '}' if unpaired > 0 => unpaired -= 1
       '}' if is_in_braces => break
@@ -260,12 +263,12 @@ fn leading_name(source: Str) -> Str {
   claim not grammar.goes_on_name(source.bytes[result.size..])
 
   end = source.find_in(ends_name) else source.size
+  if source[..end].is_ascii() { return source[..end] }
+
   for at in 0..end {
     invariant every earlier in 0..at { grammar.goes_on_name(source.bytes[earlier..]) }
 
-    if source[at] >= 0x80 and source.bytes.decode_char(at) is some((c, _)) and is_blank(c) {
-      return source[..at]
-    }
+    if source.bytes.decode_char(at) is some((c, _)) and is_blank(c) { return source[..at] }
   }
 
   source[..end]

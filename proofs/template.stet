@@ -70,6 +70,19 @@ spec fn is_in_literal(reader: Reader, is_in_braces: Bool, unpaired: Int) -> Bool
     and if is_in_braces { reader.unpaired() == unpaired }
 }
 
+proof fn passes_plain(source: [u8], size: Int, is_in_braces: Bool, unpaired: Int) {
+  require 0 <= size <= source.size and every at in 0..size { source[at] is not '$' | '{' | '}' }
+  decreases size
+
+  claim literal(source, is_in_braces, unpaired)
+    == literal(source[size..], is_in_braces, unpaired).after(source[..size], size)
+
+  if size > 0 {
+    prove source[1..][size - 1..] == source[size..]
+    passes_plain(source[1..], size - 1, is_in_braces, unpaired)
+  }
+}
+
 proof fn passes_in_turn(reader: Reader, first: Literal, second: Literal) {
   claim past(past(reader, first), second) == past(reader, second.after(first.text, first.size))
 }
