@@ -206,5 +206,5 @@ None of these relies on the package checking its own answer as it runs.
 - That escaped text resolves to itself in layers. Their templates are read by the same proved code.
 - That a separate program that says `must not panic` and `must terminate` is released. slow/strict.sh tries that, and isn't run by `stet test --scripts`, so run it after you change a `proved require`.
 - The wording of each message, and the default options. tests/shown.tests shows every character in each name, label and message.
-- That a setting which had to wait for another resumes where it stopped, so that it's expanded just once, and that large inputs are quick. test/large.stet runs chains, cycles and nested fallbacks that are 200,000 long, and as many separators and 1 MiB settings, and test/growth.stet checks that long names and texts aren't paid for again at each reference. test/large_layers.stet runs 100,000 layers that override or extend one name, and test/large_loose.stet as many loose names and spellings.
+- That a setting which had to wait for another resumes where it stopped, so that it's expanded just once, and that large inputs are quick. test/large.stet runs chains, cycles, nested fallbacks and nested braces that are 200,000 long, and as many separators and 1 MiB settings, and test/growth.stet checks that long names and texts aren't paid for again at each reference. test/large_layers.stet runs 100,000 layers that override or extend one name, and test/large_loose.stet as many loose names and spellings.
 - Memory: a setting that fails takes none for the texts that it names, one that resolves takes about its text's length, and a call that's refused takes little more than `max_total_length`.

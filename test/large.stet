@@ -53,12 +53,29 @@ fn nested_fallbacks() {
   check(resolve([("a", source)]).get("a") == "x", "nested fallbacks")
 }
 
+fn nested_braces() {
+  braces = `{`.repeat(count) + "}".repeat(count)
+  source = `${unset:-{`.repeat(count) + `${set:?` + braces + "}" + "}}".repeat(count)
+  resolved = resolve([("a", source), ("set", "x")])
+  check(resolved.get("a") == `{`.repeat(count) + "x" + "}".repeat(count), "nested braces")
+}
+
+// Each character of the name has to be checked for a blank, and each of the message escaped.
+fn long_failure() {
+  name = "é".repeat(1 << 20)
+  _ = resolve([("a", `${` + name + ":?" + "\n".repeat(1 << 20) + "}")]).get("a") catch failure {
+    return check("{failure}" == "a -> {name}: required: " + `\n`.repeat(1 << 20), "a long failure")
+  }
+
+  fail Wrong { what: "a long failure resolved" }
+}
+
 fn longest_text() {
   text = `${a}`.repeat(Options {}.max_length / 4)
   check(resolve([("a", placeholders.escape(text))]).get("a") == text, "the longest text")
 }
 
-// Each of these is escaped with a separator at both ends, and follows a lone "$".
+// Each of these is escaped with a separator before it, and follows a lone "$".
 fn many_separators() {
   source = ("$" + placeholders.escape(`{`)).repeat(count)
   check(resolve([("a", source)]).get("a") == `${`.repeat(count), "many separators")
@@ -82,6 +99,8 @@ fn main() {
   wide_template()
   long_name()
   nested_fallbacks()
+  nested_braces()
+  long_failure()
   longest_text()
   many_separators()
   largest_total()
