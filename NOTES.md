@@ -1,8 +1,5 @@
 # Notes
 
-## Open questions
-- With `loose_names`, should two outside values such as `http_proxy` and `HTTP_PROXY` be allowed together if their texts are equal? Real environments have such pairs. The ticket doesn't say, so rule 4 applies, and they're refused as duplicates.
-
 ## Rules that must always hold
 These hold with or without layers, and with or without `loose_names`. With it, all the spellings of a name are that one name. A lower template that's used counts as a setting of its own.
 

@@ -149,6 +149,10 @@ url = pg://db1
 - **Chains.** Each link is spelled as its own declaration is. A missing name is spelled as in the placeholder at which the template stopped, or as you gave it to `get`.
 - **Duplicates.** Two spellings of one name are duplicates, unless they're in different layers, and the refusal lists both. That includes two outside values, even with the same text. So if your environment has both `http_proxy` and `HTTP_PROXY`, leave one out, or put them in different layers.
 
+**Warning: turning it on can change a value, with no error.** Check for these two cases first. `origins` shows which layers a value came from.
+- **A template that reads its own variable now reads the layer below.** Say that `base` has `db.host` = `localhost`, a higher `prod` has `db.host` = `${DB_HOST:?set it}`, and nobody sets `DB_HOST`. With the option off, that fails. With it on, `DB_HOST` is the setting's own name, so `db.host` is `localhost`. Instead, name a variable that isn't a spelling of the setting, as in `${PROD_DB_HOST:?set it}`.
+- **A variable that you never meant to pass can override a setting.** Say that `base` has `user` = `app` and `t` = `pg://${user}@db`, and a higher `env` has the shell's `USER` = `root`. Then `t` is `pg://root@db`, and `HOME` and `PATH` do the same to `home` and `path`. Instead, pass just the variables that you mean, and not the whole environment. Or give the setting a name that the shell doesn't use, as in `db.user` = `app` and `t` = `pg://${db.user}@db`.
+
 ## What's proved
 These hold with `loose_names` on or off, unless they say otherwise. A call that's refused, for duplicates or for the total, gives no results at all, so the rules about results are for calls that aren't.
 
