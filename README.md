@@ -166,7 +166,7 @@ These hold with `loose_names` on or off, unless they say otherwise. A call that'
 - In `resolve`, `${unset:-…}` around it gives all of it, within your limits, and `${unset:?…}` has all of it as its message. If the name is an outside value that isn't empty, either gives just that value, within your limits.
 
 **Showing a failure**
-- Whatever its names, labels and message hold, a failure or a refusal for duplicates is shown with no control character, U+2028 or U+2029. What's written in their place is only tested.
+- Whatever its names, labels and message hold, a failure or a refusal for duplicates is shown with no control character, U+2028 or U+2029. The step that escapes them changes no text that has none. What's written in their place is only tested.
 
 **Escaped text,** in `resolve`
 - Wherever text or a message may come, at any depth of fallbacks, it's read as just that text, and opens and closes nothing. Its braces pair with none around it. A lone `$` before it is kept, and what follows it is read as usual. This doesn't cover putting it where a placeholder's name or marker goes.

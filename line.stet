@@ -3,10 +3,14 @@
 // Returns `text` with each control character or line separator written as an escape.
 pub fn escape_controls(text: Str) -> Text {
   claim is_one_line(result)
+  claim if is_one_line(text) { result == text }
 
   var shown = ""
   for c in text.chars {
     invariant is_one_line(shown)
+    invariant if is_one_line(text) {
+      shown.bytes + _rest.bytes == text.bytes and is_one_line(_rest)
+    }
 
     if c is '\0'..='\u{1f}' | '\u{7f}'..='\u{9f}' | '\u{2028}' | '\u{2029}' {
       escape = if c == '\n' { `\n` } else { `\u{` + Int(c).hex(1) + "}" }
