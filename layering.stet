@@ -108,6 +108,7 @@ fn Ranking.add_layer(edit self, layers: [Layer], at: Size, spellings: Spellings)
   }
 
   for name, text in layer.outside {
+    // The bodies stay right, as they did for the templates.
     invariant if was_right { @has_bodies_of(layers, spellings) }
     invariant every other: Text {
       @has_added(

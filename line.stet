@@ -7,6 +7,7 @@ pub fn escape_controls(text: Str) -> Text {
 
   var shown = ""
   for c in text.chars {
+    // What's been written is one line, and is just what's been read if that needed no escapes.
     invariant is_one_line(shown)
     invariant if is_one_line(text) {
       shown.bytes + _rest.bytes == text.bytes and is_one_line(_rest)
@@ -15,7 +16,6 @@ pub fn escape_controls(text: Str) -> Text {
     if c is '\0'..='\u{1f}' | '\u{7f}'..='\u{9f}' | '\u{2028}' | '\u{2029}' {
       escape = if c == '\n' { `\n` } else { `\u{` + Int(c).hex(1) + "}" }
       proof ascii_is_one_line(escape)
-      proof utf8_chars_join(shown, escape)
       shown.add(escape)
     } else {
       proof utf8_push(shown, Int(c))

@@ -181,8 +181,12 @@ fn find_repeats(sorted_names: [Text], outside: Map<Text, Text>) -> List<Text> {
 
   var duplicates = List<Text>()
   for at, name in sorted_names {
-    invariant is_ascending(duplicates)
     invariant every other in duplicates { at > 0 and other <= sorted_names[at - 1] }
+
+    // The list is in order,
+    invariant is_ascending(duplicates)
+
+    // and has just the repeats among the names so far.
     invariant every other: Text {
       duplicates.has(other) == (sorted_names[..at].count_of(other) + Int(outside.has(other)) > 1)
     }

@@ -265,8 +265,6 @@ pub proof fn balanced_text_is_only_text(before: [u8], text: [u8], after: [u8]) {
 
   stays_sound(Reader {}, before)
   reads_in_turn(Reader {}, before, text + after)
-  prove reader.with_unpaired(reader.unpaired()) == reader
-  prove within(reader, text, 0) == reader
   reads_balanced(reader, text, 0, after)
 }
 
@@ -743,9 +741,7 @@ pub proof fn placeholder_spelling_is_ignored_in_layers(
     differ_only_in_missing_names(first, second, name)
   }
 
-  prove every at in 0..a.size { has_same_spellings(a[at], b[at]) } by {
-    keeps_names(a[at].settings, b[at].settings)
-  }
+  prove every at in 0..a.size { has_same_spellings(a[at], b[at]) }
 
   if resolve_layers(a, options) returns first and resolve_layers(b, options) returns second {
     one = layering.rank(a, first.spellings)

@@ -96,7 +96,6 @@ proof fn reads_body(reader: Reader, text: [u8], rest: [u8]) {
   later = body_of(text[1..]) + rest
   next = Reader { ..reader.keeping_dollar().adding([text[0]]), at: reader.at + first.size }
   prove body_of(text) == first + body_of(text[1..])
-  prove body_of(text) + rest == first + later
   reads_spelling(reader, text[0], later)
   reads_body(next, text[1..], rest)
 }
@@ -110,7 +109,6 @@ proof fn reads_escaped(reader: Reader, text: [u8], rest: [u8]) {
     )
 
   middle = body_of(text) + rest
-  prove escaped(text) + rest == lead_of(text) + middle
 
   led = if lead_of(text).size > 0 {
     Reader { ..reader.keeping_dollar(), at: reader.at + 6 }
@@ -131,9 +129,7 @@ proof fn reads_name(reader: Reader, name: [u8], rest: [u8]) {
     == Reader { ..reader, name: reader.name + name, at: reader.at + name.size }.after(rest)
 
   if name.size > 0 {
-    prove grammar.goes_on_name(name[0..])
     prove grammar.goes_on_name(name + rest)
-    prove every at in 0..name.size - 1 { name[1..][at..] == name[at + 1..] }
     reads_name(
       Reader { ..reader, name: reader.name + [name[0]], at: reader.at + 1 },
       name[1..],

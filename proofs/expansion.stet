@@ -183,7 +183,6 @@ proof fn keeps_working(
 
   uses_one_more(earlier, now, current.id)
   keeps_progress(earlier, now, current)
-  prove now.is_consistent()
   prove every at in 0..min(next.size, stack.size - 1) {
     next[at].id != current.id
       and not is_unused(now.outcomes, next[at].id)
@@ -199,7 +198,6 @@ proof fn keeps_working(
     stops_in_order(earlier.outcomes, now.outcomes, stack)
   }
 
-  prove is_in_order(now.outcomes, next)
   prove every each in next { now.can_resume(each) }
 }
 

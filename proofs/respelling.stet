@@ -174,7 +174,6 @@ proof fn nearly_solves(
       }
     }
 
-    prove meaning.is_used(id, outcomes, a, options) == meaning.is_used(id, outcomes, b, options)
     if body is :template(one) and b[id] is :template(other) {
       means_nearly_the_same(one.pieces, other.pieces, one.below, 0, nothing, outcomes, options)
     }

@@ -77,10 +77,7 @@ proof fn passes_plain(source: [u8], size: Int, is_in_braces: Bool, unpaired: Int
   claim literal(source, is_in_braces, unpaired)
     == literal(source[size..], is_in_braces, unpaired).after(source[..size], size)
 
-  if size > 0 {
-    prove source[1..][size - 1..] == source[size..]
-    passes_plain(source[1..], size - 1, is_in_braces, unpaired)
-  }
+  if size > 0 { passes_plain(source[1..], size - 1, is_in_braces, unpaired) }
 }
 
 proof fn passes_in_turn(reader: Reader, first: Literal, second: Literal) {
@@ -130,15 +127,11 @@ proof fn reads_literal(reader: Reader, template: [u8], is_in_braces: Bool, unpai
   claim read_on(reader, template)
     == read_on(past(reader, literal(rest, is_in_braces, unpaired)), template)
 
-  if ends_literal(rest, is_in_braces, unpaired) {
-    prove reader.with_unpaired(unpaired) == reader
-    return
-  }
+  if ends_literal(rest, is_in_braces, unpaired) { return }
 
   first = token(rest, unpaired)
   reads_token(reader, template, is_in_braces, unpaired)
   reads_literal(past(reader, first), template, is_in_braces, first.unpaired)
-  prove template[reader.at + first.size..] == rest[first.size..]
   passes_in_turn(reader, first, literal(rest[first.size..], is_in_braces, first.unpaired))
 }
 
