@@ -1,7 +1,7 @@
 # placeholders
 A Stet package that resolves settings which are written in terms of one another, such as a deployment's paths and addresses, or a catalogue's messages that share product terms. It reads no files and no environment: you pass in everything as plain data.
 
-Add it with `stet add PATH/TO/THIS/FOLDER acme/placeholders`, with any scope in place of `acme`. A program that says `must not panic` and `must terminate` can use all of its calls. Its first release then takes a few minutes, since it proves much of this package again.
+Add it with `stet add PATH/TO/THIS/FOLDER acme/placeholders`, with any scope in place of `acme`. A program that says `must not panic` and `must terminate` can use all of its calls. Adding the package and the first release take a few minutes, since they prove much of it again.
 
 ```stet
 import acme/placeholders
@@ -208,7 +208,7 @@ None of these relies on the package checking its own answer as it runs.
 - That balanced braces are kept, and don't leak, when there are escapes or placeholders among them, or in layers. tests/braces.tests draws such fallbacks and messages.
 - That a placeholder's spelling changes no syntax error or refusal, and which spelling a missing name is shown in.
 - That escaped text resolves to itself in layers. Their templates are read by the same proved code.
-- That a separate program that says `must not panic` and `must terminate` is released. slow/strict.sh tries that, and isn't run by `stet test --scripts`, so run it after you change a `proved require`.
+- That a separate program that says `must not panic` and `must terminate` is released. slow/strict.sh tries that, and isn't run by `stet test --scripts`, so run it after you change the code or its proofs.
 - The wording of each message, and the default options. tests/shown.tests shows every character in each name, label and message.
 - That a setting which had to wait for another resumes where it stopped, so that it's expanded just once, and that large inputs are quick. test/large.stet runs chains, cycles, nested fallbacks and nested braces that are 200,000 long, and as many separators and 1 MiB settings, and test/growth.stet checks that long names and texts aren't paid for again at each reference. test/large_layers.stet runs 100,000 layers that override or extend one name, and test/large_loose.stet as many loose names and spellings.
 - Memory: a setting that fails takes none for the texts that it names, one that resolves takes about its text's length, and a call that's refused takes little more than `max_total_length`.

@@ -272,6 +272,14 @@ pub spec fn Layer.declares_once(self, spellings: Spellings) -> Bool {
   }
 }
 
+pub proof fn each_declares_once(layers: [Layer], spellings: Spellings, is_loose: Bool) {
+  require are_standard(spellings, layers, is_loose) and not has_duplicates(layers, is_loose)
+
+  claim every layer in layers { layer.declares_once(spellings) } by {
+    prove every name: Text { layer.has_name(name) == layer.names().has(name) }
+  }
+}
+
 pub spec fn is_setting(layers: [Layer], spellings: Spellings, name: Text) -> Bool {
   any layer in layers { layer.has_template(name, spellings) }
 }

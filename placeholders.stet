@@ -198,6 +198,15 @@ fn find_repeats(sorted_names: [Text], outside: Map<Text, Text>) -> List<Text> {
   duplicates
 }
 
+proof fn sorts_names(names: [Text], settings: [(Text, Text)]) {
+  require names.is_sorted() and is_permutation(names, settings.map(setting => setting.0))
+
+  claim is_in_order(names)
+  claim names.all_distinct(name => name) == settings.all_distinct(setting => setting.0)
+
+  permutation_distinct(names, settings.map(setting => setting.0), name => name)
+}
+
 proof fn gives_same_names(names: [Text], settings: [(Text, Text)], outside: Map<Text, Text>) {
   require every name: Text {
     names.has(name) == settings.any(setting => setting.0 == name)
@@ -338,6 +347,9 @@ pub fn resolve_layers(layers: [Layer], options: Options = Options {}) -> Resolve
   refuse_duplicates(layers, options.loose_names)
   spellings = layering.choose_spellings(layers, options.loose_names)
   proof spelling.standard_stays(spellings)
+
+  // A strict importer has no saved proofs, and can't find this one without the step.
+  proof layering.each_declares_once(layers, spellings, options.loose_names)
   layering.Ranking { settings, bodies, declaring, other_spellings } =
     layering.rank(layers, spellings)
   ResolvedLayers {
@@ -367,6 +379,9 @@ fn duplicates_in(layer: Layer, is_loose: Bool) -> List<Text> {
 
   names = layer.settings.map(((name, _)) => name).sorted()
   proof gives_same_names(names, layer.settings, layer.outside)
+
+  // Without this step the search is long, and an importer has no saved proof of it.
+  proof sorts_names(names, layer.settings)
   find_duplicates(names, layer.outside, is_loose)
 }
 

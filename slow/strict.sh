@@ -4,11 +4,14 @@
 set -eu
 
 package=$(pwd)
-app=$(mktemp -d)
-trap 'rm -rf "$app"' EXIT
-cd "$app"
+scratch=$(mktemp -d)
+trap 'rm -rf "$scratch"' EXIT
 
-mkdir src
+# An importer has none of the proofs that this machine has already found.
+export STET_CACHE="$scratch/cache"
+
+mkdir -p "$scratch/app/src"
+cd "$scratch/app"
 head -n 1 "$package/package.stet" > package.stet
 cat > src/main.stet <<'END'
 must not panic
