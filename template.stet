@@ -83,7 +83,8 @@ pub fn parse(template: Str) -> List<Piece> fails SyntaxError {
   var pieces = List<Piece>(), open = List<Open>(), at: Size = 0
   loop {
     invariant open.size <= pieces.size <= at  // So neither list can outgrow its limit.
-    invariant every each in open { each.index < pieces.size and each.unpaired <= at }
+    invariant every each in open { each.index < pieces.size }
+    invariant every each in open { each.unpaired <= at }
     invariant grammar.read(template) == read_on(reader_at(at, pieces, open), template)
 
     spec reader = reader_at(at, pieces, open)
@@ -142,7 +143,7 @@ fn has_separator_at(template: Str, at: Size) -> Bool {
   template.bytes[at..].starts_with(separator)
 }
 
-fn lone_brace_at(template: Str, at: Size) -> u8? {
+fn lone_brace_at(template: Str, at: Size) -> Ascii? {
   proved require at <= template.size
 
   claim result == lone_brace(template.bytes[at..])
@@ -152,8 +153,7 @@ fn lone_brace_at(template: Str, at: Size) -> u8? {
 }
 
 // Reads literal text up to the next placeholder, or to the closing brace if it's inside one.
-// Returns it without its escapes, and where it ends. `unpaired` counts the "{" that have no "}"
-// yet.
+// Returns it without its escapes, and where it ends. `unpaired` counts each "{" that awaits a "}".
 fn read_text(template: Str, start: Size, is_in_braces: Bool, edit unpaired: Size) -> (Text, Size) {
   proved require template.is_boundary(start) and unpaired <= start
 
