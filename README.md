@@ -163,7 +163,7 @@ These hold with `loose_names` on or off, unless they say otherwise. A call that'
 
 **Balanced braces,** in text that isn't empty and holds no `$`
 - Wherever text or a message may come, other than straight after a lone `$`, it's read as just that text, and opens and closes nothing.
-- In `resolve`, `${unset:-…}` around it gives all of it, within your limits, and `${unset:?…}` has all of it as its message. If the name is an outside value that isn't empty, either gives just that value, within your limits.
+- In `resolve`, `${unset:-…}` around it gives all of it, within your limits, and `${unset:?…}` has all of it as its message. If the name is that of an outside value that isn't empty, in the same spelling, either gives just that value, within your limits.
 
 **Showing a failure**
 - Whatever its names, labels and message hold, a failure or a refusal for duplicates is shown with no control character, U+2028 or U+2029. The step that escapes them changes no text that has none. What's written in their place is only tested.
