@@ -1,9 +1,5 @@
 import sim
-
-// Returns a setting's text, or else its failure's message after a "!".
-fn Resolved.show(self, name: Str) -> Text {
-  "{@get(name)}" catch problem { "!{problem}" }
-}
+import ./tests/support/helpers { show }
 
 test "settings refer to one another and to outside values" {
   settings: List<(Text, Text)> = [("url", `https://${host}/api`), ("host", `${stage}.example.com`)]
@@ -48,7 +44,7 @@ test "escaped text is kept in a message, and beside text and placeholders" (part
 
 // Resolves `source` as the setting "m", beside a secret.
 fn show_near_secret(source: Str) -> Text {
-  resolve([("m", source)], Map.of_pairs([("secret", "hunter2")])).show("m")
+  show(resolve([("m", source)], Map.of_pairs([("secret", "hunter2")])), "m")
 }
 
 test "escaped text can't read a secret after a dollar sign, lone or doubled" {
@@ -93,24 +89,24 @@ test "duplicate names are refused, even with the same template" {
 
 test "a missing name is shown with its chain, and unrelated settings resolve" {
   resolved = resolve([("url", `${ok}${host}`), ("host", `${domain}${other}`), ("ok", "yes")])
-  expect resolved.show("url") == "!url -> host -> domain: not defined"
-  expect resolved.show("host") == "!host -> domain: not defined"
+  expect show(resolved, "url") == "!url -> host -> domain: not defined"
+  expect show(resolved, "host") == "!host -> domain: not defined"
   expect resolved.get("ok") == "yes"
   expect resolved.failed_names() == ["host", "url"]
 }
 
 test "a cycle is shown from the setting that was asked for, all the way round" {
   resolved = resolve([("a", `${b}`), ("b", `${c}`), ("c", `${b}`), ("d", `${d}`), ("e", `${c}`)])
-  expect resolved.show("a") == "!a -> b -> c -> b: circular reference"
-  expect resolved.show("b") == "!b -> c -> b: circular reference"
-  expect resolved.show("c") == "!c -> b -> c: circular reference"
-  expect resolved.show("d") == "!d -> d: circular reference"
-  expect resolved.show("e") == "!e -> c -> b -> c: circular reference"
+  expect show(resolved, "a") == "!a -> b -> c -> b: circular reference"
+  expect show(resolved, "b") == "!b -> c -> b: circular reference"
+  expect show(resolved, "c") == "!c -> b -> c: circular reference"
+  expect show(resolved, "d") == "!d -> d: circular reference"
+  expect show(resolved, "e") == "!e -> c -> b -> c: circular reference"
 }
 
 test "a malformed template fails only the settings that need it" {
   resolved = resolve([("a", `${b}`), ("b", `x${c`), ("c", "ok")])
-  expect resolved.show("a")
+  expect show(resolved, "a")
     == "!a -> b: at byte 1 of the template, this placeholder is never closed"
   expect resolved.failed_names() == ["a", "b"]
 }
@@ -130,7 +126,7 @@ fn show_one(source: Str, options: Options = Options {}) -> Text {
     ("blank", ""),
     ("broken", `${gone}`),
   ]
-  resolve(settings, Map.of_pairs([("outside_blank", "")]), options).show("it")
+  show(resolve(settings, Map.of_pairs([("outside_blank", "")]), options), "it")
 }
 
 // The match has to name every mistake, so a new one can't be added without its wording.
@@ -251,7 +247,7 @@ test "the texts that resolve may add up to exactly the total limit, in any order
 
   fitting = resolve(settings, outside, Options { max_total_length: 18 })
   expect fitting.get("a") == "1234é" and fitting.get("b") == "1234é1234é"
-  expect fitting.show("bad") == "!bad -> u: not defined"
+  expect show(fitting, "bad") == "!bad -> u: not defined"
 
   expect resolve(settings, outside, Options { max_total_length: 17 }) fails TotalTooLong {
     limit: 17,
@@ -295,7 +291,7 @@ test "references may go exactly as deep as the limit, whichever setting is expan
   options = Options { max_depth: 2 }
   down = resolve([("a", `${b}`), ("b", `${c}`), ("c", `${d}`), ("d", "x")], options: options)
   expect down.get("b") == "x"
-  expect down.show("a") == "!a: references go deeper than max_depth (2)"
+  expect show(down, "a") == "!a: references go deeper than max_depth (2)"
 
   up = resolve([("d", `${c}`), ("c", `${b}`), ("b", `${a}`), ("a", "x")], options: options)
   expect up.get("c") == "x" and up.failed_names() == ["d"]
@@ -320,7 +316,7 @@ test "names are compared byte for byte, and needn't be ones that a placeholder c
   resolved = resolve([("a", "1"), ("A", "2"), ("a ", "3"), ("", `${A}${a}`), ("é", `${É}`)])
   expect resolved.names == ["", "A", "a", "a ", "é"]
   expect resolved.get("") == "21" and resolved.get("a ") == "3"
-  expect resolved.show("é") == "!é -> É: not defined"
+  expect show(resolved, "é") == "!é -> É: not defined"
 }
 
 test "nested fallbacks are one level deep" {

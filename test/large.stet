@@ -1,13 +1,8 @@
 // Runs inputs that are large enough to overflow a stack, or to take hours if any step is quadratic.
 import placeholders { Options, resolve }
+import ./checks { Wrong, check }
 
 const count = 200_000
-
-data Wrong { what: Text }
-
-fn check(holds: Bool, what: Str) {
-  if not holds { fail Wrong { what } }
-}
 
 fn reference(n: Int) -> Text { "$\{s{n}}" }
 

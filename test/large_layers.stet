@@ -1,13 +1,8 @@
 // Runs layers that are enough to overflow a stack, or to take hours if any step is quadratic.
 import placeholders { Layer, Options, TotalTooLong, resolve_layers }
+import ./checks { Wrong, check }
 
 const count = 100_000
-
-data Wrong { what: Text }
-
-fn check(holds: Bool, what: Str) {
-  if not holds { fail Wrong { what } }
-}
 
 fn fits(layers: [Layer], max_total_length: Size) -> Bool {
   _ = resolve_layers(layers, Options { max_total_length }) catch TotalTooLong(_) { return false }

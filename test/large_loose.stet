@@ -1,14 +1,9 @@
 // Runs `loose_names` on inputs that would take hours if any step were quadratic.
 import placeholders { DuplicateNames, Layer, Options, resolve, resolve_layers }
+import ./checks { Wrong, check }
 
 const count = 100_000
 const loose = Options { max_depth: count, loose_names: true }
-
-data Wrong { what: Text }
-
-fn check(holds: Bool, what: Str) {
-  if not holds { fail Wrong { what } }
-}
 
 // Each `n` gives a different spelling of one name.
 fn spelling(n: Size) -> Text { n.to_radix(2, 20).replace("0", "a").replace("1", "A") }

@@ -2,23 +2,21 @@
 
 import placeholders { resolve }
 import ./model { ends_name }
+import ./support/helpers { show_template }
 
-fn show(source: Str) -> Text {
-  resolved = resolve([("t", source)], Map.of_pairs([("port", "1")]))
-  "{resolved.get("t")}" catch problem { "!{problem}" }
-}
+fn show_with_port(source: Str) -> Text { show_template(source, [("port", "1")]) }
 
 const after_name = `expected "}", ":-" or ":?" after the name`
 
 test "a pasted blank in a name is a syntax error, and doesn't pick the fallback" {
-  expect show("$\{port\u{a0}:-80}") == "!t: at byte 6 of the template, {after_name}"
-  expect show("$\{po\u{200b}rt}") == "!t: at byte 4 of the template, {after_name}"
-  expect show("$\{\u{feff}port}") == "!t: at byte 2 of the template, expected a name"
+  expect show_with_port("$\{port\u{a0}:-80}") == "!t: at byte 6 of the template, {after_name}"
+  expect show_with_port("$\{po\u{200b}rt}") == "!t: at byte 4 of the template, {after_name}"
+  expect show_with_port("$\{\u{feff}port}") == "!t: at byte 2 of the template, expected a name"
 }
 
 test "a blank can be in a fallback, a message or a name that's declared" {
-  expect show("$\{é:-x\u{a0}y}") == "x\u{a0}y"
-  expect show("$\{é:?x\u{a0}y}") == "!t -> é: required: x\u{a0}y"
+  expect show_with_port("$\{é:-x\u{a0}y}") == "x\u{a0}y"
+  expect show_with_port("$\{é:?x\u{a0}y}") == "!t -> é: required: x\u{a0}y"
   expect resolve([("port\u{a0}", "2"), ("port", "1")]).get("port\u{a0}") == "2"
 }
 
@@ -26,12 +24,12 @@ test "every character either goes in a name, or does just what a space does" {
   for block in 0..0x110 {
     chars = List.filled_by(0x1000, n => u32(block * 0x1000 + n)).filter_map(Char.of)
     name = chars.filter(c => not ends_name(c)).map(c => "{c}").join("")
-    expect show("$\{a{name}}") == "!t -> a{name}: not defined"
+    expect show_with_port("$\{a{name}}") == "!t -> a{name}: not defined"
 
     for c in chars.filter(c => ends_name(c) and c is not '}' | ':') {
       for start in ["", "port", "é\u{1f600}"] {
         for end in ["", "x", "}", ":-80}", ":?m}", " }"] {
-          expect show("$\{{start}{c}{end}") == show("$\{{start} {end}")
+          expect show_with_port("$\{{start}{c}{end}") == show_with_port("$\{{start} {end}")
         }
       }
     }

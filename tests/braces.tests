@@ -1,20 +1,20 @@
 // Braces in fallbacks and messages.
 
-import placeholders { escape, resolve, resolve_layers }
+import placeholders { escape, resolve_layers }
 import random
-import ./layers { layer }
+import ./support/helpers { layer, show_layered, show_template }
 
-// Resolves `source` as the setting "t", and expects the same of one layer, apart from labels.
-fn show(source: Str, outside: [(Text, Text)]) -> Text {
-  settings: List<(Text, Text)> = [("t", source)]
-  plain = "{resolve(settings, Map.of_pairs(outside)).get("t")}" catch problem { "!{problem}" }
-  layered = layers.show(resolve_layers([layer("base", settings, outside)]), "t")
+// Shows `source` as the setting "t", and expects the same of one layer, apart from labels.
+fn show_both_ways(source: Str, outside: [(Text, Text)]) -> Text {
+  plain = show_template(source, outside)
+  layered = show_layered(resolve_layers([layer("base", [("t", source)], outside)]), "t")
   expect layered.replace(" [base]", "") == plain
   plain
 }
 
 fn expect_texts(source: Str, if_missing: Str, if_set: Str) {
-  expect (source, show(source, []), show(source, [("a", "Hi")])) == (source, if_missing, if_set)
+  expect (source, show_both_ways(source, []), show_both_ways(source, [("a", "Hi")]))
+    == (source, if_missing, if_set)
 }
 
 fn expect_error(source: Str, offset: Size, mistake: Str = "this placeholder is never closed") {

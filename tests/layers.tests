@@ -1,31 +1,8 @@
 // Examples of settings in layers.
 
-import placeholders {
-  DuplicatesInLayer, Layer, LayeredFailure, Link, Options, Origin, ResolvedLayers, TotalTooLong,
-  resolve_layers,
-}
+import placeholders { DuplicatesInLayer, Layer, LayeredFailure, Link, Options, resolve_layers }
 import sim
-
-pub fn layer(label: Str, settings: [(Text, Text)] = [], outside: [(Text, Text)] = []) -> Layer {
-  Layer { label, settings, outside: Map.of_pairs(outside) }
-}
-
-// Returns a name's text, or else its failure's message after a "!".
-pub fn show(resolved: ResolvedLayers, name: Str) -> Text {
-  "{resolved.get(name)}" catch problem { "!{problem}" }
-}
-
-pub fn used(label: Str) -> Origin { Origin { label, is_used: true } }
-pub fn unused(label: Str) -> Origin { Origin { label, is_used: false } }
-
-pub fn expect_total(layers: [Layer], total: Size, options: Options = Options {}) {
-  expect resolve_layers(layers, Options { ..options, max_total_length: total }) succeeds
-
-  limit = total - 1
-  expect resolve_layers(layers, Options { ..options, max_total_length: limit }) fails TotalTooLong {
-    limit,
-  }
-}
+import ./support/helpers { expect_total, layer, show_layered, unused, used }
 
 test "the highest declaration wins, for placeholders in every layer" {
   layers = [
@@ -43,7 +20,7 @@ test "the highest declaration wins, for placeholders in every layer" {
   expect_total(layers, 38)
 
   short = resolve_layers(layers, Options { max_length: 3 })
-  expect show(short, "PORT") == "!PORT [env]: the text is longer than max_length (3 bytes)"
+  expect show_layered(short, "PORT") == "!PORT [env]: the text is longer than max_length (3 bytes)"
   expect short.get("TOKEN") == `${host}`
   expect short.failed_names() == ["PORT", "host", "url"]
 }
@@ -57,17 +34,17 @@ test "an outside value that wins for a setting is never scanned, and has depth 0
 test "no layers or empty ones are fine, and an undeclared name has no label or origin" {
   resolved = resolve_layers(List.filled(each(0, 2), Layer { label: "empty" }))
   expect resolved.names.is_empty() and resolved.origins("a").is_empty()
-  expect show(resolved, "a") == "!a: not defined"
+  expect show_layered(resolved, "a") == "!a: not defined"
 }
 
 test "a declaration wins even if it's empty or fails" {
   base = layer("base", [("key", "dev"), ("login", `${key:?set it}`), ("mode", `${key:-none}`)])
   empty = resolve_layers([base, layer("prod", [("key", "")])])
   expect empty.get("mode") == "none"
-  expect show(empty, "login") == "!login [base] -> key [prod]: required: set it"
+  expect show_layered(empty, "login") == "!login [base] -> key [prod]: required: set it"
 
   failing = resolve_layers([base, layer("prod", [("key", `${vault}`)])])
-  expect show(failing, "mode") == "!mode [base] -> key [prod] -> vault: not defined"
+  expect show_layered(failing, "mode") == "!mode [base] -> key [prod] -> vault: not defined"
   expect failing.origins("key") == [used("prod"), unused("base")]
   expect failing.get("key") fails LayeredFailure {
     chain: [Link { name: "key", label: "prod" }, Link { name: "vault", label: none }],
@@ -76,7 +53,8 @@ test "a declaration wins even if it's empty or fails" {
 }
 
 test "an empty label is still shown" {
-  expect show(resolve_layers([layer("", [("a", `${b}`)])]), "a") == "!a [] -> b: not defined"
+  expect show_layered(resolve_layers([layer("", [("a", `${b}`)])]), "a")
+    == "!a [] -> b: not defined"
 }
 
 test "the lowest layer with duplicates is refused, used or not, and before the total" {
@@ -117,9 +95,9 @@ test "a template's own name extends the nearest declaration below it" {
   expect resolved.get("OPTS") == "-v -Xmx2g -ea"
   expect resolved.origins("OPTS") == [used("user"), used("base"), used("env")]
   expect_total(layers, 24)
-  expect show(resolve_layers(layers, Options { max_depth: 1 }), "OPTS")
+  expect show_layered(resolve_layers(layers, Options { max_depth: 1 }), "OPTS")
     == "!OPTS [user]: references go deeper than max_depth (1)"
-  expect show(resolve_layers(layers[1..]), "OPTS")
+  expect show_layered(resolve_layers(layers[1..]), "OPTS")
     == "!OPTS [user] -> OPTS [base] -> OPTS: not defined"
 }
 
@@ -127,7 +105,7 @@ test "a template's own name is missing if nothing below declares it" {
   base = layer("base", [("port", `${port:-80}`), ("key", `${key:?set it}`)])
   resolved = resolve_layers([base])
   expect resolved.get("port") == "80"
-  expect show(resolved, "key") == "!key [base] -> key: required: set it"
+  expect show_layered(resolved, "key") == "!key [base] -> key: required: set it"
   expect placeholders.resolve(base.settings).get("port") fails placeholders.Failure {
     chain: ["port", "port"],
     reason: :cycle,
@@ -145,7 +123,7 @@ test "a lower declaration isn't used from a skipped fallback, or after a problem
   layers = over_mistakes("1", `${u}${c}`)
   resolved = resolve_layers(layers)
   expect resolved.get("a") == "1" and resolved.get("b") == "1"
-  expect show(resolved, "c") == "!c [top] -> u: not defined"
+  expect show_layered(resolved, "c") == "!c [top] -> u: not defined"
   expect resolved.failed_names() == ["c"]
   expect resolved.origins(each("a", "b", "c")) == [used("top"), unused("base")]
   expect_total(layers, 2)
@@ -154,14 +132,14 @@ test "a lower declaration isn't used from a skipped fallback, or after a problem
 test "a lower template that's reached before a problem is used, and counts in the total" {
   layers = over_mistakes("1", `${c}${u}`)
   resolved = resolve_layers(layers)
-  expect show(resolved, "c") == "!c [top] -> u: not defined"
+  expect show_layered(resolved, "c") == "!c [top] -> u: not defined"
   expect resolved.origins("c") == [used("top"), used("base")]
   expect_total(layers, 11)
 }
 
 test "a malformed template is reported once it's reached, and reaches nothing itself" {
   resolved = resolve_layers(over_mistakes(`${a}`, `${c}${`))
-  expect show(resolved, "a")
+  expect show_layered(resolved, "a")
     == "!a [top] -> a [base]: at byte 0 of the template, this placeholder is never closed"
   expect resolved.origins("a") == [used("top"), used("base")]
   expect resolved.origins("c") == [used("top"), unused("base")]
@@ -170,9 +148,9 @@ test "a malformed template is reported once it's reached, and reaches nothing it
 test "coming back to a name through another setting means its winner" {
   base: List<(Text, Text)> = [("a", `${b}`), ("b", `x${a}`)]
   top: List<(Text, Text)> = [("a", `${a}!`)]
-  expect show(resolve_layers([layer("base", base), layer("top", top)]), "a")
+  expect show_layered(resolve_layers([layer("base", base), layer("top", top)]), "a")
     == "!a [top] -> a [base] -> b [base] -> a [top]: circular reference"
-  expect show(resolve_layers([layer("x", base), layer("x", top)]), "a")
+  expect show_layered(resolve_layers([layer("x", base), layer("x", top)]), "a")
     == "!a [x] -> a [x] -> b [x] -> a [x]: circular reference"
 }
 
@@ -181,16 +159,16 @@ test "an empty lower declaration hides those below it" {
   expect resolve_layers(lower + [layer("top", [("a", `${a:-y}`)])]).get("a") == "y"
 
   required = resolve_layers(lower + [layer("top", [("a", `${a:?set it}`)])])
-  expect show(required, "a") == "!a [top] -> a [env]: required: set it"
+  expect show_layered(required, "a") == "!a [top] -> a [env]: required: set it"
   expect required.origins("a") == [used("top"), used("env"), unused("base")]
 }
 
 test "a lower template is held to max_length, and a lower outside value isn't" {
   options = Options { max_length: 2 }
   top = layer("top", [("a", `${a}`)])
-  expect show(resolve_layers([layer("base", [("a", "123")]), top], options), "a")
+  expect show_layered(resolve_layers([layer("base", [("a", "123")]), top], options), "a")
     == "!a [top] -> a [base]: the text is longer than max_length (2 bytes)"
-  expect show(resolve_layers([layer("env", outside: [("a", "123")]), top], options), "a")
+  expect show_layered(resolve_layers([layer("env", outside: [("a", "123")]), top], options), "a")
     == "!a [top]: the text is longer than max_length (2 bytes)"
 }
 

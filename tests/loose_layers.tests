@@ -1,7 +1,7 @@
 // Examples of `loose_names` in layers.
 
 import placeholders { DuplicatesInLayer, Layer, Options, resolve_layers }
-import ./layers { expect_total, layer, show, unused, used }
+import ./support/helpers { expect_total, layer, show_layered, unused, used }
 
 const loose = Options { loose_names: true }
 
@@ -24,7 +24,7 @@ test "DB_HOST overrides db.host, which is still listed as its template spells it
 test "by default, DB_HOST and db.host are two names" {
   resolved = resolve_layers(deployment())
   expect resolved.get("db.host") == "localhost" and resolved.get("DB_HOST") == "db1"
-  expect show(resolved, "url") == "!url [base] -> Db-Name: not defined"
+  expect show_layered(resolved, "url") == "!url [base] -> Db-Name: not defined"
 }
 
 test "a template extends another spelling of its name, or else reports it as it wrote it" {
@@ -33,7 +33,7 @@ test "a template extends another spelling of its name, or else reports it as it 
   resolved = resolve_layers([base, prod], loose)
   expect resolved.get("java.opts") == "-Xmx1g -ea"
   expect resolved.names == ["JAVA_OPTS", "app"]
-  expect show(resolve_layers([prod], loose), "java.opts")
+  expect show_layered(resolve_layers([prod], loose), "java.opts")
     == "!JAVA_OPTS [prod] -> java-opts: not defined"
 }
 
@@ -41,23 +41,25 @@ test "a chain's links are spelled as they're declared, and a message is left as 
   base = layer("base", [("url", `${DB_HOST}`), ("login", `${API_KEY:?Set API-key}`)])
   prod = layer("prod", [("db.host", `${Cloud-Region}`), ("api.key", "")])
   resolved = resolve_layers([base, prod], loose)
-  expect show(resolved, "URL") == "!url [base] -> db.host [prod] -> Cloud-Region: not defined"
-  expect show(resolved, "login") == "!login [base] -> api.key [prod]: required: Set API-key"
+  expect show_layered(resolved, "URL")
+    == "!url [base] -> db.host [prod] -> Cloud-Region: not defined"
+  expect show_layered(resolved, "login") == "!login [base] -> api.key [prod]: required: Set API-key"
   expect resolved.failed_names() == ["db.host", "login", "url"]
-  expect show(resolved, "No.Such") == "!No.Such: not defined"
+  expect show_layered(resolved, "No.Such") == "!No.Such: not defined"
 }
 
 test "each declaration of one name keeps its own spelling in a chain" {
   missing = each("a.b", "A_B", "a-B")
   low = layer("Low.1", [("a.b", "$\{A-b:-}$\{{missing}}")])
   resolved = resolve_layers([low, layer("Top-2", [("A_B", `${a_b}`)])], loose)
-  expect show(resolved, "A.B") == "!A_B [Top-2] -> a.b [Low.1] -> {missing}: not defined"
+  expect show_layered(resolved, "A.B") == "!A_B [Top-2] -> a.b [Low.1] -> {missing}: not defined"
 }
 
 test "an outside value that wins and fails has its spelling in the chain, but not in the list" {
   resolved = resolve_layers(deployment(), Options { ..loose, max_length: 2 })
   expect resolved.failed_names() == ["db.host", "url"]
-  expect show(resolved, "db.host") == "!DB_HOST [env]: the text is longer than max_length (2 bytes)"
+  expect show_layered(resolved, "db.host")
+    == "!DB_HOST [env]: the text is longer than max_length (2 bytes)"
 }
 
 test "two spellings in one layer are duplicates, and just that layer's spellings are listed" {
@@ -73,15 +75,16 @@ test "two spellings in one layer are duplicates, and just that layer's spellings
 test "a template that reads its own variable extends a lower layer, as the README warns" {
   base = layer("base", [("db.host", "localhost")])
   layers = [base, layer("prod", [("db.host", `${DB_HOST:?set it}`)])]
-  expect show(resolve_layers(layers, loose), "db.host") == "localhost"
-  expect show(resolve_layers(layers), "db.host") == "!db.host [prod] -> DB_HOST: required: set it"
+  expect show_layered(resolve_layers(layers, loose), "db.host") == "localhost"
+  expect show_layered(resolve_layers(layers), "db.host")
+    == "!db.host [prod] -> DB_HOST: required: set it"
 
   // This is what it says to write instead.
   prod = layer("prod", [("db.host", `${PROD_DB_HOST:?set it}`)])
   env = layer("env", outside: [("PROD_DB_HOST", "db1")])
-  expect show(resolve_layers([base, prod], loose), "db.host")
+  expect show_layered(resolve_layers([base, prod], loose), "db.host")
     == "!db.host [prod] -> PROD_DB_HOST: required: set it"
-  expect show(resolve_layers([base, prod, env], loose), "db.host") == "db1"
+  expect show_layered(resolve_layers([base, prod, env], loose), "db.host") == "db1"
 }
 
 test "a shell's own variable overrides a setting, as the README warns" {

@@ -1,13 +1,9 @@
 // Examples of `loose_names` in the call without layers.
 
-import placeholders { DuplicateNames, Options, Resolved, resolve }
+import placeholders { DuplicateNames, Options, resolve }
+import ./support/helpers { show }
 
 const loose = Options { loose_names: true }
-
-// Returns a name's text, or else its failure's message after a "!".
-fn show(resolved: Resolved, name: Str) -> Text {
-  "{resolved.get(name)}" catch problem { "!{problem}" }
-}
 
 test "a placeholder finds a name in any spelling, and a chain spells it as it's declared" {
   settings: List<(Text, Text)> = [

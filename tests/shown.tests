@@ -3,26 +3,22 @@
 import placeholders {
   DuplicateNames, DuplicatesInLayer, Failure, LayeredFailure, Link, resolve, resolve_layers,
 }
-import ./layers { layer, show }
-
-fn show_plain(settings: [(Text, Text)], name: Str) -> Text {
-  "{resolve(settings).get(name)}" catch problem { "!{problem}" }
-}
+import ./support/helpers { layer, show, show_layered, show_template }
 
 test "a message can't forge a line or send an escape code, and its reason holds it exactly" {
   message = "x\nerror: \u{1b}[2J"
   settings: List<(Text, Text)> = [("t", `${a:?` + message + "}")]
-  expect show_plain(settings, "t") == `!t -> a: required: x\nerror: \u{1b}[2J`
+  expect show(resolve(settings), "t") == `!t -> a: required: x\nerror: \u{1b}[2J`
   expect resolve(settings).get("t") fails Failure { chain: ["t", "a"], reason: :required(message) }
 }
 
 test "backslashes and other characters are shown as they are" {
-  expect show_plain([("t", `${a:?C:\new é}`)], "t") == `!t -> a: required: C:\new é`
+  expect show_template(`${a:?C:\new é}`) == `!t -> a: required: C:\new é`
 }
 
 test "a name or a label can't forge a line, and a link holds it exactly" {
   resolved = resolve_layers([layer("x\ty", [("m\nn", `${b}`)])])
-  expect show(resolved, "m\nn") == `!m\nn [x\u{9}y] -> b: not defined`
+  expect show_layered(resolved, "m\nn") == `!m\nn [x\u{9}y] -> b: not defined`
   expect resolved.get("m\nn") fails LayeredFailure {
     chain: [Link { name: "m\nn", label: "x\ty" }, Link { name: "b", label: none }],
     reason: :missing,
@@ -40,7 +36,7 @@ test "a refusal for duplicates can't forge a line, and its fields are exact" {
 }
 
 test "a setting's text keeps its control characters" {
-  expect show_plain([("t", "a\n" + `${a:-` + "\u{1b}}")], "t") == "a\n\u{1b}"
+  expect show_template("a\n" + `${a:-` + "\u{1b}}") == "a\n\u{1b}"
 }
 
 // The README's rule, a character at a time.
