@@ -1,8 +1,8 @@
 // Which characters end a placeholder's name.
 
 import placeholders { resolve }
-import ./model { ends_name }
 import ./support/helpers { show_template }
+import ./support/plain_syntax { ends_name }
 
 fn show_with_port(source: Str) -> Text { show_template(source, [("port", "1")]) }
 

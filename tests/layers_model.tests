@@ -6,10 +6,11 @@ import placeholders {
   TotalTooLong, resolve_layers,
 }
 import random
-import ./model {
-  Part, is_same, names, pick, random_pairs, random_parts, respelled, respelled_parts, shuffled,
-  texts, write,
+import ./support/generators {
+  names, pick, random_pairs, random_parts, respelled, respelled_parts, shuffled, texts,
 }
+import ./support/plain_resolver { given_twice, in_capitals, is_same }
+import ./support/plain_syntax { Part, write }
 
 // A malformed template is written as its parts and then "${".
 type Declared = template(List<Part>) | malformed(List<Part>) | outside(Text)
@@ -316,7 +317,7 @@ fn with_missing_names_alike(take verdict: Verdict) -> Verdict {
     for edit each_answer in report.answers {
       if edit each_answer is :failure(problem) {
         edit link = problem.chain[problem.chain.size - 1]
-        if link.label is none { link.name = model.in_capitals(link.name) }
+        if link.label is none { link.name = in_capitals(link.name) }
       }
     }
   }
@@ -395,11 +396,6 @@ test "one layer gives what resolve does, unless a template names its own setting
   }
 }
 
-fn given_twice(layer: Layer) -> List<Text> {
-  given = layer.settings.map(setting => setting.0) + layer.outside.keys()
-  names.filter(name => given.count(other => other == name) > 1)
-}
-
 test "the duplicates are those of the lowest layer that has any" (seed: u32) {
   var rng = random.new(seed)
   for _ in 0..25 {
@@ -409,10 +405,11 @@ test "the duplicates are those of the lowest layer that has any" (seed: u32) {
       outside: Map.of_pairs(List.filled_by(rng.below(3), _ => (pick(edit rng, names), Text()))),
     })
 
-    if layers.first_where(layer => not given_twice(layer).is_empty()) is some(lowest) {
+    twice = layers.map(layer => given_twice(layer.settings, layer.outside, Options {}))
+    if twice.find_where(duplicates => not duplicates.is_empty()) is some(at) {
       expect resolve_layers(layers, Options { max_total_length: 0 }) fails DuplicatesInLayer(
         refusal
-      ) and refusal == DuplicatesInLayer { label: lowest.label, names: given_twice(lowest) }
+      ) and refusal == DuplicatesInLayer { label: "layer {at}", names: twice[at] }
     } else {
       expect resolve_layers(layers) succeeds
     }
@@ -429,7 +426,7 @@ test "spellings of one name are only duplicates within a layer" (seed: u32) {
       outside: Map.of_pairs(random_pairs(edit rng, 3)),
     })
 
-    twice = layers.map(layer => model.given_twice(layer.settings, layer.outside, options))
+    twice = layers.map(layer => given_twice(layer.settings, layer.outside, options))
     if twice.find_where(duplicates => not duplicates.is_empty()) is some(at) {
       expect resolve_layers(layers, options) fails DuplicatesInLayer(refusal)
         and refusal == DuplicatesInLayer { label: "layer {at}", names: twice[at] }
