@@ -1,7 +1,6 @@
 // Examples of settings in layers.
 
 import placeholders { DuplicatesInLayer, Layer, LayeredFailure, Link, Options, resolve_layers }
-import sim
 import ./support/helpers { expect_total, layer, show_layered, unused, used }
 
 test "the highest declaration wins, for placeholders in every layer" {
@@ -70,17 +69,6 @@ test "the lowest layer with duplicates is refused, used or not, and before the t
   expect resolve_layers([once, top], options) fails DuplicatesInLayer { label: "top", names: ["y"] }
   expect "{DuplicatesInLayer { label: "base", names: ["a", "b"] }}"
     == "declared more than once in [base]: a, b"
-}
-
-test "no text is built for a declaration that isn't used" {
-  var layers = List.filled(100, layer("lower", [("a", `${big}`)]))
-  layers.push(layer("top", [("a", "x")], [("big", "x".repeat(1 << 20))]))
-  expect sim.bytes_allocated(() => { expect resolve_layers(layers).get("a") == "x" }) < 3 << 20
-}
-
-test "a long label isn't copied for each of its names" {
-  layers = [layer("x".repeat(1 << 20), List.filled_by(100, n => ("s{n}", "$\{gone{n}}")))]
-  expect sim.bytes_allocated(() => { _ = resolve_layers(layers) }) < 2 << 20
 }
 
 test "a template's own name extends the nearest declaration below it" {

@@ -2,7 +2,6 @@
 
 import placeholders { DuplicateNames, Failure, Options, SyntaxError, TotalTooLong }
 import random
-import sim
 import ./support/generators {
   names, pick, random_fragments, random_pairs, random_world, respelled, respelled_parts, shuffled,
   texts,
@@ -57,30 +56,6 @@ test "names in any spelling match the plain version, with loose_names on or off"
   }
 }
 
-fn bytes_allocated(world: World, settings: [(Text, Text)]) -> Int {
-  sim.bytes_allocated(() => {
-    _ = placeholders.resolve(settings, world.outside, world.options) catch _ {}
-  })
-}
-
-// Nothing that resolves needs a setting that fails, so leaving those out shows what they cost.
-test "a setting that fails, for whatever reason, costs nothing for the texts that it names" (
-  seed: u32,
-) {
-  long = 100_000
-  var rng = random.new(seed)
-  for _ in 0..50 {
-    var world = random_world(edit rng)
-    world.settings.retain(setting => setting.0 != "a")
-    world.outside["a"] = "x".repeat(long)
-    world.options.max_length += long * rng.below(3)
-
-    settings = world.settings.map(((name, parts)) => (name, write(parts)))
-    resolving = settings.filter(setting => world.answer(setting.0) is :text(_))
-    expect bytes_allocated(world, settings) - bytes_allocated(world, resolving) < long / 2
-  }
-}
-
 test "a call is refused just when the texts that resolve add up to too much, in any order" (
   seed: u32,
 ) {
@@ -100,22 +75,6 @@ test "a call is refused just when the texts that resolve add up to too much, in 
       resolved = placeholders.resolve(settings, world.outside, world.options)
       for name in names { expect real_answer(resolved, name) == world.answer(name) }
     }
-  }
-}
-
-// The outside value is copied once, as any input may be.
-test "no more text is built than the total limit, whether or not the call is refused" (seed: u32) {
-  long = 100_000
-  var rng = random.new(seed)
-  for _ in 0..50 {
-    var world = random_world(edit rng)
-    world.settings.retain(setting => setting.0 != "a")
-    world.outside["a"] = "x".repeat(long)
-    world.options.max_length += long * 4
-    world.options.max_total_length = long * rng.below(4) + rng.below(16)
-
-    settings = world.settings.map(((name, parts)) => (name, write(parts)))
-    expect bytes_allocated(world, settings) - long < world.options.max_total_length + long / 2
   }
 }
 

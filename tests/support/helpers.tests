@@ -39,3 +39,25 @@ pub fn expect_total(layers: [Layer], total: Size, options: Options = Options {})
     limit,
   }
 }
+
+// Shows `source` as the setting "it", beside a few others.
+pub fn show_one(source: Str, options: Options = Options {}) -> Text {
+  settings: List<(Text, Text)> = [
+    ("it", source),
+    ("set", "yes"),
+    ("blank", ""),
+    ("broken", `${gone}`),
+  ]
+  show(resolve(settings, Map.of_pairs([("outside_blank", "")]), options), "it")
+}
+
+// Makes s0 to s{count - 1}, which each refer to the next, `copies` times over.
+pub fn ladder(count: Size, copies: Size = 1) -> List<(Text, Text)> {
+  List.filled_by(count, n => ("s{n}", "$\{s{n + 1}}".repeat(copies)))
+}
+
+// Makes d0 to d20, which double in length from 1 byte to 1 MiB, and `copies` copies of d20.
+pub fn copies_of_a_megabyte(copies: Size) -> List<(Text, Text)> {
+  doubling = List.filled_by(21, n => ("d{n}", if n == 0 { "x" } else { "$\{d{n - 1}}".repeat(2) }))
+  doubling + List.filled_by(copies, n => ("copy{n}", `${d20}`))
+}
