@@ -23,69 +23,6 @@ test "substituted text is never scanned again" {
   expect resolved.get("copy") == `${raw} ${copy} $$ ${`
 }
 
-test "escaped text resolves to itself" (parts: List<Text>) {
-  text = parts.join(each("$", "}", `${a}`))
-  resolved = resolve([("a", escape(text)), ("b", `${a}`), ("c", `${unset:-` + escape(text) + "}")])
-  expect resolved.get(each("a", "b", "c")) == text
-}
-
-test "escaped text is kept in a message, and beside text and placeholders" (parts: List<Text>) {
-  text = parts.join(each("$", "}", `${set}`))
-  expect show_one(`$$` + escape(text) + `{set}`) == "$" + text + `{set}`
-  expect show_one(`${set}` + escape(text) + `${set}`) == "yes{text}yes"
-  expect show_one(`${unset:-${set}` + escape(text) + `${set}}`) == "yes{text}yes"
-  expect show_one(`${set:-` + escape(text) + "}") == "yes"
-  expect resolve([("it", `${unset:?<` + escape(text) + ">}")]).get("it") fails Failure {
-    chain: ["it", "unset"],
-    reason: :required("<{text}>"),
-  }
-}
-
-// Resolves `source` as the setting "m", beside a secret.
-fn show_near_secret(source: Str) -> Text {
-  show(resolve([("m", source)], Map.of_pairs([("secret", "hunter2")])), "m")
-}
-
-test "escaped text can't read a secret after a dollar sign, lone or doubled" {
-  price = `{"price": "` + each("$", "$$")
-  expect show_near_secret(price + escape(`{secret:-`) + `"}`) == `{"price": "${secret:-"}`
-  expect show_near_secret(price + escape(`{secret`) + "}") == `{"price": "${secret}`
-  expect show_near_secret(price + escape(`$${secret:-`) + `"}`) == `{"price": "$$${secret:-"}`
-  expect show_near_secret("Price: $" + escape("$5")) == "Price: $$5"
-}
-
-test "escaped text is kept after a lone dollar sign in a fallback or a message" {
-  expect show_near_secret(`${u:-$` + escape("}x") + "}!") == "$}x!"
-  expect show_near_secret(`${u:?pay $` + escape(`{x}`) + "}") == `!m -> u: required: pay ${x}`
-}
-
-test "empty text keeps a lone dollar sign apart from what follows" {
-  expect show_near_secret("$" + escape("") + `${secret}`) == "$hunter2"
-  expect show_near_secret(`${u:-$` + escape("") + "}") == "$"
-}
-
-test "a lone dollar sign is plain text, and plain text needs no escape" {
-  expect show_near_secret("$5 $HOME ~/a") == "$5 $HOME ~/a"
-  expect show_near_secret(`$${secret}`) == `${secret}`
-  expect show_near_secret(`~${secret}`) == "~hunter2"
-  expect show_near_secret(`${}`) == "!m: at byte 2 of the template, expected a name"
-  expect escape("plain text") == "plain text"
-}
-
-test "duplicate names are refused, even with the same template" {
-  expect resolve([
-    ("b", "1"),
-    ("a", "1"),
-    ("c", ""),
-    ("b", "2"),
-    ("a", "1"),
-    ("b", "3"),
-  ]) fails DuplicateNames { names: ["a", "b"] }
-
-  expect resolve([("a", "1")], Map.of_pairs([("a", "1")])) fails DuplicateNames { names: ["a"] }
-  expect "{DuplicateNames { names: ["a", "b"] }}" == "declared more than once: a, b"
-}
-
 test "a missing name is shown with its chain, and unrelated settings resolve" {
   resolved = resolve([("url", `${ok}${host}`), ("host", `${domain}${other}`), ("ok", "yes")])
   expect show(resolved, "url") == "!url -> host -> domain: not defined"

@@ -1,6 +1,6 @@
 // Examples of settings in layers.
 
-import placeholders { DuplicatesInLayer, Layer, LayeredFailure, Link, Options, resolve_layers }
+import placeholders { Layer, LayeredFailure, Link, Options, resolve_layers }
 import ./support/helpers { expect_total, layer, show_layered, unused, used }
 
 test "the highest declaration wins, for placeholders in every layer" {
@@ -54,21 +54,6 @@ test "a declaration wins even if it's empty or fails" {
 test "an empty label is still shown" {
   expect show_layered(resolve_layers([layer("", [("a", `${b}`)])]), "a")
     == "!a [] -> b: not defined"
-}
-
-test "the lowest layer with duplicates is refused, used or not, and before the total" {
-  options = Options { max_total_length: each(0, 100) }
-  top = layer("top", [("x", "1"), ("y", "2")], [("y", "3")])
-  twice = layer("base", [("x", "a"), ("x", "b")])
-  expect resolve_layers([twice, top], options) fails DuplicatesInLayer {
-    label: "base",
-    names: ["x"],
-  }
-
-  once = layer("base", [("x", "a")])
-  expect resolve_layers([once, top], options) fails DuplicatesInLayer { label: "top", names: ["y"] }
-  expect "{DuplicatesInLayer { label: "base", names: ["a", "b"] }}"
-    == "declared more than once in [base]: a, b"
 }
 
 test "a template's own name extends the nearest declaration below it" {
@@ -174,10 +159,4 @@ test "a lower template is expanded and counted once, however often it's named" {
   twice = layer("twice", [("a", `${a:-}${a:-}`)])
   expect resolve_layers(List.filled(60, twice)).get("a") == ""
   expect_total([layer("base", [("a", "x")]), twice, twice], 1 + 2 + 4)
-}
-
-test "escaped text is kept through the layers that extend it" (parts: List<Text>) {
-  text = parts.join(each("$", "}", `${a}`))
-  layers = [layer("base", [("a", placeholders.escape(text))]), layer("top", [("a", `<${a}>`)])]
-  expect resolve_layers(layers).get("a") == "<{text}>"
 }

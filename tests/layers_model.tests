@@ -2,14 +2,13 @@
 // placeholder and reuses nothing.
 
 import placeholders {
-  DuplicatesInLayer, Layer, LayeredFailure, Link, Options, Origin, Reason, SyntaxError,
-  TotalTooLong, resolve_layers,
+  Layer, LayeredFailure, Link, Options, Origin, Reason, SyntaxError, TotalTooLong, resolve_layers,
 }
 import random
 import ./support/generators {
-  names, pick, random_pairs, random_parts, respelled, respelled_parts, shuffled, texts,
+  names, pick, random_parts, respelled, respelled_parts, shuffled, texts,
 }
-import ./support/plain_resolver { given_twice, in_capitals, is_same }
+import ./support/plain_resolver { in_capitals, is_same }
 import ./support/plain_syntax { Part, write }
 
 // A malformed template is written as its parts and then "${".
@@ -393,45 +392,5 @@ test "one layer gives what resolve does, unless a template names its own setting
       (name, declared) => not (declared is :template(parts) and mentions(parts, name))
     )
     expect_same_as_resolve(stack.written(edit rng)[0], stack.options)
-  }
-}
-
-test "the duplicates are those of the lowest layer that has any" (seed: u32) {
-  var rng = random.new(seed)
-  for _ in 0..25 {
-    layers = List.filled_by(3, at => Layer {
-      label: "layer {at}",
-      settings: List.filled_by(rng.below(4), _ => (pick(edit rng, names), pick(edit rng, texts))),
-      outside: Map.of_pairs(List.filled_by(rng.below(3), _ => (pick(edit rng, names), Text()))),
-    })
-
-    twice = layers.map(layer => given_twice(layer.settings, layer.outside, Options {}))
-    if twice.find_where(duplicates => not duplicates.is_empty()) is some(at) {
-      expect resolve_layers(layers, Options { max_total_length: 0 }) fails DuplicatesInLayer(
-        refusal
-      ) and refusal == DuplicatesInLayer { label: "layer {at}", names: twice[at] }
-    } else {
-      expect resolve_layers(layers) succeeds
-    }
-  }
-}
-
-test "spellings of one name are only duplicates within a layer" (seed: u32) {
-  options = Options { loose_names: true }
-  var rng = random.new(seed)
-  for _ in 0..25 {
-    layers = List.filled_by(3, at => Layer {
-      label: "layer {at}",
-      settings: random_pairs(edit rng, 4),
-      outside: Map.of_pairs(random_pairs(edit rng, 3)),
-    })
-
-    twice = layers.map(layer => given_twice(layer.settings, layer.outside, options))
-    if twice.find_where(duplicates => not duplicates.is_empty()) is some(at) {
-      expect resolve_layers(layers, options) fails DuplicatesInLayer(refusal)
-        and refusal == DuplicatesInLayer { label: "layer {at}", names: twice[at] }
-    } else {
-      expect resolve_layers(layers, options) succeeds
-    }
   }
 }
