@@ -76,11 +76,6 @@ test "a fallback is used only if the name is missing, and can hold placeholders"
   expect show_one(`${unset:-${broken}}`) == "!it -> broken -> gone: not defined"
 }
 
-test "the first closing brace that isn't escaped or paired ends a fallback" {
-  expect show_one(`${unset:-{x$}}`) == `{x}` and show_one(`${set:-{x$}}`) == "yes"
-  expect show_one(`${set:-{x}}`) == "yes" and show_one(`${set:-x}}`) == "yes}"
-}
-
 test "a fallback that isn't used refers to nothing, but has to be well formed" {
   expect show_one(`${set:-${gone}${it}${broken}}`) == "yes"
   expect show_one(`${set:-${}}`) == "!it: at byte 9 of the template, expected a name"
@@ -128,11 +123,4 @@ test "the default options are those in the README" {
     max_total_length: 67_108_864,
     empty_is_missing: true,
   }
-}
-
-test "names are compared byte for byte, and needn't be ones that a placeholder could spell" {
-  resolved = resolve([("a", "1"), ("A", "2"), ("a ", "3"), ("", `${A}${a}`), ("é", `${É}`)])
-  expect resolved.names == ["", "A", "a", "a ", "é"]
-  expect resolved.get("") == "21" and resolved.get("a ") == "3"
-  expect show(resolved, "é") == "!é -> É: not defined"
 }

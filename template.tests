@@ -1,4 +1,4 @@
-fn plain(name: Str) -> Piece { :placeholder(Placeholder { name }) }
+import ./tests/support/pieces { fallback, plain, required }
 
 test "a template is text and placeholders" {
   expect parse("").is_empty()
@@ -22,8 +22,7 @@ test "a separator stands for nothing, in text, fallbacks and messages" {
   expect parse(`a{${:}}{${:}}b`) == [:text("ab")]
   expect parse(`${${:}}{a}`) == [:text(`${a}`)]
   expect parse(`${a:-${${:}}}`) == [fallback("a", 1), :text("$")]
-  expect parse(`${a:?${${:}}}`)
-    == [:placeholder(Placeholder { name: "a", if_missing: :required("$") })]
+  expect parse(`${a:?${${:}}}`) == [required("a", "$")]
 }
 
 test "part of a separator, or one in a name, is a syntax error" {
@@ -31,28 +30,6 @@ test "part of a separator, or one in a name, is a syntax error" {
   expect parse(`{${:}`) fails SyntaxError { mistake: :no_name, offset: 3 }
   expect parse(`${${:}`) fails SyntaxError { mistake: :no_name, offset: 2 }
   expect parse(`${a{${:}}}`) fails SyntaxError { mistake: :after_name, offset: 3 }
-}
-
-test "a lone brace is text, in text, fallbacks and messages" {
-  expect parse(`${:)}a${:(}`) == [:text(`}a{`)]
-  expect parse(`${a:-${:(}}}`) == [fallback("a", 1), :text(`{`), :text("}")]
-  expect parse(`${a:?{${:)}}}`)
-    == [:placeholder(Placeholder { name: "a", if_missing: :required(`{}}`) })]
-  expect parse(`$${:(}`) == [:text(`${:(}`)]
-}
-
-test "part of a lone brace, or one in a name, is a syntax error" {
-  expect parse(each(`${:(`, `${:)x}`, `${:()}`)) fails SyntaxError { mistake: :no_name, offset: 2 }
-  expect parse(`${a:?${:(x}}`) fails SyntaxError { mistake: :in_message, offset: 5 }
-  expect parse(`${a${:(}}`) fails SyntaxError { mistake: :after_name, offset: 3 }
-}
-
-test "escape spells each brace as a lone one, and adds a separator only if a lone $ could join up" {
-  expect escape("") == `{${:}}`
-  expect escape("$5") == `{${:}}$$5`
-  expect escape(`a{b}$`) == `a${:(}b${:)}$$`
-  expect escape(`a{`) == `a${:(}`
-  expect parse(escape(`a{`) + `${:}}`) fails SyntaxError { mistake: :no_name, offset: 8 }
 }
 
 test "a malformed placeholder is reported with its position" {
@@ -69,10 +46,6 @@ test "escaped text reads as itself" (parts: List<Text>) {
   expect parse(escape(text)) == if text.is_empty() { [] } else { [:text(text)] }
 }
 
-fn fallback(name: Str, size: Size) -> Piece {
-  :placeholder(Placeholder { name, if_missing: :fallback(size) })
-}
-
 test "a fallback's pieces follow its placeholder" {
   expect parse(`${a:-}`) == [fallback("a", 0)]
   expect parse(`${a:-x${b:-${c}}$}}}`)
@@ -86,20 +59,7 @@ test "a malformed fallback is reported with its position" {
 }
 
 test "a required marker's message is text, with the usual escapes" {
-  expect parse(`${a:?set $${a$}}!`)
-    == [:placeholder(Placeholder { name: "a", if_missing: :required(`set ${a}`) }), :text("!")]
+  expect parse(`${a:?set $${a$}}!`) == [required("a", `set ${a}`), :text("!")]
   expect parse(`x${a:?no end`) fails SyntaxError { mistake: :unclosed, offset: 1 }
   expect parse(`${a:?see ${b}}`) fails SyntaxError { mistake: :in_message, offset: 9 }
-}
-
-test "a name can hold any character but those that the README rules out" {
-  c = Char.of(each(0..=0x100)) else never
-  source = "$\{a{c}b}"
-  if Int(c) <= 0x20 or 0x7f <= Int(c) <= 0xa0 or c is '$' | '{' | ':' {
-    expect parse(source) fails SyntaxError { mistake: :after_name, offset: 3 }
-  } else if c == '}' {
-    expect parse(source) == [plain("a"), :text("b}")]
-  } else {
-    expect parse(source) == [plain("a{c}b")]
-  }
 }

@@ -1,7 +1,9 @@
-// Which characters end a placeholder's name.
+// Which characters a name can hold, and which end it in a placeholder.
 
-import placeholders { resolve }
-import ./support/helpers { show_template }
+import ../placeholders { resolve }
+import ../template { SyntaxError, parse }
+import ./support/helpers { show, show_template }
+import ./support/pieces { plain }
 import ./support/plain_syntax { ends_name }
 
 fn show_with_port(source: Str) -> Text { show_template(source, [("port", "1")]) }
@@ -20,6 +22,18 @@ test "a blank can be in a fallback, a message or a name that's declared" {
   expect resolve([("port\u{a0}", "2"), ("port", "1")]).get("port\u{a0}") == "2"
 }
 
+test "a name can hold any character but those that the README rules out" {
+  c = Char.of(each(0..=0x100)) else never
+  source = "$\{a{c}b}"
+  if Int(c) <= 0x20 or 0x7f <= Int(c) <= 0xa0 or c is '$' | '{' | ':' {
+    expect parse(source) fails SyntaxError { mistake: :after_name, offset: 3 }
+  } else if c == '}' {
+    expect parse(source) == [plain("a"), :text("b}")]
+  } else {
+    expect parse(source) == [plain("a{c}b")]
+  }
+}
+
 test "every character either goes in a name, or does just what a space does" {
   for block in 0..0x110 {
     chars = List.filled_by(0x1000, n => u32(block * 0x1000 + n)).filter_map(Char.of)
@@ -34,4 +48,11 @@ test "every character either goes in a name, or does just what a space does" {
       }
     }
   }
+}
+
+test "names are compared byte for byte, and needn't be ones that a placeholder could spell" {
+  resolved = resolve([("a", "1"), ("A", "2"), ("a ", "3"), ("", `${A}${a}`), ("é", `${É}`)])
+  expect resolved.names == ["", "A", "a", "a ", "é"]
+  expect resolved.get("") == "21" and resolved.get("a ") == "3"
+  expect show(resolved, "é") == "!é -> É: not defined"
 }

@@ -1,8 +1,10 @@
-// Braces in fallbacks and messages.
+// Braces in fallbacks and messages, and the lone ones that pair with nothing.
 
-import placeholders { escape, resolve_layers }
 import random
-import ./support/helpers { layer, show_layered, show_template }
+import ../placeholders { escape, resolve_layers }
+import ../template { SyntaxError, parse }
+import ./support/helpers { layer, show_layered, show_one, show_template }
+import ./support/pieces { fallback, required }
 
 // Shows `source` as the setting "t", and expects the same of one layer, apart from labels.
 fn show_both_ways(source: Str, outside: [(Text, Text)]) -> Text {
@@ -42,11 +44,37 @@ test "an escaped closing brace pairs with an open one, if there is one" {
   expect_texts(`${a:-$}{}}`, `}{}`, "Hi")
 }
 
+test "the first closing brace that isn't escaped or paired ends a fallback" {
+  expect show_one(`${unset:-{x$}}`) == `{x}` and show_one(`${set:-{x$}}`) == "yes"
+  expect show_one(`${set:-{x}}`) == "yes" and show_one(`${set:-x}}`) == "yes}"
+}
+
 test "braces outside a placeholder, in a separator or in another placeholder aren't counted" {
   expect_texts(`{${a:-x}}}{`, `{x}}{`, `{Hi}}{`)
   expect_texts(`${a:-{{${:}}}}!`, `{}!`, "Hi!")
   expect_texts(`${a:-{${b:-$}}}}!`, `{}}!`, "Hi!")
   expect_texts(`${a:-{${a:?x}}}!`, "!t -> a: required: x", "Hi!")
+}
+
+test "a lone brace is text, in text, fallbacks and messages" {
+  expect parse(`${:)}a${:(}`) == [:text(`}a{`)]
+  expect parse(`${a:-${:(}}}`) == [fallback("a", 1), :text(`{`), :text("}")]
+  expect parse(`${a:?{${:)}}}`) == [required("a", `{}}`)]
+  expect parse(`$${:(}`) == [:text(`${:(}`)]
+}
+
+test "part of a lone brace, or one in a name, is a syntax error" {
+  expect parse(each(`${:(`, `${:)x}`, `${:()}`)) fails SyntaxError { mistake: :no_name, offset: 2 }
+  expect parse(`${a:?${:(x}}`) fails SyntaxError { mistake: :in_message, offset: 5 }
+  expect parse(`${a${:(}}`) fails SyntaxError { mistake: :after_name, offset: 3 }
+}
+
+test "escape spells each brace as a lone one, and adds a separator only if a lone $ could join up" {
+  expect escape("") == `{${:}}`
+  expect escape("$5") == `{${:}}$$5`
+  expect escape(`a{b}$`) == `a${:(}b${:)}$$`
+  expect escape(`a{`) == `a${:(}`
+  expect parse(escape(`a{`) + `${:}}`) fails SyntaxError { mistake: :no_name, offset: 8 }
 }
 
 test "escaped text's braces never pair with those around it" {
@@ -89,8 +117,8 @@ test "balanced braces never leak into a value that's set, and are all kept if it
 ) {
   var rng = random.new(seed)
   for _ in 0..10 {
-    fallback = random_balanced(edit rng, 3, has_placeholders: true)
-    expect_texts(`{${a:-` + fallback.source + "}}", "\{{fallback.text}}", `{Hi}`)
+    inner = random_balanced(edit rng, 3, has_placeholders: true)
+    expect_texts(`{${a:-` + inner.source + "}}", "\{{inner.text}}", `{Hi}`)
 
     message = random_balanced(edit rng, 3, has_placeholders: false)
     expect_texts(`{${a:?<` + message.source + ">}}", "!t -> a: required: <{message.text}>", `{Hi}`)
