@@ -1,7 +1,7 @@
 // Examples of the limits on length, depth and the total, without layers.
 
-import placeholders { DuplicateNames, Failure, Options, TotalTooLong, resolve }
-import ./support/helpers { copies_of_a_megabyte, ladder, show, show_one }
+import placeholders { DuplicateNames, Failure, Options, TotalTooLong, escape, resolve }
+import ./support/helpers { copies_of_a_megabyte, ladder, show, show_one, show_template }
 
 test "a text may be exactly as long as the limit, in bytes" {
   options = Options { max_length: 5 }
@@ -40,6 +40,18 @@ test "nested fallbacks are one level deep" {
   expect show_one(`${a:-${b:-${c:-x}}}`, Options { max_depth: 1 }) == "x"
   expect show_one(`${a:-x}`, Options { max_depth: 0 })
     == "!it: references go deeper than max_depth (0)"
+}
+
+test "an escape adds no depth" {
+  expect show_template(escape(`{}`), options: Options { max_depth: 0, max_length: 2 }) == `{}`
+}
+
+test "the first limit that's broken is reported, and depth if a placeholder breaks both" {
+  options = Options { max_depth: 0, max_length: 1 }
+  expect show_template(`${a}`, [("a", "Hi")], options)
+    == "!t: references go deeper than max_depth (0)"
+  expect show_template(`xx${a}`, [("a", "Hi")], options)
+    == "!t: the text is longer than max_length (1 bytes)"
 }
 
 test "references that lead to an empty value count, though a fallback takes its place" {

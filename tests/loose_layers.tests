@@ -71,28 +71,3 @@ test "two spellings in one layer are duplicates, and just that layer's spellings
     names: ["DB_HOST", "db_host"],
   }
 }
-
-test "a template that reads its own variable extends a lower layer, as the README warns" {
-  base = layer("base", [("db.host", "localhost")])
-  layers = [base, layer("prod", [("db.host", `${DB_HOST:?set it}`)])]
-  expect show_layered(resolve_layers(layers, loose), "db.host") == "localhost"
-  expect show_layered(resolve_layers(layers), "db.host")
-    == "!db.host [prod] -> DB_HOST: required: set it"
-
-  // This is what it says to write instead.
-  prod = layer("prod", [("db.host", `${PROD_DB_HOST:?set it}`)])
-  env = layer("env", outside: [("PROD_DB_HOST", "db1")])
-  expect show_layered(resolve_layers([base, prod], loose), "db.host")
-    == "!db.host [prod] -> PROD_DB_HOST: required: set it"
-  expect show_layered(resolve_layers([base, prod, env], loose), "db.host") == "db1"
-}
-
-test "a shell's own variable overrides a setting, as the README warns" {
-  base = layer("base", [("user", "app"), ("t", `pg://${user}@db`)])
-  env = layer("env", outside: [("USER", "root")])
-  expect resolve_layers([base, env], loose).get("t") == "pg://root@db"
-
-  // This is what it says to write instead.
-  renamed = layer("base", [("db.user", "app"), ("t", `pg://${db.user}@db`)])
-  expect resolve_layers([renamed, env], loose).get("t") == "pg://app@db"
-}

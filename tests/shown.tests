@@ -1,7 +1,8 @@
 // How failures and refusals are shown, when names, labels and messages hold control characters.
 
 import placeholders {
-  DuplicateNames, DuplicatesInLayer, Failure, LayeredFailure, Link, resolve, resolve_layers,
+  DuplicateNames, DuplicatesInLayer, Failure, LayeredFailure, Link, Options, resolve,
+  resolve_layers,
 }
 import ./support/helpers { layer, show, show_layered, show_template }
 
@@ -33,6 +34,12 @@ test "a refusal for duplicates can't forge a line, and its fields are exact" {
   expect resolve(twice) fails DuplicateNames(refusal)
     and "{refusal}" == `declared more than once: m\nn`
     and refusal.names == ["m\nn"]
+}
+
+test "each spelling of a duplicate is shown on the one line" {
+  base = layer("base", [("a\nB", "1")], [("A\nb", "1")])
+  expect resolve_layers([base], Options { loose_names: true }) fails DuplicatesInLayer(refusal)
+    and "{refusal}" == `declared more than once in [base]: A\nb, a\nB`
 }
 
 test "a setting's text keeps its control characters" {
