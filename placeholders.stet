@@ -12,10 +12,10 @@ must not panic
 must terminate
 
 import ./declaration { Body, Id }
+import ./duplicates { find_duplicates, is_ascending, refuse_duplicates }
 import ./expansion { Outcomes }
 import ./failure
 import ./layering
-import ./line
 import ./meaning
 import ./spelling
 import ./template
@@ -23,6 +23,8 @@ import ./template
 pub type Spellings = spelling.Spellings
 
 pub type Options = expansion.Options
+pub type DuplicateNames = duplicates.DuplicateNames
+pub type DuplicatesInLayer = duplicates.DuplicatesInLayer
 pub type TotalTooLong = expansion.TotalTooLong
 pub type Failure = failure.Failure
 pub type Layer = layering.Layer
@@ -31,18 +33,6 @@ pub type Link = failure.Link
 pub type Reason = failure.Reason
 pub type SyntaxError = template.SyntaxError
 pub type Mistake = template.Mistake
-
-// The names that were given more than once, each listed once, in sorted order. With `loose_names`,
-// such a name is listed in each of the spellings that it was given in.
-pub data DuplicateNames { names: List<Text> }
-
-DuplicateNames is Shown {
-  fn text(self) -> Text {
-    claim line.is_one_line(result)
-
-    line.escape_controls("declared more than once: {@names.join(", ")}")
-  }
-}
 
 // What became of each setting. `names` lists the settings in sorted order.
 pub type Resolved {
@@ -92,9 +82,9 @@ pub fn resolve(
     }
   }
 
-  claim if fails DuplicateNames(duplicates) {
-    is_ascending(duplicates.names) and every name: Text {
-      duplicates.names.has(name)
+  claim if fails DuplicateNames(refusal) {
+    is_ascending(refusal.names) and every name: Text {
+      refusal.names.has(name)
         == (settings.count(setting => setting.0 == name) + Int(outside.has(name)) > 1
           or (options.loose_names and spelling.is_clashing(name, given)))
     }
@@ -107,9 +97,9 @@ pub fn resolve(
   // Nothing below sees the order in which the settings were declared.
   sorted = settings.sorted()
   names = sorted.map(((name, _)) => name)
-  proof gives_same_names(names, settings, outside)
-  duplicates = find_duplicates(names, outside, options.loose_names)
-  if not duplicates.is_empty() { fail DuplicateNames { names: duplicates } }
+  proof duplicates.gives_same_names(names, settings, outside)
+  repeated = find_duplicates(names, outside, options.loose_names)
+  if not repeated.is_empty() { fail DuplicateNames { names: repeated } }
 
   spellings = choose_spellings(names, outside, options.loose_names)
   respelled = declaration.respell(parse_all(sorted), spellings)
@@ -143,99 +133,6 @@ internal spec fn are_parsed(bodies: Map<Id, Body>, settings: [(Text, Text)]) -> 
   }
 }
 
-fn find_duplicates(sorted_names: [Text], outside: Map<Text, Text>, is_loose: Bool) -> List<Text> {
-  proved require is_in_order(sorted_names)
-
-  spec given = sorted_names + outside.keys()
-
-  claim result.is_empty()
-    == (sorted_names.all_distinct(name => name)
-      and (every name in sorted_names { not outside.has(name) })
-      and not (is_loose and spelling.has_clash(given)))
-  claim is_ascending(result)
-  claim every name: Text {
-    result.has(name)
-      == (sorted_names.count_of(name) + Int(outside.has(name)) > 1
-        or (is_loose and spelling.is_clashing(name, given)))
-  }
-
-  repeats = find_repeats(sorted_names, outside)
-  if not is_loose { return repeats }
-
-  var duplicates = spelling.find_clashes(sorted_names + outside.keys())
-  duplicates.extend(repeats)
-  duplicates.keys().sorted()
-}
-
-// Returns the names that are given more than once in the very same spelling.
-fn find_repeats(sorted_names: [Text], outside: Map<Text, Text>) -> List<Text> {
-  proved require is_in_order(sorted_names)
-
-  claim result.is_empty()
-    == (sorted_names.all_distinct(name => name)
-      and every name in sorted_names { not outside.has(name) })
-  claim is_ascending(result)
-  claim every name: Text {
-    result.has(name) == (sorted_names.count_of(name) + Int(outside.has(name)) > 1)
-  }
-
-  var duplicates = List<Text>()
-  for at, name in sorted_names {
-    invariant every other in duplicates { at > 0 and other <= sorted_names[at - 1] }
-
-    // The list is in order,
-    invariant is_ascending(duplicates)
-
-    // and has just the repeats among the names so far.
-    invariant every other: Text {
-      duplicates.has(other) == (sorted_names[..at].count_of(other) + Int(outside.has(other)) > 1)
-    }
-
-    is_taken = outside.has(name) or (at > 0 and sorted_names[at - 1] == name)
-    if is_taken and duplicates.last() != name { duplicates.push(name) }
-  }
-
-  duplicates
-}
-
-proof fn sorts_names(names: [Text], settings: [(Text, Text)]) {
-  require names.is_sorted() and is_permutation(names, settings.map(setting => setting.0))
-
-  claim is_in_order(names)
-  claim names.all_distinct(name => name) == settings.all_distinct(setting => setting.0)
-
-  permutation_distinct(names, settings.map(setting => setting.0), name => name)
-}
-
-proof fn gives_same_names(names: [Text], settings: [(Text, Text)], outside: Map<Text, Text>) {
-  require every name: Text {
-    names.has(name) == settings.any(setting => setting.0 == name)
-  }
-
-  spec both = names + outside.keys()
-  spec given = layering.given_names(settings, outside)
-  claim every name: Text { both.has(name) == given.has(name) }
-  claim every name: Text {
-    spelling.is_clashing(name, both) == spelling.is_clashing(name, given)
-  }
-
-  claim spelling.has_clash(both) == spelling.has_clash(given)
-}
-
-// This is `is_sorted`, for a `proved require`.
-spec fn is_in_order(names: [Text]) -> Bool {
-  every later in 0..names.size {
-    every earlier in 0..later { names[earlier] <= names[later] }
-  }
-}
-
-// The names are in sorted order, and none is there twice.
-internal spec fn is_ascending(names: [Text]) -> Bool {
-  every later in 0..names.size {
-    every earlier in 0..later { names[earlier] < names[later] }
-  }
-}
-
 // Returns the finished text of a setting or an outside value, or fails with why it has none.
 pub fn Resolved.get(self, name: Str) -> Str fails Failure {
   claim if @text_of(name) is some(text) { succeeds and result == text } else { fails }
@@ -264,17 +161,6 @@ pub fn Resolved.failed_names(self) -> List<Text> {
   }
 
   @names.filter(name => @outcomes.winners.get(name) is not some(:value(_)))
-}
-
-// The lowest layer that gives a name more than once, and those names, as in DuplicateNames.
-pub data DuplicatesInLayer { label: Text, names: List<Text> }
-
-DuplicatesInLayer is Shown {
-  fn text(self) -> Text {
-    claim line.is_one_line(result)
-
-    line.escape_controls("declared more than once in [{@label}]: {@names.join(", ")}")
-  }
 }
 
 // What became of each setting in some layers. `names` lists the settings in sorted order.
@@ -306,7 +192,7 @@ pub fn resolve_layers(layers: [Layer], options: Options = Options {}) -> Resolve
   spec chosen = layering.choose_spellings(layers, options.loose_names)
 
   claim (fails DuplicatesInLayer(_)) == layering.has_duplicates(layers, options.loose_names)
-  claim if fails DuplicatesInLayer(duplicates) { duplicates.is_about(layers, options.loose_names) }
+  claim if fails DuplicatesInLayer(refusal) { refusal.is_about(layers, options.loose_names) }
   claim if succeeds {
     bodies = declaration.respell(layering.rank(layers, chosen).bodies, chosen)
     meaning.is_solution(result.outcomes, bodies, Map(), options)
@@ -360,38 +246,6 @@ pub fn resolve_layers(layers: [Layer], options: Options = Options {}) -> Resolve
     spellings,
     other_spellings,
   }
-}
-
-fn refuse_duplicates(layers: [Layer], is_loose: Bool) fails DuplicatesInLayer {
-  claim fails == layering.has_duplicates(layers, is_loose)
-  claim if fails duplicates { duplicates.is_about(layers, is_loose) }
-
-  for layer in layers {
-    names = duplicates_in(layer, is_loose)
-    if not names.is_empty() { fail DuplicatesInLayer { label: layer.label, names } }
-  }
-}
-
-fn duplicates_in(layer: Layer, is_loose: Bool) -> List<Text> {
-  claim result.is_empty() != layer.has_duplicates(is_loose)
-  claim is_ascending(result)
-    and every name: Text { result.has(name) == layer.is_duplicate(name, is_loose) }
-
-  names = layer.settings.map(((name, _)) => name).sorted()
-  proof gives_same_names(names, layer.settings, layer.outside)
-
-  // Without this step the search is long, and an importer has no saved proof of it.
-  proof sorts_names(names, layer.settings)
-  find_duplicates(names, layer.outside, is_loose)
-}
-
-// It gives the label of the lowest layer that has duplicates, and just that layer's duplicates.
-internal spec fn DuplicatesInLayer.is_about(self, layers: [Layer], is_loose: Bool) -> Bool {
-  opaque
-  at = layers.find_where(layer => layer.has_duplicates(is_loose)) else return false
-  @label == layers[at].label
-    and is_ascending(@names)
-    and every name: Text { @names.has(name) == layers[at].is_duplicate(name, is_loose) }
 }
 
 // Returns the finished text of a name's highest declaration, or fails with why it has none.

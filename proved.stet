@@ -8,6 +8,7 @@ part proofs/respelling, proofs/spellings
 part proofs/uniqueness
 
 import ./declaration { Body, Id, Template, respell, respelled }
+import ./duplicates
 import ./expansion { Outcomes, TotalTooLong, has_value, is_unused }
 import ./failure { Failure, Trace }
 import ./grammar { Part, Reader, begins_with_separator, lone_brace }

@@ -294,7 +294,7 @@ proof fn same_failure(one: Trace, other: Trace, a: Outcomes, b: Outcomes, id: Id
 }
 
 proof fn same_names(a: [Text], b: [Text]) {
-  require placeholders.is_ascending(a) and placeholders.is_ascending(b)
+  require duplicates.is_ascending(a) and duplicates.is_ascending(b)
   require every name: Text { a.has(name) == b.has(name) }
 
   claim a == b
