@@ -23,6 +23,13 @@ pub fn parse(source: Str, take below: Id? = none) -> Body {
   :template(Template { pieces, below })
 }
 
+pub fn parse_all(settings: [(Text, Text)]) -> Map<Id, Body> {
+  claim result.size <= settings.size
+  claim are_parsed(result, settings)
+
+  Map.of(settings, ((name, source)) => (Id { name }, parse(source)))
+}
+
 // Gives each placeholder the standard spelling of its name, if what it means is declared. One that
 // means nothing keeps its own spelling, which is how it's reported.
 pub fn respell(take bodies: Map<Id, Body>, spellings: Spellings) -> Map<Id, Body> {
@@ -66,6 +73,15 @@ pub spec fn is_parsed(body: Body, source: Str) -> Bool {
   opaque
   pieces = template.parse(source) catch problem { return body == :malformed(problem) }
   body is :template(parsed) and parsed.pieces == pieces
+}
+
+// There's a body for just these settings. Each is a winner, and extends nothing.
+pub spec fn are_parsed(bodies: Map<Id, Body>, settings: [(Text, Text)]) -> Bool {
+  (every setting in settings { bodies.has(Id { name: setting.0 }) }) and every id, body in bodies {
+    id.rank == 0
+      and (if body is :template(parsed) { parsed.below is none })
+      and any setting in settings { setting.0 == id.name and is_parsed(body, setting.1) }
+  }
 }
 
 // A template can only extend the declaration that's just below it.

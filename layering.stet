@@ -16,7 +16,7 @@ pub data Ranking {
 }
 
 // A name's standard spelling is that of its highest template, or else of its highest outside value.
-pub fn choose_spellings(layers: [Layer], is_loose: Bool) -> Spellings {
+pub fn highest_spellings(layers: [Layer], is_loose: Bool) -> Spellings {
   claim are_standard(result, layers, is_loose)
 
   var spellings = Spellings()
@@ -160,7 +160,8 @@ fn Ranking.add(
   @bodies.put(id, body)
 }
 
-// The rest of this file defines the terms that the claims use.
+// The rest of this file defines the terms that the claims use. Layer is exported with its `pub`
+// methods, so its terms are only `internal`.
 
 pub spec fn names_of(settings: [(Text, Text)]) -> [Text] {
   claim every name: Text {
@@ -181,22 +182,22 @@ pub spec fn given_names(settings: [(Text, Text)], outside: Map<Text, Text>) -> [
   names_of(settings) + outside.keys()
 }
 
-pub spec fn Layer.names(self) -> [Text] { given_names(@settings, @outside) }
+internal spec fn Layer.names(self) -> [Text] { given_names(@settings, @outside) }
 
-pub spec fn Layer.count_of(self, name: Text) -> Int {
+internal spec fn Layer.count_of(self, name: Text) -> Int {
   @settings.count(setting => setting.0 == name) + Int(@outside.has(name))
 }
 
-pub spec fn Layer.is_duplicate(self, name: Text, is_loose: Bool) -> Bool {
+internal spec fn Layer.is_duplicate(self, name: Text, is_loose: Bool) -> Bool {
   @count_of(name) > 1 or (is_loose and spelling.is_clashing(name, @names()))
 }
 
-pub spec fn Layer.has_repeats(self) -> Bool {
+internal spec fn Layer.has_repeats(self) -> Bool {
   not @settings.all_distinct(setting => setting.0)
     or @settings.any(setting => @outside.has(setting.0))
 }
 
-pub spec fn Layer.has_duplicates(self, is_loose: Bool) -> Bool {
+internal spec fn Layer.has_duplicates(self, is_loose: Bool) -> Bool {
   @has_repeats() or (is_loose and spelling.has_clash(@names()))
 }
 
@@ -252,21 +253,21 @@ pub spec fn is_highest_outside(
 
 // From here on, a `name` is a standard spelling unless it says otherwise.
 
-pub spec fn Layer.has_template(self, name: Text, spellings: Spellings) -> Bool {
+internal spec fn Layer.has_template(self, name: Text, spellings: Spellings) -> Bool {
   @settings.any(setting => spellings.standard(setting.0) == name)
 }
 
-pub spec fn Layer.declares(self, name: Text, spellings: Spellings) -> Bool {
+internal spec fn Layer.declares(self, name: Text, spellings: Spellings) -> Bool {
   @has_template(name, spellings) or any given, _ in @outside { spellings.standard(given) == name }
 }
 
 // `name` is spelled as it's declared.
-pub spec fn Layer.has_name(self, name: Text) -> Bool {
+internal spec fn Layer.has_name(self, name: Text) -> Bool {
   @settings.any(setting => setting.0 == name) or @outside.has(name)
 }
 
 // No two of its declarations have the same standard spelling.
-pub spec fn Layer.declares_once(self, spellings: Spellings) -> Bool {
+internal spec fn Layer.declares_once(self, spellings: Spellings) -> Bool {
   not @has_repeats() and every a: Text, b: Text {
     if @has_name(a) and @has_name(b) and spellings.standard(a) == spellings.standard(b) { a == b }
   }

@@ -11,16 +11,14 @@ pub module
 must not panic
 must terminate
 
-import ./declaration { Body, Id }
+import ./declaration { Id }
 import ./duplicates { find_duplicates, is_ascending, refuse_duplicates }
 import ./expansion { Outcomes }
 import ./failure
 import ./layering
 import ./meaning
-import ./spelling
+import ./spelling { Spellings }
 import ./template
-
-pub type Spellings = spelling.Spellings
 
 pub type Options = expansion.Options
 pub type DuplicateNames = duplicates.DuplicateNames
@@ -56,8 +54,9 @@ pub fn resolve(
   options: Options = Options {},
 ) -> Resolved fails DuplicateNames | TotalTooLong {
   spec given = layering.given_names(settings, outside)
-  spec chosen = choose_spellings(layering.names_of(settings.sorted()), outside, options.loose_names)
-  spec bodies = declaration.respell(parse_all(settings.sorted()), chosen)
+  spec chosen =
+    spelling.as_declared(layering.names_of(settings.sorted()), outside, options.loose_names)
+  spec bodies = declaration.respell(declaration.parse_all(settings.sorted()), chosen)
 
   claim (fails DuplicateNames(_))
     == (not settings.all_distinct(setting => setting.0)
@@ -101,36 +100,9 @@ pub fn resolve(
   repeated = find_duplicates(names, outside, options.loose_names)
   if not repeated.is_empty() { fail DuplicateNames { names: repeated } }
 
-  spellings = choose_spellings(names, outside, options.loose_names)
-  respelled = declaration.respell(parse_all(sorted), spellings)
+  spellings = spelling.as_declared(names, outside, options.loose_names)
+  respelled = declaration.respell(declaration.parse_all(sorted), spellings)
   Resolved { names, outcomes: expansion.expand_all(respelled, outside, options), spellings }
-}
-
-// Without layers a name has just one declaration, whose spelling is the standard one.
-internal fn choose_spellings(names: [Text], outside: Map<Text, Text>, is_loose: Bool) -> Spellings {
-  claim result.is_chosen_from(names + outside.keys(), is_loose)
-
-  var spellings = Spellings()
-  if is_loose { spellings.prefer(names + outside.keys()) }
-  spellings
-}
-
-internal fn parse_all(settings: [(Text, Text)]) -> Map<Id, Body> {
-  claim result.size <= settings.size
-  claim are_parsed(result, settings)
-
-  Map.of(settings, ((name, source)) => (Id { name }, declaration.parse(source)))
-}
-
-// There's a body for just these settings. Each is a winner, and extends nothing.
-internal spec fn are_parsed(bodies: Map<Id, Body>, settings: [(Text, Text)]) -> Bool {
-  (every setting in settings { bodies.has(Id { name: setting.0 }) }) and every id, body in bodies {
-    id.rank == 0
-      and (if body is :template(parsed) { parsed.below is none })
-      and any setting in settings {
-        setting.0 == id.name and declaration.is_parsed(body, setting.1)
-      }
-  }
 }
 
 // Returns the finished text of a setting or an outside value, or fails with why it has none.
@@ -189,7 +161,7 @@ pub data Origin { label: Text, is_used: Bool }
 // This fails if one layer declares a name twice, and otherwise only for `max_total_length`.
 pub fn resolve_layers(layers: [Layer], options: Options = Options {}) -> ResolvedLayers
     fails DuplicatesInLayer | TotalTooLong {
-  spec chosen = layering.choose_spellings(layers, options.loose_names)
+  spec chosen = layering.highest_spellings(layers, options.loose_names)
 
   claim (fails DuplicatesInLayer(_)) == layering.has_duplicates(layers, options.loose_names)
   claim if fails DuplicatesInLayer(refusal) { refusal.is_about(layers, options.loose_names) }
@@ -231,7 +203,7 @@ pub fn resolve_layers(layers: [Layer], options: Options = Options {}) -> Resolve
   }
 
   refuse_duplicates(layers, options.loose_names)
-  spellings = layering.choose_spellings(layers, options.loose_names)
+  spellings = layering.highest_spellings(layers, options.loose_names)
   proof spelling.standard_stays(spellings)
 
   // A strict importer has no saved proofs, and can't find this one without the step.

@@ -72,12 +72,12 @@ pub proof fn outside_order_is_ignored(
 
   // What solves the settings for one Map solves them for the other, so neither is refused alone.
   if resolve(settings, b, options) returns resolved
-      and placeholders.choose_spellings(
+      and spelling.as_declared(
         names_of(settings.sorted()),
         a,
         options.loose_names,
       ) returns spellings
-      and placeholders.parse_all(settings.sorted()) returns written
+      and declaration.parse_all(settings.sorted()) returns written
       and respell(written, spellings) returns bodies {
     others = respell(written, resolved.spellings)
     ignores_order(names_of(settings.sorted()) + a.keys(), given_names(settings, b))
@@ -375,7 +375,7 @@ pub proof fn no_text_is_too_long(
   if resolve(settings, outside, options) returns resolved {
     is_within_limits(
       resolved.outcomes,
-      respell(placeholders.parse_all(settings.sorted()), resolved.spellings),
+      respell(declaration.parse_all(settings.sorted()), resolved.spellings),
       outside,
       options,
       Id { name: resolved.spellings.standard(name) },
@@ -409,7 +409,7 @@ pub proof fn unused_text_is_ignored(
 ) {
   require are_alike(a, b)
   require if not layering.has_duplicates(a, options.loose_names)
-      and layering.choose_spellings(a, options.loose_names) returns spellings {
+      and layering.highest_spellings(a, options.loose_names) returns spellings {
     differ_only_where_unused(a, b, spellings, outcomes)
       and if layering.rank(a, spellings) returns ranking
           and respell(ranking.bodies, spellings) returns bodies {
@@ -435,8 +435,8 @@ pub proof fn unused_text_is_ignored(
 
   // What solves `a` solves `b` too, with the same total, and each has only one solution.
   if not layering.has_duplicates(a, options.loose_names)
-      and layering.choose_spellings(a, options.loose_names) returns a_spellings
-      and layering.choose_spellings(b, options.loose_names) returns b_spellings
+      and layering.highest_spellings(a, options.loose_names) returns a_spellings
+      and layering.highest_spellings(b, options.loose_names) returns b_spellings
       and layering.rank(a, a_spellings) returns a_ranking
       and layering.rank(b, b_spellings) returns b_ranking
       and respell(a_ranking.bodies, a_spellings) returns one
@@ -512,15 +512,15 @@ pub proof fn one_layer_is_like_resolve(layer: Layer, options: Options, name: Tex
   }
 
   if not layer.has_duplicates(options.loose_names)
-      and layering.choose_spellings([layer], options.loose_names) returns spellings
+      and layering.highest_spellings([layer], options.loose_names) returns spellings
       and layering.rank([layer], spellings) returns ranking
       and respell(ranking.bodies, spellings) returns ranked
-      and placeholders.choose_spellings(
+      and spelling.as_declared(
         names_of(layer.settings.sorted()),
         layer.outside,
         options.loose_names,
       ) returns flat_spellings
-      and placeholders.parse_all(layer.settings.sorted()) returns written
+      and declaration.parse_all(layer.settings.sorted()) returns written
       and respell(written, flat_spellings) returns flat {
     ignores_order(names_of(layer.settings.sorted()) + layer.outside.keys(), layer.names())
     chooses_like_flat(layer, spellings, options.loose_names)
@@ -704,8 +704,8 @@ pub proof fn placeholder_spelling_is_ignored(
   }
 
   if resolve(a, outside, options) returns first and resolve(b, outside, options) returns second {
-    a_written = placeholders.parse_all(a.sorted())
-    b_written = placeholders.parse_all(b.sorted())
+    a_written = declaration.parse_all(a.sorted())
+    b_written = declaration.parse_all(b.sorted())
     a_bodies = respell(a_written, first.spellings)
     b_bodies = respell(b_written, second.spellings)
     keeps_names(a, b)

@@ -8,6 +8,15 @@ pub type Spellings { by_key: Map<List<u8>, Text> }
 
 pub fn Spellings.new() -> Spellings { Spellings { by_key: Map() } }
 
+// Without layers a name has just one declaration, whose spelling is the standard one.
+pub fn as_declared(names: [Text], outside: Map<Text, Text>, is_loose: Bool) -> Spellings {
+  claim result.is_chosen_from(names + outside.keys(), is_loose)
+
+  var spellings = Spellings()
+  if is_loose { spellings.prefer(names + outside.keys()) }
+  spellings
+}
+
 pub fn Spellings.is_empty(self) -> Bool { @by_key.is_empty() }
 
 // Makes each of `names` the standard spelling of its name, in place of any earlier one.

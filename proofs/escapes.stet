@@ -215,7 +215,7 @@ proof fn expands_each(settings: [(Text, Text)], outside: Map<Text, Text>, option
   }
 
   if resolve(settings, outside, options) returns resolved {
-    written = placeholders.parse_all(settings.sorted())
+    written = declaration.parse_all(settings.sorted())
     bodies = respell(written, resolved.spellings)
     prove every setting in settings {
       is_expanded(setting.0, setting.1, resolved.spellings, resolved.outcomes, options)

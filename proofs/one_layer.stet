@@ -78,7 +78,7 @@ spec fn are_from_layer(
     and (every name: Text { is_same(spellings.standard(name), name, is_loose) })
     and ranking.has_bodies_of([layer], spellings)
     and layering.lists_declarers(ranking.declaring, [layer], spellings, 0)
-    and placeholders.are_parsed(written, layer.settings)
+    and declaration.are_parsed(written, layer.settings)
     and declaration.are_respelled(ranked, ranking.bodies, spellings)
     and declaration.are_respelled(flat, written, spellings)
 }

@@ -318,9 +318,9 @@ proof fn declares_the_same(
 }
 
 proof fn parses_in_any_order(written: Map<Id, Body>, settings: [(Text, Text)]) {
-  require placeholders.are_parsed(written, settings.sorted())
+  require declaration.are_parsed(written, settings.sorted())
 
-  claim placeholders.are_parsed(written, settings)
+  claim declaration.are_parsed(written, settings)
 }
 
 proof fn extends_nothing(
@@ -329,7 +329,7 @@ proof fn extends_nothing(
   settings: [(Text, Text)],
   spellings: Spellings,
 ) {
-  require placeholders.are_parsed(written, settings)
+  require declaration.are_parsed(written, settings)
     and declaration.are_respelled(bodies, written, spellings)
 
   claim every id, body in bodies {
@@ -347,7 +347,7 @@ proof fn parses_all_the_same(
   b: [(Text, Text)],
 ) {
   require are_same_settings(a, b) and b.all_distinct(setting => setting.0)
-  require placeholders.are_parsed(one, a) and placeholders.are_parsed(other, b)
+  require declaration.are_parsed(one, a) and declaration.are_parsed(other, b)
 
   claim are_same_bodies(one, other)
 }
