@@ -11,13 +11,14 @@ pub module
 must not panic
 must terminate
 
+import ./answers { Answers }
 import ./declaration { Id }
 import ./duplicates { find_duplicates, is_ascending, refuse_duplicates }
-import ./expansion { Outcomes }
-import ./failure
+import ./expansion
+import ./failure { Trace }
 import ./layering
 import ./meaning
-import ./spelling { Spellings }
+import ./spelling
 import ./template
 
 pub type Options = expansion.Options
@@ -33,14 +34,8 @@ pub type SyntaxError = template.SyntaxError
 pub type Mistake = template.Mistake
 
 // What became of each setting. `names` lists the settings in sorted order.
-pub type Resolved {
-  pub readonly names: List<Text>,
-  internal readonly outcomes: Outcomes,
-  internal readonly spellings: Spellings,
-}
-  claim is_ascending(@names)
-  claim every name in @names { @spellings.standard(name) == name }
-  claim failure.can_explain(@outcomes)
+pub type Resolved { pub readonly names: List<Text>, internal readonly answers: Answers }
+  claim is_ascending(@names) and every name in @names { @answers.spellings.standard(name) == name }
 
 // Expands each `(name, template)` in `settings`. A placeholder may name another setting, or one of
 // the `outside` values, which are used as they are and never read as templates.
@@ -63,12 +58,13 @@ pub fn resolve(
       or settings.any(setting => outside.has(setting.0))
       or (options.loose_names and spelling.has_clash(given)))
   claim if succeeds {
-    identical(result.spellings, chosen) and chosen.is_chosen_from(given, options.loose_names)
+    identical(result.answers.spellings, chosen)
+      and chosen.is_chosen_from(given, options.loose_names)
   }
 
   claim if succeeds {
-    meaning.is_solution(result.outcomes, bodies, outside, options)
-      and meaning.total_length(result.outcomes, bodies) <= options.max_total_length
+    meaning.is_solution(result.answers.outcomes, bodies, outside, options)
+      and meaning.total_length(result.answers.outcomes, bodies) <= options.max_total_length
   }
 
   claim if fails TotalTooLong(refusal) {
@@ -102,51 +98,39 @@ pub fn resolve(
 
   spellings = spelling.as_declared(names, outside, options.loose_names)
   respelled = declaration.respell(declaration.parse_all(sorted), spellings)
-  Resolved { names, outcomes: expansion.expand_all(respelled, outside, options), spellings }
+  outcomes = expansion.expand_all(respelled, outside, options)
+  Resolved { names, answers: Answers(outcomes, spellings) }
 }
 
 // Returns the finished text of a setting or an outside value, or fails with why it has none.
 pub fn Resolved.get(self, name: Str) -> Str fails Failure {
-  claim if @text_of(name) is some(text) { succeeds and result == text } else { fails }
+  claim if @answers.text_of(name) is some(text) { succeeds and result == text } else { fails }
   claim if fails problem {
-    problem == failure.explain(@outcomes, Id { name: @spellings.standard(name) }).by_name()
+    problem == failure.explain(@answers.outcomes, @answers.winner_of(name)).by_name()
   }
 
-  standard = @spellings.standardize(name)
-  if @outcomes.winners.get(standard) is some(:value(value)) { return value.text }
-  fail failure.explain(@outcomes, Id { name: standard }).by_name()
-}
-
-spec fn Resolved.text_of(self, name: Str) -> Text? {
-  if @outcomes.winners.get(@spellings.standard(name)) is some(:value(value)) {
-    value.text
-  } else {
-    none
-  }
+  @answers.get(name) catch trace { fail trace.by_name() }
 }
 
 // Returns the settings for which `get` fails, in sorted order.
 pub fn Resolved.failed_names(self) -> List<Text> {
   claim is_ascending(result)
   claim every name: Text {
-    result.has(name) == (@names.has(name) and @text_of(name) is none)
+    result.has(name) == (@names.has(name) and @answers.text_of(name) is none)
   }
 
-  @names.filter(name => @outcomes.winners.get(name) is not some(:value(_)))
+  @answers.failed_among(@names)
 }
 
 // What became of each setting in some layers. `names` lists the settings in sorted order.
 pub type ResolvedLayers {
   pub readonly names: List<Text>,
-  internal readonly outcomes: Outcomes,
+  internal readonly answers: Answers,
   internal readonly labels: List<Text>,
   internal readonly declaring: Map<Text, List<Int>>,  // Positions in `labels`, highest first.
-  internal readonly spellings: Spellings,
   internal readonly other_spellings: Map<Id, Text>,
 }
-  claim is_ascending(@names)
-  claim every name in @names { @spellings.standard(name) == name }
-  claim failure.can_explain(@outcomes)
+  claim is_ascending(@names) and every name in @names { @answers.spellings.standard(name) == name }
   claim every _, positions in @declaring {
     every at in positions { 0 <= at < @labels.size }
   }
@@ -167,8 +151,8 @@ pub fn resolve_layers(layers: [Layer], options: Options = Options {}) -> Resolve
   claim if fails DuplicatesInLayer(refusal) { refusal.is_about(layers, options.loose_names) }
   claim if succeeds {
     bodies = declaration.respell(layering.rank(layers, chosen).bodies, chosen)
-    meaning.is_solution(result.outcomes, bodies, Map(), options)
-      and meaning.total_length(result.outcomes, bodies) <= options.max_total_length
+    meaning.is_solution(result.answers.outcomes, bodies, Map(), options)
+      and meaning.total_length(result.answers.outcomes, bodies) <= options.max_total_length
   }
 
   claim if fails TotalTooLong(refusal) {
@@ -182,7 +166,7 @@ pub fn resolve_layers(layers: [Layer], options: Options = Options {}) -> Resolve
 
   claim if succeeds {
     result.labels == layers.map(layer => layer.label)
-      and identical(result.spellings, chosen)
+      and identical(result.answers.spellings, chosen)
       and identical(result.other_spellings, layering.rank(layers, chosen).other_spellings)
       and layering.lists_declarers(result.declaring, layers, chosen, 0)
       and every name: Text {
@@ -197,7 +181,7 @@ pub fn resolve_layers(layers: [Layer], options: Options = Options {}) -> Resolve
   // No text is built for a declaration that isn't used, since that counts for nothing in the total.
   claim if succeeds {
     expansion.bytes_built() == meaning.total_length(
-      result.outcomes,
+      result.answers.outcomes,
       declaration.respell(layering.rank(layers, chosen).bodies, chosen),
     )
   }
@@ -210,39 +194,86 @@ pub fn resolve_layers(layers: [Layer], options: Options = Options {}) -> Resolve
   proof layering.each_declares_once(layers, spellings, options.loose_names)
   layering.Ranking { settings, bodies, declaring, other_spellings } =
     layering.rank(layers, spellings)
+  outcomes = expansion.expand_all(declaration.respell(bodies, spellings), Map(), options)
   ResolvedLayers {
     names: settings.keys().sorted(),
-    outcomes: expansion.expand_all(declaration.respell(bodies, spellings), Map(), options),
+    answers: Answers(outcomes, spellings),
     labels: layers.map(layer => layer.label),
     declaring,
-    spellings,
     other_spellings,
   }
 }
 
 // Returns the finished text of a name's highest declaration, or fails with why it has none.
 pub fn ResolvedLayers.get(self, name: Str) -> Str fails LayeredFailure {
-  claim if @text_of(name) is some(text) { succeeds and result == text } else { fails }
+  claim if @answers.text_of(name) is some(text) { succeeds and result == text } else { fails }
   claim if fails problem {
-    explained = failure.explain(@outcomes, Id { name: @spellings.standard(name) })
-    problem.reason == explained.reason
-      and problem.chain.size == explained.chain.size
-      and every at, link in problem.chain { @is_link_to(link, explained.chain[at]) }
+    explained = failure.explain(@answers.outcomes, @answers.winner_of(name))
+    problem.reason == explained.reason and @are_links_to(problem.chain, explained.chain)
   }
 
-  standard = @spellings.standardize(name)
-  if @outcomes.winners.get(standard) is some(:value(value)) { return value.text }
-
-  found = failure.explain(@outcomes, Id { name: standard })
-  fail LayeredFailure { chain: found.chain.map(id => @link_to(id)), reason: found.reason }
+  @answers.get(name) catch trace { fail @with_labels(trace) }
 }
 
-spec fn ResolvedLayers.text_of(self, name: Str) -> Text? {
-  if @outcomes.winners.get(@spellings.standard(name)) is some(:value(value)) {
-    value.text
-  } else {
-    none
+// Returns the settings for which `get` fails, in sorted order.
+pub fn ResolvedLayers.failed_names(self) -> List<Text> {
+  claim is_ascending(result)
+  claim every name: Text {
+    result.has(name) == (@names.has(name) and @answers.text_of(name) is none)
   }
+
+  @answers.failed_among(@names)
+}
+
+// Returns the layers that declare `name`, highest first.
+pub fn ResolvedLayers.origins(self, name: Str) -> List<Origin> {
+  spec positions = layering.listed(@declaring, @answers.spellings.standard(name))
+
+  claim result.size == positions.size and every rank, origin in result {
+    @labels.get(positions[rank]) == origin.label
+      and origin.is_used != expansion.is_unused(@answers.outcomes, Id {
+        name: @answers.spellings.standard(name),
+        rank,
+      })
+  }
+
+  standard = @answers.spellings.standardize(name)
+  layers = @declaring.get(standard) else return []
+  List.filled_by(layers.size, rank => Origin {
+    label: @labels[layers[rank]],
+    is_used: @answers.outcomes.find(Id { name: standard, rank }) is not some(:unused),
+  })
+}
+
+// Returns a template that resolves to exactly `text`. It can also go in a fallback or a message, or
+// beside other text and placeholders, even straight after a lone "$".
+pub fn escape(text: Str) -> Text { template.escape(text) }
+
+// The rest of this file puts a layered failure in the caller's terms.
+
+fn ResolvedLayers.with_labels(self, take trace: Trace) -> LayeredFailure {
+  claim result.reason == old trace.reason and @are_links_to(result.chain, old trace.chain)
+
+  Trace { chain, reason } = take trace
+  var links = List<Link>()
+  links.reserve(chain.size)
+  for id in take chain { links.push(@link_to(id)) }
+  LayeredFailure { chain: links, reason }
+}
+
+fn ResolvedLayers.link_to(self, take id: Id) -> Link {
+  claim @is_link_to(result, old id)
+
+  if @declaring.get(id.name) is some(layers) and layers.get(id.rank) is some(layer) {
+    if @other_spellings.get(id) is some(name) { return Link { name, label: @labels[layer] } }
+    return Link { name: id.name, label: @labels[layer] }
+  }
+
+  Link { name: id.name, label: none }
+}
+
+spec fn ResolvedLayers.are_links_to(self, links: [Link], ids: [Id]) -> Bool {
+  links.size == ids.size and every at, link in links { @is_link_to(link, ids[at]) }
 }
 
 // A link has its declaration's spelling and label, or no label if there's no such declaration.
@@ -254,45 +285,3 @@ spec fn ResolvedLayers.is_link_to(self, link: Link, id: Id) -> Bool {
     and link.label is some(label)
     and @labels.get(positions[id.rank]) == label
 }
-
-fn ResolvedLayers.link_to(self, id: Id) -> Link {
-  claim @is_link_to(result, id)
-
-  if @declaring.get(id.name) is some(layers) and layers.get(id.rank) is some(layer) {
-    return Link { name: @other_spellings.get(id) else id.name, label: @labels[layer] }
-  }
-
-  Link { name: id.name, label: none }
-}
-
-// Returns the settings for which `get` fails, in sorted order.
-pub fn ResolvedLayers.failed_names(self) -> List<Text> {
-  claim is_ascending(result)
-  claim every name: Text {
-    result.has(name) == (@names.has(name) and @text_of(name) is none)
-  }
-
-  @names.filter(name => @outcomes.winners.get(name) is not some(:value(_)))
-}
-
-// Returns the layers that declare `name`, highest first.
-pub fn ResolvedLayers.origins(self, name: Str) -> List<Origin> {
-  spec positions = layering.listed(@declaring, @spellings.standard(name))
-
-  claim result.size == positions.size and every rank, origin in result {
-    @labels.get(positions[rank]) == origin.label
-      and origin.is_used
-        != expansion.is_unused(@outcomes, Id { name: @spellings.standard(name), rank })
-  }
-
-  standard = @spellings.standardize(name)
-  layers = @declaring.get(standard) else return []
-  List.filled_by(layers.size, rank => Origin {
-    label: @labels[layers[rank]],
-    is_used: @outcomes.find(Id { name: standard, rank }) is not some(:unused),
-  })
-}
-
-// Returns a template that resolves to exactly `text`. It can also go in a fallback or a message, or
-// beside other text and placeholders, even straight after a lone "$".
-pub fn escape(text: Str) -> Text { template.escape(text) }

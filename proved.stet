@@ -79,32 +79,37 @@ pub proof fn outside_order_is_ignored(
       ) returns spellings
       and declaration.parse_all(settings.sorted()) returns written
       and respell(written, spellings) returns bodies {
-    others = respell(written, resolved.spellings)
+    others = respell(written, resolved.answers.spellings)
     ignores_order(names_of(settings.sorted()) + a.keys(), given_names(settings, b))
-    same_choice(spellings, resolved.spellings, given_names(settings, b), options.loose_names)
-    respells_alike(bodies, others, written, written, spellings, resolved.spellings)
-    keeps_solution(resolved.outcomes, others, bodies, b, options)
-    prove meaning.is_solution(resolved.outcomes, bodies, a, options)
+    same_choice(
+      spellings,
+      resolved.answers.spellings,
+      given_names(settings, b),
+      options.loose_names,
+    )
+    respells_alike(bodies, others, written, written, spellings, resolved.answers.spellings)
+    keeps_solution(resolved.answers.outcomes, others, bodies, b, options)
+    prove meaning.is_solution(resolved.answers.outcomes, bodies, a, options)
     prove not meaning.is_over_total(bodies, a, options)
     if resolve(settings, a, options) returns first {
-      same_outcomes(first.outcomes, resolved.outcomes, bodies, a, options)
+      same_outcomes(first.answers.outcomes, resolved.answers.outcomes, bodies, a, options)
     }
   }
 
   if resolve(settings, a, options) returns first and resolve(settings, b, options) returns second {
-    prove agree(first.spellings, second.spellings)
-    same_winners(first.outcomes, second.outcomes)
+    prove agree(first.answers.spellings, second.answers.spellings)
+    same_winners(first.answers.outcomes, second.answers.outcomes)
     if first.failed_names() returns one and second.failed_names() returns other {
       same_names(one, other)
     }
 
     if first.get(name) fails _ {
-      id = Id { name: first.spellings.standard(name) }
+      id = Id { name: first.answers.spellings.standard(name) }
       same_failure(
-        failure.explain(first.outcomes, id),
-        failure.explain(second.outcomes, id),
-        first.outcomes,
-        second.outcomes,
+        failure.explain(first.answers.outcomes, id),
+        failure.explain(second.answers.outcomes, id),
+        first.answers.outcomes,
+        second.answers.outcomes,
         id,
       )
     }
@@ -139,7 +144,7 @@ pub proof fn escaped_text_resolves_to_itself(
       and settings.has((name, source))
       and resolve(settings, outside, options) returns resolved {
     expands_each(settings, outside, options)
-    uses_text(name, source, text, resolved.spellings, resolved.outcomes, options)
+    uses_text(name, source, text, resolved.answers.spellings, resolved.answers.outcomes, options)
   }
 }
 
@@ -192,7 +197,9 @@ pub proof fn escaped_fallback_resolves_to_itself(
   if source.bytes == in_placeholder(unset, ":-", escaped(text))
       and resolve(settings, outside, options) returns resolved {
     expands_each(settings, outside, options)
-    uses_fallback(name, source, unset, text, resolved.spellings, resolved.outcomes, options)
+    uses_fallback(
+      name, source, unset, text, resolved.answers.spellings, resolved.answers.outcomes, options,
+    )
   }
 }
 
@@ -220,7 +227,9 @@ pub proof fn escaped_message_is_reported_as_it_is(
   if source.bytes == in_placeholder(unset, ":?", escaped(text))
       and resolve(settings, outside, options) returns resolved {
     expands_each(settings, outside, options)
-    uses_message(name, source, unset, text, resolved.spellings, resolved.outcomes, options)
+    uses_message(
+      name, source, unset, text, resolved.answers.spellings, resolved.answers.outcomes, options,
+    )
   }
 }
 
@@ -249,7 +258,9 @@ pub proof fn escaped_text_is_kept_between_templates(
   if whole.1.bytes == left.1.bytes + escaped(text) + right.1.bytes
       and resolve(settings, outside, options) returns resolved {
     expands_each(settings, outside, options)
-    joins_values(left, right, whole, text, resolved.spellings, resolved.outcomes, options)
+    joins_values(
+      left, right, whole, text, resolved.answers.spellings, resolved.answers.outcomes, options,
+    )
   }
 }
 
@@ -300,13 +311,17 @@ pub proof fn balanced_text_is_kept(
   if resolve(settings, outside, options) returns resolved {
     expands_each(settings, outside, options)
     if source.bytes == in_placeholder(unset, ":?", text) {
-      uses_message(name, source, unset, text, resolved.spellings, resolved.outcomes, options)
+      uses_message(
+        name, source, unset, text, resolved.answers.spellings, resolved.answers.outcomes, options,
+      )
     }
 
     if source.bytes == in_placeholder(unset, ":-", text)
         and text.size <= options.max_length
         and options.max_depth >= 1 {
-      uses_fallback(name, source, unset, text, resolved.spellings, resolved.outcomes, options)
+      uses_fallback(
+        name, source, unset, text, resolved.answers.spellings, resolved.answers.outcomes, options,
+      )
     }
   }
 }
@@ -332,8 +347,12 @@ pub proof fn balanced_text_never_leaks(
   reads_balanced_in_placeholder(set, text)
   if resolve(settings, outside, options) returns resolved {
     expands_each(settings, outside, options)
-    prove given_names(settings, outside).has(set) and resolved.spellings.standard(set) == set
-    uses_value(name, source, set, value, text, resolved.spellings, resolved.outcomes, options)
+    prove given_names(settings, outside).has(set)
+      and resolved.answers.spellings.standard(set) == set
+    uses_value(
+      name, source, set, value, text, resolved.answers.spellings, resolved.answers.outcomes,
+      options,
+    )
   }
 }
 
@@ -374,11 +393,11 @@ pub proof fn no_text_is_too_long(
 
   if resolve(settings, outside, options) returns resolved {
     is_within_limits(
-      resolved.outcomes,
-      respell(declaration.parse_all(settings.sorted()), resolved.spellings),
+      resolved.answers.outcomes,
+      respell(declaration.parse_all(settings.sorted()), resolved.answers.spellings),
       outside,
       options,
-      Id { name: resolved.spellings.standard(name) },
+      Id { name: resolved.answers.spellings.standard(name) },
     )
   }
 }
@@ -447,11 +466,11 @@ pub proof fn unused_text_is_ignored(
     respells_alike(one, other, a_ranking.bodies, b_ranking.bodies, a_spellings, b_spellings)
     keeps_solution(outcomes, one, other, Map(), options)
     if resolve_layers(a, options) returns first {
-      is_only_solution(first.outcomes, outcomes, one, options)
+      is_only_solution(first.answers.outcomes, outcomes, one, options)
     }
 
     if resolve_layers(b, options) returns second {
-      is_only_solution(second.outcomes, outcomes, other, options)
+      is_only_solution(second.answers.outcomes, outcomes, other, options)
       if resolve_layers(a, options) returns first { same_answers(first, second, name) }
     }
   }
@@ -482,7 +501,7 @@ pub proof fn order_in_a_layer_is_ignored(a: [Layer], b: [Layer], options: Option
   }
 
   if resolve_layers(a, options) returns first {
-    unused_text_is_ignored(a, b, options, first.outcomes, name)
+    unused_text_is_ignored(a, b, options, first.answers.outcomes, name)
   }
 }
 
@@ -528,13 +547,17 @@ pub proof fn one_layer_is_like_resolve(layer: Layer, options: Options, name: Tex
     respells_as_well(flat, written, flat_spellings, spellings)
     prove are_from_layer(layer, spellings, ranking, ranked, written, flat, options.loose_names)
     if resolve_layers([layer], options) returns layered {
-      solves_like_flat(layer, spellings, ranking, ranked, written, flat, layered.outcomes, options)
+      solves_like_flat(
+        layer, spellings, ranking, ranked, written, flat, layered.answers.outcomes, options,
+      )
     }
 
     if resolve(layer.settings, layer.outside, options) returns plain {
-      solves_like_flat(layer, spellings, ranking, ranked, written, flat, plain.outcomes, options)
+      solves_like_flat(
+        layer, spellings, ranking, ranked, written, flat, plain.answers.outcomes, options,
+      )
       if resolve_layers([layer], options) returns layered {
-        is_only_solution(plain.outcomes, layered.outcomes, ranked, options)
+        is_only_solution(plain.answers.outcomes, layered.answers.outcomes, ranked, options)
         keeps_spellings(layer, spellings, ranking)
         same_apart_from_labels(plain, layered, name)
       }
@@ -553,14 +576,14 @@ pub proof fn no_layered_text_is_too_long(layers: [Layer], options: Options, name
   }
 
   if resolve_layers(layers, options) returns resolved {
-    id = Id { name: resolved.spellings.standard(name) }
-    ranking = layering.rank(layers, resolved.spellings)
-    matches_by_standard(resolved.spellings, layers, name, options.loose_names)
-    prove layering.is_setting(layers, resolved.spellings, id.name)
+    id = Id { name: resolved.answers.spellings.standard(name) }
+    ranking = layering.rank(layers, resolved.answers.spellings)
+    matches_by_standard(resolved.answers.spellings, layers, name, options.loose_names)
+    prove layering.is_setting(layers, resolved.answers.spellings, id.name)
     prove ranking.bodies.get(id) is not some(:outside(_))
     is_within_limits(
-      resolved.outcomes,
-      respell(ranking.bodies, resolved.spellings),
+      resolved.answers.outcomes,
+      respell(ranking.bodies, resolved.answers.spellings),
       Map(),
       options,
       id,
@@ -591,7 +614,7 @@ pub proof fn winning_outside_value_is_kept(
   claim if resolve_layers(layers, options) returns resolved { resolved.get(asked) == text }
 
   if resolve_layers(layers, options) returns resolved {
-    spellings = resolved.spellings
+    spellings = resolved.answers.spellings
     id = Id { name: spellings.standard(asked) }
     ranking = layering.rank(layers, spellings)
     matches_by_standard(spellings, layers, asked, options.loose_names)
@@ -603,7 +626,7 @@ pub proof fn winning_outside_value_is_kept(
     prove layers[at].names().has(own) and own == name
     kept = respell(ranking.bodies, spellings).get(id) else never
     prove kept == body
-    prove meaning.is_right(id, kept, resolved.outcomes, options)
+    prove meaning.is_right(id, kept, resolved.answers.outcomes, options)
   }
 }
 
@@ -636,7 +659,8 @@ pub proof fn any_spelling_can_be_asked_for(
   }
 
   if resolve(settings, outside, options) returns resolved {
-    prove resolved.spellings.standard(name) == name and resolved.spellings.standard(asked) == name
+    prove resolved.answers.spellings.standard(name) == name
+      and resolved.answers.spellings.standard(asked) == name
   }
 }
 
@@ -658,7 +682,7 @@ pub proof fn any_spelling_can_be_asked_for_in_layers(
   }
 
   if resolve_layers(layers, options) returns resolved {
-    shares_standard(resolved.spellings, layers, at, name, asked, options.loose_names)
+    shares_standard(resolved.answers.spellings, layers, at, name, asked, options.loose_names)
   }
 }
 
@@ -681,11 +705,11 @@ pub proof fn highest_template_is_listed(
   }
 
   if resolve_layers(layers, options) returns resolved {
-    standard = resolved.spellings.standard(name)
+    standard = resolved.answers.spellings.standard(name)
     finds_highest(standard, name, layers, at, layers.size, options.loose_names)
     prove layers[at].names().has(name) and layers[at].names().has(standard)
     prove not is_clashing(name, layers[at].names()) or not options.loose_names
-    shares_standard(resolved.spellings, layers, at, name, other, options.loose_names)
+    shares_standard(resolved.answers.spellings, layers, at, name, other, options.loose_names)
   }
 }
 
@@ -706,26 +730,29 @@ pub proof fn placeholder_spelling_is_ignored(
   if resolve(a, outside, options) returns first and resolve(b, outside, options) returns second {
     a_written = declaration.parse_all(a.sorted())
     b_written = declaration.parse_all(b.sorted())
-    a_bodies = respell(a_written, first.spellings)
-    b_bodies = respell(b_written, second.spellings)
+    a_bodies = respell(a_written, first.answers.spellings)
+    b_bodies = respell(b_written, second.answers.spellings)
     keeps_names(a, b)
     ignores_order(given_names(a, outside), given_names(b, outside))
-    same_choice(first.spellings, second.spellings, given_names(a, outside), true)
+    same_choice(first.answers.spellings, second.answers.spellings, given_names(a, outside), true)
     parses_in_any_order(a_written, a)
     parses_in_any_order(b_written, b)
     parses_all_the_same(a_written, b_written, a, b)
-    respells_as_well(a_bodies, a_written, first.spellings, second.spellings)
-    prove every given in given_names(b, outside) { is_standard(given, second.spellings) }
+    respells_as_well(a_bodies, a_written, first.answers.spellings, second.answers.spellings)
+    prove every given in given_names(b, outside) { is_standard(given, second.answers.spellings) }
     prove every id: Id {
-      second.outcomes.has(id) == (id.rank == 0 and given_names(b, outside).has(id.name))
+      second.answers.outcomes.has(id) == (id.rank == 0 and given_names(b, outside).has(id.name))
     }
 
     respells_nearly(
-      a_bodies, b_bodies, a_written, b_written, second.spellings, outside, second.outcomes,
+      a_bodies, b_bodies, a_written, b_written, second.answers.spellings, outside,
+      second.answers.outcomes,
     )
-    near_outcomes(first.outcomes, second.outcomes, a_bodies, b_bodies, outside, options)
-    extends_nothing(a_bodies, a_written, a, first.spellings)
-    names_only_winners(first.outcomes, a_bodies, outside, options)
+    near_outcomes(
+      first.answers.outcomes, second.answers.outcomes, a_bodies, b_bodies, outside, options,
+    )
+    extends_nothing(a_bodies, a_written, a, first.answers.spellings)
+    names_only_winners(first.answers.outcomes, a_bodies, outside, options)
     near_plain_answers(first, second, name, given_names(b, outside))
   }
 }
@@ -745,25 +772,32 @@ pub proof fn placeholder_spelling_is_ignored_in_layers(
   prove every at in 0..a.size { has_same_spellings(a[at], b[at]) }
 
   if resolve_layers(a, options) returns first and resolve_layers(b, options) returns second {
-    one = layering.rank(a, first.spellings)
-    other = layering.rank(b, second.spellings)
-    a_bodies = respell(one.bodies, first.spellings)
-    b_bodies = respell(other.bodies, second.spellings)
-    same_standard(first.spellings, second.spellings, a, b, true)
-    same_declarations(a, b, first.spellings, second.spellings)
-    ranks_the_same(one, other, a, b, first.spellings, second.spellings)
-    ranks_by_standard(other, b, second.spellings)
-    respells_as_well(a_bodies, one.bodies, first.spellings, second.spellings)
+    one = layering.rank(a, first.answers.spellings)
+    other = layering.rank(b, second.answers.spellings)
+    a_bodies = respell(one.bodies, first.answers.spellings)
+    b_bodies = respell(other.bodies, second.answers.spellings)
+    same_standard(first.answers.spellings, second.answers.spellings, a, b, true)
+    same_declarations(a, b, first.answers.spellings, second.answers.spellings)
+    ranks_the_same(one, other, a, b, first.answers.spellings, second.answers.spellings)
+    ranks_by_standard(other, b, second.answers.spellings)
+    respells_as_well(a_bodies, one.bodies, first.answers.spellings, second.answers.spellings)
     respells_nearly(
       a_bodies,
       b_bodies,
       one.bodies,
       other.bodies,
-      second.spellings,
+      second.answers.spellings,
       Map(),
-      second.outcomes,
+      second.answers.outcomes,
     )
-    near_outcomes(first.outcomes, second.outcomes, a_bodies, b_bodies, Map(), options)
+    near_outcomes(
+      first.answers.outcomes,
+      second.answers.outcomes,
+      a_bodies,
+      b_bodies,
+      Map(),
+      options,
+    )
     near_answers(first, second, name)
   }
 }

@@ -204,26 +204,31 @@ spec fn is_expanded(
 proof fn expands_each(settings: [(Text, Text)], outside: Map<Text, Text>, options: Options) {
   claim if resolve(settings, outside, options) returns resolved {
     (every setting in settings {
-      resolved.spellings.standard(setting.0) == setting.0
-        and is_expanded(setting.0, setting.1, resolved.spellings, resolved.outcomes, options)
+      resolved.answers.spellings.standard(setting.0) == setting.0
+        and is_expanded(
+          setting.0, setting.1, resolved.answers.spellings, resolved.answers.outcomes, options,
+        )
     })
       and every name: Text {
         if is_unset(name, settings, outside, options) {
-          resolved.spellings.standard(name) == name and not resolved.outcomes.has(Id { name })
+          resolved.answers.spellings.standard(name) == name
+            and not resolved.answers.outcomes.has(Id { name })
         }
       }
   }
 
   if resolve(settings, outside, options) returns resolved {
     written = declaration.parse_all(settings.sorted())
-    bodies = respell(written, resolved.spellings)
+    bodies = respell(written, resolved.answers.spellings)
     prove every setting in settings {
-      is_expanded(setting.0, setting.1, resolved.spellings, resolved.outcomes, options)
+      is_expanded(
+        setting.0, setting.1, resolved.answers.spellings, resolved.answers.outcomes, options,
+      )
     } by {
       original = written.get(Id { name: setting.0 }) else never
       body = bodies.get(Id { name: setting.0 }) else never
       prove declaration.is_parsed(original, setting.1)
-      prove meaning.is_right(Id { name: setting.0 }, body, resolved.outcomes, options)
+      prove meaning.is_right(Id { name: setting.0 }, body, resolved.answers.outcomes, options)
     }
   }
 }

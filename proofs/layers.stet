@@ -229,8 +229,11 @@ proof fn same_winners(a: Outcomes, b: Outcomes) {
 }
 
 proof fn same_answers(first: ResolvedLayers, second: ResolvedLayers, name: Text) {
-  require every id: Id { first.outcomes.get(id) == second.outcomes.get(id) }
-  require first.labels == second.labels and agree(first.spellings, second.spellings)
+  require every id: Id {
+    first.answers.outcomes.get(id) == second.answers.outcomes.get(id)
+  }
+
+  require first.labels == second.labels and agree(first.answers.spellings, second.answers.spellings)
   require every id: Id {
     layering.spelled(first.other_spellings, id) == layering.spelled(second.other_spellings, id)
   }
@@ -242,19 +245,19 @@ proof fn same_answers(first: ResolvedLayers, second: ResolvedLayers, name: Text)
 
   claim tell_the_same(first, second, name)
 
-  same_winners(first.outcomes, second.outcomes)
+  same_winners(first.answers.outcomes, second.answers.outcomes)
   same_names(first.names, second.names)
   if first.failed_names() returns one and second.failed_names() returns other {
     same_names(one, other)
   }
 
   if first.get(name) fails one and second.get(name) fails other {
-    id = Id { name: first.spellings.standard(name) }
+    id = Id { name: first.answers.spellings.standard(name) }
     same_failure(
-      failure.explain(first.outcomes, id),
-      failure.explain(second.outcomes, id),
-      first.outcomes,
-      second.outcomes,
+      failure.explain(first.answers.outcomes, id),
+      failure.explain(second.answers.outcomes, id),
+      first.answers.outcomes,
+      second.answers.outcomes,
       id,
     )
     prove one.chain == other.chain

@@ -138,26 +138,29 @@ proof fn solves_like_flat(
 }
 
 proof fn same_apart_from_labels(plain: Resolved, layered: ResolvedLayers, name: Text) {
-  require every id: Id { plain.outcomes.get(id) == layered.outcomes.get(id) }
+  require every id: Id {
+    plain.answers.outcomes.get(id) == layered.answers.outcomes.get(id)
+  }
+
   require every other: Text { plain.names.has(other) == layered.names.has(other) }
-  require agree(plain.spellings, layered.spellings)
+  require agree(plain.answers.spellings, layered.answers.spellings)
   require every id: Id { layering.spelled(layered.other_spellings, id) == id.name }
 
   claim differ_only_in_labels(plain, layered, name)
 
-  same_winners(plain.outcomes, layered.outcomes)
+  same_winners(plain.answers.outcomes, layered.answers.outcomes)
   same_names(plain.names, layered.names)
   if plain.failed_names() returns one and layered.failed_names() returns other {
     same_names(one, other)
   }
 
   if plain.get(name) fails _ and layered.get(name) fails _ {
-    id = Id { name: plain.spellings.standard(name) }
+    id = Id { name: plain.answers.spellings.standard(name) }
     same_failure(
-      failure.explain(plain.outcomes, id),
-      failure.explain(layered.outcomes, id),
-      plain.outcomes,
-      layered.outcomes,
+      failure.explain(plain.answers.outcomes, id),
+      failure.explain(layered.answers.outcomes, id),
+      plain.answers.outcomes,
+      layered.answers.outcomes,
       id,
     )
   }

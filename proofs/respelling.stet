@@ -406,29 +406,32 @@ proof fn ranks_by_standard(ranking: Ranking, layers: [Layer], spellings: Spellin
 }
 
 proof fn near_plain_answers(first: Resolved, second: Resolved, name: Text, declared: [Text]) {
-  require agree(first.spellings, second.spellings)
-  require every id: Id { is_near_at(id, first.outcomes, second.outcomes) }
-  require every other in declared { second.outcomes.has(Id { name: other }) }
+  require agree(first.answers.spellings, second.answers.spellings)
+  require every id: Id {
+    is_near_at(id, first.answers.outcomes, second.answers.outcomes)
+  }
+
+  require every other in declared { second.answers.outcomes.has(Id { name: other }) }
   require every other: Text { first.names.has(other) == second.names.has(other) }
   require every id: Id {
-    if first.outcomes.get(id) is some(outcome) { names_winner(meaning.as_meaning(outcome)) }
+    if first.answers.outcomes.get(id) is some(outcome) { names_winner(meaning.as_meaning(outcome)) }
   }
 
   claim differ_only_where_undeclared(first, second, name, declared)
 
-  same_texts(first.outcomes, second.outcomes)
+  same_texts(first.answers.outcomes, second.answers.outcomes)
   same_names(first.names, second.names)
   if first.failed_names() returns one and second.failed_names() returns other {
     same_names(one, other)
   }
 
   if first.get(name) fails _ and second.get(name) fails _ {
-    id = Id { name: first.spellings.standard(name) }
+    id = Id { name: first.answers.spellings.standard(name) }
     near_failure_by_name(
-      failure.explain(first.outcomes, id),
-      failure.explain(second.outcomes, id),
-      first.outcomes,
-      second.outcomes,
+      failure.explain(first.answers.outcomes, id),
+      failure.explain(second.answers.outcomes, id),
+      first.answers.outcomes,
+      second.answers.outcomes,
       id,
       declared,
     )
@@ -436,14 +439,17 @@ proof fn near_plain_answers(first: Resolved, second: Resolved, name: Text, decla
 }
 
 proof fn near_answers(first: ResolvedLayers, second: ResolvedLayers, name: Text) {
-  require first.labels == second.labels and agree(first.spellings, second.spellings)
-  require every id: Id { is_near_at(id, first.outcomes, second.outcomes) }
+  require first.labels == second.labels and agree(first.answers.spellings, second.answers.spellings)
+  require every id: Id {
+    is_near_at(id, first.answers.outcomes, second.answers.outcomes)
+  }
+
   require every id: Id {
     layering.spelled(first.other_spellings, id) == layering.spelled(second.other_spellings, id)
   }
 
   require every id: Id {
-    second.outcomes.has(id) == (id.rank < layering.listed(second.declaring, id.name).size)
+    second.answers.outcomes.has(id) == (id.rank < layering.listed(second.declaring, id.name).size)
   }
 
   require every other: Text {
@@ -453,23 +459,23 @@ proof fn near_answers(first: ResolvedLayers, second: ResolvedLayers, name: Text)
 
   claim differ_only_in_missing_names(first, second, name)
 
-  same_texts(first.outcomes, second.outcomes)
+  same_texts(first.answers.outcomes, second.answers.outcomes)
   same_names(first.names, second.names)
   if first.failed_names() returns one and second.failed_names() returns other {
     same_names(one, other)
   }
 
   prove every id: Id {
-    is_unused(first.outcomes, id) == is_unused(second.outcomes, id)
+    is_unused(first.answers.outcomes, id) == is_unused(second.answers.outcomes, id)
   }
 
   if first.get(name) fails _ and second.get(name) fails _ {
-    id = Id { name: first.spellings.standard(name) }
+    id = Id { name: first.answers.spellings.standard(name) }
     near_failure(
-      failure.explain(first.outcomes, id),
-      failure.explain(second.outcomes, id),
-      first.outcomes,
-      second.outcomes,
+      failure.explain(first.answers.outcomes, id),
+      failure.explain(second.answers.outcomes, id),
+      first.answers.outcomes,
+      second.answers.outcomes,
       id,
     )
   }
