@@ -1,5 +1,6 @@
 // Laws about several calls. This file is only here for its proofs, and users can't import it.
 
+part report
 part proofs/braces, proofs/escapes
 part proofs/joining
 part proofs/layers
@@ -10,12 +11,13 @@ part proofs/uniqueness
 import ./declaration { Body, Id, Template, respell, respelled }
 import ./duplicates
 import ./expansion { Outcomes, TotalTooLong, has_value, is_unused }
-import ./failure { Failure, Trace }
+import ./failure { Reason, Trace }
 import ./grammar { Part, Reader, begins_with_separator, lone_brace }
 import ./layering { Layer, Ranking, declarers, given_names, names_of }
 import ./meaning { Meaning, Partial, stride, with_piece }
 import ./placeholders {
-  DuplicateNames, DuplicatesInLayer, Options, Resolved, ResolvedLayers, resolve, resolve_layers,
+  DuplicateNames, DuplicatesInLayer, Options, Origin, Resolved, ResolvedLayers, resolve,
+  resolve_layers,
 }
 import ./spelling { Spellings, has_clash, has_name, is_clashing, is_same }
 import ./template { Piece, body_of, escaped, lead_of, spelling_of }
@@ -58,10 +60,7 @@ pub proof fn outside_order_is_ignored(
 
   claim if resolve(settings, a, options) returns first
       and resolve(settings, b, options) returns second {
-    first.names == second.names
-      and first.failed_names() == second.failed_names()
-      and (if first.get(name) returns text { second.get(name) == text })
-      and if first.get(name) fails one { second.get(name) fails other and one == other }
+    report(first, name) == report(second, name)
   }
 
   ignores_order(given_names(settings, a), given_names(settings, b))
@@ -443,7 +442,7 @@ pub proof fn unused_text_is_ignored(
   }
 
   claim if resolve_layers(a, options) returns first and resolve_layers(b, options) returns second {
-    tell_the_same(first, second, name)
+    layered_report(first, name) == layered_report(second, name)
   }
 
   same_layout(a, b, options.loose_names)
@@ -485,7 +484,7 @@ pub proof fn order_in_a_layer_is_ignored(a: [Layer], b: [Layer], options: Option
   }
 
   claim if resolve_layers(a, options) returns first and resolve_layers(b, options) returns second {
-    tell_the_same(first, second, name)
+    layered_report(first, name) == layered_report(second, name)
   }
 
   prove every at in 0..a.size {
@@ -522,7 +521,7 @@ pub proof fn one_layer_is_like_resolve(layer: Layer, options: Options, name: Tex
 
   claim if resolve(layer.settings, layer.outside, options) returns plain
       and resolve_layers([layer], options) returns layered {
-    differ_only_in_labels(plain, layered, name)
+    report(plain, name) == layered_report(layered, name).without_layers()
   }
 
   if resolve(layer.settings, layer.outside, options) fails DuplicateNames(one)
@@ -654,8 +653,7 @@ pub proof fn any_spelling_can_be_asked_for(
   require given_names(settings, outside).has(name) and is_same(name, asked, options.loose_names)
 
   claim if resolve(settings, outside, options) returns resolved {
-    (if resolved.get(name) returns text { resolved.get(asked) == text })
-      and if resolved.get(name) fails one { resolved.get(asked) fails other and one == other }
+    report(resolved, name) == report(resolved, asked)
   }
 
   if resolve(settings, outside, options) returns resolved {
@@ -676,9 +674,7 @@ pub proof fn any_spelling_can_be_asked_for_in_layers(
     and is_same(name, asked, options.loose_names)
 
   claim if resolve_layers(layers, options) returns resolved {
-    resolved.origins(name) == resolved.origins(asked)
-      and (if resolved.get(name) returns text { resolved.get(asked) == text })
-      and if resolved.get(name) fails one { resolved.get(asked) fails other and one == other }
+    layered_report(resolved, name) == layered_report(resolved, asked)
   }
 
   if resolve_layers(layers, options) returns resolved {
@@ -724,7 +720,7 @@ pub proof fn placeholder_spelling_is_ignored(
 
   claim if resolve(a, outside, options) returns first
       and resolve(b, outside, options) returns second {
-    differ_only_where_undeclared(first, second, name, given_names(b, outside))
+    report(first, name).is_like_where_declared(report(second, name), given_names(b, outside))
   }
 
   if resolve(a, outside, options) returns first and resolve(b, outside, options) returns second {
@@ -766,7 +762,7 @@ pub proof fn placeholder_spelling_is_ignored_in_layers(
   require options.loose_names and are_same_layers(a, b)
 
   claim if resolve_layers(a, options) returns first and resolve_layers(b, options) returns second {
-    differ_only_in_missing_names(first, second, name)
+    layered_report(first, name).is_like_where_labeled(layered_report(second, name))
   }
 
   prove every at in 0..a.size { has_same_spellings(a[at], b[at]) }
@@ -835,56 +831,6 @@ spec fn is_same_piece(a: Piece, b: Piece) -> Bool {
     and one.if_missing == other.if_missing
 }
 
-spec fn differ_only_where_undeclared(
-  first: Resolved,
-  second: Resolved,
-  name: Text,
-  declared: [Text],
-) -> Bool {
-  opaque
-  first.names == second.names
-    and (if first.failed_names() returns one and second.failed_names() returns other {
-      one == other
-    })
-    and (if first.get(name) returns text { second.get(name) returns same and same == text })
-    and (if second.get(name) returns _ { first.get(name) returns _ })
-    and if first.get(name) fails one and second.get(name) fails other {
-      is_same_failure(one, other, declared)
-    }
-}
-
-// They can only differ in how they spell a name that isn't `declared`.
-spec fn is_same_failure(one: Failure, other: Failure, declared: [Text]) -> Bool {
-  opaque
-  one.reason == other.reason
-    and one.chain.size == other.chain.size
-    and every at, link in one.chain { is_same(link, other.chain[at], not declared.has(link)) }
-}
-
-// Only a missing name has no label.
-spec fn differ_only_in_missing_names(
-  first: ResolvedLayers,
-  second: ResolvedLayers,
-  name: Text,
-) -> Bool {
-  opaque
-  first.names == second.names
-    and (if first.failed_names() returns one and second.failed_names() returns other {
-      one == other
-    })
-    and (if first.origins(name) returns one and second.origins(name) returns other { one == other })
-    and (if first.get(name) returns text { second.get(name) returns same and same == text })
-    and (if second.get(name) returns _ { first.get(name) returns _ })
-    and if first.get(name) fails one and second.get(name) fails other {
-      one.reason == other.reason
-        and one.chain.size == other.chain.size
-        and every at, link in one.chain {
-          link.label == other.chain[at].label
-            and is_same(link.name, other.chain[at].name, link.label is none)
-        }
-    }
-}
-
 // One of its templates names its own setting.
 spec fn extends_any(layer: Layer, is_loose: Bool) -> Bool {
   any setting in layer.settings {
@@ -896,19 +842,6 @@ spec fn mentions(pieces: [Piece], name: Text, is_loose: Bool) -> Bool {
   any piece in pieces {
     piece is :placeholder(placeholder) and is_same(placeholder.name, name, is_loose)
   }
-}
-
-spec fn differ_only_in_labels(plain: Resolved, layered: ResolvedLayers, name: Text) -> Bool {
-  opaque
-  plain.names == layered.names
-    and (if plain.failed_names() returns one and layered.failed_names() returns other {
-      one == other
-    })
-    and (if plain.get(name) returns text { layered.get(name) returns same and same == text })
-    and (if layered.get(name) returns _ { plain.get(name) returns _ })
-    and if plain.get(name) fails one and layered.get(name) fails other {
-      one.reason == other.reason and one.chain == other.chain.map(link => link.name)
-    }
 }
 
 spec fn is_reordered(a: Layer, b: Layer) -> Bool {
@@ -946,17 +879,4 @@ spec fn differ_only_where_unused(
 spec fn has_same_text(a: Layer, b: Layer, name: Text) -> Bool {
   a.outside.get(name) == b.outside.get(name)
     and every setting in a.settings { setting.0 != name or b.settings.has(setting) }
-}
-
-// They give the same lists, and the same text or failure and origins for `name`.
-spec fn tell_the_same(first: ResolvedLayers, second: ResolvedLayers, name: Text) -> Bool {
-  opaque
-  first.names == second.names
-    and (if first.failed_names() returns one and second.failed_names() returns other {
-      one == other
-    })
-    and (if first.origins(name) returns one and second.origins(name) returns other { one == other })
-    and (if first.get(name) returns text { second.get(name) returns same and same == text })
-    and (if second.get(name) returns _ { first.get(name) returns _ })
-    and (if first.get(name) fails one and second.get(name) fails other { one == other })
 }

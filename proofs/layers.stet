@@ -243,7 +243,7 @@ proof fn same_answers(first: ResolvedLayers, second: ResolvedLayers, name: Text)
       and layering.listed(first.declaring, other) == layering.listed(second.declaring, other)
   }
 
-  claim tell_the_same(first, second, name)
+  claim layered_report(first, name) == layered_report(second, name)
 
   same_winners(first.answers.outcomes, second.answers.outcomes)
   same_names(first.names, second.names)

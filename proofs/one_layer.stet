@@ -146,7 +146,7 @@ proof fn same_apart_from_labels(plain: Resolved, layered: ResolvedLayers, name: 
   require agree(plain.answers.spellings, layered.answers.spellings)
   require every id: Id { layering.spelled(layered.other_spellings, id) == id.name }
 
-  claim differ_only_in_labels(plain, layered, name)
+  claim report(plain, name) == layered_report(layered, name).without_layers()
 
   same_winners(plain.answers.outcomes, layered.answers.outcomes)
   same_names(plain.names, layered.names)

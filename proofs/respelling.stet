@@ -240,7 +240,9 @@ proof fn near_failure_by_name(
   }
 
   claim if one.by_name() returns first and other.by_name() returns second {
-    is_same_failure(first, second, declared)
+    first.reason == second.reason
+      and first.chain.size == second.chain.size
+      and every at, link in first.chain { is_same(link, second.chain[at], not declared.has(link)) }
   }
 
   near_failure(one, other, a, b, id)
@@ -417,7 +419,7 @@ proof fn near_plain_answers(first: Resolved, second: Resolved, name: Text, decla
     if first.answers.outcomes.get(id) is some(outcome) { names_winner(meaning.as_meaning(outcome)) }
   }
 
-  claim differ_only_where_undeclared(first, second, name, declared)
+  claim report(first, name).is_like_where_declared(report(second, name), declared)
 
   same_texts(first.answers.outcomes, second.answers.outcomes)
   same_names(first.names, second.names)
@@ -457,7 +459,7 @@ proof fn near_answers(first: ResolvedLayers, second: ResolvedLayers, name: Text)
       and layering.listed(first.declaring, other) == layering.listed(second.declaring, other)
   }
 
-  claim differ_only_in_missing_names(first, second, name)
+  claim layered_report(first, name).is_like_where_labeled(layered_report(second, name))
 
   same_texts(first.answers.outcomes, second.answers.outcomes)
   same_names(first.names, second.names)
