@@ -5,9 +5,11 @@ part proofs/braces, proofs/escapes
 part proofs/joining
 part proofs/layers
 part proofs/one_layer
+part proofs/resolving
 part proofs/respelling, proofs/spellings
 part proofs/uniqueness
 
+import ./answers { Answers }
 import ./declaration { Body, Id, Template, respell, respelled }
 import ./duplicates
 import ./expansion { Outcomes, TotalTooLong, has_value, is_unused }
@@ -115,12 +117,6 @@ pub proof fn outside_order_is_ignored(
   }
 }
 
-pub proof fn escaped_text_reads_back(text: Str) {
-  claim template.is_just(template.parse(placeholders.escape(text)), text)
-
-  reads_escaped_alone(text)
-}
-
 // Whatever the other settings hold, and whether or not they fail.
 pub proof fn escaped_text_resolves_to_itself(
   settings: [(Text, Text)],
@@ -143,7 +139,7 @@ pub proof fn escaped_text_resolves_to_itself(
       and settings.has((name, source))
       and resolve(settings, outside, options) returns resolved {
     expands_each(settings, outside, options)
-    uses_text(name, source, text, resolved.answers.spellings, resolved.answers.outcomes, options)
+    uses_text(name, source, text, resolved.answers, options)
   }
 }
 
@@ -196,9 +192,7 @@ pub proof fn escaped_fallback_resolves_to_itself(
   if source.bytes == in_placeholder(unset, ":-", escaped(text))
       and resolve(settings, outside, options) returns resolved {
     expands_each(settings, outside, options)
-    uses_fallback(
-      name, source, unset, text, resolved.answers.spellings, resolved.answers.outcomes, options,
-    )
+    uses_fallback(name, source, unset, text, resolved.answers, options)
   }
 }
 
@@ -226,9 +220,7 @@ pub proof fn escaped_message_is_reported_as_it_is(
   if source.bytes == in_placeholder(unset, ":?", escaped(text))
       and resolve(settings, outside, options) returns resolved {
     expands_each(settings, outside, options)
-    uses_message(
-      name, source, unset, text, resolved.answers.spellings, resolved.answers.outcomes, options,
-    )
+    uses_message(name, source, unset, text, resolved.answers, options)
   }
 }
 
@@ -257,9 +249,7 @@ pub proof fn escaped_text_is_kept_between_templates(
   if whole.1.bytes == left.1.bytes + escaped(text) + right.1.bytes
       and resolve(settings, outside, options) returns resolved {
     expands_each(settings, outside, options)
-    joins_values(
-      left, right, whole, text, resolved.answers.spellings, resolved.answers.outcomes, options,
-    )
+    joins_values(left, right, whole, text, resolved.answers, options)
   }
 }
 
@@ -310,17 +300,13 @@ pub proof fn balanced_text_is_kept(
   if resolve(settings, outside, options) returns resolved {
     expands_each(settings, outside, options)
     if source.bytes == in_placeholder(unset, ":?", text) {
-      uses_message(
-        name, source, unset, text, resolved.answers.spellings, resolved.answers.outcomes, options,
-      )
+      uses_message(name, source, unset, text, resolved.answers, options)
     }
 
     if source.bytes == in_placeholder(unset, ":-", text)
         and text.size <= options.max_length
         and options.max_depth >= 1 {
-      uses_fallback(
-        name, source, unset, text, resolved.answers.spellings, resolved.answers.outcomes, options,
-      )
+      uses_fallback(name, source, unset, text, resolved.answers, options)
     }
   }
 }
@@ -348,10 +334,7 @@ pub proof fn balanced_text_never_leaks(
     expands_each(settings, outside, options)
     prove given_names(settings, outside).has(set)
       and resolved.answers.spellings.standard(set) == set
-    uses_value(
-      name, source, set, value, text, resolved.answers.spellings, resolved.answers.outcomes,
-      options,
-    )
+    uses_value(name, source, set, value, text, resolved.answers, options)
   }
 }
 

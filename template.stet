@@ -333,11 +333,3 @@ spec fn token(source: [u8], unpaired: Int) -> Literal {
   change = if byte == '{' { 1 } else if byte == '}' and unpaired > 0 { -1 } else { 0 }
   Literal { text: [byte], size, unpaired: unpaired + change }
 }
-
-pub spec fn is_just(pieces: [Piece], text: [u8]) -> Bool {
-  if text.size == 0 {
-    pieces.size == 0
-  } else {
-    pieces.size == 1 and pieces[0] is :text(only) and only.bytes == text
-  }
-}

@@ -60,29 +60,3 @@ proof fn reads_balanced_in_placeholder(name: [u8], text: [u8]) {
   balanced_text_is_only_text(`${`.bytes + name + ":-".bytes, text, "}".bytes)
   balanced_text_is_only_text(`${`.bytes + name + ":?".bytes, text, "}".bytes)
 }
-
-proof fn uses_value(
-  name: Text,
-  source: Text,
-  set: Text,
-  value: Text,
-  text: [u8],
-  spellings: Spellings,
-  outcomes: Outcomes,
-  options: Options,
-) {
-  require source.size <= Size.max_items()
-    and is_expanded(name, source, spellings, outcomes, options)
-  require grammar.read(source) == :parts([Part.fallback((set.bytes, 1)), Part.text(text)])
-    or grammar.read(source) == :parts([:required((set.bytes, text))])
-  require spellings.standard(set) == set
-    and outcomes.get(Id { name: set }) is some(:value(found))
-    and found.text == value
-    and found.depth == 0
-  require 0 < value.size <= options.max_length and options.max_depth >= 1
-
-  claim outcomes.get(Id { name }) is some(:value(whole)) and whole.text == value
-
-  pieces = template.parse(source)
-  prove pieces.size >= 1 and grammar.as_part(pieces[0]) == grammar.as_parts(pieces)[0]
-}

@@ -186,107 +186,3 @@ proof fn reads_escaped_in_placeholder(name: [u8], text: [u8]) {
   escaped_text_is_only_text(`${`.bytes + name + ":-".bytes, text, "}".bytes)
   escaped_text_is_only_text(`${`.bytes + name + ":?".bytes, text, "}".bytes)
 }
-
-// A setting that was given to `resolve` has the right outcome.
-spec fn is_expanded(
-  name: Text,
-  source: Str,
-  spellings: Spellings,
-  outcomes: Outcomes,
-  options: Options,
-) -> Bool {
-  outcome = outcomes.get(Id { name }) else return false
-  pieces = template.parse(source) catch problem { return outcome == :fault(:syntax(problem)) }
-  meaning.as_meaning(outcome)
-    == meaning.of_template(respelled(pieces, spellings, none), none, outcomes, options)
-}
-
-proof fn expands_each(settings: [(Text, Text)], outside: Map<Text, Text>, options: Options) {
-  claim if resolve(settings, outside, options) returns resolved {
-    (every setting in settings {
-      resolved.answers.spellings.standard(setting.0) == setting.0
-        and is_expanded(
-          setting.0, setting.1, resolved.answers.spellings, resolved.answers.outcomes, options,
-        )
-    })
-      and every name: Text {
-        if is_unset(name, settings, outside, options) {
-          resolved.answers.spellings.standard(name) == name
-            and not resolved.answers.outcomes.has(Id { name })
-        }
-      }
-  }
-
-  if resolve(settings, outside, options) returns resolved {
-    written = declaration.parse_all(settings.sorted())
-    bodies = respell(written, resolved.answers.spellings)
-    prove every setting in settings {
-      is_expanded(
-        setting.0, setting.1, resolved.answers.spellings, resolved.answers.outcomes, options,
-      )
-    } by {
-      original = written.get(Id { name: setting.0 }) else never
-      body = bodies.get(Id { name: setting.0 }) else never
-      prove declaration.is_parsed(original, setting.1)
-      prove meaning.is_right(Id { name: setting.0 }, body, resolved.answers.outcomes, options)
-    }
-  }
-}
-
-proof fn uses_text(
-  name: Text,
-  source: Text,
-  text: Text,
-  spellings: Spellings,
-  outcomes: Outcomes,
-  options: Options,
-) {
-  require source.size <= Size.max_items()
-    and is_expanded(name, source, spellings, outcomes, options)
-  require grammar.read(source) == :parts(text_parts(text)) and text.size <= options.max_length
-
-  claim outcomes.get(Id { name }) is some(:value(value)) and value.text == text
-}
-
-proof fn uses_fallback(
-  name: Text,
-  source: Text,
-  unset: Text,
-  text: Text,
-  spellings: Spellings,
-  outcomes: Outcomes,
-  options: Options,
-) {
-  require source.size <= Size.max_items()
-    and is_expanded(name, source, spellings, outcomes, options)
-  require grammar.read(source)
-    == :parts([Part.fallback((unset.bytes, text_parts(text).size))] + text_parts(text))
-  require spellings.standard(unset) == unset
-    and not outcomes.has(Id { name: unset })
-    and text.size <= options.max_length
-    and options.max_depth >= 1
-
-  claim outcomes.get(Id { name }) is some(:value(value)) and value.text == text
-}
-
-proof fn uses_message(
-  name: Text,
-  source: Text,
-  unset: Text,
-  text: Text,
-  spellings: Spellings,
-  outcomes: Outcomes,
-  options: Options,
-) {
-  require source.size <= Size.max_items()
-    and is_expanded(name, source, spellings, outcomes, options)
-  require grammar.read(source) == :parts([:required((unset.bytes, text.bytes))])
-  require spellings.standard(unset) == unset and not outcomes.has(Id { name: unset })
-
-  claim outcomes.get(Id { name }) is some(:fault(:required(requirement)))
-    and requirement.id == Id { name: unset }
-    and requirement.message == text
-
-  pieces = template.parse(source)
-  prove pieces.size == 1 and grammar.as_part(pieces[0]) == :required((unset.bytes, text.bytes))
-}

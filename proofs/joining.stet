@@ -129,6 +129,14 @@ proof fn joins_parts(left: [u8], text: [u8], right: [u8], right_parts: [Part]) {
   stays_in_step(whole, Reader {}, reader.parts, reader.text + text, right)
 }
 
+spec fn is_just(pieces: [Piece], text: [u8]) -> Bool {
+  if text.size == 0 {
+    pieces.size == 0
+  } else {
+    pieces.size == 1 and pieces[0] is :text(only) and only.bytes == text
+  }
+}
+
 // `whole` begins with the first `size` pieces of `left`, and all that `left` has after those is
 // `tail`.
 proof fn means_left(
@@ -147,7 +155,7 @@ proof fn means_left(
     whole[i] == left[i] and i + stride(left[i], none, outcomes, options) <= size
   }
 
-  require template.is_just(left[size..], tail)
+  require is_just(left[size..], tail)
   require meaning.of_rest(left, none, at, done, outcomes, options) == :value(start)
   decreases size - at
 
@@ -281,25 +289,24 @@ proof fn joins_values(
   right: (Text, Text),
   whole: (Text, Text),
   text: [u8],
-  spellings: Spellings,
-  outcomes: Outcomes,
+  answers: Answers,
   options: Options,
 ) {
   require whole.1.bytes == left.1.bytes + escaped(text) + right.1.bytes
     and whole.1.size <= Size.max_items()
-  require is_expanded(left.0, left.1, spellings, outcomes, options)
-  require is_expanded(right.0, right.1, spellings, outcomes, options)
-  require is_expanded(whole.0, whole.1, spellings, outcomes, options)
+  require is_expanded(left.0, left.1, answers, options)
+  require is_expanded(right.0, right.1, answers, options)
+  require is_expanded(whole.0, whole.1, answers, options)
 
-  claim if outcomes.get(Id { name: left.0 }) is some(:value(start))
-      and outcomes.get(Id { name: right.0 }) is some(:value(end))
+  claim if answers.outcomes.get(Id { name: left.0 }) is some(:value(start))
+      and answers.outcomes.get(Id { name: right.0 }) is some(:value(end))
       and start.text.size + text.size + end.text.size <= options.max_length {
-    outcomes.get(Id { name: whole.0 }) is some(:value(value))
+    answers.outcomes.get(Id { name: whole.0 }) is some(:value(value))
       and value.text.bytes == start.text.bytes + text + end.text.bytes
   }
 
-  if outcomes.get(Id { name: left.0 }) is some(:value(start))
-      and outcomes.get(Id { name: right.0 }) is some(:value(end))
+  if answers.outcomes.get(Id { name: left.0 }) is some(:value(start))
+      and answers.outcomes.get(Id { name: right.0 }) is some(:value(end))
       and start.text.size + text.size + end.text.size <= options.max_length {
     left_pieces = template.parse(left.1)
     right_pieces = template.parse(right.1)
@@ -315,8 +322,8 @@ proof fn joins_values(
       text,
       Partial { text: start.text.bytes, depth: start.depth },
       Partial { text: end.text.bytes, depth: end.depth },
-      spellings,
-      outcomes,
+      answers.spellings,
+      answers.outcomes,
       options,
     )
   }
