@@ -3,8 +3,8 @@
 part report
 part proofs/braces, proofs/escapes
 part proofs/joining
-part proofs/layers
-part proofs/one_layer
+part proofs/layers, proofs/lengths
+part proofs/one_layer, proofs/order
 part proofs/resolving
 part proofs/respelling, proofs/spellings
 part proofs/uniqueness
@@ -54,67 +54,10 @@ pub proof fn outside_order_is_ignored(
 ) {
   require a == b
 
-  claim not (resolve(settings, a, options) fails _ and resolve(settings, b, options) returns _)
-  claim if resolve(settings, a, options) fails first
-      and resolve(settings, b, options) fails second {
-    first == second
-  }
+  claim verdict(settings, a, options, name) == verdict(settings, b, options, name)
 
-  claim if resolve(settings, a, options) returns first
-      and resolve(settings, b, options) returns second {
-    report(first, name) == report(second, name)
-  }
-
-  ignores_order(given_names(settings, a), given_names(settings, b))
-  if resolve(settings, a, options) fails DuplicateNames(first)
-      and resolve(settings, b, options) fails DuplicateNames(second) {
-    same_names(first.names, second.names)
-  }
-
-  // What solves the settings for one Map solves them for the other, so neither is refused alone.
-  if resolve(settings, b, options) returns resolved
-      and spelling.as_declared(
-        names_of(settings.sorted()),
-        a,
-        options.loose_names,
-      ) returns spellings
-      and declaration.parse_all(settings.sorted()) returns written
-      and respell(written, spellings) returns bodies {
-    others = respell(written, resolved.answers.spellings)
-    ignores_order(names_of(settings.sorted()) + a.keys(), given_names(settings, b))
-    same_choice(
-      spellings,
-      resolved.answers.spellings,
-      given_names(settings, b),
-      options.loose_names,
-    )
-    respells_alike(bodies, others, written, written, spellings, resolved.answers.spellings)
-    keeps_solution(resolved.answers.outcomes, others, bodies, b, options)
-    prove meaning.is_solution(resolved.answers.outcomes, bodies, a, options)
-    prove not meaning.is_over_total(bodies, a, options)
-    if resolve(settings, a, options) returns first {
-      same_outcomes(first.answers.outcomes, resolved.answers.outcomes, bodies, a, options)
-    }
-  }
-
-  if resolve(settings, a, options) returns first and resolve(settings, b, options) returns second {
-    prove agree(first.answers.spellings, second.answers.spellings)
-    same_winners(first.answers.outcomes, second.answers.outcomes)
-    if first.failed_names() returns one and second.failed_names() returns other {
-      same_names(one, other)
-    }
-
-    if first.get(name) fails _ {
-      id = Id { name: first.answers.spellings.standard(name) }
-      same_failure(
-        failure.explain(first.answers.outcomes, id),
-        failure.explain(second.answers.outcomes, id),
-        first.answers.outcomes,
-        second.answers.outcomes,
-        id,
-      )
-    }
-  }
+  reorders_outside(settings, a, b, options, name)
+  reorders_outside(settings, b, a, options, name)
 }
 
 // Whatever the other settings hold, and whether or not they fail.
@@ -373,15 +316,7 @@ pub proof fn no_text_is_too_long(
     text.size <= options.max_length
   }
 
-  if resolve(settings, outside, options) returns resolved {
-    is_within_limits(
-      resolved.answers.outcomes,
-      respell(declaration.parse_all(settings.sorted()), resolved.answers.spellings),
-      outside,
-      options,
-      Id { name: resolved.answers.spellings.standard(name) },
-    )
-  }
+  limits_text(settings, outside, options, name)
 }
 
 // A tool that goes ahead when `failed_names()` is empty gets a text for every setting. And it's
@@ -400,7 +335,6 @@ pub proof fn failed_names_can_be_trusted(
   }
 }
 
-// `outcomes` is what `a` works out to, which says what's used even if the total is refused.
 pub proof fn unused_text_is_ignored(
   a: [Layer],
   b: [Layer],
@@ -408,143 +342,29 @@ pub proof fn unused_text_is_ignored(
   outcomes: Outcomes,
   name: Text,
 ) {
-  require are_alike(a, b)
-  require if not layering.has_duplicates(a, options.loose_names)
-      and layering.highest_spellings(a, options.loose_names) returns spellings {
-    differ_only_where_unused(a, b, spellings, outcomes)
-      and if layering.rank(a, spellings) returns ranking
-          and respell(ranking.bodies, spellings) returns bodies {
-            meaning.is_solution(outcomes, bodies, Map(), options)
-          }
-  }
+  require are_alike(a, b) and have_same_used_texts(a, b, options, outcomes)
 
-  claim not (resolve_layers(a, options) returns _ and resolve_layers(b, options) fails _)
-  claim not (resolve_layers(a, options) fails _ and resolve_layers(b, options) returns _)
-  claim if resolve_layers(a, options) fails first and resolve_layers(b, options) fails second {
-    first == second
-  }
+  claim layered_verdict(a, options, name) == layered_verdict(b, options, name)
 
-  claim if resolve_layers(a, options) returns first and resolve_layers(b, options) returns second {
-    layered_report(first, name) == layered_report(second, name)
-  }
-
-  same_layout(a, b, options.loose_names)
-  if resolve_layers(a, options) fails DuplicatesInLayer(one)
-      and resolve_layers(b, options) fails DuplicatesInLayer(other) {
-    same_refusal(one, other, a, b, options.loose_names)
-  }
-
-  // What solves `a` solves `b` too, with the same total, and each has only one solution.
-  if not layering.has_duplicates(a, options.loose_names)
-      and layering.highest_spellings(a, options.loose_names) returns a_spellings
-      and layering.highest_spellings(b, options.loose_names) returns b_spellings
-      and layering.rank(a, a_spellings) returns a_ranking
-      and layering.rank(b, b_spellings) returns b_ranking
-      and respell(a_ranking.bodies, a_spellings) returns one
-      and respell(b_ranking.bodies, b_spellings) returns other {
-    same_standard(a_spellings, b_spellings, a, b, options.loose_names)
-    same_declarations(a, b, a_spellings, b_spellings)
-    ranks_alike(outcomes, a_ranking, b_ranking, a, b, a_spellings, b_spellings)
-    respells_alike(one, other, a_ranking.bodies, b_ranking.bodies, a_spellings, b_spellings)
-    keeps_solution(outcomes, one, other, Map(), options)
-    if resolve_layers(a, options) returns first {
-      is_only_solution(first.answers.outcomes, outcomes, one, options)
-    }
-
-    if resolve_layers(b, options) returns second {
-      is_only_solution(second.answers.outcomes, outcomes, other, options)
-      if resolve_layers(a, options) returns first { same_answers(first, second, name) }
-    }
-  }
+  solves_alike(a, b, options, outcomes, name)
 }
 
 pub proof fn order_in_a_layer_is_ignored(a: [Layer], b: [Layer], options: Options, name: Text) {
   require a.size == b.size and every at in 0..a.size { is_reordered(a[at], b[at]) }
 
-  claim not (resolve_layers(a, options) returns _ and resolve_layers(b, options) fails _)
-  claim if resolve_layers(a, options) fails first and resolve_layers(b, options) fails second {
-    first == second
-  }
+  claim layered_verdict(a, options, name) == layered_verdict(b, options, name)
 
-  claim if resolve_layers(a, options) returns first and resolve_layers(b, options) returns second {
-    layered_report(first, name) == layered_report(second, name)
-  }
-
-  prove every at in 0..a.size {
-    has_same_names(a[at], b[at]) and every other: Text { has_same_text(a[at], b[at], other) }
-  } by {
-    reordered_is_alike(a[at], b[at])
-  }
-
-  same_layout(a, b, options.loose_names)
-  if resolve_layers(a, options) fails DuplicatesInLayer(one)
-      and resolve_layers(b, options) fails DuplicatesInLayer(other) {
-    same_refusal(one, other, a, b, options.loose_names)
-  }
-
-  if resolve_layers(a, options) returns first {
-    unused_text_is_ignored(a, b, options, first.answers.outcomes, name)
-  }
+  reorders_layers(a, b, options, name)
+  reorders_layers(b, a, options, name)
 }
 
 pub proof fn one_layer_is_like_resolve(layer: Layer, options: Options, name: Text) {
   require not extends_any(layer, options.loose_names)
 
-  claim not (resolve(layer.settings, layer.outside, options) returns _
-    and resolve_layers([layer], options) fails _)
-  claim not (resolve(layer.settings, layer.outside, options) fails _
-    and resolve_layers([layer], options) returns _)
-  claim if resolve(layer.settings, layer.outside, options) fails first
-      and resolve_layers([layer], options) fails second {
-    match first {
-      DuplicateNames(one) => second is DuplicatesInLayer(other) and one.names == other.names
-      TotalTooLong(one) => second is TotalTooLong(other) and one == other
-    }
-  }
+  claim verdict(layer.settings, layer.outside, options, name)
+    == layered_verdict([layer], options, name).without_layers()
 
-  claim if resolve(layer.settings, layer.outside, options) returns plain
-      and resolve_layers([layer], options) returns layered {
-    report(plain, name) == layered_report(layered, name).without_layers()
-  }
-
-  if resolve(layer.settings, layer.outside, options) fails DuplicateNames(one)
-      and resolve_layers([layer], options) fails DuplicatesInLayer(other) {
-    same_names(one.names, other.names)
-  }
-
-  if not layer.has_duplicates(options.loose_names)
-      and layering.highest_spellings([layer], options.loose_names) returns spellings
-      and layering.rank([layer], spellings) returns ranking
-      and respell(ranking.bodies, spellings) returns ranked
-      and spelling.as_declared(
-        names_of(layer.settings.sorted()),
-        layer.outside,
-        options.loose_names,
-      ) returns flat_spellings
-      and declaration.parse_all(layer.settings.sorted()) returns written
-      and respell(written, flat_spellings) returns flat {
-    ignores_order(names_of(layer.settings.sorted()) + layer.outside.keys(), layer.names())
-    chooses_like_flat(layer, spellings, options.loose_names)
-    same_choice(spellings, flat_spellings, layer.names(), options.loose_names)
-    respells_as_well(flat, written, flat_spellings, spellings)
-    prove are_from_layer(layer, spellings, ranking, ranked, written, flat, options.loose_names)
-    if resolve_layers([layer], options) returns layered {
-      solves_like_flat(
-        layer, spellings, ranking, ranked, written, flat, layered.answers.outcomes, options,
-      )
-    }
-
-    if resolve(layer.settings, layer.outside, options) returns plain {
-      solves_like_flat(
-        layer, spellings, ranking, ranked, written, flat, plain.answers.outcomes, options,
-      )
-      if resolve_layers([layer], options) returns layered {
-        is_only_solution(plain.answers.outcomes, layered.answers.outcomes, ranked, options)
-        keeps_spellings(layer, spellings, ranking)
-        same_apart_from_labels(plain, layered, name)
-      }
-    }
-  }
+  answers_like_flat(layer, options, name)
 }
 
 // That includes a setting for which an outside value wins.
@@ -557,20 +377,7 @@ pub proof fn no_layered_text_is_too_long(layers: [Layer], options: Options, name
     text.size <= options.max_length
   }
 
-  if resolve_layers(layers, options) returns resolved {
-    id = Id { name: resolved.answers.spellings.standard(name) }
-    ranking = layering.rank(layers, resolved.answers.spellings)
-    matches_by_standard(resolved.answers.spellings, layers, name, options.loose_names)
-    prove layering.is_setting(layers, resolved.answers.spellings, id.name)
-    prove ranking.bodies.get(id) is not some(:outside(_))
-    is_within_limits(
-      resolved.answers.outcomes,
-      respell(ranking.bodies, resolved.answers.spellings),
-      Map(),
-      options,
-      id,
-    )
-  }
+  limits_layered_text(layers, options, name)
 }
 
 // Whatever is below it, the highest outside value comes back as it was given, and isn't scanned.
@@ -595,21 +402,7 @@ pub proof fn winning_outside_value_is_kept(
 
   claim if resolve_layers(layers, options) returns resolved { resolved.get(asked) == text }
 
-  if resolve_layers(layers, options) returns resolved {
-    spellings = resolved.answers.spellings
-    id = Id { name: spellings.standard(asked) }
-    ranking = layering.rank(layers, spellings)
-    matches_by_standard(spellings, layers, asked, options.loose_names)
-    prove layers[at].names().has(name)
-    highest_is_first(layers, spellings, id.name, at, 0)
-    body = ranking.bodies.get(id) else never
-    own = layering.spelled(ranking.other_spellings, id)
-    prove layering.is_body_of(body, id, own, layers, spellings, at)
-    prove layers[at].names().has(own) and own == name
-    kept = respell(ranking.bodies, spellings).get(id) else never
-    prove kept == body
-    prove meaning.is_right(id, kept, resolved.answers.outcomes, options)
-  }
+  keeps_outside_value(layers, options, at, name, asked, text)
 }
 
 // What `is_same` means with `loose_names`, without the key by which it's worked out.
@@ -706,34 +499,7 @@ pub proof fn placeholder_spelling_is_ignored(
     report(first, name).is_like_where_declared(report(second, name), given_names(b, outside))
   }
 
-  if resolve(a, outside, options) returns first and resolve(b, outside, options) returns second {
-    a_written = declaration.parse_all(a.sorted())
-    b_written = declaration.parse_all(b.sorted())
-    a_bodies = respell(a_written, first.answers.spellings)
-    b_bodies = respell(b_written, second.answers.spellings)
-    keeps_names(a, b)
-    ignores_order(given_names(a, outside), given_names(b, outside))
-    same_choice(first.answers.spellings, second.answers.spellings, given_names(a, outside), true)
-    parses_in_any_order(a_written, a)
-    parses_in_any_order(b_written, b)
-    parses_all_the_same(a_written, b_written, a, b)
-    respells_as_well(a_bodies, a_written, first.answers.spellings, second.answers.spellings)
-    prove every given in given_names(b, outside) { is_standard(given, second.answers.spellings) }
-    prove every id: Id {
-      second.answers.outcomes.has(id) == (id.rank == 0 and given_names(b, outside).has(id.name))
-    }
-
-    respells_nearly(
-      a_bodies, b_bodies, a_written, b_written, second.answers.spellings, outside,
-      second.answers.outcomes,
-    )
-    near_outcomes(
-      first.answers.outcomes, second.answers.outcomes, a_bodies, b_bodies, outside, options,
-    )
-    extends_nothing(a_bodies, a_written, a, first.answers.spellings)
-    names_only_winners(first.answers.outcomes, a_bodies, outside, options)
-    near_plain_answers(first, second, name, given_names(b, outside))
-  }
+  respells_settings(a, b, outside, options, name)
 }
 
 pub proof fn placeholder_spelling_is_ignored_in_layers(
@@ -748,37 +514,7 @@ pub proof fn placeholder_spelling_is_ignored_in_layers(
     layered_report(first, name).is_like_where_labeled(layered_report(second, name))
   }
 
-  prove every at in 0..a.size { has_same_spellings(a[at], b[at]) }
-
-  if resolve_layers(a, options) returns first and resolve_layers(b, options) returns second {
-    one = layering.rank(a, first.answers.spellings)
-    other = layering.rank(b, second.answers.spellings)
-    a_bodies = respell(one.bodies, first.answers.spellings)
-    b_bodies = respell(other.bodies, second.answers.spellings)
-    same_standard(first.answers.spellings, second.answers.spellings, a, b, true)
-    same_declarations(a, b, first.answers.spellings, second.answers.spellings)
-    ranks_the_same(one, other, a, b, first.answers.spellings, second.answers.spellings)
-    ranks_by_standard(other, b, second.answers.spellings)
-    respells_as_well(a_bodies, one.bodies, first.answers.spellings, second.answers.spellings)
-    respells_nearly(
-      a_bodies,
-      b_bodies,
-      one.bodies,
-      other.bodies,
-      second.answers.spellings,
-      Map(),
-      second.answers.outcomes,
-    )
-    near_outcomes(
-      first.answers.outcomes,
-      second.answers.outcomes,
-      a_bodies,
-      b_bodies,
-      Map(),
-      options,
-    )
-    near_answers(first, second, name)
-  }
+  respells_layers(a, b, options, name)
 }
 
 // They differ only in how their placeholders spell names, as do those of the next four functions.
@@ -841,6 +577,18 @@ spec fn has_same_names(a: Layer, b: Layer) -> Bool {
   opaque
   every name: Text {
     a.count_of(name) == b.count_of(name) and a.outside.has(name) == b.outside.has(name)
+  }
+}
+
+// `outcomes` is what `a` works out to, which says what's used even if the total is refused.
+spec fn have_same_used_texts(a: [Layer], b: [Layer], options: Options, outcomes: Outcomes) -> Bool {
+  if not layering.has_duplicates(a, options.loose_names)
+      and layering.highest_spellings(a, options.loose_names) returns spellings {
+    differ_only_where_unused(a, b, spellings, outcomes)
+      and if layering.rank(a, spellings) returns ranking
+          and respell(ranking.bodies, spellings) returns bodies {
+            meaning.is_solution(outcomes, bodies, Map(), options)
+          }
   }
 }
 

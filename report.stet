@@ -59,3 +59,41 @@ spec fn Report.is_like_where_declared(self, other: Report, declared: [Text]) -> 
 spec fn Report.is_like_where_labeled(self, other: Report) -> Bool {
   @is_like(other, @labels.map(label => label is none))
 }
+
+// How a whole call ends. Only a refusal for a layer's duplicates has a label.
+type Verdict = resolved(Report) | duplicates((List<Text>, Text?)) | over_total(Size)
+
+fn verdict(
+  settings: [(Text, Text)],
+  outside: Map<Text, Text>,
+  options: Options,
+  name: Text,
+) -> Verdict {
+  resolved = resolve(settings, outside, options) catch refusal {
+    return match refusal {
+      DuplicateNames(repeated) => :duplicates((repeated.names, none))
+      TotalTooLong(total) => :over_total(total.limit)
+    }
+  }
+
+  :resolved(report(resolved, name))
+}
+
+fn layered_verdict(layers: [Layer], options: Options, name: Text) -> Verdict {
+  resolved = resolve_layers(layers, options) catch refusal {
+    return match refusal {
+      DuplicatesInLayer(repeated) => :duplicates((repeated.names, repeated.label))
+      TotalTooLong(total) => :over_total(total.limit)
+    }
+  }
+
+  :resolved(layered_report(resolved, name))
+}
+
+spec fn Verdict.without_layers(self) -> Verdict {
+  match self {
+    :resolved(told) => :resolved(told.without_layers())
+    :duplicates((names, _)) => :duplicates((names, none))
+    :over_total(_) => self
+  }
+}

@@ -1,4 +1,5 @@
-// Why two lists of layers that differ only in what doesn't matter have the same solution.
+// Why two lists of layers that differ only in what doesn't matter have the same solution, and why
+// an outside value that wins is kept.
 
 part of proved
 
@@ -264,8 +265,82 @@ proof fn same_answers(first: ResolvedLayers, second: ResolvedLayers, name: Text)
   }
 }
 
-proof fn reordered_is_alike(a: Layer, b: Layer) {
-  require is_reordered(a, b)
+proof fn solves_alike(a: [Layer], b: [Layer], options: Options, outcomes: Outcomes, name: Text) {
+  require are_alike(a, b) and have_same_used_texts(a, b, options, outcomes)
 
-  claim has_same_names(a, b) and every name: Text { has_same_text(a, b, name) }
+  claim not (resolve_layers(a, options) returns _ and resolve_layers(b, options) fails _)
+  claim not (resolve_layers(a, options) fails _ and resolve_layers(b, options) returns _)
+  claim if resolve_layers(a, options) fails first and resolve_layers(b, options) fails second {
+    first == second
+  }
+
+  claim if resolve_layers(a, options) returns first and resolve_layers(b, options) returns second {
+    layered_report(first, name) == layered_report(second, name)
+  }
+
+  same_layout(a, b, options.loose_names)
+  if resolve_layers(a, options) fails DuplicatesInLayer(one)
+      and resolve_layers(b, options) fails DuplicatesInLayer(other) {
+    same_refusal(one, other, a, b, options.loose_names)
+  }
+
+  // What solves `a` solves `b` too, with the same total, and each has only one solution.
+  if not layering.has_duplicates(a, options.loose_names)
+      and layering.highest_spellings(a, options.loose_names) returns a_spellings
+      and layering.highest_spellings(b, options.loose_names) returns b_spellings
+      and layering.rank(a, a_spellings) returns a_ranking
+      and layering.rank(b, b_spellings) returns b_ranking
+      and respell(a_ranking.bodies, a_spellings) returns one
+      and respell(b_ranking.bodies, b_spellings) returns other {
+    same_standard(a_spellings, b_spellings, a, b, options.loose_names)
+    same_declarations(a, b, a_spellings, b_spellings)
+    ranks_alike(outcomes, a_ranking, b_ranking, a, b, a_spellings, b_spellings)
+    respells_alike(one, other, a_ranking.bodies, b_ranking.bodies, a_spellings, b_spellings)
+    keeps_solution(outcomes, one, other, Map(), options)
+    if resolve_layers(a, options) returns first {
+      is_only_solution(first.answers.outcomes, outcomes, one, options)
+    }
+
+    if resolve_layers(b, options) returns second {
+      is_only_solution(second.answers.outcomes, outcomes, other, options)
+      if resolve_layers(a, options) returns first { same_answers(first, second, name) }
+    }
+  }
+}
+
+proof fn keeps_outside_value(
+  layers: [Layer],
+  options: Options,
+  at: Size,
+  name: Text,
+  asked: Text,
+  text: Text,
+) {
+  require at < layers.size and layers[at].outside.get(name) == text
+  require is_same(name, asked, options.loose_names)
+  require every higher in at + 1..layers.size {
+    not has_name(layers[higher].names(), asked, options.loose_names)
+  }
+
+  require text.size <= options.max_length or every layer in layers {
+    not has_name(names_of(layer.settings), asked, options.loose_names)
+  }
+
+  claim if resolve_layers(layers, options) returns resolved { resolved.get(asked) == text }
+
+  if resolve_layers(layers, options) returns resolved {
+    spellings = resolved.answers.spellings
+    id = Id { name: spellings.standard(asked) }
+    ranking = layering.rank(layers, spellings)
+    matches_by_standard(spellings, layers, asked, options.loose_names)
+    prove layers[at].names().has(name)
+    highest_is_first(layers, spellings, id.name, at, 0)
+    body = ranking.bodies.get(id) else never
+    own = layering.spelled(ranking.other_spellings, id)
+    prove layering.is_body_of(body, id, own, layers, spellings, at)
+    prove layers[at].names().has(own) and own == name
+    kept = respell(ranking.bodies, spellings).get(id) else never
+    prove kept == body
+    prove meaning.is_right(id, kept, resolved.answers.outcomes, options)
+  }
 }

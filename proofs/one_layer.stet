@@ -165,3 +165,63 @@ proof fn same_apart_from_labels(plain: Resolved, layered: ResolvedLayers, name: 
     )
   }
 }
+
+proof fn answers_like_flat(layer: Layer, options: Options, name: Text) {
+  require not extends_any(layer, options.loose_names)
+
+  claim not (resolve(layer.settings, layer.outside, options) returns _
+    and resolve_layers([layer], options) fails _)
+  claim not (resolve(layer.settings, layer.outside, options) fails _
+    and resolve_layers([layer], options) returns _)
+  claim if resolve(layer.settings, layer.outside, options) fails first
+      and resolve_layers([layer], options) fails second {
+    match first {
+      DuplicateNames(one) => second is DuplicatesInLayer(other) and one.names == other.names
+      TotalTooLong(one) => second is TotalTooLong(other) and one == other
+    }
+  }
+
+  claim if resolve(layer.settings, layer.outside, options) returns plain
+      and resolve_layers([layer], options) returns layered {
+    report(plain, name) == layered_report(layered, name).without_layers()
+  }
+
+  if resolve(layer.settings, layer.outside, options) fails DuplicateNames(one)
+      and resolve_layers([layer], options) fails DuplicatesInLayer(other) {
+    same_names(one.names, other.names)
+  }
+
+  if not layer.has_duplicates(options.loose_names)
+      and layering.highest_spellings([layer], options.loose_names) returns spellings
+      and layering.rank([layer], spellings) returns ranking
+      and respell(ranking.bodies, spellings) returns ranked
+      and spelling.as_declared(
+        names_of(layer.settings.sorted()),
+        layer.outside,
+        options.loose_names,
+      ) returns flat_spellings
+      and declaration.parse_all(layer.settings.sorted()) returns written
+      and respell(written, flat_spellings) returns flat {
+    ignores_order(names_of(layer.settings.sorted()) + layer.outside.keys(), layer.names())
+    chooses_like_flat(layer, spellings, options.loose_names)
+    same_choice(spellings, flat_spellings, layer.names(), options.loose_names)
+    respells_as_well(flat, written, flat_spellings, spellings)
+    prove are_from_layer(layer, spellings, ranking, ranked, written, flat, options.loose_names)
+    if resolve_layers([layer], options) returns layered {
+      solves_like_flat(
+        layer, spellings, ranking, ranked, written, flat, layered.answers.outcomes, options,
+      )
+    }
+
+    if resolve(layer.settings, layer.outside, options) returns plain {
+      solves_like_flat(
+        layer, spellings, ranking, ranked, written, flat, plain.answers.outcomes, options,
+      )
+      if resolve_layers([layer], options) returns layered {
+        is_only_solution(plain.answers.outcomes, layered.answers.outcomes, ranked, options)
+        keeps_spellings(layer, spellings, ranking)
+        same_apart_from_labels(plain, layered, name)
+      }
+    }
+  }
+}

@@ -494,3 +494,87 @@ proof fn same_texts(a: Outcomes, b: Outcomes) {
     prove is_near_at(Id { name }, a, b)
   }
 }
+
+proof fn respells_settings(
+  a: [(Text, Text)],
+  b: [(Text, Text)],
+  outside: Map<Text, Text>,
+  options: Options,
+  name: Text,
+) {
+  require options.loose_names and are_same_settings(a, b)
+
+  claim if resolve(a, outside, options) returns first
+      and resolve(b, outside, options) returns second {
+    report(first, name).is_like_where_declared(report(second, name), given_names(b, outside))
+  }
+
+  if resolve(a, outside, options) returns first and resolve(b, outside, options) returns second {
+    a_written = declaration.parse_all(a.sorted())
+    b_written = declaration.parse_all(b.sorted())
+    a_bodies = respell(a_written, first.answers.spellings)
+    b_bodies = respell(b_written, second.answers.spellings)
+    keeps_names(a, b)
+    ignores_order(given_names(a, outside), given_names(b, outside))
+    same_choice(first.answers.spellings, second.answers.spellings, given_names(a, outside), true)
+    parses_in_any_order(a_written, a)
+    parses_in_any_order(b_written, b)
+    parses_all_the_same(a_written, b_written, a, b)
+    respells_as_well(a_bodies, a_written, first.answers.spellings, second.answers.spellings)
+    prove every given in given_names(b, outside) { is_standard(given, second.answers.spellings) }
+    prove every id: Id {
+      second.answers.outcomes.has(id) == (id.rank == 0 and given_names(b, outside).has(id.name))
+    }
+
+    respells_nearly(
+      a_bodies, b_bodies, a_written, b_written, second.answers.spellings, outside,
+      second.answers.outcomes,
+    )
+    near_outcomes(
+      first.answers.outcomes, second.answers.outcomes, a_bodies, b_bodies, outside, options,
+    )
+    extends_nothing(a_bodies, a_written, a, first.answers.spellings)
+    names_only_winners(first.answers.outcomes, a_bodies, outside, options)
+    near_plain_answers(first, second, name, given_names(b, outside))
+  }
+}
+
+proof fn respells_layers(a: [Layer], b: [Layer], options: Options, name: Text) {
+  require options.loose_names and are_same_layers(a, b)
+
+  claim if resolve_layers(a, options) returns first and resolve_layers(b, options) returns second {
+    layered_report(first, name).is_like_where_labeled(layered_report(second, name))
+  }
+
+  prove every at in 0..a.size { has_same_spellings(a[at], b[at]) }
+
+  if resolve_layers(a, options) returns first and resolve_layers(b, options) returns second {
+    one = layering.rank(a, first.answers.spellings)
+    other = layering.rank(b, second.answers.spellings)
+    a_bodies = respell(one.bodies, first.answers.spellings)
+    b_bodies = respell(other.bodies, second.answers.spellings)
+    same_standard(first.answers.spellings, second.answers.spellings, a, b, true)
+    same_declarations(a, b, first.answers.spellings, second.answers.spellings)
+    ranks_the_same(one, other, a, b, first.answers.spellings, second.answers.spellings)
+    ranks_by_standard(other, b, second.answers.spellings)
+    respells_as_well(a_bodies, one.bodies, first.answers.spellings, second.answers.spellings)
+    respells_nearly(
+      a_bodies,
+      b_bodies,
+      one.bodies,
+      other.bodies,
+      second.answers.spellings,
+      Map(),
+      second.answers.outcomes,
+    )
+    near_outcomes(
+      first.answers.outcomes,
+      second.answers.outcomes,
+      a_bodies,
+      b_bodies,
+      Map(),
+      options,
+    )
+    near_answers(first, second, name)
+  }
+}

@@ -78,23 +78,6 @@ proof fn solves(
   }
 }
 
-proof fn is_within_limits(
-  outcomes: Outcomes,
-  bodies: Map<Id, Body>,
-  outside: Map<Text, Text>,
-  options: Options,
-  id: Id,
-) {
-  require meaning.is_solution(outcomes, bodies, outside, options)
-
-  claim if outcomes.get(id) is some(:value(value)) {
-    value.depth <= options.max_depth
-      and (value.text.size <= options.max_length
-        or outside.has(id.name)
-        or bodies.get(id) is some(:outside(_)))
-  }
-}
-
 // `b` has each of the values in `a` that's less deep than `depth`, unless it doesn't use it.
 spec fn has_values_below(a: Outcomes, b: Outcomes, depth: Int) -> Bool {
   every id: Id {
