@@ -1,4 +1,8 @@
-// Laws about several calls. This file is only here for its proofs, and users can't import it.
+// The package's promises about several calls, by subject. Those about one call are the claims in
+// placeholders.stet. This file is only here for its proofs, and users can't import it.
+//
+// A law is its `require` and `claim` lines. The steps after them only guide the prover, and the
+// long ones are in proofs/. report.stet defines how the results of two calls are compared.
 
 part report
 part proofs/braces, proofs/escapes
@@ -23,6 +27,8 @@ import ./placeholders {
 }
 import ./spelling { Spellings, has_clash, has_name, is_clashing, is_same }
 import ./template { Piece, body_of, escaped, lead_of, spelling_of }
+
+// ---- Order --------------------------------------------------------------------------------------
 
 // The whole result is the same, so every value and every failure that's read from it is too.
 pub proof fn order_is_ignored(
@@ -60,6 +66,93 @@ pub proof fn outside_order_is_ignored(
   reorders_outside(settings, b, a, options, name)
 }
 
+// Nor does the order of the names within a layer matter.
+pub proof fn order_in_a_layer_is_ignored(a: [Layer], b: [Layer], options: Options, name: Text) {
+  require a.size == b.size and every at in 0..a.size { is_reordered(a[at], b[at]) }
+
+  claim layered_verdict(a, options, name) == layered_verdict(b, options, name)
+
+  reorders_layers(a, b, options, name)
+  reorders_layers(b, a, options, name)
+}
+
+// ---- Length -------------------------------------------------------------------------------------
+
+// No setting is longer than `max_length`. An outside value may be.
+pub proof fn no_text_is_too_long(
+  settings: [(Text, Text)],
+  outside: Map<Text, Text>,
+  options: Options,
+  name: Text,
+) {
+  require not has_name(outside.keys(), name, options.loose_names)
+
+  claim if resolve(settings, outside, options) returns resolved
+      and resolved.get(name) returns text {
+    text.size <= options.max_length
+  }
+
+  limits_text(settings, outside, options, name)
+}
+
+// Nor is one in layers, even if an outside value wins for it.
+pub proof fn no_layered_text_is_too_long(layers: [Layer], options: Options, name: Text) {
+  require any layer in layers {
+    has_name(names_of(layer.settings), name, options.loose_names)
+  }
+
+  claim if resolve_layers(layers, options) returns resolved and resolved.get(name) returns text {
+    text.size <= options.max_length
+  }
+
+  limits_layered_text(layers, options, name)
+}
+
+// ---- Failures -----------------------------------------------------------------------------------
+
+// A tool that goes ahead when `failed_names()` is empty gets a text for every setting. And it's
+// only held up by a name that's one of its settings, and really has no text.
+pub proof fn failed_names_can_be_trusted(
+  settings: [(Text, Text)],
+  outside: Map<Text, Text>,
+  options: Options,
+  name: Text,
+) {
+  claim if resolve(settings, outside, options) returns resolved
+      and resolved.failed_names() returns failed {
+    is_setting = settings.any(setting => setting.0 == name)
+    (if is_setting and failed.is_empty() { resolved.get(name) succeeds })
+      and if failed.has(name) { is_setting and resolved.get(name) fails _ }
+  }
+}
+
+// ---- Escaped text -------------------------------------------------------------------------------
+
+pub proof fn plain_text_needs_no_escape(text: Str) {
+  require text.size > 0 and every byte in text.bytes { byte is not '$' | '{' | '}' }
+
+  claim placeholders.escape(text) == text
+}
+
+// Wherever text or a message may come, at any depth of fallbacks, escaped text only adds itself to
+// that. It opens and closes nothing, a lone "$" before it is kept, and what follows is read as
+// usual.
+pub proof fn escaped_text_is_only_text(before: [u8], text: [u8], after: [u8]) {
+  spec reader = Reader {}.after(before)
+
+  require Reader {}.after(before).takes_text()
+
+  claim grammar.read(before + escaped(text) + after)
+    == Reader { ..reader.keeping_dollar().adding(text), at: reader.at + escaped(text).size }.after(
+      after
+    ).finish()
+
+  // The three stretches are read one after another, and the middle one only adds its text.
+  begins_safely(text, after)
+  reads_in_turn(Reader {}, before, escaped(text) + after)
+  reads_escaped(reader, text, after)
+}
+
 // Whatever the other settings hold, and whether or not they fail.
 pub proof fn escaped_text_resolves_to_itself(
   settings: [(Text, Text)],
@@ -84,31 +177,6 @@ pub proof fn escaped_text_resolves_to_itself(
     expands_each(settings, outside, options)
     uses_text(name, source, text, resolved.answers, options)
   }
-}
-
-// Wherever text or a message may come, at any depth of fallbacks, escaped text only adds itself to
-// that. It opens and closes nothing, a lone "$" before it is kept, and what follows is read as
-// usual.
-pub proof fn escaped_text_is_only_text(before: [u8], text: [u8], after: [u8]) {
-  spec reader = Reader {}.after(before)
-
-  require Reader {}.after(before).takes_text()
-
-  claim grammar.read(before + escaped(text) + after)
-    == Reader { ..reader.keeping_dollar().adding(text), at: reader.at + escaped(text).size }.after(
-      after
-    ).finish()
-
-  // The three stretches are read one after another, and the middle one only adds its text.
-  begins_safely(text, after)
-  reads_in_turn(Reader {}, before, escaped(text) + after)
-  reads_escaped(reader, text, after)
-}
-
-pub proof fn plain_text_needs_no_escape(text: Str) {
-  require text.size > 0 and every byte in text.bytes { byte is not '$' | '{' | '}' }
-
-  claim placeholders.escape(text) == text
 }
 
 // "${unset:-" + escape(text) + "}" resolves to the text.
@@ -196,6 +264,8 @@ pub proof fn escaped_text_is_kept_between_templates(
   }
 }
 
+// ---- Balanced braces ----------------------------------------------------------------------------
+
 // Wherever text or a message may come, at any depth of fallbacks, text whose braces are balanced
 // only adds itself to that. So none of it is lost, and none ends up outside its placeholder.
 pub proof fn balanced_text_is_only_text(before: [u8], text: [u8], after: [u8]) {
@@ -281,104 +351,7 @@ pub proof fn balanced_text_never_leaks(
   }
 }
 
-// It's some text with no "$", in which each "}" has a "{" before it, and none is left over.
-spec fn is_balanced(text: [u8]) -> Bool {
-  text.size > 0
-    and not text.has('$')
-    and text.count_of('}') == text.count_of('{')
-    and every end in 0..text.size { text[..end].count_of('}') <= text[..end].count_of('{') }
-}
-
-spec fn in_placeholder(name: [u8], marker: [u8], rest: [u8]) -> [u8] {
-  `${`.bytes + name + marker + rest + "}".bytes
-}
-
-// A placeholder can spell this name, and nobody has declared it.
-spec fn is_unset(
-  name: Text,
-  settings: [(Text, Text)],
-  outside: Map<Text, Text>,
-  options: Options,
-) -> Bool {
-  grammar.is_name(name) and not has_name(given_names(settings, outside), name, options.loose_names)
-}
-
-pub proof fn no_text_is_too_long(
-  settings: [(Text, Text)],
-  outside: Map<Text, Text>,
-  options: Options,
-  name: Text,
-) {
-  require not has_name(outside.keys(), name, options.loose_names)
-
-  claim if resolve(settings, outside, options) returns resolved
-      and resolved.get(name) returns text {
-    text.size <= options.max_length
-  }
-
-  limits_text(settings, outside, options, name)
-}
-
-// A tool that goes ahead when `failed_names()` is empty gets a text for every setting. And it's
-// only held up by a name that's one of its settings, and really has no text.
-pub proof fn failed_names_can_be_trusted(
-  settings: [(Text, Text)],
-  outside: Map<Text, Text>,
-  options: Options,
-  name: Text,
-) {
-  claim if resolve(settings, outside, options) returns resolved
-      and resolved.failed_names() returns failed {
-    is_setting = settings.any(setting => setting.0 == name)
-    (if is_setting and failed.is_empty() { resolved.get(name) succeeds })
-      and if failed.has(name) { is_setting and resolved.get(name) fails _ }
-  }
-}
-
-pub proof fn unused_text_is_ignored(
-  a: [Layer],
-  b: [Layer],
-  options: Options,
-  outcomes: Outcomes,
-  name: Text,
-) {
-  require are_alike(a, b) and have_same_used_texts(a, b, options, outcomes)
-
-  claim layered_verdict(a, options, name) == layered_verdict(b, options, name)
-
-  solves_alike(a, b, options, outcomes, name)
-}
-
-pub proof fn order_in_a_layer_is_ignored(a: [Layer], b: [Layer], options: Options, name: Text) {
-  require a.size == b.size and every at in 0..a.size { is_reordered(a[at], b[at]) }
-
-  claim layered_verdict(a, options, name) == layered_verdict(b, options, name)
-
-  reorders_layers(a, b, options, name)
-  reorders_layers(b, a, options, name)
-}
-
-pub proof fn one_layer_is_like_resolve(layer: Layer, options: Options, name: Text) {
-  require not extends_any(layer, options.loose_names)
-
-  claim verdict(layer.settings, layer.outside, options, name)
-    == layered_verdict([layer], options, name).without_layers()
-
-  answers_like_flat(layer, options, name)
-}
-
-// That includes a setting for which an outside value wins.
-pub proof fn no_layered_text_is_too_long(layers: [Layer], options: Options, name: Text) {
-  require any layer in layers {
-    has_name(names_of(layer.settings), name, options.loose_names)
-  }
-
-  claim if resolve_layers(layers, options) returns resolved and resolved.get(name) returns text {
-    text.size <= options.max_length
-  }
-
-  limits_layered_text(layers, options, name)
-}
+// ---- Layers -------------------------------------------------------------------------------------
 
 // Whatever is below it, the highest outside value comes back as it was given, and isn't scanned.
 // With `loose_names`, that's so in whichever spelling it's asked for.
@@ -405,18 +378,38 @@ pub proof fn winning_outside_value_is_kept(
   keeps_outside_value(layers, options, at, name, asked, text)
 }
 
+// Replacing the texts of the declarations that aren't used changes nothing.
+pub proof fn unused_text_is_ignored(
+  a: [Layer],
+  b: [Layer],
+  options: Options,
+  outcomes: Outcomes,
+  name: Text,
+) {
+  require are_alike(a, b) and have_same_used_texts(a, b, options, outcomes)
+
+  claim layered_verdict(a, options, name) == layered_verdict(b, options, name)
+
+  solves_alike(a, b, options, outcomes, name)
+}
+
+// One layer gives what `resolve` does, unless a template names its own setting.
+pub proof fn one_layer_is_like_resolve(layer: Layer, options: Options, name: Text) {
+  require not extends_any(layer, options.loose_names)
+
+  claim verdict(layer.settings, layer.outside, options, name)
+    == layered_verdict([layer], options, name).without_layers()
+
+  answers_like_flat(layer, options, name)
+}
+
+// ---- Loose names --------------------------------------------------------------------------------
+
 // What `is_same` means with `loose_names`, without the key by which it's worked out.
 pub proof fn only_case_and_marks_are_ignored(a: Text, b: Text) {
   claim is_same(a, b, true)
     == (a.size == b.size
       and every at in 0..a.size { are_interchangeable(a.bytes[at], b.bytes[at]) })
-}
-
-spec fn are_interchangeable(a: u8, b: u8) -> Bool {
-  a == b
-    or (a is '.' | '-' | '_' and b is '.' | '-' | '_')
-    or (a is 'A'..='Z' and b is 'a'..='z' and a - 'A' == b - 'a')
-    or (a is 'a'..='z' and b is 'A'..='Z' and a - 'a' == b - 'A')
 }
 
 pub proof fn any_spelling_can_be_asked_for(
@@ -458,6 +451,7 @@ pub proof fn any_spelling_can_be_asked_for_in_layers(
   }
 }
 
+// A setting is listed once, as its highest template spells it.
 pub proof fn highest_template_is_listed(
   layers: [Layer],
   options: Options,
@@ -485,6 +479,7 @@ pub proof fn highest_template_is_listed(
   }
 }
 
+// A placeholder's spelling changes nothing but how a missing name is spelled.
 pub proof fn placeholder_spelling_is_ignored(
   a: [(Text, Text)],
   b: [(Text, Text)],
@@ -517,54 +512,32 @@ pub proof fn placeholder_spelling_is_ignored_in_layers(
   respells_layers(a, b, options, name)
 }
 
-// They differ only in how their placeholders spell names, as do those of the next four functions.
-spec fn are_same_layers(a: [Layer], b: [Layer]) -> Bool {
-  a.size == b.size and every at in 0..a.size {
-    a[at].label == b[at].label
-      and a[at].outside == b[at].outside
-      and are_same_settings(a[at].settings, b[at].settings)
-  }
-}
-
-spec fn are_same_settings(a: [(Text, Text)], b: [(Text, Text)]) -> Bool {
-  a.size == b.size
-    and every at in 0..a.size { a[at].0 == b[at].0 and is_same_template(a[at].1, b[at].1) }
-}
-
-spec fn is_same_template(a: Text, b: Text) -> Bool {
-  opaque
-  a == b
-    or (template.parse(a) returns one
-      and template.parse(b) returns other
-      and are_same_pieces(one, other))
-}
-
-spec fn are_same_pieces(a: [Piece], b: [Piece]) -> Bool {
-  a.size == b.size and every at in 0..a.size { is_same_piece(a[at], b[at]) }
-}
-
-spec fn is_same_piece(a: Piece, b: Piece) -> Bool {
-  :placeholder(one) = a else return a == b
-  b is :placeholder(other)
-    and is_same(one.name, other.name, true)
-    and one.if_missing == other.if_missing
-}
-
-// One of its templates names its own setting.
-spec fn extends_any(layer: Layer, is_loose: Bool) -> Bool {
-  any setting in layer.settings {
-    template.parse(setting.1) returns pieces and mentions(pieces, setting.0, is_loose)
-  }
-}
-
-spec fn mentions(pieces: [Piece], name: Text, is_loose: Bool) -> Bool {
-  any piece in pieces {
-    piece is :placeholder(placeholder) and is_same(placeholder.name, name, is_loose)
-  }
-}
+// The rest of this file defines the terms that the claims use.
 
 spec fn is_reordered(a: Layer, b: Layer) -> Bool {
   a.label == b.label and is_permutation(a.settings, b.settings) and a.outside == b.outside
+}
+
+spec fn in_placeholder(name: [u8], marker: [u8], rest: [u8]) -> [u8] {
+  `${`.bytes + name + marker + rest + "}".bytes
+}
+
+// A placeholder can spell this name, and nobody has declared it.
+spec fn is_unset(
+  name: Text,
+  settings: [(Text, Text)],
+  outside: Map<Text, Text>,
+  options: Options,
+) -> Bool {
+  grammar.is_name(name) and not has_name(given_names(settings, outside), name, options.loose_names)
+}
+
+// It's some text with no "$", in which each "}" has a "{" before it, and none is left over.
+spec fn is_balanced(text: [u8]) -> Bool {
+  text.size > 0
+    and not text.has('$')
+    and text.count_of('}') == text.count_of('{')
+    and every end in 0..text.size { text[..end].count_of('}') <= text[..end].count_of('{') }
 }
 
 // They can differ only in their declarations' texts, and in the order within a layer.
@@ -610,4 +583,57 @@ spec fn differ_only_where_unused(
 spec fn has_same_text(a: Layer, b: Layer, name: Text) -> Bool {
   a.outside.get(name) == b.outside.get(name)
     and every setting in a.settings { setting.0 != name or b.settings.has(setting) }
+}
+
+// One of its templates names its own setting.
+spec fn extends_any(layer: Layer, is_loose: Bool) -> Bool {
+  any setting in layer.settings {
+    template.parse(setting.1) returns pieces and mentions(pieces, setting.0, is_loose)
+  }
+}
+
+spec fn mentions(pieces: [Piece], name: Text, is_loose: Bool) -> Bool {
+  any piece in pieces {
+    piece is :placeholder(placeholder) and is_same(placeholder.name, name, is_loose)
+  }
+}
+
+spec fn are_interchangeable(a: u8, b: u8) -> Bool {
+  a == b
+    or (a is '.' | '-' | '_' and b is '.' | '-' | '_')
+    or (a is 'A'..='Z' and b is 'a'..='z' and a - 'A' == b - 'a')
+    or (a is 'a'..='z' and b is 'A'..='Z' and a - 'a' == b - 'A')
+}
+
+// They differ only in how their placeholders spell names, as do those of the next four functions.
+spec fn are_same_layers(a: [Layer], b: [Layer]) -> Bool {
+  a.size == b.size and every at in 0..a.size {
+    a[at].label == b[at].label
+      and a[at].outside == b[at].outside
+      and are_same_settings(a[at].settings, b[at].settings)
+  }
+}
+
+spec fn are_same_settings(a: [(Text, Text)], b: [(Text, Text)]) -> Bool {
+  a.size == b.size
+    and every at in 0..a.size { a[at].0 == b[at].0 and is_same_template(a[at].1, b[at].1) }
+}
+
+spec fn is_same_template(a: Text, b: Text) -> Bool {
+  opaque
+  a == b
+    or (template.parse(a) returns one
+      and template.parse(b) returns other
+      and are_same_pieces(one, other))
+}
+
+spec fn are_same_pieces(a: [Piece], b: [Piece]) -> Bool {
+  a.size == b.size and every at in 0..a.size { is_same_piece(a[at], b[at]) }
+}
+
+spec fn is_same_piece(a: Piece, b: Piece) -> Bool {
+  :placeholder(one) = a else return a == b
+  b is :placeholder(other)
+    and is_same(one.name, other.name, true)
+    and one.if_missing == other.if_missing
 }
