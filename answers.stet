@@ -1,8 +1,8 @@
 // What the results of `resolve` and `resolve_layers` share: how a name is looked up.
 
 import ./declaration { Id }
-import ./expansion { Outcomes }
 import ./failure { Trace }
+import ./outcome { Outcomes }
 import ./spelling { Spellings }
 
 pub type Answers { pub readonly outcomes: Outcomes, pub readonly spellings: Spellings }

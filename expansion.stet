@@ -5,102 +5,9 @@ part proofs/expansion, proofs/total
 import ./declaration { Body, Id, Template }
 import ./failure
 import ./meaning
-import ./template { Piece, Placeholder, SyntaxError }
-
-pub data Options {
-  // The most placeholders that may be followed in a row, from a setting down to plain text.
-  max_depth: Size = 64,
-  // The most bytes in one setting's finished text.
-  max_length: Size = 1 << 20,
-  // The most bytes in the texts of all the settings that resolve, added together.
-  max_total_length: Size = 64 << 20,
-  // Whether an empty value counts as missing to a placeholder that has a fallback or is required.
-  empty_is_missing: Bool = true,
-  // Whether names match whatever the case of A to Z, and whichever of ".", "-" and "_" they have.
-  loose_names: Bool = false,
-}
-
-// The texts of the settings that resolve would add up to more than this `max_total_length`.
-pub data TotalTooLong { limit: Size }
-
-TotalTooLong is Shown {
-  fn text(self) -> Text {
-    "the texts add up to more than max_total_length ({@limit} bytes)"
-  }
-}
-
-// `depth` is the longest run of placeholders that was followed to make the text. It's counted up
-// from the plain text, so it doesn't depend on which setting asked first.
-pub data Value { text: Text, depth: Size = 0 }
-
-// A problem in a setting's own template, as opposed to one in a setting that it refers to.
-pub type Fault = syntax(SyntaxError) | required(Requirement) | too_deep(Size) | too_long(Size)
-
-pub data Requirement { id: Id, message: Text }
-
-// A setting that's blocked records just the first name in its template that has no value. A chain
-// is found by following these links, so a thousand settings don't each store a thousand names.
-pub type Outcome =
-  | value(Value)
-  | blocked_by(Id)
-  | fault(Fault)
-  | unused  // Nothing has asked for it, so it hasn't been expanded.
-
-// The winners are kept by name, so that looking one up doesn't copy its name into an Id.
-pub data Outcomes { winners: Map<Text, Outcome> = Map(), lower: Map<Id, Outcome> = Map() }
-
-// A position in one of those maps.
-type OutcomeSlot = winner(Int) | lower(Int)
-
-pub fn Outcomes.find(self, id: Id) -> read Outcome? {
-  claim result == @get(id)
-
-  if id.rank == 0 { @winners.get(id.name) } else { @lower.get(id) }
-}
-
-// This is `find` for proofs, since a `proved require` mustn't call code (see placeholders.stet).
-pub spec fn Outcomes.get(self, id: Id) -> Outcome? {
-  if id.rank == 0 { @winners.get(id.name) } else { @lower.get(id) }
-}
-
-pub spec fn Outcomes.has(self, id: Id) -> Bool { @get(id) is not none }
-
-fn Outcomes.position(self, id: Id) -> OutcomeSlot? {
-  if id.rank == 0 {
-    :winner(try @winners.position(id.name))
-  } else {
-    :lower(try @lower.position(id))
-  }
-}
-
-fn Outcomes.value_at(self, slot: OutcomeSlot) -> read Outcome {
-  proved require @has_slot(slot)
-
-  match slot {
-    :winner(at) => @winners.value_at(at)
-    :lower(at) => @lower.value_at(at)
-  }
-}
-
-fn Outcomes.set_at(edit self, slot: OutcomeSlot, take outcome: Outcome) {
-  proved require @has_slot(slot)
-
-  match slot {
-    :winner(at) => @winners.value_at(at) = outcome
-    :lower(at) => @lower.value_at(at) = outcome
-  }
-}
-
-spec fn Outcomes.has_slot(self, slot: OutcomeSlot) -> Bool {
-  match slot {
-    :winner(at) => 0 <= at < @winners.size
-    :lower(at) => 0 <= at < @lower.size
-  }
-}
-
-pub spec fn has_value(outcomes: Outcomes, id: Id) -> Bool { outcomes.get(id) is some(:value(_)) }
-
-pub spec fn is_unused(outcomes: Outcomes, id: Id) -> Bool { outcomes.get(id) is some(:unused) }
+import ./options { Options, TotalTooLong }
+import ./outcome { Fault, Outcome, OutcomeSlot, Outcomes, Requirement, Value, has_value, is_unused }
+import ./template { Piece, Placeholder }
 
 // Every declaration has an outcome from the start. One that's waiting for another counts as
 // blocked.
@@ -449,7 +356,7 @@ fn step(piece: Piece, below: Id?, outcomes: Outcomes, options: Options) -> Step 
   }
 
   var text: Str = "", depth = 1, is_missing = true
-  if outcomes.look_up(name, below) is some(outcome) {
+  if find_target(outcomes, name, below) is some(outcome) {
     // A setting that has failed isn't missing, or a fallback would hide its failure.
     :value(found) = outcome else return :blocked_by(target(name, below))
     text = found.text
@@ -474,7 +381,7 @@ fn target(name: Str, below: Id?) -> Id {
   if below is some(id) and id.name == name { id } else { Id { name } }
 }
 
-// Returns the outcome of `target(name, below)`, without copying the name.
-fn Outcomes.look_up(self, name: Str, below: Id?) -> read Outcome? {
-  if below is some(id) and id.name == name { @find(id) } else { @winners.get(name) }
+// This is `outcomes.find(target(name, below))`, without copying the name.
+fn find_target(outcomes: Outcomes, name: Str, below: Id?) -> read Outcome? {
+  if below is some(id) and id.name == name { outcomes.find(id) } else { outcomes.winners.get(name) }
 }

@@ -1,8 +1,8 @@
 // Explains why a name has no value.
 
 import ./declaration { Id }
-import ./expansion { Outcomes, Requirement, has_value, is_unused }
 import ./line
+import ./outcome { Outcomes, Requirement, has_value, is_unused }
 import ./template { SyntaxError }
 
 // What's wrong with the last name in a failure's chain.

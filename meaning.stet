@@ -1,7 +1,8 @@
 // What a template means, in the README's terms. Only claims use this file, and none of it runs.
 
 import ./declaration { Body, Id }
-import ./expansion { Fault, Options, Outcome, Outcomes, Requirement, is_unused }
+import ./options { Options }
+import ./outcome { Fault, Outcome, Outcomes, Requirement, is_unused }
 import ./template { Piece, Placeholder }
 
 pub spec data Partial { text: List<u8>, depth: Int }

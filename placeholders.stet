@@ -18,13 +18,15 @@ import ./expansion
 import ./failure { Trace }
 import ./layering
 import ./meaning
+import ./options
+import ./outcome { is_unused }
 import ./spelling
 import ./template
 
-pub type Options = expansion.Options
+pub type Options = options.Options
 pub type DuplicateNames = duplicates.DuplicateNames
 pub type DuplicatesInLayer = duplicates.DuplicatesInLayer
-pub type TotalTooLong = expansion.TotalTooLong
+pub type TotalTooLong = options.TotalTooLong
 pub type Failure = failure.Failure
 pub type Layer = layering.Layer
 pub type LayeredFailure = failure.LayeredFailure
@@ -231,10 +233,8 @@ pub fn ResolvedLayers.origins(self, name: Str) -> List<Origin> {
 
   claim result.size == positions.size and every rank, origin in result {
     @labels.get(positions[rank]) == origin.label
-      and origin.is_used != expansion.is_unused(@answers.outcomes, Id {
-        name: @answers.spellings.standard(name),
-        rank,
-      })
+      and origin.is_used
+        != is_unused(@answers.outcomes, Id { name: @answers.spellings.standard(name), rank })
   }
 
   standard = @answers.spellings.standardize(name)

@@ -16,14 +16,14 @@ part proofs/uniqueness
 import ./answers { Answers }
 import ./declaration { Body, Id, Template, respell, respelled }
 import ./duplicates
-import ./expansion { Outcomes, TotalTooLong, has_value, is_unused }
 import ./failure { Reason, Trace }
 import ./grammar { Part, Reader, begins_with_separator, lone_brace }
 import ./layering { Layer, Ranking, declarers, given_names, names_of }
 import ./meaning { Meaning, Partial, stride, with_piece }
+import ./outcome { Outcomes, has_value, is_unused }
 import ./placeholders {
-  DuplicateNames, DuplicatesInLayer, Options, Origin, Resolved, ResolvedLayers, resolve,
-  resolve_layers,
+  DuplicateNames, DuplicatesInLayer, Options, Origin, Resolved, ResolvedLayers, TotalTooLong,
+  resolve, resolve_layers,
 }
 import ./spelling { Spellings, has_clash, has_name, is_clashing, is_same }
 import ./template { Piece, body_of, escaped, lead_of, spelling_of }
