@@ -47,7 +47,7 @@ fn duplicates_in(layer: Layer, is_loose: Bool) -> List<Text> {
   names = layer.settings.map(((name, _)) => name).sorted()
   proof gives_same_names(names, layer.settings, layer.outside)
 
-  // Without this step the search is long, and an importer has no saved proof of it.
+  // For strict importers, whose search would be long without this step (see proofs/strict.stet).
   proof sorts_names(names, layer.settings)
   find_duplicates(names, layer.outside, is_loose)
 }
@@ -57,7 +57,7 @@ pub fn find_duplicates(
   outside: Map<Text, Text>,
   is_loose: Bool,
 ) -> List<Text> {
-  proved require is_in_order(sorted_names)
+  proved require never_descends(sorted_names)
 
   spec given = sorted_names + outside.keys()
 
@@ -82,7 +82,7 @@ pub fn find_duplicates(
 
 // Returns the names that are given more than once in the very same spelling.
 fn find_repeats(sorted_names: [Text], outside: Map<Text, Text>) -> List<Text> {
-  proved require is_in_order(sorted_names)
+  proved require never_descends(sorted_names)
 
   claim result.is_empty()
     == (sorted_names.all_distinct(name => name)
@@ -129,8 +129,8 @@ pub spec fn is_ascending(names: [Text]) -> Bool {
   }
 }
 
-// This is `is_sorted`, for a `proved require`.
-spec fn is_in_order(names: [Text]) -> Bool {
+// For strict importers, this is `is_sorted` as a spec function (see proofs/strict.stet).
+spec fn never_descends(names: [Text]) -> Bool {
   every later in 0..names.size {
     every earlier in 0..later { names[earlier] <= names[later] }
   }

@@ -1,6 +1,8 @@
 // Expands every declaration that's used once, each after those that it needs.
+//
+// For strict importers, some functions here take a Start or a Turn (see proofs/strict.stet).
 
-part proofs/expansion, proofs/total
+part proofs/expansion, proofs/strict, proofs/total
 
 import ./declaration { Body, Id, Template }
 import ./failure
@@ -32,17 +34,6 @@ type Expansion {
 // A setting's positions in the Resolver's maps. It may wait once for each of its placeholders, and
 // its name may be long, so that's only looked up when it starts.
 type Slots { body: Int, outcome: OutcomeSlot }
-
-// These two hold nothing at run time. They're evidence of what `expand` and `take_turn` need, which
-// a `proved require` mustn't state (see placeholders.stet).
-type Start { resolver: ProofOnly<Resolver>, slot: ProofOnly<Size> }
-  claim @slot < @resolver.bodies.size and @resolver.bodies.entry_list()[@slot].key.rank == 0
-  claim @resolver.is_at_rest() and @resolver.has_counted()
-
-type Turn { resolver: ProofOnly<Resolver>, current: ProofOnly<Expansion> }
-  claim @resolver.can_resume(@current) and @resolver.has_counted()
-  claim @resolver.bodies.position(@current.id) == @current.slots.body
-    and @resolver.outcomes.position(@current.id) == @current.slots.outcome
 
 // Returns an outcome for each declaration and each outside value. Their names must differ.
 // It expands each winner, and a lower declaration only if a placeholder asks for it.

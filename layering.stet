@@ -83,16 +83,17 @@ fn setting_names(layers: [Layer], spellings: Spellings) -> Set<Text> {
 fn Ranking.add_layer(edit self, layers: [Layer], at: Size, spellings: Spellings) {
   proved require at < layers.size and layers[at].declares_once(spellings)
 
-  spec was_right = (old self).has_bodies_of(layers, spellings)
+  // For strict importers, this is in the claim's `if` and not required (see proofs/strict.stet).
+  spec had_right_bodies = (old self).has_bodies_of(layers, spellings)
 
-  claim if was_right { @has_bodies_of(layers, spellings) }
+  claim if had_right_bodies { @has_bodies_of(layers, spellings) }
   claim every name: Text {
     @has_added(old self, name, at, layers[at].declares(name, spellings))
   }
 
   layer = layers[at]
   for done, (name, source) in layer.settings {
-    invariant if was_right { @has_bodies_of(layers, spellings) }
+    invariant if had_right_bodies { @has_bodies_of(layers, spellings) }
     invariant every other: Text {
       @has_added(
         old self,
@@ -109,7 +110,7 @@ fn Ranking.add_layer(edit self, layers: [Layer], at: Size, spellings: Spellings)
 
   for name, text in layer.outside {
     // The bodies stay right, as they did for the templates.
-    invariant if was_right { @has_bodies_of(layers, spellings) }
+    invariant if had_right_bodies { @has_bodies_of(layers, spellings) }
     invariant every other: Text {
       @has_added(
         old self,
@@ -148,6 +149,7 @@ fn Ranking.add(
 ) {
   proved require id.rank == listed(@declaring, id.name).size
 
+  // For strict importers, these two conditions aren't required (see proofs/strict.stet).
   claim if (old self).has_bodies_of(layers, spellings)
       and is_body_of(body, id, name, layers, spellings, at) {
     @has_bodies_of(layers, spellings)
@@ -261,15 +263,16 @@ internal spec fn Layer.declares(self, name: Text, spellings: Spellings) -> Bool 
   @has_template(name, spellings) or any given, _ in @outside { spellings.standard(given) == name }
 }
 
-// `name` is spelled as it's declared.
-internal spec fn Layer.has_name(self, name: Text) -> Bool {
+// It declares a name in exactly this spelling. For strict importers, this is `@names().has(name)`
+// without the call of `keys` (see proofs/strict.stet).
+internal spec fn Layer.spells(self, name: Text) -> Bool {
   @settings.any(setting => setting.0 == name) or @outside.has(name)
 }
 
 // No two of its declarations have the same standard spelling.
 internal spec fn Layer.declares_once(self, spellings: Spellings) -> Bool {
   not @has_repeats() and every a: Text, b: Text {
-    if @has_name(a) and @has_name(b) and spellings.standard(a) == spellings.standard(b) { a == b }
+    if @spells(a) and @spells(b) and spellings.standard(a) == spellings.standard(b) { a == b }
   }
 }
 
@@ -277,7 +280,7 @@ pub proof fn each_declares_once(layers: [Layer], spellings: Spellings, is_loose:
   require are_standard(spellings, layers, is_loose) and not has_duplicates(layers, is_loose)
 
   claim every layer in layers { layer.declares_once(spellings) } by {
-    prove every name: Text { layer.has_name(name) == layer.names().has(name) }
+    prove every name: Text { layer.spells(name) == layer.names().has(name) }
   }
 }
 

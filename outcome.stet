@@ -61,7 +61,7 @@ pub fn Outcomes.set_at(edit self, slot: OutcomeSlot, take outcome: Outcome) {
 
 // The rest of this file defines the terms that the claims use.
 
-// This is `find` for proofs, since a `proved require` mustn't call code (see placeholders.stet).
+// For strict importers, this is `find` as a spec function (see proofs/strict.stet).
 pub spec fn Outcomes.get(self, id: Id) -> Outcome? {
   if id.rank == 0 { @winners.get(id.name) } else { @lower.get(id) }
 }

@@ -5,9 +5,7 @@
 
 pub module
 
-// A program that imports this package and says the same can't rely on a `proved require` that calls
-// ordinary code, even std's `keys` or `is_sorted`, or that has an `every` over a type with a Map in
-// it. Put such a condition in a type's claim, or in a claim's `if`. slow/strict.sh checks this.
+// A program that imports this package can say the same. proofs/strict.stet lists what that takes.
 must not panic
 must terminate
 
@@ -192,7 +190,7 @@ pub fn resolve_layers(layers: [Layer], options: Options = Options {}) -> Resolve
   spellings = layering.highest_spellings(layers, options.loose_names)
   proof spelling.standard_stays(spellings)
 
-  // A strict importer has no saved proofs, and can't find this one without the step.
+  // For strict importers, which can't find the proof without this step (see proofs/strict.stet).
   proof layering.each_declares_once(layers, spellings, options.loose_names)
   layering.Ranking { settings, bodies, declaring, other_spellings } =
     layering.rank(layers, spellings)

@@ -5,7 +5,7 @@ part of duplicates
 proof fn sorts_names(names: [Text], settings: [(Text, Text)]) {
   require names.is_sorted() and is_permutation(names, settings.map(setting => setting.0))
 
-  claim is_in_order(names)
+  claim never_descends(names)
   claim names.all_distinct(name => name) == settings.all_distinct(setting => setting.0)
 
   permutation_distinct(names, settings.map(setting => setting.0), name => name)

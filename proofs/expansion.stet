@@ -97,6 +97,7 @@ spec fn waits_in_turn(id: Id, outcomes: Outcomes, stack: [Expansion]) -> Bool {
   }
 }
 
+// Nothing is on the stack twice, and all but the top one have been started and wait their turn.
 spec fn is_in_order(outcomes: Outcomes, stack: [Expansion]) -> Bool {
   opaque
   (every later in 0..stack.size {
