@@ -28,13 +28,6 @@ SyntaxError is Shown {
   fn text(self) -> Text { "at byte {@offset} of the template, {@mistake.description}" }
 }
 
-// Blanks end a name so that "${ port }" is reported, and isn't taken for a name that nobody set.
-const ends_name = ascii_set_where(c => c <= ' ' or c is '\x7f' | '$' | '{' | '}' | ':')
-
-fn is_blank(c: Char) -> Bool {
-  c.is_space() or c is '\u{7f}'..='\u{9f}' | '\u{200b}' | '\u{2060}' | '\u{feff}'
-}
-
 // This stands for nothing, and keeps the characters on either side of it from being read together.
 // It begins with a brace because plain text is never escaped. If it began with "~", say, then a
 // text that ends in "~" could lose that to whatever came next.
@@ -88,6 +81,9 @@ pub fn parse(template: Str) -> List<Piece> fails SyntaxError {
     invariant grammar.read(template) == read_on(reader_at(at, pieces, open), template)
 
     spec reader = reader_at(at, pieces, open)
+
+    // Each fallback keeps its own count, which has to outlast the placeholders inside it. Outside
+    // any fallback there's no Open to edit, so the count is made in a local, and then dropped.
     var unpaired = open.last()?.unpaired else 0
     proof reads_literal(reader, template, not open.is_empty(), unpaired)
     (text, end) = read_text(template, at, is_in_braces: not open.is_empty(), edit unpaired)
@@ -125,14 +121,6 @@ pub fn parse(template: Str) -> List<Piece> fails SyntaxError {
   if open.last() is some(last) { fail SyntaxError { mistake: :unclosed, offset: last.offset } }
 
   pieces
-}
-
-spec fn opens_at(template: [u8], at: Int) -> Bool {
-  0 <= at < template.size - 1
-    and template[at] == '$'
-    and template[at + 1] == '{'
-    and not begins_with_separator(template[at + 1..])
-    and lone_brace(template[at..]) is none
 }
 
 fn has_separator_at(template: Str, at: Size) -> Bool {
@@ -256,19 +244,29 @@ fn read_placeholder(template: Str, start: Size) -> (Placeholder, Size) fails Syn
   }
 }
 
+// Blanks end a name so that "${ port }" is reported, and isn't taken for a name that nobody set.
+fn ends_name(c: Char) -> Bool {
+  c is '$' | '{' | '}' | ':' | '\0'..=' ' | '\u{7f}'..='\u{9f}'
+    or c is '\u{200b}' | '\u{2060}' | '\u{feff}'
+    or c.is_space()
+}
+
+// The ASCII part of that rule, which is quicker to search for.
+const ascii_name_ends = ascii_set_where(byte => ends_name(Char(byte)))
+
 // Returns the name that `source` begins with.
 fn leading_name(source: Str) -> Str {
   claim result.size <= source.size and result.bytes == source.bytes[..result.size]
   claim every at in 0..result.size { grammar.goes_on_name(source.bytes[at..]) }
   claim not grammar.goes_on_name(source.bytes[result.size..])
 
-  end = source.find_in(ends_name) else source.size
+  end = source.find_in(ascii_name_ends) else source.size
   if source[..end].is_ascii() { return source[..end] }
 
   for at in 0..end {
     invariant every earlier in 0..at { grammar.goes_on_name(source.bytes[earlier..]) }
 
-    if source.bytes.decode_char(at) is some((c, _)) and is_blank(c) { return source[..at] }
+    if source.bytes.decode_char(at) is some((c, _)) and ends_name(c) { return source[..at] }
   }
 
   source[..end]
@@ -291,45 +289,4 @@ pub spec fn spelling_of(byte: u8) -> [u8] {
     '}' => lone_close.bytes
     else => [byte]
   }
-}
-
-// Some text without its escapes, how many bytes it took up, and how many "{" are unpaired after it.
-spec data Literal { text: List<u8> = [], size: Int = 0, unpaired: Int }
-
-spec fn Literal.after(self, text: [u8], size: Int) -> Literal {
-  Literal { ..self, text: text + @text, size: size + @size }
-}
-
-// The text that `source` begins with.
-spec fn literal(source: [u8], is_in_braces: Bool, unpaired: Int) -> Literal {
-  decreases source.size
-
-  claim 0 <= result.size <= source.size
-  claim result.size == source.size
-    or (is_in_braces and source[result.size] == '}' and result.unpaired <= 0)
-    or opens_at(source, result.size)
-
-  if ends_literal(source, is_in_braces, unpaired) { return Literal { unpaired } }
-
-  first = token(source, unpaired)
-  literal(source[first.size..], is_in_braces, first.unpaired).after(first.text, first.size)
-}
-
-spec fn ends_literal(source: [u8], is_in_braces: Bool, unpaired: Int) -> Bool {
-  source.size == 0 or opens_at(source, 0) or (is_in_braces and source[0] == '}' and unpaired <= 0)
-}
-
-// The byte, escape or separator that `source` begins with.
-spec fn token(source: [u8], unpaired: Int) -> Literal {
-  require source.size > 0
-
-  claim 0 < result.size <= source.size
-
-  if begins_with_separator(source) { return Literal { size: 6, unpaired } }
-  if lone_brace(source) is some(brace) { return Literal { text: [brace], size: 5, unpaired } }
-
-  size = if source is ['$', '$' | '}', ..] { 2 } else { 1 }
-  byte = source[size - 1]
-  change = if byte == '{' { 1 } else if byte == '}' and unpaired > 0 { -1 } else { 0 }
-  Literal { text: [byte], size, unpaired: unpaired + change }
 }

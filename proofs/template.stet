@@ -2,6 +2,56 @@
 
 part of template
 
+// A placeholder's "${" is at `at`.
+spec fn opens_at(template: [u8], at: Int) -> Bool {
+  0 <= at < template.size - 1
+    and template[at] == '$'
+    and template[at + 1] == '{'
+    and not begins_with_separator(template[at + 1..])
+    and lone_brace(template[at..]) is none
+}
+
+// Some text without its escapes, how many bytes it took up, and how many "{" are unpaired after it.
+spec data Literal { text: List<u8> = [], size: Int = 0, unpaired: Int }
+
+spec fn Literal.after(self, text: [u8], size: Int) -> Literal {
+  Literal { ..self, text: text + @text, size: size + @size }
+}
+
+// The text that `source` begins with.
+spec fn literal(source: [u8], is_in_braces: Bool, unpaired: Int) -> Literal {
+  decreases source.size
+
+  claim 0 <= result.size <= source.size
+  claim result.size == source.size
+    or (is_in_braces and source[result.size] == '}' and result.unpaired <= 0)
+    or opens_at(source, result.size)
+
+  if ends_literal(source, is_in_braces, unpaired) { return Literal { unpaired } }
+
+  first = token(source, unpaired)
+  literal(source[first.size..], is_in_braces, first.unpaired).after(first.text, first.size)
+}
+
+spec fn ends_literal(source: [u8], is_in_braces: Bool, unpaired: Int) -> Bool {
+  source.size == 0 or opens_at(source, 0) or (is_in_braces and source[0] == '}' and unpaired <= 0)
+}
+
+// The byte, escape or separator that `source` begins with.
+spec fn token(source: [u8], unpaired: Int) -> Literal {
+  require source.size > 0
+
+  claim 0 < result.size <= source.size
+
+  if begins_with_separator(source) { return Literal { size: 6, unpaired } }
+  if lone_brace(source) is some(brace) { return Literal { text: [brace], size: 5, unpaired } }
+
+  size = if source is ['$', '$' | '}', ..] { 2 } else { 1 }
+  byte = source[size - 1]
+  change = if byte == '{' { 1 } else if byte == '}' and unpaired > 0 { -1 } else { 0 }
+  Literal { text: [byte], size, unpaired: unpaired + change }
+}
+
 // What the template is, if `reader` reads on from where it has got to.
 spec fn read_on(reader: Reader, template: [u8]) -> Reading {
   if 0 <= reader.at <= template.size {
