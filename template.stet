@@ -123,23 +123,6 @@ pub fn parse(template: Str) -> List<Piece> fails SyntaxError {
   pieces
 }
 
-fn has_separator_at(template: Str, at: Size) -> Bool {
-  proved require at <= template.size
-
-  claim result == begins_with_separator(template.bytes[at..])
-
-  template.bytes[at..].starts_with(separator)
-}
-
-fn lone_brace_at(template: Str, at: Size) -> Ascii? {
-  proved require at <= template.size
-
-  claim result == lone_brace(template.bytes[at..])
-
-  rest = template.bytes[at..]
-  if rest.starts_with(lone_open) { '{' } else if rest.starts_with(lone_close) { '}' } else { none }
-}
-
 // Reads literal text up to the next placeholder, or to the closing brace if it's inside one.
 // Returns it without its escapes, and where it ends. `unpaired` counts each "{" that awaits a "}".
 fn read_text(template: Str, start: Size, is_in_braces: Bool, edit unpaired: Size) -> (Text, Size) {
@@ -155,54 +138,89 @@ fn read_text(template: Str, start: Size, is_in_braces: Bool, edit unpaired: Size
     or (is_in_braces and template[result.1] == '}')
     or opens_at(template, result.1)
 
-  var text = "", copied = start, at = start
-  while at < template.size {
-    invariant text.size <= copied <= at  // So the text can't outgrow its limit.
-    invariant unpaired <= at
-    invariant whole == literal(template.bytes[at..], is_in_braces, unpaired)
-      .after(text.bytes + template.bytes[copied..at], at - start)
+  var scan = Scan { copied: start, at: start }
+  while scan.at < template.size {
+    invariant scan.text.size <= scan.copied <= scan.at  // So the text can't outgrow its limit.
+    invariant unpaired <= scan.at <= template.size
+    invariant template.is_boundary(scan.copied) and template.is_boundary(scan.at)
+    invariant whole == literal(template.bytes[scan.at..], is_in_braces, unpaired)
+      .after(scan.text.bytes + template.bytes[scan.copied..scan.at], scan.at - start)
 
-    plain = template.bytes[at..].find_in(syntax_bytes) else template.size - at
-    proof passes_plain(template.bytes[at..], plain, is_in_braces, unpaired)
-    prove template.bytes[at..][plain..] == template.bytes[at + plain..]
-    at += plain
-    if at == template.size { break }
+    rest = template.bytes[scan.at..]
+    plain = rest.find_in_or_end(syntax_bytes)
+    proof passes_plain(rest, plain, is_in_braces, unpaired)
+    prove rest[plain..] == template.bytes[scan.at + plain..]
+    scan.at += plain
+    if scan.at == template.size { break }
 
-    match template[at] {
-      '}' if unpaired > 0 => unpaired -= 1
-      '}' if is_in_braces => break
-      '{' if has_separator_at(template, at) => {
-        text.add(template[copied..at])
-        at += separator.size
-        copied = at
-        continue
+    match leading_symbol(rest[plain..]) {
+      :open => {
+        unpaired += 1
+        scan.at += 1
       }
-      '{' => unpaired += 1
-      '$' => match template.get(at + 1) {
-        some('{') if not has_separator_at(template, at + 1) => {
-          brace = lone_brace_at(template, at) else break
-          text.add(template[copied..at])
-          text.push(brace)
-          at += lone_open.size
-          copied = at
-          continue
-        }
-        some('$' | '}') => {
-          text.add(template[copied..at])
-          at += 1
-          copied = at
-          if template[at] == '}' and unpaired > 0 { unpaired -= 1 }
-        }
-        else => {}
+      :close if unpaired > 0 => {
+        unpaired -= 1
+        scan.at += 1
       }
-      else => {}
+      :close if is_in_braces => break
+      :close | :dollar => scan.at += 1
+      :placeholder => break
+      :escaped_dollar => scan.unescape(template, "$$", '$')
+      :escaped_close => {
+        scan.unescape(template, "$}", '}')
+        if unpaired > 0 { unpaired -= 1 }
+      }
+      :lone_open => scan.unescape(template, lone_open, '{')
+      :lone_close => scan.unescape(template, lone_close, '}')
+      :separator => scan.unescape(template, separator, none)
     }
-
-    at += 1
   }
 
-  text.add(template[copied..at])
-  (text, at)
+  scan.text.add(template[scan.copied..scan.at])
+  (scan.text, scan.at)
+}
+
+// How far `read_text` has got. The bytes from `copied` to `at` are only waiting to be added to
+// `text`, so that it's copied a run at a time.
+type Scan { text: Text = "", copied: Size, at: Size }
+
+// Passes the escape that's next, which has this `spelling`, and adds the `byte` that it stands for.
+inline fn Scan.unescape(edit self, template: Str, spelling: Str, byte: Ascii?) {
+  @text.add(template[@copied..@at])
+  if byte is some(meant) { @text.push(meant) }
+  @at += spelling.size
+  @copied = @at
+}
+
+// What a "$" or a brace can be the start of.
+type Symbol =
+  | open            // {
+  | close           // }
+  | dollar          // A "$" that's plain text.
+  | placeholder     // ${
+  | escaped_dollar  // $$
+  | escaped_close   // $}
+  | lone_open       // ${:(}
+  | lone_close      // ${:)}
+  | separator       // {${:}}
+
+// `source` has to begin with one of the `syntax_bytes`.
+inline fn leading_symbol(source: [u8]) -> Symbol {
+  proved require source.size > 0
+
+  if source[0] == '}' { return :close }
+  if source[0] == '{' {
+    return if source.starts_with(separator) { :separator } else { :open }
+  }
+
+  match source.get(1) {
+    some('$') => :escaped_dollar
+    some('}') => :escaped_close
+    some('{') if source.starts_with(lone_open) => :lone_open
+    some('{') if source.starts_with(lone_close) => :lone_close
+    some('{') if not source[1..].starts_with(separator) => :placeholder
+    else => :dollar
+  }
 }
 
 // Reads the placeholder whose "${" is at `start`, and returns it and where it ends. If it has a
