@@ -1,7 +1,8 @@
 # placeholders
-A Stet package that resolves settings which are written in terms of one another, such as a deployment's paths and addresses, or a catalogue's messages that share product terms. It reads no files and no environment: you pass in everything as plain data.
+This Stet package resolves settings that are written in terms of one another, such as a deployment's paths and addresses, or a catalogue's messages that share product terms. You give it names and templates, and it gives you each setting's finished text, or the chain of names that explains why there's none. It reads no files and no environment, so you pass in any *outside values*, such as environment variables, as plain data.
 
-Add it with `stet add PATH/TO/THIS/FOLDER acme/placeholders`, with any scope in place of `acme`. A program that says `must not panic` and `must terminate` can use all of its calls. Adding the package and the first release take a few minutes, since they prove much of it again.
+## Getting started
+Add the package with `stet add PATH/TO/THIS/FOLDER acme/placeholders`, with any scope in place of `acme`. Then put this in src/main.stet, and run `stet run src/main.stet`. Write templates between backticks, so that Stet doesn't interpolate their braces.
 
 ```stet
 import acme/placeholders
@@ -31,7 +32,9 @@ host = test.example.com
 error: login -> env.PASSWORD: required: copy it from the vault
 url = https://test.example.com:443
 ```
-demo/main.stet is a longer example. In Stet source, write templates between backticks, so that their braces aren't interpolated.
+demo/main.stet is a longer example. Read [Traps](#traps) before you resolve real settings.
+
+`stet add` says that the package has a guard that could panic, and loops that may not terminate. That's because it only makes a quick check, and doesn't prove the package's claims, which are what rule those out. `stet prove deps` proves them. So a program that says `must not panic` and `must terminate` can use every call, though its first release takes longer, since it proves much of the package again.
 
 ## Syntax
 | Write | To get |
@@ -45,23 +48,23 @@ demo/main.stet is a longer example. In Stet source, write templates between back
 
 Any other `$` or brace is plain text, as in `$5` or `$HOME`. Text that's put in, including an outside value, is never scanned again.
 
-In a fallback or a message, braces are counted, so `${a:-Hello {name}!}` has the fallback `Hello {name}!`. A `}` or `$}` pairs with the latest unpaired `{` of that same fallback or message, and both are text. The first `}` that has no such `{`, and isn't escaped, closes the placeholder. So `${a:-{x}` is never closed: write `${a:-${:(}x}` for the fallback `{x`. Separators and nested placeholders aren't counted, and nor is anything outside a placeholder.
+In a fallback or a message, braces are counted, so `${a:-Hello {name}!}` has the fallback `Hello {name}!`. A `}` or `$}` pairs with the latest unpaired `{` of that same fallback or message, and both are text. The first `}` that has no such `{`, and isn't escaped, closes the placeholder. Separators and nested placeholders aren't counted, and nor is anything outside a placeholder.
 
-A name in a placeholder can't hold `$`, `{`, `}`, `:`, Unicode's white space (such as a no-break space), a control character (U+0000 to U+001F and U+007F to U+009F), U+200B, U+2060 or U+FEFF. Other look-alikes aren't caught: `port` with a soft hyphen or a Cyrillic `о` in it is just another name, and gets its fallback. Any text can still be declared as a name.
-
-You can put `escape(text)` in a fallback or a message, or beside other text and placeholders. It writes each `$` as `$$`, and each brace as `${:(}` or `${:)}`, so its braces never pair with yours. It can also go straight after a lone `$`, as in `"Price: $" + escape(amount)`, since `escape` puts a separator before a text that's empty or begins with `$` or a brace. A text that isn't empty and holds no `$` or brace is returned unchanged. Escaping doesn't make a stranger's text safe as a placeholder's name, since there it names whatever it spells.
+Any text can be declared as a name, and names are compared byte for byte unless you ask for [loose names](#loose-names). But a name in a placeholder can't hold `$`, `{`, `}`, `:`, Unicode's white space, a control character (U+0000 to U+001F and U+007F to U+009F), U+200B, U+2060 or U+FEFF.
 
 ## Calls
 | Call | What it does |
 |-|-|
 | `resolve(settings, outside, options)` | Expands each `(name, template)` once. The last two arguments are optional. It fails with `DuplicateNames` if a name is declared twice, or is both a setting and an outside value. Otherwise it fails with `TotalTooLong` if the texts would pass `max_total_length` |
-| `resolved.get(name)` | Returns the finished text, or fails with a `Failure` |
-| `resolved.names`, `resolved.failed_names()` | All of the settings, or those that failed, in sorted order |
+| `resolved.get(name)` | Returns the text of a setting or an outside value, or fails with a `Failure` |
+| `resolved.names`, `resolved.failed_names()` | Lists all of the settings, or those that failed, in sorted order |
 | `escape(text)` | Returns a template that resolves to `text` |
+
+You can put `escape(text)` in a fallback or a message, beside other text and placeholders, or straight after a lone `$`, as in `"Price: $" + escape(amount)`. It writes each `$` as `$$` and each brace as `${:(}` or `${:)}`, and puts a separator before a text that's empty or begins with one of those. It changes nothing else, and its braces never pair with yours.
 
 A `Failure` has a `chain` of names, from the one that you asked for to the cause, and a `reason`: `:missing`, `:required(message)`, `:cycle`, `:too_deep(limit)`, `:too_long(limit)` or `:syntax(error)`. A cycle's chain ends with the name that came round again, as in `a -> b -> c -> b`.
 
-Every failure and refusal is shown as one line. A newline in a name, a label or a message is written as `\n`. Any other character from U+0000 to U+001F or U+007F to U+009F, and U+2028 and U+2029, is written in hex, as in `\u{1b}`. Backslashes are left alone, so the line can't always be read back. A failure's fields and the settings' texts are exact, so take care if you print those yourself.
+Every failure and refusal is shown as one line. A newline is written as `\n`, and any other control character, U+2028 or U+2029 in hex, as in `\u{1b}`. Backslashes are left alone, so the line can't always be read back.
 
 | Field of `Options` | Default | Meaning |
 |-|-|-|
@@ -73,10 +76,8 @@ Every failure and refusal is shown as one line. A newline in a name, a label or 
 
 A setting that passes `max_depth` or `max_length` fails, along with those that need it. If the total passes `max_total_length`, the whole call fails, and you can handle just that with `catch placeholders.TotalTooLong(refusal) { … }`. Settings that fail count for nothing in the total, and an outside value counts only where it's put into a setting's text.
 
-No text is built for a setting that fails, and no more than `max_total_length` in all, even by a call that's refused. Beyond that, `resolve` takes memory in proportion to its input, which it copies. But `get` lists a failure's whole chain each time, whatever `max_depth` is, so printing every failure on a chain of n settings prints about n²/2 names.
-
 ## Layers
-`resolve_layers` takes layers, lowest first. Each has a label, settings and outside values.
+When some settings override others, give `resolve_layers` your layers, lowest first. Each has a label, settings and outside values.
 
 ```stet
 import acme/placeholders { Layer }
@@ -124,7 +125,7 @@ error: url [base] -> host [prod] -> REGION: not defined
 A `LayeredFailure` has the same `reason` as a `Failure`, and its `chain` is a list of `Link { name, label }`. A missing name's label is `none`. Labels are only shown, and needn't differ.
 
 ## Loose names
-A shell can't export `db.host`. With `loose_names`, in either call, `DB_HOST` can stand for it.
+A shell can't export `db.host`. With `loose_names`, in either call, `DB_HOST` can stand for it. **Turning it on can change a value with no error,** so read [its traps](#with-loose_names) first.
 
 ```stet
 import acme/placeholders { Layer, Options }
@@ -147,68 +148,37 @@ url = pg://db1
 - **Matching.** Two spellings are the same name if they differ only in the case of A to Z, and in which of `.`, `-` and `_` they have at a place. So `dbhost` and `db__host` aren't `db.host`, and `É` isn't `é`. That goes for placeholders, overriding, extending, `get` and `origins`. Texts, outside values, messages and labels are left as they are.
 - **Lists.** `names` and `failed_names()` spell a setting as its highest template's declaration does, even if an outside value wins, and are sorted by those spellings.
 - **Chains.** Each link is spelled as its own declaration is. A missing name is spelled as in the placeholder at which the template stopped, or as you gave it to `get`.
-- **Duplicates.** Two spellings of one name are duplicates, unless they're in different layers, and the refusal lists both. That includes two outside values, even with the same text. So if your environment has both `http_proxy` and `HTTP_PROXY`, leave one out, or put them in different layers.
+- **Duplicates.** Two spellings of one name are duplicates, unless they're in different layers, and the refusal lists both.
 
-**Warning: turning it on can change a value, with no error.** Check for these two cases first. `origins` shows which layers a value came from.
-- **A template that reads its own variable now reads the layer below.** Say that `base` has `db.host` = `localhost`, a higher `prod` has `db.host` = `${DB_HOST:?set it}`, and nobody sets `DB_HOST`. With the option off, that fails. With it on, `DB_HOST` is the setting's own name, so `db.host` is `localhost`. Instead, name a variable that isn't a spelling of the setting, as in `${PROD_DB_HOST:?set it}`.
-- **A variable that you never meant to pass can override a setting.** Say that `base` has `user` = `app` and `t` = `pg://${user}@db`, and a higher `env` has the shell's `USER` = `root`. Then `t` is `pg://root@db`, and `HOME` and `PATH` do the same to `home` and `path`. Instead, pass just the variables that you mean, and not the whole environment. Or give the setting a name that the shell doesn't use, as in `db.user` = `app` and `t` = `pg://${db.user}@db`.
+## Traps
+- **Text with no placeholder can lose a `$`.** `$$` and `$}` are escapes everywhere, so `pa$$word` gives `pa$word`, `{# US$}` gives `{# US}`, and `${a:-US$}` is never closed. Instead, pass such text through `escape` or as an outside value, or double each `$`, as in `${a:-US$$}`.
+- **A required marker belongs where the value is used.** Say that `base` has `token` = `${token:?set it}` and `url` = `x:${token}@h`, and a higher layer has an empty `token`, as an unset secret often is. The empty value wins, so the marker is never read, and `url` is `x:@h`. Instead, write `url` = `x:${token:?set it}@h`.
+- **A brace in a fallback or a message looks for a partner.** `${a:-{x}` is never closed. In `${a:-{x$}y}}` the `$}` pairs with the `{`, so the last `}` is outside the placeholder, and follows `a`'s value too. Instead, write the odd brace as a lone one, as in `${a:-${:(}x}` and `${a:-{x${:)}y}}`.
+- **Escaped text isn't safe where a name goes.** `${` + `escape(text)` + `}` reads whichever value `text` spells. Instead, check a stranger's name against a list of those that you allow.
+- **A name that only looks right gets the fallback.** `port` with a soft hyphen or a Cyrillic `о` in it is another name, so `${port:-80}` would then give `80` even if `port` is set. Instead, put the default in a lower layer and write `${port}`, which reports a name that's wrong.
+- **A failure's fields and the settings' texts keep their control characters.** To log a failure, print it whole, as in `"{failure}"`, and not its fields. Take the same care over a text as over any outside input.
+- **Printing every failure can be slow.** `get` lists a failure's whole chain each time, whatever `max_depth` is, so a chain of n settings prints about n²/2 names. If a stranger writes the settings, `get` just the first few of `failed_names()`.
+
+### With `loose_names`
+`origins` shows which layers a value came from, which helps to find the first two.
+- **A template's own variable becomes its own name.** If `base` has `db.host` = `localhost`, a higher `db.host` = `${DB_HOST:?set it}` gives `localhost` when nobody sets `DB_HOST`. And a higher `DB_HOST` = `db1` replaces the whole of `db.host` = `${DB_HOST:-localhost}:5432`, which gives `db1` and not `db1:5432`. Instead, make the two names differ, as in `${PROD_DB_HOST:?set it}`, or `db.address` = `${DB_HOST:-localhost}:5432`.
+- **A variable that you never meant to pass can override a setting.** The shell's `USER` = `root` in a higher layer overrides `user` = `app`, and `HOME` and `PATH` do the same to `home` and `path`. Instead, pass just the variables that you mean, or give the setting a name that the shell doesn't use, such as `db.user`.
+- **An environment with both `http_proxy` and `HTTP_PROXY` is refused,** even if they have the same text. Instead, leave one out, or put them in different layers.
 
 ## What's proved
-These hold with `loose_names` on or off, unless they say otherwise. A call that's refused, for duplicates or for the total, gives no results at all, so the rules about results are for calls that aren't.
+The claims in placeholders.stet and proved.stet have the exact conditions. A call that's refused gives no results at all.
 
-**Templates**
-- Every template is read by the syntax above (grammar.stet), including which characters a name can hold and where a fallback ends. A malformed one gets the right syntax error, at the right byte.
-- Each setting gets its template's text with the placeholders replaced, or else its first problem (meaning.stet). So it fails only for its own fault or for a name that it needs.
-- A failure's chain starts at the name that was asked for, leaves out no link, and ends at the cause that it states, or goes once round the cycle.
-
-**Balanced braces,** in text that isn't empty and holds no `$`
-- Wherever text or a message may come, other than straight after a lone `$`, it's read as just that text, and opens and closes nothing.
-- In `resolve`, `${unset:-…}` around it gives all of it, within your limits, and `${unset:?…}` has all of it as its message. If the name is that of an outside value that isn't empty, in the same spelling, either gives just that value, within your limits.
-
-**Showing a failure**
-- Whatever its names, labels and message hold, a failure or a refusal for duplicates is shown with no control character, U+2028 or U+2029. The step that escapes them changes no text that has none. What's written in their place is only tested.
-
-**Escaped text,** in `resolve`
-- Wherever text or a message may come, at any depth of fallbacks, it's read as just that text, and opens and closes nothing. Its braces pair with none around it. A lone `$` before it is kept, and what follows it is read as usual. This doesn't cover putting it where a placeholder's name or marker goes.
-- `escape` changes no text that isn't empty and holds no `$` or brace.
-- On its own, it resolves to itself if it fits in `max_length`, whatever the other settings are. The same goes for `${unset:-…}` around it, if `unset` isn't declared and `max_depth` isn't 0. With `${unset:?…}` around it, it's the failure's message, unchanged.
-- Between two templates that resolve, it comes out between their texts, if the whole fits in `max_length`.
-
-**Names and order**
-- `resolve` fails with `DuplicateNames` exactly when a name is duplicated, whatever the total is, and lists just those names.
-- `names` lists just the settings, and `failed_names()` just those for which `get` fails. So if that's empty, every setting has its text. These lists and the list of duplicates are sorted, with no repeats.
-- Neither the order of the settings nor that of the outside values changes any value, error or list, or whether the call is refused.
-
-**Layers**
-- A placeholder gets the highest declaration of its name, except that a template's own name gets the nearest one below it.
-- `origins` lists just the layers that declare a name, highest first, and says rightly which of them were used.
-- A call that succeeds builds just the texts that count in the total, so none for a declaration that isn't used.
-- A winning outside value comes back exactly as it was given, unless it's too long for a setting.
-- Each link in a chain has its declaration's label, and only a missing name has none.
-- The call fails with `DuplicatesInLayer` exactly when a layer has duplicates, and gives the lowest one's label and names.
-- Replacing the texts of declarations that aren't used, or reordering the names within layers, changes no value, error, list, origin or refusal.
-- One layer gives the same texts, lists, failures and refusals as `resolve`, apart from labels, if no template names its own setting.
-
-**Loose names,** with the option on
-- Two spellings match exactly when they differ only as described above. `get` and `origins` give the same answer for every spelling of a name that's declared.
-- A setting is listed just once, as its highest template's declaration spells it. A chain spells each declared name as that link's declaration does, and a refusal for duplicates lists every spelling that clashes.
-- Writing other spellings in the placeholders of well-formed templates changes no text, list, origin or failure, apart from how a missing name is spelled, if neither call is refused.
-
-**Limits,** for both calls, with the total counted as above for layers
-- No setting's text is longer than `max_length`, or deeper than `max_depth`. A name that has only outside values isn't a setting, so `get` returns it whatever its length.
-- The texts of the settings that resolve never add up to more than `max_total_length`, and a call is refused for that only if they would. The refusal holds your limit.
-- Whether or not a call is refused, the finished texts that it builds add up to no more than `max_total_length`.
-- However widely they're shared, a call with n settings builds at most n texts, and starts or resumes work on a template at most 2n times. With layers, n is the number of declarations. Its time and memory are only tested.
-- Every call ends, and none panics. It can still run out of memory.
-
-None of these relies on the package checking its own answer as it runs.
+- Every template is read by the syntax above. Each setting gets its template's text with the placeholders replaced, or else a failure whose chain leads to the cause.
+- Escaped text is read as just that text, wherever text or a message may come. So is text whose braces are balanced, if it has no `$` in it or just before it.
+- A call is refused for duplicates exactly when it has some, and the order in which you declare names changes no answer.
+- No setting passes your limits, and a call is refused for the total only if its texts would pass it. Even then, it builds no more text than that.
+- Layers override and extend as described, `origins` says rightly which were used, and the text of a declaration that isn't used never matters.
+- With `loose_names`, spellings match just as described, and `get` gives the same answer for every spelling of a name that's declared.
+- A failure, or a refusal for duplicates, is shown with no control characters.
+- Every call ends, and none panics, though it can run out of memory.
 
 ## What's only tested
-- That grammar.stet, meaning.stet and the definitions at the end of declaration.stet, layering.stet and spelling.stet say what this page does, since the proofs take them as the definition. tests/model.tests compares the package with a slow, plain version that has its own reader, on random settings, on short templates made of every mix of `$`, braces, markers and names, and on longer ones with random slips. It also checks that escaped text does just what plain text would between random fragments of syntax. tests/layers_model.tests compares random layers with another plain version. Both also try names in random spellings, with `loose_names` on and off. tests/blanks.tests tries every character in a name.
-- That balanced braces are kept, and don't leak, when there are escapes or placeholders among them, or in layers. tests/braces.tests draws such fallbacks and messages.
-- That a placeholder's spelling changes no syntax error or refusal, and which spelling a missing name is shown in.
-- That escaped text resolves to itself in layers. Their templates are read by the same proved code.
-- That a separate program that says `must not panic` and `must terminate` is released. slow/strict.sh tries that, and isn't run by `stet test --scripts`, so run it after you change the code or its proofs.
-- The wording of each message, and the default options. tests/shown.tests shows every character in each name, label and message.
-- That a setting which had to wait for another resumes where it stopped, so that it's expanded just once, and that large inputs are quick. test/large.stet runs chains, cycles, nested fallbacks and nested braces that are 200,000 long, and as many separators and 1 MiB settings, and test/growth.stet checks that long names and texts aren't paid for again at each reference. test/large_layers.stet runs 100,000 layers that override or extend one name, and test/large_loose.stet as many loose names and spellings.
-- Memory: a setting that fails takes none for the texts that it names, one that resolves takes about its text's length, and a call that's refused takes little more than `max_total_length`.
+- The proofs rest on definitions, such as those in grammar.stet and meaning.stet. That they say what this page does is tested against slow, plain versions of the package.
+- Tests also cover the wording of messages, the default options, balanced braces with escapes or placeholders among them, and that a placeholder's spelling changes no syntax error or refusal.
+- Time and memory are tested, on inputs of up to 200,000 settings or 100,000 layers. That includes that a setting which has to wait for another isn't started again.
+- slow/strict.sh tests that a program with `must not panic` and `must terminate` is released. `stet test --scripts` doesn't run it, so run it after you change the code or its proofs.
