@@ -94,6 +94,7 @@ fn find_repeats(sorted_names: [Text], outside: Map<Text, Text>) -> List<Text> {
 
   var duplicates = List<Text>()
   for at, name in sorted_names {
+    // No name still to come sorts before one that's listed, so only the last can be repeated.
     invariant every other in duplicates { at > 0 and other <= sorted_names[at - 1] }
 
     // The list is in order,

@@ -93,6 +93,7 @@ fn Ranking.add_layer(edit self, layers: [Layer], at: Size, spellings: Spellings)
 
   layer = layers[at]
   for done, (name, source) in layer.settings {
+    // Each template that's added has the right body.
     invariant if had_right_bodies { @has_bodies_of(layers, spellings) }
     invariant every other: Text {
       @has_added(
@@ -280,6 +281,7 @@ pub proof fn each_declares_once(layers: [Layer], spellings: Spellings, is_loose:
   require are_standard(spellings, layers, is_loose) and not has_duplicates(layers, is_loose)
 
   claim every layer in layers { layer.declares_once(spellings) } by {
+    // `declares_once` speaks of the one, and `has_duplicates` of the other.
     prove every name: Text { layer.spells(name) == layer.names().has(name) }
   }
 }

@@ -8,6 +8,7 @@ proof fn sorts_names(names: [Text], settings: [(Text, Text)]) {
   claim never_descends(names)
   claim names.all_distinct(name => name) == settings.all_distinct(setting => setting.0)
 
+  // Sorting makes no repeats, and loses none.
   permutation_distinct(names, settings.map(setting => setting.0), name => name)
 }
 

@@ -546,8 +546,6 @@ proof fn respells_layers(a: [Layer], b: [Layer], options: Options, name: Text) {
     layered_report(first, name).is_like_where_labeled(layered_report(second, name))
   }
 
-  prove every at in 0..a.size { has_same_spellings(a[at], b[at]) }
-
   if resolve_layers(a, options) returns first and resolve_layers(b, options) returns second {
     one = layering.rank(a, first.answers.spellings)
     other = layering.rank(b, second.answers.spellings)
